@@ -1,0 +1,43 @@
+# Notes
+
+## Open questions about the spec
+- **Can the client take an answer back?** We say no, since "safe" would otherwise mean "safe so far". They confirm before it's saved, and a change of mind is a new question.
+- **What happens to logged work when a guess is changed?** It stays on the guess that it was built on. Eight hours built on A aren't made safe by switching the guess to B just before the client picks B.
+- **Are hours that already need rework still "at stake" on their other questions?** We say no, since no answer can save them. So a question falls in the ranking when its work is lost to another answer.
+- **Can work be logged after the answer?** We say yes, since people log their hours at the end of the day. It's sorted at once.
+
+## Rules that must always hold
+Who may see and do what, in each project:
+
+| | Lead | Developer | Client | Anyone else, even an admin |
+|-|-|-|-|-|
+| See its questions, work, discussion and people | yes | yes | yes | no |
+| Comment on a question | yes | yes | yes | no |
+| Ask, change a guess, withdraw a question, log work, tick off rework | yes | yes | no | no |
+| Answer a question | no | no | yes | no |
+| Invite, promote and remove people, and change the settings | yes | no | no | no |
+
+1. Work is safe only when every guess that it's built on is confirmed.
+2. Work needs rework as soon as one of its guesses is wrong, whatever becomes of the others.
+3. Every hour is counted once: safe, at risk and rework add up to the hours logged.
+4. Open questions are ranked by their hours at stake, most first.
+5. Only the client can answer, and the answer is saved in their name.
+6. Once the answer is saved, neither it nor the guess can be changed.
+7. A question's wording and possible answers never change, and no guess is erased from its history.
+8. Work is built only on guesses that the team really made, and is never moved to other guesses.
+9. Nobody logs, corrects or deletes work in someone else's name.
+10. Work can't be deleted once the client has answered a question that it was waiting on.
+11. Nobody changes sides. A developer never becomes that project's client, even after leaving it.
+12. Nobody gets into a project unless they started it or one of its leads invited them.
+13. Someone who isn't on a project can't see it, or tell that it exists.
+
+## Other rules that a user would notice
+- Anyone with an account may start a project, and is its first lead. A lead can't change their own place, so a lead is always left.
+- An invitation goes to an email address, and is accepted by whoever has shown that it's theirs. It lapses if its sender stops being a lead.
+- A question has two to six possible answers, all different. The client may write another, which makes every guess wrong.
+- Questions with the same hours at stake are ranked oldest first.
+- Work that's built on two open questions is at stake on both, so the questions' hours can add up to more than the hours at risk.
+- An entry of work is up to 24 hours, on a day that has begun in the team's time zone. It's built on at least one guess, and at most one for each question.
+- Its author can correct an entry's description, day and hours at any time. If the hours differ from what was first logged, everyone sees both.
+- Rework that has been ticked off as redone still counts as rework.
+- A question can be withdrawn only while it's open and has no work on it. It keeps its number.
