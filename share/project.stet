@@ -1,0 +1,15 @@
+// A project's settings, and the parts that people play in it.
+import ./places { Place }
+
+// A form shows the message that follows each `where`.
+pub type Name = Text
+  where not it.is_blank() and it.char_count() <= 60, "Enter a name of up to 60 characters."
+
+pub data Settings { name: Name, client: Name, team_place: Place, client_place: Place }
+
+// A lead is a developer who also looks after the project's people and settings.
+pub table Part | label: Str {
+  lead         | "Lead"
+  developer    | "Developer"
+  client       | "Client"
+}

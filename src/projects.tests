@@ -1,0 +1,44 @@
+import test_tabs { css, open_tab }
+import server/scenarios
+import ./account { join_by_form, joined }
+import ./main { play }
+
+pub fn portal() -> Settings {
+  Settings { name: "Claims portal", client: "Acme", team_place: :india, client_place: :chicago }
+}
+
+test "a newcomer starts a project, and is its lead" with scenarios, test_tabs {
+  play(() => {
+    tab = open_tab("/")
+    join_by_form(tab, "asha")
+    expect tab.has_text(css("main"), "You aren't on a project yet.")
+    tab.click("Start a project")
+    tab.type("Project name", " ")
+    tab.type("Client's company", "Acme")
+    tab.click("Start the project")
+    expect tab.is_visible("Enter a name of up to 60 characters.")
+    tab.type("Project name", "Claims portal")
+    tab.click("Start the project")
+    tab.visit("/")
+    expect tab.texts(css(".project h2")) == ["Claims portal"]
+    expect tab.texts(css(".project .badge")) == ["Lead"]
+  })
+}
+
+test "a project isn't listed for someone who isn't on it" with scenarios {
+  play(() => {
+    _ = joined("asha").send(Server.projects.start(portal()))
+    expect joined("mal").send(Server.projects.mine()).is_empty()
+  })
+}
+
+test "signing out clears every tab" with scenarios, test_tabs {
+  play(() => {
+    asha = joined("asha")
+    _ = asha.send(Server.projects.start(portal()))
+    (tab, other) = (asha.open_tab("/"), asha.open_tab("/"))
+    other.click("Account")
+    other.click("Sign out")
+    expect tab.is_visible("Sign in") and not tab.is_visible("Claims portal")
+  })
+}
