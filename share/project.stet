@@ -13,3 +13,5 @@ pub table Part | label: Str {
   developer    | "Developer"
   client       | "Client"
 }
+
+pub fn are_on_same_side(one: Part, other: Part) -> Bool { (one is :client) == (other is :client) }

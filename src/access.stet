@@ -3,7 +3,7 @@
 import calls
 import server/backend { User }
 import ../share/project { Part, Settings }
-import ./state { State }
+import ./state { Invitation, Seat, State }
 
 // Someone who is on a project. Only this module can make one, so an export can't skip the check.
 pub check Viewer {
@@ -12,20 +12,78 @@ pub check Viewer {
   pub readonly part: Part,
 }
 
+pub type Action = see | build | answer | manage
+
+// Returns why someone with this part may not do `action`, or none if they may. The first row that
+// matches wins.
+table refusal(part: Part, action: Action) -> Str? {
+  _       | :see    => none
+  :client | :build  => "Only the team can do that."
+  _       | :build  => none
+  :client | :answer => none
+  _       | :answer => "Only the client can answer a question."
+  :lead   | :manage => none
+  _       | :manage => "Only one of the project's leads can do that."
+}
+
+// The page asks this too, so that it offers only what the server would allow.
+pub fn Viewer.may(self, action: Action) -> Bool { refusal(@part, action) is none }
+
 // A stranger gets the same refusal whether or not the project exists.
-pub fn viewer(db: State, user: User, project_id: Str) -> Viewer {
-  claim succeeds == (db.part_of(project_id, user.id) is not none)
+pub fn viewer(db: State, user: User, project_id: Str, action: Action) -> Viewer {
+  spec own_part = db.part_of(project_id, user.id)
+  claim succeeds == match action {
+    :see => own_part is not none
+    :build => own_part == :lead or own_part == :developer
+    :answer => own_part == :client
+    :manage => own_part == :lead
+  }
 
   part = db.part_of(project_id, user.id)
     else fail calls.not_found("There's no such project, or you aren't on it.")
+  if refusal(part, action) is some(reason) { fail calls.forbidden(reason) }
   Viewer { project_id, user_id: user.id, part }
 }
 
 // One Viewer for each project that the user is on, oldest first.
 pub fn viewers(db: State, user: User) -> List<Viewer> {
-  db.seats.all_with_key(it => it.user, user.id).keys().map(key => viewer(db, user, key.0))
+  db.seats.all_with_key(it => it.user, user.id).keys().map(key => viewer(db, user, key.0, :see))
 }
 
 pub fn Viewer.settings(self, db: State) -> Settings {
   db.projects.get(@project_id)?.settings else panic("a seat's project exists")
+}
+
+// The people who are on the project, by id.
+pub fn Viewer.people(self, db: State) -> List<(Text, Part)> {
+  seats = db.seats.all().under(@project_id).to_list()
+  seats.filter(((_, seat)) => not seat.is_removed).map(((key, seat)) => (key.1, seat.part))
+}
+
+// The seat of someone else who is on the project, for a lead to change.
+pub fn Viewer.seat_to_change(self, db: State, user_id: Str) -> Seat {
+  if user_id == @user_id {
+    fail calls.forbidden("You can't change your own place. Ask another lead to.")
+  }
+
+  Seat {
+    part: db.part_of(@project_id, user_id)
+      else fail calls.not_found("They aren't on this project any more."),
+  }
+}
+
+// The invitations that haven't been accepted yet, by address. Only leads see them.
+pub fn Viewer.invitations(self, db: State) -> List<(Text, Invitation)> {
+  if not @may(:manage) { return [] }
+  db.invitations.all().under(@project_id).map(row => (row.key().1, row.value()))
+}
+
+// An invitation counts only while its sender is a lead.
+pub fn invitation(db: State, project_id: Str, address: Str) -> Invitation {
+  if db.invitations.get((project_id, address)) is some(found)
+      and db.part_of(project_id, found.sender_id) == :lead {
+    return found
+  }
+
+  fail calls.not_found("That invitation has been withdrawn.")
 }

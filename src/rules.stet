@@ -1,9 +1,41 @@
 // How the saved rows may change. Each function compares the State before a change with the one
 // after it, and `State.rules` runs them all.
+import ../share/project { are_on_same_side }
 import ./state { State }
 
 pub fn leads_change_settings(before: State, after: State, user_id: Str) -> Bool {
   after.projects.all_changes(before.projects, (id, old_project, new_project) => {
     new_project is not none and (old_project is none or before.part_of(id, user_id) == :lead)
+  })
+}
+
+// A seat is never deleted either, since that would forget its side.
+pub fn sides_are_kept(before: State, after: State) -> Bool {
+  after.seats.all_changes(before.seats, (_, old_seat, new_seat) => {
+    was = old_seat else return true
+    new_seat is some(seat) and are_on_same_side(was.part, seat.part)
+  })
+}
+
+pub fn leads_invite(before: State, after: State, user_id: Str) -> Bool {
+  after.invitations.all_changes(before.invitations, (key, _, new_invitation) => {
+    invitation = new_invitation else return true
+    invitation.sender_id == user_id and before.part_of(key.0, user_id) == :lead
+  })
+}
+
+// A lead may change the seat of anyone else who's on the project. People take their own seats, by
+// starting the project or by accepting a lead's invitation to their address.
+pub fn leads_give_seats(before: State, after: State, user_id: Str) -> Bool {
+  after.seats.all_changes(before.seats, ((project_id, seated_id), _, new_seat) => {
+    if before.part_of(project_id, seated_id) is not none {
+      return seated_id != user_id and before.part_of(project_id, user_id) == :lead
+    }
+
+    is_invited = before.invitations.get((project_id, before.address_of(user_id)))
+        is some(invitation)
+      and new_seat?.part == invitation.part
+      and before.part_of(project_id, invitation.sender_id) == :lead
+    seated_id == user_id and (is_invited or not before.projects.has(project_id))
   })
 }

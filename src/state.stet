@@ -24,12 +24,26 @@ pub SeatIndexes is store.Indexes<(Text, Text), Seat> {
   }
 }
 
+pub data Invitation { part: Part, sender_id: Text }
+pub data InvitationIndexes { address: store.Index<Text> }
+
+pub InvitationIndexes is store.Indexes<(Text, Text), Invitation> {
+  fn add_keys(edit self, key: (Text, Text), _invitation: Invitation) { @address.add(key.1) }
+}
+
 pub type State {
   pub names: store.Table<Text, UserName> = store.Table(),    // by user id
   pub projects: store.Table<Text, Project> = store.Table(),  // by id
 
+  // Each account's email address, in lower case, by user id. A query can't read the accounts.
+  pub addresses: store.Table<Text, Text> = store.Table(),
+
   // By project and user.
   pub seats: store.Table<(Text, Text), Seat, store.InMemory, SeatIndexes> = store.Table(),
+
+  // By project and email address, which is in lower case.
+  pub invitations: store.Table<(Text, Text), Invitation, store.InMemory, InvitationIndexes> =
+    store.Table(),
 }
 
 pub State is store.Tables
@@ -46,6 +60,8 @@ pub fn State.part_of(self, project_id: Str, user_id: Str) -> Part? {
   seat = try @seats.get((project_id, user_id))
   if seat.is_removed { none } else { seat.part }
 }
+
+pub fn State.address_of(self, user_id: Str) -> Text { @addresses.get(user_id) else "" }
 
 pub const database = saved_state.Database<State>.new()
 
@@ -67,7 +83,7 @@ pub State is saved_state.Stored {
   // nothing is saved. Each `proved require` has `stet prove` show that no change breaks its rule.
   fn rules(before: State, after: State, edit tx: saved_state.Tx) {
     // A new table won't compile until it's listed here, as a reminder to give it a rule.
-    State { names, projects: _, seats: _ } = after
+    State { names, addresses, projects: _, seats: _, invitations: _ } = after
 
     only_own_name = names.all_changes(before.names, (member_id, _, _) => member_id == tx.user_id)
     tx.guard_rule(
@@ -75,10 +91,30 @@ pub State is saved_state.Stored {
       only_own_name or tx.role >= Role.staff.rank(),
     )
 
+    // Whoever has an address can accept the invitations to it.
+    are_confirmed = addresses.all_changes(before.addresses, (member_id, _, address) => {
+      address is none or address == tx.members.get(member_id)?.name.lower_ascii()
+    })
+
+    tx.guard_rule("a saved address is the account's own", are_confirmed)
+
     kept_settings = tx.keeps_rule(
       "only a lead can change a project's settings",
       rules.leads_change_settings(before, after, tx.user_id),
     )
     proved require kept_settings
+
+    kept_sides = tx.keeps_rule("nobody changes sides", rules.sides_are_kept(before, after))
+    proved require kept_sides
+
+    kept_invitations =
+      tx.keeps_rule("only a lead can invite someone", rules.leads_invite(before, after, tx.user_id))
+    proved require kept_invitations
+
+    kept_seats = tx.keeps_rule(
+      "only a lead can give someone a place on a project, or change it",
+      rules.leads_give_seats(before, after, tx.user_id),
+    )
+    proved require kept_seats
   }
 }

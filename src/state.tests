@@ -35,3 +35,38 @@ test "only a lead can change a project's settings" {
   expect broken_rule(staffed(), user_id, db => db.projects.put("p", renamed)) is not none
   expect broken_rule(staffed(), "lead", db => db.projects.remove("p")) is not none
 }
+
+test "nobody changes sides" {
+  rule = "nobody changes sides"
+  key: (Text, Text) = ("p", each("dev", "gone"))
+  expect broken_rule(staffed(), "lead", db => db.seats.put(key, Seat { part: :client })) == rule
+  expect broken_rule(staffed(), "lead", db => db.seats.remove(key)) == rule
+}
+
+test "only a lead can invite someone" {
+  (user_id, sender_id) = (each("lead", "dev", "client", "gone"), each("lead", "dev", "gone"))
+  invitation = Invitation { part: :client, sender_id }
+  broken = broken_rule(staffed(), user_id, db => db.invitations.put(("p", "a@b.c"), invitation))
+  expect (broken is none) == (user_id == "lead" and sender_id == "lead")
+}
+
+test "only a lead can give someone a place on a project, or change it" {
+  promoted = Seat { part: :lead }
+  expect broken_rule(staffed(), "lead", db => db.seats.put(("p", "dev"), promoted)) is none
+  (user_id, seated_id) = (each("dev", "client", "gone", "new"), each("dev", "gone", "new"))
+  expect broken_rule(staffed(), user_id, db => db.seats.put(("p", seated_id), promoted)) is not none
+  expect broken_rule(staffed(), "lead", db => db.seats.put(("p", "new"), promoted)) is not none
+}
+
+test "an invitation gives only its own part, to its own address, while its sender is a lead" {
+  (address, sender_id, part) = (each("new@b.c", "other@b.c"), each("lead", "gone"), each(Part.all))
+  var before = staffed()
+  before.addresses.put("new", "new@b.c")
+  before.invitations.put(("p", address), Invitation { part: :developer, sender_id })
+  broken = broken_rule(before, "new", db => db.seats.put(("p", "new"), Seat { part }))
+  expect (broken is none) == (address == "new@b.c" and sender_id == "lead" and part is :developer)
+}
+
+test "a saved address is the account's own" {
+  expect broken_rule(staffed(), "dev", db => db.addresses.put("dev", "boss@b.c")) is not none
+}

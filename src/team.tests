@@ -1,0 +1,62 @@
+import tasks
+import server/scenarios { TestClient }
+import ./account { joined }
+import ./invitations { Cast, accept_first, cast, invite }
+import ./main { play }
+import ./projects
+
+pub fn id_of(asker: TestClient, project_id: Str, name: Str) -> Text {
+  people = asker.send(Server.team.list(project_id)).people
+  copy (people.first_where(person => person.name == name) else panic("they aren't listed")).id
+}
+
+test "someone who is removed sees nothing, and can only come back on the same side" with scenarios {
+  play(() => {
+    Cast { id, asha, dev, .. } = cast()
+    asha.send(Server.team.remove(id, id_of(asha, id, "dev")))
+    expect dev.send(Server.team.list(id)) fails e and e.kind is :not_found
+    expect dev.send(Server.projects.mine()).is_empty()
+    expect invite(asha, id, "dev", :client) fails e and e.message.contains("both the team's side")
+    invite(asha, id, "dev", :lead)
+    accept_first(dev)
+    expect dev.send(Server.projects.mine())[0].my_part is :lead
+  })
+}
+
+test "a lead can't remove themselves or promote the client, and nobody else may try"
+    with scenarios {
+  play(() => {
+    Cast { id, asha, dev, carol } = cast()
+    (asha_id, carol_id) = (id_of(asha, id, "asha"), id_of(asha, id, "carol"))
+    expect asha.send(Server.team.set_lead(id, carol_id, true)) fails e and e.kind is :invalid
+    for person in [asha, dev, carol] {
+      expect person.send(Server.team.remove(id, asha_id)) fails e and e.kind is :forbidden
+      expect person.send(Server.team.set_lead(id, asha_id, false)) fails e and e.kind is :forbidden
+    }
+  })
+}
+
+test "a lead's invitations go when they stop being one, and only leads see them" with scenarios {
+  play(() => {
+    Cast { id, asha, dev, carol } = cast()
+    dev_id = id_of(asha, id, "dev")
+    asha.send(Server.team.set_lead(id, dev_id, true))
+    invite(dev, id, "friend", :client)
+    invite(asha, id, "ravi", :developer)
+    expect carol.send(Server.team.list(id)).invited.is_empty()
+    asha.send(each(Server.team.set_lead(id, dev_id, false), Server.team.remove(id, dev_id)))
+    expect asha.send(Server.team.list(id)).invited.map(it => it.address) == ["ravi@example.com"]
+    expect joined("friend").send(Server.invitations.mine()).is_empty()
+  })
+}
+
+test "when two leads remove each other at once, one is left" with scenarios {
+  play(() => {
+    Cast { id, asha, dev, carol } = cast()
+    ids = [id_of(asha, id, "dev"), id_of(asha, id, "asha")]
+    asha.send(Server.team.set_lead(id, ids[0], true))
+    leads = [asha, dev]
+    _ = tasks.map_index(2, i => leads[i].post_call(Server.team.remove(id, ids[i])))
+    expect carol.send(Server.team.list(id)).people.count(person => person.part is :lead) == 1
+  })
+}
