@@ -1,4 +1,5 @@
-// Starting a project, and listing those that someone is on.
+// Starting a project, changing its settings, and listing those that someone is on.
+import calls { Edit }
 import server/backend { Tx, User }
 import ../share/project { Part, Settings }
 import ./access
@@ -14,10 +15,35 @@ export query mine(user: User, db: State) -> List<ListedProject> {
   })
 }
 
+// A project, and what the user may do in it.
+pub data OpenProject { settings: Settings, may_build: Bool, may_answer: Bool, may_manage: Bool }
+
+export query open(user: User, db: State, project_id: Text) -> OpenProject {
+  viewer = access.viewer(db, user, project_id, :see)
+  OpenProject {
+    settings: viewer.settings(db),
+    may_build: viewer.may(:build),
+    may_answer: viewer.may(:answer),
+    may_manage: viewer.may(:manage),
+  }
+}
+
 // Returns the new project's id. Whoever starts it is its first lead.
 export mutation start(user: User, edit db: State, edit tx: Tx, settings: Settings) -> Text {
   id = tx.new_id()
   db.projects.insert(id, Project { settings })
   db.seats.insert((id, user.id), Seat { part: :lead })
   id
+}
+
+export mutation update(
+  user: User,
+  edit db: State,
+  project_id: Text,
+  change: Edit<Settings>,
+) -> Settings {
+  viewer = access.viewer(db, user, project_id, :manage)
+  settings = change.over(viewer.settings(db))
+  db.projects.put(project_id, Project { settings })
+  settings
 }

@@ -1,6 +1,7 @@
-import test_tabs { css, open_tab }
+import test_tabs { css, open_tab, wait }
 import server/scenarios
 import ./account { join_by_form, joined }
+import ./invitations { Cast, cast }
 import ./main { play }
 
 pub fn portal() -> Settings {
@@ -40,5 +41,28 @@ test "signing out clears every tab" with scenarios, test_tabs {
     other.click("Account")
     other.click("Sign out")
     expect tab.is_visible("Sign in") and not tab.is_visible("Claims portal")
+  })
+}
+
+test "a lead changes the settings, and the clocks follow" with scenarios, test_tabs {
+  play(() => {
+    Cast { id, asha, .. } = cast()
+    tab = asha.open_tab("/projects/{id}/people")
+    expect tab.texts(css(".clock strong")) == ["2:30 PM", "3:00 AM"]
+    expect tab.texts(css(".clock small")) == ["Team, India", "Client, Chicago"]
+    expect tab.count(css(".clock.night")) == 1
+    tab.type("Client's time zone", "London")
+    tab.click("Save settings")
+    wait(5m)
+    expect tab.texts(css(".clock strong")) == ["2:35 PM", "9:05 AM"]
+    expect tab.count(css(".clock.night")) == 0
+  })
+}
+
+test "only a lead can change the settings" with scenarios {
+  play(() => {
+    Cast { id, dev, carol, .. } = cast()
+    renaming = Server.projects.update(id, Edit.of(portal(), Settings { ..portal(), name: "Mine" }))
+    expect each(dev, carol).send(renaming) fails e and e.kind is :forbidden
   })
 }

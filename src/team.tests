@@ -1,9 +1,10 @@
 import tasks
+import test_tabs { css, wait }
 import server/scenarios { TestClient }
 import ./account { joined }
 import ./invitations { Cast, accept_first, cast, invite }
 import ./main { play }
-import ./projects
+import ./projects { portal }
 
 pub fn id_of(asker: TestClient, project_id: Str, name: Str) -> Text {
   people = asker.send(Server.team.list(project_id)).people
@@ -58,5 +59,32 @@ test "when two leads remove each other at once, one is left" with scenarios {
     leads = [asha, dev]
     _ = tasks.map_index(2, i => leads[i].post_call(Server.team.remove(id, ids[i])))
     expect carol.send(Server.team.list(id)).people.count(person => person.part is :lead) == 1
+  })
+}
+
+test "a lead invites the client, who accepts, and is later removed" with scenarios, test_tabs {
+  play(() => {
+    asha = joined("asha")
+    lead = asha.open_tab("/projects/{asha.send(Server.projects.start(portal()))}/people")
+    expect lead.has_text(css(".alert"), "Nobody can answer")
+    lead.type("Their email", "carol@example.com")
+    lead.type("Their part", "Client")
+    lead.click("Invite")
+    expect lead.texts(css(".invited li div")) == ["carol@example.com Invited as a client"]
+
+    client = joined("carol").open_tab("/")
+    expect client.is_visible("asha has invited you to Claims portal as a client.")
+    client.click("Accept")
+    client.click("Claims portal")
+    client.click("People")
+    expect client.texts(css(".people .badge")) == ["Lead", "Client"]
+    expect client.count(css("main button")) == 0
+
+    wait(3s)
+    lead.click("Change carol's place")
+    lead.click("Remove from the project")
+    lead.click("Remove")
+    wait(3s)
+    expect client.is_visible("There's no such project, or you aren't on it.")
   })
 }

@@ -1,22 +1,26 @@
 // The projects that someone is on, and the form that starts another.
+import calls
 import editing { Draft }
 import icons { Icon }
 import router
 import ../../share/places { Place }
 import ../../share/project { Settings }
+import ../../src/invitations { Offer }
 import ../../src/projects { ListedProject }
 import ./layout { Lobby }
 import ./settings_fields { SettingsFields }
 
 view Home() at "/" in Lobby {
   live mine = await Server.projects.mine()
+  live offers = await Server.invitations.mine()
 
   <main class="flow">
     <header>
       <h1>"Your projects"</h1>
       <a class="button" href="/new-project"><Icon name={icons.plus}/>"Start a project"</a>
     </header>
-    if @mine.is_empty() {
+    for offer in @offers { <OfferRow offer={offer}/> }
+    if @mine.is_empty() and @offers.is_empty() {
       <p class="empty">
         "You aren't on a project yet. Start one, or ask your team's lead to invite you."
       </p>
@@ -27,11 +31,30 @@ view Home() at "/" in Lobby {
   </main>
 }
 
+view OfferRow(offer: Offer) {
+  live decision = calls.deciding_on(offer)
+
+  <article class="card row offer">
+    <Icon name={icons.mail}/>
+    <p>
+      "{offer.sender} has invited you to "
+      <strong>{offer.project}</strong>
+      " as a {offer.part.name}."
+    </p>
+    <div class="row end">
+      <button class="primary" on.click={await Server.invitations.accept(@decision.seen)}>
+        "Accept"
+      </button>
+      <button on.click={await Server.invitations.decline(offer.project_id)}>"Decline"</button>
+    </div>
+  </article>
+}
+
 view ProjectCard(listed: ListedProject) {
   <article class="card stack project">
     <div class="row">
       <hgroup>
-        <h2>{listed.settings.name}</h2>
+        <h2><a href="/projects/{listed.id}/people">{listed.settings.name}</a></h2>
         <p>"For {listed.settings.client}"</p>
       </hgroup>
       <span class="badge end">{listed.my_part.label}</span>
@@ -56,8 +79,8 @@ view NewProject() at "/new-project" in Lobby {
       edits={edit @draft}
       key={1}
       on.submit={
-        _ = await Server.projects.start(form)
-        router.push("/")
+        id = await Server.projects.start(form)
+        router.push("/projects/{id}/people")
       }
     >
       <SettingsFields settings={edit @draft}/>
