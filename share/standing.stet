@@ -1,0 +1,51 @@
+// Whether work is safe, still at risk or in need of rework.
+
+// One of a question's possible answers, taken as true. Questions are numbered from 1 within their
+// project, and options from 0 within their question.
+pub data Guess { question: Int, option: Int }
+
+// What the client chose: one of the options, or an answer of their own.
+pub type Choice = option(Int) | other(Text)
+
+// The choice for each question that has been answered, by number.
+pub type Answers = Map<Int, Choice>
+
+pub table Verdict | label: Str {
+  waiting         | "Waiting"
+  confirmed       | "Confirmed"
+  wrong           | "Wrong"
+}
+
+pub table Standing | label: Str {
+  safe             | "Safe"
+  at_risk          | "At risk"
+  rework           | "Rework"
+}
+
+pub fn verdict(guess: Guess, answers: Answers) -> Verdict {
+  claim (result is :waiting) == not answers.has(guess.question)
+  claim (result is :confirmed) == (answers.get(guess.question) == some(Choice.option(guess.option)))
+
+  match answers.get(guess.question) {
+    none => :waiting
+    some(:option(chosen)) if chosen == guess.option => :confirmed
+    some(_) => :wrong
+  }
+}
+
+pub fn standing(guesses: [Guess], answers: Answers) -> Standing {
+  // Work is safe only when all its guesses are confirmed, and needs rework as soon as one is wrong.
+  claim (result is :safe) == (every guess in guesses { verdict(guess, answers) is :confirmed })
+  claim (result is :rework) == (any guess in guesses { verdict(guess, answers) is :wrong })
+
+  if guesses.any(guess => verdict(guess, answers) is :wrong) { return :rework }
+  if guesses.any(guess => verdict(guess, answers) is :waiting) { :at_risk } else { :safe }
+}
+
+// Nobody is told that work is safe, or is sent to redo it, only to hear otherwise after a later
+// answer.
+pub proof fn later_answers_undo_nothing(guesses: [Guess], earlier: Answers, later: Answers) {
+  require every question, choice in earlier { later.get(question) == some(choice) }
+  claim standing(guesses, earlier) is :at_risk
+    or standing(guesses, later) == standing(guesses, earlier)
+}

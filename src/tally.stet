@@ -1,0 +1,115 @@
+// Adds up the hours that have been logged. These are pure functions of the work and the answers, so
+// no total is saved, and none can go out of date.
+import ../share/hours { DayHours, Hours }
+import ../share/standing { Answers, Choice, Guess, Standing, standing }
+
+// All that the sums need to know about one entry of work.
+pub data Effort { hours: DayHours, guesses: List<Guess> }
+
+pub data Totals { safe: Hours = 0, at_risk: Hours = 0, rework: Hours = 0 }
+
+spec fn hours_that_are(wanted: Standing, efforts: [Effort], answers: Answers) -> Int {
+  efforts.sum(it => if standing(it.guesses, answers) == wanted { it.hours.units } else { 0 })
+}
+
+pub fn totals(efforts: [Effort], answers: Answers) -> Totals {
+  claim result.safe.units == hours_that_are(:safe, efforts, answers)
+  claim result.at_risk.units == hours_that_are(:at_risk, efforts, answers)
+  claim result.rework.units == hours_that_are(:rework, efforts, answers)
+
+  // No hour is lost or counted twice, however many of its guesses are wrong.
+  claim result.safe.units + result.at_risk.units + result.rework.units
+    == efforts.sum(effort => effort.hours.units)
+
+  var sums = Totals {}
+  for effort in efforts {
+    match standing(effort.guesses, answers) {
+      :safe => sums.safe += effort.hours
+      :at_risk => sums.at_risk += effort.hours
+      :rework => sums.rework += effort.hours
+    }
+  }
+
+  sums
+}
+
+// Work that already needs rework isn't at stake, since no answer can save it.
+pub fn hours_at_stake(question: Int, efforts: [Effort], answers: Answers) -> Hours {
+  claim result.units == efforts.sum(it => {
+    is_built_on = any guess in it.guesses { guess.question == question }
+    if is_built_on and standing(it.guesses, answers) is :at_risk { it.hours.units } else { 0 }
+  })
+
+  var sum: Hours = 0
+  for effort in efforts {
+    is_built_on = effort.guesses.any(guess => guess.question == question)
+    if is_built_on and standing(effort.guesses, answers) is :at_risk { sum += effort.hours }
+  }
+
+  sum
+}
+
+pub data Stake { question: Int, hours: Hours }
+
+// Puts the question with the most hours at stake first, and settles a tie by age.
+pub fn ranked(questions: [Int], efforts: [Effort], answers: Answers) -> List<Stake> {
+  claim is_permutation(result, questions.map(question => Stake {
+    question,
+    hours: hours_at_stake(question, efforts, answers),
+  }))
+
+  claim every i in 1..result.size {
+    (above, below) = (result[i - 1], result[i])
+    above.hours > below.hours or (above.hours == below.hours and above.question <= below.question)
+  }
+
+  questions
+    .map(question => Stake { question, hours: hours_at_stake(question, efforts, answers) })
+    .sorted_by(stake => (-stake.hours.units, stake.question))
+}
+
+// The hours that an answer would make safe, and those that it would send to rework.
+pub data Effect { to_safe: Hours = 0, to_rework: Hours = 0 }
+
+pub fn effect_of_choosing(
+  question: Int,
+  choice: Choice,
+  efforts: [Effort],
+  answers: Answers,
+) -> Effect {
+  // What the client is told beforehand is just how the project's totals then move.
+  claim answers.has(question)
+    or is_the_change(result, efforts, answers, with_answer(answers, question, choice))
+
+  after = with_answer(answers, question, choice)
+  var moved = Effect {}
+  for done, effort in efforts {
+    invariant answers.has(question) or is_the_change(moved, efforts[..done], answers, after)
+
+    if standing(effort.guesses, answers) is not :at_risk { continue }
+    match standing(effort.guesses, after) {
+      :safe => moved.to_safe += effort.hours
+      :rework => moved.to_rework += effort.hours
+      :at_risk => {}
+    }
+  }
+
+  moved
+}
+
+spec fn is_the_change(effect: Effect, efforts: [Effort], before: Answers, after: Answers) -> Bool {
+  hours_that_are(:safe, efforts, after)
+      == hours_that_are(:safe, efforts, before) + effect.to_safe.units
+    and hours_that_are(:rework, efforts, after)
+      == hours_that_are(:rework, efforts, before) + effect.to_rework.units
+}
+
+fn with_answer(take answers: Answers, question: Int, choice: Choice) -> Answers {
+  claim result.get(question) == some(choice)
+  claim every other: Int {
+    other == question or result.get(other) == (old answers).get(other)
+  }
+
+  answers[question] = choice
+  answers
+}
