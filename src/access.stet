@@ -2,7 +2,9 @@
 // test the user themselves.
 import calls
 import server/backend { User }
+import server/private_rows { Private, Reader }
 import ../share/project { Part, Settings }
+import ./records { Question }
 import ./state { Invitation, Seat, State }
 
 // Someone who is on a project. Only this module can make one, so an export can't skip the check.
@@ -10,6 +12,7 @@ pub check Viewer {
   pub readonly project_id: Text,
   pub readonly user_id: Text,
   pub readonly part: Part,
+  reader: Reader,
 }
 
 pub type Action = see | build | answer | manage
@@ -39,10 +42,13 @@ pub fn viewer(db: State, user: User, project_id: Str, action: Action) -> Viewer 
     :manage => own_part == :lead
   }
 
+  // A Viewer can only look inside the rows of the project that it was checked for.
+  claim if succeeds { result.reader.owner == project_id }
+
   part = db.part_of(project_id, user.id)
     else fail calls.not_found("There's no such project, or you aren't on it.")
   if refusal(part, action) is some(reason) { fail calls.forbidden(reason) }
-  Viewer { project_id, user_id: user.id, part }
+  Viewer { project_id, user_id: user.id, part, reader: private_rows.read_as(project_id) }
 }
 
 // One Viewer for each project that the user is on, oldest first.
@@ -86,4 +92,24 @@ pub fn invitation(db: State, project_id: Str, address: Str) -> Invitation {
   }
 
   fail calls.not_found("That invitation has been withdrawn.")
+}
+
+// ## The log
+// Everyone on a project may read all of its log.
+
+fn Viewer.open<T: Copy + Owned>(self, stored: Private<T>) -> T {
+  stored.read(@reader) else panic("a row's key begins with its owner")
+}
+
+pub fn Viewer.question(self, db: State, number: Int) -> Question {
+  stored =
+    db.questions.get((@project_id, number)) else fail calls.not_found("There's no such question.")
+  @open(stored)
+}
+
+// By number, oldest first.
+pub fn Viewer.questions(self, db: State) -> Map<Int, Question> {
+  var questions = Map<Int, Question>()
+  for row in db.questions.all().under(@project_id) { questions[row.key().1] = @open(row.value()) }
+  questions
 }

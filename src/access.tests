@@ -1,9 +1,14 @@
 import server/access_test { Customer }
-import server/scenarios { anonymous }
+import server/scenarios { TestClient, anonymous }
 import server/two_worlds
+import ../share/project { Settings }
 import ./account { joined, signed_in }
+import ./invitations { invite, seated }
 import ./main { play }
 import ./people { invited }
+import ./projects { portal }
+import ./questions { ask_about }
+import ./team { id_of }
 
 // This fails if a user can see or change what's another's, or use what's only for staff. It finds
 // each export by itself, so keep it when you replace the example. If the app is meant to share
@@ -46,10 +51,29 @@ fn set_up_users(name: Str) -> Customer {
   ((clerk, _), (leaver, leaver_id)) =
     (invited("clerk-{name}", :staff), invited("left-{name}", :staff))
   Customer {
-    people: [user],
+    people: project_people(user, name),
     staff: [copy admin, copy clerk],  // They may see every user's data.
     staff_only: ["/_calls/people/*"],
     refused: [(signed_out, "/_calls/account/my_name"), (clerk, only_for_admins)],
     leavers: [(leaver, admin.new_call(Server.people.set_disabled(leaver_id, true)))],
   }
+}
+
+// Has `lead` start a project and use each export that the test couldn't work out by itself. Returns
+// the lead and the client.
+fn project_people(lead: TestClient, name: Str) -> List<TestClient> {
+  id = lead.send(Server.projects.start(Settings { ..portal(), name: "{name}'s portal" }))
+  client = seated(lead, id, "client-{name}", :client)
+  _ = seated(lead, id, "dev-{name}", :developer)
+  dev_id = id_of(lead, id, "dev-{name}")
+  lead.send(Server.team.set_lead(id, dev_id, true))
+  lead.send(Server.team.remove(id, dev_id))
+  invite(
+    lead,
+    lead.send(Server.projects.start(Settings { ..portal(), name })),
+    "client-{name}",
+    :client,
+  )
+  _ = ask_about(lead, id, "What color is {name}?")
+  [lead, client]
 }

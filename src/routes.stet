@@ -6,6 +6,7 @@ import ./account_mail
 import ./projects
 import ./invitations
 import ./people
+import ./questions
 import ./reset
 import ./state { database }
 import ./team
@@ -23,6 +24,7 @@ pub fn add(edit router: backend.Router) {
   projects.add_routes(edit router)
   invitations.add_routes(edit router)
   people.add_routes(edit router)
+  questions.add_routes(edit router)
   reset.add_routes(edit router)
   team.add_routes(edit router)
   backend.add_sign_out(edit router, database)

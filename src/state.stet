@@ -1,9 +1,12 @@
 // What the server saves. Rows are held in memory, and each change is synced to a log on disk before
-// the reply is sent. rules.stet has the rules that every change has to follow.
+// the reply is sent. `State.rules`, below, lists the rules that every change has to follow.
 import server/members
+import server/private_rows { Private }
 import server/saved_state
 import server/store
 import ../share/project { Part, Settings }
+import ./question_rules
+import ./records { Question }
 import ./roles { Role }
 import ./rules
 
@@ -44,6 +47,9 @@ pub type State {
   // By project and email address, which is in lower case.
   pub invitations: store.Table<(Text, Text), Invitation, store.InMemory, InvitationIndexes> =
     store.Table(),
+
+  // A private row's owner is its project, whose id also begins its key.
+  pub questions: store.Table<(Text, Int), Private<Question>> = store.Table(),  // by number
 }
 
 pub State is store.Tables
@@ -59,6 +65,10 @@ pub fn State.part_of(self, project_id: Str, user_id: Str) -> Part? {
 
   seat = try @seats.get((project_id, user_id))
   if seat.is_removed { none } else { seat.part }
+}
+
+pub fn State.is_on_team(self, project_id: Str, user_id: Str) -> Bool {
+  @part_of(project_id, user_id) is some(:lead | :developer)
 }
 
 pub fn State.address_of(self, user_id: Str) -> Text { @addresses.get(user_id) else "" }
@@ -83,7 +93,7 @@ pub State is saved_state.Stored {
   // nothing is saved. Each `proved require` has `stet prove` show that no change breaks its rule.
   fn rules(before: State, after: State, edit tx: saved_state.Tx) {
     // A new table won't compile until it's listed here, as a reminder to give it a rule.
-    State { names, addresses, projects: _, seats: _, invitations: _ } = after
+    State { names, addresses, projects: _, seats: _, invitations: _, questions: _ } = after
 
     only_own_name = names.all_changes(before.names, (member_id, _, _) => member_id == tx.user_id)
     tx.guard_rule(
@@ -116,5 +126,29 @@ pub State is saved_state.Stored {
       rules.leads_give_seats(before, after, tx.user_id),
     )
     proved require kept_seats
+
+    kept_closed = tx.keeps_rule(
+      "once the answer is saved, neither it nor the guess can be changed",
+      question_rules.closed_questions_are_fixed(before, after),
+    )
+    proved require kept_closed
+
+    kept_wording = tx.keeps_rule(
+      "a question is never reworded or deleted, and no guess is erased",
+      question_rules.questions_are_not_rewritten(before, after),
+    )
+    proved require kept_wording
+
+    kept_answers = tx.keeps_rule(
+      "only the client can answer",
+      question_rules.clients_answer(before, after, tx.user_id),
+    )
+    proved require kept_answers
+
+    kept_guesses = tx.keeps_rule(
+      "only the team can ask, guess or withdraw",
+      question_rules.developers_guess(before, after, tx.user_id),
+    )
+    proved require kept_guesses
   }
 }

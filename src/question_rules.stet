@@ -1,0 +1,52 @@
+// How questions may change. As in rules.stet, each function compares the State before a change with
+// the one after it.
+import server/private_rows { Private }
+import ./records { Question }
+import ./state { State }
+
+// Rules look inside every project's rows. A claim in main.stet keeps other code from calling this.
+pub fn inside<T: Copy + Owned>(stored: Private<T>) -> T {
+  stored.read(private_rows.read_as(stored.owner)) else panic("it's read as its owner")
+}
+
+// The last two rules below count on this one, and only look at what a question becomes.
+pub fn closed_questions_are_fixed(before: State, after: State) -> Bool {
+  after.questions.all_old_rows(before.questions, row => inside(row).status is :open)
+}
+
+pub fn questions_are_not_rewritten(before: State, after: State) -> Bool {
+  after.questions.all_changes(before.questions, ((project_id, _), old_row, new_row) => {
+    row = new_row else return false
+    row.owner == project_id and (old_row is not some(was) or goes_on_from(inside(was), inside(row)))
+  })
+}
+
+fn goes_on_from(was: Question, question: Question) -> Bool {
+  (question.wording, question.asker_id, question.asked_at)
+      == (was.wording, was.asker_id, was.asked_at)
+    and (has_same_guesses(was, question)
+      or question.earlier_guesses == was.earlier_guesses + [was.guess])
+}
+
+fn has_same_guesses(was: Question, question: Question) -> Bool {
+  question.guess == was.guess and question.earlier_guesses == was.earlier_guesses
+}
+
+pub fn clients_answer(before: State, after: State, user_id: Str) -> Bool {
+  after.questions.all_changes(before.questions, ((project_id, _), _, new_row) => {
+    row = new_row else return true
+    :answered(answer) = inside(row).status else return true
+    answer.author_id == user_id and before.part_of(project_id, user_id) == :client
+  })
+}
+
+// Every change but an answer is the team's, and is made in the name of whoever makes it.
+pub fn developers_guess(before: State, after: State, user_id: Str) -> Bool {
+  after.questions.all_changes(before.questions, ((project_id, _), old_row, new_row) => {
+    question = inside(new_row else return true)
+    is_own_guess = before.is_on_team(project_id, user_id) and question.guess.author_id == user_id
+    was = inside(old_row else return is_own_guess and question.asker_id == user_id)
+    if not has_same_guesses(was, question) { return is_own_guess }
+    question.status is :answered(_) or before.is_on_team(project_id, user_id)
+  })
+}

@@ -1,0 +1,72 @@
+// Each test breaks a rule on purpose, as those in state.tests do.
+import ./questions { worded }
+import ./records { Answer, Pick, Status }
+import ./state { broken_rule, staffed }
+
+pub fn pick(author_id: Str, option: Int) -> Pick {
+  Pick { option, reason: "", author_id, at: Moment.epoch() }
+}
+
+pub fn asked_by(asker_id: Str) -> Question {
+  Question {
+    wording: worded("Color?"),
+    asker_id,
+    asked_at: Moment.epoch(),
+    guess: pick(asker_id, 0),
+  }
+}
+
+pub fn answered_by(author_id: Str, option: Int) -> Question {
+  answer = Answer { choice: :option(option), note: "", author_id, at: Moment.epoch() }
+  Question { ..asked_by("dev"), status: :answered(answer) }
+}
+
+fn guessed_again(question: Question, author_id: Str) -> Question {
+  Question { ..question, guess: pick(author_id, 1), earlier_guesses: [question.guess] }
+}
+
+pub fn put_question(edit db: State, number: Int, question: Question) {
+  db.questions.put(("p", number), Private("p", question))
+}
+
+fn may_change(user_id: Str, was: Question?, question: Question) -> Bool {
+  var before = staffed()
+  if was is some(saved) { put_question(edit before, 1, saved) }
+  broken_rule(before, user_id, db => put_question(edit db, 1, question)) is none
+}
+
+test "only the client can answer, and only in their own name" {
+  (user_id, name) = (each("lead", "dev", "client", "stranger"), each("lead", "dev", "client"))
+  expect may_change(user_id, asked_by("dev"), answered_by(name, 0))
+    == (user_id == "client" and name == "client")
+  expect not may_change(user_id, none, answered_by(name, 0))
+}
+
+test "once the answer is saved, neither it nor the guess can be changed" {
+  (user_id, answered) = (each("lead", "dev", "client"), answered_by("client", 1))
+  expect not may_change(user_id, answered, guessed_again(answered, user_id))
+  expect not may_change(user_id, answered, answered_by("client", 0))
+  expect not may_change(user_id, answered, asked_by("dev"))
+}
+
+test "only the team can ask, guess or withdraw" {
+  (user_id, asked) = (each("lead", "client", "gone", "stranger"), asked_by("dev"))
+  is_on_team = user_id == "lead"
+  expect may_change(user_id, none, asked_by(user_id)) == is_on_team
+  expect may_change(user_id, asked, guessed_again(asked, user_id)) == is_on_team
+  expect may_change(user_id, asked, Question { ..asked, status: :withdrawn }) == is_on_team
+  expect not may_change(user_id, none, asked)
+  expect not may_change(user_id, asked, guessed_again(asked, "dev"))
+  expect not may_change(user_id, asked, guessed_again(answered_by("client", 1), user_id))
+}
+
+test "a question is never reworded, deleted or given away, and no guess is erased" {
+  asked = asked_by("dev")
+  expect not may_change("dev", asked, Question { ..asked, wording: worded("Size?") })
+  expect not may_change("dev", asked, Question { ..asked, guess: pick("dev", 1) })
+  var before = staffed()
+  put_question(edit before, 1, asked)
+  expect broken_rule(before, "dev", db => db.questions.remove(("p", 1))) is not none
+  expect broken_rule(before, "dev", db => db.questions.put(("p", 1), Private("q", asked)))
+    is not none
+}
