@@ -1,4 +1,5 @@
 import tasks
+import test_tabs { becomes_true, css }
 import server/scenarios { TestClient }
 import ./account { joined }
 import ./invitations { Cast, cast }
@@ -41,5 +42,34 @@ test "a question needs different options, and one of them as its guess" with sce
       expect dev.send(Server.questions.ask(id, worded("Color?"), guess, "")) fails e
         and e.message == "Choose one of the possible answers."
     }
+  })
+}
+
+test "a developer asks, and the client's open screen shows the question" with scenarios, test_tabs {
+  play(() => {
+    Cast { id, dev, carol, .. } = cast()
+    (tab, client) = (dev.open_tab("/projects/{id}"), carol.open_tab("/projects/{id}"))
+    expect client.is_visible("No questions are waiting for an answer.")
+    expect not client.is_visible("Ask a question")
+
+    tab.click("Ask a question")
+    tab.type("Question", "Which color?")
+    tab.click("Add an answer")
+    for (letter, text) in [("A", "Red"), ("B", "Green"), ("C", "Blue")] {
+      tab.type("Answer {letter}", text)
+    }
+
+    tab.click("Post the question")
+    expect tab.count(css(".field-error")) == 1 and tab.value("Question") == "Which color?"
+
+    // The guess has to stay with Blue when the row above it goes.
+    tab.click("Proceed on C")
+    tab.click("Remove answer A")
+    tab.type("Why that guess? (optional)", "It's in the logo.")
+    tab.click("Post the question")
+    expect tab.texts(css(".options .option-text")) == ["A Green", "B Blue"]
+    expect tab.texts(css(".guessed .option-text")) == ["B Blue"]
+    expect tab.is_visible("It's in the logo.")
+    expect becomes_true(3s, () => client.is_visible("Which color?"))
   })
 }

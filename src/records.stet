@@ -18,3 +18,6 @@ pub data Question {
   earlier_guesses: List<Pick> = [],
   status: Status = :open,
 } where 0 <= guess.option < wording.options.size
+
+// Every guess that has been made, oldest first.
+pub fn Question.guesses(self) -> List<Pick> { @earlier_guesses + [@guess] }

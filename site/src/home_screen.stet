@@ -54,7 +54,7 @@ view ProjectCard(listed: ListedProject) {
   <article class="card stack project">
     <div class="row">
       <hgroup>
-        <h2><a href="/projects/{listed.id}/people">{listed.settings.name}</a></h2>
+        <h2><a href="/projects/{listed.id}">{listed.settings.name}</a></h2>
         <p>"For {listed.settings.client}"</p>
       </hgroup>
       <span class="badge end">{listed.my_part.label}</span>

@@ -21,6 +21,12 @@ pub view ProjectLayout(project_id: Text, children: view()) at "/projects/{projec
         <p>"For {@project.settings.client}"</p>
       </hgroup>
       <nav>
+        <a
+          href="/projects/{project_id}"
+          aria-current={if @section is "" | "ask" | "questions" { "page" }}
+        >
+          <Icon name={icons.message_circle_question_mark}/>"Questions"
+        </a>
         <a href="/projects/{project_id}/people" aria-current={if @section == "people" { "page" }}>
           <Icon name={icons.users}/>"People"
         </a>

@@ -1,0 +1,5 @@
+.options { display: grid; gap: .5rem; padding: 0; list-style: none }
+li { display: flex; flex-wrap: wrap; align-items: center; gap: .5rem 1rem; padding: .625rem .875rem; border: 1px solid var(--border); border-radius: var(--radius) }
+li > div { flex: 1 1 14rem; display: grid; gap: .125rem }
+li p { display: flex; flex-wrap: wrap; align-items: baseline; gap: .25rem .625rem }
+.guessed { border-color: var(--ring); border-style: dashed; background: var(--selected) }

@@ -1,0 +1,25 @@
+// The queries behind a project's first screen, and behind each question's.
+import server/backend { User }
+import ./access
+import ./logbook { Logbook, ShownGuess, ShownQuestion }
+import ./state { State }
+
+pub data Board { open: List<ShownQuestion> }
+
+export query get(user: User, db: State, project_id: Text) -> Board {
+  book = Logbook(db, access.viewer(db, user, project_id, :see))
+  Board { open: book.open_questions().map(number => book.show(db, number)) }
+}
+
+// `guesses` has every guess that has been made, oldest first.
+pub data Story { question: ShownQuestion, guesses: List<ShownGuess> }
+
+export query story(user: User, db: State, project_id: Text, number: Int) -> Story {
+  viewer = access.viewer(db, user, project_id, :see)
+  question = viewer.question(db, number)
+  book = Logbook(db, viewer)
+  Story {
+    question: book.show(db, number),
+    guesses: question.guesses().map(pick => logbook.show_guess(db, question, pick)),
+  }
+}

@@ -1,0 +1,65 @@
+// A project's log, read once for a query, and its questions as the screens show them.
+import ./access { Viewer }
+import ./account
+import ./records { Pick, Question }
+import ./state { State }
+
+pub type Logbook { pub readonly questions: Map<Int, Question> }
+
+pub fn Logbook.new(db: State, viewer: Viewer) -> Logbook {
+  Logbook { questions: viewer.questions(db) }
+}
+
+// Their numbers, oldest first.
+pub fn Logbook.open_questions(self) -> List<Int> {
+  var numbers = List<Int>()
+  for number, question in @questions {
+    if question.status is :open { numbers.push(number) }
+  }
+
+  numbers
+}
+
+pub data ShownGuess { option: Int, text: Text, reason: Text, author: Text, at: Moment }
+pub data ShownOption { key position: Int, text: Text }
+
+pub data ShownQuestion {
+  key number: Int,
+  title: Text,
+  context: Text,
+  asker: Text,
+  asked_at: Moment,
+  options: List<ShownOption>,
+  guess: ShownGuess,
+}
+
+pub fn Logbook.question(self, number: Int) -> read Question {
+  @questions.get(number) else panic("a question is never deleted")
+}
+
+pub fn Logbook.show(self, db: State, number: Int) -> ShownQuestion {
+  question = @question(number)
+  options = question.wording.options
+  ShownQuestion {
+    number,
+    title: question.wording.title,
+    context: question.wording.context,
+    asker: account.name_of(db, question.asker_id),
+    asked_at: question.asked_at,
+    options: List.filled_by(options.size, position => ShownOption {
+      position,
+      text: options[position],
+    }),
+    guess: show_guess(db, question, question.guess),
+  }
+}
+
+pub fn show_guess(db: State, question: Question, pick: Pick) -> ShownGuess {
+  ShownGuess {
+    option: pick.option,
+    text: question.wording.options[pick.option],
+    reason: pick.reason,
+    author: account.name_of(db, pick.author_id),
+    at: pick.at,
+  }
+}
