@@ -4,7 +4,7 @@ import calls
 import server/backend { User }
 import server/private_rows { Private, Reader }
 import ../share/project { Part, Settings }
-import ./records { Question }
+import ./records { Question, Work }
 import ./state { Invitation, Seat, State }
 
 // Someone who is on a project. Only this module can make one, so an export can't skip the check.
@@ -112,4 +112,11 @@ pub fn Viewer.questions(self, db: State) -> Map<Int, Question> {
   var questions = Map<Int, Question>()
   for row in db.questions.all().under(@project_id) { questions[row.key().1] = @open(row.value()) }
   questions
+}
+
+// By id, oldest first.
+pub fn Viewer.all_work(self, db: State) -> Map<Text, Work> {
+  var work = Map<Text, Work>()
+  for row in db.work.all().under(@project_id) { work[row.key().1] = @open(row.value()) }
+  work
 }

@@ -9,6 +9,7 @@ import ./people { invited }
 import ./projects { portal }
 import ./questions { ask_about }
 import ./team { id_of }
+import ./work { log_on }
 
 // This fails if a user can see or change what's another's, or use what's only for staff. It finds
 // each export by itself, so keep it when you replace the example. If the app is meant to share
@@ -74,6 +75,6 @@ fn project_people(lead: TestClient, name: Str) -> List<TestClient> {
     "client-{name}",
     :client,
   )
-  _ = ask_about(lead, id, "What color is {name}?")
+  log_on(lead, id, 2, [ask_about(lead, id, "What color is {name}?")])
   [lead, client]
 }

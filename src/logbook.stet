@@ -1,13 +1,24 @@
 // A project's log, read once for a query, and its questions as the screens show them.
+import ../share/standing { Answers, Guess, Verdict, verdict }
 import ./access { Viewer }
 import ./account
 import ./records { Pick, Question }
 import ./state { State }
 
-pub type Logbook { pub readonly questions: Map<Int, Question> }
+pub type Logbook { pub readonly questions: Map<Int, Question>, pub readonly answers: Answers }
 
 pub fn Logbook.new(db: State, viewer: Viewer) -> Logbook {
-  Logbook { questions: viewer.questions(db) }
+  questions = viewer.questions(db)
+  Logbook { answers: answers_in(questions), questions }
+}
+
+pub fn answers_in(questions: Map<Int, Question>) -> Answers {
+  var answers = Answers()
+  for number, question in questions {
+    if question.status is :answered(answer) { answers[number] = answer.choice }
+  }
+
+  answers
 }
 
 // Their numbers, oldest first.
@@ -61,5 +72,18 @@ pub fn show_guess(db: State, question: Question, pick: Pick) -> ShownGuess {
     reason: pick.reason,
     author: account.name_of(db, pick.author_id),
     at: pick.at,
+  }
+}
+
+// A guess that work is built on, with its question's title and its option's text.
+pub data Basis { guess: Guess, title: Text, text: Text, verdict: Verdict }
+
+pub fn Logbook.basis(self, guess: Guess) -> Basis {
+  wording = @question(guess.question).wording
+  Basis {
+    guess,
+    title: wording.title,
+    text: wording.options[guess.option],
+    verdict: verdict(guess, @answers),
   }
 }

@@ -1,6 +1,8 @@
 // The rows of a project's log. State keeps each of them private to its project.
-import ../share/standing { Choice }
+import ../share/hours { DayHours }
+import ../share/standing { Choice, Guess }
 import ../share/wording { Remark, Wording }
+import ../share/work_details { WorkDetails }
 
 // The option that someone picked for the team to proceed on.
 pub data Pick { option: Int, reason: Remark, author_id: Text, at: Moment }
@@ -21,3 +23,20 @@ pub data Question {
 
 // Every guess that has been made, oldest first.
 pub fn Question.guesses(self) -> List<Pick> { @earlier_guesses + [@guess] }
+
+// Whether the team has proceeded on this option, now or earlier.
+pub fn Question.was_guessed(self, option: Int) -> Bool {
+  @guess.option == option or @earlier_guesses.any(pick => pick.option == option)
+}
+
+// Work names the option that each of its guesses had, and not just the question, so it stays on
+// that option if the team changes its guess. `first_hours` is what was logged before any
+// correction.
+pub data Work {
+  details: WorkDetails,
+  guesses: List<Guess>,
+  author_id: Text,
+  logged_at: Moment,
+  first_hours: DayHours,
+  is_redone: Bool = false,
+} where not guesses.is_empty()

@@ -6,9 +6,10 @@ import server/saved_state
 import server/store
 import ../share/project { Part, Settings }
 import ./question_rules
-import ./records { Question }
+import ./records { Question, Work }
 import ./roles { Role }
 import ./rules
+import ./work_rules
 
 pub type UserName = Text
   where not it.is_blank() and it.char_count() <= 100, "Enter a name of up to 100 characters."
@@ -50,6 +51,7 @@ pub type State {
 
   // A private row's owner is its project, whose id also begins its key.
   pub questions: store.Table<(Text, Int), Private<Question>> = store.Table(),  // by number
+  pub work: store.Table<(Text, Text), Private<Work>> = store.Table(),          // by id
 }
 
 pub State is store.Tables
@@ -93,7 +95,7 @@ pub State is saved_state.Stored {
   // nothing is saved. Each `proved require` has `stet prove` show that no change breaks its rule.
   fn rules(before: State, after: State, edit tx: saved_state.Tx) {
     // A new table won't compile until it's listed here, as a reminder to give it a rule.
-    State { names, addresses, projects: _, seats: _, invitations: _, questions: _ } = after
+    State { names, addresses, projects: _, seats: _, invitations: _, questions: _, work: _ } = after
 
     only_own_name = names.all_changes(before.names, (member_id, _, _) => member_id == tx.user_id)
     tx.guard_rule(
@@ -150,5 +152,17 @@ pub State is saved_state.Stored {
       question_rules.developers_guess(before, after, tx.user_id),
     )
     proved require kept_guesses
+
+    kept_authors = tx.keeps_rule(
+      "nobody logs, corrects or deletes work in someone else's name",
+      work_rules.authors_keep_their_work(before, after, tx.user_id),
+    )
+    proved require kept_authors
+
+    kept_bases = tx.keeps_rule(
+      "work is built on guesses that were really made, and stays on them",
+      work_rules.work_stays_on_its_guesses(before, after),
+    )
+    proved require kept_bases
   }
 }

@@ -1,0 +1,78 @@
+// Logging hours of work against the guesses that it's built on.
+import calls
+import server/backend { Tx, User }
+import server/private_rows { Private }
+import ../share/standing { Guess, Standing, standing }
+import ../share/work_details { WorkDetails }
+import ./access { Viewer }
+import ./local_time
+import ./logbook { Logbook, Basis }
+import ./records { Work }
+import ./state { State }
+
+// `is_current` marks the guess that the team is proceeding on while it waits for an answer.
+pub data Candidate { basis: Basis, is_current: Bool }
+
+// Every guess that work can be logged against, with the newest question first.
+export query candidates(user: User, db: State, project_id: Text) -> List<Candidate> {
+  book = Logbook(db, access.viewer(db, user, project_id, :build))
+  var found = List<Candidate>()
+  for number, question in book.questions {
+    if question.status is :withdrawn { continue }
+    for option in 0..question.wording.options.size {
+      if not question.was_guessed(option) { continue }
+      is_current = question.status is :open and option == question.guess.option
+      found.push(Candidate { basis: book.basis(Guess { question: number, option }), is_current })
+    }
+  }
+
+  found.sorted_by(candidate => -candidate.basis.guess.question)
+}
+
+// Returns how the work stands, which an answer may already have decided.
+export mutation log(
+  user: User,
+  edit db: State,
+  edit tx: Tx,
+  project_id: Text,
+  details: WorkDetails,
+  guesses: List<Guess>,
+) -> Standing {
+  viewer = access.viewer(db, user, project_id, :build)
+  check_day(db, viewer, details, tx.now)
+  check_guesses(db, viewer, guesses)
+  work = Work {
+    details,
+    guesses,
+    author_id: user.id,
+    logged_at: tx.now,
+    first_hours: details.hours,
+  }
+
+  db.work.insert((project_id, tx.new_id()), Private(project_id, work))
+  standing(guesses, logbook.answers_in(viewer.questions(db)))
+}
+
+fn check_day(db: State, viewer: Viewer, details: WorkDetails, now: Moment) {
+  if details.day > local_time.today(viewer.settings(db).team_place, now) {
+    fail calls.invalid("That day hasn't begun yet.", field: "day")
+  }
+}
+
+fn check_guesses(db: State, viewer: Viewer, guesses: [Guess]) {
+  if guesses.is_empty() {
+    fail calls.invalid("Tick at least one guess that this work is built on.")
+  }
+
+  if Set.of(guesses.map(guess => guess.question)).size < guesses.size {
+    fail calls.invalid("Tick only one guess for each question. Log the rest as another entry.")
+  }
+
+  for guess in guesses {
+    question = viewer.question(db, guess.question)
+    if question.status is :withdrawn { fail calls.invalid("Q{guess.question} has been withdrawn.") }
+    if not question.was_guessed(guess.option) {
+      fail calls.invalid("The team never proceeded on that answer to Q{guess.question}.")
+    }
+  }
+}

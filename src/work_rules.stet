@@ -1,0 +1,40 @@
+// How logged work may change. As in rules.stet, each function compares the State before a change
+// with the one after it.
+import ../share/standing { Guess }
+import ./question_rules { inside }
+import ./records { Question, Work }
+import ./state { State }
+
+// A teammate may only tick the work off as redone, or take that back.
+pub fn authors_keep_their_work(before: State, after: State, user_id: Str) -> Bool {
+  after.work.all_changes(before.work, ((project_id, _), old_row, new_row) => {
+    (was, work) = (old_row.map(row => inside(row)), new_row.map(row => inside(row)))
+    is_own = (was?.author_id else user_id) == user_id and (work?.author_id else user_id) == user_id
+    before.is_on_team(project_id, user_id) and (is_own or was?.details == work?.details)
+  })
+}
+
+pub fn work_stays_on_its_guesses(before: State, after: State) -> Bool {
+  after.work.all_changes(before.work, ((project_id, _), old_row, new_row) => {
+    row = new_row else return true
+    work = inside(row)
+    row.owner == project_id and match old_row {
+      some(was) => has_same_origin(inside(was), work)
+      none => work.guesses.all(guess => was_made(after, project_id, guess))
+    }
+  })
+}
+
+fn has_same_origin(was: Work, work: Work) -> Bool {
+  work == Work { ..was, details: work.details, is_redone: work.is_redone }
+}
+
+fn was_made(db: State, project_id: Str, guess: Guess) -> Bool {
+  question_of(db, project_id, guess) is some(question)
+    and question.status is not :withdrawn
+    and question.was_guessed(guess.option)
+}
+
+fn question_of(db: State, project_id: Str, guess: Guess) -> Question? {
+  inside(try db.questions.get((project_id, guess.question)))
+}

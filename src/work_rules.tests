@@ -1,0 +1,50 @@
+// Each test breaks a rule on purpose, as those in state.tests do.
+import server/private_rows { Private }
+import ./question_rules { answered_by, asked_by, put_question }
+import ./state { broken_rule, staffed }
+import ./work { details_of }
+
+fn work_by(author_id: Str, question: Int = 1, option: Int = 0) -> Work {
+  guesses = [Guess { question, option }]
+  Work { details: details_of(4), guesses, author_id, logged_at: Moment.epoch(), first_hours: 4 }
+}
+
+// Q1 and Q2 are open, Q3 is withdrawn, Q4 is confirmed and Q5 was guessed wrong.
+fn with_questions() -> State {
+  var db = staffed()
+  for number in 1..=2 { put_question(edit db, number, asked_by("dev")) }
+  put_question(edit db, 3, Question { ..asked_by("dev"), status: :withdrawn })
+  put_question(edit db, 4, answered_by("client", 0))
+  put_question(edit db, 5, answered_by("client", 1))
+  db
+}
+
+fn set_work(edit db: State, work: Work?) {
+  if work is some(saved) {
+    db.work.put(("p", "w"), Private("p", saved))
+  } else {
+    db.work.remove(("p", "w"))
+  }
+}
+
+fn may_change(user_id: Str, was: Work?, work: Work?) -> Bool {
+  var before = with_questions()
+  set_work(edit before, was)
+  broken_rule(before, user_id, db => set_work(edit db, work)) is none
+}
+
+test "nobody logs, corrects or deletes work in someone else's name" {
+  (user_id, work) = (each("dev", "lead", "client", "gone"), work_by("dev"))
+  expect may_change(user_id, none, work) == (user_id == "dev")
+  expect may_change(user_id, work, Work { ..work, details: details_of(1) }) == (user_id == "dev")
+  expect may_change(user_id, work, none) == (user_id == "dev")
+  expect may_change(user_id, none, work_by(user_id)) == (user_id is "dev" | "lead")
+  expect not may_change("lead", work, work_by("lead"))
+}
+
+test "work is built on guesses that were really made, and stays on them" {
+  expect not may_change("dev", none, work_by("dev", option: 1))
+  expect not may_change("dev", none, work_by("dev", question: each(3, 9)))
+  expect not may_change("dev", work_by("dev"), work_by("dev", question: 2))
+  expect not may_change("dev", work_by("dev"), Work { ..work_by("dev"), first_hours: 1 })
+}
