@@ -13,3 +13,8 @@ pub fn number(hours: Hours) -> Text {
 pub fn text(hours: Hours) -> Text { "{number(hours)} h" }
 
 expect [text(0), text(0.25), text(2.5), text(100)] == ["0 h", "0.25 h", "2.5 h", "100 h"]
+
+// For the width of a bar. It's rounded down, and is 0 if the whole is.
+pub fn percent(part: Hours, whole: Hours) -> Int {
+  if whole == 0 { 0 } else { part.units * 100 / whole.units }
+}

@@ -3,6 +3,9 @@
 /* The build works out the page's colors from this one. `stet doc PAGE-PARTS.look` has the other settings, and the classes. */
 @palette { color: #4f46b8 }
 
+/* Each standing has one color, wherever it's drawn. */
+:root { --safe: var(--success-mark); --at-risk: var(--warning-mark); --rework: var(--destructive-fill) }
+
 .sign-in { width: 100%; max-width: 24rem; margin-inline: auto }
 .signed-out { visibility: hidden }
 .sign-in-again { width: 26rem; border: 0; background: none; box-shadow: none }

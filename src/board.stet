@@ -3,12 +3,13 @@ import server/backend { User }
 import ./access
 import ./logbook { Logbook, ShownGuess, ShownQuestion }
 import ./state { State }
+import ./tally { Totals }
 
-pub data Board { open: List<ShownQuestion> }
+pub data Board { totals: Totals, open: List<ShownQuestion> }
 
 export query get(user: User, db: State, project_id: Text) -> Board {
   book = Logbook(db, access.viewer(db, user, project_id, :see))
-  Board { open: book.open_questions().map(number => book.show(db, number)) }
+  Board { totals: book.totals(), open: book.ranking().map(stake => book.show(db, stake.question)) }
 }
 
 // `guesses` has every guess that has been made, oldest first.

@@ -1,15 +1,24 @@
 // A project's log, read once for a query, and its questions as the screens show them.
+import ../share/hours { Hours }
 import ../share/standing { Answers, Guess, Verdict, verdict }
 import ./access { Viewer }
 import ./account
-import ./records { Pick, Question }
+import ./records { Pick, Question, Work }
 import ./state { State }
+import ./tally { Effort, Stake, Totals }
 
-pub type Logbook { pub readonly questions: Map<Int, Question>, pub readonly answers: Answers }
+pub type Logbook {
+  pub readonly questions: Map<Int, Question>,  // by number
+  pub readonly work: Map<Text, Work>,          // by id
+  pub readonly answers: Answers,
+  efforts: List<Effort>,
+}
 
 pub fn Logbook.new(db: State, viewer: Viewer) -> Logbook {
-  questions = viewer.questions(db)
-  Logbook { answers: answers_in(questions), questions }
+  (questions, work) = (viewer.questions(db), viewer.all_work(db))
+  answers = answers_in(questions)
+  efforts = work.map((_, entry) => Effort { hours: entry.details.hours, guesses: entry.guesses })
+  Logbook { questions, work, answers, efforts }
 }
 
 pub fn answers_in(questions: Map<Int, Question>) -> Answers {
@@ -21,14 +30,16 @@ pub fn answers_in(questions: Map<Int, Question>) -> Answers {
   answers
 }
 
-// Their numbers, oldest first.
-pub fn Logbook.open_questions(self) -> List<Int> {
+pub fn Logbook.totals(self) -> Totals { tally.totals(@efforts, @answers) }
+
+// The open questions, with the most hours at stake first.
+pub fn Logbook.ranking(self) -> List<Stake> {
   var numbers = List<Int>()
   for number, question in @questions {
     if question.status is :open { numbers.push(number) }
   }
 
-  numbers
+  tally.ranked(numbers, @efforts, @answers)
 }
 
 pub data ShownGuess { option: Int, text: Text, reason: Text, author: Text, at: Moment }
@@ -42,6 +53,7 @@ pub data ShownQuestion {
   asked_at: Moment,
   options: List<ShownOption>,
   guess: ShownGuess,
+  at_stake: Hours,
 }
 
 pub fn Logbook.question(self, number: Int) -> read Question {
@@ -62,6 +74,7 @@ pub fn Logbook.show(self, db: State, number: Int) -> ShownQuestion {
       text: options[position],
     }),
     guess: show_guess(db, question, question.guess),
+    at_stake: tally.hours_at_stake(number, @efforts, @answers),
   }
 }
 

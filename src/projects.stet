@@ -3,15 +3,28 @@ import calls { Edit }
 import server/backend { Tx, User }
 import ../share/project { Part, Settings }
 import ./access
+import ./logbook { Logbook }
 import ./state { Project, Seat, State }
+import ./tally { Totals }
 
-pub data ListedProject { key id: Text, settings: Settings, my_part: Part }
+pub data ListedProject {
+  key id: Text,
+  settings: Settings,
+  my_part: Part,
+  open_questions: Int,
+  totals: Totals,
+}
 
 export query mine(user: User, db: State) -> List<ListedProject> {
-  access.viewers(db, user).map(viewer => ListedProject {
-    id: viewer.project_id,
-    settings: viewer.settings(db),
-    my_part: viewer.part,
+  access.viewers(db, user).map(viewer => {
+    book = Logbook(db, viewer)
+    ListedProject {
+      id: viewer.project_id,
+      settings: viewer.settings(db),
+      my_part: viewer.part,
+      open_questions: book.ranking().size,
+      totals: book.totals(),
+    }
   })
 }
 

@@ -2,3 +2,16 @@
 h3 a { color: inherit; text-decoration: none }
 h3 a:hover { text-decoration: underline }
 .proceeding { display: flex; flex-wrap: wrap; align-items: baseline; gap: .25rem .625rem }
+
+.ranking > li { display: grid; grid-template-columns: 6rem minmax(0, 1fr); gap: 1.25rem; align-items: start }
+.ranking .stack { --gap: .75rem }
+.stake { display: grid; line-height: 1.25 }
+.stake strong { font-size: 1.5rem; font-variant-numeric: tabular-nums; letter-spacing: -.02em; color: var(--warning); white-space: nowrap }
+.stake small, .stake.idle strong { color: var(--muted-foreground) }
+.gauge { height: .375rem; margin-top: .5rem; border-radius: 1rem; background: var(--secondary); overflow: hidden }
+.gauge > div { height: 100%; background: var(--at-risk) }
+
+@media (max-width: 40rem) {
+  .ranking > li { grid-template-columns: minmax(0, 1fr); gap: .75rem }
+  .stake { grid-template-columns: auto auto 1fr; gap: .5rem; align-items: baseline }
+}

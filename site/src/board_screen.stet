@@ -1,14 +1,17 @@
 // A project's first screen, which has its open questions.
 import icons { Icon }
+import ../../share/hours { Hours }
 import ../../src/board
 import ../../src/logbook { ShownQuestion }
 import ../../src/projects
 import ./project_layout { ProjectLayout }
 import ./question_parts { Byline, OptionText }
+import ./totals { TotalsPanel }
 
 view BoardScreen(project_id: Text) at "/projects/{project_id}" in ProjectLayout {
   live project = await Server.projects.open(project_id)
   live board = await Server.board.get(project_id)
+  live most_at_stake = @board.open.first()?.at_stake else 0
 
   <title>{@project.settings.name}</title>
   <main class="flow">
@@ -25,22 +28,33 @@ view BoardScreen(project_id: Text) at "/projects/{project_id}" in ProjectLayout 
         </a>
       }
     </header>
+    <TotalsPanel totals={@board.totals}/>
     <section>
-      <h2>"Open questions"</h2>
+      <hgroup>
+        <h2>"Open questions"</h2>
+        <p>
+          "Ranked by the hours at stake. Work that rests on several guesses is at stake on each."
+        </p>
+      </hgroup>
       if @board.open.is_empty() {
         <p class="empty">"No questions are waiting for an answer."</p>
       }
       <ol class="ranking">
         for question in @board.open {
-          <QuestionCard project_id={project_id} question={question}/>
+          <QuestionCard project_id={project_id} question={question} most={@most_at_stake}/>
         }
       </ol>
     </section>
   </main>
 }
 
-view QuestionCard(project_id: Text, question: ShownQuestion) {
+view QuestionCard(project_id: Text, question: ShownQuestion, most: Hours) {
   <li class="card">
+    <div class="stake" class.idle={question.at_stake == 0}>
+      <strong>{hours.text(question.at_stake)}</strong>
+      <small>"at stake"</small>
+      <div class="gauge"><div style.width="{hours.percent(question.at_stake, most)}%"></div></div>
+    </div>
     <div class="stack">
       <hgroup>
         <h3><a href="/projects/{project_id}/questions/{question.number}">{question.title}</a></h3>

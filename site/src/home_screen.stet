@@ -9,6 +9,7 @@ import ../../src/invitations { Offer }
 import ../../src/projects { ListedProject }
 import ./layout { Lobby }
 import ./settings_fields { SettingsFields }
+import ./totals { TotalsBar, TotalsLegend }
 
 view Home() at "/" in Lobby {
   live mine = await Server.projects.mine()
@@ -59,6 +60,9 @@ view ProjectCard(listed: ListedProject) {
       </hgroup>
       <span class="badge end">{listed.my_part.label}</span>
     </div>
+    <p class="waiting">"{listed.open_questions.with_noun("question", "questions")} waiting"</p>
+    <TotalsBar totals={listed.totals}/>
+    <TotalsLegend totals={listed.totals}/>
   </article>
 }
 
