@@ -1,11 +1,12 @@
 // Whether work is safe, still at risk or in need of rework.
+import ./wording { Line }
 
 // One of a question's possible answers, taken as true. Questions are numbered from 1 within their
 // project, and options from 0 within their question.
 pub data Guess { question: Int, option: Int }
 
 // What the client chose: one of the options, or an answer of their own.
-pub type Choice = option(Int) | other(Text)
+pub type Choice = option(Int) | other(Line)
 
 // The choice for each question that has been answered, by number.
 pub type Answers = Map<Int, Choice>

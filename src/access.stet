@@ -97,26 +97,36 @@ pub fn invitation(db: State, project_id: Str, address: Str) -> Invitation {
 // ## The log
 // Everyone on a project may read all of its log.
 
-fn Viewer.open<T: Copy + Owned>(self, stored: Private<T>) -> T {
+fn Viewer.inside<T: Copy + Owned>(self, stored: Private<T>) -> T {
   stored.read(@reader) else panic("a row's key begins with its owner")
 }
 
 pub fn Viewer.question(self, db: State, number: Int) -> Question {
   stored =
     db.questions.get((@project_id, number)) else fail calls.not_found("There's no such question.")
-  @open(stored)
+  @inside(stored)
+}
+
+// A question that can still be changed.
+pub fn Viewer.open_question(self, db: State, number: Int) -> Question {
+  question = @question(db, number)
+  match question.status {
+    :open => question
+    :answered(_) => fail calls.invalid("Q{number} has already been answered, and that's final.")
+    :withdrawn => fail calls.invalid("Q{number} has been withdrawn.")
+  }
 }
 
 // By number, oldest first.
 pub fn Viewer.questions(self, db: State) -> Map<Int, Question> {
   var questions = Map<Int, Question>()
-  for row in db.questions.all().under(@project_id) { questions[row.key().1] = @open(row.value()) }
+  for row in db.questions.all().under(@project_id) { questions[row.key().1] = @inside(row.value()) }
   questions
 }
 
 // By id, oldest first.
 pub fn Viewer.all_work(self, db: State) -> Map<Text, Work> {
   var work = Map<Text, Work>()
-  for row in db.work.all().under(@project_id) { work[row.key().1] = @open(row.value()) }
+  for row in db.work.all().under(@project_id) { work[row.key().1] = @inside(row.value()) }
   work
 }

@@ -3,6 +3,7 @@ import server/scenarios { TestClient, anonymous }
 import server/two_worlds
 import ../share/project { Settings }
 import ./account { joined, signed_in }
+import ./answers { choose }
 import ./invitations { invite, seated }
 import ./main { play }
 import ./people { invited }
@@ -76,5 +77,7 @@ fn project_people(lead: TestClient, name: Str) -> List<TestClient> {
     :client,
   )
   log_on(lead, id, 2, [ask_about(lead, id, "What color is {name}?")])
+  choose(client, id, 1, 1)
+  log_on(lead, id, 3, [ask_about(lead, id, "What size is {name}?")])
   [lead, client]
 }

@@ -1,7 +1,8 @@
 // The queries behind a project's first screen, and behind each question's.
 import server/backend { User }
 import ./access
-import ./logbook { Logbook, ShownGuess, ShownQuestion }
+import ./logbook { Logbook }
+import ./shown_questions { ShownGuess, ShownQuestion }
 import ./state { State }
 import ./tally { Totals }
 
@@ -9,7 +10,10 @@ pub data Board { totals: Totals, open: List<ShownQuestion> }
 
 export query get(user: User, db: State, project_id: Text) -> Board {
   book = Logbook(db, access.viewer(db, user, project_id, :see))
-  Board { totals: book.totals(), open: book.ranking().map(stake => book.show(db, stake.question)) }
+  Board {
+    totals: book.totals(),
+    open: book.ranking().map(stake => ShownQuestion(db, book, stake.question)),
+  }
 }
 
 // `guesses` has every guess that has been made, oldest first.
@@ -20,7 +24,7 @@ export query story(user: User, db: State, project_id: Text, number: Int) -> Stor
   question = viewer.question(db, number)
   book = Logbook(db, viewer)
   Story {
-    question: book.show(db, number),
-    guesses: question.guesses().map(pick => logbook.show_guess(db, question, pick)),
+    question: ShownQuestion(db, book, number),
+    guesses: question.guesses().map(pick => ShownGuess(db, question, pick)),
   }
 }

@@ -1,9 +1,7 @@
-// A project's log, read once for a query, and its questions as the screens show them.
-import ../share/hours { Hours }
+// A project's log, read once for a query.
 import ../share/standing { Answers, Guess, Verdict, verdict }
 import ./access { Viewer }
-import ./account
-import ./records { Pick, Question, Work }
+import ./records { Question, Work }
 import ./state { State }
 import ./tally { Effort, Stake, Totals }
 
@@ -42,50 +40,13 @@ pub fn Logbook.ranking(self) -> List<Stake> {
   tally.ranked(numbers, @efforts, @answers)
 }
 
-pub data ShownGuess { option: Int, text: Text, reason: Text, author: Text, at: Moment }
-pub data ShownOption { key position: Int, text: Text }
-
-pub data ShownQuestion {
-  key number: Int,
-  title: Text,
-  context: Text,
-  asker: Text,
-  asked_at: Moment,
-  options: List<ShownOption>,
-  guess: ShownGuess,
-  at_stake: Hours,
-}
-
 pub fn Logbook.question(self, number: Int) -> read Question {
   @questions.get(number) else panic("a question is never deleted")
 }
 
-pub fn Logbook.show(self, db: State, number: Int) -> ShownQuestion {
-  question = @question(number)
-  options = question.wording.options
-  ShownQuestion {
-    number,
-    title: question.wording.title,
-    context: question.wording.context,
-    asker: account.name_of(db, question.asker_id),
-    asked_at: question.asked_at,
-    options: List.filled_by(options.size, position => ShownOption {
-      position,
-      text: options[position],
-    }),
-    guess: show_guess(db, question, question.guess),
-    at_stake: tally.hours_at_stake(number, @efforts, @answers),
-  }
-}
-
-pub fn show_guess(db: State, question: Question, pick: Pick) -> ShownGuess {
-  ShownGuess {
-    option: pick.option,
-    text: question.wording.options[pick.option],
-    reason: pick.reason,
-    author: account.name_of(db, pick.author_id),
-    at: pick.at,
-  }
+// The work that's built on any of this question's options.
+pub fn Logbook.efforts_on(self, number: Int) -> List<Effort> {
+  @efforts.filter(effort => effort.guesses.any(guess => guess.question == number))
 }
 
 // A guess that work is built on, with its question's title and its option's text.

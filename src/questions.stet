@@ -31,7 +31,7 @@ export mutation ask(
   number
 }
 
-fn check_option(wording: Wording, option: Int) {
+pub fn check_option(wording: Wording, option: Int) {
   if not (0 <= option < wording.options.size) {
     fail calls.invalid("Choose one of the possible answers.")
   }

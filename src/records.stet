@@ -24,6 +24,17 @@ pub data Question {
 // Every guess that has been made, oldest first.
 pub fn Question.guesses(self) -> List<Pick> { @earlier_guesses + [@guess] }
 
+pub fn Question.answer(self) -> Answer? {
+  if @status is :answered(answer) { answer } else { none }
+}
+
+pub fn Question.text_of(self, choice: Choice) -> Text {
+  match choice {
+    :option(option) => @wording.options[option]
+    :other(text) => text
+  }
+}
+
 // Whether the team has proceeded on this option, now or earlier.
 pub fn Question.was_guessed(self, option: Int) -> Bool {
   @guess.option == option or @earlier_guesses.any(pick => pick.option == option)

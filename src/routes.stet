@@ -4,6 +4,7 @@ import server/http
 import ./account
 import ./account_mail
 import ./projects
+import ./answers
 import ./board
 import ./invitations
 import ./people
@@ -24,6 +25,7 @@ pub fn config() -> http.Config {
 pub fn add(edit router: backend.Router) {
   account.add_routes(edit router)
   projects.add_routes(edit router)
+  answers.add_routes(edit router)
   board.add_routes(edit router)
   invitations.add_routes(edit router)
   people.add_routes(edit router)

@@ -2,7 +2,7 @@
 import icons { Icon }
 import ../../share/hours { Hours }
 import ../../src/board
-import ../../src/logbook { ShownQuestion }
+import ../../src/shown_questions { ShownQuestion }
 import ../../src/projects
 import ./project_layout { ProjectLayout }
 import ./question_parts { Byline, OptionText }

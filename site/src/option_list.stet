@@ -1,5 +1,5 @@
 // A question's possible answers.
-import ../../src/logbook { ShownOption, ShownQuestion }
+import ../../src/shown_questions { ShownOption, ShownQuestion }
 import ./question_parts { OptionText }
 
 pub view OptionList(question: ShownQuestion) {

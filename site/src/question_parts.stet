@@ -1,7 +1,7 @@
 // The pieces of a question that several screens show.
 import widgets/relative_time { RelativeTime }
 import ../../share/wording
-import ../../src/logbook { ShownQuestion }
+import ../../src/shown_questions { ShownQuestion }
 
 pub view Byline(question: ShownQuestion) {
   <p class="byline">

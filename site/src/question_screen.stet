@@ -2,7 +2,7 @@
 import avatar { Avatar }
 import widgets/relative_time { RelativeTime }
 import ../../src/board
-import ../../src/logbook { ShownGuess }
+import ../../src/shown_questions { ShownGuess }
 import ./option_list { OptionList }
 import ./project_layout { ProjectLayout }
 import ./question_parts { Byline, OptionText }

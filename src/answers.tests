@@ -1,0 +1,86 @@
+import tasks
+import server/scenarios { TestClient, kill, start }
+import ./account { joined, signed_in }
+import ./board { busy_cast }
+import ./invitations { Cast, seated }
+import ./main { play }
+import ./tally { Totals }
+import ./work { log_on }
+
+pub fn as_shown(viewer: TestClient, project_id: Str, number: Int) -> Seen<ShownQuestion> {
+  Seen.of(viewer.send(Server.board.story(project_id, number)).question)
+}
+
+pub fn choose(client: TestClient, project_id: Str, number: Int, option: Int) {
+  client.send(
+    Server.answers.give(project_id, as_shown(client, project_id, number), :option(option), "")
+  )
+}
+
+pub fn totals_of(viewer: TestClient, project_id: Str) -> Totals {
+  viewer.send(Server.board.get(project_id)).totals
+}
+
+test "only the client can answer" with scenarios {
+  play(() => {
+    Cast { id, asha, dev, carol } = busy_cast()
+    giving = Server.answers.give(id, as_shown(carol, id, 1), :option(0), "")
+    for person in [asha, dev] {
+      expect person.send(giving) fails e and e.message == "Only the client can answer a question."
+    }
+
+    for stranger in [joined("mal"), signed_in("admin")] {
+      expect stranger.send(giving) fails e and e.kind is :not_found
+    }
+
+    carol.send(giving)
+  })
+}
+
+test "an answer is one of the options, or else something that's really different" with scenarios {
+  play(() => {
+    Cast { id, carol, .. } = busy_cast()
+    seen = as_shown(carol, id, 1)
+    expect choose(carol, id, 1, 3) fails e and e.message == "Choose one of the possible answers."
+    expect carol.send(Server.answers.give(id, seen, :other("Red "), "")) fails e
+      and e.message.contains("That's answer A.")
+    carol.send(Server.answers.give(id, seen, :other("Purple"), ""))
+    expect totals_of(carol, id) == Totals { at_risk: 12, rework: 3 }
+  })
+}
+
+test "of two clients who answer at once, the second is told that it's been answered"
+    with scenarios {
+  play(() => {
+    Cast { id, asha, carol, .. } = busy_cast()
+    (seen, clients) = (as_shown(carol, id, 1), [copy carol, seated(asha, id, "colin", :client)])
+    replies =
+      tasks.map_index(2, i => clients[i].post_call(Server.answers.give(id, seen, :option(i), "")))
+    winner = replies.find_where(reply => reply.status() == 200) else panic("one of them works")
+    expect replies[1 - winner].contains("has already been answered")
+    expect as_shown(carol, id, 1).value.answer?.option == winner
+  })
+}
+
+test "an answer isn't saved if its cost has changed since the client saw it" with scenarios {
+  play(() => {
+    Cast { id, dev, carol, .. } = busy_cast()
+    giving = Server.answers.give(id, as_shown(carol, id, 4), :option(1), "")
+    log_on(dev, id, 20, [4])
+    expect carol.send(giving) fails e and e.message.contains("since you looked")
+  })
+}
+
+test "work that's logged after the answer is sorted at once, and it all outlasts a crash"
+    with scenarios {
+  play(() => {
+    Cast { id, dev, carol, .. } = busy_cast()
+    choose(carol, id, 1, 0)
+    choose(carol, id, 4, 2)
+    log_on(dev, id, 0.25, [1])
+    log_on(dev, id, 0.5, [1, 4])
+    kill()
+    start([])
+    expect totals_of(dev, id) == Totals { safe: 1.25, at_risk: 14, rework: 0.5 }
+  })
+}

@@ -1,0 +1,85 @@
+// Questions as the screens show them, with people's names and the hours that rest on them.
+import ../share/hours { Hours }
+import ../share/standing { Guess, Verdict, verdict }
+import ./account
+import ./logbook { Logbook }
+import ./records { Answer, Pick, Question }
+import ./state { State }
+import ./tally { Effect }
+
+pub data ShownGuess { option: Int, text: Text, reason: Text, author: Text, at: Moment }
+
+// `built` is all the hours that were built on this option. `effect` is what choosing it would do.
+pub data ShownOption { key position: Int, text: Text, built: Hours, effect: Effect }
+
+// `option` is none for an answer in the client's own words. `verdict` is on the team's last guess.
+pub data ShownAnswer {
+  option: Int?,
+  text: Text,
+  note: Text,
+  author: Text,
+  at: Moment,
+  verdict: Verdict,
+}
+
+pub data ShownQuestion {
+  key number: Int,
+  title: Text,
+  context: Text,
+  asker: Text,
+  asked_at: Moment,
+  options: List<ShownOption>,
+  guess: ShownGuess,
+  at_stake: Hours,
+  is_open: Bool,
+  answer: ShownAnswer?,
+}
+
+pub fn ShownQuestion.new(db: State, book: Logbook, number: Int) -> ShownQuestion {
+  question = book.question(number)
+  efforts = book.efforts_on(number)
+  options = List.filled_by(question.wording.options.size, position => {
+    guess = Guess { question: number, option: position }
+    ShownOption {
+      position,
+      text: question.wording.options[position],
+      built: efforts.filter(effort => effort.guesses.has(guess)).sum(effort => Hours(effort.hours)),
+      effect: tally.effect_of_choosing(number, :option(position), efforts, book.answers),
+    }
+  })
+
+  ShownQuestion {
+    number,
+    title: question.wording.title,
+    context: question.wording.context,
+    asker: account.name_of(db, question.asker_id),
+    asked_at: question.asked_at,
+    options,
+    guess: ShownGuess(db, question, question.guess),
+    at_stake: tally.hours_at_stake(number, efforts, book.answers),
+    is_open: question.status is :open,
+    answer: question.answer().map(answer => ShownAnswer(db, book, number, answer)),
+  }
+}
+
+pub fn ShownGuess.new(db: State, question: Question, pick: Pick) -> ShownGuess {
+  ShownGuess {
+    option: pick.option,
+    text: question.wording.options[pick.option],
+    reason: pick.reason,
+    author: account.name_of(db, pick.author_id),
+    at: pick.at,
+  }
+}
+
+pub fn ShownAnswer.new(db: State, book: Logbook, number: Int, answer: Answer) -> ShownAnswer {
+  question = book.question(number)
+  ShownAnswer {
+    option: if answer.choice is :option(option) { option } else { none },
+    text: question.text_of(answer.choice),
+    note: answer.note,
+    author: account.name_of(db, answer.author_id),
+    at: answer.at,
+    verdict: verdict(Guess { question: number, option: question.guess.option }, book.answers),
+  }
+}
