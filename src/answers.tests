@@ -1,7 +1,8 @@
 import tasks
+import test_tabs { becomes_true, css, wait }
 import server/scenarios { TestClient, kill, start }
 import ./account { joined, signed_in }
-import ./board { busy_cast }
+import ./board { busy_cast, figures }
 import ./invitations { Cast, seated }
 import ./main { play }
 import ./tally { Totals }
@@ -82,5 +83,69 @@ test "work that's logged after the answer is sorted at once, and it all outlasts
     kill()
     start([])
     expect totals_of(dev, id) == Totals { safe: 1.25, at_risk: 14, rework: 0.5 }
+  })
+}
+
+// ## Through the page
+
+test "the client is told what each answer will do, and the team then sees just that"
+    with scenarios, test_tabs {
+  play(() => {
+    Cast { id, dev, carol, .. } = busy_cast()
+    (tab, team) = (carol.open_tab("/projects/{id}"), dev.open_tab("/projects/{id}"))
+    expect team.count(css(".ranking button")) == 0
+    expect tab.texts(css(".ranking > li:first-child .effect"))
+      == ["No rework · makes 4 h safe", "Sends 14 h to rework", "Sends 14 h to rework"]
+    tab.click("Choose A for Q2")
+    tab.click("Save the answer")
+    expect figures(tab) == ["4 h", "11 h", "0 h"]
+
+    wait(1s)
+    tab.click("Choose C for Q3")
+    expect tab.texts(css("dialog .effect")) == ["Sends 8 h to rework"]
+    tab.type("Note for the team (optional)", "We're rebranding.")
+    tab.click("Save the answer")
+    expect tab.texts(css(".ranking h3")) == ["Color?", "Icon?"]
+    expect becomes_true(3s, () => figures(team) == ["4 h", "3 h", "8 h"])
+
+    team.visit("/projects/{id}/questions/3")
+    expect team.texts(css(".answer"))
+      == ["carol chose a different answer now Blue We're rebranding."]
+    expect team.texts(css(".guessed .built")) == ["8 h built on this"]
+    expect team.texts(css(".chosen .option-text")) == ["C Blue"]
+  })
+}
+
+test "an answer in the client's own words is saved once, though the reply is lost"
+    with scenarios, test_tabs {
+  play(() => {
+    Cast { id, carol, .. } = busy_cast()
+    tab = carol.open_tab("/projects/{id}/questions/1")
+    expect tab.is_visible("Open, with 3 h at stake")
+    tab.click("Give another answer to Q1")
+    expect tab.texts(css("dialog .effect")) == ["Sends 3 h to rework"]
+    tab.type("Your answer", "Purple")
+    tab.set_network(:lost_reply(1))
+    tab.click("Save the answer")
+    wait(40s)
+    expect tab.texts(css(".answer h2")) == ["Purple"]
+    expect tab.count(css("dialog")) == 0 and tab.count(css(".options button")) == 0
+    expect not tab.has_text(css("body"), "already been answered")
+  })
+}
+
+test "the client is stopped once if more work is logged while they decide"
+    with scenarios, test_tabs {
+  play(() => {
+    Cast { id, dev, carol, .. } = busy_cast()
+    tab = carol.open_tab("/projects/{id}")
+    tab.click("Choose B for Q4")
+    log_on(dev, id, 20, [4])
+    wait(3s)
+    tab.click("Save the answer")
+    expect tab.texts(css("dialog .effect")) == ["Sends 20 h to rework"]
+    expect tab.has_text(css("dialog"), "changed")
+    tab.click("Save the answer")
+    expect figures(tab) == ["0 h", "15 h", "20 h"]
   })
 }

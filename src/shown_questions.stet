@@ -31,6 +31,7 @@ pub data ShownQuestion {
   options: List<ShownOption>,
   guess: ShownGuess,
   at_stake: Hours,
+  effect_of_own_words: Effect,
   is_open: Bool,
   answer: ShownAnswer?,
 }
@@ -57,6 +58,7 @@ pub fn ShownQuestion.new(db: State, book: Logbook, number: Int) -> ShownQuestion
     options,
     guess: ShownGuess(db, question, question.guess),
     at_stake: tally.hours_at_stake(number, efforts, book.answers),
+    effect_of_own_words: tally.effect_of_choosing(number, :other("Any"), efforts, book.answers),
     is_open: question.status is :open,
     answer: question.answer().map(answer => ShownAnswer(db, book, number, answer)),
   }

@@ -4,6 +4,7 @@ import ../../share/hours { Hours }
 import ../../src/board
 import ../../src/shown_questions { ShownQuestion }
 import ../../src/projects
+import ./option_list { OptionList }
 import ./project_layout { ProjectLayout }
 import ./question_parts { Byline, OptionText }
 import ./totals { TotalsPanel }
@@ -41,14 +42,19 @@ view BoardScreen(project_id: Text) at "/projects/{project_id}" in ProjectLayout 
       }
       <ol class="ranking">
         for question in @board.open {
-          <QuestionCard project_id={project_id} question={question} most={@most_at_stake}/>
+          <QuestionCard
+            project_id={project_id}
+            question={question}
+            most={@most_at_stake}
+            may_answer={@project.may_answer}
+          />
         }
       </ol>
     </section>
   </main>
 }
 
-view QuestionCard(project_id: Text, question: ShownQuestion, most: Hours) {
+view QuestionCard(project_id: Text, question: ShownQuestion, most: Hours, may_answer: Bool) {
   <li class="card">
     <div class="stake" class.idle={question.at_stake == 0}>
       <strong>{hours.text(question.at_stake)}</strong>
@@ -60,10 +66,15 @@ view QuestionCard(project_id: Text, question: ShownQuestion, most: Hours) {
         <h3><a href="/projects/{project_id}/questions/{question.number}">{question.title}</a></h3>
         <Byline question={question}/>
       </hgroup>
-      <p class="proceeding">
-        <span class="muted">"Proceeding on"</span>
-        <OptionText option={question.guess.option} text={question.guess.text}/>
-      </p>
+      if may_answer {
+        if not question.context.is_blank() { <p class="written">{question.context}</p> }
+        <OptionList project_id={project_id} question={question} may_answer={true}/>
+      } else {
+        <p class="proceeding">
+          <span class="muted">"Proceeding on"</span>
+          <OptionText option={question.guess.option} text={question.guess.text}/>
+        </p>
+      }
     </div>
   </li>
 }

@@ -1,22 +1,64 @@
-// A question's possible answers.
+// A question's possible answers, and what each would cost. The client answers from here.
+import ../../share/hours
+import ../../share/wording
 import ../../src/shown_questions { ShownOption, ShownQuestion }
-import ./question_parts { OptionText }
+import ./answer_dialog { AnswerDialog, Picked }
+import ./question_parts { EffectText, OptionText }
 
-pub view OptionList(question: ShownQuestion) {
+pub view OptionList(project_id: Text, question: ShownQuestion, may_answer: Bool) {
+  var picked: Picked? = none
+  live is_asked = may_answer and question.is_open
+
   <ul class="options">
-    for option in question.options { <OptionRow question={question} option={option}/> }
+    for option in question.options {
+      <OptionRow question={question} option={option}>
+        if @is_asked {
+          <button
+            aria-label="Choose {wording.letter(option.position)} for Q{question.number}"
+            on.click={@picked = :option(option.position)}
+          >
+            if option.position == question.guess.option { "Confirm" } else { "Choose" }
+          </button>
+        }
+      </OptionRow>
+    }
   </ul>
+  if @is_asked {
+    <button
+      class="link"
+      aria-label="Give another answer to Q{question.number}"
+      on.click={@picked = :own_words}
+    >
+      "None of these? Give another answer"
+    </button>
+    if @picked is some(picked) {
+      <AnswerDialog
+        project_id={project_id}
+        question={question}
+        picked={picked}
+        on.close={@picked = none}
+      />
+    }
+  }
 }
 
-view OptionRow(question: ShownQuestion, option: ShownOption) {
+view OptionRow(question: ShownQuestion, option: ShownOption, children: view()) {
   live is_guess = option.position == question.guess.option
+  live is_chosen = question.answer?.option == option.position
 
-  <li class.guessed={@is_guess}>
+  <li class.guessed={@is_guess} class.chosen={@is_chosen}>
     <div>
       <p>
         <OptionText option={option.position} text={option.text}/>
         if @is_guess { <span class="badge primary">"Team's guess"</span> }
+        if @is_chosen { <span class="badge success">"Client's answer"</span> }
       </p>
+      if question.is_open and question.at_stake > 0 {
+        <small><EffectText effect={option.effect}/></small>
+      } else if not question.is_open and option.built > 0 {
+        <small class="built">"{hours.text(option.built)} built on this"</small>
+      }
     </div>
+    children()
   </li>
 }

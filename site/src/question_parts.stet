@@ -1,7 +1,10 @@
 // The pieces of a question that several screens show.
 import widgets/relative_time { RelativeTime }
+import ../../share/hours
+import ../../share/standing { Verdict }
 import ../../share/wording
 import ../../src/shown_questions { ShownQuestion }
+import ../../src/tally { Effect }
 
 pub view Byline(question: ShownQuestion) {
   <p class="byline">
@@ -14,4 +17,28 @@ pub view OptionText(option: Int, text: Str) {
   <span class="option-text">
     <span class="letter">{wording.letter(option)}</span> <span>{text}</span>
   </span>
+}
+
+pub view EffectText(effect: Effect) {
+  <span class="effect">
+    if effect.to_rework > 0 {
+      <span class="danger">"Sends {hours.text(effect.to_rework)} to rework"</span>
+    } else {
+      <span class="muted">"No rework"</span>
+    }
+    if effect.to_safe > 0 {
+      <span class="muted">" · "</span>
+      <span class="success">"makes {hours.text(effect.to_safe)} safe"</span>
+    }
+  </span>
+}
+
+pub view VerdictBadge(verdict: Verdict) {
+  tone: Literal = match verdict {
+    :waiting => "warning"
+    :confirmed => "success"
+    :wrong => "danger"
+  }
+
+  <span class="badge {tone}">{verdict.label}</span>
 }

@@ -2,7 +2,9 @@
 import avatar { Avatar }
 import widgets/relative_time { RelativeTime }
 import ../../src/board
-import ../../src/shown_questions { ShownGuess }
+import ../../share/hours
+import ../../src/projects
+import ../../src/shown_questions { ShownAnswer, ShownGuess }
 import ./option_list { OptionList }
 import ./project_layout { ProjectLayout }
 import ./question_parts { Byline, OptionText }
@@ -11,6 +13,7 @@ view QuestionScreen(
   project_id: Text,
   number: Int,
 ) at "/projects/{project_id}/questions/{number}" in ProjectLayout {
+  live project = await Server.projects.open(project_id)
   live story = await Server.board.story(project_id, number)
   live question = @story.question
 
@@ -21,12 +24,16 @@ view QuestionScreen(
         <h1>{@question.title}</h1>
         <Byline question={@question}/>
       </hgroup>
+      if @question.is_open {
+        <span class="badge warning">"Open, with {hours.text(@question.at_stake)} at stake"</span>
+      }
     </header>
     if not @question.context.is_blank() { <p class="written">{@question.context}</p> }
+    if @question.answer is some(answer) { <AnswerCard answer={answer}/> }
     <div class="columns">
       <section class="wide">
         <h2>"Possible answers"</h2>
-        <OptionList question={@question}/>
+        <OptionList project_id={project_id} question={@question} may_answer={@project.may_answer}/>
       </section>
       <section>
         <h2>"Guesses"</h2>
@@ -36,6 +43,20 @@ view QuestionScreen(
       </section>
     </div>
   </main>
+}
+
+view AnswerCard(answer: ShownAnswer) {
+  live is_confirmed = answer.verdict is :confirmed
+
+  <div class="answer" class.confirmed={@is_confirmed}>
+    <p class="byline">
+      <strong>{answer.author}</strong>
+      if @is_confirmed { " confirmed the team's guess " } else { " chose a different answer " }
+      <RelativeTime at={answer.at} is_past={true}/>
+    </p>
+    <h2>{answer.text}</h2>
+    if not answer.note.is_blank() { <p class="written">{answer.note}</p> }
+  </div>
 }
 
 view GuessRow(guess: ShownGuess, is_first: Bool) {

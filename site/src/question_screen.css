@@ -1,0 +1,2 @@
+.answer { display: grid; gap: .375rem; padding: 1rem 1.25rem; border-radius: var(--radius); background: var(--destructive-soft) }
+.answer.confirmed { background: var(--success-soft) }
