@@ -1,6 +1,9 @@
+import test_tabs { css, role }
 import time
 import server/scenarios { TestClient, wait }
 import ../share/hours { DayHours }
+import ./answers { choose }
+import ./board { busy_cast, figures }
 import ./invitations { Cast, cast }
 import ./main { play }
 import ./questions { ask_about }
@@ -47,5 +50,62 @@ test "Tuesday's work can be logged from midnight in India, while it's still Mond
       and e.message.contains("hasn't begun")
     wait(15m)
     expect dev.send(Server.work.log(id, tuesday, [guess])) is :at_risk
+  })
+}
+
+// ## Through the page
+
+test "a developer's mistakes are explained, and the hours are then logged once"
+    with scenarios, test_tabs {
+  play(() => {
+    Cast { id, dev, .. } = busy_cast()
+    tab = dev.open_tab("/projects/{id}")
+    tab.click("Log work")
+    expect tab.value("Day") == "2027-03-01"
+    tab.type("What did you build?", "Header")
+    tab.type("Hours", "25")
+    tab.click("Log the hours")
+    expect tab.is_visible("Enter the hours for one day, such as 2.5, up to 24.")
+    tab.type("Hours", "2.5")
+    tab.click("Log the hours")
+    expect tab.is_visible("Tick at least one guess that this work is built on.")
+
+    tab.click("Q1: Red")
+    tab.click("Q4: Red")
+    tab.set_network(each(:ok, :lost_reply(1), :repeat(5s)))
+    tab.click("Log the hours")
+    wait(40s)
+    expect figures(tab) == ["0 h", "17.5 h", "0 h"]
+    expect tab.texts(css(".stake strong")) == ["14 h", "8 h", "5.5 h", "2.5 h"]
+  })
+}
+
+test "a guess that's answered while the form is open stays ticked" with scenarios, test_tabs {
+  play(() => {
+    Cast { id, dev, carol, .. } = busy_cast()
+    tab = dev.open_tab("/projects/{id}/log-work?question=4")
+    tab.type("What did you build?", "Header")
+    tab.type("Hours", "0.5")
+    choose(carol, id, 4, 1)
+    wait(3s)
+    expect tab.is_checked("Q4: Red") and tab.texts(css(".candidate .badge")) == ["Wrong"]
+    tab.click("Log the hours")
+    expect tab.has_text(css("body"), "Logged 0.5 h. It needs rework")
+    expect figures(tab) == ["0 h", "15 h", "0.5 h"]
+  })
+}
+
+test "an answered guess is found by typing" with scenarios, test_tabs {
+  play(() => {
+    Cast { id, dev, carol, .. } = busy_cast()
+    for number in [3, 4] { choose(carol, id, number, 0) }
+    tab = dev.open_tab("/projects/{id}/log-work")
+    tab.type("What did you build?", "Header")
+    tab.type("Hours", "3")
+    tab.type("Find another guess", "logo")
+    tab.click(role(:option))
+    expect tab.is_checked("Q3: Red")
+    tab.click("Log the hours")
+    expect figures(tab) == ["3 h", "15 h", "0 h"]
   })
 }

@@ -7,6 +7,7 @@ import ./account_screen
 import ./ask_screen
 import ./board_screen
 import ./home_screen
+import ./log_work_screen
 import ./people_screen
 import ./question_screen
 import ./reset_screens

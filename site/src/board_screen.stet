@@ -24,9 +24,14 @@ view BoardScreen(project_id: Text) at "/projects/{project_id}" in ProjectLayout 
         </p>
       </hgroup>
       if @project.may_build {
-        <a class="button primary" href="/projects/{project_id}/ask">
-          <Icon name={icons.plus}/>"Ask a question"
-        </a>
+        <div class="row">
+          <a class="button" href="/projects/{project_id}/log-work">
+            <Icon name={icons.clock_plus}/>"Log work"
+          </a>
+          <a class="button primary" href="/projects/{project_id}/ask">
+            <Icon name={icons.plus}/>"Ask a question"
+          </a>
+        </div>
       }
     </header>
     <TotalsPanel totals={@board.totals}/>

@@ -1,0 +1,71 @@
+// Picks the guesses that some work is built on.
+import text_search
+import widgets/combobox
+import ../../share/standing { Guess }
+import ../../src/logbook { Basis }
+import ../../src/work { Candidate }
+import ./question_parts { OptionText, VerdictBadge }
+
+const max_suggestions = 30
+
+// The current guesses have a box each, and the rest are found by typing. A ticked guess stays
+// listed even if it's answered or changed meanwhile, since the work was still built on it.
+pub view GuessPicker(candidates: List<Candidate>, edit ticked: List<Guess>) {
+  var search = ""
+  live listed = candidates.filter(it => it.is_current or @ticked.has(it.basis.guess))
+  live others = candidates.filter(it => not @listed.has(it)).map(it => it.basis)
+  live found = @others.filter(
+    basis => text_search.contains("Q{basis.guess.question} {basis.title} {basis.text}", @search)
+  )
+
+  // Work can only be built on one guess for each question.
+  fn set_ticked(guess: Guess, is_ticked: Bool) {
+    @ticked.retain(other => other.question != guess.question)
+    if is_ticked { @ticked.push(guess) }
+  }
+
+  <fieldset>
+    <legend>"Which guesses is it built on?"</legend>
+    for candidate in @listed key (candidate.basis.guess.question, candidate.basis.guess.option) {
+      guess = candidate.basis.guess
+      <label class="candidate">
+        <input
+          type="checkbox"
+          aria-label="Q{guess.question}: {candidate.basis.text}"
+          checked={@ticked.has(guess)}
+          on.change={set_ticked(guess, checked)}
+        />
+        <CandidateText basis={candidate.basis} is_current={candidate.is_current}/>
+      </label>
+    }
+    if not @others.is_empty() {
+      <combobox.Combobox
+        aria-label="Find another guess"
+        placeholder="Find an earlier or answered guess"
+        text={@search}
+        options={@found[..min(@found.size, max_suggestions)]}
+        on.input={@search = value}
+        on.pick={
+          set_ticked(value.guess, true)
+          @search = ""
+        }
+      >
+        view row(basis) { <CandidateText basis={basis} is_current={false}/> }
+      </combobox.Combobox>
+    }
+  </fieldset>
+}
+
+view CandidateText(basis: Basis, is_current: Bool) {
+  <span class="candidate-text">
+    <small>"Q{basis.guess.question} · {basis.title}"</small>
+    <span>
+      <OptionText option={basis.guess.option} text={basis.text}/>
+      if basis.verdict is not :waiting {
+        <VerdictBadge verdict={basis.verdict}/>
+      } else if not is_current {
+        <span class="badge">"Earlier guess"</span>
+      }
+    </span>
+  </span>
+}
