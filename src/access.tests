@@ -8,7 +8,7 @@ import ./invitations { invite, seated }
 import ./main { play }
 import ./people { invited }
 import ./projects { portal }
-import ./questions { ask_about }
+import ./questions { ask_about, guessing }
 import ./team { id_of }
 import ./work { log_on }
 
@@ -77,7 +77,9 @@ fn project_people(lead: TestClient, name: Str) -> List<TestClient> {
     :client,
   )
   log_on(lead, id, 2, [ask_about(lead, id, "What color is {name}?")])
+  lead.send(guessing(lead, id, 1, 2))
   choose(client, id, 1, 1)
+  lead.send(Server.questions.withdraw(id, ask_about(lead, id, "Is {name} needed?")))
   log_on(lead, id, 3, [ask_about(lead, id, "What size is {name}?")])
   [lead, client]
 }

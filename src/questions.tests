@@ -1,10 +1,16 @@
+import calls { ExportCall }
 import tasks
-import test_tabs { becomes_true, css }
+import test_tabs { becomes_true, css, role }
 import server/scenarios { TestClient }
+import ../share/standing { Guess }
 import ./account { joined }
+import ./answers { as_shown, choose, totals_of }
+import ./board { busy_cast, figures }
 import ./invitations { Cast, cast }
 import ./main { play }
 import ./projects { portal }
+import ./tally { Totals }
+import ./work { details_of, log_on }
 
 pub fn worded(title: Str) -> Wording {
   Wording { title, context: "", options: ["Red", "Green", "Blue"] }
@@ -13,6 +19,17 @@ pub fn worded(title: Str) -> Wording {
 // Asks a question whose options are Red, Green and Blue, with Red as the guess.
 pub fn ask_about(developer: TestClient, project_id: Str, title: Str) -> Int {
   developer.send(Server.questions.ask(project_id, worded(title), 0, ""))
+}
+
+// The call that someone who has just opened the question would make.
+pub fn guessing(
+  developer: TestClient,
+  project_id: Str,
+  number: Int,
+  option: Int,
+) -> ExportCall<()> {
+  seen = Seen.of(as_shown(developer, project_id, number).value.guess)
+  Server.questions.change_guess(project_id, number, seen, option, "")
 }
 
 test "each project numbers its own questions, even when they're asked at once" with scenarios {
@@ -42,6 +59,96 @@ test "a question needs different options, and one of them as its guess" with sce
       expect dev.send(Server.questions.ask(id, worded("Color?"), guess, "")) fails e
         and e.message == "Choose one of the possible answers."
     }
+  })
+}
+
+test "switching to the right guess doesn't rescue the work that was built on the wrong one"
+    with scenarios {
+  play(() => {
+    Cast { id, dev, carol, .. } = cast()
+    log_on(dev, id, 8, [ask_about(dev, id, "Color?")])
+    dev.send(guessing(dev, id, 1, 1))
+    _ = dev.send(Server.work.log(id, details_of(2), [Guess { question: 1, option: 1 }]))
+    log_on(dev, id, 1, [1])
+    choose(carol, id, 1, 1)
+    expect totals_of(dev, id) == Totals { safe: 2, rework: 9 }
+  })
+}
+
+test "a guess can't be changed by the client, from a stale screen, or after the answer"
+    with scenarios {
+  play(() => {
+    Cast { id, asha, dev, carol } = busy_cast()
+    stale = guessing(dev, id, 1, 2)
+    expect carol.send(stale) fails e and e.kind is :forbidden
+    expect dev.send(guessing(dev, id, 1, 0)) fails e and e.message == "That's already the guess."
+    expect dev.send(guessing(dev, id, 1, 3)) fails e and e.kind is :invalid
+    asha.send(guessing(asha, id, 1, 1))
+    expect dev.send(stale) fails e and e.message.contains("just changed this guess")
+    choose(carol, id, 1, 2)
+    expect dev.send(guessing(dev, id, 1, 2)) fails e
+      and e.message == "Q1 has already been answered, and that's final."
+  })
+}
+
+test "when a change of guess races the answer, only one of them is saved" with scenarios {
+  play(() => {
+    simulate(only: [], () => {
+      Cast { id, dev, carol, .. } = cast()
+      _ = ask_about(dev, id, "Color?")
+      racers = [
+        (copy dev, guessing(dev, id, 1, 1)),
+        (copy carol, Server.answers.give(id, as_shown(carol, id, 1), :option(1), "")),
+      ]
+      replies = tasks.map_index(2, i => racers[i].0.post_call(racers[i].1))
+      question = as_shown(dev, id, 1).value
+      expect replies.count(reply => reply.status() == 200) == 1
+      expect question.is_open == (question.guess.option == 1)
+    })
+  })
+}
+
+test "only an open question with no work is withdrawn, and then nothing more happens to it"
+    with scenarios {
+  play(() => {
+    Cast { id, dev, carol, .. } = busy_cast()
+    expect dev.send(Server.questions.withdraw(id, 1)) fails e
+      and e.message.contains("needs an answer")
+    expect carol.send(Server.questions.withdraw(id, 4)) fails e and e.kind is :forbidden
+    dev.send(Server.questions.withdraw(id, 4))
+    expect choose(carol, id, 4, 0) fails e and e.message == "Q4 has been withdrawn."
+    expect log_on(dev, id, 1, [4]) fails e and e.message == "Q4 has been withdrawn."
+    expect dev.send(Server.work.candidates(id)).size == 3
+    choose(carol, id, ask_about(dev, id, "Size?"), 0)
+    expect dev.send(Server.questions.withdraw(id, 5)) fails e
+      and e.message.contains("been answered")
+  })
+}
+
+// ## Through the page
+
+test "a developer changes one guess, and withdraws another question" with scenarios, test_tabs {
+  play(() => {
+    Cast { id, dev, carol, .. } = busy_cast()
+    tab = dev.open_tab("/projects/{id}/questions/1")
+    expect not tab.is_visible("Withdraw")
+    tab.click("Change the guess")
+    expect tab.has_text(css("dialog"), "The 3 h already built on A will stay on it.")
+    tab.click(role(:radio, "C Blue"))
+    tab.click("Save the guess")
+    expect tab.texts(css(".guesses .option-text")) == ["A Red", "C Blue"]
+    expect tab.texts(css(".effect"))
+      == ["No rework · makes 1 h safe", "Sends 3 h to rework", "Sends 3 h to rework"]
+    choose(carol, id, 1, 2)
+    expect becomes_true(3s, () => not tab.is_visible("Change the guess"))
+
+    tab.visit("/projects/{id}/questions/4")
+    tab.click("Withdraw")
+    tab.click("Withdraw it")
+    expect tab.is_visible("Withdrawn")
+    tab.click("Questions")
+    expect tab.texts(css(".ranking h3")) == ["Font?", "Logo?"]
+      and figures(tab) == ["0 h", "12 h", "3 h"]
   })
 }
 

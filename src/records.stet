@@ -51,3 +51,7 @@ pub data Work {
   first_hours: DayHours,
   is_redone: Bool = false,
 } where not guesses.is_empty()
+
+pub fn Work.is_built_on(self, number: Int) -> Bool {
+  @guesses.any(guess => guess.question == number)
+}

@@ -164,5 +164,10 @@ pub State is saved_state.Stored {
       work_rules.work_stays_on_its_guesses(before, after),
     )
     proved require kept_bases
+
+    tx.guard_rule(
+      "a question that has work on it isn't withdrawn",
+      work_rules.withdrawn_questions_have_no_work(before, after),
+    )
   }
 }

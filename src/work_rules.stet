@@ -25,6 +25,14 @@ pub fn work_stays_on_its_guesses(before: State, after: State) -> Bool {
   })
 }
 
+// Work on a withdrawn question would stay at risk for ever.
+pub fn withdrawn_questions_have_no_work(before: State, after: State) -> Bool {
+  after.questions.all_changes(before.questions, ((project_id, number), _, new_row) => {
+    if inside(new_row else return true).status is not :withdrawn { return true }
+    not after.work.all().under(project_id).values().any(row => inside(row).is_built_on(number))
+  })
+}
+
 fn has_same_origin(was: Work, work: Work) -> Bool {
   work == Work { ..was, details: work.details, is_redone: work.is_redone }
 }

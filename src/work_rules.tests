@@ -48,3 +48,11 @@ test "work is built on guesses that were really made, and stays on them" {
   expect not may_change("dev", work_by("dev"), work_by("dev", question: 2))
   expect not may_change("dev", work_by("dev"), Work { ..work_by("dev"), first_hours: 1 })
 }
+
+test "a question that has work on it isn't withdrawn" {
+  (number, withdrawn) = (each(1, 2), Question { ..asked_by("dev"), status: :withdrawn })
+  var before = with_questions()
+  set_work(edit before, work_by("dev", question: 1))
+  expect (broken_rule(before, "dev", db => put_question(edit db, number, withdrawn)) is none)
+    == (number == 2)
+}

@@ -8,6 +8,7 @@ import ../../src/shown_questions { ShownAnswer, ShownGuess }
 import ./option_list { OptionList }
 import ./project_layout { ProjectLayout }
 import ./question_parts { Byline, OptionText }
+import ./team_actions { TeamActions }
 
 view QuestionScreen(
   project_id: Text,
@@ -26,6 +27,8 @@ view QuestionScreen(
       </hgroup>
       if @question.is_open {
         <span class="badge warning">"Open, with {hours.text(@question.at_stake)} at stake"</span>
+      } else if @question.answer is none {
+        <span class="badge">"Withdrawn"</span>
       }
     </header>
     if not @question.context.is_blank() { <p class="written">{@question.context}</p> }
@@ -34,6 +37,9 @@ view QuestionScreen(
       <section class="wide">
         <h2>"Possible answers"</h2>
         <OptionList project_id={project_id} question={@question} may_answer={@project.may_answer}/>
+        if @project.may_build and @question.is_open {
+          <TeamActions project_id={project_id} question={@question}/>
+        }
       </section>
       <section>
         <h2>"Guesses"</h2>
