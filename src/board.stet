@@ -5,6 +5,7 @@ import ./logbook { Logbook }
 import ./shown_questions { ShownGuess, ShownQuestion }
 import ./state { State }
 import ./tally { Totals }
+import ./work_log { ShownWork }
 
 pub data Board { totals: Totals, open: List<ShownQuestion> }
 
@@ -17,7 +18,7 @@ export query get(user: User, db: State, project_id: Text) -> Board {
 }
 
 // `guesses` has every guess that has been made, oldest first.
-pub data Story { question: ShownQuestion, guesses: List<ShownGuess> }
+pub data Story { question: ShownQuestion, guesses: List<ShownGuess>, work: List<ShownWork> }
 
 export query story(user: User, db: State, project_id: Text, number: Int) -> Story {
   viewer = access.viewer(db, user, project_id, :see)
@@ -26,5 +27,6 @@ export query story(user: User, db: State, project_id: Text, number: Int) -> Stor
   Story {
     question: ShownQuestion(db, book, number),
     guesses: question.guesses().map(pick => ShownGuess(db, question, pick)),
+    work: work_log.entries(db, book, work => work.is_built_on(number)),
   }
 }

@@ -13,6 +13,7 @@ import ./question_screen
 import ./reset_screens
 import ./sign_in { SignInForm }
 import ./team_screen
+import ./work_screen
 
 // The page's settings, which an ordinary app leaves as they are.
 const config = site.Config {}

@@ -27,6 +27,12 @@ pub view ProjectLayout(project_id: Text, children: view()) at "/projects/{projec
         >
           <Icon name={icons.message_circle_question_mark}/>"Questions"
         </a>
+        <a
+          href="/projects/{project_id}/work"
+          aria-current={if @section is "work" | "log-work" { "page" }}
+        >
+          <Icon name={icons.clock}/>"Work"
+        </a>
         <a href="/projects/{project_id}/people" aria-current={if @section == "people" { "page" }}>
           <Icon name={icons.users}/>"People"
         </a>

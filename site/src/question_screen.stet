@@ -1,14 +1,17 @@
 // One question, and all that has happened to it.
 import avatar { Avatar }
+import locale
 import widgets/relative_time { RelativeTime }
 import ../../src/board
 import ../../share/hours
 import ../../src/projects
 import ../../src/shown_questions { ShownAnswer, ShownGuess }
+import ../../src/work_log { ShownWork }
 import ./option_list { OptionList }
 import ./project_layout { ProjectLayout }
 import ./question_parts { Byline, OptionText }
 import ./team_actions { TeamActions }
+import ./work_parts { BasisChips, StandingBadge, WorkHours }
 
 view QuestionScreen(
   project_id: Text,
@@ -40,6 +43,13 @@ view QuestionScreen(
         if @project.may_build and @question.is_open {
           <TeamActions project_id={project_id} question={@question}/>
         }
+        <h2>"Work built on it"</h2>
+        if @story.work.is_empty() {
+          <p class="muted">"No work has been logged on this question."</p>
+        }
+        <ul class="list">
+          for entry in @story.work { <WorkRow project_id={project_id} entry={entry}/> }
+        </ul>
       </section>
       <section>
         <h2>"Guesses"</h2>
@@ -63,6 +73,20 @@ view AnswerCard(answer: ShownAnswer) {
     <h2>{answer.text}</h2>
     if not answer.note.is_blank() { <p class="written">{answer.note}</p> }
   </div>
+}
+
+view WorkRow(project_id: Text, entry: ShownWork) {
+  <li>
+    <div>
+      {entry.details.summary}
+      <small>
+        "{entry.author} · {locale.date(entry.details.day, :month_and_day)} "
+        <BasisChips project_id={project_id} bases={entry.bases}/>
+      </small>
+    </div>
+    <StandingBadge entry={entry}/>
+    <WorkHours entry={entry}/>
+  </li>
 }
 
 view GuessRow(guess: ShownGuess, is_first: Bool) {

@@ -1,0 +1,92 @@
+// All of a project's work, in a table.
+import icons { Icon }
+import locale
+import extra/data_table { DataTable, FilterOption, Query }
+import ../../share/hours
+import ../../share/standing { Standing }
+import ../../src/projects
+import ../../src/work_log { ShownWork }
+import ./project_layout { ProjectLayout }
+import ./work_parts { BasisChips, StandingBadge, WorkHours }
+
+fn columns() -> List<data_table.Column> {
+  standings = Standing.all.map(it => FilterOption { value: it.name, label: it.label })
+  [
+    data_table.column("summary", "Work", cell_class: "wrap"),
+    data_table.column("day", "Day"),
+    data_table.column("author", "Developer"),
+    data_table.column("bases", "Built on", sortable: false, cell_class: "wrap"),
+    data_table.column("hours", "Hours", numeric: true),
+    data_table.column("standing", "Standing", options: standings),
+  ]
+}
+
+view WorkScreen(
+  project_id: Text,
+  edit search: Text = "",
+  edit filter: Text = "",
+  edit sort: Text = "",
+  edit page: Int = 1,
+  edit page_size: Int = 25,
+) at "/projects/{project_id}/work" in ProjectLayout {
+  live project = await Server.projects.open(project_id)
+  live found = await Server.work_log.search(project_id, Query {
+    search: @search,
+    filter: @filter,
+    sort: @sort,
+    page: @page,
+    page_size: @page_size,
+  })
+
+  live query = Query {
+    search: @search,
+    filter: @filter,
+    sort: @sort,
+    page: @page,
+    page_size: @page_size,
+  }
+
+  live table = data_table.table(
+    @found.page.rows,
+    entry => entry.id,
+    columns(),
+    @query,
+    default_sort: "-day",
+    server_total: @found.page.total,
+    is_loading: @found.page.query != @query,
+    on.query: (@search, @filter, @sort, @page, @page_size) = value.parts(),
+  )
+
+  <title>"Work · {@project.settings.name}"</title>
+  <main class="flow">
+    <header>
+      <hgroup>
+        <h1>"Work"</h1>
+        <p>"{hours.text(@found.hours)} in {@found.page.total.with_noun("entry", "entries")}"</p>
+      </hgroup>
+      <div class="row">
+        if @project.may_build {
+          <a class="button primary" href="/projects/{project_id}/log-work">
+            <Icon name={icons.clock_plus}/>"Log work"
+          </a>
+        }
+      </div>
+    </header>
+    <DataTable table={@table} label="Work" empty="No work has been logged yet.">
+      view cell(entry, field) {
+        <WorkCell project_id={project_id} entry={entry} field={field}/>
+      }
+    </DataTable>
+  </main>
+}
+
+view WorkCell(project_id: Text, entry: ShownWork, field: Str) {
+  match field {
+    "summary" => <span class="summary">{entry.details.summary}</span>
+    "day" => "{locale.date(entry.details.day)}"
+    "author" => "{entry.author}"
+    "bases" => <BasisChips project_id={project_id} bases={entry.bases}/>
+    "hours" => <WorkHours entry={entry}/>
+    else => <StandingBadge entry={entry}/>
+  }
+}
