@@ -29,3 +29,18 @@ main { overflow-wrap: anywhere }
 .thread { display: grid; gap: 1rem; padding: 0; list-style: none }
 .thread > li { display: grid; grid-template-columns: auto 1fr; gap: .75rem; align-items: start }
 .thread > li > div { display: grid; gap: .25rem }
+
+/* These are spaced by their parents' gaps. */
+:is(.card, .thread, .options, .answer, dialog) p { margin: 0 }
+.narrow > form { max-width: none }
+.list > li { align-items: center; gap: .75rem }
+.current-project { padding: .5rem .625rem }
+.current-project p { margin: 0; font-size: .875em }
+.account { padding-inline: .375rem }
+
+/* A main column, and a side column that goes below it when there's no room. */
+.with-side { display: grid; gap: 2rem 2.5rem; align-items: start; grid-template-columns: minmax(0, 1fr) }
+.with-side section { display: grid; gap: .75rem; border: 0; padding: 0; margin: 0 }
+.with-side section > * { margin-block: 0 }
+.with-side section > h2:not(:first-child) { margin-top: 1.25rem }
+@media (min-width: 72rem) { .with-side { grid-template-columns: minmax(0, 1fr) 20rem } }

@@ -1,4 +1,4 @@
-.clocks { display: grid; gap: .375rem; margin-top: auto }
+.clocks { display: grid; gap: .375rem; margin-top: 1rem }
 .clock { display: grid; grid-template-columns: auto 1fr; align-items: center; column-gap: .625rem; padding: .5rem .75rem; border-radius: var(--radius); background: var(--warning-soft); line-height: 1.3 }
 .clock :global(svg) { grid-row: span 2; color: var(--warning) }
 .clock strong { font-variant-numeric: tabular-nums }

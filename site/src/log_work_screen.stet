@@ -52,7 +52,7 @@ view LogWorkScreen(
             label="Hours"
             name="hours"
             inputmode="decimal"
-            placeholder="2.5"
+            placeholder="Such as 2.5"
             required
             autocomplete="off"
           />

@@ -4,5 +4,7 @@ li > div { flex: 1 1 14rem; display: grid; gap: .125rem }
 li p { display: flex; flex-wrap: wrap; align-items: baseline; gap: .25rem .625rem }
 .guessed { border-color: var(--ring); border-style: dashed; background: var(--selected) }
 .chosen { border-color: var(--safe); border-style: solid; background: var(--success-soft) }
-small { padding-inline-start: 1.85rem; color: var(--muted-foreground) }
+small { padding-inline-start: 1.7rem; color: var(--muted-foreground) }
 .link { align-self: start; justify-self: start; font-size: .875em }
+.guessed :global(button) { background: var(--card); box-shadow: inset 0 0 0 1px var(--ring) }
+.guessed .badge { background: var(--card) }

@@ -53,6 +53,9 @@ view OptionRow(question: ShownQuestion, option: ShownOption, children: view()) {
         if @is_guess { <span class="badge primary">"Team's guess"</span> }
         if @is_chosen { <span class="badge success">"Client's answer"</span> }
       </p>
+      if @is_guess and not question.guess.reason.is_blank() {
+        <small class="written">"“{question.guess.reason}”"</small>
+      }
       if question.is_open and question.at_stake > 0 {
         <small><EffectText effect={option.effect}/></small>
       } else if not question.is_open and option.built > 0 {

@@ -36,8 +36,8 @@ view QuestionScreen(
     </header>
     if not @question.context.is_blank() { <p class="written">{@question.context}</p> }
     if @question.answer is some(answer) { <AnswerCard answer={answer}/> }
-    <div class="columns">
-      <section class="wide">
+    <div class="with-side">
+      <section>
         <h2>"Possible answers"</h2>
         <OptionList project_id={project_id} question={@question} may_answer={@project.may_answer}/>
         if @project.may_build and @question.is_open {

@@ -26,8 +26,8 @@ view TeamScreen(project_id: Text) at "/projects/{project_id}/people" in ProjectL
     if not @team.people.any(person => person.part is :client) {
       <p class="alert warning">"Nobody can answer questions until a client has joined."</p>
     }
-    <div class="columns">
-      <section class="wide">
+    <div class="with-side">
+      <section>
         <h2>"On this project"</h2>
         <ul class="list people">
           for person in @team.people { <PersonRow project_id={project_id} person={person}/> }
