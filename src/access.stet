@@ -130,3 +130,26 @@ pub fn Viewer.all_work(self, db: State) -> Map<Text, Work> {
   for row in db.work.all().under(@project_id) { work[row.key().1] = @inside(row.value()) }
   work
 }
+
+pub fn Viewer.work(self, db: State, id: Str) -> Work {
+  @inside(db.work.get((@project_id, id)) else fail calls.not_found("That entry has been deleted."))
+}
+
+pub fn Viewer.is_author_of(self, work: Work) -> Bool { work.author_id == @user_id }
+
+pub fn Viewer.own_work(self, db: State, id: Str) -> Work {
+  work = @work(db, id)
+  if not @is_author_of(work) {
+    fail calls.forbidden("Only the person who logged that can change it.")
+  }
+
+  work
+}
+
+// Whether the client has answered a question that this work was waiting on.
+pub fn Viewer.is_on_record(self, db: State, work: Work) -> Bool {
+  work.guesses.any(guess => {
+    stored = db.questions.get((@project_id, guess.question)) else return false
+    @inside(stored).was_answered_since(work)
+  })
+}

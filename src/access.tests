@@ -10,7 +10,7 @@ import ./people { invited }
 import ./projects { portal }
 import ./questions { ask_about, guessing }
 import ./team { id_of }
-import ./work { log_on }
+import ./work { deleting, log_on, newest_entry }
 
 // This fails if a user can see or change what's another's, or use what's only for staff. It finds
 // each export by itself, so keep it when you replace the example. If the app is meant to share
@@ -81,5 +81,7 @@ fn project_people(lead: TestClient, name: Str) -> List<TestClient> {
   choose(client, id, 1, 1)
   lead.send(Server.questions.withdraw(id, ask_about(lead, id, "Is {name} needed?")))
   log_on(lead, id, 3, [ask_about(lead, id, "What size is {name}?")])
+  log_on(lead, id, 4, [3])
+  lead.send(deleting(id, newest_entry(lead, id)))
   [lead, client]
 }

@@ -27,6 +27,6 @@ export query story(user: User, db: State, project_id: Text, number: Int) -> Stor
   Story {
     question: ShownQuestion(db, book, number),
     guesses: question.guesses().map(pick => ShownGuess(db, question, pick)),
-    work: work_log.entries(db, book, work => work.is_built_on(number)),
+    work: work_log.entries(db, viewer, book, work => work.is_built_on(number)),
   }
 }

@@ -55,3 +55,8 @@ pub data Work {
 pub fn Work.is_built_on(self, number: Int) -> Bool {
   @guesses.any(guess => guess.question == number)
 }
+
+// Whether the client answered this question after that work was logged.
+pub fn Question.was_answered_since(self, work: Work) -> Bool {
+  @status is :answered(answer) and answer.at >= work.logged_at
+}

@@ -165,6 +165,12 @@ pub State is saved_state.Stored {
     )
     proved require kept_bases
 
+    kept_work = tx.keeps_rule(
+      "work isn't deleted once the client has answered a question that it was waiting on",
+      work_rules.judged_work_is_kept(before, after),
+    )
+    proved require kept_work
+
     tx.guard_rule(
       "a question that has work on it isn't withdrawn",
       work_rules.withdrawn_questions_have_no_work(before, after),

@@ -1,5 +1,5 @@
 // Logging hours of work against the guesses that it's built on.
-import calls
+import calls { Edit, Seen }
 import server/backend { Tx, User }
 import server/private_rows { Private }
 import ../share/standing { Guess, Standing, standing }
@@ -51,6 +51,39 @@ export mutation log(
 
   db.work.insert((project_id, tx.new_id()), Private(project_id, work))
   standing(guesses, logbook.answers_in(viewer.questions(db)))
+}
+
+export mutation correct(
+  user: User,
+  edit db: State,
+  edit tx: Tx,
+  project_id: Text,
+  id: Text,
+  change: Edit<WorkDetails>,
+) -> WorkDetails {
+  viewer = access.viewer(db, user, project_id, :build)
+  was = viewer.own_work(db, id)
+  details = change.over(was.details)
+  if details.day != was.details.day { check_day(db, viewer, details, tx.now) }
+  db.work.put((project_id, id), Private(project_id, Work { ..was, details }))
+  details
+}
+
+export mutation delete(
+  user: User,
+  edit db: State,
+  project_id: Text,
+  id: Text,
+  seen: Seen<WorkDetails>,
+) {
+  viewer = access.viewer(db, user, project_id, :build)
+  work = viewer.own_work(db, id)
+  seen.check_unchanged(work.details)
+  if viewer.is_on_record(db, work) {
+    fail calls.invalid("The client has answered since this was logged, so it stays on the record.")
+  }
+
+  db.work.remove((project_id, id))
 }
 
 fn check_day(db: State, viewer: Viewer, details: WorkDetails, now: Moment) {

@@ -1,5 +1,7 @@
+import calls { ExportCall }
 import test_tabs { css, role }
 import time
+import extra/data_table { Query }
 import server/scenarios { TestClient, wait }
 import ../share/hours { DayHours }
 import ./answers { choose }
@@ -7,6 +9,7 @@ import ./board { busy_cast, figures }
 import ./invitations { Cast, cast }
 import ./main { play }
 import ./questions { ask_about }
+import ./work_log { ShownWork }
 
 // Scenes start on this day.
 pub fn monday() -> time.Date { time.Date.of(2027, 3, 1) else panic("that's a date") }
@@ -20,6 +23,14 @@ pub fn details_of(hours: DayHours) -> WorkDetails {
 pub fn log_on(developer: TestClient, project_id: Str, hours: DayHours, numbers: [Int]) {
   guesses = numbers.map(question => Guess { question, option: 0 })
   _ = developer.send(Server.work.log(project_id, details_of(hours), guesses))
+}
+
+pub fn newest_entry(viewer: TestClient, project_id: Str) -> ShownWork {
+  copy viewer.send(Server.work_log.search(project_id, Query {})).page.rows[0]
+}
+
+pub fn deleting(project_id: Str, entry: ShownWork) -> ExportCall<()> {
+  Server.work.delete(project_id, entry.id, Seen.of(entry.details))
 }
 
 test "work is logged by the team, on one real guess for each question" with scenarios {
@@ -53,7 +64,64 @@ test "Tuesday's work can be logged from midnight in India, while it's still Mond
   })
 }
 
+test "only its author corrects or deletes an entry, and not from a stale screen" with scenarios {
+  play(() => {
+    Cast { id, asha, dev, carol } = cast()
+    log_on(dev, id, 4, [ask_about(dev, id, "Color?")])
+    entry = newest_entry(dev, id)
+    correcting = Server.work.correct(id, entry.id, Edit.of(entry.details, details_of(3)))
+    for other in [asha, carol] {
+      expect not newest_entry(other, id).may_correct and not newest_entry(other, id).may_delete
+      expect other.send(correcting) fails e and e.kind is :forbidden
+      expect other.send(deleting(id, entry)) fails e and e.kind is :forbidden
+    }
+
+    future = WorkDetails { ..entry.details, day: monday().plus_days(365) else never }
+    expect dev.send(Server.work.correct(id, entry.id, Edit.of(entry.details, future))) fails e
+      and e.message.contains("hasn't begun")
+    _ = dev.send(correcting)
+    expect dev.send(deleting(id, entry)) fails e and e.code == "changed_elsewhere"
+    dev.send(deleting(id, newest_entry(dev, id)))
+    expect dev.send(correcting) fails e and e.message == "That entry has been deleted."
+  })
+}
+
+test "an answer puts the work that was waiting on it on the record, but not work that's logged later"
+    with scenarios {
+  play(() => {
+    Cast { id, asha, carol, .. } = busy_cast()
+    choose(carol, id, 3, each(0, 1))
+    judged = newest_entry(asha, id)
+    expect not judged.may_delete
+    expect asha.send(deleting(id, judged)) fails e and e.message.contains("stays on the record")
+    wait(1m)
+    log_on(asha, id, 1, [3])
+    expect newest_entry(asha, id).may_delete
+    asha.send(deleting(id, newest_entry(asha, id)))
+  })
+}
+
 // ## Through the page
+
+test "a developer corrects one entry and deletes another, and the client sees both"
+    with scenarios, test_tabs {
+  play(() => {
+    Cast { id, dev, carol, .. } = busy_cast()
+    tab = dev.open_tab("/projects/{id}/work")
+    expect not tab.is_visible("Change Task of 8")
+    tab.click("Change Task of 2")
+    tab.click("Correct")
+    tab.type(css("dialog input[inputmode]"), "0.5")
+    tab.click("Save")
+    tab.click("Change Task of 1")
+    tab.click("Delete")
+    tab.click("Delete it")
+    client = carol.open_tab("/projects/{id}/work")
+    expect client.texts(css(".work-hours")) == ["8 h", "4 h", "0.5 h was 2 h"]
+    client.click("Questions")
+    expect figures(client) == ["0 h", "12.5 h", "0 h"]
+  })
+}
 
 test "a developer's mistakes are explained, and the hours are then logged once"
     with scenarios, test_tabs {

@@ -6,7 +6,7 @@ import server/backend { User }
 import ../share/hours { Hours }
 import ../share/standing { Standing, standing }
 import ../share/work_details { WorkDetails }
-import ./access
+import ./access { Viewer }
 import ./account
 import ./logbook { Basis, Logbook }
 import ./records { Work }
@@ -20,12 +20,19 @@ pub data ShownWork {
   bases: List<Basis>,
   standing: Standing,
   is_redone: Bool,
+  may_correct: Bool,
+  may_delete: Bool,
 }
 
 pub ShownWork is fields.Fields
 
 // The work that passes `is_wanted`, with the latest day first.
-pub fn entries(db: State, book: Logbook, is_wanted: fn(Work) -> Bool) -> List<ShownWork> {
+pub fn entries(
+  db: State,
+  viewer: Viewer,
+  book: Logbook,
+  is_wanted: fn(Work) -> Bool,
+) -> List<ShownWork> {
   var found = List<ShownWork>()
   for id, work in book.work {
     if not is_wanted(work) { continue }
@@ -37,6 +44,8 @@ pub fn entries(db: State, book: Logbook, is_wanted: fn(Work) -> Bool) -> List<Sh
       bases: work.guesses.sorted_by(guess => guess.question).map(guess => book.basis(guess)),
       standing: standing(work.guesses, book.answers),
       is_redone: work.is_redone,
+      may_correct: viewer.is_author_of(work),
+      may_delete: viewer.is_author_of(work) and not viewer.is_on_record(db, work),
     })
   }
 
@@ -50,9 +59,9 @@ pub fn total_hours(found: [ShownWork]) -> Hours { found.sum(entry => Hours(entry
 pub data WorkPage { page: ServerPage<ShownWork>, hours: Hours }
 
 export query search(user: User, db: State, project_id: Text, query: Query) -> WorkPage {
-  book = Logbook(db, access.viewer(db, user, project_id, :see))
+  viewer = access.viewer(db, user, project_id, :see)
   (words, standings) = (query.search_words(), query.filter_values("standing"))
-  var found = entries(db, book, _ => true)
+  var found = entries(db, viewer, Logbook(db, viewer), _ => true)
   found.retain(entry => standings.is_empty() or standings.has(entry.standing.name))
   found.retain(entry => words.all(word => mentions(entry, word)))
   put_in_order(edit found, query.order("-day"))

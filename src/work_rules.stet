@@ -25,6 +25,17 @@ pub fn work_stays_on_its_guesses(before: State, after: State) -> Bool {
   })
 }
 
+// Otherwise the team could make the cost of a wrong guess vanish.
+pub fn judged_work_is_kept(before: State, after: State) -> Bool {
+  after.work.all_changes(before.work, ((project_id, _), old_row, new_row) => {
+    if new_row is not none { return true }
+    work = inside(old_row else return true)
+    not work.guesses.any(guess => {
+      question_of(before, project_id, guess) is some(question) and question.was_answered_since(work)
+    })
+  })
+}
+
 // Work on a withdrawn question would stay at risk for ever.
 pub fn withdrawn_questions_have_no_work(before: State, after: State) -> Bool {
   after.questions.all_changes(before.questions, ((project_id, number), _, new_row) => {

@@ -56,3 +56,9 @@ test "a question that has work on it isn't withdrawn" {
   expect (broken_rule(before, "dev", db => put_question(edit db, number, withdrawn)) is none)
     == (number == 2)
 }
+
+test "work isn't deleted once the client has answered a question that it was waiting on" {
+  judged = work_by("dev", question: each(4, 5))
+  expect not may_change("dev", judged, none)
+  expect may_change("dev", Work { ..judged, logged_at: Moment.epoch() + 1s }, none)
+}

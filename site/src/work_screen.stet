@@ -7,6 +7,7 @@ import ../../share/standing { Standing }
 import ../../src/projects
 import ../../src/work_log { ShownWork }
 import ./project_layout { ProjectLayout }
+import ./work_menu { WorkMenu }
 import ./work_parts { BasisChips, StandingBadge, WorkHours }
 
 fn columns() -> List<data_table.Column> {
@@ -18,6 +19,7 @@ fn columns() -> List<data_table.Column> {
     data_table.column("bases", "Built on", sortable: false, cell_class: "wrap"),
     data_table.column("hours", "Hours", numeric: true),
     data_table.column("standing", "Standing", options: standings),
+    data_table.actions_column("Change"),
   ]
 }
 
@@ -87,6 +89,7 @@ view WorkCell(project_id: Text, entry: ShownWork, field: Str) {
     "author" => "{entry.author}"
     "bases" => <BasisChips project_id={project_id} bases={entry.bases}/>
     "hours" => <WorkHours entry={entry}/>
-    else => <StandingBadge entry={entry}/>
+    "standing" => <StandingBadge entry={entry}/>
+    else => if entry.may_correct { <WorkMenu project_id={project_id} entry={entry}/> }
   }
 }
