@@ -34,8 +34,6 @@ main { overflow-wrap: anywhere }
 :is(.card, .thread, .options, .answer, dialog) p { margin: 0 }
 .narrow > form { max-width: none }
 .list > li { align-items: center; gap: .75rem }
-.current-project { padding: .5rem .625rem }
-.current-project p { margin: 0; font-size: .875em }
 .account { padding-inline: .375rem }
 
 /* A main column, and a side column that goes below it when there's no room. */

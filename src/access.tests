@@ -11,6 +11,7 @@ import ./projects { portal }
 import ./questions { ask_about, guessing }
 import ./team { id_of }
 import ./work { deleting, log_on, newest_entry }
+import ./rework
 
 // This fails if a user can see or change what's another's, or use what's only for staff. It finds
 // each export by itself, so keep it when you replace the example. If the app is meant to share
@@ -79,6 +80,7 @@ fn project_people(lead: TestClient, name: Str) -> List<TestClient> {
   log_on(lead, id, 2, [ask_about(lead, id, "What color is {name}?")])
   lead.send(guessing(lead, id, 1, 2))
   choose(client, id, 1, 1)
+  lead.send(Server.rework.set_redone(newest_entry(lead, id).id, id, true))
   lead.send(Server.questions.withdraw(id, ask_about(lead, id, "Is {name} needed?")))
   log_on(lead, id, 3, [ask_about(lead, id, "What size is {name}?")])
   log_on(lead, id, 4, [3])

@@ -17,6 +17,17 @@ export query get(user: User, db: State, project_id: Text) -> Board {
   }
 }
 
+// What's waiting for someone, which is shown beside the links to each screen.
+pub data Counts { open_questions: Int, to_redo: Int }
+
+export query counts(user: User, db: State, project_id: Text) -> Counts {
+  book = Logbook(db, access.viewer(db, user, project_id, :see))
+  Counts {
+    open_questions: book.questions.count((_, question) => question.status is :open),
+    to_redo: book.work.count((_, work) => book.is_rework(work) and not work.is_redone),
+  }
+}
+
 // `guesses` has every guess that has been made, oldest first.
 pub data Story { question: ShownQuestion, guesses: List<ShownGuess>, work: List<ShownWork> }
 

@@ -1,5 +1,5 @@
 // A project's log, read once for a query.
-import ../share/standing { Answers, Guess, Verdict, verdict }
+import ../share/standing { Answers, Guess, Verdict, standing, verdict }
 import ./access { Viewer }
 import ./records { Question, Work }
 import ./state { State }
@@ -30,6 +30,8 @@ pub fn answers_in(questions: Map<Int, Question>) -> Answers {
 
 pub fn Logbook.totals(self) -> Totals { tally.totals(@efforts, @answers) }
 
+pub fn Logbook.is_rework(self, work: Work) -> Bool { standing(work.guesses, @answers) is :rework }
+
 // The open questions, with the most hours at stake first.
 pub fn Logbook.ranking(self) -> List<Stake> {
   var numbers = List<Int>()
@@ -49,15 +51,17 @@ pub fn Logbook.efforts_on(self, number: Int) -> List<Effort> {
   @efforts.filter(effort => effort.guesses.any(guess => guess.question == number))
 }
 
-// A guess that work is built on, with its question's title and its option's text.
-pub data Basis { guess: Guess, title: Text, text: Text, verdict: Verdict }
+// A guess that work is built on, with its question's title, its option's text and the client's
+// answer.
+pub data Basis { guess: Guess, title: Text, text: Text, answer: Text?, verdict: Verdict }
 
 pub fn Logbook.basis(self, guess: Guess) -> Basis {
-  wording = @question(guess.question).wording
+  question = @question(guess.question)
   Basis {
     guess,
-    title: wording.title,
-    text: wording.options[guess.option],
+    title: question.wording.title,
+    text: question.wording.options[guess.option],
+    answer: question.answer().map(answer => question.text_of(answer.choice)),
     verdict: verdict(guess, @answers),
   }
 }

@@ -10,6 +10,7 @@ import ./invitations
 import ./people
 import ./questions
 import ./reset
+import ./rework
 import ./state { database }
 import ./team
 import ./work
@@ -32,6 +33,7 @@ pub fn add(edit router: backend.Router) {
   people.add_routes(edit router)
   questions.add_routes(edit router)
   reset.add_routes(edit router)
+  rework.add_routes(edit router)
   team.add_routes(edit router)
   work.add_routes(edit router)
   work_log.add_routes(edit router)

@@ -11,6 +11,7 @@ import ./log_work_screen
 import ./people_screen
 import ./question_screen
 import ./reset_screens
+import ./rework_screen
 import ./sign_in { SignInForm }
 import ./team_screen
 import ./work_screen

@@ -1,0 +1,78 @@
+// What has to be redone, and why.
+import locale
+import ../../share/hours
+import ../../src/logbook { Basis }
+import ../../src/projects
+import ../../src/rework
+import ../../src/work_log { ShownWork }
+import ./project_layout { ProjectLayout }
+import ./work_parts { WorkHours }
+
+view ReworkScreen(project_id: Text) at "/projects/{project_id}/rework" in ProjectLayout {
+  live project = await Server.projects.open(project_id)
+  live list = await Server.rework.list(project_id)
+
+  <title>"Rework · {@project.settings.name}"</title>
+  <main class="flow">
+    <header>
+      <hgroup>
+        <h1>"Rework"</h1>
+        <p>"{hours.text(@list.to_redo)} still to redo, and {hours.text(@list.redone)} redone"</p>
+      </hgroup>
+    </header>
+    if @list.entries.is_empty() {
+      <p class="empty">"Nothing needs rework. No work has been built on a wrong guess."</p>
+    }
+    <ul class="rework">
+      for entry in @list.entries.sorted_by(entry => entry.is_redone) {
+        <ReworkCard project_id={project_id} entry={entry} may_tick={@project.may_build}/>
+      }
+    </ul>
+  </main>
+}
+
+view ReworkCard(project_id: Text, entry: ShownWork, may_tick: Bool) {
+  live is_redone = Server.rework.set_redone.pending_for(entry.id)?.is_redone else entry.is_redone
+
+  <li class="card stack" class.redone={@is_redone}>
+    <div class="row">
+      <hgroup>
+        <h2>{entry.details.summary}</h2>
+        <p class="byline">"{entry.author} · {locale.date(entry.details.day)}"</p>
+      </hgroup>
+      <WorkHours entry={entry}/>
+      if may_tick {
+        <label>
+          <input
+            type="checkbox"
+            aria-label="Redone: {entry.details.summary}"
+            checked={@is_redone}
+            on.change={Server.rework.set_redone(entry.id, project_id, checked)}
+          />
+          "Redone"
+        </label>
+      } else if @is_redone {
+        <span class="badge success">"Redone"</span>
+      }
+    </div>
+    if not @is_redone {
+      for basis in entry.bases if basis.verdict is :wrong key basis.guess.question {
+        <WrongGuess project_id={project_id} basis={basis}/>
+      }
+    }
+  </li>
+}
+
+view WrongGuess(project_id: Text, basis: Basis) {
+  <div class="wrong-guess">
+    <a href="/projects/{project_id}/questions/{basis.guess.question}">
+      "Q{basis.guess.question} · {basis.title}"
+    </a>
+    <dl>
+      <dt>"Built on"</dt>
+      <dd><del>{basis.text}</del></dd>
+      <dt>"Client chose"</dt>
+      <dd><strong>{basis.answer else ""}</strong></dd>
+    </dl>
+  </div>
+}

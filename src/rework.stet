@@ -1,0 +1,41 @@
+// The work that was built on a wrong guess, as a list for the team to get through.
+import calls
+import server/backend { User }
+import server/private_rows { Private }
+import ../share/hours { Hours }
+import ../share/standing { standing }
+import ./access
+import ./logbook { Logbook }
+import ./records { Work }
+import ./state { State }
+import ./work_log { ShownWork, total_hours }
+
+pub data Rework { entries: List<ShownWork>, to_redo: Hours, redone: Hours }
+
+export query list(user: User, db: State, project_id: Text) -> Rework {
+  viewer = access.viewer(db, user, project_id, :see)
+  book = Logbook(db, viewer)
+  entries = work_log.entries(db, viewer, book, work => book.is_rework(work))
+  Rework {
+    to_redo: total_hours(entries.filter(entry => not entry.is_redone)),
+    redone: total_hours(entries.filter(entry => entry.is_redone)),
+    entries,
+  }
+}
+
+// Anyone on the team may redo anyone's work.
+export mutation set_redone(
+  user: User,
+  edit db: State,
+  id: Text,
+  project_id: Text,
+  is_redone: Bool,
+) {
+  viewer = access.viewer(db, user, project_id, :build)
+  work = viewer.work(db, id)
+  if standing(work.guesses, logbook.answers_in(viewer.questions(db))) is not :rework {
+    fail calls.invalid("That work doesn't need rework.")
+  }
+
+  db.work.put((project_id, id), Private(project_id, Work { ..work, is_redone }))
+}

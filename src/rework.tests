@@ -1,0 +1,43 @@
+import test_tabs { becomes_true, css, wait }
+import server/scenarios
+import ./answers { choose }
+import ./board { busy_cast, figures }
+import ./invitations { Cast }
+import ./main { play }
+import ./work { newest_entry }
+
+test "work with two wrong guesses is listed once, and still counts when it's redone"
+    with scenarios, test_tabs {
+  play(() => {
+    Cast { id, dev, carol, .. } = busy_cast()
+    tab = dev.open_tab("/projects/{id}/rework")
+    expect tab.has_text(css("main"), "Nothing needs rework.")
+    for (number, option) in [(1, 0), (2, 1), (3, 2)] { choose(carol, id, number, option) }
+    expect becomes_true(3s, () => tab.is_visible("14 h still to redo, and 0 h redone"))
+    expect tab.texts(css(".rework h2")) == ["Task of 8", "Task of 4", "Task of 2"]
+    expect tab.texts(css(".wrong-guess strong")) == ["Green", "Blue", "Green", "Green"]
+    expect tab.texts(css("nav .count")) == ["1", "3"]
+
+    wait(1s)
+    tab.click("Redone: Task of 8")
+    expect tab.is_visible("6 h still to redo, and 8 h redone")
+    expect tab.texts(css(".rework h2")) == ["Task of 4", "Task of 2", "Task of 8"]
+    expect tab.texts(css("nav .count")) == ["1", "2"]
+
+    client = carol.open_tab("/projects/{id}/rework")
+    expect client.count(css("main input")) == 0 and client.count(css(".redone")) == 1
+    client.visit("/projects/{id}")
+    expect figures(client) == ["1 h", "0 h", "14 h"]
+  })
+}
+
+test "only the team ticks work off, and only if it needs rework" with scenarios {
+  play(() => {
+    Cast { id, dev, carol, .. } = busy_cast()
+    ticking = Server.rework.set_redone(newest_entry(dev, id).id, id, true)
+    expect dev.send(ticking) fails e and e.message == "That work doesn't need rework."
+    choose(carol, id, 3, 1)
+    expect carol.send(ticking) fails e and e.kind is :forbidden
+    dev.send(ticking)
+  })
+}
