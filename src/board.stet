@@ -1,19 +1,24 @@
 // The queries behind a project's first screen, and behind each question's.
 import server/backend { User }
 import ./access
+import ./decisions { Decision }
 import ./logbook { Logbook }
 import ./shown_questions { ShownGuess, ShownQuestion }
 import ./state { State }
 import ./tally { Totals }
 import ./work_log { ShownWork }
 
-pub data Board { totals: Totals, open: List<ShownQuestion> }
+pub data Board { totals: Totals, open: List<ShownQuestion>, latest: List<Decision> }
+
+const max_latest = 5
 
 export query get(user: User, db: State, project_id: Text) -> Board {
   book = Logbook(db, access.viewer(db, user, project_id, :see))
+  answered = decisions.latest_first(db, book).filter(decision => decision.outcome is not :withdrawn)
   Board {
     totals: book.totals(),
     open: book.ranking().map(stake => ShownQuestion(db, book, stake.question)),
+    latest: answered[..min(answered.size, max_latest)],
   }
 }
 

@@ -6,6 +6,7 @@ import ./layout { Layout }
 import ./account_screen
 import ./ask_screen
 import ./board_screen
+import ./decisions_screen
 import ./home_screen
 import ./log_work_screen
 import ./people_screen

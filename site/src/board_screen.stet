@@ -4,6 +4,7 @@ import ../../share/hours { Hours }
 import ../../src/board
 import ../../src/shown_questions { ShownQuestion }
 import ../../src/projects
+import ./decisions_screen { LatestAnswers }
 import ./option_list { OptionList }
 import ./project_layout { ProjectLayout }
 import ./question_parts { Byline, OptionText }
@@ -35,27 +36,33 @@ view BoardScreen(project_id: Text) at "/projects/{project_id}" in ProjectLayout 
       }
     </header>
     <TotalsPanel totals={@board.totals}/>
-    <section>
-      <hgroup>
-        <h2>"Open questions"</h2>
-        <p>
-          "Ranked by the hours at stake. Work that rests on several guesses is at stake on each."
-        </p>
-      </hgroup>
-      if @board.open.is_empty() {
-        <p class="empty">"No questions are waiting for an answer."</p>
-      }
-      <ol class="ranking">
-        for question in @board.open {
-          <QuestionCard
-            project_id={project_id}
-            question={question}
-            most={@most_at_stake}
-            may_answer={@project.may_answer}
-          />
+    <div class="with-side">
+      <section>
+        <hgroup>
+          <h2>"Open questions"</h2>
+          <p>
+            "Ranked by the hours at stake. Work that rests on several guesses is at stake on each."
+          </p>
+        </hgroup>
+        if @board.open.is_empty() {
+          <p class="empty">"No questions are waiting for an answer."</p>
         }
-      </ol>
-    </section>
+        <ol class="ranking">
+          for question in @board.open {
+            <QuestionCard
+              project_id={project_id}
+              question={question}
+              most={@most_at_stake}
+              may_answer={@project.may_answer}
+            />
+          }
+        </ol>
+      </section>
+      <section>
+        <h2>"Latest answers"</h2>
+        <LatestAnswers project_id={project_id} latest={@board.latest}/>
+      </section>
+    </div>
   </main>
 }
 

@@ -30,6 +30,9 @@ pub view ProjectLayout(project_id: Text, children: view()) at "/projects/{projec
         >
           <Icon name={icons.message_circle_question_mark}/>"Questions"
         </NavLink>
+        <NavLink href="/projects/{project_id}/answers" is_current={@section == "answers"}>
+          <Icon name={icons.circle_check}/>"Answers"
+        </NavLink>
         <NavLink href="/projects/{project_id}/work" is_current={@section is "work" | "log-work"}>
           <Icon name={icons.clock}/>"Work"
         </NavLink>

@@ -1,0 +1,73 @@
+// The questions that are closed, which are the project's record of what was decided.
+import fields
+import server/backend { User }
+import ../share/hours { Hours }
+import ../share/standing { verdict }
+import ./access
+import ./logbook { Logbook }
+import ./shown_questions { ShownAnswer }
+import ./state { State }
+
+pub table Outcome | label: Str {
+  guessed_right   | "Guessed right"
+  guessed_wrong   | "Guessed wrong"
+  withdrawn       | "Withdrawn"
+}
+
+// `lost` is the hours that were built on any other option than the answer, even an earlier guess.
+pub data Decision {
+  key number: Int,
+  title: Text,
+  outcome: Outcome,
+  answer: Text = "",
+  author: Text = "",
+  answered_at: Moment? = none,
+  lost: Hours = 0,
+}
+
+pub Decision is fields.Fields
+
+export query list(user: User, db: State, project_id: Text) -> List<Decision> {
+  latest_first(db, Logbook(db, access.viewer(db, user, project_id, :see)))
+}
+
+// The withdrawn questions come last.
+pub fn latest_first(db: State, book: Logbook) -> List<Decision> {
+  lost = hours_lost(book)
+  var decisions = List<Decision>()
+  for number, question in book.questions {
+    title = question.wording.title
+    match question.status {
+      :open => {}
+      :withdrawn => decisions.push(Decision { number, title, outcome: :withdrawn })
+      :answered(saved) => {
+        answer = ShownAnswer(db, book, number, saved)
+        decisions.push(Decision {
+          number,
+          title,
+          outcome: if answer.verdict is :confirmed { :guessed_right } else { :guessed_wrong },
+          answer: answer.text,
+          author: answer.author,
+          answered_at: answer.at,
+          lost: lost.get(number) else 0,
+        })
+      }
+    }
+  }
+
+  decisions.sorted_by(decision => decision.answered_at else Moment.epoch()).reversed()
+}
+
+// By question. Work that has two wrong guesses is in both, so these mustn't be added up.
+fn hours_lost(book: Logbook) -> Map<Int, Hours> {
+  var lost = Map<Int, Hours>()
+  for _, work in book.work {
+    for guess in work.guesses {
+      if verdict(guess, book.answers) is :wrong {
+        lost.get_or_insert(guess.question, 0) += work.details.hours
+      }
+    }
+  }
+
+  lost
+}

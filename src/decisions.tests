@@ -1,0 +1,31 @@
+import test_tabs { css, wait }
+import server/scenarios
+import ./answers { choose }
+import ./board { busy_cast }
+import ./invitations { Cast }
+import ./main { play }
+import ./questions { guessing }
+
+test "closed questions are listed latest first, with what each wrong guess cost"
+    with scenarios, test_tabs {
+  play(() => {
+    Cast { id, dev, carol, .. } = busy_cast()
+    dev.send(Server.questions.withdraw(id, 4))
+    dev.send(guessing(dev, id, 1, 1))
+    for (number, option) in [(2, 0), (3, 2), (1, 1)] {
+      wait(1m)
+      choose(carol, id, number, option)
+    }
+
+    // Q1's last guess was right, but 3 hours were built on its first.
+    tab = dev.open_tab("/projects/{id}")
+    expect tab.texts(css(".latest strong")) == ["Green", "Blue", "Red"]
+    expect tab.texts(css(".latest .lost")) == ["3 h of rework", "8 h of rework"]
+    tab.click("Answers")
+    expect tab.is_visible("The team guessed right on 2 of 3 questions.")
+    expect tab.texts(css(".row-link")) == ["Q1 · Color?", "Q3 · Logo?", "Q2 · Font?", "Q4 · Icon?"]
+    expect tab.texts(css("tbody .badge"))
+      == ["Guessed right", "Guessed wrong", "Guessed right", "Withdrawn"]
+    expect tab.texts(css(".lost")) == ["3 h", "8 h"]
+  })
+}
