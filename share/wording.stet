@@ -7,6 +7,9 @@ pub type Line = Text
 
 pub type Remark = Text where it.char_count() <= 2_000, "Keep this to 2,000 characters."
 
+pub type Message = Text
+  where not it.is_blank() and it.char_count() <= 2_000, "Enter a comment of up to 2,000 characters."
+
 pub type Options = List<Line> where 2 <= it.size <= max_options, "Give two to six possible answers."
 
 pub data Wording { title: Line, context: Remark, options: Options }

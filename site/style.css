@@ -26,10 +26,6 @@ main { overflow-wrap: anywhere }
 .option-text { display: inline-flex; gap: .5rem; align-items: baseline }
 .letter { flex: none; width: 1.5em; line-height: 1.5; border-radius: .375em; text-align: center; font-size: .8125em; font-weight: 600; background: var(--accent) }
 
-.thread { display: grid; gap: 1rem; padding: 0; list-style: none }
-.thread > li { display: grid; grid-template-columns: auto 1fr; gap: .75rem; align-items: start }
-.thread > li > div { display: grid; gap: .25rem }
-
 /* These are spaced by their parents' gaps. */
 :is(.card, .thread, .options, .answer, dialog) p { margin: 0 }
 .narrow > form { max-width: none }

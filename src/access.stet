@@ -4,7 +4,7 @@ import calls
 import server/backend { User }
 import server/private_rows { Private, Reader }
 import ../share/project { Part, Settings }
-import ./records { Question, Work }
+import ./records { Comment, Question, Work }
 import ./state { Invitation, Seat, State }
 
 // Someone who is on a project. Only this module can make one, so an export can't skip the check.
@@ -122,6 +122,10 @@ pub fn Viewer.questions(self, db: State) -> Map<Int, Question> {
   var questions = Map<Int, Question>()
   for row in db.questions.all().under(@project_id) { questions[row.key().1] = @inside(row.value()) }
   questions
+}
+
+pub fn Viewer.comments(self, db: State, number: Int) -> List<Comment> {
+  db.comments.all().under((@project_id, number)).map(row => @inside(row.value()))
 }
 
 // By id, oldest first.

@@ -1,6 +1,7 @@
 // The queries behind a project's first screen, and behind each question's.
 import server/backend { User }
 import ./access
+import ./comments { ShownComment }
 import ./decisions { Decision }
 import ./logbook { Logbook }
 import ./shown_questions { ShownGuess, ShownQuestion }
@@ -8,16 +9,21 @@ import ./state { State }
 import ./tally { Totals }
 import ./work_log { ShownWork }
 
-pub data Board { totals: Totals, open: List<ShownQuestion>, latest: List<Decision> }
+pub data OpenQuestion { question: ShownQuestion, last_comment: ShownComment? }
+pub data Board { totals: Totals, open: List<OpenQuestion>, latest: List<Decision> }
 
 const max_latest = 5
 
 export query get(user: User, db: State, project_id: Text) -> Board {
-  book = Logbook(db, access.viewer(db, user, project_id, :see))
+  viewer = access.viewer(db, user, project_id, :see)
+  book = Logbook(db, viewer)
   answered = decisions.latest_first(db, book).filter(decision => decision.outcome is not :withdrawn)
   Board {
     totals: book.totals(),
-    open: book.ranking().map(stake => ShownQuestion(db, book, stake.question)),
+    open: book.ranking().map(stake => OpenQuestion {
+      question: ShownQuestion(db, book, stake.question),
+      last_comment: comments.on_question(db, viewer, stake.question).last(),
+    }),
     latest: answered[..min(answered.size, max_latest)],
   }
 }
@@ -34,7 +40,12 @@ export query counts(user: User, db: State, project_id: Text) -> Counts {
 }
 
 // `guesses` has every guess that has been made, oldest first.
-pub data Story { question: ShownQuestion, guesses: List<ShownGuess>, work: List<ShownWork> }
+pub data Story {
+  question: ShownQuestion,
+  guesses: List<ShownGuess>,
+  work: List<ShownWork>,
+  comments: List<ShownComment>,
+}
 
 export query story(user: User, db: State, project_id: Text, number: Int) -> Story {
   viewer = access.viewer(db, user, project_id, :see)
@@ -44,5 +55,6 @@ export query story(user: User, db: State, project_id: Text, number: Int) -> Stor
     question: ShownQuestion(db, book, number),
     guesses: question.guesses().map(pick => ShownGuess(db, question, pick)),
     work: work_log.entries(db, viewer, book, work => work.is_built_on(number)),
+    comments: comments.on_question(db, viewer, number),
   }
 }

@@ -50,3 +50,13 @@ pub fn developers_guess(before: State, after: State, user_id: Str) -> Bool {
     question.status is :answered(_) or before.is_on_team(project_id, user_id)
   })
 }
+
+pub fn comments_are_signed(before: State, after: State, user_id: Str) -> Bool {
+  after.comments.all_changes(before.comments, ((project_id, _, _), old_row, new_row) => {
+    row = new_row else return false
+    old_row is none
+      and row.owner == project_id
+      and inside(row).author_id == user_id
+      and before.part_of(project_id, user_id) is not none
+  })
+}

@@ -1,6 +1,6 @@
 // Each test breaks a rule on purpose, as those in state.tests do.
 import ./questions { worded }
-import ./records { Answer, Pick, Status }
+import ./records { Answer, Comment, Pick }
 import ./state { broken_rule, staffed }
 
 pub fn pick(author_id: Str, option: Int) -> Pick {
@@ -69,4 +69,14 @@ test "a question is never reworded, deleted or given away, and no guess is erase
   expect broken_rule(before, "dev", db => db.questions.remove(("p", 1))) is not none
   expect broken_rule(before, "dev", db => db.questions.put(("p", 1), Private("q", asked)))
     is not none
+}
+
+test "people comment on their own projects, in their own names, and for good" {
+  (user_id, author_id) = (each("dev", "client", "gone"), each("dev", "client", "gone"))
+  row = Private("p", Comment { text: "Hello", author_id, at: Moment.epoch() })
+  var before = staffed()
+  broken = broken_rule(before, user_id, db => db.comments.put(("p", 1, "c"), row))
+  expect (broken is none) == (user_id == author_id and user_id != "gone")
+  before.comments.put(("p", 1, "c"), row)
+  expect broken_rule(before, user_id, db => db.comments.remove(("p", 1, "c"))) is not none
 }

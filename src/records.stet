@@ -1,7 +1,7 @@
 // The rows of a project's log. State keeps each of them private to its project.
 import ../share/hours { DayHours }
 import ../share/standing { Choice, Guess }
-import ../share/wording { Remark, Wording }
+import ../share/wording { Message, Remark, Wording }
 import ../share/work_details { WorkDetails }
 
 // The option that someone picked for the team to proceed on.
@@ -60,3 +60,5 @@ pub fn Work.is_built_on(self, number: Int) -> Bool {
 pub fn Question.was_answered_since(self, work: Work) -> Bool {
   @status is :answered(answer) and answer.at >= work.logged_at
 }
+
+pub data Comment { text: Message, author_id: Text, at: Moment }

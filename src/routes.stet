@@ -6,6 +6,7 @@ import ./account_mail
 import ./projects
 import ./answers
 import ./board
+import ./comments
 import ./decisions
 import ./invitations
 import ./people
@@ -30,6 +31,7 @@ pub fn add(edit router: backend.Router) {
   projects.add_routes(edit router)
   answers.add_routes(edit router)
   board.add_routes(edit router)
+  comments.add_routes(edit router)
   decisions.add_routes(edit router)
   invitations.add_routes(edit router)
   people.add_routes(edit router)

@@ -6,7 +6,7 @@ import server/saved_state
 import server/store
 import ../share/project { Part, Settings }
 import ./question_rules
-import ./records { Question, Work }
+import ./records { Comment, Question, Work }
 import ./roles { Role }
 import ./rules
 import ./work_rules
@@ -52,6 +52,9 @@ pub type State {
   // A private row's owner is its project, whose id also begins its key.
   pub questions: store.Table<(Text, Int), Private<Question>> = store.Table(),  // by number
   pub work: store.Table<(Text, Text), Private<Work>> = store.Table(),          // by id
+
+  // By question and id.
+  pub comments: store.Table<(Text, Int, Text), Private<Comment>> = store.Table(),
 }
 
 pub State is store.Tables
@@ -95,7 +98,16 @@ pub State is saved_state.Stored {
   // nothing is saved. Each `proved require` has `stet prove` show that no change breaks its rule.
   fn rules(before: State, after: State, edit tx: saved_state.Tx) {
     // A new table won't compile until it's listed here, as a reminder to give it a rule.
-    State { names, addresses, projects: _, seats: _, invitations: _, questions: _, work: _ } = after
+    State {
+      names,
+      addresses,
+      projects: _,
+      seats: _,
+      invitations: _,
+      questions: _,
+      work: _,
+      comments: _,
+    } = after
 
     only_own_name = names.all_changes(before.names, (member_id, _, _) => member_id == tx.user_id)
     tx.guard_rule(
@@ -152,6 +164,12 @@ pub State is saved_state.Stored {
       question_rules.developers_guess(before, after, tx.user_id),
     )
     proved require kept_guesses
+
+    kept_comments = tx.keeps_rule(
+      "people comment on their own projects, in their own names, and for good",
+      question_rules.comments_are_signed(before, after, tx.user_id),
+    )
+    proved require kept_comments
 
     kept_authors = tx.keeps_rule(
       "nobody logs, corrects or deletes work in someone else's name",

@@ -1,8 +1,7 @@
 // A project's first screen, which has its open questions.
 import icons { Icon }
 import ../../share/hours { Hours }
-import ../../src/board
-import ../../src/shown_questions { ShownQuestion }
+import ../../src/board { OpenQuestion }
 import ../../src/projects
 import ./decisions_screen { LatestAnswers }
 import ./option_list { OptionList }
@@ -13,7 +12,7 @@ import ./totals { TotalsPanel }
 view BoardScreen(project_id: Text) at "/projects/{project_id}" in ProjectLayout {
   live project = await Server.projects.open(project_id)
   live board = await Server.board.get(project_id)
-  live most_at_stake = @board.open.first()?.at_stake else 0
+  live most_at_stake = @board.open.first()?.question.at_stake else 0
 
   <title>{@project.settings.name}</title>
   <main class="flow">
@@ -48,10 +47,10 @@ view BoardScreen(project_id: Text) at "/projects/{project_id}" in ProjectLayout 
           <p class="empty">"No questions are waiting for an answer."</p>
         }
         <ol class="ranking">
-          for question in @board.open {
+          for open in @board.open key open.question.number {
             <QuestionCard
               project_id={project_id}
-              question={question}
+              open={open}
               most={@most_at_stake}
               may_answer={@project.may_answer}
             />
@@ -66,7 +65,9 @@ view BoardScreen(project_id: Text) at "/projects/{project_id}" in ProjectLayout 
   </main>
 }
 
-view QuestionCard(project_id: Text, question: ShownQuestion, most: Hours, may_answer: Bool) {
+view QuestionCard(project_id: Text, open: OpenQuestion, most: Hours, may_answer: Bool) {
+  question = open.question
+
   <li class="card">
     <div class="stake" class.idle={question.at_stake == 0}>
       <strong>{hours.text(question.at_stake)}</strong>
@@ -86,6 +87,12 @@ view QuestionCard(project_id: Text, question: ShownQuestion, most: Hours, may_an
           <span class="muted">"Proceeding on"</span>
           <OptionText option={question.guess.option} text={question.guess.text}/>
         </p>
+      }
+      if open.last_comment is some(comment) {
+        <a class="last-comment" href="/projects/{project_id}/questions/{question.number}">
+          <Icon name={icons.message_square}/>
+          <span><strong>"{comment.author}: "</strong>{comment.text}</span>
+        </a>
       }
     </div>
   </li>

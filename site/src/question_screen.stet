@@ -1,15 +1,15 @@
 // One question, and all that has happened to it.
-import avatar { Avatar }
 import locale
 import widgets/relative_time { RelativeTime }
 import ../../src/board
 import ../../share/hours
 import ../../src/projects
-import ../../src/shown_questions { ShownAnswer, ShownGuess }
+import ../../src/shown_questions { ShownAnswer }
 import ../../src/work_log { ShownWork }
+import ./discussion { Discussion, GuessHistory }
 import ./option_list { OptionList }
 import ./project_layout { ProjectLayout }
-import ./question_parts { Byline, OptionText }
+import ./question_parts { Byline }
 import ./team_actions { TeamActions }
 import ./work_parts { BasisChips, StandingBadge, WorkHours }
 
@@ -53,9 +53,9 @@ view QuestionScreen(
       </section>
       <section>
         <h2>"Guesses"</h2>
-        <ol class="thread guesses">
-          for i, guess in @story.guesses key i { <GuessRow guess={guess} is_first={i == 0}/> }
-        </ol>
+        <GuessHistory guesses={@story.guesses}/>
+        <h2>"Discussion"</h2>
+        <Discussion project_id={project_id} number={number} thread={@story.comments}/>
       </section>
     </div>
   </main>
@@ -86,20 +86,5 @@ view WorkRow(project_id: Text, entry: ShownWork) {
     </div>
     <StandingBadge entry={entry}/>
     <WorkHours entry={entry}/>
-  </li>
-}
-
-view GuessRow(guess: ShownGuess, is_first: Bool) {
-  <li>
-    <Avatar name={guess.author}/>
-    <div>
-      <p class="byline">
-        <strong>{guess.author}</strong>
-        if is_first { " guessed " } else { " changed the guess " }
-        <RelativeTime at={guess.at} is_past={true}/>
-      </p>
-      <p><OptionText option={guess.option} text={guess.text}/></p>
-      if not guess.reason.is_blank() { <p class="written muted">{guess.reason}</p> }
-    </div>
   </li>
 }

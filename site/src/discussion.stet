@@ -1,0 +1,62 @@
+// What people have said about a question: the guesses that they made, and their comments.
+import avatar { Avatar }
+import widgets/relative_time { RelativeTime }
+import ../../src/comments { ShownComment }
+import ../../src/shown_questions { ShownGuess }
+import ./question_parts { OptionText }
+
+pub view GuessHistory(guesses: List<ShownGuess>) {
+  <ol class="thread guesses">
+    for i, guess in guesses key i {
+      <Post
+        author={guess.author}
+        verb={if i == 0 { "guessed" } else { "changed the guess" }}
+        at={guess.at}
+      >
+        <p><OptionText option={guess.option} text={guess.text}/></p>
+        if not guess.reason.is_blank() { <p class="written muted">{guess.reason}</p> }
+      </Post>
+    }
+  </ol>
+}
+
+pub view Discussion(project_id: Text, number: Int, thread: List<ShownComment>) {
+  if not thread.is_empty() {
+    <ol class="thread comments">
+      for i, comment in thread key i {
+        <Post author={comment.author} verb="wrote" at={comment.at}>
+          <p class="written">{comment.text}</p>
+        </Post>
+      }
+    </ol>
+  }
+  <form
+    on.submit={
+      await Server.comments.add(project_id, number, form)
+      form.reset()
+    }
+  >
+    <div>
+      <textarea
+        name="text"
+        rows="2"
+        aria-label="Your comment"
+        placeholder="Ask for more detail, or add some"
+        required
+      ></textarea>
+    </div>
+    <button>"Comment"</button>
+  </form>
+}
+
+view Post(author: Str, verb: Str, at: Moment, children: view()) {
+  <li>
+    <Avatar name={author}/>
+    <div>
+      <p class="byline">
+        <strong>{author}</strong> " {verb} " <RelativeTime at={at} is_past={true}/>
+      </p>
+      children()
+    </div>
+  </li>
+}

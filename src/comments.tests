@@ -1,0 +1,30 @@
+import test_tabs { becomes_true, css }
+import server/scenarios
+import ./account { joined }
+import ./board { busy_cast }
+import ./invitations { Cast }
+import ./main { play }
+
+test "the client asks for more detail, and the team sees that on its first screen"
+    with scenarios, test_tabs {
+  play(() => {
+    Cast { id, dev, carol, .. } = busy_cast()
+    (tab, team) = (carol.open_tab("/projects/{id}/questions/1"), dev.open_tab("/projects/{id}"))
+    dev.send(Server.comments.add(id, 1, "It's urgent."))
+    tab.type("Your comment", "On which screen?")
+    tab.click("Comment")
+    expect tab.texts(css(".comments .written")) == ["It's urgent.", "On which screen?"]
+    expect tab.value("Your comment") == ""
+    expect becomes_true(3s, () => team.texts(css(".last-comment")) == ["carol: On which screen?"])
+    tab.visit("/projects/{id}/questions/2")
+    expect tab.count(css(".comments")) == 0
+  })
+}
+
+test "a comment needs a question, and someone who is on its project" with scenarios {
+  play(() => {
+    Cast { id, dev, .. } = busy_cast()
+    expect dev.send(Server.comments.add(id, 5, "Hello")) fails e and e.kind is :not_found
+    expect joined("mal").send(Server.comments.add(id, 1, "Hello")) fails e and e.kind is :not_found
+  })
+}
