@@ -6,11 +6,12 @@ import server/backend { Tx, User }
 import ../share/project { Part, are_on_same_side }
 import ./access
 import ./account
+import ./invitation_mail
 import ./state { Invitation, Seat, State }
 
 pub data Offer { key project_id: Text, project: Text, sender: Text, part: Part }
 
-fn offer(db: State, project_id: Str, invitation: Invitation) -> Offer {
+pub fn offer(db: State, project_id: Str, invitation: Invitation) -> Offer {
   Offer {
     project_id,
     project: db.projects.get(project_id)?.settings.name
@@ -48,6 +49,7 @@ export mutation send(
   }
 
   db.invitations.put((project_id, address), Invitation { part, sender_id: user.id })
+  invitation_mail.add(edit db, edit tx, project_id, address)
 }
 
 export mutation withdraw(user: User, edit db: State, project_id: Text, address: Text) {

@@ -1,7 +1,8 @@
-import server/scenarios { TestClient }
+import server/scenarios { Checkpoint, TestClient, becomes_true, checkpoint, last_as_reply, wait }
 import ./account { joined }
 import ./main { play }
 import ./projects { portal }
+import ./team
 
 // A project whose lead is Asha, with Dev as a developer and Carol as the client.
 pub data Cast { id: Text, asha: TestClient, dev: TestClient, carol: TestClient }
@@ -19,15 +20,24 @@ pub fn cast() -> Cast {
 
 // Has someone join, and accept the lead's invitation.
 pub fn seated(lead: TestClient, project_id: Str, name: Str, part: Part) -> TestClient {
-  invite(lead, project_id, name, part)
   newcomer = joined(name)
+  invite(lead, project_id, name, part)
   accept_first(newcomer)
   newcomer
 }
 
 pub fn invite(lead: TestClient, project_id: Str, name: Str, part: Part) {
   address = Email.read("{name}@example.com") else panic("that's an address")
+  since = checkpoint()
   lead.send(Server.invitations.send(project_id, address, part))
+
+  // If the mail came later, a scene could take it for the one with their code to join.
+  expect becomes_true(20s, () => mails_to(name, since).size == 1)
+}
+
+pub fn mails_to(name: Str, since: Checkpoint) -> List<Text> {
+  since.outgoing_calls("MAIL {name.lower_ascii()}@example.com")
+    .map(call => last_as_reply([call]).body)
 }
 
 pub fn first_offer(invitee: TestClient) -> Seen<Offer> {
@@ -77,5 +87,23 @@ test "only a lead invites, and not someone who's already there" with scenarios {
     }
 
     expect invite(asha, id, "asha", :client) fails e and e.message.contains("already on")
+  })
+}
+
+test "an invitation is mailed, and nobody can send more than fifty in a day" with scenarios {
+  play(() => {
+    (asha, since) = (joined("asha"), checkpoint())
+    id = asha.send(Server.projects.start(portal()))
+    for number in 1..=50 { invite(asha, id, "guest{number}", :client) }
+    mail = copy mails_to("guest1", since)[0]
+    expect mail.starts_with("asha has invited you to Claims portal as a client")
+    expect mail.contains("https://app.example")
+
+    other = asha.send(Server.projects.start(portal()))
+    expect invite(asha, other, "late", :client) fails e
+      and e.message.contains("50 invitations today")
+    expect asha.send(Server.team.list(other)).invited.is_empty()
+    wait(15h)
+    invite(asha, other, "late", :client)
   })
 }

@@ -8,6 +8,7 @@ import ./answers
 import ./board
 import ./comments
 import ./decisions
+import ./invitation_mail
 import ./invitations
 import ./people
 import ./questions
@@ -44,6 +45,7 @@ pub fn add(edit router: backend.Router) {
   backend.add_sign_out(edit router, database)
   router.background(() => account_mail.send_codes(database))
   router.background(() => account_mail.send_links(database))
+  router.background(() => invitation_mail.send_all())
 }
 
 // Says who sent each request.

@@ -1,5 +1,6 @@
 // What the server saves. Rows are held in memory, and each change is synced to a log on disk before
 // the reply is sent. `State.rules`, below, lists the rules that every change has to follow.
+import time
 import server/members
 import server/private_rows { Private }
 import server/saved_state
@@ -35,6 +36,8 @@ pub InvitationIndexes is store.Indexes<(Text, Text), Invitation> {
   fn add_keys(edit self, key: (Text, Text), _invitation: Invitation) { @address.add(key.1) }
 }
 
+pub data DayCount { day: time.Date, count: Int }
+
 pub type State {
   pub names: store.Table<Text, UserName> = store.Table(),    // by user id
   pub projects: store.Table<Text, Project> = store.Table(),  // by id
@@ -48,6 +51,9 @@ pub type State {
   // By project and email address, which is in lower case.
   pub invitations: store.Table<(Text, Text), Invitation, store.InMemory, InvitationIndexes> =
     store.Table(),
+
+  // How many each user sent on the last day that they sent any.
+  pub invitations_sent: store.Table<Text, DayCount> = store.Table(),
 
   // A private row's owner is its project, whose id also begins its key.
   pub questions: store.Table<(Text, Int), Private<Question>> = store.Table(),  // by number
@@ -104,6 +110,7 @@ pub State is saved_state.Stored {
       projects: _,
       seats: _,
       invitations: _,
+      invitations_sent: _,
       questions: _,
       work: _,
       comments: _,

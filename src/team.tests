@@ -72,6 +72,7 @@ test "a lead invites the client, who accepts, and is later removed" with scenari
     lead.click("Invite")
     expect lead.texts(css(".invited li div")) == ["carol@example.com Invited as a client"]
 
+    wait(5s)
     client = joined("carol").open_tab("/")
     expect client.is_visible("asha has invited you to Claims portal as a client.")
     client.click("Accept")

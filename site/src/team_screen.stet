@@ -104,6 +104,7 @@ view InviteForm(project_id: Text) {
     on.submit={
       await Server.invitations.send(project_id, form)
       form.reset()
+      toasts.show("The invitation is on its way.", kind: :success)
     }
   >
     <Field label="Their email" name="email" type="email" required autocomplete="off"/>

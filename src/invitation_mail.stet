@@ -1,0 +1,66 @@
+// The mail that tells someone that they've been invited to a project.
+import calls
+import json { Json }
+import time
+import server/backend { Tx }
+import server/jobs
+import ./invitations
+import ./letters { Letter }
+import ./mail_settings
+import ./state { DayCount, State, database }
+
+// Anyone can start a project, so without a limit anyone could use this server to send spam.
+pub const max_per_day = 50
+
+data Invited { project_id: Text, address: Text }
+Invited is Json { is_saved = true }
+
+data InvitationMails {}
+
+InvitationMails is jobs.Queue {
+  name = "invitation mails"
+  Value = Invited
+}
+
+pub fn add(edit db: State, edit tx: Tx, project_id: Str, address: Str) {
+  day = time.date(tx.now)
+  sent = if db.invitations_sent.get(tx.user_id) is some(last) and last.day == day {
+    last.count
+  } else {
+    0
+  }
+
+  if sent >= max_per_day {
+    fail calls.invalid("You've sent {max_per_day} invitations today. Send the rest tomorrow.")
+  }
+
+  db.invitations_sent.put(tx.user_id, DayCount { day, count: sent + 1 })
+  InvitationMails {}.add(edit tx, project_id, Invited { project_id, address })
+}
+
+// Runs until the server stops.
+pub fn send_all() {
+  InvitationMails {}.run_calls(database, :one_peer, job => {
+    if letter(database.state(), job.value, mail_settings.site_url()) is some(written) {
+      letters.send(written)
+    }
+  })
+}
+
+// Returns none if the invitation has been accepted or withdrawn meanwhile.
+fn letter(db: State, invited: Invited, site_url: Href) -> Letter? {
+  invitation = try db.invitations.get((invited.project_id, invited.address))
+  offer = invitations.offer(db, invited.project_id, invitation)
+  Letter {
+    to: invited.address,
+    subject: "You're invited to a project",
+    text: """
+      {offer.sender} has invited you to {offer.project} as a {offer.part.name}, on Working on a Guess. It's where the team's questions, its guesses and the client's answers are kept.
+
+      To accept, sign in or create an account with this email address:
+      {site_url}
+
+      If you didn't expect this email, ignore it.
+      """,
+  }
+}
