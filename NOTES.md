@@ -41,3 +41,5 @@ Who may see and do what, in each project:
 - Its author can correct an entry's description, day and hours at any time. If the hours differ from what was first logged, everyone sees both.
 - Rework that has been ticked off as redone still counts as rework.
 - A question can be withdrawn only while it's open and has no work on it. It keeps its number.
+- At the first 8:00 in the client's time zone after a question is asked, each client gets one mail with the open questions, ranked. There's none if nothing is still open, and no reminder after that until another question is asked.
+- A comment can't be edited or deleted.

@@ -8,4 +8,15 @@ fn zone_of(place: Place) -> Zone { tzdata.load(place.zone) else panic("each plac
 
 pub fn today(place: Place, now: Moment) -> time.Date { zone_of(place).to_local(now).date }
 
+// The next time that it's eight in the morning there.
+pub fn next_morning(place: Place, now: Moment) -> Moment {
+  schedule = zone.parse_cron("0 8 * * *") catch _ { panic("that's a schedule") }
+  schedule.next(zone_of(place), now) else panic("there's a morning every day")
+}
+
+test "morning follows the client's clocks when they change" {
+  saturday_noon = time.parse("2027-03-13T18:00:00Z") else never
+  expect next_morning(:chicago, saturday_noon) == time.parse("2027-03-14T13:00:00Z")
+}
+
 test "each place has a zone" { expect tzdata.load(each(Place.all).zone) is not none }

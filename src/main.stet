@@ -13,13 +13,17 @@ import server/http
 import server/private_rows
 import server/saved_state
 import ./access
+import ./morning_mail
 import ./people
 import ./routes
 import ./state { database }
 
 // Only a Viewer, who is on the project, can look inside its log. This doesn't cover a copy of a
 // row.
-claim never uses private_rows.read_as except [access.viewer, state.State.rules]
+claim never uses private_rows.read_as except [access.viewer, access.mail_reader, state.State.rules]
+
+// No export can use this to read as someone else.
+claim never uses access.mail_reader except [morning_mail.send_all]
 
 fn main() {
   system.private_file_modes()  // so that this machine's other users can't read what it saves

@@ -5,6 +5,7 @@ import server/backend { Tx, User }
 import server/private_rows { Private }
 import ../share/wording { Remark, Wording }
 import ./access
+import ./morning_mail
 import ./records { Pick, Question }
 import ./shown_questions { ShownGuess }
 import ./state { State }
@@ -19,7 +20,7 @@ export mutation ask(
   guess: Int,
   reason: Remark,
 ) -> Int {
-  _ = access.viewer(db, user, project_id, :build)
+  viewer = access.viewer(db, user, project_id, :build)
   if Set.of(wording.options.map(option => Text(unicode.trim(option)))).size < wording.options.size {
     fail calls.invalid("Two of the possible answers are the same.")
   }
@@ -29,6 +30,7 @@ export mutation ask(
   question = Question { wording, asker_id: user.id, asked_at: tx.now, guess: pick }
   number = db.questions.count_under(project_id) + 1
   db.questions.insert((project_id, number), Private(project_id, question))
+  morning_mail.schedule(edit db, viewer, tx.now)
   number
 }
 

@@ -10,6 +10,7 @@ import ./comments
 import ./decisions
 import ./invitation_mail
 import ./invitations
+import ./morning_mail
 import ./people
 import ./questions
 import ./reset
@@ -46,6 +47,8 @@ pub fn add(edit router: backend.Router) {
   router.background(() => account_mail.send_codes(database))
   router.background(() => account_mail.send_links(database))
   router.background(() => invitation_mail.send_all())
+  router.background(() => morning_mail.queue_when_due())
+  router.background(() => morning_mail.send_all())
 }
 
 // Says who sent each request.

@@ -38,6 +38,13 @@ pub InvitationIndexes is store.Indexes<(Text, Text), Invitation> {
 
 pub data DayCount { day: time.Date, count: Int }
 
+pub data MorningMail { due: Moment }
+pub data MorningMailIndexes { due: store.Due }
+
+pub MorningMailIndexes is store.Indexes<Text, MorningMail> {
+  fn add_keys(edit self, _project_id: Text, mail: MorningMail) { @due.add(mail.due) }
+}
+
 pub type State {
   pub names: store.Table<Text, UserName> = store.Table(),    // by user id
   pub projects: store.Table<Text, Project> = store.Table(),  // by id
@@ -54,6 +61,10 @@ pub type State {
 
   // How many each user sent on the last day that they sent any.
   pub invitations_sent: store.Table<Text, DayCount> = store.Table(),
+
+  // By project, while its client has a mail coming.
+  pub morning_mails: store.Table<Text, MorningMail, store.InMemory, MorningMailIndexes> =
+    store.Table(),
 
   // A private row's owner is its project, whose id also begins its key.
   pub questions: store.Table<(Text, Int), Private<Question>> = store.Table(),  // by number
@@ -111,6 +122,7 @@ pub State is saved_state.Stored {
       seats: _,
       invitations: _,
       invitations_sent: _,
+      morning_mails: _,
       questions: _,
       work: _,
       comments: _,

@@ -1,0 +1,79 @@
+// The mail that a client wakes up to, on the morning after the team has asked something.
+import json { Json }
+import server/backend { Tx }
+import server/jobs
+import ../share/hours
+import ../share/project { Settings }
+import ./access { Viewer }
+import ./letters { Letter }
+import ./local_time
+import ./logbook { Logbook }
+import ./mail_settings
+import ./state { MorningMail, State, database }
+
+const max_listed = 10
+
+data Recipient { project_id: Text, user_id: Text }
+Recipient is Json { is_saved = true }
+
+data MorningMails {}
+
+MorningMails is jobs.Queue {
+  name = "morning mails"
+  Value = Recipient
+}
+
+// All of a night's questions share one mail.
+pub fn schedule(edit db: State, viewer: Viewer, now: Moment) {
+  if db.morning_mails.has(viewer.project_id) { return }
+  due = local_time.next_morning(viewer.settings(db).client_place, now)
+  db.morning_mails.put(viewer.project_id, MorningMail { due })
+}
+
+// This and `send_all` run until the server stops.
+pub fn queue_when_due() {
+  jobs.when_due(database, db => db.morning_mails.times(it => it.due), queue_for_clients)
+}
+
+fn queue_for_clients(edit db: State, edit tx: Tx, project_id: Str) {
+  db.morning_mails.remove(project_id)
+  for (_, user_id) in db.seats.all().under(project_id).keys() {
+    if db.part_of(project_id, user_id) == :client and tx.members.get(user_id)?.disabled == false {
+      MorningMails {}.add(edit tx, project_id, Recipient { project_id, user_id })
+    }
+  }
+}
+
+pub fn send_all() {
+  MorningMails {}.run_calls(database, :one_peer, job => {
+    site_url = mail_settings.site_url()
+    if letter(database.state(), job.value, site_url) is some(written) { letters.send(written) }
+  })
+}
+
+// Returns none if they've been removed meanwhile, or if nothing is left to answer.
+fn letter(db: State, recipient: Recipient, site_url: Href) -> Letter? {
+  viewer = try access.mail_reader(db, recipient.user_id, recipient.project_id)
+  book = Logbook(db, viewer)
+  waiting = book.ranking().size
+  if waiting == 0 { return none }
+  link: Href = "{site_url}/projects/{viewer.project_id}"
+  Letter {
+    to: db.address_of(viewer.user_id),
+    subject: "{waiting.with_noun("question", "questions")} for you, with {hours.text(book.totals().at_risk)} at risk",
+    text: "{summary(viewer.settings(db), book)}Answer at {link}\n",
+  }
+}
+
+fn summary(settings: Settings, book: Logbook) -> Text {
+  ranking = book.ranking()
+  var text = "Good morning. The {settings.name} team is working on these guesses.\n\n"
+  for stake in ranking[..min(ranking.size, max_listed)] {
+    question = book.question(stake.question)
+    text.add("Q{stake.question}, {hours.text(stake.hours)} at stake: {question.wording.title}\n")
+    text.add("Proceeding on: {question.wording.options[question.guess.option]}\n\n")
+  }
+
+  if ranking.size > max_listed { text.add("And {ranking.size - max_listed} more.\n\n") }
+  text
+}

@@ -1,0 +1,45 @@
+import server/scenarios { checkpoint, kill, start, wait }
+import ./account { signed_in }
+import ./answers { choose }
+import ./board { busy_cast }
+import ./invitations { Cast, cast, mails_to }
+import ./main { play }
+import ./questions { ask_about }
+import ./team { id_of }
+import ./people
+
+// A scene starts at 3:00 in the morning in Chicago, where the client is.
+
+test "the client gets one ranked mail at eight, even after a restart" with scenarios {
+  play(() => {
+    Cast { id, carol, .. } = busy_cast()
+    since = checkpoint()
+    choose(carol, id, 3, 1)
+    kill()
+    start([])
+    wait(4h + 50m)
+    expect mails_to("carol", since).is_empty()
+    wait(15m)
+    expect mails_to("carol", since)[0].lines().filter(line => line.starts_with("Q"))
+      == ["Q2, 6 h at stake: Font?", "Q1, 3 h at stake: Color?", "Q4, 0 h at stake: Icon?"]
+    expect mails_to("carol", since)[0].contains("https://app.example/projects/{id}")
+    wait(25h)
+    expect mails_to("carol", since).size == 1 and mails_to("dev", since).is_empty()
+  })
+}
+
+test "there's no mail for a client who has answered everything, or has left" with scenarios {
+  play(() => {
+    Cast { id, asha, dev, carol } = cast()
+    (number, carol_id, since) =
+      (ask_about(dev, id, "Color?"), id_of(asha, id, "carol"), checkpoint())
+    match each(1, 2, 3) {
+      1 => choose(carol, id, number, 0)
+      2 => asha.send(Server.team.remove(id, carol_id))
+      else => signed_in("admin").send(Server.people.set_disabled(carol_id, true))
+    }
+
+    wait(6h)
+    expect mails_to("carol", since).is_empty()
+  })
+}
