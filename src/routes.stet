@@ -19,6 +19,7 @@ import ./state { database }
 import ./team
 import ./work
 import ./work_log
+import ./work_sheet
 
 // To keep one user from filling the server, add `calls_per_tenant` (`stet doc OVERLOAD`).
 pub fn config() -> http.Config {
@@ -43,6 +44,7 @@ pub fn add(edit router: backend.Router) {
   team.add_routes(edit router)
   work.add_routes(edit router)
   work_log.add_routes(edit router)
+  work_sheet.add_download(edit router)
   backend.add_sign_out(edit router, database)
   router.background(() => account_mail.send_codes(database))
   router.background(() => account_mail.send_links(database))

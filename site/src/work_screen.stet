@@ -67,6 +67,9 @@ view WorkScreen(
         <p>"{hours.text(@found.hours)} in {@found.page.total.with_noun("entry", "entries")}"</p>
       </hgroup>
       <div class="row">
+        <a class="button" href="/projects/{project_id}/work.csv" download>
+          <Icon name={icons.download}/>"Download all"
+        </a>
         if @project.may_build {
           <a class="button primary" href="/projects/{project_id}/log-work">
             <Icon name={icons.clock_plus}/>"Log work"

@@ -1,0 +1,53 @@
+// A project's work as a spreadsheet, for an invoice or a review.
+import csv
+import error
+import server/backend { Request, User }
+import server/http
+import server/sheets
+import server/verbs { Verbs }
+import ../share/wording
+import ./access
+import ./logbook { Basis, Logbook }
+import ./state { database }
+import ./work_log { ShownWork }
+
+pub fn add_download(edit router: backend.Router) {
+  router.read("GET /projects/:project_id/work.csv", download)
+}
+
+fn download(user: User, request: Request, project_id: Str) -> http.Response {
+  database.read(request, db => {
+    viewer = access.viewer(db, user, project_id, :see) catch _ { fail error.not_found() }
+    sheets.download(
+      "work.csv",
+      sheet_of(work_log.entries(db, viewer, Logbook(db, viewer), _ => true)),
+    )
+  })
+}
+
+fn sheet_of(entries: [ShownWork]) -> csv.Writer {
+  var sheet = csv.Writer.for_people(',', [
+    :general, :words, :words, :general, :general, :words, :words, :words,
+  ])
+  sheet.write_row([
+    "Day", "Developer", "Work", "Hours", "First logged", "Standing", "Redone", "Built on",
+  ])
+  for entry in entries {
+    sheet.write_row([
+      "{entry.details.day}",
+      entry.author,
+      entry.details.summary,
+      "{entry.details.hours}",
+      "{entry.first_hours}",
+      entry.standing.label,
+      if entry.is_redone { "Yes" } else { "" },
+      entry.bases.map(describe).join("; "),
+    ])
+  }
+
+  sheet
+}
+
+fn describe(basis: Basis) -> Text {
+  "Q{basis.guess.question} {wording.letter(basis.guess.option)} {basis.verdict.name}"
+}

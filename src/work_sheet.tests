@@ -1,0 +1,25 @@
+import server/scenarios { anonymous }
+import ../share/standing { Guess }
+import ../share/work_details { WorkDetails }
+import ./account { joined }
+import ./answers { choose }
+import ./board { busy_cast }
+import ./invitations { Cast }
+import ./main { play }
+import ./work { details_of }
+
+test "the sheet has a row for each entry, runs no formulas, and is only for the project"
+    with scenarios {
+  play(() => {
+    Cast { id, dev, carol, .. } = busy_cast()
+    choose(carol, id, 3, 1)
+    formula = WorkDetails { ..details_of(0.5), summary: "=1+1" }
+    _ = dev.send(Server.work.log(id, formula, [Guess { question: 4, option: 0 }]))
+    path = "/projects/{id}/work.csv"
+    lines = carol.get(path).body.lines().map(line => line.replace("\"", ""))
+    expect lines.size == 6
+    expect lines[1] == "2027-03-01,dev,'=1+1,0.50,0.50,At risk,,Q4 A waiting"
+    expect lines[2] == "2027-03-01,asha,Task of 8,8.00,8.00,Rework,,Q2 A waiting; Q3 A wrong"
+    expect joined("mal").get(path).status() == 404 and anonymous().get(path).status() == 401
+  })
+}
