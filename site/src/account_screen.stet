@@ -1,18 +1,22 @@
 // A user's own account.
-import ../../src/account
+import editing { Draft }
+import widgets/toasts
+import ../../src/account { UserName }
 import ./layout { Field, Lobby }
 
 view AccountScreen() at "/account" in Lobby {
   live is_staff = await Server.account.is_staff()
+  live name = await Server.account.my_name()
   var is_changed = false
 
   <title>"Your account"</title>
   <main class="flow narrow">
     <nav class="row">
       <a href="/">"Back"</a>
-      if @is_staff { <a href="/people">"People"</a> }
+      if @is_staff { <a href="/people">"All accounts"</a> }
     </nav>
     <h1>"Your account"</h1>
+    <NameForm name={@name}/>
     <form
       class="card"
       on.submit={
@@ -42,4 +46,21 @@ view AccountScreen() at "/account" in Lobby {
       </p>
     </form>
   </main>
+}
+
+view NameForm(name: UserName) {
+  var draft = Draft.of(name)
+
+  <form
+    class="card"
+    edits={edit @draft}
+    key={1}
+    on.submit={
+      await Server.account.rename(form)
+      toasts.show("Your name has been changed.", kind: :success)
+    }
+  >
+    <Field label="Your name" value={edit @draft} required autocomplete="name"/>
+    <button>"Change name"</button>
+  </form>
 }

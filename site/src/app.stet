@@ -13,8 +13,8 @@ import ./people_screen
 import ./question_screen
 import ./reset_screens
 import ./rework_screen
-import ./sign_in { SignInForm }
 import ./team_screen
+import ./welcome { Welcome }
 import ./work_screen
 
 // The page's settings, which an ordinary app leaves as they are.
@@ -25,7 +25,7 @@ const config = site.Config {}
 view ErrorPage(error: CallError) at else in Layout {
   // If a session has just ended, the layout is already offering a sign-in.
   if error.kind is :signed_out and not Server.session_ended {
-    <main class="flow"><SignInForm/></main>
+    <Welcome/>
   } else {
     <main class="flow narrow">
       <h1>{error.message}</h1>

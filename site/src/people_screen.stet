@@ -8,10 +8,13 @@ view PeopleScreen() at "/people" in Lobby {
   live everyone = await Server.people.list()
   live is_admin = await Server.account.is_admin()
 
-  <title>"People"</title>
+  <title>"All accounts"</title>
   <main class="flow narrow">
     <nav><a href="/account">"Back"</a></nav>
-    <h1>"People"</h1>
+    <h1>"All accounts"</h1>
+    <p class="muted">
+      "These roles are for looking after accounts. None of them lets anyone into a project."
+    </p>
     <ul class="list">
       for person in @everyone { <PersonRow person={person} is_admin={@is_admin}/> }
     </ul>
