@@ -15,7 +15,6 @@
 fieldset[name=code] { display: contents }
 
 .pair { display: grid; gap: 1rem; grid-template-columns: repeat(auto-fit, minmax(11rem, 1fr)); align-items: start }
-.projects { display: grid; gap: 1rem; grid-template-columns: repeat(auto-fill, minmax(min(100%, 21rem), 1fr)) }
 
 /* Text as someone typed it. */
 .written { white-space: pre-wrap; max-width: 46rem }
@@ -33,8 +32,8 @@ main { overflow-wrap: anywhere }
 .account { padding-inline: .375rem }
 
 /* A main column, and a side column that goes below it when there's no room. */
-.with-side { display: grid; gap: 2rem 2.5rem; align-items: start; grid-template-columns: minmax(0, 1fr) }
+.with-side { display: grid; margin-top: 1.75rem; gap: 2rem 2.5rem; align-items: start; grid-template-columns: minmax(0, 1fr) }
 .with-side section { display: grid; gap: .75rem; border: 0; padding: 0; margin: 0 }
-.with-side section > * { margin-block: 0 }
+.with-side section > :not(dialog) { margin-block: 0 }
 .with-side section > h2:not(:first-child) { margin-top: 1.25rem }
 @media (min-width: 72rem) { .with-side { grid-template-columns: minmax(0, 1fr) 20rem } }

@@ -108,11 +108,16 @@ test "the client is told what each answer will do, and the team then sees just t
     expect tab.texts(css(".ranking h3")) == ["Color?", "Icon?"]
     expect becomes_true(3s, () => figures(team) == ["4 h", "3 h", "8 h"])
 
+    expect ["safe", "at-risk", "rework"].map(
+      part => team.attribute(css(".bar .{part}"), "style") else ""
+    ) == ["flex-grow: 400;", "flex-grow: 300;", "flex-grow: 800;"]
     team.visit("/projects/{id}/questions/3")
     expect team.texts(css(".answer"))
       == ["carol chose a different answer now Blue We're rebranding."]
     expect team.texts(css(".guessed .built")) == ["8 h built on this"]
     expect team.texts(css(".chosen .option-text")) == ["C Blue"]
+    team.visit("/")
+    expect team.texts(css(".legend li")) == ["4 h safe", "3 h at risk", "8 h rework"]
   })
 }
 

@@ -4,7 +4,7 @@ h3 a { color: inherit; text-decoration: none }
 h3 a:hover { text-decoration: underline }
 .proceeding { display: flex; flex-wrap: wrap; align-items: baseline; gap: .25rem .625rem }
 
-.ranking > li { display: grid; grid-template-columns: 6rem minmax(0, 1fr); gap: 1.25rem; align-items: start }
+.ranking > li { display: grid; grid-template-columns: 6.75rem minmax(0, 1fr); gap: 1.25rem; align-items: start }
 .ranking .stack { --gap: .75rem }
 .stake { display: grid; line-height: 1.25 }
 .stake strong { font-size: 1.5rem; font-variant-numeric: tabular-nums; letter-spacing: -.02em; color: var(--warning); white-space: nowrap }

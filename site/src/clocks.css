@@ -1,5 +1,5 @@
-.clocks { display: grid; gap: .375rem; margin-top: 1rem }
-.clock { display: grid; grid-template-columns: auto 1fr; align-items: center; column-gap: .625rem; padding: .5rem .75rem; border-radius: var(--radius); background: var(--warning-soft); line-height: 1.3 }
+.clock { display: grid; grid-template-columns: auto 1fr; align-items: center; column-gap: .625rem; margin-top: .375rem; padding: .5rem .75rem; border-radius: var(--radius); background: var(--warning-soft); line-height: 1.3 }
+.clock:first-child { margin-top: 1rem }
 .clock :global(svg) { grid-row: span 2; color: var(--warning) }
 .clock strong { font-variant-numeric: tabular-nums }
 .clock small { color: var(--muted-foreground) }

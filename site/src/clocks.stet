@@ -14,7 +14,7 @@ pub view Clocks(settings: Settings) {
     }
   }
 
-  <div class="clocks wide-only">
+  <div class="wide-only">
     <PlaceClock side="Team" place={settings.team_place} now={@now}/>
     <PlaceClock side="Client" place={settings.client_place} now={@now}/>
   </div>

@@ -38,7 +38,12 @@ view DecisionsScreen(project_id: Text) at "/projects/{project_id}/answers" in Pr
         }
       </hgroup>
     </header>
-    <DataTable table={@table} label="Answers" empty="The client hasn't answered a question yet.">
+    <DataTable
+      table={@table}
+      label="Answers"
+      class="in-pane"
+      empty="The client hasn't answered a question yet."
+    >
       view cell(decision, field) {
         <DecisionCell project_id={project_id} decision={decision} field={field}/>
       }

@@ -4,3 +4,4 @@ fieldset { display: grid; gap: .5rem }
 .candidate-text { display: grid; gap: .125rem; font-weight: 400; white-space: normal }
 .candidate-text small { color: var(--muted-foreground) }
 .candidate-text > span { display: flex; flex-wrap: wrap; align-items: baseline; gap: .25rem .5rem }
+:global([role=option]) .candidate-text { padding-block: .375rem }

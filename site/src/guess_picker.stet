@@ -42,6 +42,7 @@ pub view GuessPicker(candidates: List<Candidate>, edit ticked: List<Guess>) {
       <combobox.Combobox
         aria-label="Find another guess"
         placeholder="Find an earlier or answered guess"
+        mode={:auto_highlight}
         text={@search}
         options={@found[..min(@found.size, max_suggestions)]}
         on.input={@search = value}

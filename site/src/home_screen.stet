@@ -46,7 +46,9 @@ view OfferRow(offer: Offer) {
       <button class="primary" on.click={await Server.invitations.accept(@decision.seen)}>
         "Accept"
       </button>
-      <button on.click={await Server.invitations.decline(offer.project_id)}>"Decline"</button>
+      <button class="ghost" on.click={await Server.invitations.decline(offer.project_id)}>
+        "Decline"
+      </button>
     </div>
   </article>
 }

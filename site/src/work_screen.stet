@@ -77,7 +77,7 @@ view WorkScreen(
         }
       </div>
     </header>
-    <DataTable table={@table} label="Work" empty="No work has been logged yet.">
+    <DataTable table={@table} label="Work" class="in-pane" empty="No work has been logged yet.">
       view cell(entry, field) {
         <WorkCell project_id={project_id} entry={entry} field={field}/>
       }
