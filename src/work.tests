@@ -1,10 +1,11 @@
 import calls { ExportCall }
+import tasks
 import test_tabs { css, role }
 import time
 import extra/data_table { Query }
 import server/scenarios { TestClient, wait }
 import ../share/hours { DayHours }
-import ./answers { choose }
+import ./answers { choose, totals_of }
 import ./board { busy_cast, figures }
 import ./invitations { Cast, cast }
 import ./main { play }
@@ -98,6 +99,33 @@ test "an answer puts the work that was waiting on it on the record, but not work
     log_on(asha, id, 1, [3])
     expect newest_entry(asha, id).may_delete
     asha.send(deleting(id, newest_entry(asha, id)))
+  })
+}
+
+test "hours are logged once, even if the server crashes or its disk fails" with scenarios {
+  play(() => {
+    Cast { id, dev, .. } = cast()
+    guess = Guess { question: ask_about(dev, id, "Color?"), option: 0 }
+    (same_call, logging) =
+      (dev.with_header("idempotency-key", "first"), Server.work.log(id, details_of(3), [guess]))
+    _ = simulate(() => same_call.post_call(logging))
+    _ = same_call.send(logging)
+    expect totals_of(dev, id).at_risk == 3
+  })
+}
+
+test "work that races a withdrawal is never left on a withdrawn question" with scenarios {
+  play(() => {
+    simulate(only: [], () => {
+      Cast { id, asha, dev, .. } = cast()
+      guess = Guess { question: ask_about(dev, id, "Color?"), option: 0 }
+      replies = tasks.map_index(2, i => match i {
+        0 => dev.post_call(Server.work.log(id, details_of(3), [guess]))
+        else => asha.post_call(Server.questions.withdraw(id, 1))
+      })
+
+      expect replies.map(reply => Int(reply.status())).sorted() == [200, 400]
+    })
   })
 }
 
