@@ -1,21 +1,23 @@
+import calls { Edit }
 import server/access_test { Customer }
+import server/request_search
 import server/scenarios { TestClient, anonymous }
 import server/two_worlds
 import ../share/project { Settings }
 import ./account { joined, signed_in }
 import ./answers { choose }
-import ./invitations { invite, seated }
+import ./comments
+import ./invitations { Cast, cast, invite, seated }
 import ./main { play }
 import ./people { invited }
 import ./projects { portal }
 import ./questions { ask_about, guessing }
 import ./team { id_of }
-import ./work { deleting, log_on, newest_entry }
+import ./work { deleting, details_of, log_on, newest_entry }
 import ./rework
 
 // This fails if a user can see or change what's another's, or use what's only for staff. It finds
-// each export by itself, so keep it when you replace the example. If the app is meant to share
-// something, list that here.
+// each export by itself.
 test "each route keeps users apart" with scenarios {
   set_time_limit(5m)
   access_test.run(play, set_up_users, [
@@ -25,8 +27,7 @@ test "each route keeps users apart" with scenarios {
 }
 
 // The test above lets a `:shared` route send anything. This one plays a scene twice, changing only
-// a secret, and fails if any route then sends an outsider something different. Copy it for each
-// thing that your app hides, such as a private title or a bid.
+// a secret, and fails if any route then sends an outsider something different.
 test "only staff can tell what a member's email address is" with scenarios {
   set_time_limit(5m)
   two_worlds.run(play, worlds => {
@@ -39,6 +40,37 @@ test "only staff can tell what a member's email address is" with scenarios {
     )
   })
 }
+
+test "nobody outside a project can tell what happens in it, not even an admin or a leaver"
+    with scenarios {
+  set_time_limit(5m)
+  two_worlds.run(play, worlds => {
+    Cast { id, asha, dev, carol } = cast()
+    log_on(dev, id, 2, [ask_about(dev, id, "Color?")])
+    (entry, changing) = (newest_entry(dev, id), guessing(dev, id, 1, 2))
+    asha.send(Server.team.remove(id, id_of(asha, id, "dev")))
+    outsiders = [dev, joined("mal"), signed_in("admin"), anonymous()]
+    _ = worlds.secretly(owner: asha, outsiders: outsiders, () => {
+      log_on(asha, id, 3, [ask_about(asha, id, "Merger date?")])
+      choose(carol, id, 1, 1)
+      asha.post_call(Server.comments.add(id, 2, "Keep this quiet."))
+    })
+
+    correcting = Server.work.correct(id, entry.id, Edit.of(entry.details, details_of(1)))
+    for outsider in outsiders {
+      _ = outsider.post_call(correcting)
+      _ = outsider.post_call(changing)
+    }
+  })
+}
+
+// Each seed takes most of a minute, so this tries two of the 128.
+test "no request breaks a rule or panics" with scenarios {
+  set_time_limit(10m)
+  request_search.run(play, each(0, 1), set_up_users)
+}
+
+const only_for_the_team = "/_calls/questions/* /_calls/work/* /_calls/rework/set_redone"
 
 // List what a lower role may use after `except`, so that a route that's added later is refused too.
 const only_for_admins = """
@@ -53,37 +85,51 @@ fn set_up_users(name: Str) -> Customer {
   expect signed_out.post("/_calls/sign_out", "").status() == 204
   ((clerk, _), (leaver, leaver_id)) =
     (invited("clerk-{name}", :staff), invited("left-{name}", :staff))
-  Customer {
-    people: project_people(user, name),
-    staff: [copy admin, copy clerk],  // They may see every user's data.
-    staff_only: ["/_calls/people/*"],
-    refused: [(signed_out, "/_calls/account/my_name"), (clerk, only_for_admins)],
-    leavers: [(leaver, admin.new_call(Server.people.set_disabled(leaver_id, true)))],
-  }
-}
 
-// Has `lead` start a project and use each export that the test couldn't work out by itself. Returns
-// the lead and the client.
-fn project_people(lead: TestClient, name: Str) -> List<TestClient> {
-  id = lead.send(Server.projects.start(Settings { ..portal(), name: "{name}'s portal" }))
-  client = seated(lead, id, "client-{name}", :client)
-  _ = seated(lead, id, "dev-{name}", :developer)
-  dev_id = id_of(lead, id, "dev-{name}")
-  lead.send(Server.team.set_lead(id, dev_id, true))
-  lead.send(Server.team.remove(id, dev_id))
+  // With no example to copy, the test would disable the lead, who is needed to remove the spare.
+  admin.send(Server.people.set_disabled(invited("idle-{name}").1, true))
+
+  id = user.send(Server.projects.start(Settings { ..portal(), name: "{name}'s portal" }))
+  (client, developer) =
+    (seated(user, id, "client-{name}", :client), seated(user, id, "dev-{name}", :developer))
+  (spare, spare_id) =
+    (seated(user, id, "spare-{name}", :developer), id_of(user, id, "spare-{name}"))
+  user.send(Server.team.set_lead(id, spare_id, true))
+  fill_log(user, client, id, name)
   invite(
-    lead,
-    lead.send(Server.projects.start(Settings { ..portal(), name })),
+    user,
+    user.send(Server.projects.start(Settings { ..portal(), name })),
     "client-{name}",
     :client,
   )
+  Customer {
+    people: [copy user, copy developer, copy client, copy spare],
+    staff: [copy admin, copy clerk],
+    staff_only: ["/_calls/people/*"],
+    refused: [
+      (signed_out, "/_calls/account/my_name"),
+      (clerk, only_for_admins),
+      (developer, "/_calls/answers/*"),
+      (client, only_for_the_team),
+    ],
+    leavers: [
+      (leaver, admin.new_call(Server.people.set_disabled(leaver_id, true))),
+      (spare, user.new_call(Server.team.remove(id, spare_id))),
+    ],
+  }
+}
+
+// Uses each export whose arguments the test couldn't work out by itself.
+fn fill_log(lead: TestClient, client: TestClient, id: Str, name: Str) {
   log_on(lead, id, 2, [ask_about(lead, id, "What color is {name}?")])
+  client.send(Server.comments.add(id, 1, "Which {name}?"))
   lead.send(guessing(lead, id, 1, 2))
   choose(client, id, 1, 1)
   lead.send(Server.rework.set_redone(newest_entry(lead, id).id, id, true))
   lead.send(Server.questions.withdraw(id, ask_about(lead, id, "Is {name} needed?")))
   log_on(lead, id, 3, [ask_about(lead, id, "What size is {name}?")])
   log_on(lead, id, 4, [3])
+  entry = newest_entry(lead, id)
+  _ = lead.send(Server.work.correct(id, entry.id, Edit.of(entry.details, details_of(5))))
   lead.send(deleting(id, newest_entry(lead, id)))
-  [lead, client]
 }
