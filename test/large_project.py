@@ -1,0 +1,138 @@
+#!/usr/bin/env python3
+"""Starts the built server with no data, and fills a project with a busy year.
+
+It then kills the server, starts it again, checks the totals and the ranking against its own sums,
+and prints how long each screen's query takes.
+"""
+import http.client
+import json
+import os
+import random
+import re
+import subprocess
+import time
+import uuid
+from collections import Counter
+
+QUESTIONS, STILL_OPEN, ENTRIES = 1000, 40, 5000
+PORT = int(os.environ["PORT"])
+
+
+def wait_for(find, what):
+    for _ in range(300):
+        if found := find():
+            return found
+        time.sleep(0.1)
+    raise SystemExit(f"gave up waiting for {what}")
+
+
+def is_serving():
+    try:
+        connection = http.client.HTTPConnection("127.0.0.1", PORT)
+        connection.request("GET", "/healthz")
+        return connection.getresponse().status == 200
+    except OSError:
+        return False
+
+
+def start_server():
+    with open("server.log", "a") as log:
+        return subprocess.Popen([os.environ["PROGRAM"]], env={**os.environ, "SMTP": "log"}, stdout=log, stderr=log)
+
+
+def mailed_code(address):
+    with open("server.log") as log:
+        found = re.search(re.escape(address) + r'": "Your code to join"\n.*mail: +(\S+)\n', log.read())
+    return found and found[1]
+
+
+class Person:
+    def __init__(self, name):
+        self.cookie = ""
+        self.address = f"{name}@example.com"
+        details = {"name": name, "email": self.address, "password": "a-long-password"}
+        self.call("account/join", **details, code=None)
+        self.call("account/join", **details, code=wait_for(lambda: mailed_code(self.address), "a code"))
+
+    def call(self, export, /, **arguments):
+        connection = http.client.HTTPConnection("127.0.0.1", PORT)
+        connection.request("POST", f"/_calls/{export}", json.dumps(arguments), {
+            "Content-Type": "application/json",
+            "Cookie": self.cookie,
+            "Idempotency-Key": str(uuid.uuid4()),
+            "Origin": f"http://127.0.0.1:{PORT}",
+        })
+        reply = connection.getresponse()
+        body = reply.read()
+        assert reply.status == 200, (export, reply.status, body)
+        self.cookie = (reply.getheader("Set-Cookie") or self.cookie).split(";")[0]
+        return json.loads(body)
+
+
+def start_project(lead, client):
+    settings = {"name": "Portal", "client": "Acme", "team_place": "india", "client_place": "chicago"}
+    project = lead.call("projects/start", settings=settings)
+    lead.call("invitations/send", project_id=project, email=client.address, part="client")
+    client.call("invitations/accept", seen=client.call("invitations/mine")[0])
+    return project
+
+
+def fill(lead, client, project):
+    """Returns the option that was chosen for each question, and each entry's hours and questions."""
+    dice, answers, entries = random.Random(1), {}, []
+    for number in range(1, QUESTIONS + 1):
+        wording = {"title": f"Question {number}?", "context": "Detail. " * 50, "options": ["A", "B", "C"]}
+        lead.call("questions/ask", project_id=project, wording=wording, guess=0, reason="")
+        if number <= QUESTIONS - STILL_OPEN:
+            answers[number] = dice.choice([0, 0, 0, 0, 1])
+            seen = client.call("board/story", project_id=project, number=number)["question"]
+            client.call("answers/give", project_id=project, seen=seen, choice={"option": answers[number]}, note="")
+
+    for _ in range(ENTRIES):
+        hours, numbers = dice.randint(1, 32) / 4, dice.sample(range(1, QUESTIONS + 1), dice.randint(1, 3))
+        details = {"summary": "Some work", "day": "2020-01-06", "hours": hours}
+        guesses = [{"question": number, "option": 0} for number in numbers]
+        lead.call("work/log", project_id=project, details=details, guesses=guesses)
+        entries.append((hours, numbers))
+    return answers, entries
+
+
+def check_board(board, answers, entries):
+    totals, stakes = Counter(), Counter()
+    for hours, numbers in entries:
+        waiting = [number for number in numbers if number not in answers]
+        is_lost = any(answers.get(number, 0) != 0 for number in numbers)
+        totals["rework" if is_lost else "at_risk" if waiting else "safe"] += hours
+        stakes.update({number: hours for number in waiting if not is_lost})
+
+    assert board["totals"] == totals, (board["totals"], totals)
+    still_open = range(QUESTIONS - STILL_OPEN + 1, QUESTIONS + 1)
+    ranking = [(it["question"]["number"], it["question"]["at_stake"]) for it in board["open"]]
+    assert ranking == sorted(((number, stakes[number]) for number in still_open), key=lambda it: -it[1])
+
+
+def time_queries(lead, project):
+    search = {"query": {"search": "some", "filter": "", "sort": "hours", "page": 1, "page_size": 25}}
+    for export, more in [
+        ("board/get", {}), ("board/counts", {}), ("board/story", {"number": 1}), ("decisions/list", {}),
+        ("rework/list", {}), ("work/candidates", {}), ("work_log/search", search),
+    ]:
+        began = time.monotonic()
+        lead.call(export, project_id=project, **more)
+        print(f"{export}: {(time.monotonic() - began) * 1000:.0f} ms")
+
+
+server = start_server()
+try:
+    wait_for(is_serving, "the server")
+    asha, carol = Person("asha"), Person("carol")
+    portal = start_project(asha, carol)
+    expected = fill(asha, carol, portal)
+    server.kill()
+    server.wait()
+    server = start_server()
+    wait_for(is_serving, "the server")
+    check_board(carol.call("board/get", project_id=portal), *expected)
+    time_queries(asha, portal)
+finally:
+    server.kill()
