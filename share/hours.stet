@@ -5,7 +5,7 @@ pub type Hours = Decimal(2)
 pub type DayHours = Hours where 0 < it <= 24, "Enter the hours for one day, such as 2.5, up to 24."
 
 // Leaves out the zeros at the end, as in "2.5".
-pub fn number(hours: Hours) -> Text {
+fn number(hours: Hours) -> Text {
   full = "{hours}"
   full.strip_suffix(".00") else full.strip_suffix("0") else full
 }

@@ -14,4 +14,9 @@ pub table Part | label: Str {
   client       | "Client"
 }
 
-pub fn are_on_same_side(one: Part, other: Part) -> Bool { (one is :client) == (other is :client) }
+pub fn are_on_same_side(one: Part, other: Part) -> Bool {
+  // The rules and the code both call this, so only this claim would notice a mistake in it.
+  claim result == (one == other or (one is not :client and other is not :client))
+
+  (one is :client) == (other is :client)
+}

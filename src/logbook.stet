@@ -1,5 +1,5 @@
 // A project's log, read once for a query.
-import ../share/standing { Answers, Guess, Verdict, standing, verdict }
+import ../share/standing { Answers, Choice, Guess, Verdict, standing, verdict }
 import ./access { Viewer }
 import ./records { Question, Work }
 import ./state { State }
@@ -20,12 +20,24 @@ pub fn Logbook.new(db: State, viewer: Viewer) -> Logbook {
 }
 
 pub fn answers_in(questions: Map<Int, Question>) -> Answers {
+  // A verdict rests on just what the client saved.
+  claim every number: Int { result.get(number) == choice_in(questions, number) }
+
   var answers = Answers()
   for number, question in questions {
+    invariant every other: Int {
+      answers.get(other) == if _rest.has(other) { none } else { choice_in(questions, other) }
+    }
+
     if question.status is :answered(answer) { answers[number] = answer.choice }
   }
 
   answers
+}
+
+spec fn choice_in(questions: Map<Int, Question>, number: Int) -> Choice? {
+  :answered(answer) = (try questions.get(number)).status else return none
+  answer.choice
 }
 
 pub fn Logbook.totals(self) -> Totals { tally.totals(@efforts, @answers) }

@@ -1,5 +1,4 @@
-// How questions may change. As in rules.stet, each function compares the State before a change with
-// the one after it.
+// How questions and their comments may change. `State.rules` runs these after every change.
 import server/private_rows { Private }
 import ./records { Question }
 import ./state { State }
@@ -9,7 +8,7 @@ pub fn inside<T: Copy + Owned>(stored: Private<T>) -> T {
   stored.read(private_rows.read_as(stored.owner)) else panic("it's read as its owner")
 }
 
-// The last two rules below count on this one, and only look at what a question becomes.
+// `clients_answer` and `developers_guess` count on this, and take it that a question was open.
 pub fn closed_questions_are_fixed(before: State, after: State) -> Bool {
   after.questions.all_old_rows(before.questions, row => inside(row).status is :open)
 }

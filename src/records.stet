@@ -37,6 +37,8 @@ pub fn Question.text_of(self, choice: Choice) -> Text {
 
 // Whether the team has proceeded on this option, now or earlier.
 pub fn Question.was_guessed(self, option: Int) -> Bool {
+  claim result == (any pick in @guesses() { pick.option == option })
+
   @guess.option == option or @earlier_guesses.any(pick => pick.option == option)
 }
 
@@ -58,6 +60,9 @@ pub fn Work.is_built_on(self, number: Int) -> Bool {
 
 // Whether the client answered this question after that work was logged.
 pub fn Question.was_answered_since(self, work: Work) -> Bool {
+  // Only an answer that came strictly before the work leaves it free to be deleted.
+  claim result == (@answer() is some(given) and not (given.at < work.logged_at))
+
   @status is :answered(answer) and answer.at >= work.logged_at
 }
 

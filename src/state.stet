@@ -6,10 +6,10 @@ import server/private_rows { Private }
 import server/saved_state
 import server/store
 import ../share/project { Part, Settings }
+import ./project_rules
 import ./question_rules
 import ./records { Comment, Question, Work }
 import ./roles { Role }
-import ./rules
 import ./work_rules
 
 pub type UserName = Text
@@ -143,20 +143,22 @@ pub State is saved_state.Stored {
 
     kept_settings = tx.keeps_rule(
       "only a lead can change a project's settings",
-      rules.leads_change_settings(before, after, tx.user_id),
+      project_rules.leads_change_settings(before, after, tx.user_id),
     )
     proved require kept_settings
 
-    kept_sides = tx.keeps_rule("nobody changes sides", rules.sides_are_kept(before, after))
+    kept_sides = tx.keeps_rule("nobody changes sides", project_rules.sides_are_kept(before, after))
     proved require kept_sides
 
-    kept_invitations =
-      tx.keeps_rule("only a lead can invite someone", rules.leads_invite(before, after, tx.user_id))
+    kept_invitations = tx.keeps_rule(
+      "only a lead can invite someone",
+      project_rules.leads_invite(before, after, tx.user_id),
+    )
     proved require kept_invitations
 
     kept_seats = tx.keeps_rule(
       "only a lead can give someone a place on a project, or change it",
-      rules.leads_give_seats(before, after, tx.user_id),
+      project_rules.leads_give_seats(before, after, tx.user_id),
     )
     proved require kept_seats
 

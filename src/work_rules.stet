@@ -1,5 +1,4 @@
-// How logged work may change. As in rules.stet, each function compares the State before a change
-// with the one after it.
+// How logged work may change. `State.rules` runs these after every change.
 import ../share/standing { Guess }
 import ./question_rules { inside }
 import ./records { Question, Work }

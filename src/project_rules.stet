@@ -1,5 +1,5 @@
-// How the saved rows may change. Each function compares the State before a change with the one
-// after it, and `State.rules` runs them all.
+// How projects and their people may change. Each function compares the State before a change with
+// the one after it, and `State.rules` runs them all.
 import ../share/project { are_on_same_side }
 import ./state { State }
 
