@@ -44,6 +44,15 @@ pub fn Logbook.totals(self) -> Totals { tally.totals(@efforts, @answers) }
 
 pub fn Logbook.is_rework(self, work: Work) -> Bool { standing(work.guesses, @answers) is :rework }
 
+pub fn Logbook.wrong_guesses(self, work: Work) -> Int {
+  work.guesses.count(guess => verdict(guess, @answers) is :wrong)
+}
+
+// Work that has been redone has to be redone again if another of its guesses turns out wrong.
+pub fn Logbook.is_redone(self, work: Work) -> Bool {
+  work.redone_for > 0 and work.redone_for == @wrong_guesses(work)
+}
+
 // The open questions, with the most hours at stake first.
 pub fn Logbook.ranking(self) -> List<Stake> {
   var numbers = List<Int>()

@@ -44,14 +44,14 @@ pub fn Question.was_guessed(self, option: Int) -> Bool {
 
 // Work names the option that each of its guesses had, and not just the question, so it stays on
 // that option if the team changes its guess. `first_hours` is what was logged before any
-// correction.
+// correction. `redone_for` is how many of its guesses were wrong when it was ticked off as redone.
 pub data Work {
   details: WorkDetails,
   guesses: List<Guess>,
   author_id: Text,
   logged_at: Moment,
   first_hours: DayHours,
-  is_redone: Bool = false,
+  redone_for: Int = 0,
 } where not guesses.is_empty()
 
 pub fn Work.is_built_on(self, number: Int) -> Bool {

@@ -3,7 +3,6 @@ import calls
 import server/backend { User }
 import server/private_rows { Private }
 import ../share/hours { Hours }
-import ../share/standing { standing }
 import ./access
 import ./logbook { Logbook }
 import ./records { Work }
@@ -23,19 +22,20 @@ export query list(user: User, db: State, project_id: Text) -> Rework {
   }
 }
 
-// Anyone on the team may redo anyone's work.
+// Anyone on the team may redo anyone's work. `redone_for` is how many wrong guesses they were shown
+// for it, so a tick doesn't cover one that they hadn't seen. 0 takes the tick away.
 export mutation set_redone(
   user: User,
   edit db: State,
   id: Text,
   project_id: Text,
-  is_redone: Bool,
+  redone_for: Int,
 ) {
   viewer = access.viewer(db, user, project_id, :build)
   work = viewer.work(db, id)
-  if standing(work.guesses, logbook.answers_in(viewer.questions(db))) is not :rework {
+  if not (0 <= redone_for <= Logbook(db, viewer).wrong_guesses(work)) {
     fail calls.invalid("That work doesn't need rework.")
   }
 
-  db.work.put((project_id, id), Private(project_id, Work { ..work, is_redone }))
+  db.work.put((project_id, id), Private(project_id, Work { ..work, redone_for }))
 }

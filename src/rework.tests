@@ -34,10 +34,32 @@ test "work with two wrong guesses is listed once, and still counts when it's red
 test "only the team ticks work off, and only if it needs rework" with scenarios {
   play(() => {
     Cast { id, dev, carol, .. } = busy_cast()
-    ticking = Server.rework.set_redone(newest_entry(dev, id).id, id, true)
+    ticking = Server.rework.set_redone(newest_entry(dev, id).id, id, 1)
     expect dev.send(ticking) fails e and e.message == "That work doesn't need rework."
     choose(carol, id, 3, 1)
     expect carol.send(ticking) fails e and e.kind is :forbidden
     dev.send(ticking)
+  })
+}
+
+test "redone work comes back when another of its guesses is wrong, and is still counted once"
+    with scenarios, test_tabs {
+  play(() => {
+    Cast { id, dev, carol, .. } = busy_cast()
+    choose(carol, id, 3, 1)
+    tab = dev.open_tab("/projects/{id}/rework")
+    tab.click("Redone: Task of 8")
+    expect tab.is_visible("0 h still to redo, and 8 h redone")
+    choose(carol, id, 2, 1)
+    expect becomes_true(3s, () => tab.is_visible("14 h still to redo, and 0 h redone"))
+
+    // A tick from a screen that shows only the first wrong guess doesn't cover the second.
+    dev.send(Server.rework.set_redone(newest_entry(dev, id).id, id, 1))
+    expect not newest_entry(dev, id).is_redone
+    wait(2s)
+    tab.click("Redone: Task of 8")
+    expect tab.is_visible("6 h still to redo, and 8 h redone")
+    tab.click("Redone: Task of 8")
+    expect tab.is_visible("14 h still to redo, and 0 h redone")
   })
 }

@@ -43,7 +43,7 @@ pub fn entries(
       author: account.name_of(db, work.author_id),
       bases: work.guesses.sorted_by(guess => guess.question).map(guess => book.basis(guess)),
       standing: standing(work.guesses, book.answers),
-      is_redone: work.is_redone,
+      is_redone: book.is_redone(work),
       may_correct: viewer.is_author_of(work),
       may_delete: viewer.is_author_of(work) and not viewer.is_on_record(db, work),
     })

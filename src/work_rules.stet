@@ -44,7 +44,7 @@ pub fn withdrawn_questions_have_no_work(before: State, after: State) -> Bool {
 }
 
 fn has_same_origin(was: Work, work: Work) -> Bool {
-  work == Work { ..was, details: work.details, is_redone: work.is_redone }
+  work == Work { ..was, details: work.details, redone_for: work.redone_for }
 }
 
 fn was_made(db: State, project_id: Str, guess: Guess) -> Bool {

@@ -32,7 +32,9 @@ view ReworkScreen(project_id: Text) at "/projects/{project_id}/rework" in Projec
 }
 
 view ReworkCard(project_id: Text, entry: ShownWork, may_tick: Bool) {
-  live is_redone = Server.rework.set_redone.pending_for(entry.id)?.is_redone else entry.is_redone
+  live wrong = entry.bases.filter(basis => basis.verdict is :wrong)
+  live saving = Server.rework.set_redone.pending_for(entry.id)
+  live is_redone = if @saving is some(call) { call.redone_for > 0 } else { entry.is_redone }
 
   <li class="card stack" class.redone={@is_redone}>
     <div class="row">
@@ -47,7 +49,11 @@ view ReworkCard(project_id: Text, entry: ShownWork, may_tick: Bool) {
             type="checkbox"
             aria-label="Redone: {entry.details.summary}"
             checked={@is_redone}
-            on.change={Server.rework.set_redone(entry.id, project_id, checked)}
+            on.change={Server.rework.set_redone(
+              entry.id,
+              project_id,
+              if checked { @wrong.size } else { 0 },
+            )}
           />
           "Redone"
         </label>
@@ -56,7 +62,7 @@ view ReworkCard(project_id: Text, entry: ShownWork, may_tick: Bool) {
       }
     </div>
     if not @is_redone {
-      for basis in entry.bases if basis.verdict is :wrong key basis.guess.question {
+      for basis in @wrong key basis.guess.question {
         <WrongGuess project_id={project_id} basis={basis}/>
       }
     }
