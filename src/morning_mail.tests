@@ -1,4 +1,4 @@
-import server/scenarios { checkpoint, kill, start, wait }
+import server/scenarios { checkpoint, kill, last_as_reply, start, wait }
 import ./account { signed_in }
 import ./answers { choose }
 import ./board { busy_cast }
@@ -23,6 +23,8 @@ test "the client gets one ranked mail at eight, even after a restart" with scena
     expect mails_to("carol", since)[0].lines().filter(line => line.starts_with("Q"))
       == ["Q2, 6 h at stake: Font?", "Q1, 3 h at stake: Color?", "Q4, 0 h at stake: Icon?"]
     expect mails_to("carol", since)[0].contains("https://app.example/projects/{id}")
+    expect last_as_reply(since.outgoing_calls("MAIL carol@example.com")).header("subject")
+      == "3 questions for you, with 7 h at risk"
     wait(25h)
     expect mails_to("carol", since).size == 1 and mails_to("dev", since).is_empty()
   })

@@ -141,6 +141,8 @@ test "a developer changes one guess, and withdraws another question" with scenar
       == ["No rework · makes 1 h safe", "Sends 3 h to rework", "Sends 3 h to rework"]
     choose(carol, id, 1, 2)
     expect becomes_true(3s, () => not tab.is_visible("Change the guess"))
+    expect tab.texts(css(".built")) == ["3 h built on this"]
+      and tab.count(css(".chosen .built")) == 0
 
     tab.visit("/projects/{id}/questions/4")
     tab.click("Withdraw")

@@ -205,3 +205,11 @@ test "an answered guess is found by typing" with scenarios, test_tabs {
     expect figures(tab) == ["3 h", "15 h", "0 h"]
   })
 }
+
+test "the form starts on the team's day, which may not be the client's" with scenarios, test_tabs {
+  play(() => {
+    Cast { id, dev, .. } = busy_cast()
+    wait(10h)
+    expect dev.open_tab("/projects/{id}/log-work").value("Day") == "2027-03-02"
+  })
+}
