@@ -9,6 +9,7 @@ import ./local_time
 import ./logbook { Logbook, Basis }
 import ./records { Work }
 import ./state { State }
+import ./work_rules { was_made }
 
 // `is_current` marks the guess that the team is proceeding on while it waits for an answer.
 pub data Candidate { basis: Basis, is_current: Bool }
@@ -93,6 +94,10 @@ fn check_day(db: State, viewer: Viewer, details: WorkDetails, now: Moment) {
 }
 
 fn check_guesses(db: State, viewer: Viewer, guesses: [Guess]) {
+  claim if succeeds {
+    every guess in guesses { was_made(db, viewer.project_id, guess) }
+  }
+
   if guesses.is_empty() {
     fail calls.invalid("Tick at least one guess that this work is built on.")
   }

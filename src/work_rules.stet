@@ -47,7 +47,7 @@ fn has_same_origin(was: Work, work: Work) -> Bool {
   work == Work { ..was, details: work.details, redone_for: work.redone_for }
 }
 
-fn was_made(db: State, project_id: Str, guess: Guess) -> Bool {
+pub fn was_made(db: State, project_id: Str, guess: Guess) -> Bool {
   question_of(db, project_id, guess) is some(question)
     and question.status is not :withdrawn
     and question.was_guessed(guess.option)
