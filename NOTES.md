@@ -43,3 +43,5 @@ Who may see and do what, in each project:
 - A question can be withdrawn only while it's open and has no work on it. It keeps its number.
 - At the first 8:00 in the client's time zone after a question is asked, each client gets one mail with the open questions, ranked. There's none if nothing is still open, and no reminder after that until another question is asked.
 - A comment can't be edited or deleted.
+- "Guessed right" is about a question's last guess. Hours that were built on an earlier one still need rework.
+- A project's two time zones are chosen from the places in share/places.stet.
