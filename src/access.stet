@@ -128,8 +128,18 @@ pub fn Viewer.open_question(self, db: State, number: Int) -> Question {
 
 // By number, oldest first.
 pub fn Viewer.questions(self, db: State) -> Map<Int, Question> {
+  claim every number: Int { result.get(number) == db.saved_question(@project_id, number) }
+
   var questions = Map<Int, Question>()
-  for row in db.questions.all().under(@project_id) { questions[row.key().1] = @inside(row.value()) }
+  for row in db.questions.all().under(@project_id) {
+    invariant every number: Int {
+      is_to_come = _rest.rows_left().has((@project_id, number))
+      questions.get(number) == if is_to_come { none } else { db.saved_question(@project_id, number) }
+    }
+
+    questions[row.key().1] = @inside(row.value())
+  }
+
   questions
 }
 
@@ -139,8 +149,18 @@ pub fn Viewer.comments(self, db: State, number: Int) -> List<Comment> {
 
 // By id, oldest first.
 pub fn Viewer.all_work(self, db: State) -> Map<Text, Work> {
+  claim every id: Text { result.get(id) == db.saved_work(@project_id, id) }
+
   var work = Map<Text, Work>()
-  for row in db.work.all().under(@project_id) { work[row.key().1] = @inside(row.value()) }
+  for row in db.work.all().under(@project_id) {
+    invariant every id: Text {
+      is_to_come = _rest.rows_left().has((@project_id, id))
+      work.get(id) == if is_to_come { none } else { db.saved_work(@project_id, id) }
+    }
+
+    work[row.key().1] = @inside(row.value())
+  }
+
   work
 }
 

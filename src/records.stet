@@ -55,6 +55,9 @@ pub data Work {
 } where not guesses.is_empty()
 
 pub fn Work.is_built_on(self, number: Int) -> Bool {
+  // The rules and the code both call this, so only this claim would notice a mistake in it.
+  claim result == (any guess in @guesses { guess.question == number })
+
   @guesses.any(guess => guess.question == number)
 }
 

@@ -95,6 +95,15 @@ pub fn State.is_on_team(self, project_id: Str, user_id: Str) -> Bool {
 
 pub fn State.address_of(self, user_id: Str) -> Text { @addresses.get(user_id) else "" }
 
+// What a project has saved, for claims to compare the code's results with.
+pub spec fn State.saved_question(self, project_id: Str, number: Int) -> Question? {
+  question_rules.inside(try @questions.row((project_id, number)))
+}
+
+pub spec fn State.saved_work(self, project_id: Str, id: Str) -> Work? {
+  question_rules.inside(try @work.row((project_id, id)))
+}
+
 pub const database = saved_state.Database<State>.new()
 
 // Users sign in with an email address that they've shown is theirs. Their session is in a cookie.
@@ -210,9 +219,10 @@ pub State is saved_state.Stored {
     )
     proved require kept_work
 
-    tx.guard_rule(
+    kept_waiting = tx.keeps_rule(
       "a question that has work on it isn't withdrawn",
       work_rules.withdrawn_questions_have_no_work(before, after),
     )
+    proved require kept_waiting
   }
 }

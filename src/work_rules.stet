@@ -38,9 +38,27 @@ pub fn judged_work_is_kept(before: State, after: State) -> Bool {
 // Work on a withdrawn question would stay at risk for ever.
 pub fn withdrawn_questions_have_no_work(before: State, after: State) -> Bool {
   after.questions.all_changes(before.questions, ((project_id, number), _, new_row) => {
-    if inside(new_row else return true).status is not :withdrawn { return true }
-    not after.work.all().under(project_id).values().any(row => inside(row).is_built_on(number))
+    inside(new_row else return true).status is not :withdrawn
+      or not has_work_on(after, project_id, number)
   })
+}
+
+fn has_work_on(db: State, project_id: Str, number: Int) -> Bool {
+  claim result == (any id: Text { db.saved_work(project_id, id)?.is_built_on(number) == true })
+
+  for row in db.work.all().under(project_id) {
+    invariant every id: Text {
+      _rest.rows_left().has((project_id, id))
+        or db.saved_work(project_id, id)?.is_built_on(number) != true
+    }
+
+    if inside(row.value()).is_built_on(number) {
+      prove db.saved_work(project_id, row.key().1)?.is_built_on(number) == true
+      return true
+    }
+  }
+
+  false
 }
 
 fn has_same_origin(was: Work, work: Work) -> Bool {
