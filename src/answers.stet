@@ -8,7 +8,7 @@ import ../share/wording { Remark, Wording }
 import ./access
 import ./logbook { Logbook }
 import ./questions
-import ./records { Answer }
+import ./records { Answer, Work }
 import ./shown_questions { ShownQuestion }
 import ./state { State }
 
@@ -25,13 +25,35 @@ export mutation give(
   viewer = access.viewer(db, user, project_id, :answer)
   number = seen.value.number
   var question = viewer.open_question(db, number)
+  book = Logbook(db, viewer)
   seen.check_unchanged(
-    ShownQuestion(db, Logbook(db, viewer), number),
+    ShownQuestion(db, book, number),
     message: "The team has changed its guess or its hours since you looked. Look again, and then answer.",
   )
   check_choice(question.wording, choice)
-  question.status = :answered(Answer { choice, note, author_id: user.id, at: tx.now })
+  at = time_of_answer(number, book.work, tx.now)
+  question.status = :answered(Answer { choice, note, author_id: user.id, at })
   db.questions.put((project_id, number), Private(project_id, question))
+}
+
+// This is `now`, unless the clock has been set back. An answer that seemed to come before the work
+// that was waiting on it would leave that work free to be deleted.
+fn time_of_answer(number: Int, all_work: Map<Text, Work>, now: Moment) -> Moment {
+  claim result >= now
+  claim every id: Text {
+    if all_work.get(id) is some(work) and work.is_built_on(number) { work.logged_at <= result }
+  }
+
+  claim result == now or any id: Text {
+    all_work.get(id) is some(work) and work.is_built_on(number) and work.logged_at == result
+  }
+
+  var latest = now
+  for _, work in all_work {
+    if work.is_built_on(number) and work.logged_at > latest { latest = work.logged_at }
+  }
+
+  latest
 }
 
 // Typing out an option as an answer of one's own would send the work that's built on it to rework.

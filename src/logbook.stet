@@ -13,6 +13,8 @@ pub type Logbook {
 }
 
 pub fn Logbook.new(db: State, viewer: Viewer) -> Logbook {
+  claim every id: Text { result.work.get(id) == db.saved_work(viewer.project_id, id) }
+
   (questions, work) = (viewer.questions(db), viewer.all_work(db))
   answers = answers_in(questions)
   efforts = work.map((_, entry) => Effort { hours: entry.details.hours, guesses: entry.guesses })

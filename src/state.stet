@@ -213,6 +213,18 @@ pub State is saved_state.Stored {
     )
     proved require kept_bases
 
+    kept_stamps = tx.keeps_rule(
+      "new work records when it was logged, and with how many hours",
+      work_rules.new_work_is_stamped(before, after, tx.now),
+    )
+    proved require kept_stamps
+
+    kept_order = tx.keeps_rule(
+      "an answer records when it was given, which is never before the work that waited on it",
+      work_rules.answers_follow_their_work(before, after, tx.now),
+    )
+    proved require kept_order
+
     kept_work = tx.keeps_rule(
       "work isn't deleted once the client has answered a question that it was waiting on",
       work_rules.judged_work_is_kept(before, after),

@@ -15,8 +15,14 @@ pub fn staffed() -> State {
 }
 
 // Returns the name of the rule that stops `user_id` from making this edit, or none if it's allowed.
-pub fn broken_rule(before: State, user_id: Str, role: Int = 0, change: fn(edit State)) -> Text? {
-  var after = copy before, tx = saved_state.fake_tx(user_id, Moment.epoch(), role)
+pub fn broken_rule(
+  before: State,
+  user_id: Str,
+  role: Int = 0,
+  now: Moment = Moment.epoch(),
+  change: fn(edit State),
+) -> Text? {
+  var after = copy before, tx = saved_state.fake_tx(user_id, now, role)
   change(edit after)
   saved_state.run_rules(before, after, edit tx)
   tx.broken_rule.map(rule => "{rule.text()}")

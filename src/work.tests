@@ -3,7 +3,7 @@ import tasks
 import test_tabs { css, role }
 import time
 import extra/data_table { Query }
-import server/scenarios { TestClient, wait }
+import server/scenarios { TestClient, move_clock, wait }
 import ../share/hours { DayHours }
 import ./answers { choose, totals_of }
 import ./board { busy_cast, figures }
@@ -99,6 +99,19 @@ test "an answer puts the work that was waiting on it on the record, but not work
     log_on(asha, id, 1, [3])
     expect newest_entry(asha, id).may_delete
     asha.send(deleting(id, newest_entry(asha, id)))
+  })
+}
+
+test "an answer puts work on the record even if the server's clock was set back between them"
+    with scenarios {
+  play(() => {
+    Cast { id, asha, carol, .. } = busy_cast()
+    move_clock(-10m)
+    choose(carol, id, 3, 1)
+    judged = newest_entry(asha, id)
+    expect not judged.may_delete
+    expect asha.send(deleting(id, judged)) fails e and e.message.contains("stays on the record")
+    expect totals_of(carol, id).rework == 8
   })
 }
 

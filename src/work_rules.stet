@@ -1,7 +1,7 @@
 // How logged work may change. `State.rules` runs these after every change.
 import ../share/standing { Guess }
 import ./question_rules { inside }
-import ./records { Question, Work }
+import ./records { Answer, Question, Work }
 import ./state { State }
 
 // A teammate may only tick the work off as redone, or take that back.
@@ -24,6 +24,30 @@ pub fn work_stays_on_its_guesses(before: State, after: State) -> Bool {
   })
 }
 
+// `work_stays_on_its_guesses` then keeps both as they are.
+pub fn new_work_is_stamped(before: State, after: State, now: Moment) -> Bool {
+  after.work.all_changes(before.work, (_, old_row, new_row) => {
+    if old_row is not none { return true }
+    work = inside(new_row else return true)
+    work.logged_at == now and work.first_hours == work.details.hours
+  })
+}
+
+// An answer has the time of its change, unless the clock has been set back since work was logged on
+// its question. It then has that work's time, so `judged_work_is_kept` still sees which came first.
+pub fn answers_follow_their_work(before: State, after: State, now: Moment) -> Bool {
+  after.questions.all_changes(before.questions, ((project_id, number), _, new_row) => {
+    :answered(Answer { at, .. }) = inside(new_row else return true).status else return true
+    if any_work(after, project_id, work => work.is_built_on(number) and work.logged_at > at) {
+      return false
+    }
+
+    at == now
+      or (at > now
+        and any_work(after, project_id, work => work.is_built_on(number) and work.logged_at == at))
+  })
+}
+
 // Otherwise the team could make the cost of a wrong guess vanish.
 pub fn judged_work_is_kept(before: State, after: State) -> Bool {
   after.work.all_changes(before.work, ((project_id, _), old_row, new_row) => {
@@ -39,21 +63,23 @@ pub fn judged_work_is_kept(before: State, after: State) -> Bool {
 pub fn withdrawn_questions_have_no_work(before: State, after: State) -> Bool {
   after.questions.all_changes(before.questions, ((project_id, number), _, new_row) => {
     inside(new_row else return true).status is not :withdrawn
-      or not has_work_on(after, project_id, number)
+      or not any_work(after, project_id, work => work.is_built_on(number))
   })
 }
 
-fn has_work_on(db: State, project_id: Str, number: Int) -> Bool {
-  claim result == (any id: Text { db.saved_work(project_id, id)?.is_built_on(number) == true })
+fn any_work(db: State, project_id: Str, is_wanted: pure fn(Work) -> Bool) -> Bool {
+  claim result == (any id: Text {
+    db.saved_work(project_id, id) is some(work) and is_wanted(work)
+  })
 
   for row in db.work.all().under(project_id) {
     invariant every id: Text {
       _rest.rows_left().has((project_id, id))
-        or db.saved_work(project_id, id)?.is_built_on(number) != true
+        or not (db.saved_work(project_id, id) is some(work) and is_wanted(work))
     }
 
-    if inside(row.value()).is_built_on(number) {
-      prove db.saved_work(project_id, row.key().1)?.is_built_on(number) == true
+    if is_wanted(inside(row.value())) {
+      prove db.saved_work(project_id, row.key().1) is some(work) and is_wanted(work)
       return true
     }
   }

@@ -57,6 +57,27 @@ test "a question that has work on it isn't withdrawn" {
     == (number == 2)
 }
 
+test "new work records when it was logged, and with how many hours" {
+  work = work_by("dev")
+  expect may_change("dev", none, work)
+  expect not may_change("dev", none, Work { ..work, logged_at: Moment.epoch() + each(-1ms, 1ms) })
+  expect not may_change("dev", none, Work { ..work, first_hours: each(3, 5) })
+  expect not may_change("dev", work, Work { ..work, logged_at: Moment.epoch() + 1ms })
+}
+
+// The clock says minute 2. Work that was logged at minute 3 shows that it has been set back.
+test "an answer records when it was given, which is never before the work that waited on it" {
+  (logged, worked_on, answered) = (each(1, 3), each(1, 2), each(0..=4))
+  var before = with_questions()
+  set_work(edit before, Work { ..work_by("dev", question: worked_on), logged_at: minute(logged) })
+  answer = Answer { choice: :option(0), note: "", author_id: "client", at: minute(answered) }
+  question = Question { ..asked_by("dev"), status: :answered(answer) }
+  broken = broken_rule(before, "client", now: minute(2), db => put_question(edit db, 1, question))
+  expect (broken is none) == (answered == if logged == 3 and worked_on == 1 { 3 } else { 2 })
+}
+
+fn minute(count: Int) -> Moment { Moment.epoch() + 1m * count }
+
 test "work isn't deleted once the client has answered a question that it was waiting on" {
   judged = work_by("dev", question: each(4, 5))
   expect not may_change("dev", judged, none)
