@@ -134,7 +134,8 @@ pub fn Viewer.questions(self, db: State) -> Map<Int, Question> {
   for row in db.questions.all().under(@project_id) {
     invariant every number: Int {
       is_to_come = _rest.rows_left().has((@project_id, number))
-      questions.get(number) == if is_to_come { none } else { db.saved_question(@project_id, number) }
+      questions.get(number)
+        == if is_to_come { none } else { db.saved_question(@project_id, number) }
     }
 
     questions[row.key().1] = @inside(row.value())

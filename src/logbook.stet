@@ -11,8 +11,13 @@ pub type Logbook {
   pub readonly answers: Answers,
   efforts: List<Effort>,
 }
+  claim every number: Int { @answers.get(number) == choice_in(@questions, number) }
 
 pub fn Logbook.new(db: State, viewer: Viewer) -> Logbook {
+  claim every number: Int {
+    result.questions.get(number) == db.saved_question(viewer.project_id, number)
+  }
+
   claim every id: Text { result.work.get(id) == db.saved_work(viewer.project_id, id) }
 
   (questions, work) = (viewer.questions(db), viewer.all_work(db))

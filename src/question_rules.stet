@@ -1,4 +1,5 @@
 // How questions and their comments may change. `State.rules` runs these after every change.
+import unicode
 import server/private_rows { Private }
 import ./records { Question }
 import ./state { State }
@@ -36,6 +37,19 @@ pub fn clients_answer(before: State, after: State, user_id: Str) -> Bool {
     row = new_row else return true
     :answered(answer) = inside(row).status else return true
     answer.author_id == user_id and before.part_of(project_id, user_id) == :client
+  })
+}
+
+// An answer that only repeats an option would send the work that's built on it to rework.
+pub fn answers_fit_their_questions(before: State, after: State) -> Bool {
+  after.questions.all_changes(before.questions, (_, _, new_row) => {
+    question = inside(new_row else return true)
+    :answered(answer) = question.status else return true
+    options = question.wording.options
+    match answer.choice {
+      :option(option) => 0 <= option < options.size
+      :other(text) => options.all(option => unicode.trim(option) != unicode.trim(text))
+    }
   })
 }
 

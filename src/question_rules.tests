@@ -1,4 +1,5 @@
 // Each test breaks a rule on purpose, as those in state.tests do.
+import ../share/standing { Choice }
 import ./questions { worded }
 import ./records { Answer, Comment, Pick }
 import ./state { broken_rule, staffed }
@@ -40,6 +41,16 @@ test "only the client can answer, and only in their own name" {
   expect may_change(user_id, asked_by("dev"), answered_by(name, 0))
     == (user_id == "client" and name == "client")
   expect not may_change(user_id, none, answered_by(name, 0))
+}
+
+test "an answer is one of its question's options, or really differs from them all" {
+  expect may_answer(:option(each(0, 2))) and may_answer(:other("Reddish"))
+  expect not may_answer(each(Choice.option(-1), :option(3), :other("Red"), :other(" Blue\u{a0}")))
+}
+
+fn may_answer(choice: Choice) -> Bool {
+  answer = Answer { choice, note: "", author_id: "client", at: Moment.epoch() }
+  may_change("client", asked_by("dev"), Question { ..asked_by("dev"), status: :answered(answer) })
 }
 
 test "once the answer is saved, neither it nor the guess can be changed" {

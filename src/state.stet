@@ -189,6 +189,12 @@ pub State is saved_state.Stored {
     )
     proved require kept_answers
 
+    kept_choices = tx.keeps_rule(
+      "an answer is one of its question's options, or really differs from them all",
+      question_rules.answers_fit_their_questions(before, after),
+    )
+    proved require kept_choices
+
     kept_guesses = tx.keeps_rule(
       "only the team can ask, guess or withdraw",
       question_rules.developers_guess(before, after, tx.user_id),
@@ -212,6 +218,18 @@ pub State is saved_state.Stored {
       work_rules.work_stays_on_its_guesses(before, after),
     )
     proved require kept_bases
+
+    kept_single = tx.keeps_rule(
+      "work is built on at most one guess for each question",
+      work_rules.work_has_one_guess_per_question(before, after),
+    )
+    proved require kept_single
+
+    kept_ticks = tx.keeps_rule(
+      "work is ticked off as redone only for guesses that were wrong",
+      work_rules.ticks_cover_only_wrong_guesses(before, after),
+    )
+    proved require kept_ticks
 
     kept_stamps = tx.keeps_rule(
       "new work records when it was logged, and with how many hours",

@@ -9,7 +9,7 @@ import ./local_time
 import ./logbook { Logbook, Basis }
 import ./records { Work }
 import ./state { State }
-import ./work_rules { was_made }
+import ./work_rules { are_on_different_questions, was_made }
 
 // `is_current` marks the guess that the team is proceeding on while it waits for an answer.
 pub data Candidate { basis: Basis, is_current: Bool }
@@ -94,6 +94,7 @@ fn check_day(db: State, viewer: Viewer, details: WorkDetails, now: Moment) {
 }
 
 fn check_guesses(db: State, viewer: Viewer, guesses: [Guess]) {
+  claim if succeeds { are_on_different_questions(guesses) }
   claim if succeeds {
     every guess in guesses { was_made(db, viewer.project_id, guess) }
   }
@@ -102,7 +103,7 @@ fn check_guesses(db: State, viewer: Viewer, guesses: [Guess]) {
     fail calls.invalid("Tick at least one guess that this work is built on.")
   }
 
-  if Set.of(guesses.map(guess => guess.question)).size < guesses.size {
+  if not are_on_different_questions(guesses) {
     fail calls.invalid("Tick only one guess for each question. Log the rest as another entry.")
   }
 

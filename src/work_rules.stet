@@ -24,6 +24,31 @@ pub fn work_stays_on_its_guesses(before: State, after: State) -> Bool {
   })
 }
 
+// Work on two of a question's options would need rework whichever the client chose.
+pub fn work_has_one_guess_per_question(before: State, after: State) -> Bool {
+  after.work.all_new_values(
+    before.work,
+    row => inside(row).guesses,
+    guesses => are_on_different_questions(guesses),
+  )
+}
+
+pub fn are_on_different_questions(guesses: [Guess]) -> Bool {
+  // The rules and the code both call this, so only this claim would notice a mistake in it.
+  claim result == guesses.all_distinct(guess => guess.question)
+
+  Set.of(guesses.map(guess => guess.question)).size == guesses.size
+}
+
+// A tick for more would also cover a guess that only turns out wrong later.
+pub fn ticks_cover_only_wrong_guesses(before: State, after: State) -> Bool {
+  after.work.all_changes(before.work, ((project_id, _), old_row, new_row) => {
+    work = inside(new_row else return true)
+    work.redone_for == old_row.map(row => inside(row).redone_for)
+      or 0 <= work.redone_for <= work.guesses.count(guess => was_wrong(after, project_id, guess))
+  })
+}
+
 // `work_stays_on_its_guesses` then keeps both as they are.
 pub fn new_work_is_stamped(before: State, after: State, now: Moment) -> Bool {
   after.work.all_changes(before.work, (_, old_row, new_row) => {
@@ -95,6 +120,11 @@ pub fn was_made(db: State, project_id: Str, guess: Guess) -> Bool {
   question_of(db, project_id, guess) is some(question)
     and question.status is not :withdrawn
     and question.was_guessed(guess.option)
+}
+
+fn was_wrong(db: State, project_id: Str, guess: Guess) -> Bool {
+  question_of(db, project_id, guess)?.status is some(:answered(answer))
+    and answer.choice != :option(guess.option)
 }
 
 fn question_of(db: State, project_id: Str, guess: Guess) -> Question? {

@@ -9,6 +9,12 @@ fn work_by(author_id: Str, question: Int = 1, option: Int = 0) -> Work {
   Work { details: details_of(4), guesses, author_id, logged_at: Moment.epoch(), first_hours: 4 }
 }
 
+fn work_on(numbers: [Int]) -> Work {
+  require not numbers.is_empty()
+
+  Work { ..work_by("dev"), guesses: numbers.map(question => Guess { question, option: 0 }) }
+}
+
 // Q1 and Q2 are open, Q3 is withdrawn, Q4 is confirmed and Q5 was guessed wrong.
 fn with_questions() -> State {
   var db = staffed()
@@ -47,6 +53,18 @@ test "work is built on guesses that were really made, and stays on them" {
   expect not may_change("dev", none, work_by("dev", question: each(3, 9)))
   expect not may_change("dev", work_by("dev"), work_by("dev", question: 2))
   expect not may_change("dev", work_by("dev"), Work { ..work_by("dev"), first_hours: 1 })
+}
+
+test "work is built on at most one guess for each question" {
+  expect may_change("dev", none, work_on([1, 2, 4]))
+  expect not may_change("dev", none, work_on([1, 2, 1]))
+}
+
+test "work is ticked off as redone only for guesses that were wrong" {
+  (redone_for, work) = (each(-1..=2), work_on([1, 4, 5]))
+  expect may_change("lead", work, Work { ..work, redone_for }) == (redone_for is 0 | 1)
+  expect may_change("lead", Work { ..work, redone_for: 1 }, work)
+  expect not may_change("dev", none, Work { ..work_on([1, 4]), redone_for: 1 })
 }
 
 test "a question that has work on it isn't withdrawn" {
