@@ -1,9 +1,11 @@
-// A project's log, read once for a query.
-import ../share/standing { Answers, Choice, Guess, Verdict, standing, verdict }
+// A project's log, read once for a query. logbook_specs.stet defines what its claims say.
+part logbook_specs
+
+import ../share/standing { Answers, Choice, Guess, Standing, Verdict, standing, verdict }
 import ./access { Viewer }
 import ./records { Question, Work }
 import ./state { State }
-import ./tally { Effort, Stake, Totals }
+import ./tally { Effect, Effort, Stake, Totals }
 
 pub type Logbook {
   pub readonly questions: Map<Int, Question>,  // by number
@@ -12,18 +14,19 @@ pub type Logbook {
   efforts: List<Effort>,
 }
   claim every number: Int { @answers.get(number) == choice_in(@questions, number) }
+  claim identical(@efforts, @work.values().map(effort_of))
 
 pub fn Logbook.new(db: State, viewer: Viewer) -> Logbook {
-  claim every number: Int {
-    result.questions.get(number) == db.saved_question(viewer.project_id, number)
-  }
-
-  claim every id: Text { result.work.get(id) == db.saved_work(viewer.project_id, id) }
+  claim result.is_log_of(db, viewer.project_id)
 
   (questions, work) = (viewer.questions(db), viewer.all_work(db))
   answers = answers_in(questions)
   efforts = work.map((_, entry) => Effort { hours: entry.details.hours, guesses: entry.guesses })
   Logbook { questions, work, answers, efforts }
+}
+
+spec fn effort_of(work: Work) -> Effort {
+  Effort { hours: work.details.hours, guesses: work.guesses }
 }
 
 pub fn answers_in(questions: Map<Int, Question>) -> Answers {
@@ -47,7 +50,11 @@ spec fn choice_in(questions: Map<Int, Question>, number: Int) -> Choice? {
   answer.choice
 }
 
-pub fn Logbook.totals(self) -> Totals { tally.totals(@efforts, @answers) }
+pub fn Logbook.totals(self) -> Totals {
+  claim @has_totals(result)
+
+  tally.totals(@efforts, @answers)
+}
 
 pub fn Logbook.is_rework(self, work: Work) -> Bool { standing(work.guesses, @answers) is :rework }
 
@@ -62,12 +69,20 @@ pub fn Logbook.is_redone(self, work: Work) -> Bool {
 
 // The open questions, with the most hours at stake first.
 pub fn Logbook.ranking(self) -> List<Stake> {
-  var numbers = List<Int>()
-  for number, question in @questions {
-    if question.status is :open { numbers.push(number) }
+  claim @has_ranking(result)
+
+  open = @questions.keys().filter(number => @questions.get(number)?.status is some(:open))
+  stakes = tally.ranked(open, @efforts, @answers)
+  prove is_permutation(stakes.map(stake => stake.question), open)
+  prove every stake in stakes {
+    stake.hours == tally.hours_at_stake(stake.question, @efforts, @answers)
   }
 
-  tally.ranked(numbers, @efforts, @answers)
+  prove every number: Int {
+    tally.hours_at_stake(number, @efforts, @answers).units == @hours_at_stake(number)
+  }
+
+  stakes
 }
 
 pub fn Logbook.question(self, number: Int) -> read Question {
@@ -76,6 +91,24 @@ pub fn Logbook.question(self, number: Int) -> read Question {
 
 // The work that's built on any of this question's options.
 pub fn Logbook.efforts_on(self, number: Int) -> List<Effort> {
+  // Leaving out the other work saves time, and changes none of this question's figures.
+  claim tally.hours_at_stake(number, result, @answers).units == @hours_at_stake(number)
+  claim every option: Int {
+    guess = Guess { question: number, option }
+    result.filter(effort => effort.guesses.has(guess)).sum(effort => effort.hours.units)
+      == @hours(work => work.guesses.has(guess))
+  }
+
+  claim every choice: Choice {
+    every wanted: Standing {
+      wanted is :at_risk
+        or tally.hours_sent_to(wanted, number, choice, result, @answers)
+          == @hours_sent_to(wanted, number, choice)
+    }
+  } by {
+    only_its_own_work_moves(self, wanted, number, choice)
+  }
+
   @efforts.filter(effort => effort.guesses.any(guess => guess.question == number))
 }
 

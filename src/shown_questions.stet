@@ -36,7 +36,21 @@ pub data ShownQuestion {
   answer: ShownAnswer?,
 }
 
+// Each of its figures is what the whole of the project's work comes to.
+pub spec fn ShownQuestion.agrees_with(self, book: Logbook) -> Bool {
+  @at_stake.units == book.hours_at_stake(@number)
+    and book.has_effect(@number, :other("Any"), @effect_of_own_words)
+    and (every position, option in @options {
+      guess = Guess { question: @number, option: position }
+      option.position == position
+        and option.built.units == book.hours(work => work.guesses.has(guess))
+        and book.has_effect(@number, :option(position), option.effect)
+    })
+}
+
 pub fn ShownQuestion.new(db: State, book: Logbook, number: Int) -> ShownQuestion {
+  claim result.number == number and result.agrees_with(book)
+
   question = book.question(number)
   efforts = book.efforts_on(number)
   options = List.filled_by(question.wording.options.size, position => {

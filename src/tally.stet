@@ -1,7 +1,7 @@
 // Adds up the hours that have been logged. These are pure functions of the work and the answers, so
 // no total is saved, and none can go out of date.
 import ../share/hours { DayHours, Hours }
-import ../share/standing { Answers, Choice, Guess, Standing, standing }
+import ../share/standing { Answers, Choice, Guess, Standing, Verdict, standing, verdict }
 
 // All that the sums need to know about one entry of work.
 pub data Effort { hours: DayHours, guesses: List<Guess> }
@@ -80,11 +80,21 @@ pub fn effect_of_choosing(
   // What the client is told beforehand is just how the project's totals then move.
   claim answers.has(question)
     or is_the_change(result, efforts, answers, with_answer(answers, question, choice))
+  claim result.to_safe.units == hours_sent_to(:safe, question, choice, efforts, answers)
+  claim result.to_rework.units == hours_sent_to(:rework, question, choice, efforts, answers)
 
   after = with_answer(answers, question, choice)
+  prove every guesses: List<Guess> {
+    standing(guesses, after) == standing_if(question, choice, guesses, answers)
+  }
+
   var moved = Effect {}
   for done, effort in efforts {
     invariant answers.has(question) or is_the_change(moved, efforts[..done], answers, after)
+    invariant moved.to_safe.units
+      == hours_sent_to(:safe, question, choice, efforts[..done], answers)
+    invariant moved.to_rework.units
+      == hours_sent_to(:rework, question, choice, efforts[..done], answers)
 
     if standing(effort.guesses, answers) is not :at_risk { continue }
     match standing(effort.guesses, after) {
@@ -95,6 +105,55 @@ pub fn effect_of_choosing(
   }
 
   moved
+}
+
+// How work would stand if this were the question's answer.
+pub spec fn standing_if(
+  question: Int,
+  choice: Choice,
+  guesses: [Guess],
+  answers: Answers,
+) -> Standing {
+  if any guess in guesses { verdict_if(question, choice, guess, answers) is :wrong } {
+    return :rework
+  }
+
+  if any guess in guesses { verdict_if(question, choice, guess, answers) is :waiting } {
+    :at_risk
+  } else {
+    :safe
+  }
+}
+
+spec fn verdict_if(question: Int, choice: Choice, guess: Guess, answers: Answers) -> Verdict {
+  if guess.question != question { return verdict(guess, answers) }
+  if choice == :option(guess.option) { :confirmed } else { :wrong }
+}
+
+// Whether this answer would move work that's at risk to `wanted`.
+pub spec fn is_sent_to(
+  wanted: Standing,
+  question: Int,
+  choice: Choice,
+  guesses: [Guess],
+  answers: Answers,
+) -> Bool {
+  standing(guesses, answers) is :at_risk
+    and standing_if(question, choice, guesses, answers) == wanted
+}
+
+pub spec fn hours_sent_to(
+  wanted: Standing,
+  question: Int,
+  choice: Choice,
+  efforts: [Effort],
+  answers: Answers,
+) -> Int {
+  efforts.sum(it => if is_sent_to(wanted, question, choice, it.guesses, answers) {
+    it.hours.units
+  } else {
+    0
+  })
 }
 
 spec fn is_the_change(effect: Effect, efforts: [Effort], before: Answers, after: Answers) -> Bool {

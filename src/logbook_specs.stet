@@ -1,0 +1,68 @@
+// What each figure should come to, worked out slowly from a Logbook's own rows. Only claims use
+// these.
+part of logbook
+
+// It has each of the project's saved questions and entries, under its own key, and no others.
+pub spec fn Logbook.is_log_of(self, db: State, project_id: Str) -> Bool {
+  (every number: Int {
+    @questions.get(number) == db.saved_question(project_id, number)
+  }) and (every id: Text { @work.get(id) == db.saved_work(project_id, id) })
+}
+
+// The hours of the entries that pass, in hundredths. Each entry counts once.
+pub spec fn Logbook.hours(self, counts: fn(Work) -> Bool) -> Int {
+  @work.values().sum(work => if counts(work) { work.details.hours.units } else { 0 })
+}
+
+pub spec fn Logbook.hours_that_are(self, wanted: Standing) -> Int {
+  @hours(work => standing(work.guesses, @answers) == wanted)
+}
+
+pub spec fn Logbook.hours_at_stake(self, number: Int) -> Int {
+  @hours(work => work.is_built_on(number) and standing(work.guesses, @answers) is :at_risk)
+}
+
+pub spec fn Logbook.has_totals(self, totals: Totals) -> Bool {
+  totals.safe.units == @hours_that_are(:safe)
+    and totals.at_risk.units == @hours_that_are(:at_risk)
+    and totals.rework.units == @hours_that_are(:rework)
+    and totals.safe.units + totals.at_risk.units + totals.rework.units == @hours(_ => true)
+}
+
+// Each open question is there once, with its hours. The most come first, and then the oldest.
+pub spec fn Logbook.has_ranking(self, stakes: [Stake]) -> Bool {
+  open = @questions.keys().filter(number => @questions.get(number)?.status is some(:open))
+  is_permutation(stakes.map(stake => stake.question), open)
+    and (every stake in stakes { stake.hours.units == @hours_at_stake(stake.question) })
+    and (every i in 1..stakes.size {
+      (above, below) = (stakes[i - 1], stakes[i])
+      above.hours > below.hours or (above.hours == below.hours and above.question <= below.question)
+    })
+}
+
+pub spec fn Logbook.hours_sent_to(self, wanted: Standing, number: Int, choice: Choice) -> Int {
+  @hours(work => tally.is_sent_to(wanted, number, choice, work.guesses, @answers))
+}
+
+pub spec fn Logbook.has_effect(self, number: Int, choice: Choice, effect: Effect) -> Bool {
+  effect.to_safe.units == @hours_sent_to(:safe, number, choice)
+    and effect.to_rework.units == @hours_sent_to(:rework, number, choice)
+}
+
+// An answer moves no work that isn't built on its question.
+proof fn only_its_own_work_moves(book: Logbook, wanted: Standing, number: Int, choice: Choice) {
+  spec own = book.efforts.filter(effort => effort.guesses.any(guess => guess.question == number))
+  claim wanted is :at_risk
+    or tally.hours_sent_to(wanted, number, choice, own, book.answers)
+      == book.hours_sent_to(wanted, number, choice)
+
+  prove every effort in book.efforts {
+    effort.guesses.any(guess => guess.question == number)
+      or tally.standing_if(number, choice, effort.guesses, book.answers)
+        == standing(effort.guesses, book.answers)
+  }
+
+  prove wanted is :at_risk
+    or tally.hours_sent_to(wanted, number, choice, own, book.answers)
+      == tally.hours_sent_to(wanted, number, choice, book.efforts, book.answers)
+}
