@@ -44,6 +44,9 @@ pub fn viewer(db: State, user: User, project_id: Str, action: Action) -> Viewer 
 
   // A Viewer can only look inside the rows of the project that it was checked for.
   claim if succeeds { result.reader.owner == project_id }
+  claim if succeeds {
+    result.project_id == project_id and result.user_id == user.id
+  }
 
   part = db.part_of(project_id, user.id)
     else fail calls.not_found("There's no such project, or you aren't on it.")

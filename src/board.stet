@@ -6,15 +6,26 @@ import ./decisions { Decision }
 import ./logbook { Logbook }
 import ./shown_questions { ShownGuess, ShownQuestion }
 import ./state { State }
-import ./tally { Totals }
+import ./tally { Stake, Totals }
 import ./work_log { ShownWork }
 
 pub data OpenQuestion { question: ShownQuestion, last_comment: ShownComment? }
 pub data Board { totals: Totals, open: List<OpenQuestion>, latest: List<Decision> }
 
+spec fn Board.agrees_with(self, book: Logbook) -> Bool {
+  stakes = @open.map(it => Stake { question: it.question.number, hours: it.question.at_stake })
+  book.has_totals(@totals)
+    and book.has_ranking(stakes)
+    and (every it in @open { it.question.agrees_with(book) })
+}
+
 const max_latest = 5
 
 export query get(user: User, db: State, project_id: Text) -> Board {
+  claim if succeeds {
+    any log: Logbook { log.is_log_of(db, project_id) and result.agrees_with(log) }
+  }
+
   viewer = access.viewer(db, user, project_id, :see)
   book = Logbook(db, viewer)
   answered = decisions.latest_first(db, book).filter(decision => decision.outcome is not :withdrawn)
@@ -48,6 +59,13 @@ pub data Story {
 }
 
 export query story(user: User, db: State, project_id: Text, number: Int) -> Story {
+  claim if succeeds { result.question.number == number }
+  claim if succeeds {
+    any log: Logbook {
+      log.is_log_of(db, project_id) and result.question.agrees_with(log)
+    }
+  }
+
   viewer = access.viewer(db, user, project_id, :see)
   question = viewer.question(db, number)
   book = Logbook(db, viewer)

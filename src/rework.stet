@@ -12,14 +12,22 @@ import ./work_log { ShownWork, total_hours }
 pub data Rework { entries: List<ShownWork>, to_redo: Hours, redone: Hours }
 
 export query list(user: User, db: State, project_id: Text) -> Rework {
+  // Work that has been redone still counts, so the list adds up to the board's rework.
+  claim if succeeds {
+    any log: Logbook {
+      log.is_log_of(db, project_id)
+        and result.to_redo.units + result.redone.units == log.hours_that_are(:rework)
+    }
+  }
+
   viewer = access.viewer(db, user, project_id, :see)
   book = Logbook(db, viewer)
   entries = work_log.entries(db, viewer, book, work => book.is_rework(work))
-  Rework {
-    to_redo: total_hours(entries.filter(entry => not entry.is_redone)),
-    redone: total_hours(entries.filter(entry => entry.is_redone)),
-    entries,
-  }
+  to_redo = total_hours(entries.filter(entry => not entry.is_redone))
+  redone = total_hours(entries.filter(entry => entry.is_redone))
+  prove to_redo.units + redone.units == entries.sum(entry => entry.details.hours.units)
+  prove to_redo.units + redone.units == book.hours_that_are(:rework)
+  Rework { entries, to_redo, redone }
 }
 
 // Anyone on the team may redo anyone's work. `redone_for` is how many wrong guesses they were shown

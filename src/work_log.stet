@@ -26,15 +26,27 @@ pub data ShownWork {
 
 pub ShownWork is fields.Fields
 
+spec fn ShownWork.agrees_with(self, book: Logbook) -> Bool {
+  book.work.get(@id) is some(work)
+    and @details == work.details
+    and @first_hours == work.first_hours
+    and @standing == standing(work.guesses, book.answers)
+}
+
 // The work that passes `is_wanted`, with the latest day first.
 pub fn entries(
   db: State,
   viewer: Viewer,
   book: Logbook,
-  is_wanted: fn(Work) -> Bool,
+  is_wanted: pure fn(Work) -> Bool,
 ) -> List<ShownWork> {
+  claim result.sum(entry => entry.details.hours.units) == book.hours(is_wanted)
+  claim every entry in result { entry.agrees_with(book) }
+
   var found = List<ShownWork>()
   for id, work in book.work {
+    invariant every entry in found { entry.agrees_with(book) }
+
     if not is_wanted(work) { continue }
     found.push(ShownWork {
       id,
