@@ -45,7 +45,7 @@ pub fn viewer(db: State, user: User, project_id: Str, action: Action) -> Viewer 
   // A Viewer can only look inside the rows of the project that it was checked for.
   claim if succeeds { result.reader.owner == project_id }
   claim if succeeds {
-    result.project_id == project_id and result.user_id == user.id
+    result.project_id == project_id and result.user_id == user.id and own_part == result.part
   }
 
   part = db.part_of(project_id, user.id)
@@ -65,6 +65,10 @@ pub fn mail_reader(db: State, user_id: Str, project_id: Str) -> Viewer? {
 
 // One Viewer for each project that the user is on, oldest first.
 pub fn viewers(db: State, user: User) -> List<Viewer> {
+  claim if succeeds {
+    every found in result { db.part_of(found.project_id, user.id) == found.part }
+  }
+
   db.seats.all_with_key(it => it.user, user.id).keys().map(key => viewer(db, user, key.0, :see))
 }
 

@@ -7,7 +7,7 @@ import ../share/project { Settings }
 import ./account { joined, signed_in }
 import ./answers { choose }
 import ./comments
-import ./invitations { Cast, cast, invite, seated }
+import ./invitations { Cast, accept_first, cast, invite, seated }
 import ./main { play }
 import ./people { invited }
 import ./projects { portal }
@@ -61,6 +61,27 @@ test "nobody outside a project can tell what happens in it, not even an admin or
       _ = outsider.post_call(correcting)
       _ = outsider.post_call(changing)
     }
+  })
+}
+
+// privacy.stet doesn't cover a project's figures or people showing up in the replies about another.
+test "nobody can tell from their own project that another exists, even if they share a client"
+    with scenarios {
+  set_time_limit(5m)
+  two_worlds.run(play, worlds => {
+    Cast { id, asha, dev, carol } = cast()
+    log_on(dev, id, 2, [ask_about(dev, id, "Color?")])
+    ravi = joined("ravi")
+    _ = worlds.secretly(owner: ravi, outsiders: [copy asha, copy dev], () => {
+      hidden = ravi.send(Server.projects.start(Settings { ..portal(), name: "Merger" }))
+      invite(ravi, hidden, "carol", :client)
+      accept_first(carol)
+      log_on(ravi, hidden, 3, [ask_about(ravi, hidden, "Merger date?")])
+      choose(carol, hidden, 1, 1)
+      ravi.post_call(Server.comments.add(hidden, 1, "Keep this quiet."))
+    })
+
+    expect ask_about(dev, id, "Size?") == 2
   })
 }
 

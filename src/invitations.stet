@@ -22,6 +22,13 @@ pub fn offer(db: State, project_id: Str, invitation: Invitation) -> Offer {
 }
 
 export query mine(user: User, db: State) -> List<Offer> {
+  // An invitation is all that shows a project to someone who isn't on it.
+  claim if succeeds {
+    every shown in result {
+      db.invitations.row((shown.project_id, db.address_of(user.id))) is not none
+    }
+  }
+
   address = db.address_of(user.id)
   db.invitations
     .all_with_key(it => it.address, address)

@@ -16,6 +16,19 @@ pub data ListedProject {
 }
 
 export query mine(user: User, db: State) -> List<ListedProject> {
+  // It has only the user's own projects, each with its own figures.
+  claim if succeeds {
+    every listed in result { db.part_of(listed.id, user.id) == listed.my_part }
+  }
+
+  claim if succeeds {
+    every listed in result {
+      any log: Logbook {
+        log.is_log_of(db, listed.id) and log.has_totals(listed.totals)
+      }
+    }
+  }
+
   access.viewers(db, user).map(viewer => {
     book = Logbook(db, viewer)
     ListedProject {

@@ -93,7 +93,12 @@ pub fn State.is_on_team(self, project_id: Str, user_id: Str) -> Bool {
   @part_of(project_id, user_id) is some(:lead | :developer)
 }
 
-pub fn State.address_of(self, user_id: Str) -> Text { @addresses.get(user_id) else "" }
+pub fn State.address_of(self, user_id: Str) -> Text {
+  // The rules and the code both call this, so only this claim would notice a mistake in it.
+  claim result == (@addresses.row(user_id) else "")
+
+  @addresses.get(user_id) else ""
+}
 
 // What a project has saved, for claims to compare the code's results with.
 pub spec fn State.saved_question(self, project_id: Str, number: Int) -> Question? {

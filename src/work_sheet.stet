@@ -8,7 +8,7 @@ import server/verbs { Verbs }
 import ../share/wording
 import ./access
 import ./logbook { Basis, Logbook }
-import ./state { database }
+import ./state { State, database }
 import ./work_log { ShownWork }
 
 pub fn add_download(edit router: backend.Router) {
@@ -17,12 +17,14 @@ pub fn add_download(edit router: backend.Router) {
 
 fn download(user: User, request: Request, project_id: Str) -> http.Response {
   database.read(request, db => {
-    viewer = access.viewer(db, user, project_id, :see) catch _ { fail error.not_found() }
-    sheets.download(
-      "work.csv",
-      sheet_of(work_log.entries(db, viewer, Logbook(db, viewer), _ => true)),
-    )
+    sheet = sheet_for(user, db, project_id) catch _ { fail error.not_found() }
+    sheets.download("work.csv", sheet)
   })
+}
+
+pub fn sheet_for(user: User, db: State, project_id: Str) -> csv.Writer {
+  viewer = access.viewer(db, user, project_id, :see)
+  sheet_of(work_log.entries(db, viewer, Logbook(db, viewer), _ => true))
 }
 
 fn sheet_of(entries: [ShownWork]) -> csv.Writer {
