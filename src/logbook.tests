@@ -1,83 +1,187 @@
-// The sums in tally.stet are proved, but not the code that feeds them and shows their results. So
-// this plays generated days against the real server, and compares it with a plain model that keeps
-// a running standing for each entry.
-import server/scenarios { kill, start }
-import ../share/hours { DayHours, Hours }
+// This plays generated days against the real server. After each step, it compares what was
+// accepted, and what each screen's query and the spreadsheet show, with the plain model in
+// model.tests.
+import calls { Edit, Seen }
+import extra/data_table { Query }
+import server/scenarios { TestClient, kill, start, wait }
+import ../share/hours { DayHours }
+import ../share/work_details { WorkDetails }
 import ./answers { as_shown }
+import ./decisions { Outcome }
 import ./invitations { Cast, cast }
 import ./main { play }
+import ./model { Asked, Entry, Model }
 import ./questions { ask_about, guessing }
-import ./work { details_of }
+import ./work { monday }
+import ./work_log { ShownWork }
 import ./board
+import ./rework
 
-const question_count = 3
+const question_count = 4
 
 type Number = Int where 1 <= it <= question_count
 type Option = Int where 0 <= it <= 2
+type Who = asha | dev
+
+// This picks one of the entries, counting round if there are fewer.
+type Slot = Int where 0 <= it <= 5
+
+data Sitting { hours: DayHours, is_yesterday: Bool = false }
+
+// Work on one or two questions, under the current guess for each, or else the first that was made.
+data NewWork { who: Who, sitting: Sitting, first: Number, second: Number, is_current: Bool = true }
 
 type Step =
-  | log(DayHours, Number, Number)
+  | log(NewWork)
+  | correct(Who, Slot, Sitting)
+  | delete(Who, Slot)
+  | tick(Slot)
   | guess(Number, Option)
+  | withdraw(Number)
   | answer(Number, Option?)  // With none, it's in the client's own words.
   | restart
 
-data Entry { hours: Hours, waiting: List<Guess>, is_lost: Bool = false }
+type EarlyWork = List<NewWork> where it.size <= 4
 
-data Model {
-  guesses: Map<Int, Int> = Map.of([1, 2, 3], number => (number, 0)),
-  answers: Map<Int, Int?> = Map(),
-  entries: List<Entry> = [],
+test "every screen matches a plain model, whatever happens in whatever order" (
+  early_work: EarlyWork,
+  steps: [Step; 16],
+) with scenarios {
+  set_time_limit(2m)
+  play_day(early_work.map(work => Step.log(work)) + steps)
 }
 
-// Crosses each answered question off the entries that were waiting on it.
-fn Model.settle(edit self) {
-  for number, answer in @answers {
-    for edit entry in @entries {
-      guess = copy (entry.waiting.first_where(it => it.question == number) else continue)
-      if answer != guess.option { entry.is_lost = true }
-      entry.waiting.retain(it => it.question != number)
+// Generated days seldom get as far as a second wrong guess on work that has been redone.
+test "every screen matches the model on a day when everything happens" with scenarios {
+  play_day([
+    :log(NewWork { who: :dev, sitting: Sitting { hours: 1 }, first: 2, second: 1 }),
+    :log(NewWork { who: :asha, sitting: Sitting { hours: 2 }, first: 4, second: 4 }),
+    :withdraw(4),
+    :delete(:dev, 1),
+    :delete(:asha, 1),
+    :withdraw(4),
+    :log(NewWork { who: :dev, sitting: Sitting { hours: 2 }, first: 3, second: 4 }),
+    :guess(1, 1),
+    :log(NewWork { who: :asha, sitting: Sitting { hours: 4 }, first: 1, second: 3 }),
+    :tick(0),
+    :answer(1, 1),
+    :tick(0),
+    :delete(:dev, 0),
+    :restart,
+    :correct(:dev, 0, Sitting { hours: 8, is_yesterday: true }),
+    :answer(2, none),
+    :tick(0),
+    :tick(0),
+    :log(NewWork {
+      who: :dev,
+      sitting: Sitting { hours: 16 },
+      first: 1,
+      second: 1,
+      is_current: false,
+    }),
+    :answer(3, 0),
+    :delete(:dev, 2),
+  ])
+}
+
+fn play_day(steps: [Step]) {
+  play(() => {
+    people = cast()
+    var model = Model { questions: Map() }
+    for number in 1..=question_count {
+      model.questions[ask_about(people.dev, people.id, "Question {number}?")] = Asked {}
     }
-  }
+
+    for step in steps {
+      wait(1s)
+      take_step(people, edit model, step)
+      check_board(people, model)
+      check_work(people, model)
+      check_answers(people, model)
+      check_sheet(people, model)
+    }
+  })
 }
 
-fn Model.hours(self, counts: fn(Entry) -> Bool) -> Hours {
-  @entries.filter(entry => counts(entry)).sum(entry => entry.hours)
-}
+// ## Steps
 
 fn take_step(people: Cast, edit model: Model, step: Step) {
-  Cast { id, dev, .. } = people
+  Cast { id, asha, dev, .. } = people
   match step {
-    :log(hours, first, second) => {
-      numbers: List<Int> = if first == second { [first] } else { [first, second] }
-      guesses =
-        numbers.map(question => Guess { question, option: model.guesses.get(question) else never })
-      _ = dev.send(Server.work.log(id, details_of(hours), guesses))
-      model.entries.push(Entry { hours, waiting: guesses })
+    :log(work) => log_work(people, edit model, work)
+    :correct(who, slot, sitting) => {
+      (position, entry) = entry_in(model, slot) else return
+      details = details_for(sitting)
+      correcting = Server.work.correct(id, entry.id, Edit.of(entry.details, details))
+      expect is_accepted(client_of(people, who), correcting)
+        == model.correct(position, who.name, details)
     }
-    :guess(number, option) => {
-      is_allowed = not model.answers.has(number) and model.guesses.get(number) != option
-      expect (dev.post_call(guessing(dev, id, number, option)).status() == 200) == is_allowed
-      if is_allowed { model.guesses[number] = option }
+    :delete(who, slot) => {
+      (position, entry) = entry_in(model, slot) else return
+      deleting = Server.work.delete(id, entry.id, Seen.of(entry.details))
+      expect is_accepted(client_of(people, who), deleting) == model.delete(position, who.name)
     }
+    :tick(slot) => {
+      (position, entry) = entry_in(model, slot) else return
+      redone_for = if entry.is_redone { 0 } else { max(entry.wrong.size, 1) }
+      expect is_accepted(asha, Server.rework.set_redone(entry.id, id, redone_for))
+        == model.tick(position, not entry.is_redone)
+    }
+    :guess(number, option) =>
+      expect is_accepted(dev, guessing(dev, id, number, option)) == model.guess(number, option)
+    :withdraw(number) =>
+      expect is_accepted(dev, Server.questions.withdraw(id, number)) == model.withdraw(number)
     :answer(number, option) => give_answer(people, edit model, number, option)
     :restart => {
       kill()
       start([])
     }
   }
+}
 
-  model.settle()
+// A refusal has to be the mutation's own. A broken rule or a panic would be a 500.
+fn is_accepted<T: Owned>(caller: TestClient, call: calls.ExportCall<T>) -> Bool {
+  status = caller.post_call(call).status()
+  expect status is 200 | 400 | 403
+  status == 200
+}
+
+fn client_of(people: Cast, who: Who) -> read TestClient {
+  if who is :asha { people.asha } else { people.dev }
+}
+
+fn entry_in(model: Model, slot: Slot) -> (Int, Entry)? {
+  if model.entries.is_empty() { return none }
+  position = slot % model.entries.size
+  (position, model.entries[position])
+}
+
+fn details_for(sitting: Sitting) -> WorkDetails {
+  day = monday().plus_days(if sitting.is_yesterday { -1 } else { 0 }) else panic("that's a date")
+  WorkDetails { summary: "Task of {sitting.hours}", day, hours: sitting.hours }
+}
+
+fn log_work(people: Cast, edit model: Model, work: NewWork) {
+  NewWork { who, sitting, first, second, is_current } = work
+  numbers: List<Int> = if first == second { [first] } else { [first, second] }
+  guesses = numbers.map(question => {
+    made = model.asked(question).guesses
+    Guess { question, option: made[if is_current { made.size - 1 } else { 0 }] }
+  })
+
+  details = details_for(sitting)
+  is_saved = is_accepted(client_of(people, who), Server.work.log(people.id, details, guesses))
+  newest_id = all_work(people).page.rows.map(row => row.id).max() else ""
+  expect is_saved == model.log(newest_id, who.name, details, guesses)
 }
 
 fn give_answer(people: Cast, edit model: Model, number: Int, option: Option?) {
   Cast { id, carol, .. } = people
   (seen, before) = (as_shown(carol, id, number), carol.send(Server.board.get(id)).totals)
-  reply = carol.post_call(
-    Server.answers.give(id, seen, if option is some(it) { :option(it) } else { :other("Pink") }, "")
-  )
-  expect (reply.status() == 200) == not model.answers.has(number)
-  if model.answers.has(number) { return }
-  model.answers[number] = option.map(it => Int(it))
+  choice: Choice = if option is some(it) { :option(it) } else { :other("Pink") }
+  is_saved = is_accepted(carol, Server.answers.give(id, seen, choice, ""))
+  expect is_saved == model.answer(number, option.map(it => Int(it)))
+  if not is_saved { return }
 
   promised = if option is some(it) {
     seen.value.options[it].effect
@@ -90,34 +194,99 @@ fn give_answer(people: Cast, edit model: Model, number: Int, option: Option?) {
     == (promised.to_safe, promised.to_rework)
 }
 
+// ## Screens
+
+const option_texts: List<Text> = ["Red", "Green", "Blue"]
+
 fn check_board(people: Cast, model: Model) {
   board = people.carol.send(Server.board.get(people.id))
-  expect board.totals.rework == model.hours(entry => entry.is_lost)
-  expect board.totals.safe == model.hours(entry => not entry.is_lost and entry.waiting.is_empty())
-  expect board.totals.at_risk
-    == model.hours(entry => not entry.is_lost and not entry.waiting.is_empty())
+  expect board.totals.safe == model.hours(entry => entry.standing() is :safe)
+  expect board.totals.at_risk == model.hours(entry => entry.standing() is :at_risk)
+  expect board.totals.rework == model.hours(entry => entry.standing() is :rework)
 
-  stakes = [1, 2, 3].filter(number => not model.answers.has(number)).map(number => {
-    (
-      number,
-      model.hours(entry => not entry.is_lost and entry.waiting.any(it => it.question == number)),
-    )
+  stakes = model.numbers_that_are(:open).map(number => {
+    (number, model.hours(entry => entry.standing() is :at_risk and entry.waiting.has(number)))
   })
 
   expect board.open.map(it => (it.question.number, it.question.at_stake))
     == stakes.sorted_by(stake => -stake.1.units)
+  expect board.open.all(
+    it => model.asked(it.question.number).guesses.last() == it.question.guess.option
+  )
+  expect board.latest.map(decision => decision.number) == model.answered.reversed()
+
+  counts = people.carol.send(Server.board.counts(people.id))
+  expect counts.open_questions == stakes.size
+  expect counts.to_redo
+    == model.entries.count(entry => entry.standing() is :rework and not entry.is_redone)
 }
 
-test "the board matches a plain model, whatever happens in whatever order" (steps: [Step; 12])
-    with scenarios {
-  set_time_limit(2m)
-  play(() => {
-    people = cast()
-    for number in 1..=question_count { _ = ask_about(people.dev, people.id, "Question {number}?") }
-    var model = Model {}
-    for step in steps {
-      take_step(people, edit model, step)
-      check_board(people, model)
+// As Dev sees it.
+fn all_work(people: Cast) -> work_log.WorkPage {
+  people.dev.send(Server.work_log.search(people.id, Query { page_size: 50 }))
+}
+
+fn check_work(people: Cast, model: Model) {
+  listed = all_work(people)
+  check_entries(listed.page.rows, model.listed())
+  expect listed.hours == model.hours(_ => true)
+
+  to_do = people.dev.send(Server.rework.list(people.id))
+  check_entries(to_do.entries, model.listed().filter(entry => entry.standing() is :rework))
+  expect to_do.redone == model.hours(entry => entry.is_redone)
+  expect to_do.to_redo == model.hours(entry => entry.standing() is :rework and not entry.is_redone)
+}
+
+fn check_entries(rows: [ShownWork], entries: [Entry]) {
+  expect rows.map(row => row.id) == entries.map(entry => entry.id)
+  for i, row in rows {
+    entry = entries[i]
+    expect (row.author, row.details, row.first_hours)
+      == (entry.author, entry.details, entry.first_hours)
+    expect (row.standing, row.is_redone) == (entry.standing(), entry.is_redone)
+    expect row.may_correct == (entry.author == "dev")
+    expect row.may_delete == (entry.author == "dev" and not entry.is_on_record)
+    expect row.bases.map(it => (it.guess, it.text, it.verdict.name))
+      == in_order(entry).map(it => (it, option_texts[it.option], verdict_on(entry, it)))
+  }
+}
+
+fn in_order(entry: Entry) -> List<Guess> { entry.guesses.sorted_by(guess => guess.question) }
+
+fn verdict_on(entry: Entry, guess: Guess) -> Str {
+  if entry.wrong.has(guess.question) { return "wrong" }
+  if entry.waiting.has(guess.question) { "waiting" } else { "confirmed" }
+}
+
+fn check_answers(people: Cast, model: Model) {
+  closed = people.carol.send(Server.decisions.list(people.id))
+  expect closed.map(it => it.number)
+    == model.answered.reversed() + model.numbers_that_are(:withdrawn).reversed()
+  for decision in closed {
+    Asked { guesses, fate } = model.asked(decision.number)
+    expected: (Outcome, Text, Text) = match fate {
+      :answered(some(option)) if guesses.last() == option =>
+        (:guessed_right, option_texts[option], "carol")
+      :answered(some(option)) => (:guessed_wrong, option_texts[option], "carol")
+      :answered(none) => (:guessed_wrong, "Pink", "carol")
+      else => (:withdrawn, "", "")
     }
+
+    expect (decision.outcome, decision.answer, decision.author) == expected
+    expect decision.lost == model.hours(entry => entry.wrong.has(decision.number))
+  }
+}
+
+fn check_sheet(people: Cast, model: Model) {
+  lines = people.carol.get("/projects/{people.id}/work.csv").body
+    .replace("\"", "")
+    .lines()
+    .map(line => Text(line))
+  expect lines[1..] == model.listed().map(entry => {
+    WorkDetails { summary, day, hours } = entry.details
+    bases = in_order(entry)
+      .map(it => "Q{it.question} {["A", "B", "C"][it.option]} {verdict_on(entry, it)}")
+    redone = if entry.is_redone { "Yes" } else { "" }
+    "{day},{entry.author},{summary},{hours},{entry.first_hours},{entry.standing().label},{redone},{bases.join("; ")}"
   })
 }
