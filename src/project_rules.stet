@@ -9,6 +9,13 @@ pub fn leads_change_settings(before: State, after: State, user_id: Str) -> Bool 
   })
 }
 
+// With `leads_give_seats`, which keeps a lead from changing their own seat, a lead is always left.
+pub fn starters_lead(before: State, after: State, user_id: Str) -> Bool {
+  after.projects.all_changes(before.projects, (id, old_project, _) => {
+    old_project is not none or after.part_of(id, user_id) == :lead
+  })
+}
+
 // A seat is never deleted either, since that would forget its side.
 pub fn sides_are_kept(before: State, after: State) -> Bool {
   after.seats.all_changes(before.seats, (_, old_seat, new_seat) => {
@@ -17,10 +24,12 @@ pub fn sides_are_kept(before: State, after: State) -> Bool {
   })
 }
 
+// Only a lead, or whoever it was sent to, can end an invitation.
 pub fn leads_invite(before: State, after: State, user_id: Str) -> Bool {
-  after.invitations.all_changes(before.invitations, (key, _, new_invitation) => {
-    invitation = new_invitation else return true
-    invitation.sender_id == user_id and before.part_of(key.0, user_id) == :lead
+  after.invitations.all_changes(before.invitations, ((project_id, address), _, new_invitation) => {
+    is_lead = before.part_of(project_id, user_id) == :lead
+    invitation = new_invitation else return is_lead or address == before.address_of(user_id)
+    is_lead and invitation.sender_id == user_id
   })
 }
 
@@ -36,6 +45,7 @@ pub fn leads_give_seats(before: State, after: State, user_id: Str) -> Bool {
         is some(invitation)
       and new_seat?.part == invitation.part
       and before.part_of(project_id, invitation.sender_id) == :lead
-    seated_id == user_id and (is_invited or not before.projects.has(project_id))
+    is_starting = not before.projects.has(project_id) and after.projects.has(project_id)
+    seated_id == user_id and (is_invited or is_starting)
   })
 }

@@ -64,6 +64,19 @@ pub fn developers_guess(before: State, after: State, user_id: Str) -> Bool {
   })
 }
 
+// A new question has no history, or work could be built on a guess that nobody made.
+pub fn guesses_are_stamped(before: State, after: State, now: Moment) -> Bool {
+  after.questions.all_changes(before.questions, (_, old_row, new_row) => {
+    question = inside(new_row else return true)
+    match old_row {
+      some(was) => has_same_guesses(inside(was), question) or question.guess.at == now
+      none => question.earlier_guesses.is_empty()
+        and question.asked_at == now
+        and question.guess.at == now
+    }
+  })
+}
+
 pub fn comments_are_signed(before: State, after: State, user_id: Str) -> Bool {
   after.comments.all_changes(before.comments, ((project_id, _, _), old_row, new_row) => {
     row = new_row else return false

@@ -82,6 +82,15 @@ test "a question is never reworded, deleted or given away, and no guess is erase
     is not none
 }
 
+test "each guess is saved when it's made, with that time" {
+  (asked, other_time) = (asked_by("dev"), Moment.epoch() + each(-1ms, 1ms))
+  misdated = Pick { ..pick("dev", 1), at: other_time }
+  expect not may_change("dev", none, Question { ..asked, earlier_guesses: [pick("lead", 1)] })
+  expect not may_change("dev", none, Question { ..asked, asked_at: other_time })
+  expect not may_change("dev", none, Question { ..asked, guess: misdated })
+  expect not may_change("dev", asked, Question { ..guessed_again(asked, "dev"), guess: misdated })
+}
+
 test "people comment on their own projects, in their own names, and for good" {
   (user_id, author_id) = (each("dev", "client", "gone"), each("dev", "client", "gone"))
   row = Private("p", Comment { text: "Hello", author_id, at: Moment.epoch() })

@@ -161,6 +161,12 @@ pub State is saved_state.Stored {
     )
     proved require kept_settings
 
+    kept_starters = tx.keeps_rule(
+      "whoever starts a project is its first lead",
+      project_rules.starters_lead(before, after, tx.user_id),
+    )
+    proved require kept_starters
+
     kept_sides = tx.keeps_rule("nobody changes sides", project_rules.sides_are_kept(before, after))
     proved require kept_sides
 
@@ -205,6 +211,12 @@ pub State is saved_state.Stored {
       question_rules.developers_guess(before, after, tx.user_id),
     )
     proved require kept_guesses
+
+    kept_history = tx.keeps_rule(
+      "each guess is saved when it's made, with that time",
+      question_rules.guesses_are_stamped(before, after, tx.now),
+    )
+    proved require kept_history
 
     kept_comments = tx.keeps_rule(
       "people comment on their own projects, in their own names, and for good",

@@ -42,6 +42,19 @@ test "only a lead can change a project's settings" {
   expect broken_rule(staffed(), "lead", db => db.projects.remove("p")) is not none
 }
 
+test "whoever starts a project is its first lead, and nobody has a place on it before that" {
+  (part, project) = (each(Part.all), Project { settings: portal() })
+  broken = broken_rule(staffed(), "new", db => {
+    db.projects.insert("q", project)
+    db.seats.insert(("q", "new"), Seat { part })
+  })
+
+  expect (broken is none) == (part is :lead)
+  expect broken_rule(staffed(), "new", db => db.projects.insert("q", project)) is not none
+  expect broken_rule(staffed(), "new", db => db.seats.insert(("q", "new"), Seat { part }))
+    is not none
+}
+
 test "nobody changes sides" {
   rule = "nobody changes sides"
   key: (Text, Text) = ("p", each("dev", "gone"))
@@ -54,6 +67,15 @@ test "only a lead can invite someone" {
   invitation = Invitation { part: :client, sender_id }
   broken = broken_rule(staffed(), user_id, db => db.invitations.put(("p", "a@b.c"), invitation))
   expect (broken is none) == (user_id == "lead" and sender_id == "lead")
+}
+
+test "only a lead, or whoever it was sent to, can end an invitation" {
+  user_id = each("lead", "dev", "client", "gone", "new")
+  var before = staffed()
+  before.addresses.put("new", "new@b.c")
+  before.invitations.put(("p", "new@b.c"), Invitation { part: :developer, sender_id: "lead" })
+  broken = broken_rule(before, user_id, db => db.invitations.remove(("p", "new@b.c")))
+  expect (broken is none) == (user_id is "lead" | "new")
 }
 
 test "only a lead can give someone a place on a project, or change it" {
