@@ -5,11 +5,12 @@ import time
 import extra/data_table { Query }
 import server/scenarios { TestClient, move_clock, wait }
 import ../share/hours { DayHours }
-import ./answers { choose, totals_of }
+import ./answers { as_shown, choose, totals_of }
 import ./board { busy_cast, figures }
 import ./invitations { Cast, cast }
 import ./main { play }
 import ./questions { ask_about }
+import ./tally { Totals }
 import ./work_log { ShownWork }
 
 // Scenes start on this day.
@@ -138,6 +139,25 @@ test "work that races a withdrawal is never left on a withdrawn question" with s
       })
 
       expect replies.map(reply => Int(reply.status())).sorted() == [200, 400]
+    })
+  })
+}
+
+test "when deleting work races the answer that would send it to rework, only one is saved"
+    with scenarios {
+  set_time_limit(2m)
+  play(() => {
+    simulate(only: [], () => {
+      Cast { id, dev, carol, .. } = cast()
+      log_on(dev, id, 3, [ask_about(dev, id, "Color?")])
+      (entry, seen) = (newest_entry(dev, id), as_shown(carol, id, 1))
+      replies = tasks.map_index(2, i => match i {
+        0 => dev.post_call(deleting(id, entry))
+        else => carol.post_call(Server.answers.give(id, seen, :option(1), ""))
+      })
+
+      outcome = (Int(replies[0].status()), Int(replies[1].status()), totals_of(carol, id))
+      expect outcome == (200, 400, Totals {}) or outcome == (400, 200, Totals { rework: 3 })
     })
   })
 }
