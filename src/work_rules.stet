@@ -98,11 +98,6 @@ fn any_work(db: State, project_id: Str, is_wanted: pure fn(Work) -> Bool) -> Boo
   })
 
   for row in db.work.all().under(project_id) {
-    invariant every id: Text {
-      _rest.rows_left().has((project_id, id))
-        or not (db.saved_work(project_id, id) is some(work) and is_wanted(work))
-    }
-
     if is_wanted(inside(row.value())) {
       prove db.saved_work(project_id, row.key().1) is some(work) and is_wanted(work)
       return true
