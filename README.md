@@ -15,19 +15,34 @@ About the sums, for any work and any answers (share/standing.stet and src/tally.
 - A question's hours at stake are those at risk that are built on it, and the ranking puts the most first.
 - The hours that an answer is said to make safe, or to send to rework, are just how the totals then move.
 
-About every change that the server can save (`State.rules` in src/state.stet):
-- Only a project's client answers, in their own name. After that, neither the answer nor the guess changes.
-- Only the team asks, guesses and logs work, each in their own name. No question is reworded and no guess is erased.
-- Work stays on the guesses that it was logged on. Only its author corrects or deletes it, and nobody deletes it once a question that it was waiting on has been answered.
-- An account gets onto a project only by starting it or by a lead's invitation, and never changes sides there.
+About the figures that the server sends, whatever has been saved (src/logbook_specs.stet, and the claims on the queries):
+- The totals on a project's board and on its card count each of its saved entries once, and nothing else.
+- The board ranks each open question once. There and on a question's own screen, the hours at stake, the hours on each option and the cost of each answer are what all the project's saved work comes to.
+- The Rework screen's two sums add up to the board's rework.
 
-The compiler also checks that, apart from those rules, saved questions, work and comments can only be opened for someone who is on their project.
+About every change that the server can save (`State.rules` in src/state.stet):
+- Only a project's client answers, in their own name, with one of the options or with words that differ from them all. After that, neither the answer nor the guess changes.
+- Only the team asks, guesses and logs work, each in their own name and with the time of the change. No question is reworded, no guess is erased, and no question that has work on it is withdrawn.
+- Work is logged on guesses that were really made, at most one for each question, and stays on them. It keeps the hours that it was first logged with, and is ticked off for no more wrong guesses than it has.
+- Only its author corrects or deletes work. Nobody deletes it once a question that it was waiting on has been answered, even if the server's clock was set back in between.
+- An account gets onto a project only by starting it, as its lead, or by a lead's invitation, and never changes sides there. Only a lead invites, changes someone else's place or changes the settings.
+
+About someone who isn't on a project, or no longer is (src/privacy.stet):
+- Each call about that project gets one fixed refusal, whatever has been saved and whether or not the project exists. Without an invitation, accepting or declining one gets a fixed reply too.
+- Their list of projects has only those that they're on, and their invitations are only those to their own address. An invitation shows the project's name and its sender's.
+
+The compiler also checks that, apart from the rules, saved questions, work and comments can only be opened for someone who is on their project.
+
+**Where the proofs stop.** They take the store's word for its tables, and sign-in's for who is calling. The claims about figures end at a query's reply, and don't say that it's ever given. The rules are about this build's changes, and not about rows that were saved earlier. The privacy proof covers the calls that are listed in its file, and says nothing of timing or panics.
 
 ## What's only tested
-- That the sums are given the right work and questions, and that the screens, the mail and the spreadsheet show their results. A plain model checks the board on generated days, and page tests read back the figures.
+- The other figures: the Answers screen, which work counts as redone, the Work screen's search and order, the counts beside the links, the spreadsheet and the mail. A plain model (src/model.tests) checks the board, the counts, the Work, Rework and Answers screens' queries and the spreadsheet, on generated days of logging, correcting, deleting, ticking off, guessing, withdrawing, answering and restarting.
+- That the page shows what the server sent. Page tests read back the figures.
 - That the server accepts what it should, saves what was sent, and copes with stale screens, races, lost replies and crashes.
-- That no reply tells an outsider anything about a project.
-- Two rules are checked on every change, but aren't proved: a question that has work on it isn't withdrawn, and the address that an invitation is matched against is the account's own.
+- That nothing else tells an outsider about a project, such as the replies about a project of their own, or a call that's added later. src/access.tests plays scenes with and without the secret, and compares the replies.
+- The limits in NOTES.md on an entry's day, on repeated options and on invitations per day.
+
+Two rules are checked on every change, but aren't proved: the address that an invitation is matched against is the account's own, and only staff set someone else's name.
 
 The app can't tell people from accounts, so a lead could invite a second address of their own as the client. Everyone on a project can see the client's address. Each screen reads its project's whole log, which took under 30 ms with 1,000 questions and 5,000 entries (test/large_project.py).
 
