@@ -116,6 +116,19 @@ test "an answer puts work on the record even if the server's clock was set back 
   })
 }
 
+test "the hours that an answer sent to rework can't be corrected away" with scenarios {
+  play(() => {
+    Cast { id, dev, carol, .. } = cast()
+    log_on(dev, id, 0.01, [ask_about(dev, id, "Color?")])
+    (entry, full_day) = (newest_entry(dev, id), details_of(8))
+    _ = dev.send(Server.work.correct(id, entry.id, Edit.of(entry.details, full_day)))
+    choose(carol, id, 1, 1)
+    expect dev.send(Server.work.correct(id, entry.id, Edit.of(full_day, entry.details))) fails e
+      and e.message.contains("stay on the record")
+    expect totals_of(carol, id).rework == 8
+  })
+}
+
 test "hours are logged once, even if the server crashes or its disk fails" with scenarios {
   play(() => {
     Cast { id, dev, .. } = cast()
