@@ -261,7 +261,7 @@ pub State is saved_state.Stored {
     proved require kept_order
 
     kept_work = tx.keeps_rule(
-      "work isn't deleted once the client has answered a question that it was waiting on",
+      "work keeps its hours once the client has answered a question that it was waiting on",
       work_rules.judged_work_is_kept(before, after),
     )
     proved require kept_work

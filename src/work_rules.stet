@@ -73,11 +73,12 @@ pub fn answers_follow_their_work(before: State, after: State, now: Moment) -> Bo
   })
 }
 
-// Otherwise the team could make the cost of a wrong guess vanish.
+// Otherwise the team could make the cost of a wrong guess vanish, or change what the client was
+// told that their answer would do.
 pub fn judged_work_is_kept(before: State, after: State) -> Bool {
   after.work.all_changes(before.work, ((project_id, _), old_row, new_row) => {
-    if new_row is not none { return true }
     work = inside(old_row else return true)
+    if new_row is some(row) and inside(row).details.hours == work.details.hours { return true }
     not work.guesses.any(guess => {
       question_of(before, project_id, guess) is some(question) and question.was_answered_since(work)
     })

@@ -1,5 +1,7 @@
 // Each test breaks a rule on purpose, as those in state.tests do.
 import server/private_rows { Private }
+import ../share/hours { DayHours }
+import ../share/work_details { WorkDetails }
 import ./question_rules { answered_by, asked_by, put_question }
 import ./state { broken_rule, staffed }
 import ./work { details_of }
@@ -100,4 +102,11 @@ test "work isn't deleted once the client has answered a question that it was wai
   judged = work_by("dev", question: each(4, 5))
   expect not may_change("dev", judged, none)
   expect may_change("dev", Work { ..judged, logged_at: Moment.epoch() + 1s }, none)
+}
+
+test "its hours don't change then either, though its description may" {
+  (number, hours) = (each(1, 4, 5), each(1, 4, 8))
+  work = work_by("dev", question: number)
+  details = WorkDetails { ..details_of(DayHours(hours)), summary: "Reworded" }
+  expect may_change("dev", work, Work { ..work, details }) == (number == 1 or hours == 4)
 }
