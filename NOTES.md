@@ -5,6 +5,7 @@
 - **What happens to logged work when a guess is changed?** It stays on the guess that it was built on. Eight hours built on A aren't made safe by switching the guess to B just before the client picks B.
 - **Are hours that already need rework still "at stake" on their other questions?** We say no, since no answer can save them. So a question falls in the ranking when its work is lost to another answer.
 - **Can work be logged after the answer?** We say yes, since people log their hours at the end of the day. It's sorted at once.
+- **Can hours be corrected after the answer that judged them?** We say no, or 8 hours of rework could be corrected down to 0.01. So a slip such as 24 for 2.4 then stays too. The alternative is to allow it with the client's consent, or to show every correction.
 
 ## Rules that must always hold
 Who may see and do what, in each project:
@@ -26,7 +27,7 @@ Who may see and do what, in each project:
 7. A question's wording and possible answers never change, and no guess is erased from its history.
 8. Work is built only on guesses that the team really made, and is never moved to other guesses.
 9. Nobody logs, corrects or deletes work in someone else's name.
-10. Work can't be deleted once the client has answered a question that it was waiting on.
+10. Once the client has answered a question that work was waiting on, the work can't be deleted and its hours can't change.
 11. Nobody changes sides. A developer never becomes that project's client, even after leaving it.
 12. Nobody gets into a project unless they started it or one of its leads invited them.
 13. Someone who isn't on a project can't see it, or tell that it exists.
@@ -38,7 +39,7 @@ Who may see and do what, in each project:
 - Questions with the same hours at stake are ranked oldest first.
 - Work that's built on two open questions is at stake on both, so the questions' hours can add up to more than the hours at risk.
 - An entry of work is up to 24 hours, on a day that has begun in the team's time zone. It's built on at least one guess, and at most one for each question.
-- Its author can correct an entry's description, day and hours at any time. If the hours differ from what was first logged, everyone sees both.
+- Its author can correct an entry's description and day at any time, and its hours until rule 10 applies. If the hours differ from what was first logged, everyone sees both.
 - If the server's clock is set back, an answer is dated no earlier than the last work that was logged on its question, so that rule 10 still holds.
 - Rework that has been ticked off as redone still counts as rework. It goes back on the list if another of its guesses turns out wrong.
 - A question can be withdrawn only while it's open and has no work on it. It keeps its number.

@@ -64,10 +64,12 @@ test "every screen matches the model on a day when everything happens" with scen
     :guess(1, 1),
     :log(NewWork { who: :asha, sitting: Sitting { hours: 4 }, first: 1, second: 3 }),
     :tick(0),
+    :correct(:dev, 0, Sitting { hours: 8 }),
     :answer(1, 1),
     :tick(0),
     :delete(:dev, 0),
     :restart,
+    :correct(:dev, 0, Sitting { hours: 1 }),
     :correct(:dev, 0, Sitting { hours: 8, is_yesterday: true }),
     :answer(2, none),
     :tick(0),

@@ -96,7 +96,9 @@ pub fn Model.log(edit self, id: Str, author: Str, details: WorkDetails, guesses:
 }
 
 pub fn Model.correct(edit self, position: Int, user: Str, details: WorkDetails) -> Bool {
-  if @entries[position].author != user { return false }
+  entry = @entries[position]
+  if entry.author != user { return false }
+  if entry.is_on_record and details.hours != entry.details.hours { return false }
   @entries[position].details = details
   true
 }

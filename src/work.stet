@@ -66,6 +66,12 @@ export mutation correct(
   was = viewer.own_work(db, id)
   details = change.over(was.details)
   if details.day != was.details.day { check_day(db, viewer, details, tx.now) }
+  if details.hours != was.details.hours and viewer.is_on_record(db, was) {
+    fail calls.invalid(
+      "The client has answered since this was logged, so its hours stay on the record."
+    )
+  }
+
   db.work.put((project_id, id), Private(project_id, Work { ..was, details }))
   details
 }

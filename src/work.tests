@@ -197,6 +197,26 @@ test "a developer corrects one entry and deletes another, and the client sees bo
   })
 }
 
+test "once the client has answered, an entry's description can be corrected but its hours can't"
+    with scenarios, test_tabs {
+  play(() => {
+    Cast { id, dev, carol, .. } = busy_cast()
+    choose(carol, id, 1, 1)
+    tab = dev.open_tab("/projects/{id}/work")
+    tab.click("Change Task of 2")
+    tab.click("Correct")
+    expect tab.has_text(css("dialog"), "only its description and its day can change")
+    tab.type("What did you build?", "Header")
+    tab.type(css("dialog input[inputmode]"), "0.5")
+    tab.click("Save")
+    expect tab.has_text(css("dialog"), "its hours stay on the record")
+    tab.type(css("dialog input[inputmode]"), "2")
+    tab.click("Save")
+    expect tab.texts(css(".summary")) == ["Task of 8", "Task of 4", "Header", "Task of 1"]
+    expect tab.texts(css(".work-hours")) == ["8 h", "4 h", "2 h", "1 h"]
+  })
+}
+
 test "a developer's mistakes are explained, and the hours are then logged once"
     with scenarios, test_tabs {
   play(() => {

@@ -55,7 +55,11 @@ view CorrectionDialog(project_id: Text, entry: ShownWork, on.close) {
         <Field label="Day" type="date" value={edit @draft.day} required/>
       </div>
       <p class="muted">
-        "It stays on the same guesses, and everyone can still see the hours that you first logged."
+        if entry.may_delete {
+          "It stays on the same guesses, and everyone can still see the hours that you first logged."
+        } else {
+          "The client has answered since this was logged, so only its description and its day can change."
+        }
       </p>
       <footer>
         <button class="primary">"Save"</button>
