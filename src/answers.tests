@@ -50,6 +50,16 @@ test "an answer is one of the options, or else something that's really different
   })
 }
 
+test "a client who types out the team's guess in lower case doesn't send its work to rework"
+    with scenarios {
+  play(() => {
+    Cast { id, carol, .. } = busy_cast()
+    expect carol.send(Server.answers.give(id, as_shown(carol, id, 1), :other("red"), "")) fails e
+      and e.message.contains("That's answer A.")
+    expect totals_of(carol, id) == Totals { at_risk: 15 }
+  })
+}
+
 test "of two clients who answer at once, the second is told that it's been answered"
     with scenarios {
   play(() => {
