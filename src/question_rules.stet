@@ -1,6 +1,6 @@
 // How questions and their comments may change. `State.rules` runs these after every change.
-import unicode
 import server/private_rows { Private }
+import ./likeness
 import ./records { Question }
 import ./state { State }
 
@@ -48,7 +48,7 @@ pub fn answers_fit_their_questions(before: State, after: State) -> Bool {
     options = question.wording.options
     match answer.choice {
       :option(option) => 0 <= option < options.size
-      :other(text) => options.all(option => unicode.trim(option) != unicode.trim(text))
+      :other(text) => options.all(option => not likeness.repeats(text, option))
     }
   })
 }

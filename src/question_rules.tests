@@ -45,7 +45,7 @@ test "only the client can answer, and only in their own name" {
 
 test "an answer is one of its question's options, or really differs from them all" {
   expect may_answer(:option(each(0, 2))) and may_answer(:other("Reddish"))
-  expect not may_answer(each(Choice.option(-1), :option(3), :other("Red"), :other(" Blue\u{a0}")))
+  expect not may_answer(each(Choice.option(-1), :option(3), :other("Red"), :other(" blue\u{a0}")))
 }
 
 fn may_answer(choice: Choice) -> Bool {
