@@ -35,7 +35,8 @@ Who may see and do what, in each project:
 ## Other rules that a user would notice
 - Anyone with an account may start a project, and is its first lead. A lead can't change their own place, so a lead is always left.
 - An invitation goes to an email address, and is accepted by whoever has shown that it's theirs. It shows them the project's name and who sent it. It lapses if its sender stops being a lead. Nobody can send more than 50 in a day, counted in UTC.
-- A question has two to six possible answers, all different. The client may write another, which makes every guess wrong.
+- A question has two to six possible answers, which have to look different. Spacing and invisible characters don't count as a difference, and capitals do.
+- The client may write another answer, which makes every guess wrong. It's refused if it only repeats an option, even in other capitals.
 - Questions with the same hours at stake are ranked oldest first.
 - Work that's built on two open questions is at stake on both, so the questions' hours can add up to more than the hours at risk.
 - An entry of work is up to 24 hours, on a day that has begun in the team's time zone. It's built on at least one guess, and at most one for each question.

@@ -1,11 +1,11 @@
 // The client's answer to a question.
 import calls { Seen }
-import unicode
 import server/backend { Tx, User }
 import server/private_rows { Private }
 import ../share/standing { Choice }
 import ../share/wording { Remark, Wording }
 import ./access
+import ./likeness
 import ./logbook { Logbook }
 import ./questions
 import ./records { Answer, Work }
@@ -61,11 +61,13 @@ fn check_choice(asked: Wording, choice: Choice) {
   match choice {
     :option(option) => questions.check_option(asked, option)
     :other(text) => {
-      if asked.options.find_where(it => unicode.trim(it) == unicode.trim(text)) is some(option) {
-        fail calls.invalid(
-          "That's answer {wording.letter(option)}. Choose it from the list instead."
-        )
-      }
+      alike = asked.options.find_where(it => likeness.repeats(text, it)) else return
+
+      // Options may differ only in their capitals, so name the very one if it's there.
+      same = asked.options.find_where(it => likeness.as_shown(it) == likeness.as_shown(text))
+      fail calls.invalid(
+        "That's answer {wording.letter(same else alike)}. Choose it from the list instead."
+      )
     }
   }
 }

@@ -1,10 +1,10 @@
 // What the team does with a question.
 import calls { Seen }
-import unicode
 import server/backend { Tx, User }
 import server/private_rows { Private }
 import ../share/wording { Remark, Wording }
 import ./access
+import ./likeness
 import ./morning_mail
 import ./records { Pick, Question }
 import ./shown_questions { ShownGuess }
@@ -21,7 +21,7 @@ export mutation ask(
   reason: Remark,
 ) -> Int {
   viewer = access.viewer(db, user, project_id, :build)
-  if Set.of(wording.options.map(option => Text(unicode.trim(option)))).size < wording.options.size {
+  if Set.of(wording.options.map(option => likeness.as_shown(option))).size < wording.options.size {
     fail calls.invalid("Two of the possible answers are the same.")
   }
 
