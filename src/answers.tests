@@ -1,3 +1,4 @@
+import calls { Edit }
 import tasks
 import test_tabs { becomes_true, css, wait }
 import server/scenarios { TestClient, kill, start }
@@ -6,6 +7,7 @@ import ./board { busy_cast, figures }
 import ./invitations { Cast, seated }
 import ./main { play }
 import ./tally { Totals }
+import ./team { id_of }
 import ./work { log_on }
 
 pub fn as_shown(viewer: TestClient, project_id: Str, number: Int) -> Seen<ShownQuestion> {
@@ -162,5 +164,19 @@ test "the client is stopped once if more work is logged while they decide"
     expect tab.has_text(css("dialog"), "changed")
     tab.click("Save the answer")
     expect figures(tab) == ["0 h", "15 h", "20 h"]
+  })
+}
+
+test "an answer that a lead gave from a second account doesn't pass for the client's"
+    with scenarios, test_tabs {
+  play(() => {
+    Cast { id, asha, carol, .. } = busy_cast()
+    second = seated(asha, id, "asha2", :client)
+    second_id = id_of(asha, id, "asha2")
+    _ = second.send(Server.account.rename(Edit.of("asha2", "carol")))
+    choose(second, id, 1, 0)
+    asha.send(Server.team.remove(id, second_id))
+    expect carol.open_tab("/projects/{id}/questions/1")
+      .has_text(css(".answer"), "asha2@example.com")
   })
 }
