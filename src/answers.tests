@@ -180,3 +180,28 @@ test "an answer that a lead gave from a second account doesn't pass for the clie
       .has_text(css(".answer"), "asha2@example.com")
   })
 }
+
+test "each screen that says who answered tells them from everyone else who was ever the client"
+    with scenarios, test_tabs {
+  set_time_limit(2m)
+  play(() => {
+    Cast { id, asha, dev, carol } = busy_cast()
+    colin = seated(asha, id, "colin", :client)
+    (name, other, client) = if each(true, false) {
+      ("carol", "colin", copy carol)
+    } else {
+      ("colin", "carol", colin)
+    }
+
+    client_id = id_of(asha, id, name)
+    choose(client, id, 1, 0)
+    if each(true, false) { _ = client.send(Server.account.rename(Edit.of(name, other))) }
+    if each(true, false) { asha.send(Server.team.remove(id, client_id)) }
+
+    for screen in ["questions/1", "answers"] {
+      tab = dev.open_tab("/projects/{id}/{screen}")
+      expect tab.has_text(css("main"), "{name}@example.com")
+      expect not tab.has_text(css("main"), "{other}@example.com")
+    }
+  })
+}
