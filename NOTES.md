@@ -6,6 +6,7 @@
 - **Are hours that already need rework still "at stake" on their other questions?** We say no, since no answer can save them. So a question falls in the ranking when its work is lost to another answer.
 - **Can work be logged after the answer?** We say yes, since people log their hours at the end of the day. It's sorted at once.
 - **Can hours be corrected after the answer that judged them?** We say no, or 8 hours of rework could be corrected down to 0.01. So a slip such as 24 for 2.4 then stays too. The alternative is to allow it with the client's consent, or to show every correction.
+- **Should the client have a say in who else answers for them?** Today any lead can invite any address as a client, including a second one of their own, which gets around rules 5 and 11. An answer shows its address, so it can be found out, but it stands. Comments, guesses and work show only a name, which anyone can change to someone else's.
 
 ## Rules that must always hold
 Who may see and do what, in each project:

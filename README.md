@@ -44,7 +44,7 @@ The compiler also checks that, apart from the rules, saved questions, work and c
 
 Two rules are checked on every change, but aren't proved: the address that an invitation is matched against is the account's own, and only staff set someone else's name.
 
-The app can't tell people from accounts, so a lead could invite a second address of their own as the client. Everyone on a project can see the client's address. Each screen reads its project's whole log, which took under 30 ms with 1,000 questions and 5,000 entries (test/large_project.py).
+The app can't tell people from accounts, so a lead could invite a second address of their own as the client. Each answer shows the address that gave it, even after that account has been removed. Each screen reads its project's whole log, which took under 30 ms with 1,000 questions and 5,000 entries (test/large_project.py).
 
 ## Finding your way
 - src/ is the server. Start with records.stet and state.stet for the data, access.stet for who may do what, and tally.stet for the sums.

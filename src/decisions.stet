@@ -21,6 +21,7 @@ pub data Decision {
   outcome: Outcome,
   answer: Text = "",
   author: Text = "",
+  address: Text = "",
   answered_at: Moment? = none,
   lost: Hours = 0,
 }
@@ -48,6 +49,7 @@ pub fn latest_first(db: State, book: Logbook) -> List<Decision> {
           outcome: if answer.verdict is :confirmed { :guessed_right } else { :guessed_wrong },
           answer: answer.text,
           author: answer.author,
+          address: answer.address,
           answered_at: answer.at,
           lost: lost.get(number) else 0,
         })

@@ -13,11 +13,13 @@ pub data ShownGuess { option: Int, text: Text, reason: Text, author: Text, at: M
 pub data ShownOption { key position: Int, text: Text, built: Hours, effect: Effect }
 
 // `option` is none for an answer in the client's own words. `verdict` is on the team's last guess.
+// Anyone can take any name, so only `address` shows who really answered.
 pub data ShownAnswer {
   option: Int?,
   text: Text,
   note: Text,
   author: Text,
+  address: Text,
   at: Moment,
   verdict: Verdict,
 }
@@ -95,6 +97,7 @@ pub fn ShownAnswer.new(db: State, book: Logbook, number: Int, answer: Answer) ->
     text: question.text_of(answer.choice),
     note: answer.note,
     author: account.name_of(db, answer.author_id),
+    address: db.address_of(answer.author_id),
     at: answer.at,
     verdict: verdict(Guess { question: number, option: question.guess.option }, book.answers),
   }

@@ -12,7 +12,7 @@ fn columns() -> List<data_table.Column> {
   [
     data_table.column("title", "Question", cell_class: "wrap"),
     data_table.column("answer", "Answer", cell_class: "wrap"),
-    data_table.column("answered_at", "Answered", also_shows: ["author"]),
+    data_table.column("answered_at", "Answered", also_shows: ["author", "address"]),
     data_table.column("lost", "Built on a wrong guess"),
     data_table.column("outcome", "Outcome", options: outcomes),
   ]
@@ -58,7 +58,11 @@ view DecisionCell(project_id: Text, decision: Decision, field: Str) {
     </a>
     "answer" => <strong>{decision.answer}</strong>
     "answered_at" => if decision.answered_at is some(at) {
-      <span class="when">{locale.moment_date(at)} <small>{decision.author}</small></span>
+      <span class="when">
+        {locale.moment_date(at)}
+        <small>{decision.author}</small>
+        <small>{decision.address}</small>
+      </span>
     }
     "lost" => if decision.lost > 0 { <span class="lost">{hours.text(decision.lost)}</span> }
     else => <OutcomeBadge outcome={decision.outcome}/>

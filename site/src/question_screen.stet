@@ -67,6 +67,7 @@ view AnswerCard(answer: ShownAnswer) {
   <div class="answer" class.confirmed={@is_confirmed}>
     <p class="byline">
       <strong>{answer.author}</strong>
+      " ({answer.address})"
       if @is_confirmed { " confirmed the team's guess " } else { " chose a different answer " }
       <RelativeTime at={answer.at} is_past={true}/>
     </p>
