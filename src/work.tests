@@ -257,6 +257,21 @@ test "a guess that's answered while the form is open stays ticked" with scenario
   })
 }
 
+test "hours can still be logged if a ticked question is withdrawn while the form is open"
+    with scenarios, test_tabs {
+  play(() => {
+    Cast { id, asha, dev, .. } = busy_cast()
+    tab = dev.open_tab("/projects/{id}/log-work?question=4")
+    tab.type("What did you build?", "Header")
+    tab.type("Hours", "0.5")
+    asha.send(Server.questions.withdraw(id, 4))
+    wait(3s)
+    tab.click("Q1: Red")
+    tab.click("Log the hours")
+    expect figures(tab) == ["0 h", "15.5 h", "0 h"]
+  })
+}
+
 test "an answered guess is found by typing" with scenarios, test_tabs {
   play(() => {
     Cast { id, dev, carol, .. } = busy_cast()
