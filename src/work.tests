@@ -9,7 +9,7 @@ import ./answers { as_shown, choose, totals_of }
 import ./board { busy_cast, figures }
 import ./invitations { Cast, cast }
 import ./main { play }
-import ./questions { ask_about }
+import ./questions { ask_about, guessing }
 import ./tally { Totals }
 import ./work_log { ShownWork }
 
@@ -269,6 +269,36 @@ test "hours can still be logged if a ticked question is withdrawn while the form
     tab.click("Q1: Red")
     tab.click("Log the hours")
     expect figures(tab) == ["0 h", "15.5 h", "0 h"]
+  })
+}
+
+type Meanwhile = nothing | confirmed | rejected | guessed_again | withdrawn
+
+test "work is logged on just the boxes that show as ticked, whatever has become of their questions"
+    with scenarios, test_tabs {
+  set_time_limit(2m)
+  play(() => {
+    Cast { id, asha, dev, carol } = busy_cast()
+    tab = dev.open_tab("/projects/{id}/log-work")
+    tab.type("What did you build?", "Header")
+    tab.type("Hours", "0.5")
+    tab.click("Q1: Red")
+    tab.click("Q4: Red")
+    match each(Meanwhile.all) {
+      :nothing => {}
+      :confirmed => choose(carol, id, 4, 0)
+      :rejected => choose(carol, id, 4, 1)
+      :guessed_again => asha.send(guessing(asha, id, 4, 1))
+      :withdrawn => asha.send(Server.questions.withdraw(id, 4))
+    }
+
+    wait(3s)
+    boxes: List<Text> = ["Q1: Red", "Q2: Red", "Q3: Red", "Q4: Red", "Q4: Green"]
+    ticked = boxes.filter(box => tab.is_visible(box) and tab.is_checked(box))
+    tab.click("Log the hours")
+    entry = newest_entry(dev, id)
+    expect entry.details.summary == "Header"
+    expect entry.bases.map(basis => "Q{basis.guess.question}: {basis.text}") == ticked
   })
 }
 
