@@ -26,7 +26,9 @@ view LogWorkScreen(
   action save(details: WorkDetails) {
     skip if running
 
-    standing = await Server.work.log(project_id, details, @guesses)
+    // A question that has been withdrawn since it was ticked has no box left to untick.
+    ticked = @guesses.filter(guess => @candidates.any(it => it.basis.guess == guess))
+    standing = await Server.work.log(project_id, details, ticked)
     toasts.show("Logged {hours.text(details.hours)}. {outlook(standing)}")
     router.push("/projects/{project_id}")
   }
