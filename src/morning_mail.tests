@@ -1,9 +1,12 @@
+import calls { Edit }
 import server/scenarios { checkpoint, kill, last_as_reply, start, wait }
+import ../share/places { Place }
 import ./account { signed_in }
 import ./answers { choose }
 import ./board { busy_cast }
 import ./invitations { Cast, cast, mails_to }
 import ./main { play }
+import ./projects
 import ./questions { ask_about }
 import ./team { id_of }
 import ./people
@@ -43,5 +46,22 @@ test "there's no mail for a client who has answered everything, or has left" wit
 
     wait(6h)
     expect mails_to("carol", since).is_empty()
+  })
+}
+
+fn move_client(people: Cast, client_place: Place) {
+  settings = people.asha.send(Server.projects.open(people.id)).settings
+  change = Edit.of(settings, Settings { ..settings, client_place })
+  _ = people.asha.send(Server.projects.update(people.id, change))
+}
+
+test "a mail that's waiting follows a correction of the client's time zone" with scenarios {
+  play(() => {
+    (people, since) = (busy_cast(), checkpoint())
+    move_client(people, :los_angeles)
+    wait(6h + 50m)
+    expect mails_to("carol", since).is_empty()
+    wait(15m)
+    expect mails_to("carol", since).size == 1
   })
 }
