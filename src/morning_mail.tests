@@ -1,4 +1,5 @@
 import calls { Edit }
+import tzdata
 import server/scenarios { checkpoint, kill, last_as_reply, start, wait }
 import ../share/places { Place }
 import ./account { signed_in }
@@ -63,5 +64,28 @@ test "a mail that's waiting follows a correction of the client's time zone" with
     expect mails_to("carol", since).is_empty()
     wait(15m)
     expect mails_to("carol", since).size == 1
+  })
+}
+
+test "the mail comes once, within a day, and at eight wherever the client is by then" (
+  when_asked: Place,
+  afterward: Place,
+) with scenarios {
+  set_time_limit(2m)
+  play(() => {
+    (people, since) = (cast(), checkpoint())
+    wait(10m)  // so that no check falls just as a clock strikes
+    move_client(people, when_asked)
+    _ = ask_about(people.dev, people.id, "Color?")
+    move_client(people, afterward)
+
+    zone = tzdata.load(afterward.zone) else panic("each place has a zone")
+    var has_struck_eight = false
+    for _ in 0..50 {
+      hour_before = zone.to_local(Clock.now()).time.hour
+      wait(30m)
+      if hour_before == 7 and zone.to_local(Clock.now()).time.hour == 8 { has_struck_eight = true }
+      expect mails_to("carol", since).size == if has_struck_eight { 1 } else { 0 }
+    }
   })
 }
