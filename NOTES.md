@@ -45,7 +45,7 @@ Who may see and do what, in each project:
 - If the server's clock is set back, an answer is dated no earlier than the last work that was logged on its question, so that rule 10 still holds.
 - Rework that has been ticked off as redone still counts as rework. It goes back on the list if another of its guesses turns out wrong.
 - A question can be withdrawn only while it's open and has no work on it. It keeps its number.
-- At the first 8:00 in the client's time zone after a question is asked, each client gets one mail with the open questions, ranked. There's none if nothing is still open, and no reminder after that until another question is asked.
+- At the first 8:00 in the client's time zone after a question is asked, each client gets one mail with the open questions, ranked. There's none if nothing is still open, and no reminder after that until another question is asked. If the client's time zone is changed meanwhile, the mail moves to the next 8:00 there.
 - A comment can't be edited or deleted.
 - "Guessed right" is about a question's last guess. Hours that were built on an earlier one still need rework.
 - A project's two time zones are chosen from the places in share/places.stet.

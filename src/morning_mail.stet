@@ -30,6 +30,13 @@ pub fn schedule(edit db: State, viewer: Viewer, now: Moment) {
   db.morning_mails.put(viewer.project_id, MorningMail { due })
 }
 
+// Call this once the client's time zone has changed.
+pub fn reschedule(edit db: State, viewer: Viewer, now: Moment) {
+  if not db.morning_mails.has(viewer.project_id) { return }
+  db.morning_mails.remove(viewer.project_id)
+  schedule(edit db, viewer, now)
+}
+
 // This and `send_all` run until the server stops.
 pub fn queue_when_due() {
   jobs.when_due(database, db => db.morning_mails.times(it => it.due), queue_for_clients)

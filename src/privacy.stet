@@ -130,7 +130,7 @@ fn read_from(user: User, db: State, id: Text, call: Read) {
 
 fn write_to(user: User, edit db: State, edit tx: Tx, id: Text, call: Write) {
   match call {
-    :update_project(change) => _ = projects.update(user, edit db, id, change)
+    :update_project(change) => _ = projects.update(user, edit db, edit tx, id, change)
     :invite(email, part) => invitations.send(user, edit db, edit tx, id, email, part)
     :withdraw_invitation(address) => invitations.withdraw(user, edit db, id, address)
     :set_lead(person_id, is_lead) => team.set_lead(user, edit db, id, person_id, is_lead)

@@ -4,6 +4,7 @@ import server/backend { Tx, User }
 import ../share/project { Part, Settings }
 import ./access
 import ./logbook { Logbook }
+import ./morning_mail
 import ./state { Project, Seat, State }
 import ./tally { Totals }
 
@@ -65,11 +66,14 @@ export mutation start(user: User, edit db: State, edit tx: Tx, settings: Setting
 export mutation update(
   user: User,
   edit db: State,
+  edit tx: Tx,
   project_id: Text,
   change: Edit<Settings>,
 ) -> Settings {
   viewer = access.viewer(db, user, project_id, :manage)
-  settings = change.over(viewer.settings(db))
+  was = viewer.settings(db)
+  settings = change.over(was)
   db.projects.put(project_id, Project { settings })
+  if settings.client_place != was.client_place { morning_mail.reschedule(edit db, viewer, tx.now) }
   settings
 }
