@@ -63,3 +63,16 @@ test "redone work comes back when another of its guesses is wrong, and is still 
     expect tab.is_visible("14 h still to redo, and 0 h redone")
   })
 }
+
+test "a tick that arrives late doesn't undo a teammate's newer one" with scenarios {
+  play(() => {
+    Cast { id, asha, dev, carol } = busy_cast()
+    choose(carol, id, 3, 1)
+    entry_id = newest_entry(dev, id).id
+    late = Server.rework.set_redone(entry_id, id, 1)
+    choose(carol, id, 2, 1)
+    asha.send(Server.rework.set_redone(entry_id, id, 2))
+    dev.send(late)
+    expect newest_entry(dev, id).is_redone
+  })
+}
