@@ -248,6 +248,12 @@ pub State is saved_state.Stored {
     )
     proved require kept_ticks
 
+    kept_redone = tx.keeps_rule(
+      "a tick covers as much as it did, unless it's taken away",
+      work_rules.ticks_never_shrink(before, after),
+    )
+    proved require kept_redone
+
     kept_stamps = tx.keeps_rule(
       "new work records when it was logged, and with how many hours",
       work_rules.new_work_is_stamped(before, after, tx.now),

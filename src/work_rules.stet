@@ -49,6 +49,14 @@ pub fn ticks_cover_only_wrong_guesses(before: State, after: State) -> Bool {
   })
 }
 
+// Otherwise a tick from a stale screen could put work that has been redone back on the list.
+pub fn ticks_never_shrink(before: State, after: State) -> Bool {
+  after.work.all_changes(before.work, (_, old_row, new_row) => {
+    (was, work) = (inside(old_row else return true), inside(new_row else return true))
+    work.redone_for == 0 or work.redone_for >= was.redone_for
+  })
+}
+
 // `work_stays_on_its_guesses` then keeps both as they are.
 pub fn new_work_is_stamped(before: State, after: State, now: Moment) -> Bool {
   after.work.all_changes(before.work, (_, old_row, new_row) => {

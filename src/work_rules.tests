@@ -17,13 +17,13 @@ fn work_on(numbers: [Int]) -> Work {
   Work { ..work_by("dev"), guesses: numbers.map(question => Guess { question, option: 0 }) }
 }
 
-// Q1 and Q2 are open, Q3 is withdrawn, Q4 is confirmed and Q5 was guessed wrong.
+// Q1 and Q2 are open, Q3 is withdrawn, Q4 is confirmed, and Q5 and Q6 were guessed wrong.
 fn with_questions() -> State {
   var db = staffed()
   for number in 1..=2 { put_question(edit db, number, asked_by("dev")) }
   put_question(edit db, 3, Question { ..asked_by("dev"), status: :withdrawn })
   put_question(edit db, 4, answered_by("client", 0))
-  put_question(edit db, 5, answered_by("client", 1))
+  for number in 5..=6 { put_question(edit db, number, answered_by("client", 1)) }
   db
 }
 
@@ -67,6 +67,11 @@ test "work is ticked off as redone only for guesses that were wrong" {
   expect may_change("lead", work, Work { ..work, redone_for }) == (redone_for is 0 | 1)
   expect may_change("lead", Work { ..work, redone_for: 1 }, work)
   expect not may_change("dev", none, Work { ..work_on([1, 4]), redone_for: 1 })
+}
+
+test "a tick covers as much as it did, unless it's taken away" {
+  (redone_for, work) = (each(0..=2), Work { ..work_on([5, 6]), redone_for: 2 })
+  expect may_change("lead", work, Work { ..work, redone_for }) == (redone_for != 1)
 }
 
 test "a question that has work on it isn't withdrawn" {
