@@ -23,7 +23,7 @@ About the figures that the server sends, whatever has been saved (src/logbook_sp
 About every change that the server can save (`State.rules` in src/state.stet):
 - Only a project's client answers, in their own name, with one of the options or with words that don't repeat one. What counts as a repeat (src/likeness.stet) is only tested. After the answer, neither the answer nor the guess changes.
 - Only the team asks, guesses and logs work, each in their own name and with the time of the change. No question is reworded, no guess is erased, and no question that has work on it is withdrawn.
-- Work is logged on guesses that were really made, at most one for each question, and stays on them. It keeps the hours that it was first logged with, and is ticked off for no more wrong guesses than it has.
+- Work is logged on guesses that were really made, at most one for each question, and stays on them. It keeps the hours that it was first logged with, and is ticked off for no more wrong guesses than it has. A late tick doesn't undo a newer one.
 - Only its author corrects or deletes work. Nobody deletes it or changes its hours once a question that it was waiting on has been answered, even if the server's clock was set back in between.
 - An account gets onto a project only by starting it, as its lead, or by a lead's invitation, and never changes sides there. Only a lead invites, changes someone else's place or changes the settings.
 

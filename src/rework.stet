@@ -45,5 +45,7 @@ export mutation set_redone(
     fail calls.invalid("That work doesn't need rework.")
   }
 
+  // A teammate has already ticked it off for more wrong guesses than this screen showed.
+  if 0 < redone_for < work.redone_for { return }
   db.work.put((project_id, id), Private(project_id, Work { ..work, redone_for }))
 }
