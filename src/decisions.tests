@@ -1,7 +1,7 @@
 import test_tabs { css, wait }
 import server/scenarios
 import ./answers { choose }
-import ./board { busy_cast }
+import ./board { busy_cast, figures }
 import ./invitations { Cast }
 import ./main { play }
 import ./questions { guessing }
@@ -27,5 +27,20 @@ test "closed questions are listed latest first, with what each wrong guess cost"
     expect tab.texts(css("tbody .badge"))
       == ["Guessed right", "Guessed wrong", "Guessed right", "Withdrawn"]
     expect tab.texts(css(".lost")) == ["3 h", "8 h"]
+  })
+}
+
+test "work with two wrong guesses is shown as the rework of just the first answer"
+    with scenarios, test_tabs {
+  play(() => {
+    Cast { id, carol, .. } = busy_cast()
+    choose(carol, id, 2, 1)
+    wait(1m)
+    tab = carol.open_tab("/projects/{id}")
+    tab.click("Choose B for Q3")
+    expect tab.texts(css("dialog .effect")) == ["No rework"]
+    tab.click("Save the answer")
+    expect figures(tab) == ["0 h", "1 h", "14 h"]
+    expect tab.texts(css(".latest .lost")) == ["14 h of rework"]
   })
 }
