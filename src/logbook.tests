@@ -264,6 +264,7 @@ fn check_answers(people: Cast, model: Model) {
   closed = people.carol.send(Server.decisions.list(people.id))
   expect closed.map(it => it.number)
     == model.answered.reversed() + model.numbers_that_are(:withdrawn).reversed()
+  expect closed.sum(it => it.lost) == model.hours(entry => entry.standing() is :rework)
   for decision in closed {
     Asked { guesses, fate } = model.asked(decision.number)
     expected: (Outcome, Text, Text) = match fate {
