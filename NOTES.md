@@ -43,6 +43,7 @@ Who may see and do what, in each project:
 - An entry of work is up to 24 hours, on a day that has begun in the team's time zone. It's built on at least one guess, and at most one for each question.
 - Its author can correct an entry's description and day at any time, and its hours until rule 10 applies. If the hours differ from what was first logged, everyone sees both.
 - If the server's clock is set back, an answer is dated no earlier than the last work that was logged on its question, so that rule 10 still holds.
+- Work with several wrong guesses is shown as the rework of the one that was answered first, so the answers' rework adds up to the project's.
 - Rework that has been ticked off as redone still counts as rework. It goes back on the list if another of its guesses turns out wrong.
 - A question can be withdrawn only while it's open and has no work on it. It keeps its number.
 - At the first 8:00 in the client's time zone after a question is asked, each client gets one mail with the open questions, ranked. There's none if nothing is still open, and no reminder after that until another question is asked. If the client's time zone is changed meanwhile, the mail moves to the next 8:00 there.

@@ -14,7 +14,7 @@ pub table Outcome | label: Str {
   withdrawn       | "Withdrawn"
 }
 
-// `lost` is the hours that were built on any other option than the answer, even an earlier guess.
+// `lost` is the hours that this answer sent to rework, even if they were built on an earlier guess.
 pub data Decision {
   key number: Int,
   title: Text,
@@ -60,16 +60,19 @@ pub fn latest_first(db: State, book: Logbook) -> List<Decision> {
   decisions.sorted_by(decision => decision.answered_at else Moment.epoch()).reversed()
 }
 
-// By question. Work that has two wrong guesses is in both, so these mustn't be added up.
+// By question. Work that has several wrong guesses counts once, under the one that was answered
+// first.
 fn hours_lost(book: Logbook) -> Map<Int, Hours> {
   var lost = Map<Int, Hours>()
   for _, work in book.work {
-    for guess in work.guesses {
-      if verdict(guess, book.answers) is :wrong {
-        lost.get_or_insert(guess.question, 0) += work.details.hours
-      }
-    }
+    wrong = work.guesses.filter(guess => verdict(guess, book.answers) is :wrong)
+    first = wrong.min_by(guess => (answered_at(book, guess.question), guess.question)) else continue
+    lost.get_or_insert(first.question, 0) += work.details.hours
   }
 
   lost
+}
+
+fn answered_at(book: Logbook, number: Int) -> Moment {
+  book.question(number).answer()?.at else panic("only an answer makes a guess wrong")
 }

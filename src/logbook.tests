@@ -276,7 +276,7 @@ fn check_answers(people: Cast, model: Model) {
     }
 
     expect (decision.outcome, decision.answer, decision.author) == expected
-    expect decision.lost == model.hours(entry => entry.wrong.has(decision.number))
+    expect decision.lost == model.hours(entry => model.first_wrong(entry) == decision.number)
   }
 }
 

@@ -49,6 +49,10 @@ pub fn Model.hours(self, counts: fn(Entry) -> Bool) -> Hours {
   @entries.filter(entry => counts(entry)).sum(entry => Hours(entry.details.hours))
 }
 
+pub fn Model.first_wrong(self, entry: Entry) -> Int? {
+  @answered.first_where(number => entry.wrong.has(number)).map(number => Int(number))
+}
+
 // The latest day comes first, and then the latest entry.
 pub fn Model.listed(self) -> List<Entry> {
   @entries.sorted_by(entry => entry.details.day).reversed()

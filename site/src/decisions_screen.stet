@@ -13,7 +13,7 @@ fn columns() -> List<data_table.Column> {
     data_table.column("title", "Question", cell_class: "wrap"),
     data_table.column("answer", "Answer", cell_class: "wrap"),
     data_table.column("answered_at", "Answered", also_shows: ["author", "address"]),
-    data_table.column("lost", "Built on a wrong guess"),
+    data_table.column("lost", "Sent to rework"),
     data_table.column("outcome", "Outcome", options: outcomes),
   ]
 }
