@@ -44,3 +44,14 @@ test "work with two wrong guesses is shown as the rework of just the first answe
     expect tab.texts(css(".latest .lost")) == ["14 h of rework"]
   })
 }
+
+test "the Answers screen finds a question by its number" with scenarios, test_tabs {
+  play(() => {
+    Cast { id, carol, .. } = busy_cast()
+    for number in 1..=2 { choose(carol, id, number, 0) }
+    tab = carol.open_tab("/projects/{id}/answers")
+    tab.type("Search", "Q2")
+    wait(1s)
+    expect tab.texts(css(".row-link")) == ["Q2 · Font?"]
+  })
+}
