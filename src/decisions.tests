@@ -55,3 +55,20 @@ test "the Answers screen finds a question by its number" with scenarios, test_ta
     expect tab.texts(css(".row-link")) == ["Q2 · Font?"]
   })
 }
+
+test "a row is found by each word that it shows for its question, answer and client"
+    with scenarios, test_tabs {
+  set_time_limit(2m)
+  play(() => {
+    Cast { id, carol, .. } = busy_cast()
+    choose(carol, id, 2, 1)
+    tab = carol.open_tab("/projects/{id}/answers")
+    shown = tab.texts(css(".row-link, tbody strong, .when small")).join(" ")
+    for word in shown.words() {
+      if word == "·" { continue }
+      tab.type("Search", word)
+      wait(1s)
+      expect tab.texts(css(".row-link")) == ["Q2 · Font?"]
+    }
+  })
+}
