@@ -15,8 +15,10 @@ pub table Outcome | label: Str {
 }
 
 // `lost` is the hours that this answer sent to rework, even if they were built on an earlier guess.
+// `label` is such as "Q2". The table can only search for what's in a field.
 pub data Decision {
   key number: Int,
+  label: Text,
   title: Text,
   outcome: Outcome,
   answer: Text = "",
@@ -37,14 +39,16 @@ pub fn latest_first(db: State, book: Logbook) -> List<Decision> {
   lost = hours_lost(book)
   var decisions = List<Decision>()
   for number, question in book.questions {
+    label: Text = "Q{number}"
     title = question.wording.title
     match question.status {
       :open => {}
-      :withdrawn => decisions.push(Decision { number, title, outcome: :withdrawn })
+      :withdrawn => decisions.push(Decision { number, label, title, outcome: :withdrawn })
       :answered(saved) => {
         answer = ShownAnswer(db, book, number, saved)
         decisions.push(Decision {
           number,
+          label,
           title,
           outcome: if answer.verdict is :confirmed { :guessed_right } else { :guessed_wrong },
           answer: answer.text,

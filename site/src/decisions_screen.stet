@@ -10,7 +10,7 @@ import ./project_layout { ProjectLayout }
 fn columns() -> List<data_table.Column> {
   outcomes = Outcome.all.map(it => FilterOption { value: it.name, label: it.label })
   [
-    data_table.column("title", "Question", cell_class: "wrap"),
+    data_table.column("title", "Question", cell_class: "wrap", also_shows: ["label"]),
     data_table.column("answer", "Answer", cell_class: "wrap"),
     data_table.column("answered_at", "Answered", also_shows: ["author", "address"]),
     data_table.column("lost", "Sent to rework"),
@@ -54,7 +54,7 @@ view DecisionsScreen(project_id: Text) at "/projects/{project_id}/answers" in Pr
 view DecisionCell(project_id: Text, decision: Decision, field: Str) {
   match field {
     "title" => <a class="row-link" href="/projects/{project_id}/questions/{decision.number}">
-      "Q{decision.number} · {decision.title}"
+      "{decision.label} · {decision.title}"
     </a>
     "answer" => <strong>{decision.answer}</strong>
     "answered_at" => if decision.answered_at is some(at) {
