@@ -46,3 +46,10 @@ test "each choice has its own cost, and the client's own answer costs all that's
   expect effect_of_choosing(1, :other("No"), sample(), chosen([])) == Effect { to_rework: 7 }
   expect effect_of_choosing(1, :other("No"), sample(), chosen([(2, 1)])) == Effect { to_rework: 5 }
 }
+
+test "ranking takes time in step with the log, and not with its questions times its guesses" {
+  numbers = List.filled_by(50_000, i => i + 1)
+  efforts = List.filled(20, effort(1, numbers.map(number => (number, 0))))
+  stakes = ranked(numbers, efforts, chosen([]))
+  expect stakes == numbers.map(question => Stake { question, hours: 20 })
+}
