@@ -1,15 +1,21 @@
 import calls { Edit }
 import tzdata
+import server/private_rows { Private }
 import server/scenarios { checkpoint, kill, last_as_reply, start, wait }
 import ../share/places { Place }
+import ../share/standing { Guess }
 import ./account { signed_in }
 import ./answers { choose }
 import ./board { busy_cast }
 import ./invitations { Cast, cast, mails_to }
 import ./main { play }
 import ./projects
+import ./question_rules { asked_by, put_question }
 import ./questions { ask_about }
+import ./records { Work }
+import ./state { staffed }
 import ./team { id_of }
+import ./work { details_of }
 import ./people
 
 // A scene starts at 3:00 in the morning in Chicago, where the client is.
@@ -88,4 +94,19 @@ test "the mail comes once, within a day, and at eight wherever the client is by 
       expect mails_to("carol", since).size == if has_struck_eight { 1 } else { 0 }
     }
   })
+}
+
+// Everyone's mail waits while one is written. A pass over the work for each question would take
+// minutes for any of these shapes.
+test "a mail is written in good time, whatever shape its project's log has" {
+  (entries, guesses_each) = each((20, 40_000), (2_000, 400), (40_000, 20))
+  var db = staffed()
+  for number in 1..=40_000 { put_question(edit db, number, asked_by("dev")) }
+  guesses = List.filled_by(guesses_each, i => Guess { question: i + 1, option: 0 })
+  logged_at = Moment.epoch()
+  work = Work { details: details_of(1), guesses, author_id: "dev", logged_at, first_hours: 1 }
+  for id in 0..entries { db.work.put(("p", "{id}"), Private("p", work)) }
+
+  written = letter(db, Recipient { project_id: "p", user_id: "client" }, "https://app.example")
+  expect written?.subject.ends_with("with {entries} h at risk") == true
 }
