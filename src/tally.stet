@@ -63,9 +63,39 @@ pub fn ranked(questions: [Int], efforts: [Effort], answers: Answers) -> List<Sta
     above.hours > below.hours or (above.hours == below.hours and above.question <= below.question)
   }
 
+  at_stake = hours_at_stake_by_question(efforts, answers)
   questions
-    .map(question => Stake { question, hours: hours_at_stake(question, efforts, answers) })
+    .map(question => Stake { question, hours: at_stake.get(question) else 0 })
     .sorted_by(stake => (-stake.hours.units, stake.question))
+}
+
+// This goes through the work just once, however many questions there are.
+fn hours_at_stake_by_question(efforts: [Effort], answers: Answers) -> Map<Int, Hours> {
+  claim every question: Int {
+    (result.get(question) else 0) == hours_at_stake(question, efforts, answers)
+  }
+
+  var sums = Map<Int, Hours>()
+  for done, effort in efforts {
+    invariant every question: Int {
+      (sums.get(question) else 0) == hours_at_stake(question, efforts[..done], answers)
+    }
+
+    if standing(effort.guesses, answers) is not :at_risk { continue }
+    built_on = Set.of(effort.guesses.map(guess => guess.question))
+    spec before = sums
+    for number in built_on {
+      invariant every question: Int {
+        is_added = built_on.has(question) and not _rest.has(question)
+        (sums.get(question)?.units else 0)
+          == (before.get(question)?.units else 0) + if is_added { effort.hours.units } else { 0 }
+      }
+
+      sums.get_or_insert(number, 0) += effort.hours
+    }
+  }
+
+  sums
 }
 
 // The hours that an answer would make safe, and those that it would send to rework.
