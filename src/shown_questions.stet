@@ -40,7 +40,8 @@ pub data ShownQuestion {
 
 // Each of its figures is what the whole of the project's work comes to.
 pub spec fn ShownQuestion.agrees_with(self, book: Logbook) -> Bool {
-  @at_stake.units == book.hours_at_stake(@number)
+  @has_wording_from(book)
+    and @at_stake.units == book.hours_at_stake(@number)
     and book.has_effect(@number, :other("Any"), @effect_of_own_words)
     and (every position, option in @options {
       guess = Guess { question: @number, option: position }
@@ -48,6 +49,15 @@ pub spec fn ShownQuestion.agrees_with(self, book: Logbook) -> Bool {
         and option.built.units == book.hours(work => work.guesses.has(guess))
         and book.has_effect(@number, :option(position), option.effect)
     })
+}
+
+// The client picks an option by its text, and the answer is saved by its position.
+spec fn ShownQuestion.has_wording_from(self, book: Logbook) -> Bool {
+  saved = book.questions.get(@number) else return false
+  @title == saved.wording.title
+    and @guess.option == saved.guess.option
+    and @options.size == saved.wording.options.size
+    and (every position, option in @options { option.text == saved.wording.options[position] })
 }
 
 pub fn ShownQuestion.new(db: State, book: Logbook, number: Int) -> ShownQuestion {
