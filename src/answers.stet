@@ -58,6 +58,11 @@ fn time_of_answer(number: Int, all_work: Map<Text, Work>, now: Moment) -> Moment
 
 // Typing out an option as an answer of one's own would send the work that's built on it to rework.
 fn check_choice(asked: Wording, choice: Choice) {
+  claim succeeds == match choice {
+    :option(option) => 0 <= option < asked.options.size
+    :other(text) => asked.options.all(option => not likeness.repeats(text, option))
+  }
+
   match choice {
     :option(option) => questions.check_option(asked, option)
     :other(text) => {
