@@ -7,6 +7,10 @@
 - **Can work be logged after the answer?** We say yes, since people log their hours at the end of the day. It's sorted at once.
 - **Can hours be corrected after the answer that judged them?** We say no, or 8 hours of rework could be corrected down to 0.01. So a slip such as 24 for 2.4 then stays too. The alternative is to allow it with the client's consent, or to show every correction.
 - **Should the client have a say in who else answers for them?** Today any lead can invite any address as a client, including a second one of their own, which gets around rules 5 and 11. An answer shows its address, so it can be found out, but it stands. Comments, guesses and work show only a name, which anyone can change to someone else's.
+- **Should deleted work leave a trace?** Today it leaves none. So before the answer, a developer can delete hours that were built on A and log them again on B, which gets around rule 8. And an entry that's logged after the answer can be deleted or corrected, even if it's rework. The alternative is to keep deleted entries on show, struck out.
+- **What should happen to the projects of a lead whose account is disabled?** Today nothing does. Their invitations can still be accepted, even one to another address of their own, until another lead withdraws them. If they were the only lead, nobody can invite or remove anyone. The alternative is to end their invitations, and let an admin name a new lead.
+- **May an invitation show a project's name?** We say yes, so that people know what they're accepting. It never expires, and follows a change of name, so one that was sent to the wrong address has to be withdrawn.
+- **How much may one account save?** Today there's no limit, and anyone can join, so a script could fill the server's memory, which stops everyone's writes. A developer could also put their own project's Work screen out of action, as 1,000 entries with 1,000 guesses each do. The alternatives are quotas, or joining only by invitation (share/joining.stet).
 
 ## Rules that must always hold
 Who may see and do what, in each project:
@@ -31,7 +35,7 @@ Who may see and do what, in each project:
 10. Once the client has answered a question that work was waiting on, the work can't be deleted and its hours can't change.
 11. Nobody changes sides. A developer never becomes that project's client, even after leaving it.
 12. Nobody gets into a project unless they started it or one of its leads invited them.
-13. Someone who isn't on a project can't see it, or tell that it exists.
+13. Someone who isn't on a project can't see it, or tell that it exists, except by an invitation to it.
 
 ## Other rules that a user would notice
 - Anyone with an account may start a project, and is its first lead. A lead can't change their own place, so a lead is always left.

@@ -17,13 +17,13 @@ About the sums, for any work and any answers (share/standing.stet and src/tally.
 
 About the figures that the server sends, whatever has been saved (src/logbook_specs.stet, and the claims on the queries):
 - The totals on a project's board and on its card count each of its saved entries once, and nothing else.
-- The board ranks each open question once. There and on a question's own screen, the hours at stake, the hours on each option and the cost of each answer are what all the project's saved work comes to.
+- The board ranks each open question once. There and on a question's own screen, the hours at stake, the hours on each option and the cost of each answer are what all the project's saved work comes to. Each option has its saved text, in its saved place.
 - The Rework screen's two sums add up to the board's rework.
 
 About every change that the server can save (`State.rules` in src/state.stet):
 - Only a project's client answers, in their own name, with one of the options or with words that don't repeat one. What counts as a repeat (src/likeness.stet) is only tested. After the answer, neither the answer nor the guess changes.
 - Only the team asks, guesses and logs work, each in their own name and with the time of the change. No question is reworded, no guess is erased, and no question that has work on it is withdrawn.
-- Work is logged on guesses that were really made, at most one for each question, and stays on them. It keeps the hours that it was first logged with, and is ticked off for no more wrong guesses than it has. A late tick doesn't undo a newer one.
+- Work is logged on guesses that were really made, at most one for each question, and stays on them. It keeps a record of the hours that it was first logged with, and is ticked off for no more wrong guesses than it has. A late tick doesn't undo a newer one.
 - Only its author corrects or deletes work. Nobody deletes it or changes its hours once a question that it was waiting on has been answered, even if the server's clock was set back in between.
 - An account gets onto a project only by starting it, as its lead, or by a lead's invitation, and never changes sides there. Only a lead invites, changes someone else's place or changes the settings.
 
@@ -36,7 +36,8 @@ The compiler also checks that, apart from the rules, saved questions, work and c
 **Where the proofs stop.** They take the store's word for its tables, and sign-in's for who is calling. The claims about figures end at a query's reply, and don't say that it's ever given. The rules are about this build's changes, and not about rows that were saved earlier. The privacy proof covers the calls that are listed in its file, and says nothing of timing or panics.
 
 ## What's only tested
-- The other figures: the Answers screen, which work counts as redone, the Work screen's search and order, the counts beside the links, the spreadsheet and the mail. A plain model (src/model.tests) checks the board, the counts, the Work, Rework and Answers screens' queries and the spreadsheet, on generated days of logging, correcting, deleting, ticking off, guessing, withdrawing, answering and restarting.
+- The other figures: the Answers screen and the board's latest answers, which work counts as redone, the Work screen's search and order, the counts beside the links, the spreadsheet and the mail. A plain model (src/model.tests) checks the board, the counts, the Work, Rework and Answers screens' queries and the spreadsheet, on generated days of logging, correcting, deleting, ticking off, guessing, withdrawing, answering and restarting.
+- That the morning mail goes at eight in the client's time zone, and is quick to write even with 40,000 open questions.
 - That the page shows what the server sent. Page tests read back the figures.
 - That the server accepts what it should, saves what was sent, and copes with stale screens, races, lost replies and crashes.
 - That nothing else tells an outsider about a project, such as the replies about a project of their own, or a call that's added later. src/access.tests plays scenes with and without the secret, and compares the replies.
@@ -44,7 +45,7 @@ The compiler also checks that, apart from the rules, saved questions, work and c
 
 Two rules are checked on every change, but aren't proved: the address that an invitation is matched against is the account's own, and only staff set someone else's name.
 
-The app can't tell people from accounts, so a lead could invite a second address of their own as the client. Each answer shows the address that gave it, even after that account has been removed. Each screen reads its project's whole log, which took under 30 ms with 1,000 questions and 5,000 entries (test/large_project.py).
+The app can't tell people from accounts, so a lead could invite a second address of their own as the client. Each answer shows the address that gave it, even after that account has been removed. Each screen reads its project's whole log, which took under 30 ms with 1,000 questions, 40 of them open, and 5,000 entries (test/large_project.py).
 
 ## Finding your way
 - src/ is the server. Start with records.stet and state.stet for the data, access.stet for who may do what, and tally.stet for the sums.
