@@ -74,14 +74,13 @@ test "a mail that's waiting follows a correction of the client's time zone" with
 }
 
 test "the mail comes once, within a day, and at eight wherever the client is by then" (
-  when_asked: Place,
   afterward: Place,
 ) with scenarios {
   set_time_limit(2m)
   play(() => {
     (people, since) = (cast(), checkpoint())
     wait(10m)  // so that no check falls just as a clock strikes
-    move_client(people, when_asked)
+    move_client(people, each(Place.los_angeles, :auckland))
     _ = ask_about(people.dev, people.id, "Color?")
     move_client(people, afterward)
 
