@@ -1,16 +1,8 @@
 # Notes
 
 ## Open questions about the spec
-- **Can the client take an answer back?** We say no, since "safe" would otherwise mean "safe so far". They confirm before it's saved, and a change of mind is a new question.
-- **What happens to logged work when a guess is changed?** It stays on the guess that it was built on. Eight hours built on A aren't made safe by switching the guess to B just before the client picks B.
-- **Are hours that already need rework still "at stake" on their other questions?** We say no, since no answer can save them. So a question falls in the ranking when its work is lost to another answer.
-- **Can work be logged after the answer?** We say yes, since people log their hours at the end of the day. It's sorted at once.
-- **Can hours be corrected after the answer that judged them?** We say no, or 8 hours of rework could be corrected down to 0.01. So a slip such as 24 for 2.4 then stays too. The alternative is to allow it with the client's consent, or to show every correction.
-- **Should the client have a say in who else answers for them?** Today any lead can invite any address as a client, including a second one of their own, which gets around rules 5 and 11. An answer shows its address, so it can be found out, but it stands. Comments, guesses and work show only a name, which anyone can change to someone else's.
 - **Should deleted work leave a trace?** Today it leaves none. So before the answer, a developer can delete hours that were built on A and log them again on B, which gets around rule 8. And an entry that's logged after the answer can be deleted or corrected, even if it's rework. The alternative is to keep deleted entries on show, struck out.
 - **What should happen to the projects of a lead whose account is disabled?** Today nothing does. Their invitations can still be accepted, even one to another address of their own, until another lead withdraws them. If they were the only lead, nobody can invite or remove anyone. The alternative is to end their invitations, and let an admin name a new lead.
-- **May an invitation show a project's name?** We say yes, so that people know what they're accepting. It never expires, and follows a change of name, so one that was sent to the wrong address has to be withdrawn.
-- **How much may one account save?** Today there's no limit, and anyone can join, so a script could fill the server's memory, which stops everyone's writes. A developer could also put their own project's Work screen out of action, as 1,000 entries with 1,000 guesses each do. The alternatives are quotas, or joining only by invitation (share/joining.stet).
 
 ## Rules that must always hold
 Who may see and do what, in each project:
@@ -32,18 +24,23 @@ Who may see and do what, in each project:
 7. A question's wording and possible answers never change, and no guess is erased from its history.
 8. Work is built only on guesses that the team really made, and is never moved to other guesses.
 9. Nobody logs, corrects or deletes work in someone else's name.
-10. Once the client has answered a question that work was waiting on, the work can't be deleted and its hours can't change.
+10. Once the client has answered a question that work was waiting on, the work can't be deleted and its hours can't change, even if they were a slip.
 11. Nobody changes sides. A developer never becomes that project's client, even after leaving it.
 12. Nobody gets into a project unless they started it or one of its leads invited them.
 13. Someone who isn't on a project can't see it, or tell that it exists, except by an invitation to it.
 
 ## Other rules that a user would notice
 - Anyone with an account may start a project, and is its first lead. A lead can't change their own place, so a lead is always left.
-- An invitation goes to an email address, and is accepted by whoever has shown that it's theirs. It shows them the project's name and who sent it. It lapses if its sender stops being a lead. Nobody can send more than 50 in a day, counted in UTC.
+- A project's leads choose its clients, and may invite any address, even a second one of their own. An answer stands whoever gave it, and shows their address.
+- An invitation goes to an email address, and is accepted by whoever has shown that it's theirs. It shows them the project's current name and who sent it. It doesn't expire with age, but lapses if its sender stops being a lead. Nobody can send more than 50 in a day, counted in UTC.
 - A question has two to six possible answers, which have to look different. Spacing and invisible characters don't count as a difference, and capitals do.
+- The client confirms an answer before it's saved, and can't take it back. A change of mind is a new question.
 - The client may write another answer, which makes every guess wrong. It's refused if it only repeats an option, even in other capitals.
 - Questions with the same hours at stake are ranked oldest first.
 - Work that's built on two open questions is at stake on both, so the questions' hours can add up to more than the hours at risk.
+- Hours that already need rework aren't at stake on their other questions, since no answer can save them.
+- When a guess is changed, logged work stays on the guess that it was built on.
+- Work can be logged after the answer, and is sorted at once.
 - An entry of work is up to 24 hours, on a day that has begun in the team's time zone. It's built on at least one guess, and at most one for each question.
 - Its author can correct an entry's description and day at any time, and its hours until rule 10 applies. If the hours differ from what was first logged, everyone sees both.
 - If the server's clock is set back, an answer is dated no earlier than the last work that was logged on its question, so that rule 10 still holds.
@@ -54,3 +51,4 @@ Who may see and do what, in each project:
 - A comment can't be edited or deleted.
 - "Guessed right" is about a question's last guess. Hours that were built on an earlier one still need rework.
 - A project's two time zones are chosen from the places in share/places.stet.
+- There are no quotas on what an account or a project may save.

@@ -55,6 +55,8 @@ The app can't tell people from accounts, so a lead could invite a second address
 ## Putting it online
 Stet's pages are experimental. Nobody can join until mail is set up.
 
+**There are no quotas.** Anyone with an account can save enough to fill the server's memory, which stops everyone's writes. So if strangers can reach your server, have people join by invitation only: set `anyone_may_join` to false in share/joining.stet before you build it.
+
 For a hosting service, run `stet release --verify --target x86_64-linux-gnu` and then `stet deploy docker`, which adds a Dockerfile and out/backup. Ship everything in out/, and give it these settings. `stet doc DEPLOY BACKUPS` has the rest.
 - HOST=0.0.0.0 serves other machines, and PORT is 8080 by default. HOSTS lists the names that people call it by, separated by commas, such as notes.example.com or a router's nas.lan or nas.fritz.box. The server refuses any other, apart from an address or a local name such as localhost.
 - STET_BEHIND_PROXY=https says that a proxy in front of it handles TLS. With no proxy, as on a local network, set it to `none`. Passwords and cookies then travel unencrypted.
