@@ -1,4 +1,4 @@
-import server/scenarios { anonymous }
+import server/scenarios { TestClient, anonymous }
 import ../share/standing { Guess }
 import ../share/work_details { WorkDetails }
 import ./account { joined }
@@ -8,6 +8,11 @@ import ./invitations { Cast }
 import ./main { play }
 import ./work { details_of }
 
+// The heading comes first, and the quotes are left out.
+pub fn sheet_lines(viewer: TestClient, project_id: Str) -> List<Text> {
+  viewer.get("/projects/{project_id}/work.csv").body.lines().map(line => line.replace("\"", ""))
+}
+
 test "the sheet has a row for each entry, runs no formulas, and is only for the project"
     with scenarios {
   play(() => {
@@ -16,7 +21,7 @@ test "the sheet has a row for each entry, runs no formulas, and is only for the 
     formula = WorkDetails { ..details_of(0.5), summary: "=1+1" }
     _ = dev.send(Server.work.log(id, formula, [Guess { question: 4, option: 0 }]))
     path = "/projects/{id}/work.csv"
-    lines = carol.get(path).body.lines().map(line => line.replace("\"", ""))
+    lines = sheet_lines(carol, id)
     expect lines.size == 6
     expect lines[1] == "2027-03-01,dev,'=1+1,0.50,0.50,At risk,,Q4 A waiting"
     expect lines[2] == "2027-03-01,asha,Task of 8,8.00,8.00,Rework,,Q2 A waiting; Q3 A wrong"
