@@ -224,6 +224,10 @@ pub State is saved_state.Stored {
     )
     proved require kept_comments
 
+    kept_entries =
+      tx.keeps_rule("no entry of work disappears", work_rules.work_is_never_erased(before, after))
+    proved require kept_entries
+
     kept_authors = tx.keeps_rule(
       "nobody logs, corrects or deletes work in someone else's name",
       work_rules.authors_keep_their_work(before, after, tx.user_id),

@@ -4,6 +4,11 @@ import ./question_rules { inside }
 import ./records { Answer, Question, Work }
 import ./state { State }
 
+// Otherwise hours could be moved to another guess unseen, by logging them afresh.
+pub fn work_is_never_erased(before: State, after: State) -> Bool {
+  after.work.all_changes(before.work, (_, _, new_row) => new_row is not none)
+}
+
 // A teammate may only tick the work off as redone, or take that back.
 pub fn authors_keep_their_work(before: State, after: State, user_id: Str) -> Bool {
   after.work.all_changes(before.work, ((project_id, _), old_row, new_row) => {

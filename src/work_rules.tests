@@ -115,3 +115,7 @@ test "its hours don't change then either, though its description may" {
   details = WorkDetails { ..details_of(DayHours(hours)), summary: "Reworded" }
   expect may_change("dev", work, Work { ..work, details }) == (number == 1 or hours == 4)
 }
+
+test "no entry of work disappears" {
+  expect not may_change(each("dev", "lead", "client"), work_by("dev"), none)
+}
