@@ -1,7 +1,6 @@
 # Notes
 
 ## Open questions about the spec
-- **Should deleted work leave a trace?** Today it leaves none. So before the answer, a developer can delete hours that were built on A and log them again on B, which gets around rule 8. And an entry that's logged after the answer can be deleted or corrected, even if it's rework. The alternative is to keep deleted entries on show, struck out.
 - **What should happen to the projects of a lead whose account is disabled?** Today nothing does. Their invitations can still be accepted, even one to another address of their own, until another lead withdraws them. If they were the only lead, nobody can invite or remove anyone. The alternative is to end their invitations, and let an admin name a new lead.
 
 ## Rules that must always hold
@@ -17,7 +16,7 @@ Who may see and do what, in each project:
 
 1. Work is safe only when every guess that it's built on is confirmed.
 2. Work needs rework as soon as one of its guesses is wrong, whatever becomes of the others.
-3. Every hour is counted once: safe, at risk and rework add up to the hours logged.
+3. No entry of work disappears, and each hour that isn't deleted is counted exactly once: safe, at risk and rework add up to those hours.
 4. Open questions are ranked by their hours at stake, most first.
 5. Only the client can answer, and the answer is saved in their name.
 6. Once the answer is saved, neither it nor the guess can be changed.
@@ -43,10 +42,12 @@ Who may see and do what, in each project:
 - Work can be logged after the answer, and is sorted at once.
 - An entry of work is up to 24 hours, on a day that has begun in the team's time zone. It's built on at least one guess, and at most one for each question.
 - Its author can correct an entry's description and day at any time, and its hours until rule 10 applies. If the hours differ from what was first logged, everyone sees both.
+- A deleted entry stays on the Work screen and its questions' screens, struck out, with its hours, its guesses and when it was deleted. It counts in no figure or mail, isn't on the Rework screen, and can't be corrected, ticked off or brought back. The Work screen says how many there are, apart from the other entries, and can filter for them.
+- In the spreadsheet, a deleted entry's Standing is "Deleted" and its Hours are 0. "First logged" stays.
 - If the server's clock is set back, an answer is dated no earlier than the last work that was logged on its question, so that rule 10 still holds.
 - Work with several wrong guesses is shown as the rework of the one that was answered first, so the answers' rework adds up to the project's.
 - Rework that has been ticked off as redone still counts as rework. It goes back on the list if another of its guesses turns out wrong.
-- A question can be withdrawn only while it's open and has no work on it. It keeps its number.
+- A question can be withdrawn only while it's open and has no work on it, apart from deleted work. It keeps its number.
 - At the first 8:00 in the client's time zone after a question is asked, each client gets one mail with the open questions, ranked. There's none if nothing is still open, and no reminder after that until another question is asked. If the client's time zone is changed meanwhile, the mail moves to the next 8:00 there.
 - A comment can't be edited or deleted.
 - "Guessed right" is about a question's last guess. Hours that were built on an earlier one still need rework.

@@ -17,11 +17,7 @@ pub table Verdict | label: Str {
   wrong           | "Wrong"
 }
 
-pub table Standing | label: Str {
-  safe             | "Safe"
-  at_risk          | "At risk"
-  rework           | "Rework"
-}
+pub type Standing = safe | at_risk | rework
 
 pub fn verdict(guess: Guess, answers: Answers) -> Verdict {
   claim (result is :waiting) == not answers.has(guess.question)

@@ -172,8 +172,11 @@ pub fn Viewer.all_work(self, db: State) -> Map<Text, Work> {
   work
 }
 
+// An entry that can still be changed.
 pub fn Viewer.work(self, db: State, id: Str) -> Work {
-  @inside(db.work.get((@project_id, id)) else fail calls.not_found("That entry has been deleted."))
+  work = @inside(db.work.get((@project_id, id)) else fail calls.not_found("There's no such entry."))
+  if work.is_deleted() { fail calls.invalid("That entry has been deleted.") }
+  work
 }
 
 pub fn Viewer.is_author_of(self, work: Work) -> Bool { work.author_id == @user_id }

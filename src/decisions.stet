@@ -69,6 +69,7 @@ pub fn latest_first(db: State, book: Logbook) -> List<Decision> {
 fn hours_lost(book: Logbook) -> Map<Int, Hours> {
   var lost = Map<Int, Hours>()
   for _, work in book.work {
+    if work.is_deleted() { continue }
     wrong = work.guesses.filter(guess => verdict(guess, book.answers) is :wrong)
     first = wrong.min_by(guess => (answered_at(book, guess.question), guess.question)) else continue
     lost.get_or_insert(first.question, 0) += work.details.hours

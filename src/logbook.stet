@@ -9,19 +9,21 @@ import ./tally { Effect, Effort, Stake, Totals }
 
 pub type Logbook {
   pub readonly questions: Map<Int, Question>,  // by number
-  pub readonly work: Map<Text, Work>,          // by id
+  pub readonly work: Map<Text, Work>,          // by id, including what's been deleted
   pub readonly answers: Answers,
   efforts: List<Effort>,
 }
   claim every number: Int { @answers.get(number) == choice_in(@questions, number) }
-  claim identical(@efforts, @work.values().map(effort_of))
+  claim identical(@efforts, @work.values().filter(work => work.deleted_at is none).map(effort_of))
 
 pub fn Logbook.new(db: State, viewer: Viewer) -> Logbook {
   claim result.is_log_of(db, viewer.project_id)
 
   (questions, work) = (viewer.questions(db), viewer.all_work(db))
   answers = answers_in(questions)
-  efforts = work.map((_, entry) => Effort { hours: entry.details.hours, guesses: entry.guesses })
+  efforts = work.values()
+    .filter(entry => not entry.is_deleted())
+    .map(entry => Effort { hours: entry.details.hours, guesses: entry.guesses })
   Logbook { questions, work, answers, efforts }
 }
 
@@ -53,10 +55,17 @@ spec fn choice_in(questions: Map<Int, Question>, number: Int) -> Choice? {
 pub fn Logbook.totals(self) -> Totals {
   claim @has_totals(result)
 
+  prove @efforts.sum(effort => effort.hours.units) == @hours(_ => true)
+  prove every wanted: Standing {
+    tally.hours_that_are(wanted, @efforts, @answers) == @hours_that_are(wanted)
+  }
+
   tally.totals(@efforts, @answers)
 }
 
-pub fn Logbook.is_rework(self, work: Work) -> Bool { standing(work.guesses, @answers) is :rework }
+pub fn Logbook.is_rework(self, work: Work) -> Bool {
+  not work.is_deleted() and standing(work.guesses, @answers) is :rework
+}
 
 pub fn Logbook.wrong_guesses(self, work: Work) -> Int {
   work.guesses.count(guess => verdict(guess, @answers) is :wrong)
@@ -64,7 +73,7 @@ pub fn Logbook.wrong_guesses(self, work: Work) -> Int {
 
 // Work that has been redone has to be redone again if another of its guesses turns out wrong.
 pub fn Logbook.is_redone(self, work: Work) -> Bool {
-  work.redone_for > 0 and work.redone_for == @wrong_guesses(work)
+  not work.is_deleted() and work.redone_for > 0 and work.redone_for == @wrong_guesses(work)
 }
 
 // The open questions, with the most hours at stake first.
@@ -113,8 +122,15 @@ pub fn Logbook.efforts_on(self, number: Int) -> List<Effort> {
 }
 
 // A guess that work is built on, with its question's title, its option's text and the client's
-// answer.
-pub data Basis { guess: Guess, title: Text, text: Text, answer: Text?, verdict: Verdict }
+// answer. Only deleted work can be on a question that's withdrawn.
+pub data Basis {
+  guess: Guess,
+  title: Text,
+  text: Text,
+  answer: Text?,
+  verdict: Verdict,
+  is_withdrawn: Bool,
+}
 
 pub fn Logbook.basis(self, guess: Guess) -> Basis {
   question = @question(guess.question)
@@ -124,5 +140,6 @@ pub fn Logbook.basis(self, guess: Guess) -> Basis {
     text: question.wording.options[guess.option],
     answer: question.answer().map(answer => question.text_of(answer.choice)),
     verdict: verdict(guess, @answers),
+    is_withdrawn: question.status is :withdrawn,
   }
 }

@@ -82,7 +82,11 @@ test "every screen matches the model on a day when everything happens" with scen
       is_current: false,
     }),
     :answer(3, 0),
-    :delete(:dev, 2),
+    :tick(3),
+    :delete(:dev, 3),
+    :tick(3),
+    :correct(:dev, 3, Sitting { hours: 1 }),
+    :delete(:dev, 3),
   ])
 }
 
@@ -232,6 +236,7 @@ fn check_work(people: Cast, model: Model) {
   listed = all_work(people)
   check_entries(listed.page.rows, model.listed())
   expect listed.hours == model.hours(_ => true)
+  expect listed.deleted_count == model.entries.count(entry => entry.is_deleted)
 
   to_do = people.dev.send(Server.rework.list(people.id))
   check_entries(to_do.entries, model.listed().filter(entry => entry.standing() is :rework))
@@ -246,8 +251,9 @@ fn check_entries(rows: [ShownWork], entries: [Entry]) {
     expect (row.author, row.details, row.first_hours)
       == (entry.author, entry.details, entry.first_hours)
     expect (row.standing, row.is_redone) == (entry.standing(), entry.is_redone)
-    expect row.may_correct == (entry.author == "dev")
-    expect row.may_delete == (entry.author == "dev" and not entry.is_on_record)
+    expect (row.deleted_at is not none) == entry.is_deleted
+    expect row.may_correct == (entry.author == "dev" and not entry.is_deleted)
+    expect row.may_delete == (row.may_correct and not entry.is_on_record)
     expect row.bases.map(it => (it.guess, it.text, it.verdict.name))
       == in_order(entry).map(it => (it, option_texts[it.option], verdict_on(entry, it)))
   }
@@ -287,9 +293,14 @@ fn check_sheet(people: Cast, model: Model) {
     .map(line => Text(line))
   expect lines[1..] == model.listed().map(entry => {
     WorkDetails { summary, day, hours } = entry.details
-    bases = in_order(entry)
-      .map(it => "Q{it.question} {["A", "B", "C"][it.option]} {verdict_on(entry, it)}")
+    bases = in_order(entry).map(it => {
+      is_withdrawn = model.asked(it.question).fate is :withdrawn
+      fate = if is_withdrawn { "withdrawn" } else { verdict_on(entry, it) }
+      "Q{it.question} {["A", "B", "C"][it.option]} {fate}"
+    })
+
     redone = if entry.is_redone { "Yes" } else { "" }
-    "{day},{entry.author},{summary},{hours},{entry.first_hours},{entry.standing().label},{redone},{bases.join("; ")}"
+    billed: Text = if entry.is_deleted { "0.00" } else { "{hours}" }
+    "{day},{entry.author},{summary},{billed},{entry.first_hours},{entry.standing().label},{redone},{bases.join("; ")}"
   })
 }

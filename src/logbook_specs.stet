@@ -9,9 +9,13 @@ pub spec fn Logbook.is_log_of(self, db: State, project_id: Str) -> Bool {
   }) and (every id: Text { @work.get(id) == db.saved_work(project_id, id) })
 }
 
-// The hours of the entries that pass, in hundredths. Each entry counts once.
+// The hours of the entries that pass, in hundredths. Each counts once, unless it's been deleted.
 pub spec fn Logbook.hours(self, counts: fn(Work) -> Bool) -> Int {
-  @work.values().sum(work => if counts(work) { work.details.hours.units } else { 0 })
+  @work.values().sum(work => if work.deleted_at is none and counts(work) {
+    work.details.hours.units
+  } else {
+    0
+  })
 }
 
 pub spec fn Logbook.hours_that_are(self, wanted: Standing) -> Int {

@@ -2,8 +2,9 @@
 // shares no code with the server. Where that works everything out afresh and compares times, this
 // marks each entry as the answers come. Each change returns whether it's allowed.
 import ../share/hours { Hours }
-import ../share/standing { Guess, Standing }
+import ../share/standing { Guess }
 import ../share/work_details { WorkDetails }
+import ./work_log { ShownStanding }
 
 // An answer with no option is in the client's own words.
 pub type Fate = open | withdrawn | answered(Int?)
@@ -22,9 +23,11 @@ pub data Entry {
   wrong: List<Int> = [],
   is_on_record: Bool = false,
   is_redone: Bool = false,
+  is_deleted: Bool = false,
 }
 
-pub fn Entry.standing(self) -> Standing {
+pub fn Entry.standing(self) -> ShownStanding {
+  if @is_deleted { return :deleted }
   if not @wrong.is_empty() { :rework } else if @waiting.is_empty() { :safe } else { :at_risk }
 }
 
@@ -46,7 +49,9 @@ pub fn Model.numbers_that_are(self, fate: Fate) -> List<Int> {
 }
 
 pub fn Model.hours(self, counts: fn(Entry) -> Bool) -> Hours {
-  @entries.filter(entry => counts(entry)).sum(entry => Hours(entry.details.hours))
+  @entries
+    .filter(entry => not entry.is_deleted and counts(entry))
+    .sum(entry => Hours(entry.details.hours))
 }
 
 pub fn Model.first_wrong(self, entry: Entry) -> Int? {
@@ -66,7 +71,8 @@ pub fn Model.guess(edit self, number: Int, option: Int) -> Bool {
 }
 
 pub fn Model.withdraw(edit self, number: Int) -> Bool {
-  if @asked(number).fate is not :open or @entries.any(it => it.waiting.has(number)) { return false }
+  if @asked(number).fate is not :open { return false }
+  if @entries.any(it => not it.is_deleted and it.waiting.has(number)) { return false }
   @questions[number] = Asked { ..@asked(number), fate: :withdrawn }
   true
 }
@@ -101,19 +107,21 @@ pub fn Model.log(edit self, id: Str, author: Str, details: WorkDetails, guesses:
 
 pub fn Model.correct(edit self, position: Int, user: Str, details: WorkDetails) -> Bool {
   entry = @entries[position]
-  if entry.author != user { return false }
+  if entry.author != user or entry.is_deleted { return false }
   if entry.is_on_record and details.hours != entry.details.hours { return false }
   @entries[position].details = details
   true
 }
 
 pub fn Model.delete(edit self, position: Int, user: Str) -> Bool {
-  if @entries[position].author != user or @entries[position].is_on_record { return false }
-  @entries.remove(position)
+  entry = @entries[position]
+  if entry.author != user or entry.is_on_record or entry.is_deleted { return false }
+  @entries[position] = Entry { ..entry, is_deleted: true, is_redone: false }
   true
 }
 
 pub fn Model.tick(edit self, position: Int, is_redone: Bool) -> Bool {
+  if @entries[position].is_deleted { return false }
   if is_redone and @entries[position].wrong.is_empty() { return false }
   @entries[position].is_redone = is_redone
   true

@@ -144,7 +144,7 @@ fn write_to(user: User, edit db: State, edit tx: Tx, id: Text, call: Write) {
     :comment(number, text) => comments.add(user, edit db, edit tx, id, number, text)
     :log_work(details, guesses) => _ = work.log(user, edit db, edit tx, id, details, guesses)
     :correct_work(work_id, change) => _ = work.correct(user, edit db, edit tx, id, work_id, change)
-    :delete_work(work_id, seen) => work.delete(user, edit db, id, work_id, seen)
+    :delete_work(work_id, seen) => work.delete(user, edit db, edit tx, id, work_id, seen)
     :set_redone(work_id, redone_for) => rework.set_redone(user, edit db, work_id, id, redone_for)
   }
 }

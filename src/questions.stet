@@ -64,7 +64,7 @@ export mutation change_guess(
 export mutation withdraw(user: User, edit db: State, project_id: Text, number: Int) {
   viewer = access.viewer(db, user, project_id, :build)
   var question = viewer.open_question(db, number)
-  if viewer.all_work(db).any((_, work) => work.is_built_on(number)) {
+  if viewer.all_work(db).any((_, work) => work.is_built_on(number) and not work.is_deleted()) {
     fail calls.invalid("Work has been logged on Q{number}, so it needs an answer.")
   }
 

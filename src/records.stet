@@ -45,6 +45,7 @@ pub fn Question.was_guessed(self, option: Int) -> Bool {
 // Work names the option that each of its guesses had, and not just the question, so it stays on
 // that option if the team changes its guess. `first_hours` is what was logged before any
 // correction. `redone_for` is how many of its guesses were wrong when it was ticked off as redone.
+// Deleted work stays on show, and counts for nothing.
 pub data Work {
   details: WorkDetails,
   guesses: List<Guess>,
@@ -52,7 +53,10 @@ pub data Work {
   logged_at: Moment,
   first_hours: DayHours,
   redone_for: Int = 0,
+  deleted_at: Moment? = none,
 } where not guesses.is_empty()
+
+pub fn Work.is_deleted(self) -> Bool { @deleted_at is not none }
 
 pub fn Work.is_built_on(self, number: Int) -> Bool {
   // The rules and the code both call this, so only this claim would notice a mistake in it.

@@ -3,11 +3,12 @@ import calls
 import server/backend { User }
 import server/private_rows { Private }
 import ../share/hours { Hours }
-import ./access
+import ./access { Viewer }
 import ./logbook { Logbook }
 import ./records { Work }
 import ./state { State }
 import ./work_log { ShownWork, total_hours }
+import ./work_rules { was_wrong }
 
 pub data Rework { entries: List<ShownWork>, to_redo: Hours, redone: Hours }
 
@@ -25,7 +26,7 @@ export query list(user: User, db: State, project_id: Text) -> Rework {
   entries = work_log.entries(db, viewer, book, work => book.is_rework(work))
   to_redo = total_hours(entries.filter(entry => not entry.is_redone))
   redone = total_hours(entries.filter(entry => entry.is_redone))
-  prove to_redo.units + redone.units == entries.sum(entry => entry.details.hours.units)
+  prove to_redo.units + redone.units == entries.sum(entry => entry.counted_hours.units)
   prove to_redo.units + redone.units == book.hours_that_are(:rework)
   Rework { entries, to_redo, redone }
 }
@@ -41,11 +42,19 @@ export mutation set_redone(
 ) {
   viewer = access.viewer(db, user, project_id, :build)
   work = viewer.work(db, id)
-  if not (0 <= redone_for <= Logbook(db, viewer).wrong_guesses(work)) {
-    fail calls.invalid("That work doesn't need rework.")
-  }
+  check_tick(db, viewer, work, redone_for)
 
   // A teammate has already ticked it off for more wrong guesses than this screen showed.
   if 0 < redone_for < work.redone_for { return }
   db.work.put((project_id, id), Private(project_id, Work { ..work, redone_for }))
+}
+
+fn check_tick(db: State, viewer: Viewer, work: Work, redone_for: Int) {
+  claim if succeeds {
+    0 <= redone_for <= work.guesses.count(guess => was_wrong(db, viewer.project_id, guess))
+  }
+
+  if not (0 <= redone_for <= Logbook(db, viewer).wrong_guesses(work)) {
+    fail calls.invalid("That work doesn't need rework.")
+  }
 }

@@ -228,6 +228,12 @@ pub State is saved_state.Stored {
       tx.keeps_rule("no entry of work disappears", work_rules.work_is_never_erased(before, after))
     proved require kept_entries
 
+    kept_deletions = tx.keeps_rule(
+      "deleted work records when it was deleted, and never changes again",
+      work_rules.deletions_are_final(before, after, tx.now),
+    )
+    proved require kept_deletions
+
     kept_authors = tx.keeps_rule(
       "nobody logs, corrects or deletes work in someone else's name",
       work_rules.authors_keep_their_work(before, after, tx.user_id),

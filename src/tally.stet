@@ -8,7 +8,7 @@ pub data Effort { hours: DayHours, guesses: List<Guess> }
 
 pub data Totals { safe: Hours = 0, at_risk: Hours = 0, rework: Hours = 0 }
 
-spec fn hours_that_are(wanted: Standing, efforts: [Effort], answers: Answers) -> Int {
+pub spec fn hours_that_are(wanted: Standing, efforts: [Effort], answers: Answers) -> Int {
   efforts.sum(it => if standing(it.guesses, answers) == wanted { it.hours.units } else { 0 })
 }
 

@@ -76,9 +76,11 @@ export mutation correct(
   details
 }
 
+// The entry stays on show, so that hours can't be moved to another guess unseen.
 export mutation delete(
   user: User,
   edit db: State,
+  edit tx: Tx,
   project_id: Text,
   id: Text,
   seen: Seen<WorkDetails>,
@@ -90,7 +92,7 @@ export mutation delete(
     fail calls.invalid("The client has answered since this was logged, so it stays on the record.")
   }
 
-  db.work.remove((project_id, id))
+  db.work.put((project_id, id), Private(project_id, Work { ..work, deleted_at: tx.now }))
 }
 
 fn check_day(db: State, viewer: Viewer, details: WorkDetails, now: Moment) {

@@ -191,7 +191,8 @@ test "a developer corrects one entry and deletes another, and the client sees bo
     tab.click("Delete")
     tab.click("Delete it")
     client = carol.open_tab("/projects/{id}/work")
-    expect client.texts(css(".work-hours")) == ["8 h", "4 h", "0.5 h was 2 h"]
+    expect client.texts(css(".work-hours")) == ["8 h", "4 h", "0.5 h was 2 h", "1 h"]
+    expect client.texts(css("main del")) == ["Task of 1", "1 h"]
     client.click("Questions")
     expect figures(client) == ["0 h", "12.5 h", "0 h"]
   })

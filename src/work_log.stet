@@ -12,13 +12,30 @@ import ./logbook { Basis, Logbook }
 import ./records { Work }
 import ./state { State }
 
+pub table ShownStanding | label: Str {
+  safe                  | "Safe"
+  at_risk               | "At risk"
+  rework                | "Rework"
+  deleted               | "Deleted"
+}
+
+table shown_standing(is_deleted: Bool, by_guesses: Standing) -> ShownStanding {
+  true | _        => :deleted
+  _    | :safe    => :safe
+  _    | :at_risk => :at_risk
+  _    | :rework  => :rework
+}
+
+// `counted_hours` is what it adds to a sum, which is 0 once it's been deleted.
 pub data ShownWork {
   key id: Text,
   details: WorkDetails,
   first_hours: Hours,
+  counted_hours: Hours,
   author: Text,
   bases: List<Basis>,
-  standing: Standing,
+  standing: ShownStanding,
+  deleted_at: Moment?,
   is_redone: Bool,
   may_correct: Bool,
   may_delete: Bool,
@@ -30,7 +47,14 @@ spec fn ShownWork.agrees_with(self, book: Logbook) -> Bool {
   book.work.get(@id) is some(work)
     and @details == work.details
     and @first_hours == work.first_hours
-    and @standing == standing(work.guesses, book.answers)
+    and @deleted_at == work.deleted_at
+    and @counted_hours.units == (if work.deleted_at is none { work.details.hours.units } else { 0 })
+    and match @standing {
+      :deleted => work.deleted_at is not none
+      :safe => work.deleted_at is none and standing(work.guesses, book.answers) is :safe
+      :at_risk => work.deleted_at is none and standing(work.guesses, book.answers) is :at_risk
+      :rework => work.deleted_at is none and standing(work.guesses, book.answers) is :rework
+    }
 }
 
 // The work that passes `is_wanted`, with the latest day first.
@@ -40,7 +64,7 @@ pub fn entries(
   book: Logbook,
   is_wanted: pure fn(Work) -> Bool,
 ) -> List<ShownWork> {
-  claim result.sum(entry => entry.details.hours.units) == book.hours(is_wanted)
+  claim result.sum(entry => entry.counted_hours.units) == book.hours(is_wanted)
   claim every entry in result { entry.agrees_with(book) }
 
   var found = List<ShownWork>()
@@ -48,16 +72,19 @@ pub fn entries(
     invariant every entry in found { entry.agrees_with(book) }
 
     if not is_wanted(work) { continue }
+    may_correct = viewer.is_author_of(work) and not work.is_deleted()
     found.push(ShownWork {
       id,
       details: work.details,
       first_hours: work.first_hours,
+      counted_hours: if work.is_deleted() { 0 } else { work.details.hours },
       author: account.name_of(db, work.author_id),
       bases: work.guesses.sorted_by(guess => guess.question).map(guess => book.basis(guess)),
-      standing: standing(work.guesses, book.answers),
+      standing: shown_standing(work.is_deleted(), standing(work.guesses, book.answers)),
+      deleted_at: work.deleted_at,
       is_redone: book.is_redone(work),
-      may_correct: viewer.is_author_of(work),
-      may_delete: viewer.is_author_of(work) and not viewer.is_on_record(db, work),
+      may_correct,
+      may_delete: may_correct and not viewer.is_on_record(db, work),
     })
   }
 
@@ -65,10 +92,10 @@ pub fn entries(
   found.reversed()
 }
 
-pub fn total_hours(found: [ShownWork]) -> Hours { found.sum(entry => Hours(entry.details.hours)) }
+pub fn total_hours(found: [ShownWork]) -> Hours { found.sum(entry => entry.counted_hours) }
 
-// `hours` adds up all the entries that match, and not just this page's.
-pub data WorkPage { page: ServerPage<ShownWork>, hours: Hours }
+// `hours` and `deleted_count` are for all the entries that match, and not just this page's.
+pub data WorkPage { page: ServerPage<ShownWork>, hours: Hours, deleted_count: Int }
 
 export query search(user: User, db: State, project_id: Text, query: Query) -> WorkPage {
   viewer = access.viewer(db, user, project_id, :see)
@@ -77,7 +104,11 @@ export query search(user: User, db: State, project_id: Text, query: Query) -> Wo
   found.retain(entry => standings.is_empty() or standings.has(entry.standing.name))
   found.retain(entry => words.all(word => mentions(entry, word)))
   put_in_order(edit found, query.order("-day"))
-  WorkPage { page: query.page_of(found), hours: total_hours(found) }
+  WorkPage {
+    page: query.page_of(found),
+    hours: total_hours(found),
+    deleted_count: found.count(entry => entry.standing is :deleted),
+  }
 }
 
 // A question's number has to match in full, so that Q1 doesn't find Q12.

@@ -76,7 +76,7 @@ test "the client can see that hours were deleted and logged again on another gue
       expect tab.texts(css(".standing")) == ["Safe", "Deleted"]
       expect tab.texts(css("main del")) == ["Task of 8", "8 h"]
       expect tab.texts(css(".basis")) == ["Q1·B confirmed", "Q1·A wrong"]
-      expect tab.texts(css(".deleted-at")) == ["Mar 1, 2027, 11:00 AM"]
+      expect tab.texts(css(".deleted-at")) == ["Deleted Mar 1, 2027, 11:00 AM"]
     }
 
     expect tab.is_visible("8 h in 1 entry, and 1 deleted")

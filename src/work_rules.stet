@@ -9,12 +9,22 @@ pub fn work_is_never_erased(before: State, after: State) -> Bool {
   after.work.all_changes(before.work, (_, _, new_row) => new_row is not none)
 }
 
+// An entry is deleted just as it stood, and is then fixed.
+pub fn deletions_are_final(before: State, after: State, now: Moment) -> Bool {
+  after.work.all_changes(before.work, (_, old_row, new_row) => {
+    work = inside(new_row else return true)
+    was = inside(old_row else return work.deleted_at is none)
+    was.deleted_at is none and (work.deleted_at is none or work == Work { ..was, deleted_at: now })
+  })
+}
+
 // A teammate may only tick the work off as redone, or take that back.
 pub fn authors_keep_their_work(before: State, after: State, user_id: Str) -> Bool {
   after.work.all_changes(before.work, ((project_id, _), old_row, new_row) => {
     (was, work) = (old_row.map(row => inside(row)), new_row.map(row => inside(row)))
     is_own = (was?.author_id else user_id) == user_id and (work?.author_id else user_id) == user_id
-    before.is_on_team(project_id, user_id) and (is_own or was?.details == work?.details)
+    is_only_ticked = was?.details == work?.details and was?.deleted_at == work?.deleted_at
+    before.is_on_team(project_id, user_id) and (is_own or is_only_ticked)
   })
 }
 
@@ -91,7 +101,12 @@ pub fn answers_follow_their_work(before: State, after: State, now: Moment) -> Bo
 pub fn judged_work_is_kept(before: State, after: State) -> Bool {
   after.work.all_changes(before.work, ((project_id, _), old_row, new_row) => {
     work = inside(old_row else return true)
-    if new_row is some(row) and inside(row).details.hours == work.details.hours { return true }
+    if new_row is some(row)
+        and inside(row).deleted_at is none
+        and inside(row).details.hours == work.details.hours {
+      return true
+    }
+
     not work.guesses.any(guess => {
       question_of(before, project_id, guess) is some(question) and question.was_answered_since(work)
     })
@@ -102,7 +117,11 @@ pub fn judged_work_is_kept(before: State, after: State) -> Bool {
 pub fn withdrawn_questions_have_no_work(before: State, after: State) -> Bool {
   after.questions.all_changes(before.questions, ((project_id, number), _, new_row) => {
     inside(new_row else return true).status is not :withdrawn
-      or not any_work(after, project_id, work => work.is_built_on(number))
+      or not any_work(
+        after,
+        project_id,
+        work => work.is_built_on(number) and work.deleted_at is none,
+      )
   })
 }
 
@@ -122,7 +141,12 @@ fn any_work(db: State, project_id: Str, is_wanted: pure fn(Work) -> Bool) -> Boo
 }
 
 fn has_same_origin(was: Work, work: Work) -> Bool {
-  work == Work { ..was, details: work.details, redone_for: work.redone_for }
+  work == Work {
+    ..was,
+    details: work.details,
+    redone_for: work.redone_for,
+    deleted_at: work.deleted_at,
+  }
 }
 
 pub fn was_made(db: State, project_id: Str, guess: Guess) -> Bool {
@@ -131,7 +155,7 @@ pub fn was_made(db: State, project_id: Str, guess: Guess) -> Bool {
     and question.was_guessed(guess.option)
 }
 
-fn was_wrong(db: State, project_id: Str, guess: Guess) -> Bool {
+pub fn was_wrong(db: State, project_id: Str, guess: Guess) -> Bool {
   question_of(db, project_id, guess)?.status is some(:answered(answer))
     and answer.choice != :option(guess.option)
 }

@@ -17,6 +17,8 @@ fn work_on(numbers: [Int]) -> Work {
   Work { ..work_by("dev"), guesses: numbers.map(question => Guess { question, option: 0 }) }
 }
 
+fn deleted(work: Work) -> Work { Work { ..work, deleted_at: Moment.epoch() } }
+
 // Q1 and Q2 are open, Q3 is withdrawn, Q4 is confirmed, and Q5 and Q6 were guessed wrong.
 fn with_questions() -> State {
   var db = staffed()
@@ -45,7 +47,7 @@ test "nobody logs, corrects or deletes work in someone else's name" {
   (user_id, work) = (each("dev", "lead", "client", "gone"), work_by("dev"))
   expect may_change(user_id, none, work) == (user_id == "dev")
   expect may_change(user_id, work, Work { ..work, details: details_of(1) }) == (user_id == "dev")
-  expect may_change(user_id, work, none) == (user_id == "dev")
+  expect may_change(user_id, work, deleted(work)) == (user_id == "dev")
   expect may_change(user_id, none, work_by(user_id)) == (user_id is "dev" | "lead")
   expect not may_change("lead", work, work_by("lead"))
 }
@@ -80,6 +82,8 @@ test "a question that has work on it isn't withdrawn" {
   set_work(edit before, work_by("dev", question: 1))
   expect (broken_rule(before, "dev", db => put_question(edit db, number, withdrawn)) is none)
     == (number == 2)
+  set_work(edit before, deleted(work_by("dev", question: 1)))
+  expect broken_rule(before, "dev", db => put_question(edit db, number, withdrawn)) is none
 }
 
 test "new work records when it was logged, and with how many hours" {
@@ -105,8 +109,9 @@ fn minute(count: Int) -> Moment { Moment.epoch() + 1m * count }
 
 test "work isn't deleted once the client has answered a question that it was waiting on" {
   judged = work_by("dev", question: each(4, 5))
-  expect not may_change("dev", judged, none)
-  expect may_change("dev", Work { ..judged, logged_at: Moment.epoch() + 1s }, none)
+  expect not may_change("dev", judged, deleted(judged))
+  later = Work { ..judged, logged_at: Moment.epoch() + 1s }
+  expect may_change("dev", later, deleted(later))
 }
 
 test "its hours don't change then either, though its description may" {
@@ -118,4 +123,15 @@ test "its hours don't change then either, though its description may" {
 
 test "no entry of work disappears" {
   expect not may_change(each("dev", "lead", "client"), work_by("dev"), none)
+}
+
+test "deleted work records when it was deleted, and never changes again" {
+  work = Work { ..work_on([5]), logged_at: minute(1) }
+  changed = each(Work { ..work, details: details_of(1) }, Work { ..work, redone_for: 1 })
+  expect may_change("dev", work, changed) and may_change("dev", work, deleted(work))
+  expect not may_change("dev", work, Work { ..work, deleted_at: minute(each(-1, 1)) })
+  expect not may_change("dev", work, deleted(changed))
+  expect not may_change("dev", deleted(work), deleted(changed))
+  expect not may_change("dev", deleted(work), work)
+  expect not may_change("dev", none, deleted(work_by("dev")))
 }

@@ -39,7 +39,7 @@ fn sheet_of(entries: [ShownWork]) -> csv.Writer {
       "{entry.details.day}",
       entry.author,
       entry.details.summary,
-      "{entry.details.hours}",
+      "{entry.counted_hours}",
       "{entry.first_hours}",
       entry.standing.label,
       if entry.is_redone { "Yes" } else { "" },
@@ -51,5 +51,6 @@ fn sheet_of(entries: [ShownWork]) -> csv.Writer {
 }
 
 fn describe(basis: Basis) -> Text {
-  "Q{basis.guess.question} {wording.letter(basis.guess.option)} {basis.verdict.name}"
+  fate = if basis.is_withdrawn { "withdrawn" } else { basis.verdict.name }
+  "Q{basis.guess.question} {wording.letter(basis.guess.option)} {fate}"
 }

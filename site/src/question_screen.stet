@@ -11,7 +11,7 @@ import ./option_list { OptionList }
 import ./project_layout { ProjectLayout }
 import ./question_parts { Byline }
 import ./team_actions { TeamActions }
-import ./work_parts { BasisChips, StandingBadge, WorkHours }
+import ./work_parts { BasisChips, DeletionTime, StandingBadge, WorkHours, WorkText }
 
 view QuestionScreen(
   project_id: Text,
@@ -79,11 +79,12 @@ view AnswerCard(answer: ShownAnswer) {
 view WorkRow(project_id: Text, entry: ShownWork) {
   <li>
     <div>
-      {entry.details.summary}
+      <WorkText entry={entry} text={entry.details.summary}/>
       <small>
         "{entry.author} · {locale.date(entry.details.day, :month_and_day)} "
         <BasisChips project_id={project_id} bases={entry.bases}/>
       </small>
+      <DeletionTime entry={entry}/>
     </div>
     <StandingBadge entry={entry}/>
     <WorkHours entry={entry}/>

@@ -17,6 +17,7 @@ pub view WorkMenu(project_id: Text, entry: ShownWork) {
 
     if await dialog.confirm(
       "Delete “{entry.details.summary}”?",
+      detail: "Its hours will stop counting, but everyone will still see it, struck out. It can't be brought back.",
       accept: "Delete it",
       is_destructive: true,
     ) {

@@ -1,15 +1,17 @@
 // The pieces of an entry of work that several screens show.
 import icons { Icon }
+import locale
 import ../../share/hours
-import ../../share/standing { Standing, Verdict }
+import ../../share/standing { Verdict }
 import ../../share/wording
 import ../../src/logbook { Basis }
-import ../../src/work_log { ShownWork }
+import ../../src/work_log { ShownStanding, ShownWork }
 
-table standing_tone(standing: Standing) -> Literal {
+table standing_tone(standing: ShownStanding) -> Literal {
   :safe    => "success"
   :at_risk => "warning"
   :rework  => "danger"
+  :deleted => ""
 }
 
 pub view StandingBadge(entry: ShownWork) {
@@ -19,9 +21,20 @@ pub view StandingBadge(entry: ShownWork) {
   </span>
 }
 
+// Strikes the text out if the entry has been deleted.
+pub view WorkText(entry: ShownWork, text: Str) {
+  if entry.standing is :deleted { <del>{text}</del> } else { "{text}" }
+}
+
+pub view DeletionTime(entry: ShownWork) {
+  if entry.deleted_at is some(at) {
+    <small class="deleted-at">"Deleted {locale.date_time(at)}"</small>
+  }
+}
+
 pub view WorkHours(entry: ShownWork) {
   <span class="work-hours">
-    {hours.text(entry.details.hours)}
+    <WorkText entry={entry} text={hours.text(entry.details.hours)}/>
     if entry.first_hours != entry.details.hours {
       <small>"was {hours.text(entry.first_hours)}"</small>
     }
@@ -32,14 +45,15 @@ pub view WorkHours(entry: ShownWork) {
 pub view BasisChips(project_id: Text, bases: List<Basis>) {
   <span class="chips">
     for basis in bases key basis.guess.question {
+      fate = if basis.is_withdrawn { "withdrawn" } else { basis.verdict.name }
       <a
         class="basis {basis.verdict.name}"
         href="/projects/{project_id}/questions/{basis.guess.question}"
         data-tip="{basis.title} {basis.text}"
       >
-        <VerdictIcon verdict={basis.verdict}/>
+        if not basis.is_withdrawn { <VerdictIcon verdict={basis.verdict}/> }
         "Q{basis.guess.question}·{wording.letter(basis.guess.option)}"
-        <span class="sr-only">" {basis.verdict.name}"</span>
+        <span class="sr-only">" {fate}"</span>
       </a>
     }
   </span>

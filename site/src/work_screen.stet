@@ -3,15 +3,14 @@ import icons { Icon }
 import locale
 import extra/data_table { DataTable, FilterOption, Query }
 import ../../share/hours
-import ../../share/standing { Standing }
 import ../../src/projects
-import ../../src/work_log { ShownWork }
+import ../../src/work_log { ShownStanding, ShownWork }
 import ./project_layout { ProjectLayout }
 import ./work_menu { WorkMenu }
-import ./work_parts { BasisChips, StandingBadge, WorkHours }
+import ./work_parts { BasisChips, DeletionTime, StandingBadge, WorkHours, WorkText }
 
 fn columns() -> List<data_table.Column> {
-  standings = Standing.all.map(it => FilterOption { value: it.name, label: it.label })
+  standings = ShownStanding.all.map(it => FilterOption { value: it.name, label: it.label })
   [
     data_table.column("summary", "Work", cell_class: "wrap"),
     data_table.column("day", "Day"),
@@ -40,6 +39,7 @@ view WorkScreen(
     page_size: @page_size,
   })
 
+  live counted = @found.page.total - @found.deleted_count
   live query = Query {
     search: @search,
     filter: @filter,
@@ -64,7 +64,10 @@ view WorkScreen(
     <header>
       <hgroup>
         <h1>"Work"</h1>
-        <p>"{hours.text(@found.hours)} in {@found.page.total.with_noun("entry", "entries")}"</p>
+        <p>
+          "{hours.text(@found.hours)} in {@counted.with_noun("entry", "entries")}"
+          if @found.deleted_count > 0 { ", and {@found.deleted_count.with_commas()} deleted" }
+        </p>
       </hgroup>
       <div class="row">
         <a class="button" href="/projects/{project_id}/work.csv" download>
@@ -87,7 +90,10 @@ view WorkScreen(
 
 view WorkCell(project_id: Text, entry: ShownWork, field: Str) {
   match field {
-    "summary" => <span class="summary">{entry.details.summary}</span>
+    "summary" => <div>
+      <span class="summary"><WorkText entry={entry} text={entry.details.summary}/></span>
+      <DeletionTime entry={entry}/>
+    </div>
     "day" => "{locale.date(entry.details.day)}"
     "author" => "{entry.author}"
     "bases" => <BasisChips project_id={project_id} bases={entry.bases}/>
