@@ -1,6 +1,7 @@
 import server/scenarios { Checkpoint, TestClient, becomes_true, checkpoint, last_as_reply, wait }
-import ./account { joined }
+import ./account { joined, signed_in }
 import ./main { play }
+import ./people { disable, enable }
 import ./projects { portal }
 import ./team
 
@@ -105,5 +106,22 @@ test "an invitation is mailed, and nobody can send more than fifty in a day" wit
     expect asha.send(Server.team.list(other)).invited.is_empty()
     wait(15h)
     invite(asha, other, "late", :client)
+  })
+}
+
+test "disabling an account ends its invitations, and enabling it doesn't bring them back"
+    with scenarios {
+  play(() => {
+    (Cast { id, asha, .. }, dina) = (cast(), joined("dina"))
+    invite(asha, id, "dina", :developer)
+    accepting = Server.invitations.accept(first_offer(dina))
+    disable("asha")
+    expect dina.send(accepting) fails e and e.message == "That invitation has been withdrawn."
+    expect dina.send(Server.invitations.mine()).is_empty()
+    enable("asha")
+    expect dina.send(accepting) fails e and e.message == "That invitation has been withdrawn."
+    expect dina.send(Server.invitations.mine()).is_empty()
+    invite(signed_in("asha"), id, "dina", :developer)
+    accept_first(dina)
   })
 }
