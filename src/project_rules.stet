@@ -1,6 +1,8 @@
 // How projects and their people may change. Each function compares the State before a change with
 // the one after it, and `State.rules` runs them all.
+import server/members { Members }
 import ../share/project { are_on_same_side }
+import ./account
 import ./state { State }
 
 pub fn leads_change_settings(before: State, after: State, user_id: Str) -> Bool {
@@ -47,5 +49,14 @@ pub fn leads_give_seats(before: State, after: State, user_id: Str) -> Bool {
       and before.part_of(project_id, invitation.sender_id) == :lead
     is_starting = not before.projects.has(project_id) and after.projects.has(project_id)
     seated_id == user_id and (is_invited or is_starting)
+  })
+}
+
+pub fn disabled_senders_let_nobody_in(before: State, after: State, accounts: Members) -> Bool {
+  after.seats.all_changes(before.seats, ((project_id, seated_id), _, _) => {
+    if before.part_of(project_id, seated_id) is not none { return true }
+    if not before.projects.has(project_id) { return true }
+    before.invitations.get((project_id, before.address_of(seated_id))) is some(invitation)
+      and not account.is_disabled(accounts, invitation.sender_id)
   })
 }

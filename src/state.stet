@@ -182,6 +182,12 @@ pub State is saved_state.Stored {
     )
     proved require kept_seats
 
+    kept_senders = tx.keeps_rule(
+      "nobody gets onto a project by an invitation whose sender is disabled",
+      project_rules.disabled_senders_let_nobody_in(before, after, tx.members),
+    )
+    proved require kept_senders
+
     kept_closed = tx.keeps_rule(
       "once the answer is saved, neither it nor the guess can be changed",
       question_rules.closed_questions_are_fixed(before, after),
