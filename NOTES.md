@@ -25,13 +25,14 @@ Who may see and do what, in each project:
 9. Nobody logs, corrects or deletes work in someone else's name.
 10. Once the client has answered a question that work was waiting on, the work can't be deleted and its hours can't change, even if they were a slip.
 11. Nobody changes sides. A developer never becomes that project's client, even after leaving it.
-12. Nobody gets into a project unless they started it or one of its leads invited them.
+12. Nobody gets into a project unless they started it or one of its leads invited them, and never by an invitation whose sender has been disabled.
 13. Someone who isn't on a project can't see it, or tell that it exists, except by an invitation to it.
 
 ## Other rules that a user would notice
 - Anyone with an account may start a project, and is its first lead. A lead can't change their own place, so a lead is always left.
 - A project's leads choose its clients, and may invite any address, even a second one of their own. An answer stands whoever gave it, and shows their address.
 - An invitation goes to an email address, and is accepted by whoever has shown that it's theirs. It shows them the project's current name and who sent it. It doesn't expire with age, but lapses if its sender stops being a lead. Nobody can send more than 50 in a day, counted in UTC.
+- Disabling an account ends every invitation to a project that it sent. Enabling it doesn't bring them back, and staff are told nothing about them.
 - A question has two to six possible answers, which have to look different. Spacing and invisible characters don't count as a difference, and capitals do.
 - The client confirms an answer before it's saved, and can't take it back. A change of mind is a new question.
 - The client may write another answer, which makes every guess wrong. It's refused if it only repeats an option, even in other capitals.

@@ -2,8 +2,10 @@
 // test the user themselves.
 import calls
 import server/backend { User }
+import server/members { Members }
 import server/private_rows { Private, Reader }
 import ../share/project { Part, Settings }
+import ./account
 import ./records { Comment, Question, Work }
 import ./state { Invitation, Seat, State }
 
@@ -100,10 +102,11 @@ pub fn Viewer.invitations(self, db: State) -> List<(Text, Invitation)> {
   db.invitations.all().under(@project_id).map(row => (row.key().1, row.value()))
 }
 
-// An invitation counts only while its sender is a lead.
-pub fn invitation(db: State, project_id: Str, address: Str) -> Invitation {
+// An invitation counts only while its sender is a lead, and isn't disabled.
+pub fn invitation(db: State, accounts: Members, project_id: Str, address: Str) -> Invitation {
   if db.invitations.get((project_id, address)) is some(found)
-      and db.part_of(project_id, found.sender_id) == :lead {
+      and db.part_of(project_id, found.sender_id) == :lead
+      and not account.is_disabled(accounts, found.sender_id) {
     return found
   }
 

@@ -85,6 +85,23 @@ test "nobody can tell from their own project that another exists, even if they s
   })
 }
 
+test "disabling an account doesn't tell staff whether it had a project or invitations"
+    with scenarios {
+  set_time_limit(5m)
+  two_worlds.run(play, worlds => {
+    ((asha, asha_id), ravi, admin) = (invited("asha"), joined("ravi"), signed_in("admin"))
+    _ = worlds.secretly(owner: ravi, outsiders: [copy admin], () => {
+      id = ravi.send(Server.projects.start(portal()))
+      invite(ravi, id, "asha", :lead)
+      accept_first(asha)
+      invite(asha, id, "dina", :developer)
+      ravi.post_call(Server.team.list(id))
+    })
+
+    admin.send(Server.people.set_disabled(asha_id, true))
+  })
+}
+
 // Each seed takes most of a minute, so this tries two of the 128.
 test "no request breaks a rule or panics" with scenarios {
   set_time_limit(10m)

@@ -3,11 +3,13 @@
 import calls { Seen }
 import email { Email }
 import server/backend { Tx, User }
+import server/members { Members }
+import server/rules
 import ../share/project { Part, are_on_same_side }
 import ./access
 import ./account
 import ./invitation_mail
-import ./state { Invitation, Seat, State }
+import ./state { Invitation, Seat, State, database }
 
 pub data Offer { key project_id: Text, project: Text, sender: Text, part: Part }
 
@@ -64,9 +66,9 @@ export mutation withdraw(user: User, edit db: State, project_id: Text, address: 
   db.invitations.remove((project_id, address))
 }
 
-export mutation accept(user: User, edit db: State, seen: Seen<Offer>) {
+export mutation accept(user: User, edit db: State, edit tx: Tx, seen: Seen<Offer>) {
   (project_id, address) = (seen.value.project_id, db.address_of(user.id))
-  invitation = access.invitation(db, project_id, address)
+  invitation = access.invitation(db, tx.members, project_id, address)
   seen.check_unchanged(offer(db, project_id, invitation))
   if db.seats.get((project_id, user.id)) is some(seat) {
     if not seat.is_removed { fail calls.invalid("You're already on this project.") }
@@ -79,6 +81,25 @@ export mutation accept(user: User, edit db: State, seen: Seen<Offer>) {
 
 export mutation decline(user: User, edit db: State, project_id: Text) {
   db.invitations.remove((project_id, db.address_of(user.id)))
+}
+
+// For an account that has been disabled. This covers every project.
+pub fn end_all_from(edit db: State, accounts: Members, sender_id: Str) {
+  require account.is_disabled(accounts, sender_id)
+
+  for key in db.invitations.all_with_key(it => it.sender, sender_id).keys() {
+    db.invitations.remove(key)
+  }
+}
+
+// Earlier releases saved invitations whose senders were disabled, so main calls this before
+// serving.
+pub fn end_those_of_disabled_senders() {
+  database.change(rules.no_caller(), (db, tx) => {
+    for sender_id in db.invitations.all().map(row => row.value().sender_id) {
+      if account.is_disabled(tx.members, sender_id) { end_all_from(edit db, tx.members, sender_id) }
+    }
+  })
 }
 
 // Otherwise a developer could come back as the client, and confirm their own guesses.

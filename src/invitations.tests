@@ -1,9 +1,12 @@
-import server/scenarios { Checkpoint, TestClient, becomes_true, checkpoint, last_as_reply, wait }
+import tasks
+import server/scenarios {
+  kill, run_command, start, Checkpoint, TestClient, becomes_true, checkpoint, last_as_reply, wait,
+}
 import ./account { joined, signed_in }
 import ./main { play }
 import ./people { disable, enable }
 import ./projects { portal }
-import ./team
+import ./team { id_of }
 
 // A project whose lead is Asha, with Dev as a developer and Carol as the client.
 pub data Cast { id: Text, asha: TestClient, dev: TestClient, carol: TestClient }
@@ -123,5 +126,46 @@ test "disabling an account ends its invitations, and enabling it doesn't bring t
     expect dina.send(Server.invitations.mine()).is_empty()
     invite(signed_in("asha"), id, "dina", :developer)
     accept_first(dina)
+  })
+}
+
+test "all of a disabled lead's invitations end, and nobody else's, even in an earlier release's data"
+    with scenarios {
+  play(() => {
+    (Cast { id, asha, dev, .. }, dina) = (cast(), joined("dina"))
+    asha.send(Server.team.set_lead(id, id_of(asha, id, "dev"), true))
+    invite(asha, id, "dina", :developer)
+    invite(asha, asha.send(Server.projects.start(portal())), "dina", :client)
+    invite(dev, id, "ravi", :developer)
+    if each(true, false) {
+      disable("asha")
+    } else {
+      kill()
+      expect run_command("", program: "earlier_release").exit_code == 0
+      start([])
+    }
+
+    expect dina.send(Server.invitations.mine()).is_empty()
+    enable("asha")
+    expect dina.send(Server.invitations.mine()).is_empty()
+    expect dev.send(Server.team.list(id)).invited.map(it => it.address) == ["ravi@example.com"]
+  })
+}
+
+test "an invitation that races its sender's being disabled is never left" with scenarios {
+  set_time_limit(2m)
+  play(() => {
+    simulate(only: [], () => {
+      (asha, dina, admin) = (joined("asha"), joined("dina"), signed_in("admin"))
+      id = asha.send(Server.projects.start(portal()))
+      (asha_id, address) = (id_of(asha, id, "asha"), Email.read("dina@example.com") else never)
+      replies = tasks.map_index(2, i => match i {
+        0 => asha.post_call(Server.invitations.send(id, address, :developer))
+        else => admin.post_call(Server.people.set_disabled(asha_id, true))
+      })
+
+      expect replies[0].status() is 200 | 401 and replies[1].status() == 200
+      expect dina.send(Server.invitations.mine()).is_empty()
+    })
   })
 }

@@ -1,4 +1,5 @@
 // Scenes run the real main on a simulated network, disk and clock.
+import server/rules
 import server/scenarios
 import ./account { joined }  // so that stet eval has it
 
@@ -12,5 +13,19 @@ pub fn play(scene: fn()) {
     "SITE_URL=https://app.example",
   ]
 
-  scenarios.run(main, settings: settings, scene)
+  scenarios.run(main, settings: settings, other_programs: _ => earlier_release() catch _ { 1 }, scene)
+}
+
+// A scene runs this as a command while the server is stopped. It disables Asha as earlier releases
+// did, and so leaves her invitations.
+fn earlier_release() -> u8 {
+  with saved_state.Store = database.open(state.store_options) {
+    database.change(rules.no_caller(), (_, tx) => {
+      asha = tx.members.by_name("asha@example.com") else panic("she has joined")
+      members.disable(edit tx, asha.id, members.allowed_by_app(), database)
+    })
+    database.close()
+  }
+
+  0
 }

@@ -10,6 +10,7 @@ import server/password_reset
 import ./account
 import ./account { UserName }
 import ./account_mail
+import ./invitations
 import ./roles
 import ./roles { Role }
 import ./state { database, State }
@@ -82,7 +83,8 @@ export mutation set_role(staff: Staff, edit _db: State, edit tx: Tx, id: Text, r
   members.set_role(edit tx, id, role.rank(), members.as_staff(staff), database)
 }
 
-// For someone who has left. They're signed out and can't sign in, and their rows stay.
+// For someone who has left. They're signed out and can't sign in, and their rows stay, apart from
+// the invitations that they sent. The reply says nothing of those, since staff can't see projects.
 export mutation set_disabled(
   staff: Staff,
   edit db: State,
@@ -97,6 +99,7 @@ export mutation set_disabled(
 
   if is_disabled {
     members.disable(edit tx, id, members.as_staff(staff), database)
+    invitations.end_all_from(edit db, tx.members, id)
   } else {
     members.enable(edit tx, id, members.as_staff(staff), database)
   }

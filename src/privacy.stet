@@ -88,7 +88,7 @@ pub fn outsider_writes_nothing(
 }
 
 // Without an invitation, declining always succeeds and accepting always gets the same refusal.
-pub fn uninvited_learns_nothing(user: User, edit db: State, seen: Seen<Offer>) -> ProofOnly<Bool>
+pub fn uninvited_learns_nothing(user: User, edit db: State, edit tx: Tx, seen: Seen<Offer>) -> ProofOnly<Bool>
     fails nothing {
   claim result
 
@@ -96,7 +96,7 @@ pub fn uninvited_learns_nothing(user: User, edit db: State, seen: Seen<Offer>) -
   if db.invitations.has((project_id, db.addresses.get(user.id) else "")) { return proof_only(true) }
 
   invitations.decline(user, edit db, project_id) catch _ { return proof_only(false) }
-  invitations.accept(user, edit db, seen) catch refusal {
+  invitations.accept(user, edit db, edit tx, seen) catch refusal {
     expected = calls.not_found("That invitation has been withdrawn.")
     return proof_only(refusal is CallError(given) and identical(given, expected))
   }

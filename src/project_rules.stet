@@ -26,12 +26,14 @@ pub fn sides_are_kept(before: State, after: State) -> Bool {
   })
 }
 
-// Only a lead, or whoever it was sent to, can end an invitation.
-pub fn leads_invite(before: State, after: State, user_id: Str) -> Bool {
-  after.invitations.all_changes(before.invitations, ((project_id, address), _, new_invitation) => {
+// Only a lead, or whoever it was sent to, can end an invitation, unless its sender is disabled.
+pub fn leads_invite(before: State, after: State, user_id: Str, accounts: Members) -> Bool {
+  after.invitations.all_changes(before.invitations, ((project_id, address), was, sent) => {
     is_lead = before.part_of(project_id, user_id) == :lead
-    invitation = new_invitation else return is_lead or address == before.address_of(user_id)
-    is_lead and invitation.sender_id == user_id
+    if sent is some(invitation) { return is_lead and invitation.sender_id == user_id }
+    is_lead
+      or address == before.address_of(user_id)
+      or (was is some(ended) and account.is_disabled(accounts, ended.sender_id))
   })
 }
 

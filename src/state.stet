@@ -30,10 +30,13 @@ pub SeatIndexes is store.Indexes<(Text, Text), Seat> {
 }
 
 pub data Invitation { part: Part, sender_id: Text }
-pub data InvitationIndexes { address: store.Index<Text> }
+pub data InvitationIndexes { address: store.Index<Text>, sender: store.Index<Text> }
 
 pub InvitationIndexes is store.Indexes<(Text, Text), Invitation> {
-  fn add_keys(edit self, key: (Text, Text), _invitation: Invitation) { @address.add(key.1) }
+  fn add_keys(edit self, key: (Text, Text), invitation: Invitation) {
+    @address.add(key.1)
+    @sender.add(invitation.sender_id)
+  }
 }
 
 pub data DayCount { day: time.Date, count: Int }
@@ -172,7 +175,7 @@ pub State is saved_state.Stored {
 
     kept_invitations = tx.keeps_rule(
       "only a lead can invite someone",
-      project_rules.leads_invite(before, after, tx.user_id),
+      project_rules.leads_invite(before, after, tx.user_id, tx.members),
     )
     proved require kept_invitations
 

@@ -22,10 +22,24 @@ pub fn broken_rule(
   now: Moment = Moment.epoch(),
   change: fn(edit State),
 ) -> Text? {
-  var after = copy before, tx = saved_state.fake_tx(user_id, now, role)
+  rule_broken_in(saved_state.fake_tx(user_id, now, role), before, change)
+}
+
+fn rule_broken_in(take tx: saved_state.Tx, before: State, change: fn(edit State)) -> Text? {
+  var after = copy before
   change(edit after)
   saved_state.run_rules(before, after, edit tx)
   tx.broken_rule.map(rule => "{rule.text()}")
+}
+
+// Adds an account, and returns its id.
+fn add_account(edit tx: saved_state.Tx, name: Str, is_disabled: Bool) -> Text {
+  added = members.add_account(edit tx, "{name}@example.com", members.no_password(), database)
+  if is_disabled {
+    members.disable(edit tx, added.id, members.allowed_by_app(), database)
+  }
+
+  added.id
 }
 
 test "only staff can set someone else's name" {
@@ -97,4 +111,21 @@ test "an invitation gives only its own part, to its own address, while its sende
 
 test "a saved address is the account's own" {
   expect broken_rule(staffed(), "dev", db => db.addresses.put("dev", "boss@b.c")) is not none
+}
+
+test "an invitation whose sender is disabled lets nobody in, and anyone may end it" {
+  is_disabled = each(true, false)
+  var before = staffed(), tx = saved_state.fake_tx("new", Moment.epoch())
+  sender_id = add_account(edit tx, "asha", is_disabled)
+  before.seats.put(("p", sender_id), Seat { part: :lead })
+  before.addresses.put("new", "new@b.c")
+  before.invitations.put(("p", "new@b.c"), Invitation { part: :client, sender_id })
+  before.invitations.put(("p", "other@b.c"), Invitation { part: :client, sender_id })
+  if each(true, false) {
+    broken = rule_broken_in(tx, before, db => db.seats.put(("p", "new"), Seat { part: :client }))
+    expect (broken is not none) == is_disabled
+  } else {
+    broken = rule_broken_in(tx, before, db => db.invitations.remove(("p", "other@b.c")))
+    expect (broken is none) == is_disabled
+  }
 }
