@@ -1,9 +1,10 @@
 import tasks
-import test_tabs { css, wait }
+import test_tabs { becomes_true, css, wait }
 import server/scenarios { TestClient }
 import ./account { joined }
 import ./invitations { Cast, accept_first, cast, invite }
 import ./main { play }
+import ./people { disable, enable }
 import ./projects { portal }
 
 pub fn id_of(asker: TestClient, project_id: Str, name: Str) -> Text {
@@ -87,5 +88,22 @@ test "a lead invites the client, who accepts, and is later removed" with scenari
     lead.click("Remove")
     wait(3s)
     expect client.is_visible("There's no such project, or you aren't on it.")
+  })
+}
+
+test "a developer takes over when the only lead is disabled, who is still a lead when they're back"
+    with scenarios, test_tabs {
+  play(() => {
+    Cast { id, dev, carol, .. } = cast()
+    (tab, client) = (dev.open_tab("/projects/{id}/people"), carol.open_tab("/projects/{id}/people"))
+    expect not tab.is_visible("Take over as a lead")
+    disable("asha")
+    wait(3s)
+    expect client.texts(css(".people .badge")) == ["Disabled", "Lead", "Developer", "Client"]
+    expect not client.is_visible("Take over as a lead")
+    tab.click("Take over as a lead")
+    expect tab.is_visible("Invite") and not tab.is_visible("Take over as a lead")
+    enable("asha")
+    expect becomes_true(3s, () => client.texts(css(".people .badge")) == ["Lead", "Lead", "Client"])
   })
 }
