@@ -2,7 +2,7 @@ import tasks
 import test_tabs { becomes_true, css, wait }
 import server/scenarios { TestClient }
 import ./account { joined }
-import ./invitations { Cast, accept_first, cast, invite }
+import ./invitations { Cast, accept_first, cast, invite, seated }
 import ./main { play }
 import ./people { disable, enable }
 import ./projects { portal }
@@ -105,5 +105,30 @@ test "a developer takes over when the only lead is disabled, who is still a lead
     expect tab.is_visible("Invite") and not tab.is_visible("Take over as a lead")
     enable("asha")
     expect becomes_true(3s, () => client.texts(css(".people .badge")) == ["Lead", "Lead", "Client"])
+  })
+}
+
+type SecondLead = stays | is_disabled | is_back | was_demoted | was_removed
+
+test "a developer is offered the lead just when no enabled lead is left" with scenarios, test_tabs {
+  set_time_limit(2m)
+  (is_asha_disabled, ravi) = (each(true, false), each(SecondLead.all))
+  play(() => {
+    Cast { id, asha, dev, .. } = cast()
+    _ = seated(asha, id, "ravi", :lead).send(Server.projects.start(portal()))
+    match ravi {
+      :stays => {}
+      :is_disabled | :is_back => disable("ravi")
+      :was_demoted => asha.send(Server.team.set_lead(id, id_of(asha, id, "ravi"), false))
+      :was_removed => asha.send(Server.team.remove(id, id_of(asha, id, "ravi")))
+    }
+
+    if is_asha_disabled { disable("asha") }
+    if ravi is :is_back { enable("ravi") }
+    tab = dev.open_tab("/projects/{id}/people")
+    is_stranded = is_asha_disabled and not (ravi is :stays | :is_back)
+    expect tab.is_visible("Take over as a lead") == is_stranded
+    if is_stranded { tab.click("Take over as a lead") }
+    expect dev.send(Server.projects.open(id)).may_manage == is_stranded
   })
 }
