@@ -1,7 +1,8 @@
 # Notes
 
 ## Open questions about the spec
-- **What should happen to the projects of a lead whose account is disabled?** Today nothing does. Their invitations can still be accepted, even one to another address of their own, until another lead withdraws them. If they were the only lead, nobody can invite or remove anyone. The alternative is to end their invitations, and let an admin name a new lead.
+- **May staff take over a project whose lead they disabled themselves?** Today they can if they're one of its developers, and can then remove that lead. From outside the project they never can.
+- **What becomes of a project whose whole team is disabled?** Today nobody can manage it until staff enable one of them, since a client can't take over.
 
 ## Rules that must always hold
 Who may see and do what, in each project:
@@ -13,6 +14,7 @@ Who may see and do what, in each project:
 | Ask, change a guess, withdraw a question, log work, tick off rework | yes | yes | no | no |
 | Answer a question | no | no | yes | no |
 | Invite, promote and remove people, and change the settings | yes | no | no | no |
+| Take over as a lead, while every lead is disabled | | yes | no | no |
 
 1. Work is safe only when every guess that it's built on is confirmed.
 2. Work needs rework as soon as one of its guesses is wrong, whatever becomes of the others.
@@ -27,12 +29,14 @@ Who may see and do what, in each project:
 11. Nobody changes sides. A developer never becomes that project's client, even after leaving it.
 12. Nobody gets into a project unless they started it or one of its leads invited them, and never by an invitation whose sender has been disabled.
 13. Someone who isn't on a project can't see it, or tell that it exists, except by an invitation to it.
+14. Nobody makes themselves a lead of a project that has an enabled one.
 
 ## Other rules that a user would notice
 - Anyone with an account may start a project, and is its first lead. A lead can't change their own place, so a lead is always left.
 - A project's leads choose its clients, and may invite any address, even a second one of their own. An answer stands whoever gave it, and shows their address.
 - An invitation goes to an email address, and is accepted by whoever has shown that it's theirs. It shows them the project's current name and who sent it. It doesn't expire with age, but lapses if its sender stops being a lead. Nobody can send more than 50 in a day, counted in UTC.
 - Disabling an account ends every invitation to a project that it sent. Enabling it doesn't bring them back, and staff are told nothing about them.
+- A project's People screen marks disabled accounts, and is where a developer takes over. A lead who is enabled again is still one, unless a lead changed that.
 - A question has two to six possible answers, which have to look different. Spacing and invisible characters don't count as a difference, and capitals do.
 - The client confirms an answer before it's saved, and can't take it back. A change of mind is a new question.
 - The client may write another answer, which makes every guess wrong. It's refused if it only repeats an option, even in other capitals.

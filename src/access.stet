@@ -84,6 +84,11 @@ pub fn Viewer.people(self, db: State) -> List<(Text, Part)> {
   seats.filter(((_, seat)) => not seat.is_removed).map(((key, seat)) => (key.1, seat.part))
 }
 
+// A developer may make themselves a lead while every lead is disabled.
+pub fn Viewer.may_take_over(self, db: State, accounts: Members) -> Bool {
+  @part is :developer and not db.has_enabled_lead(@project_id, accounts)
+}
+
 // The seat of someone else who is on the project, for a lead to change.
 pub fn Viewer.seat_to_change(self, db: State, user_id: Str) -> Seat {
   if user_id == @user_id {

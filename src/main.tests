@@ -13,7 +13,12 @@ pub fn play(scene: fn()) {
     "SITE_URL=https://app.example",
   ]
 
-  scenarios.run(main, settings: settings, other_programs: _ => earlier_release() catch _ { 1 }, scene)
+  scenarios.run(
+    main,
+    settings: settings,
+    other_programs: _ => earlier_release() catch _ { 1 },
+    scene,
+  )
 }
 
 // A scene runs this as a command while the server is stopped. It disables Asha as earlier releases
@@ -24,6 +29,7 @@ fn earlier_release() -> u8 {
       asha = tx.members.by_name("asha@example.com") else panic("she has joined")
       members.disable(edit tx, asha.id, members.allowed_by_app(), database)
     })
+
     database.close()
   }
 

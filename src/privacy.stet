@@ -4,6 +4,7 @@ import calls { CallError, Edit, Seen }
 import email { Email }
 import extra/data_table { Query }
 import server/backend { Tx, User }
+import server/members { Members }
 import ../share/project { Part, Settings }
 import ../share/standing { Choice, Guess }
 import ../share/wording { Message, Remark, Wording }
@@ -42,6 +43,7 @@ pub type Write =
   | invite(Email, Part)
   | withdraw_invitation(Text)
   | set_lead(Text, Bool)
+  | take_over
   | remove_person(Text)
   | ask(Wording, Int, Remark)
   | change_guess(Int, Seen<ShownGuess>, Int, Remark)
@@ -57,13 +59,14 @@ pub type Write =
 pub fn outsider_reads_nothing(
   user: User,
   db: State,
+  accounts: Members,
   project_id: Text,
   call: Read,
 ) -> ProofOnly<Bool> fails nothing {
   claim result
 
   if is_seated(db, project_id, user.id) { return proof_only(true) }
-  _ = read_from(user, db, project_id, call) catch refusal {
+  _ = read_from(user, db, accounts, project_id, call) catch refusal {
     return proof_only(refusal is CallError(given) and identical(given, no_such_project()))
   }
 
@@ -88,8 +91,12 @@ pub fn outsider_writes_nothing(
 }
 
 // Without an invitation, declining always succeeds and accepting always gets the same refusal.
-pub fn uninvited_learns_nothing(user: User, edit db: State, edit tx: Tx, seen: Seen<Offer>) -> ProofOnly<Bool>
-    fails nothing {
+pub fn uninvited_learns_nothing(
+  user: User,
+  edit db: State,
+  edit tx: Tx,
+  seen: Seen<Offer>,
+) -> ProofOnly<Bool> fails nothing {
   claim result
 
   project_id = seen.value.project_id
@@ -113,7 +120,7 @@ fn no_such_project() -> CallError {
   calls.not_found("There's no such project, or you aren't on it.")
 }
 
-fn read_from(user: User, db: State, id: Text, call: Read) {
+fn read_from(user: User, db: State, accounts: Members, id: Text, call: Read) {
   match call {
     :open_project => _ = projects.open(user, db, id)
     :get_board => _ = board.get(user, db, id)
@@ -121,7 +128,7 @@ fn read_from(user: User, db: State, id: Text, call: Read) {
     :get_story(number) => _ = board.story(user, db, id, number)
     :list_decisions => _ = decisions.list(user, db, id)
     :list_rework => _ = rework.list(user, db, id)
-    :list_team => _ = team.list(user, db, id)
+    :list_team => _ = team.team_for(user, db, accounts, id)
     :list_candidates => _ = work.candidates(user, db, id)
     :search_work(query) => _ = work_log.search(user, db, id, query)
     :download_sheet => _ = work_sheet.sheet_for(user, db, id)
@@ -134,6 +141,7 @@ fn write_to(user: User, edit db: State, edit tx: Tx, id: Text, call: Write) {
     :invite(email, part) => invitations.send(user, edit db, edit tx, id, email, part)
     :withdraw_invitation(address) => invitations.withdraw(user, edit db, id, address)
     :set_lead(person_id, is_lead) => team.set_lead(user, edit db, id, person_id, is_lead)
+    :take_over => team.take_over(user, edit db, edit tx, id)
     :remove_person(person_id) => team.remove(user, edit db, edit tx, id, person_id)
     :ask(wording, guess, reason) =>
       _ = questions.ask(user, edit db, edit tx, id, wording, guess, reason)

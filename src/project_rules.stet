@@ -3,7 +3,7 @@
 import server/members { Members }
 import ../share/project { are_on_same_side }
 import ./account
-import ./state { State }
+import ./state { Seat, State }
 
 pub fn leads_change_settings(before: State, after: State, user_id: Str) -> Bool {
   after.projects.all_changes(before.projects, (id, old_project, new_project) => {
@@ -38,11 +38,15 @@ pub fn leads_invite(before: State, after: State, user_id: Str, accounts: Members
 }
 
 // A lead may change the seat of anyone else who's on the project. People take their own seats, by
-// starting the project or by accepting a lead's invitation to their address.
-pub fn leads_give_seats(before: State, after: State, user_id: Str) -> Bool {
+// starting the project or by accepting a lead's invitation to their address. A developer makes
+// themselves a lead only while the project has no enabled one.
+pub fn leads_give_seats(before: State, after: State, user_id: Str, accounts: Members) -> Bool {
   after.seats.all_changes(before.seats, ((project_id, seated_id), _, new_seat) => {
     if before.part_of(project_id, seated_id) is not none {
-      return seated_id != user_id and before.part_of(project_id, user_id) == :lead
+      if seated_id != user_id { return before.part_of(project_id, user_id) == :lead }
+      return before.part_of(project_id, user_id) == :developer
+        and new_seat == Seat { part: :lead }
+        and not before.has_enabled_lead(project_id, accounts)
     }
 
     is_invited = before.invitations.get((project_id, before.address_of(user_id)))

@@ -6,6 +6,7 @@ import server/private_rows { Private }
 import server/saved_state
 import server/store
 import ../share/project { Part, Settings }
+import ./account
 import ./project_rules
 import ./question_rules
 import ./records { Comment, Question, Work }
@@ -96,6 +97,28 @@ pub fn State.is_on_team(self, project_id: Str, user_id: Str) -> Bool {
   @part_of(project_id, user_id) is some(:lead | :developer)
 }
 
+pub fn State.has_enabled_lead(self, project_id: Str, accounts: members.Members) -> Bool {
+  // The rules and the code both call this, so only this claim would notice a mistake in it.
+  claim result == (any user_id: Text {
+    @part_of(project_id, user_id) == :lead and not account.is_disabled(accounts, user_id)
+  })
+
+  for row in @seats.all().under(project_id) {
+    invariant every other: Text {
+      _rest.rows_left().has((project_id, other))
+        or @part_of(project_id, other) != :lead
+        or account.is_disabled(accounts, other)
+    }
+
+    user_id = row.key().1
+    if @part_of(project_id, user_id) == :lead and not account.is_disabled(accounts, user_id) {
+      return true
+    }
+  }
+
+  false
+}
+
 pub fn State.address_of(self, user_id: Str) -> Text {
   // The rules and the code both call this, so only this claim would notice a mistake in it.
   claim result == (@addresses.row(user_id) else "")
@@ -180,8 +203,8 @@ pub State is saved_state.Stored {
     proved require kept_invitations
 
     kept_seats = tx.keeps_rule(
-      "only a lead can give someone a place on a project, or change it",
-      project_rules.leads_give_seats(before, after, tx.user_id),
+      "only a lead gives or changes a place, unless a developer takes over from disabled leads",
+      project_rules.leads_give_seats(before, after, tx.user_id, tx.members),
     )
     proved require kept_seats
 

@@ -129,3 +129,14 @@ test "an invitation whose sender is disabled lets nobody in, and anyone may end 
     expect (broken is none) == is_disabled
   }
 }
+
+test "only a developer makes themselves a lead, and only if the project has no enabled one" {
+  (user_id, seated_id) =
+    (each("dev", "client", "gone", "new"), each("dev", "client", "gone", "new"))
+  is_disabled = each(true, false)
+  var before = staffed(), tx = saved_state.fake_tx(user_id, Moment.epoch())
+  before.seats.remove(("p", "lead"))
+  before.seats.put(("p", add_account(edit tx, "asha", is_disabled)), Seat { part: :lead })
+  broken = rule_broken_in(tx, before, db => db.seats.put(("p", seated_id), Seat { part: :lead }))
+  expect (broken is none) == (is_disabled and user_id == "dev" and seated_id == "dev")
+}

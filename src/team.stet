@@ -1,30 +1,56 @@
 // The people on a project, and what its leads do to their places.
 import calls
-import server/backend { Tx, User }
+import server/backend { Request, Tx, User }
+import server/members { Members }
 import ../share/project { Part }
 import ./access { Viewer }
 import ./account
-import ./state { Seat, State }
+import ./state { Seat, State, database }
 
-pub data Teammate { key id: Text, name: Text, address: Text, part: Part, may_change: Bool }
+pub data Teammate {
+  key id: Text,
+  name: Text,
+  address: Text,
+  part: Part,
+  is_disabled: Bool,
+  may_change: Bool,
+}
+
 pub data Invitee { key address: Text, part: Part }
-pub data Team { people: List<Teammate>, invited: List<Invitee> }
+pub data Team { people: List<Teammate>, invited: List<Invitee>, may_take_over: Bool }
+
+// A query that takes `db` can't read the accounts.
+export query list(user: User, request: Request, project_id: Text) -> Team {
+  accounts = database.members()
+  database.read(request, db => team_for(user, db, accounts, project_id))
+}
 
 // Everyone sees everyone's address, so that it's plain who is answering for the client.
-export query list(user: User, db: State, project_id: Text) -> Team {
+pub fn team_for(user: User, db: State, accounts: Members, project_id: Str) -> Team {
   viewer = access.viewer(db, user, project_id, :see)
   people = viewer.people(db).map(((id, part)) => Teammate {
     id,
     name: account.name_of(db, id),
     address: db.address_of(id),
     part,
+    is_disabled: account.is_disabled(accounts, id),
     may_change: viewer.may(:manage) and id != user.id,
   })
 
   Team {
     people: people.sorted_by(person => (Int(person.part), person.name)),
     invited: viewer.invitations(db).map(((address, sent)) => Invitee { address, part: sent.part }),
+    may_take_over: viewer.may_take_over(db, accounts),
   }
+}
+
+// The disabled leads keep their places.
+export mutation take_over(user: User, edit db: State, edit tx: Tx, project_id: Text) {
+  if not access.viewer(db, user, project_id, :build).may_take_over(db, tx.members) {
+    fail calls.forbidden("This project has a lead who can sign in, so nobody can take it over.")
+  }
+
+  db.seats.put((project_id, user.id), Seat { part: :lead })
 }
 
 export mutation set_lead(

@@ -1,7 +1,7 @@
 import tasks
 import test_tabs { becomes_true, css, wait }
 import server/scenarios { TestClient }
-import ./account { joined }
+import ./account { joined, signed_in }
 import ./invitations { Cast, accept_first, cast, invite, seated }
 import ./main { play }
 import ./people { disable, enable }
@@ -128,7 +128,42 @@ test "a developer is offered the lead just when no enabled lead is left" with sc
     tab = dev.open_tab("/projects/{id}/people")
     is_stranded = is_asha_disabled and not (ravi is :stays | :is_back)
     expect tab.is_visible("Take over as a lead") == is_stranded
-    if is_stranded { tab.click("Take over as a lead") }
+    expect dev.post_call(Server.team.take_over(id)).status() == if is_stranded { 200 } else { 403 }
     expect dev.send(Server.projects.open(id)).may_manage == is_stranded
+  })
+}
+
+test "only a developer who is on the project takes over, and only the first" with scenarios {
+  play(() => {
+    Cast { id, asha, dev, carol } = cast()
+    (esha, leaver) = (seated(asha, id, "esha", :developer), seated(asha, id, "ravi", :developer))
+    asha.send(Server.team.remove(id, id_of(asha, id, "ravi")))
+    taking_over = Server.team.take_over(id)
+    expect dev.send(taking_over) fails e and e.kind is :forbidden
+    disable("asha")
+    expect carol.send(taking_over) fails e and e.kind is :forbidden
+    for outsider in [leaver, signed_in("admin")] {
+      (reply, for_nothing) =
+        (outsider.post_call(taking_over), outsider.post_call(Server.team.take_over("x")))
+      expect reply.status() == 404 and reply.body == for_nothing.body
+    }
+
+    dev.send(taking_over)
+    expect esha.send(taking_over) fails e and e.kind is :forbidden
+    _ = seated(dev, id, "dina", :developer)
+    dev.send(Server.team.remove(id, id_of(dev, id, "dina")))
+    dev.send(Server.team.set_lead(id, id_of(dev, id, "asha"), false))
+    enable("asha")
+    expect signed_in("asha").send(Server.projects.mine())[0].my_part is :developer
+  })
+}
+
+test "of two developers who take over at once, one becomes a lead" with scenarios {
+  play(() => {
+    Cast { id, asha, dev, .. } = cast()
+    developers = [dev, seated(asha, id, "esha", :developer)]
+    disable("asha")
+    replies = tasks.map_index(2, i => developers[i].post_call(Server.team.take_over(id)))
+    expect replies.map(reply => Int(reply.status())).sorted() == [200, 403]
   })
 }

@@ -26,6 +26,16 @@ view TeamScreen(project_id: Text) at "/projects/{project_id}/people" in ProjectL
     if not @team.people.any(person => person.part is :client) {
       <p class="alert warning">"Nobody can answer questions until a client has joined."</p>
     }
+    if @team.may_take_over {
+      <div class="alert warning">
+        <div class="row">
+          <span>"Every lead's account is disabled, so nobody can invite or remove people."</span>
+          <button class="end" on.click={await Server.team.take_over(project_id)}>
+            "Take over as a lead"
+          </button>
+        </div>
+      </div>
+    }
     <div class="with-side">
       <section>
         <h2>"On this project"</h2>
@@ -69,6 +79,7 @@ view PersonRow(project_id: Text, person: Teammate) {
   <li>
     <Avatar name={person.name}/>
     <div>{person.name} <small>{person.address}</small></div>
+    if person.is_disabled { <span class="badge warning">"Disabled"</span> }
     <span class="badge" class.primary={person.part is :client}>{person.part.label}</span>
     if person.may_change {
       <menus.Menu class="ghost icon" aria-label="Change {person.name}'s place">
