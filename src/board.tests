@@ -1,10 +1,15 @@
+import calls { Edit }
 import test_tabs { BrowserTab, becomes_true, css }
 import server/scenarios
+import ./account
+import ./answers { choose }
 import ./invitations { Cast, cast }
 import ./main { play }
 import ./projects { portal }
-import ./questions { ask_about }
+import ./questions { ask_about, guessing }
+import ./team { id_of }
 import ./work { log_on }
+import ./work_sheet { sheet_lines }
 
 // Four open questions, and 15 hours of work. The hours are powers of two, so each sum shows just
 // which entries it counted. Q1 has 3 hours on it, Q2 has 14, Q3 has 8 and Q4 has none.
@@ -46,5 +51,40 @@ test "each project's card has its own questions and hours" with scenarios, test_
     tab = asha.open_tab("/")
     expect tab.texts(css(".waiting")) == ["4 questions waiting", "1 question waiting"]
     expect tab.texts(css(".legend .at-risk")) == ["15 h at risk", "0.5 h at risk"]
+  })
+}
+
+// Asha asks, and Dev does the rest. They take the same name, so only an address tells them apart.
+test "wherever the log names an author, a reader can get at their address"
+    with scenarios, test_tabs {
+  set_time_limit(2m)
+  play(() => {
+    Cast { id, asha, dev, carol } = cast()
+    dev_id = id_of(asha, id, "dev")
+    log_on(dev, id, 2, [ask_about(asha, id, "Color?"), ask_about(asha, id, "Font?")])
+    dev.send(guessing(dev, id, 1, 1))
+    dev.send(Server.comments.add(id, 1, "Go with B"))
+    choose(carol, id, 2, 1)
+    _ = asha.send(Server.account.rename(Edit.of("asha", "Twin")))
+    _ = dev.send(Server.account.rename(Edit.of("dev", "Twin")))
+    if each(false, true) { asha.send(Server.team.remove(id, dev_id)) }
+
+    for (screen, by_asha, by_dev) in [
+      ("", 1, 1), ("/questions/1", 2, 3), ("/work", 0, 1), ("/rework", 0, 1),
+    ] {
+      tab = carol.open_tab("/projects/{id}{screen}")
+      unopened = ".author button[aria-expanded=false]"
+      for place in ["hgroup", ".guesses li:first-child", ".guesses", ".list", "tbody"] {
+        if tab.count(css("{place} {unopened}")) > 0 { tab.click(css("{place} {unopened}")) }
+      }
+
+      shown = tab.texts(css("main")).join(" ")
+      expect ["Twin", "asha@example.com", "dev@example.com"].map(
+        word => shown.split_text(word).list().size - 1
+      ) == [by_asha + by_dev, by_asha, by_dev]
+    }
+
+    expect sheet_lines(carol, id).map(line => Text(line.cut_last(',').1 else ""))
+      == ["Address", "dev@example.com"]
   })
 }
