@@ -54,7 +54,8 @@ Who may see and do what, in each project:
 - Rework that has been ticked off as redone still counts as rework. It goes back on the list if another of its guesses turns out wrong.
 - A question can be withdrawn only while it's open and has no work on it, apart from deleted work. It keeps its number.
 - At the first 8:00 in the client's time zone after a question is asked, each client gets one mail with the open questions, ranked. There's none if nothing is still open, and no reminder after that until another question is asked. If the client's time zone is changed meanwhile, the mail moves to the next 8:00 there.
-- A comment can't be edited or deleted.
+- A comment can't be edited or deleted. It shows its author's address and side, Team or Client, on the board too, and even after they've left.
+- Where a question, a guess or an entry names its author, pointing at the name or pressing it shows their address. The spreadsheet's last column has it too.
 - "Guessed right" is about a question's last guess. Hours that were built on an earlier one still need rework.
 - A project's two time zones are chosen from the places in share/places.stet.
 - There are no quotas on what an account or a project may save.

@@ -14,6 +14,11 @@ pub table Part | label: Str {
   client       | "Client"
 }
 
+pub table Side | label: Str {
+  team | "Team"
+  client | "Client"
+}
+
 pub fn are_on_same_side(one: Part, other: Part) -> Bool {
   // The rules and the code both call this, so only this claim would notice a mistake in it.
   claim result == (one == other or (one is not :client and other is not :client))

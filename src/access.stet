@@ -4,7 +4,7 @@ import calls
 import server/backend { User }
 import server/members { Members }
 import server/private_rows { Private, Reader }
-import ../share/project { Part, Settings }
+import ../share/project { Part, Settings, Side }
 import ./account
 import ./records { Comment, Question, Work }
 import ./state { Invitation, Seat, State }
@@ -82,6 +82,12 @@ pub fn Viewer.settings(self, db: State) -> Settings {
 pub fn Viewer.people(self, db: State) -> List<(Text, Part)> {
   seats = db.seats.all().under(@project_id).to_list()
   seats.filter(((_, seat)) => not seat.is_removed).map(((key, seat)) => (key.1, seat.part))
+}
+
+// This works for someone who has left too, since a seat is kept, and never changes sides.
+pub fn Viewer.side_of(self, db: State, author_id: Str) -> Side {
+  seat = db.seats.get((@project_id, author_id)) else panic("an author has a seat")
+  if seat.part is :client { :client } else { :team }
 }
 
 // A developer may make themselves a lead while every lead is disabled.

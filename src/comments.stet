@@ -1,19 +1,21 @@
 // Each question's discussion, where either side can ask what the other meant.
 import server/backend { Tx, User }
 import server/private_rows { Private }
+import ../share/project { Side }
 import ../share/wording { Message }
 import ./access { Viewer }
-import ./account
+import ./authors { Author }
 import ./records { Comment }
 import ./state { State }
 
-pub data ShownComment { text: Text, author: Text, at: Moment }
+pub data ShownComment { text: Text, author: Author, side: Side, at: Moment }
 
 // The oldest comes first.
 pub fn on_question(db: State, viewer: Viewer, number: Int) -> List<ShownComment> {
   viewer.comments(db, number).map(comment => ShownComment {
     text: comment.text,
-    author: account.name_of(db, comment.author_id),
+    author: Author(db, comment.author_id),
+    side: viewer.side_of(db, comment.author_id),
     at: comment.at,
   })
 }

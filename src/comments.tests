@@ -17,7 +17,10 @@ test "the client asks for more detail, and the team sees that on its first scree
     tab.click("Comment")
     expect tab.texts(css(".comments .written")) == ["It's urgent.", "On which screen?"]
     expect tab.value("Your comment") == ""
-    expect becomes_true(3s, () => team.texts(css(".last-comment")) == ["carol: On which screen?"])
+    expect becomes_true(
+      3s,
+      () => team.texts(css(".last-comment")) == ["Client carol carol@example.com On which screen?"],
+    )
     tab.visit("/projects/{id}/questions/2")
     expect tab.count(css(".comments")) == 0
   })

@@ -248,7 +248,7 @@ fn check_entries(rows: [ShownWork], entries: [Entry]) {
   expect rows.map(row => row.id) == entries.map(entry => entry.id)
   for i, row in rows {
     entry = entries[i]
-    expect (row.author, row.details, row.first_hours)
+    expect (row.author.name, row.details, row.first_hours)
       == (entry.author, entry.details, entry.first_hours)
     expect (row.standing, row.is_redone) == (entry.standing(), entry.is_redone)
     expect (row.deleted_at is not none) == entry.is_deleted
@@ -301,6 +301,6 @@ fn check_sheet(people: Cast, model: Model) {
 
     redone = if entry.is_redone { "Yes" } else { "" }
     billed: Text = if entry.is_deleted { "0.00" } else { "{hours}" }
-    "{day},{entry.author},{summary},{billed},{entry.first_hours},{entry.standing().label},{redone},{bases.join("; ")}"
+    "{day},{entry.author},{summary},{billed},{entry.first_hours},{entry.standing().label},{redone},{bases.join("; ")},{entry.author}@example.com"
   })
 }

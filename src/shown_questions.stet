@@ -2,12 +2,13 @@
 import ../share/hours { Hours }
 import ../share/standing { Guess, Verdict, verdict }
 import ./account
+import ./authors { Author }
 import ./logbook { Logbook }
 import ./records { Answer, Pick, Question }
 import ./state { State }
 import ./tally { Effect }
 
-pub data ShownGuess { option: Int, text: Text, reason: Text, author: Text, at: Moment }
+pub data ShownGuess { option: Int, text: Text, reason: Text, author: Author, at: Moment }
 
 // `built` is all the hours that were built on this option. `effect` is what choosing it would do.
 pub data ShownOption { key position: Int, text: Text, built: Hours, effect: Effect }
@@ -28,7 +29,7 @@ pub data ShownQuestion {
   key number: Int,
   title: Text,
   context: Text,
-  asker: Text,
+  asker: Author,
   asked_at: Moment,
   options: List<ShownOption>,
   guess: ShownGuess,
@@ -79,7 +80,7 @@ pub fn ShownQuestion.new(db: State, book: Logbook, number: Int) -> ShownQuestion
     number,
     title: question.wording.title,
     context: question.wording.context,
-    asker: account.name_of(db, question.asker_id),
+    asker: Author(db, question.asker_id),
     asked_at: question.asked_at,
     options,
     guess: ShownGuess(db, question, question.guess),
@@ -95,7 +96,7 @@ pub fn ShownGuess.new(db: State, question: Question, pick: Pick) -> ShownGuess {
     option: pick.option,
     text: question.wording.options[pick.option],
     reason: pick.reason,
-    author: account.name_of(db, pick.author_id),
+    author: Author(db, pick.author_id),
     at: pick.at,
   }
 }

@@ -7,7 +7,7 @@ import ../share/hours { Hours }
 import ../share/standing { Standing, standing }
 import ../share/work_details { WorkDetails }
 import ./access { Viewer }
-import ./account
+import ./authors { Author }
 import ./logbook { Basis, Logbook }
 import ./records { Work }
 import ./state { State }
@@ -32,7 +32,7 @@ pub data ShownWork {
   details: WorkDetails,
   first_hours: Hours,
   counted_hours: Hours,
-  author: Text,
+  author: Author,
   bases: List<Basis>,
   standing: ShownStanding,
   deleted_at: Moment?,
@@ -78,7 +78,7 @@ pub fn entries(
       details: work.details,
       first_hours: work.first_hours,
       counted_hours: if work.is_deleted() { 0 } else { work.details.hours },
-      author: account.name_of(db, work.author_id),
+      author: Author(db, work.author_id),
       bases: work.guesses.sorted_by(guess => guess.question).map(guess => book.basis(guess)),
       standing: shown_standing(work.is_deleted(), standing(work.guesses, book.answers)),
       deleted_at: work.deleted_at,
@@ -114,7 +114,7 @@ export query search(user: User, db: State, project_id: Text, query: Query) -> Wo
 // A question's number has to match in full, so that Q1 doesn't find Q12.
 fn mentions(entry: ShownWork, word: Str) -> Bool {
   text_search.contains(entry.details.summary, word)
-    or text_search.contains(entry.author, word)
+    or text_search.contains(entry.author.name, word)
     or entry.bases.any(basis => word == "q{basis.guess.question}")
 }
 
@@ -123,7 +123,7 @@ fn put_in_order(edit found: List<ShownWork>, order: data_table.Sort) {
   if order.is_descending { found.reverse() }
   match order.field {
     "summary" => found.sort_by(entry => text_search.fold(entry.details.summary))
-    "author" => found.sort_by(entry => text_search.fold(entry.author))
+    "author" => found.sort_by(entry => text_search.fold(entry.author.name))
     "hours" => found.sort_by(entry => entry.details.hours.units)
     "standing" => found.sort_by(entry => Int(entry.standing))
     else => found.sort_by(entry => entry.details.day)

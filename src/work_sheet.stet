@@ -29,21 +29,23 @@ pub fn sheet_for(user: User, db: State, project_id: Str) -> csv.Writer {
 
 fn sheet_of(entries: [ShownWork]) -> csv.Writer {
   var sheet = csv.Writer.for_people(',', [
-    :general, :words, :words, :general, :general, :words, :words, :words,
+    :general, :words, :words, :general, :general, :words, :words, :words, :words,
   ])
   sheet.write_row([
     "Day", "Developer", "Work", "Hours", "First logged", "Standing", "Redone", "Built on",
+    "Address",
   ])
   for entry in entries {
     sheet.write_row([
       "{entry.details.day}",
-      entry.author,
+      entry.author.name,
       entry.details.summary,
       "{entry.counted_hours}",
       "{entry.first_hours}",
       entry.standing.label,
       if entry.is_redone { "Yes" } else { "" },
       entry.bases.map(describe).join("; "),
+      entry.author.address,
     ])
   }
 

@@ -14,7 +14,8 @@ h3 a:hover { text-decoration: underline }
 
 .last-comment { display: flex; gap: .5rem; align-items: center; padding: .375rem .625rem; border-radius: var(--radius); background: var(--muted); color: inherit; font-size: .875em; text-decoration: none }
 .last-comment:hover { background: var(--secondary) }
-.last-comment span { flex: 1; width: 0; overflow: hidden; text-overflow: ellipsis; white-space: nowrap }
+.last-comment > div { flex: 1; width: 0 }
+.excerpt { overflow: hidden; text-overflow: ellipsis; white-space: nowrap }
 
 @media (max-width: 40rem) {
   .ranking > li { grid-template-columns: minmax(0, 1fr); gap: .75rem }

@@ -3,6 +3,7 @@ import icons { Icon }
 import ../../share/hours { Hours }
 import ../../src/board { OpenQuestion }
 import ../../src/projects
+import ./author_parts { Signature }
 import ./decisions_screen { LatestAnswers }
 import ./option_list { OptionList }
 import ./project_layout { ProjectLayout }
@@ -91,7 +92,10 @@ view QuestionCard(project_id: Text, open: OpenQuestion, most: Hours, may_answer:
       if open.last_comment is some(comment) {
         <a class="last-comment" href="/projects/{project_id}/questions/{question.number}">
           <Icon name={icons.message_square}/>
-          <span><strong>"{comment.author}: "</strong>{comment.text}</span>
+          <div>
+            <p><Signature comment={comment}/></p>
+            <p class="excerpt">{comment.text}</p>
+          </div>
         </a>
       }
     </div>

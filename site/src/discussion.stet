@@ -3,16 +3,17 @@ import avatar { Avatar }
 import widgets/relative_time { RelativeTime }
 import ../../src/comments { ShownComment }
 import ../../src/shown_questions { ShownGuess }
+import ./author_parts { AuthorName, Signature }
 import ./question_parts { OptionText }
 
 pub view GuessHistory(guesses: List<ShownGuess>) {
   <ol class="thread guesses">
     for i, guess in guesses key i {
-      <Post
-        author={guess.author}
-        verb={if i == 0 { "guessed" } else { "changed the guess" }}
-        at={guess.at}
-      >
+      <Post name={guess.author.name} at={guess.at}>
+        view byline() {
+          <strong><AuthorName author={guess.author}/></strong>
+          if i == 0 { " guessed " } else { " changed the guess " }
+        }
         <p><OptionText option={guess.option} text={guess.text}/></p>
         if not guess.reason.is_blank() { <p class="written muted">{guess.reason}</p> }
       </Post>
@@ -24,7 +25,8 @@ pub view Discussion(project_id: Text, number: Int, thread: List<ShownComment>) {
   if not thread.is_empty() {
     <ol class="thread comments">
       for i, comment in thread key i {
-        <Post author={comment.author} verb="wrote" at={comment.at}>
+        <Post name={comment.author.name} at={comment.at}>
+          view byline() { <Signature comment={comment}/> " wrote " }
           <p class="written">{comment.text}</p>
         </Post>
       }
@@ -49,12 +51,13 @@ pub view Discussion(project_id: Text, number: Int, thread: List<ShownComment>) {
   </form>
 }
 
-view Post(author: Str, verb: Str, at: Moment, children: view()) {
+view Post(name: Str, at: Moment, byline: view(), children: view()) {
   <li>
-    <Avatar name={author}/>
+    <Avatar name={name}/>
     <div>
       <p class="byline">
-        <strong>{author}</strong> " {verb} " <RelativeTime at={at} is_past={true}/>
+        byline()
+        <RelativeTime at={at} is_past={true}/>
       </p>
       children()
     </div>

@@ -5,10 +5,13 @@ import ../../share/standing { Verdict }
 import ../../share/wording
 import ../../src/shown_questions { ShownQuestion }
 import ../../src/tally { Effect }
+import ./author_parts { AuthorName }
 
 pub view Byline(question: ShownQuestion) {
   <p class="byline">
-    "Q{question.number} · asked by {question.asker} "
+    "Q{question.number} · asked by "
+    <AuthorName author={question.asker}/>
+    " "
     <RelativeTime at={question.asked_at} is_past={true}/>
   </p>
 }

@@ -6,6 +6,7 @@ import ../../share/hours
 import ../../src/projects
 import ../../src/shown_questions { ShownAnswer }
 import ../../src/work_log { ShownWork }
+import ./author_parts { AuthorName }
 import ./discussion { Discussion, GuessHistory }
 import ./option_list { OptionList }
 import ./project_layout { ProjectLayout }
@@ -81,7 +82,8 @@ view WorkRow(project_id: Text, entry: ShownWork) {
     <div>
       <WorkText entry={entry} text={entry.details.summary}/>
       <small>
-        "{entry.author} · {locale.date(entry.details.day, :month_and_day)} "
+        <AuthorName author={entry.author}/>
+        " · {locale.date(entry.details.day, :month_and_day)} "
         <BasisChips project_id={project_id} bases={entry.bases}/>
       </small>
       <DeletionTime entry={entry}/>

@@ -5,6 +5,7 @@ import ../../src/logbook { Basis }
 import ../../src/projects
 import ../../src/rework
 import ../../src/work_log { ShownWork }
+import ./author_parts { AuthorName }
 import ./project_layout { ProjectLayout }
 import ./work_parts { WorkHours }
 
@@ -40,7 +41,7 @@ view ReworkCard(project_id: Text, entry: ShownWork, may_tick: Bool) {
     <div class="row">
       <hgroup>
         <h2>{entry.details.summary}</h2>
-        <p class="byline">"{entry.author} · {locale.date(entry.details.day)}"</p>
+        <p class="byline"><AuthorName author={entry.author}/>" · {locale.date(entry.details.day)}"</p>
       </hgroup>
       <WorkHours entry={entry}/>
       if may_tick {

@@ -5,6 +5,7 @@ import extra/data_table { DataTable, FilterOption, Query }
 import ../../share/hours
 import ../../src/projects
 import ../../src/work_log { ShownStanding, ShownWork }
+import ./author_parts { AuthorName }
 import ./project_layout { ProjectLayout }
 import ./work_menu { WorkMenu }
 import ./work_parts { BasisChips, DeletionTime, StandingBadge, WorkHours, WorkText }
@@ -95,7 +96,7 @@ view WorkCell(project_id: Text, entry: ShownWork, field: Str) {
       <DeletionTime entry={entry}/>
     </div>
     "day" => "{locale.date(entry.details.day)}"
-    "author" => "{entry.author}"
+    "author" => <AuthorName author={entry.author}/>
     "bases" => <BasisChips project_id={project_id} bases={entry.bases}/>
     "hours" => <WorkHours entry={entry}/>
     "standing" => <StandingBadge entry={entry}/>
