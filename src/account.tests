@@ -1,8 +1,9 @@
 // Scenes get their users from `joined`, `signed_in` and `join_by_form`, and from people.tests.
 import test_tabs { BrowserTab, open_tab }
 import server/scenarios {
-  Checkpoint, Reply, TestClient, anonymous, as_user, becomes_true, checkpoint, last_as_reply,
+  Checkpoint, Reply, TestClient, anonymous, as_user, becomes_true, checkpoint, last_as_reply, wait,
 }
+import ./invitations { Cast, accept_first, cast, invite }
 import ./main { play }
 import ./people { invited }
 
@@ -88,5 +89,24 @@ test "someone changes their name" with scenarios, test_tabs {
     tab.type("Your name", "Asha")
     tab.click("Change name")
     expect admin.send(Server.account.my_name()) == "Asha"
+  })
+}
+
+test "an address with an accent can't join or be invited by staff, though a name may have one"
+    with scenarios {
+  play(() => {
+    (Cast { id, asha, .. }, since) = (cast(), checkpoint())
+    refusal = "Enter a plain email address"
+    expect post_join("josé", none)
+      .contains(if anyone_may_join { refusal } else { "You need an invitation" })
+    expect signed_in("admin").send(Server.people.invite("Zoë", "zoë@example.com", :member)) fails e
+      and e.message.contains(refusal)
+    wait(1m)
+    expect since.outgoing_calls("MAIL").is_empty()
+
+    jose = joined("jose")
+    _ = jose.send(Server.account.rename(Edit.of("jose", "José")))
+    invite(asha, id, "jose", :developer)
+    accept_first(jose)
   })
 }
