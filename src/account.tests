@@ -1,4 +1,5 @@
 // Scenes get their users from `joined`, `signed_in` and `join_by_form`, and from people.tests.
+import json
 import test_tabs { BrowserTab, open_tab }
 import server/scenarios {
   Checkpoint, Reply, TestClient, anonymous, as_user, becomes_true, checkpoint, last_as_reply, wait,
@@ -108,5 +109,26 @@ test "an address with an accent can't join or be invited by staff, though a name
     _ = jose.send(Server.account.rename(Edit.of("jose", "José")))
     invite(asha, id, "jose", :developer)
     accept_first(jose)
+  })
+}
+
+test "joining and staff refuse just the addresses that a project's invitation does" with scenarios {
+  set_time_limit(2m)
+  local_part = each("Jo.B+x", "josé", "राम", "\u{212a}im")
+  domain = each("example.com", "müller.de", "xn--mller-kva.de", "1.2.3.4", "intranet")
+  address = "{local_part}@{domain}"
+  play(() => {
+    Cast { id, asha, .. } = cast()
+
+    // The page's own call can't hold an address that it would refuse.
+    inviting = `{"project_id":"` + id + `","part":"client","email":` + json.encode(address) + "}"
+    status = asha.with_header("idempotency-key", "first")
+      .post("/_calls/invitations/send", inviting)
+      .status()
+    expect status is 200 | 400
+    joining = Server.account.join("Jo", address, "a-password", none)
+    expect anonymous().post_call(joining).status() == if anyone_may_join { status } else { 403 }
+    expect signed_in("admin").post_call(Server.people.invite("Jo", address, :member)).status()
+      == status
   })
 }
