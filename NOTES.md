@@ -32,6 +32,7 @@ Who may see and do what, in each project:
 14. Nobody makes themselves a lead of a project that has an enabled one.
 
 ## Other rules that a user would notice
+- Joining and staff's invitations refuse any address that a project's invitation does, such as one with an accent. An account that already has one still signs in.
 - Anyone with an account may start a project, and is its first lead. A lead can't change their own place, so a lead is always left.
 - A project's leads choose its clients, and may invite any address, even a second one of their own. An answer stands whoever gave it, and shows their address.
 - An invitation goes to an email address, and is accepted by whoever has shown that it's theirs. It shows them the project's current name and who sent it. It doesn't expire with age, but lapses if its sender stops being a lead. Nobody can send more than 50 in a day, counted in UTC.

@@ -1,5 +1,6 @@
 // Joining, signing in, and a user's own account.
 import calls { Edit }
+import email { Email }
 import server/backend { Password, Session, User }
 import server/members { Members }
 import ../share/joining { anyone_may_join }
@@ -13,6 +14,16 @@ pub fn name_of(db: State, user_id: Str) -> Text { db.names.get(user_id) else "" 
 
 pub fn is_disabled(accounts: Members, user_id: Str) -> Bool {
   accounts.get(user_id)?.disabled == true
+}
+
+// A project's invitation takes an Email, so an account with any other address could never get one.
+pub fn check_address(address: Str) {
+  if Email.read(address) is none {
+    fail calls.invalid(
+      "Enter a plain email address, such as name@example.com, with no accents or other scripts.",
+      field: "email",
+    )
+  }
 }
 
 // Call this in the change that adds an account.
@@ -46,6 +57,7 @@ export mutation join(
   safe to repeat
 
   if not anyone_may_join { fail calls.forbidden("You need an invitation to join.") }
+  check_address(email)
   account_mail.check_can_send()
   backend.sign_up_with_code(edit session, email, password, code, database, (draft, user) => {
     introduce(edit draft.state, user.id, name, user.name)

@@ -2,7 +2,8 @@
 import json
 import test_tabs { BrowserTab, open_tab }
 import server/scenarios {
-  Checkpoint, Reply, TestClient, anonymous, as_user, becomes_true, checkpoint, last_as_reply, wait,
+  Checkpoint, Reply, TestClient, anonymous, as_user, becomes_true, checkpoint, last_as_reply, kill,
+  run_command, start, wait,
 }
 import ./invitations { Cast, accept_first, cast, invite }
 import ./main { play }
@@ -130,5 +131,17 @@ test "joining and staff refuse just the addresses that a project's invitation do
     expect anonymous().post_call(joining).status() == if anyone_may_join { status } else { 403 }
     expect signed_in("admin").post_call(Server.people.invite("Jo", address, :member)).status()
       == status
+  })
+}
+
+test "an account that already has such an address still signs in" with scenarios, test_tabs {
+  play(() => {
+    _ = joined("asha")
+    kill()
+    expect run_command("", program: "earlier_release").exit_code == 0
+    start([])
+    tab = open_tab("/")
+    sign_in_by_form(tab, "josé", "a-password")
+    expect tab.is_visible("Your projects")
   })
 }

@@ -21,11 +21,15 @@ pub fn play(scene: fn()) {
   )
 }
 
-// A scene runs this as a command while the server is stopped. It disables Asha as earlier releases
-// did, and so leaves her invitations.
+// A scene runs this as a command while the server is stopped. As earlier releases could, it disables
+// Asha without ending her invitations, and adds an account whose address has an accent.
 fn earlier_release() -> u8 {
   with saved_state.Store = database.open(state.store_options) {
-    database.change(rules.no_caller(), (_, tx) => {
+    password = members.hash_password("a-password", database)
+    database.change(rules.no_caller(), (db, tx) => {
+      jose = members.add_account(edit tx, "josé@example.com", password, database)
+      saved_state.act_as(edit tx, jose.id)
+      account.introduce(edit db, jose.id, "José", jose.name)
       asha = tx.members.by_name("asha@example.com") else panic("she has joined")
       members.disable(edit tx, asha.id, members.allowed_by_app(), database)
     })
