@@ -182,3 +182,29 @@ test "a developer asks, and the client's open screen shows the question" with sc
     expect becomes_true(3s, () => client.is_visible("Which color?"))
   })
 }
+
+test "Ask comes back from a reload with its answers and its mark, and opens fresh once it's saved"
+    with scenarios, test_tabs {
+  play(() => {
+    Cast { id, dev, .. } = cast()
+    tab = dev.open_tab("/projects/{id}/ask")
+    tab.type("Question", "Which color?")
+    tab.click("Add an answer")
+    for (letter, text) in [("A", "Red"), ("B", "Green"), ("C", "Blue")] {
+      tab.type("Answer {letter}", text)
+    }
+
+    tab.click("Proceed on C")
+    tab.reload()
+    expect tab.value("Question") == "Which color?"
+    expect ["A", "B", "C"].map(letter => tab.value("Answer {letter}")) == ["Red", "Green", "Blue"]
+    expect tab.is_checked("Proceed on C")
+    tab.click("Post the question")
+    expect tab.texts(css(".guessed .option-text")) == ["C Blue"]
+
+    tab.visit("/projects/{id}/ask")
+    expect (tab.value("Question"), tab.value("Answer A")) == ("", "")
+    expect not tab.is_visible("Answer C") and not tab.has_text(css("body"), "Which color?")
+    expect not tab.is_checked("Proceed on A") and not tab.is_checked("Proceed on B")
+  })
+}

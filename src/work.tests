@@ -325,3 +325,27 @@ test "the form starts on the team's day, which may not be the client's" with sce
     expect dev.open_tab("/projects/{id}/log-work").value("Day") == "2027-03-02"
   })
 }
+
+// ## After a reload
+
+test "Log work comes back with its text and its ticks, and opens fresh once it's saved"
+    with scenarios, test_tabs {
+  play(() => {
+    Cast { id, dev, .. } = busy_cast()
+    tab = dev.open_tab("/projects/{id}/questions/1")
+    tab.click("Log work on this guess")
+    tab.type("What did you build?", "Invoice export")
+    tab.type("Hours", "2.5")
+    tab.click("Q2: Red")
+    tab.reload()
+    expect (tab.value("What did you build?"), tab.value("Hours")) == ("Invoice export", "2.5")
+    expect tab.is_checked("Q1: Red") and tab.is_checked("Q2: Red")
+    tab.click("Log the hours")
+    expect newest_entry(dev, id).bases.map(basis => basis.guess.question) == [1, 2]
+
+    tab.visit("/projects/{id}/log-work?question=1")
+    expect (tab.value("What did you build?"), tab.value("Hours")) == ("", "")
+    expect tab.is_checked("Q1: Red") and not tab.is_checked("Q2: Red")
+    expect not tab.has_text(css("body"), "Invoice export")
+  })
+}
