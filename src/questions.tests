@@ -1,8 +1,9 @@
 import calls { ExportCall }
 import tasks
-import test_tabs { becomes_true, css, role }
+import test_tabs { BrowserTab, becomes_true, css, role }
 import server/scenarios { TestClient }
 import ../share/standing { Guess }
+import ../share/wording { letter }
 import ./account { joined }
 import ./answers { as_shown, choose, totals_of }
 import ./board { busy_cast, figures }
@@ -206,5 +207,43 @@ test "Ask comes back from a reload with its answers and its mark, and opens fres
     expect (tab.value("Question"), tab.value("Answer A")) == ("", "")
     expect not tab.is_visible("Answer C") and not tab.has_text(css("body"), "Which color?")
     expect not tab.is_checked("Proceed on A") and not tab.is_checked("Proceed on B")
+  })
+}
+
+// A step's number picks one of the rows, counting round if there are fewer.
+type FormStep = title | context | reason | add | fill(u8) | mark(u8) | remove(u8)
+
+fn row_letters(tab: BrowserTab) -> List<Text> {
+  List.filled_by(tab.count(css(".option-field")), position => letter(position))
+}
+
+fn ask_form(tab: BrowserTab) -> List<Text> {
+  ["Question", "Background (optional)", "Why that guess? (optional)"].map(field => tab.value(field))
+    + row_letters(tab)
+      .map(row => "{tab.value("Answer {row}")} {tab.is_checked("Proceed on {row}")}")
+}
+
+test "whatever was done to Ask, a reload leaves it as it was" (steps: [FormStep; 8])
+    with scenarios, test_tabs {
+  set_time_limit(2m)
+  play(() => {
+    Cast { id, dev, .. } = cast()
+    tab = dev.open_tab("/projects/{id}/ask")
+    for i, step in steps {
+      rows = row_letters(tab)
+      match step {
+        :title => tab.type("Question", "Which color?")
+        :context => tab.type("Background (optional)", "For the header.")
+        :reason => tab.type("Why that guess? (optional)", "It's in the logo.")
+        :add => if rows.size < 6 { tab.click("Add an answer") }
+        :fill(row) => tab.type("Answer {rows[Int(row) % rows.size]}", "Color {i}")
+        :mark(row) => tab.click("Proceed on {rows[Int(row) % rows.size]}")
+        :remove(row) => if rows.size > 2 { tab.click("Remove answer {rows[Int(row) % rows.size]}") }
+      }
+
+      left = ask_form(tab)
+      tab.reload()
+      expect ask_form(tab) == left
+    }
   })
 }

@@ -1,6 +1,6 @@
 import calls { ExportCall }
 import tasks
-import test_tabs { css, role }
+import test_tabs { BrowserTab, css, role }
 import time
 import extra/data_table { Query }
 import server/scenarios { TestClient, move_clock, wait }
@@ -275,6 +275,17 @@ test "hours can still be logged if a ticked question is withdrawn while the form
 
 type Meanwhile = nothing | confirmed | rejected | guessed_again | withdrawn
 
+fn befall_q4(people: Cast, meanwhile: Meanwhile) {
+  Cast { id, asha, carol, .. } = people
+  match meanwhile {
+    :nothing => {}
+    :confirmed => choose(carol, id, 4, 0)
+    :rejected => choose(carol, id, 4, 1)
+    :guessed_again => asha.send(guessing(asha, id, 4, 1))
+    :withdrawn => asha.send(Server.questions.withdraw(id, 4))
+  }
+}
+
 test "work is logged on just the boxes that show as ticked, whatever has become of their questions"
     with scenarios, test_tabs {
   set_time_limit(2m)
@@ -285,13 +296,7 @@ test "work is logged on just the boxes that show as ticked, whatever has become 
     tab.type("Hours", "0.5")
     tab.click("Q1: Red")
     tab.click("Q4: Red")
-    match each(Meanwhile.all) {
-      :nothing => {}
-      :confirmed => choose(carol, id, 4, 0)
-      :rejected => choose(carol, id, 4, 1)
-      :guessed_again => asha.send(guessing(asha, id, 4, 1))
-      :withdrawn => asha.send(Server.questions.withdraw(id, 4))
-    }
+    befall_q4(Cast { id, asha, dev, carol }, each(Meanwhile.all))
 
     wait(3s)
     boxes: List<Text> = ["Q1: Red", "Q2: Red", "Q3: Red", "Q4: Red", "Q4: Green"]
@@ -347,5 +352,85 @@ test "Log work comes back with its text and its ticks, and opens fresh once it's
     expect (tab.value("What did you build?"), tab.value("Hours")) == ("", "")
     expect tab.is_checked("Q1: Red") and not tab.is_checked("Q2: Red")
     expect not tab.has_text(css("body"), "Invoice export")
+  })
+}
+
+type OpenNumber = Int where 1 <= it <= 3
+type FormStep = summary | hours | bad_hours | day | tick(OpenNumber) | find_answered
+
+// The text of each field, and then the boxes that are ticked.
+fn work_form(tab: BrowserTab) -> List<Text> {
+  boxes: List<Text> = ["Q1: Red", "Q2: Red", "Q3: Red", "Q4: Red", "Q4: Green"]
+  ["What did you build?", "Hours", "Day"].map(field => tab.value(field))
+    + boxes.filter(box => tab.is_visible(box) and tab.is_checked(box))
+}
+
+test "whatever was done to Log work, a reload leaves it as it was" (
+  is_from_question: Bool,
+  steps: [FormStep; 5],
+) with scenarios, test_tabs {
+  set_time_limit(2m)
+  play(() => {
+    Cast { id, dev, carol, .. } = busy_cast()
+    choose(carol, id, 4, 0)
+    tab = dev.open_tab("/projects/{id}/log-work{if is_from_question { "?question=1" } else { "" }}")
+    for step in steps {
+      match step {
+        :summary => tab.type("What did you build?", "Header")
+        :hours => tab.type("Hours", "2.5")
+        :bad_hours => tab.type("Hours", "two")
+        :day => tab.type("Day", "2027-02-26")
+        :tick(number) => tab.click("Q{number}: Red")
+        :find_answered => if tab.is_visible("Q4: Red") {
+          tab.click("Q4: Red")
+        } else {
+          tab.type("Find another guess", "icon")
+          tab.click(role(:option))
+        }
+      }
+
+      left = work_form(tab)
+      tab.reload()
+      expect work_form(tab) == left
+    }
+  })
+}
+
+test "no tick is lost without a word, whatever has become of its question or the day"
+    with scenarios, test_tabs {
+  set_time_limit(2m)
+  (meanwhile, is_next_day) = (each(Meanwhile.all), each(false, true))
+  play(() => {
+    Cast { id, asha, dev, carol } = busy_cast()
+    tab = dev.open_tab("/projects/{id}/log-work?question=4")
+    tab.type("What did you build?", "Header")
+    tab.type("Hours", "0.5")
+    tab.click("Q1: Red")
+    befall_q4(Cast { id, asha, dev, carol }, meanwhile)
+    if is_next_day { wait(10h) }
+    tab.reload()
+    expect tab.is_visible("Continue here") == (is_next_day or meanwhile is not :nothing)
+    if tab.is_visible("Continue here") { tab.click("Continue here") }
+
+    var expected: List<Text> = ["Header", "0.5", "2027-03-01", "Q1: Red"]
+    if meanwhile is not :withdrawn { expected.push("Q4: Red") }
+    expect work_form(tab) == expected
+    expect tab.has_text(css("form"), "Q4 has been withdrawn") == (meanwhile is :withdrawn)
+  })
+}
+
+test "hours that were saved just before a reload don't come back to be logged again"
+    with scenarios, test_tabs {
+  play(() => {
+    Cast { id, dev, .. } = busy_cast()
+    tab = dev.open_tab("/projects/{id}/log-work?question=4")
+    tab.type("What did you build?", "Header")
+    tab.type("Hours", "0.5")
+    tab.set_network(:lost_reply(1))
+    tab.click("Log the hours")
+    tab.reload()
+    wait(40s)
+    expect work_form(tab) == ["", "", "2027-03-01", "Q4: Red"]
+    expect totals_of(dev, id).at_risk == 15.5
   })
 }
