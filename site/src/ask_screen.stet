@@ -1,14 +1,32 @@
 // The form for a new question.
+import calls
+import drafts
+import editing { Draft }
 import icons { Icon }
 import router
-import ../../share/wording { max_options }
+import ../../share/wording { Line, Options, Remark, Wording, max_options }
 import ../../src/projects
 import ../../src/questions
 import ./layout { Field }
 import ./project_layout { ProjectLayout }
 
+// The mark is on a row's id, so that it stays with its answer when another is removed.
+data OptionRow { key id: Int, text: Line }
+data AskForm { title: Line, context: Remark, rows: List<OptionRow>, marked_id: Int?, reason: Remark }
+
 view AskScreen(project_id: Text) at "/projects/{project_id}/ask" in ProjectLayout {
   live project = await Server.projects.open(project_id)
+  var draft = Draft<AskForm>.blank().preset((edit new) => {
+    for id in 0..2 { new.rows.add().id.set(id) }
+  })
+
+  fn post(filled: AskForm) -> Int {
+    AskForm { title, context, rows, marked_id, reason } = filled
+    guess = rows.find_where(row => row.id == marked_id)
+      else fail calls.invalid("Mark the answer that you'll proceed on.")
+    asked = Wording { title, context, options: rows.map(row => row.text) }
+    await Server.questions.ask(project_id, asked, guess, reason)
+  }
 
   <title>"Ask a question"</title>
   <main class="flow narrow">
@@ -20,74 +38,74 @@ view AskScreen(project_id: Text) at "/projects/{project_id}/ask" in ProjectLayou
     </hgroup>
     <form
       class="card"
+      edits={edit @draft}
+      key={project_id}
       on.submit={
-        number = await Server.questions.ask(project_id, form)
+        number = await post(form)
+        form.reset()
         router.push("/projects/{project_id}/questions/{number}")
       }
     >
-      <Field label="Question" name="title" required autofocus autocomplete="off"/>
+      <drafts.Autosave name="question"/>
+      <Field label="Question" value={edit @draft.title} required autofocus autocomplete="off"/>
       <label>
         "Background (optional)"
-        <textarea name="context" rows="3"></textarea>
+        <textarea value={edit @draft.context} rows="3"></textarea>
       </label>
-      <OptionFields/>
+      <OptionFields draft={edit @draft}/>
       <label>
         "Why that guess? (optional)"
-        <textarea name="reason" rows="2"></textarea>
+        <textarea value={edit @draft.reason} rows="2"></textarea>
       </label>
       <footer>
         <button class="primary">"Post the question"</button>
-        <button type="button" on.click={router.push("/projects/{project_id}")}>"Cancel"</button>
+        <button type="button" on.click={form.reset(); router.push("/projects/{project_id}")}>"Cancel"</button>
       </footer>
     </form>
   </main>
 }
 
-view OptionFields() {
-  // Each row has an id that's never used again, so that its text stays with it when another goes.
-  var rows: List<Int> = [0, 1]
-  var next_id = 2
-
-  fn add_row() {
-    @rows.push(@next_id)
-    @next_id += 1
-  }
+view OptionFields(edit draft: Draft<AskForm>) {
+  // An id mustn't be used again, and a counter would start over at a reload.
+  fn add_row() { @draft.rows.add().id.set(Random.below(1 << 50)) }
 
   <fieldset name="guess" class="option-fields">
     <legend>"Possible answers"</legend>
     <small class="muted">"Mark the one that you'll proceed on."</small>
-    for position, id in @rows key id {
+    for position, row in @draft.rows {
+      id = row.id.value() else panic("a row is given its id when it's added")
       letter = wording.letter(position)
       <div class="option-field">
         <input
           type="radio"
           name="guess"
-          value="{position}"
+          value="{id}"
+          checked={edit @draft.marked_id}
           aria-label="Proceed on {letter}"
           required
         />
         <div>
           <input
-            name="options"
+            value={edit @draft.rows[position].text}
             aria-label="Answer {letter}"
             placeholder="Answer {letter}"
             required
             autocomplete="off"
           />
         </div>
-        if @rows.size > 2 {
+        if @draft.rows.size > 2 {
           <button
             type="button"
             class="ghost icon"
             aria-label="Remove answer {letter}"
-            on.click={@rows.retain(row => row != id)}
+            on.click={_ = @draft.rows.remove(position)}
           >
             <Icon name={icons.x}/>
           </button>
         }
       </div>
     }
-    if @rows.size < max_options {
+    if @draft.rows.size < max_options {
       <button type="button" class="ghost small" on.click={add_row()}>
         <Icon name={icons.plus}/>"Add an answer"
       </button>

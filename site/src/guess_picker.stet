@@ -1,4 +1,5 @@
 // Picks the guesses that some work is built on.
+import editing { Draft }
 import text_search
 import widgets/combobox
 import ../../share/standing { Guess }
@@ -10,9 +11,11 @@ const max_suggestions = 30
 
 // The current guesses have a box each, and the rest are found by typing. A ticked guess stays
 // listed even if it's answered or changed meanwhile, since the work was still built on it.
-pub view GuessPicker(candidates: List<Candidate>, edit ticked: List<Guess>) {
+pub view GuessPicker(candidates: List<Candidate>, edit ticked: Draft<List<Guess>>) {
   var search = ""
-  live listed = candidates.filter(it => it.is_current or @ticked.has(it.basis.guess))
+  live guesses = @ticked.value() else []
+  live withdrawn = @guesses.filter(guess => not candidates.any(it => it.basis.guess == guess))
+  live listed = candidates.filter(it => it.is_current or @guesses.has(it.basis.guess))
   live others = candidates.filter(it => not @listed.has(it)).map(it => it.basis)
   live found = @others.filter(
     basis => text_search.contains("Q{basis.guess.question} {basis.title} {basis.text}", @search)
@@ -20,19 +23,23 @@ pub view GuessPicker(candidates: List<Candidate>, edit ticked: List<Guess>) {
 
   // Work can only be built on one guess for each question.
   fn set_ticked(guess: Guess, is_ticked: Bool) {
-    @ticked.retain(other => other.question != guess.question)
-    if is_ticked { @ticked.push(guess) }
+    var kept = @guesses.filter(other => other.question != guess.question)
+    if is_ticked { kept.push(guess) }
+    @ticked.set(kept)
   }
 
   <fieldset>
     <legend>"Which guesses is it built on?"</legend>
+    for guess in @withdrawn key guess.question {
+      <p class="alert warning">"Q{guess.question} has been withdrawn, so its tick is left out."</p>
+    }
     for candidate in @listed key (candidate.basis.guess.question, candidate.basis.guess.option) {
       guess = candidate.basis.guess
       <label class="candidate">
         <input
           type="checkbox"
           aria-label="Q{guess.question}: {candidate.basis.text}"
-          checked={@ticked.has(guess)}
+          checked={@guesses.has(guess)}
           on.change={set_ticked(guess, checked)}
         />
         <CandidateText basis={candidate.basis} is_current={candidate.is_current}/>

@@ -1,4 +1,6 @@
 // The form that logs hours of work.
+import drafts
+import editing { Draft }
 import locale
 import router
 import widgets/toasts
@@ -11,6 +13,8 @@ import ./guess_picker { GuessPicker }
 import ./layout { Field }
 import ./project_layout { ProjectLayout }
 
+data WorkForm { details: WorkDetails, guesses: List<Guess> }
+
 // With a `question`, the form starts with that one's guess ticked.
 view LogWorkScreen(
   project_id: Text,
@@ -19,18 +23,19 @@ view LogWorkScreen(
   live project = await Server.projects.open(project_id)
   live candidates = await Server.work.candidates(project_id)
   var today = locale.local_date(Clock.now(), @project.settings.team_place.zone)
-  var guesses: List<Guess> = @candidates
+  var first_ticks: List<Guess> = @candidates
     .filter(it => it.is_current and it.basis.guess.question == question)
     .map(it => it.basis.guess)
+  var draft = Draft<WorkForm>.blank().preset((edit new) => {
+    if @today is some(day) { new.details.day.set(day) }
+    new.guesses.set(@first_ticks)
+  })
 
-  action save(details: WorkDetails) {
-    skip if running
-
+  fn save(filled: WorkForm) {
     // A question that has been withdrawn since it was ticked has no box left to untick.
-    ticked = @guesses.filter(guess => @candidates.any(it => it.basis.guess == guess))
-    standing = await Server.work.log(project_id, details, ticked)
-    toasts.show("Logged {hours.text(details.hours)}. {outlook(standing)}")
-    router.push("/projects/{project_id}")
+    ticked = filled.guesses.filter(guess => @candidates.any(it => it.basis.guess == guess))
+    standing = await Server.work.log(project_id, filled.details, ticked)
+    toasts.show("Logged {hours.text(filled.details.hours)}. {outlook(standing)}")
   }
 
   <title>"Log work"</title>
@@ -42,28 +47,39 @@ view LogWorkScreen(
       </p>
     </hgroup>
     if @candidates.is_empty() {
+      <drafts.UnsavedDrafts/>
       <p class="empty">
         "There are no guesses to build on yet."
         <a href="/projects/{project_id}/ask">"Ask a question"</a>
       </p>
     } else {
-      <form class="card" on.submit={save(form)}>
-        <Field label="What did you build?" name="summary" required autofocus autocomplete="off"/>
+      <form
+        class="card"
+        edits={edit @draft}
+        key={project_id}
+        on.submit={
+          await save(form)
+          form.reset()
+          router.push("/projects/{project_id}")
+        }
+      >
+        <drafts.Autosave name="work"/>
+        <Field label="What did you build?" value={edit @draft.details.summary} required autofocus autocomplete="off"/>
         <div class="pair">
           <Field
             label="Hours"
-            name="hours"
+            value={edit @draft.details.hours}
             inputmode="decimal"
             placeholder="Such as 2.5"
             required
             autocomplete="off"
           />
-          <Field label="Day" name="day" type="date" value={@today} required/>
+          <Field label="Day" type="date" value={edit @draft.details.day} required/>
         </div>
-        <GuessPicker candidates={@candidates} ticked={edit @guesses}/>
+        <GuessPicker candidates={@candidates} ticked={edit @draft.guesses}/>
         <footer>
           <button class="primary">"Log the hours"</button>
-          <button type="button" on.click={router.push("/projects/{project_id}")}>"Cancel"</button>
+          <button type="button" on.click={form.reset(); router.push("/projects/{project_id}")}>"Cancel"</button>
         </footer>
       </form>
     }
