@@ -16,16 +16,19 @@ About the sums, for any work and any answers (share/standing.stet and src/tally.
 - The hours that an answer is said to make safe, or to send to rework, are just how the totals then move.
 
 About the figures that the server sends, whatever has been saved (src/logbook_specs.stet, and the claims on the queries):
-- The totals on a project's board and on its card count each of its saved entries once, and nothing else.
+- The totals on a project's board and on its card count each of its saved entries once, and nothing else. Deleted work counts in none of these figures.
 - The board ranks each open question once. There and on a question's own screen, the hours at stake, the hours on each option and the cost of each answer are what all the project's saved work comes to. Each option has its saved text, in its saved place.
 - The Rework screen's two sums add up to the board's rework.
 
 About every change that the server can save (`State.rules` in src/state.stet):
 - Only a project's client answers, in their own name, with one of the options or with words that don't repeat one. What counts as a repeat (src/likeness.stet) is only tested. After the answer, neither the answer nor the guess changes.
-- Only the team asks, guesses and logs work, each in their own name and with the time of the change. No question is reworded, no guess is erased, and no question that has work on it is withdrawn.
+- Only the team asks, guesses and logs work, each in their own name and with the time of the change. No question is reworded, no guess is erased, and no question is withdrawn while it has work that isn't deleted.
 - Work is logged on guesses that were really made, at most one for each question, and stays on them. It keeps a record of the hours that it was first logged with, and is ticked off for no more wrong guesses than it has. A late tick doesn't undo a newer one.
+- No entry of work disappears. One that's deleted records when, and never changes again.
 - Only its author corrects or deletes work. Nobody deletes it or changes its hours once a question that it was waiting on has been answered, even if the server's clock was set back in between.
 - An account gets onto a project only by starting it, as its lead, or by a lead's invitation, and never changes sides there. Only a lead invites, changes someone else's place or changes the settings.
+- An invitation lets nobody in while its sender is disabled, and disabling an account leaves none that it sent.
+- Nobody on a project changes their own place, except a developer who becomes a lead while it has no enabled one.
 
 About someone who isn't on a project, or no longer is (src/privacy.stet):
 - Each call about that project gets one fixed refusal, whatever has been saved and whether or not the project exists. Without an invitation, accepting or declining one gets a fixed reply too.
@@ -38,6 +41,7 @@ The compiler also checks that, apart from the rules, saved questions, work and c
 ## What's only tested
 - The other figures: the Answers screen and the board's latest answers, which work counts as redone, the Work screen's search and order, the counts beside the links, the spreadsheet and the mail. A plain model (src/model.tests) checks the board, the counts, the Work, Rework and Answers screens' queries and the spreadsheet, on generated days of logging, correcting, deleting, ticking off, guessing, withdrawing, answering and restarting.
 - That the morning mail goes at eight in the client's time zone, and is quick to write even with 40,000 open questions.
+- Authors' addresses and sides, which addresses may join, and that a start ends the invitations of accounts that an earlier release disabled.
 - That the page shows what the server sent. Page tests read back the figures.
 - That the server accepts what it should, saves what was sent, and copes with stale screens, races, lost replies and crashes.
 - That nothing else tells an outsider about a project, such as the replies about a project of their own, or a call that's added later. src/access.tests plays scenes with and without the secret, and compares the replies.
@@ -46,6 +50,13 @@ The compiler also checks that, apart from the rules, saved questions, work and c
 Two rules are checked on every change, but aren't proved: the address that an invitation is matched against is the account's own, and only staff set someone else's name.
 
 The app can't tell people from accounts, so a lead could invite a second address of their own as the client. Each answer shows the address that gave it, even after that account has been removed. Each screen reads its project's whole log, which took under 30 ms with 1,000 questions, 40 of them open, and 5,000 entries (test/large_project.py).
+
+## After a reload
+Ask and Log work come back as they were left, until they're saved or canceled. That's tested, and has these limits:
+- The draft is kept only in that browser, for that account. It stays through a sign-out, and goes after six months unopened.
+- If Log work would now start differently, because the day or the guess that it was opened from has changed, the form says that there's a draft, and "Continue here" brings it back.
+- A tick on a question that has been withdrawn can't come back, and the form says so. What's typed in the search for another guess isn't kept.
+- After a reload in the middle of a save, check whether it was saved before sending it again.
 
 ## Finding your way
 - src/ is the server. Start with records.stet and state.stet for the data, access.stet for who may do what, and tally.stet for the sums.
