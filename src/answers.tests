@@ -105,7 +105,7 @@ test "the client is told what each answer will do, and the team then sees just t
   play(() => {
     Cast { id, dev, carol, .. } = busy_cast()
     (tab, team) = (carol.open_tab("/projects/{id}"), dev.open_tab("/projects/{id}"))
-    expect team.count(css(".ranking button")) == 0
+    expect team.texts(css(".ranking button")) == ["dev", "dev", "dev", "dev"]
     expect tab.texts(css(".ranking > li:first-child .effect"))
       == ["No rework · makes 4 h safe", "Sends 14 h to rework", "Sends 14 h to rework"]
     tab.click("Choose A for Q2")
