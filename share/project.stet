@@ -15,8 +15,8 @@ pub table Part | label: Str {
 }
 
 pub table Side | label: Str {
-  team | "Team"
-  client | "Client"
+  team         | "Team"
+  client       | "Client"
 }
 
 pub fn are_on_same_side(one: Part, other: Part) -> Bool {

@@ -26,14 +26,20 @@ export mutation give(
   number = seen.value.number
   var question = viewer.open_question(db, number)
   book = Logbook(db, viewer)
-  seen.check_unchanged(
-    ShownQuestion(db, book, number),
-    message: "The team has changed its guess or its hours since you looked. Look again, and then answer.",
-  )
+  check_as_seen(db, book, seen)
   check_choice(question.wording, choice)
   at = time_of_answer(number, book.work, tx.now)
   question.status = :answered(Answer { choice, note, author_id: user.id, at })
   db.questions.put((project_id, number), Private(project_id, question))
+}
+
+fn check_as_seen(db: State, book: Logbook, seen: Seen<ShownQuestion>) {
+  claim if succeeds { book.questions.has(seen.value.number) }
+
+  seen.check_unchanged(
+    ShownQuestion(db, book, seen.value.number),
+    message: "The team has changed its guess or its hours since you looked. Look again, and then answer.",
+  )
 }
 
 // This is `now`, unless the clock has been set back. An answer that seemed to come before the work

@@ -21,8 +21,8 @@ pub fn play(scene: fn()) {
   )
 }
 
-// A scene runs this as a command while the server is stopped. As earlier releases could, it disables
-// Asha without ending her invitations, and adds an account whose address has an accent.
+// A scene runs this as a command while the server is stopped. As earlier releases could, it
+// disables Asha without ending her invitations, and adds an account whose address has an accent.
 fn earlier_release() -> u8 {
   with saved_state.Store = database.open(state.store_options) {
     password = members.hash_password("a-password", database)

@@ -12,7 +12,14 @@ import ./project_layout { ProjectLayout }
 
 // The mark is on a row's id, so that it stays with its answer when another is removed.
 data OptionRow { key id: Int, text: Line }
-data AskForm { title: Line, context: Remark, rows: List<OptionRow>, marked_id: Int?, reason: Remark }
+
+data AskForm {
+  title: Line,
+  context: Remark,
+  rows: List<OptionRow>,
+  marked_id: Int?,
+  reason: Remark,
+}
 
 view AskScreen(project_id: Text) at "/projects/{project_id}/ask" in ProjectLayout {
   live project = await Server.projects.open(project_id)
@@ -59,7 +66,15 @@ view AskScreen(project_id: Text) at "/projects/{project_id}/ask" in ProjectLayou
       </label>
       <footer>
         <button class="primary">"Post the question"</button>
-        <button type="button" on.click={form.reset(); router.push("/projects/{project_id}")}>"Cancel"</button>
+        <button
+          type="button"
+          on.click={
+            form.reset()
+            router.push("/projects/{project_id}")
+          }
+        >
+          "Cancel"
+        </button>
       </footer>
     </form>
   </main>

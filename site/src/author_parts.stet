@@ -1,4 +1,5 @@
-// How the screens name an author. A name is in a <bdi>, so that it can't reorder the text beside it.
+// How the screens name an author. A name is in a <bdi>, so that it can't reorder the text beside
+// it.
 import ../../src/authors { Author }
 import ../../src/comments { ShownComment }
 

@@ -64,7 +64,13 @@ view LogWorkScreen(
         }
       >
         <drafts.Autosave name="work"/>
-        <Field label="What did you build?" value={edit @draft.details.summary} required autofocus autocomplete="off"/>
+        <Field
+          label="What did you build?"
+          value={edit @draft.details.summary}
+          required
+          autofocus
+          autocomplete="off"
+        />
         <div class="pair">
           <Field
             label="Hours"
@@ -79,7 +85,15 @@ view LogWorkScreen(
         <GuessPicker candidates={@candidates} ticked={edit @draft.guesses}/>
         <footer>
           <button class="primary">"Log the hours"</button>
-          <button type="button" on.click={form.reset(); router.push("/projects/{project_id}")}>"Cancel"</button>
+          <button
+            type="button"
+            on.click={
+              form.reset()
+              router.push("/projects/{project_id}")
+            }
+          >
+            "Cancel"
+          </button>
         </footer>
       </form>
     }

@@ -41,7 +41,9 @@ view ReworkCard(project_id: Text, entry: ShownWork, may_tick: Bool) {
     <div class="row">
       <hgroup>
         <h2>{entry.details.summary}</h2>
-        <p class="byline"><AuthorName author={entry.author}/>" · {locale.date(entry.details.day)}"</p>
+        <p class="byline">
+          <AuthorName author={entry.author}/>" · {locale.date(entry.details.day)}"
+        </p>
       </hgroup>
       <WorkHours entry={entry}/>
       if may_tick {
