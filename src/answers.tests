@@ -125,7 +125,7 @@ test "the client is told what each answer will do, and the team then sees just t
     ) == ["flex-grow: 400;", "flex-grow: 300;", "flex-grow: 800;"]
     team.visit("/projects/{id}/questions/3")
     expect team.texts(css(".answer"))
-      == ["carol (carol@example.com) chose a different answer now Blue We're rebranding."]
+      == ["carol (carol@example.com) chose a different answer just now Blue We're rebranding."]
     expect team.texts(css(".guessed .built")) == ["8 h built on this"]
     expect team.texts(css(".chosen .option-text")) == ["C Blue"]
     team.visit("/")

@@ -1,5 +1,5 @@
 import calls { Edit }
-import test_tabs { BrowserTab, becomes_true, css }
+import test_tabs { BrowserTab, becomes_true, css, wait }
 import server/scenarios
 import ./account
 import ./answers { choose }
@@ -86,5 +86,27 @@ test "wherever the log names an author, a reader can get at their address"
 
     expect sheet_lines(carol, id).map(line => Text(line.cut_last(',').1 else ""))
       == ["Address", "dev@example.com"]
+  })
+}
+
+test "each time reads as just now for its first minute, and then counts the minutes"
+    with scenarios, test_tabs {
+  play(() => {
+    Cast { id, dev, carol, .. } = cast()
+    for title in ["Color?", "Font?"] { _ = ask_about(dev, id, title) }
+    dev.send(Server.comments.add(id, 1, "Go with B"))
+    choose(carol, id, 1, 1)
+    (board, question) = (dev.open_tab("/projects/{id}"), dev.open_tab("/projects/{id}/questions/1"))
+    expect board.texts(css(".ranking .byline")) == ["Q2 · asked by dev just now"]
+
+    var shown = Set<Text>()
+    for _ in 0..70 {
+      times = board.texts(css("time")) + question.texts(css("time"))
+      expect times.size == 6
+      for time in times { shown.add(time) }
+      wait(1s)
+    }
+
+    expect shown == Set.of<Text>(["just now", "1 minute ago"])
   })
 }

@@ -1,11 +1,11 @@
 // What the client has decided, as a table, and as a short list for the project's first screen.
 import locale
 import extra/data_table { DataTable, FilterOption }
-import widgets/relative_time { RelativeTime }
 import ../../share/hours
 import ../../src/decisions { Decision, Outcome }
 import ../../src/projects
 import ./project_layout { ProjectLayout }
+import ./time_ago { TimeAgo }
 
 fn columns() -> List<data_table.Column> {
   outcomes = Outcome.all.map(it => FilterOption { value: it.name, label: it.label })
@@ -84,7 +84,7 @@ pub view LatestAnswers(project_id: Text, latest: List<Decision>) {
             if decision.lost > 0 {
               <span class="lost danger">"{hours.text(decision.lost)} of rework"</span>
             }
-            if decision.answered_at is some(at) { <RelativeTime at={at} is_past={true}/> }
+            if decision.answered_at is some(at) { <TimeAgo at={at}/> }
           </small>
         </div>
       </li>

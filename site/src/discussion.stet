@@ -1,10 +1,10 @@
 // What people have said about a question: the guesses that they made, and their comments.
 import avatar { Avatar }
-import widgets/relative_time { RelativeTime }
 import ../../src/comments { ShownComment }
 import ../../src/shown_questions { ShownGuess }
 import ./author_parts { AuthorName, Signature }
 import ./question_parts { OptionText }
+import ./time_ago { TimeAgo }
 
 pub view GuessHistory(guesses: List<ShownGuess>) {
   <ol class="thread guesses">
@@ -57,7 +57,7 @@ view Post(name: Str, at: Moment, byline: view(), children: view()) {
     <div>
       <p class="byline">
         byline()
-        <RelativeTime at={at} is_past={true}/>
+        <TimeAgo at={at}/>
       </p>
       children()
     </div>

@@ -1,18 +1,18 @@
 // The pieces of a question that several screens show.
-import widgets/relative_time { RelativeTime }
 import ../../share/hours
 import ../../share/standing { Verdict }
 import ../../share/wording
 import ../../src/shown_questions { ShownQuestion }
 import ../../src/tally { Effect }
 import ./author_parts { AuthorName }
+import ./time_ago { TimeAgo }
 
 pub view Byline(question: ShownQuestion) {
   <p class="byline">
     "Q{question.number} · asked by "
     <AuthorName author={question.asker}/>
     " "
-    <RelativeTime at={question.asked_at} is_past={true}/>
+    <TimeAgo at={question.asked_at}/>
   </p>
 }
 

@@ -1,6 +1,5 @@
 // One question, and all that has happened to it.
 import locale
-import widgets/relative_time { RelativeTime }
 import ../../src/board
 import ../../share/hours
 import ../../src/projects
@@ -12,6 +11,7 @@ import ./option_list { OptionList }
 import ./project_layout { ProjectLayout }
 import ./question_parts { Byline }
 import ./team_actions { TeamActions }
+import ./time_ago { TimeAgo }
 import ./work_parts { BasisChips, DeletionTime, StandingBadge, WorkHours, WorkText }
 
 view QuestionScreen(
@@ -70,7 +70,7 @@ view AnswerCard(answer: ShownAnswer) {
       <strong>{answer.author}</strong>
       " ({answer.address})"
       if @is_confirmed { " confirmed the team's guess " } else { " chose a different answer " }
-      <RelativeTime at={answer.at} is_past={true}/>
+      <TimeAgo at={answer.at}/>
     </p>
     <h2>{answer.text}</h2>
     if not answer.note.is_blank() { <p class="written">{answer.note}</p> }
