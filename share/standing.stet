@@ -5,27 +5,23 @@ import ./wording { Line }
 // project, and options from 0 within their question.
 pub data Guess { question: Int, option: Int }
 
-// What the client chose: one of the options, or an answer of their own.
+// What the client chose: one of the options, or words of their own, which then become the next one.
 pub type Choice = option(Int) | other(Line)
 
-// The choice for each question that has been answered, by number.
-pub type Answers = Map<Int, Choice>
+// The option that was chosen for each question that has been answered, by number.
+pub type Answers = Map<Int, Int>
 
-pub table Verdict | label: Str {
-  waiting         | "Waiting"
-  confirmed       | "Confirmed"
-  wrong           | "Wrong"
-}
+pub type Verdict = waiting | confirmed | wrong
 
 pub type Standing = safe | at_risk | rework
 
 pub fn verdict(guess: Guess, answers: Answers) -> Verdict {
   claim (result is :waiting) == not answers.has(guess.question)
-  claim (result is :confirmed) == (answers.get(guess.question) == some(Choice.option(guess.option)))
+  claim (result is :confirmed) == (answers.get(guess.question) == some(guess.option))
 
   match answers.get(guess.question) {
     none => :waiting
-    some(:option(chosen)) if chosen == guess.option => :confirmed
+    some(chosen) if chosen == guess.option => :confirmed
     some(_) => :wrong
   }
 }
@@ -42,7 +38,7 @@ pub fn standing(guesses: [Guess], answers: Answers) -> Standing {
 // Nobody is told that work is safe, or is sent to redo it, only to hear otherwise after a later
 // answer.
 pub proof fn later_answers_undo_nothing(guesses: [Guess], earlier: Answers, later: Answers) {
-  require every question, choice in earlier { later.get(question) == some(choice) }
+  require every question, option in earlier { later.get(question) == some(option) }
   claim standing(guesses, earlier) is :at_risk
     or standing(guesses, later) == standing(guesses, earlier)
 }

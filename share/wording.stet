@@ -14,9 +14,17 @@ pub type Options = List<Line> where 2 <= it.size <= max_options, "Give two to si
 
 pub data Wording { title: Line, context: Remark, options: Options }
 
-// Options are shown as A, B, C and so on.
+// Options are shown as A, B, C and so on. The client can add any number, so AA follows Z.
 pub fn letter(option: Int) -> Text {
-  require 0 <= option < max_options
+  require option >= 0
 
-  "ABCDEF"[option..option + 1]
+  var letters = "", rest = option
+  while rest >= 0 {
+    letters = "{"ABCDEFGHIJKLMNOPQRSTUVWXYZ"[rest % 26..rest % 26 + 1]}{letters}"
+    rest = rest / 26 - 1
+  }
+
+  letters
 }
+
+expect [0, 6, 25, 26, 27, 701, 702].map(letter) == ["A", "G", "Z", "AA", "AB", "ZZ", "AAA"]

@@ -1,7 +1,7 @@
 // A project's log, read once for a query. logbook_specs.stet defines what its claims say.
 part logbook_specs
 
-import ../share/standing { Answers, Choice, Guess, Standing, Verdict, standing, verdict }
+import ../share/standing { Answers, Guess, Standing, Verdict, standing, verdict }
 import ./access { Viewer }
 import ./records { Question, Work }
 import ./state { State }
@@ -41,15 +41,14 @@ pub fn answers_in(questions: Map<Int, Question>) -> Answers {
       answers.get(other) == if _rest.has(other) { none } else { choice_in(questions, other) }
     }
 
-    if question.status is :answered(answer) { answers[number] = answer.choice }
+    if question.chosen().last() is some(option) { answers[number] = option }
   }
 
   answers
 }
 
-spec fn choice_in(questions: Map<Int, Question>, number: Int) -> Choice? {
-  :answered(answer) = (try questions.get(number)).status else return none
-  answer.choice
+spec fn choice_in(questions: Map<Int, Question>, number: Int) -> Int? {
+  (try questions.get(number)).chosen().last()
 }
 
 pub fn Logbook.totals(self) -> Totals {
@@ -108,14 +107,14 @@ pub fn Logbook.efforts_on(self, number: Int) -> List<Effort> {
       == @hours(work => work.guesses.has(guess))
   }
 
-  claim every choice: Choice {
+  claim every option: Int {
     every wanted: Standing {
       wanted is :at_risk
-        or tally.hours_sent_to(wanted, number, choice, result, @answers)
-          == @hours_sent_to(wanted, number, choice)
+        or tally.hours_sent_to(wanted, number, option, result, @answers)
+          == @hours_sent_to(wanted, number, option)
     }
   } by {
-    only_its_own_work_moves(self, wanted, number, choice)
+    only_its_own_work_moves(self, wanted, number, option)
   }
 
   @efforts.filter(effort => effort.guesses.any(guess => guess.question == number))
@@ -137,8 +136,8 @@ pub fn Logbook.basis(self, guess: Guess) -> Basis {
   Basis {
     guess,
     title: question.wording.title,
-    text: question.wording.options[guess.option],
-    answer: question.answer().map(answer => question.text_of(answer.choice)),
+    text: question.text_of(guess.option),
+    answer: @answers.get(guess.question).map(option => question.text_of(option)),
     verdict: verdict(guess, @answers),
     is_withdrawn: question.status is :withdrawn,
   }

@@ -5,6 +5,7 @@ import calls { Edit, Seen }
 import extra/data_table { Query }
 import server/scenarios { TestClient, kill, start, wait }
 import ../share/hours { DayHours }
+import ../share/standing { Choice }
 import ../share/work_details { WorkDetails }
 import ./answers { as_shown }
 import ./decisions { Outcome }

@@ -44,29 +44,29 @@ pub spec fn Logbook.has_ranking(self, stakes: [Stake]) -> Bool {
     })
 }
 
-pub spec fn Logbook.hours_sent_to(self, wanted: Standing, number: Int, choice: Choice) -> Int {
-  @hours(work => tally.is_sent_to(wanted, number, choice, work.guesses, @answers))
+pub spec fn Logbook.hours_sent_to(self, wanted: Standing, number: Int, option: Int) -> Int {
+  @hours(work => tally.is_sent_to(wanted, number, option, work.guesses, @answers))
 }
 
-pub spec fn Logbook.has_effect(self, number: Int, choice: Choice, effect: Effect) -> Bool {
-  effect.to_safe.units == @hours_sent_to(:safe, number, choice)
-    and effect.to_rework.units == @hours_sent_to(:rework, number, choice)
+pub spec fn Logbook.has_effect(self, number: Int, option: Int, effect: Effect) -> Bool {
+  effect.to_safe.units == @hours_sent_to(:safe, number, option)
+    and effect.to_rework.units == @hours_sent_to(:rework, number, option)
 }
 
 // An answer moves no work that isn't built on its question.
-proof fn only_its_own_work_moves(book: Logbook, wanted: Standing, number: Int, choice: Choice) {
+proof fn only_its_own_work_moves(book: Logbook, wanted: Standing, number: Int, option: Int) {
   spec own = book.efforts.filter(effort => effort.guesses.any(guess => guess.question == number))
   claim wanted is :at_risk
-    or tally.hours_sent_to(wanted, number, choice, own, book.answers)
-      == book.hours_sent_to(wanted, number, choice)
+    or tally.hours_sent_to(wanted, number, option, own, book.answers)
+      == book.hours_sent_to(wanted, number, option)
 
   prove every effort in book.efforts {
     effort.guesses.any(guess => guess.question == number)
-      or tally.standing_if(number, choice, effort.guesses, book.answers)
+      or tally.standing_if(number, option, effort.guesses, book.answers)
         == standing(effort.guesses, book.answers)
   }
 
   prove wanted is :at_risk
-    or tally.hours_sent_to(wanted, number, choice, own, book.answers)
-      == tally.hours_sent_to(wanted, number, choice, book.efforts, book.answers)
+    or tally.hours_sent_to(wanted, number, option, own, book.answers)
+      == tally.hours_sent_to(wanted, number, option, book.efforts, book.answers)
 }

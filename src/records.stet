@@ -1,7 +1,7 @@
 // The rows of a project's log. State keeps each of them private to its project.
 import ../share/hours { DayHours }
 import ../share/standing { Choice, Guess }
-import ../share/wording { Message, Remark, Wording }
+import ../share/wording { Line, Message, Remark, Wording }
 import ../share/work_details { WorkDetails }
 
 // The option that someone picked for the team to proceed on.
@@ -28,18 +28,46 @@ pub fn Question.answer(self) -> Answer? {
   if @status is :answered(answer) { answer } else { none }
 }
 
-pub fn Question.text_of(self, choice: Choice) -> Text {
-  match choice {
-    :option(option) => @wording.options[option]
-    :other(text) => text
-  }
+// Every answer that has been given, oldest first.
+pub fn Question.answers(self) -> List<Answer> {
+  if @status is :answered(answer) { [answer] } else { [] }
 }
 
-// Whether the team has proceeded on this option, now or earlier.
-pub fn Question.was_guessed(self, option: Int) -> Bool {
-  claim result == (any pick in @guesses() { pick.option == option })
+// The team's possible answers, and then those that the client gave in their own words.
+pub fn Question.options(self) -> List<Line> {
+  @wording.options + @answers().filter_map(answer => {
+    if answer.choice is :other(words) { some(words) } else { none }
+  })
+}
 
-  @guess.option == option or @earlier_guesses.any(pick => pick.option == option)
+pub fn Question.text_of(self, option: Int) -> Text {
+  if option < @wording.options.size { @wording.options[option] } else { @options()[option] }
+}
+
+// The option that each of `answers` chose, as a position in `options`.
+pub fn Question.chosen(self) -> List<Int> {
+  var chosen = List<Int>(), next_free: Int = @wording.options.size
+  for answer in @answers() {
+    match answer.choice {
+      :option(option) => chosen.push(option)
+      :other(_) => {
+        chosen.push(next_free)
+        next_free += 1
+      }
+    }
+  }
+
+  chosen
+}
+
+// Whether work may be built on this option.
+pub fn Question.was_guessed_or_chosen(self, option: Int) -> Bool {
+  // The rules and the code both call this, so only this claim would notice a mistake in it.
+  claim result == ((any pick in @guesses() { pick.option == option }) or @chosen().has(option))
+
+  @guess.option == option
+    or @earlier_guesses.any(pick => pick.option == option)
+    or @chosen().has(option)
 }
 
 // Work names the option that each of its guesses had, and not just the question, so it stays on

@@ -13,10 +13,10 @@ pub data ShownGuess { option: Int, text: Text, reason: Text, author: Author, at:
 // `built` is all the hours that were built on this option. `effect` is what choosing it would do.
 pub data ShownOption { key position: Int, text: Text, built: Hours, effect: Effect }
 
-// `option` is none for an answer in the client's own words. `verdict` is on the team's last guess.
-// Anyone can take any name, so only `address` shows who really answered.
+// `verdict` is on the team's last guess. Anyone can take any name, so only `address` shows who
+// really answered.
 pub data ShownAnswer {
-  option: Int?,
+  option: Int,
   text: Text,
   note: Text,
   author: Text,
@@ -43,12 +43,12 @@ pub data ShownQuestion {
 pub spec fn ShownQuestion.agrees_with(self, book: Logbook) -> Bool {
   @has_wording_from(book)
     and @at_stake.units == book.hours_at_stake(@number)
-    and book.has_effect(@number, :other("Any"), @effect_of_own_words)
+    and book.has_effect(@number, @options.size, @effect_of_own_words)
     and (every position, option in @options {
       guess = Guess { question: @number, option: position }
       option.position == position
         and option.built.units == book.hours(work => work.guesses.has(guess))
-        and book.has_effect(@number, :option(position), option.effect)
+        and book.has_effect(@number, position, option.effect)
     })
 }
 
@@ -57,8 +57,8 @@ spec fn ShownQuestion.has_wording_from(self, book: Logbook) -> Bool {
   saved = book.questions.get(@number) else return false
   @title == saved.wording.title
     and @guess.option == saved.guess.option
-    and @options.size == saved.wording.options.size
-    and (every position, option in @options { option.text == saved.wording.options[position] })
+    and @options.size == saved.options().size
+    and (every position, option in @options { option.text == saved.options()[position] })
 }
 
 pub fn ShownQuestion.new(db: State, book: Logbook, number: Int) -> ShownQuestion {
@@ -66,13 +66,14 @@ pub fn ShownQuestion.new(db: State, book: Logbook, number: Int) -> ShownQuestion
 
   question = book.question(number)
   efforts = book.efforts_on(number)
-  options = List.filled_by(question.wording.options.size, position => {
+  texts = question.options()
+  options = List.filled_by(texts.size, position => {
     guess = Guess { question: number, option: position }
     ShownOption {
       position,
-      text: question.wording.options[position],
+      text: texts[position],
       built: efforts.filter(effort => effort.guesses.has(guess)).sum(effort => Hours(effort.hours)),
-      effect: tally.effect_of_choosing(number, :option(position), efforts, book.answers),
+      effect: tally.effect_of_choosing(number, position, efforts, book.answers),
     }
   })
 
@@ -85,7 +86,7 @@ pub fn ShownQuestion.new(db: State, book: Logbook, number: Int) -> ShownQuestion
     options,
     guess: ShownGuess(db, question, question.guess),
     at_stake: tally.hours_at_stake(number, efforts, book.answers),
-    effect_of_own_words: tally.effect_of_choosing(number, :other("Any"), efforts, book.answers),
+    effect_of_own_words: tally.effect_of_choosing(number, texts.size, efforts, book.answers),
     is_open: question.status is :open,
     answer: question.answer().map(answer => ShownAnswer(db, book, number, answer)),
   }
@@ -103,9 +104,10 @@ pub fn ShownGuess.new(db: State, question: Question, pick: Pick) -> ShownGuess {
 
 pub fn ShownAnswer.new(db: State, book: Logbook, number: Int, answer: Answer) -> ShownAnswer {
   question = book.question(number)
+  option = book.answers.get(number) else panic("it has been answered")
   ShownAnswer {
-    option: if answer.choice is :option(option) { option } else { none },
-    text: question.text_of(answer.choice),
+    option,
+    text: question.text_of(option),
     note: answer.note,
     author: account.name_of(db, answer.author_id),
     address: db.address_of(answer.author_id),

@@ -273,7 +273,7 @@ pub State is saved_state.Stored {
     proved require kept_authors
 
     kept_bases = tx.keeps_rule(
-      "work is built on guesses that were really made, and stays on them",
+      "work is built on guesses and answers that were really given, and stays on them",
       work_rules.work_stays_on_its_guesses(before, after),
     )
     proved require kept_bases

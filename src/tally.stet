@@ -1,7 +1,7 @@
 // Adds up the hours that have been logged. These are pure functions of the work and the answers, so
 // no total is saved, and none can go out of date.
 import ../share/hours { DayHours, Hours }
-import ../share/standing { Answers, Choice, Guess, Standing, Verdict, standing, verdict }
+import ../share/standing { Answers, Guess, Standing, Verdict, standing, verdict }
 
 // All that the sums need to know about one entry of work.
 pub data Effort { hours: DayHours, guesses: List<Guess> }
@@ -103,28 +103,28 @@ pub data Effect { to_safe: Hours = 0, to_rework: Hours = 0 }
 
 pub fn effect_of_choosing(
   question: Int,
-  choice: Choice,
+  option: Int,
   efforts: [Effort],
   answers: Answers,
 ) -> Effect {
   // What the client is told beforehand is just how the project's totals then move.
   claim answers.has(question)
-    or is_the_change(result, efforts, answers, with_answer(answers, question, choice))
-  claim result.to_safe.units == hours_sent_to(:safe, question, choice, efforts, answers)
-  claim result.to_rework.units == hours_sent_to(:rework, question, choice, efforts, answers)
+    or is_the_change(result, efforts, answers, with_answer(answers, question, option))
+  claim result.to_safe.units == hours_sent_to(:safe, question, option, efforts, answers)
+  claim result.to_rework.units == hours_sent_to(:rework, question, option, efforts, answers)
 
-  after = with_answer(answers, question, choice)
+  after = with_answer(answers, question, option)
   prove every guesses: List<Guess> {
-    standing(guesses, after) == standing_if(question, choice, guesses, answers)
+    standing(guesses, after) == standing_if(question, option, guesses, answers)
   }
 
   var moved = Effect {}
   for done, effort in efforts {
     invariant answers.has(question) or is_the_change(moved, efforts[..done], answers, after)
     invariant moved.to_safe.units
-      == hours_sent_to(:safe, question, choice, efforts[..done], answers)
+      == hours_sent_to(:safe, question, option, efforts[..done], answers)
     invariant moved.to_rework.units
-      == hours_sent_to(:rework, question, choice, efforts[..done], answers)
+      == hours_sent_to(:rework, question, option, efforts[..done], answers)
 
     if standing(effort.guesses, answers) is not :at_risk { continue }
     match standing(effort.guesses, after) {
@@ -140,46 +140,46 @@ pub fn effect_of_choosing(
 // How work would stand if this were the question's answer.
 pub spec fn standing_if(
   question: Int,
-  choice: Choice,
+  option: Int,
   guesses: [Guess],
   answers: Answers,
 ) -> Standing {
-  if any guess in guesses { verdict_if(question, choice, guess, answers) is :wrong } {
+  if any guess in guesses { verdict_if(question, option, guess, answers) is :wrong } {
     return :rework
   }
 
-  if any guess in guesses { verdict_if(question, choice, guess, answers) is :waiting } {
+  if any guess in guesses { verdict_if(question, option, guess, answers) is :waiting } {
     :at_risk
   } else {
     :safe
   }
 }
 
-spec fn verdict_if(question: Int, choice: Choice, guess: Guess, answers: Answers) -> Verdict {
+spec fn verdict_if(question: Int, option: Int, guess: Guess, answers: Answers) -> Verdict {
   if guess.question != question { return verdict(guess, answers) }
-  if choice == :option(guess.option) { :confirmed } else { :wrong }
+  if option == guess.option { :confirmed } else { :wrong }
 }
 
 // Whether this answer would move work that's at risk to `wanted`.
 pub spec fn is_sent_to(
   wanted: Standing,
   question: Int,
-  choice: Choice,
+  option: Int,
   guesses: [Guess],
   answers: Answers,
 ) -> Bool {
   standing(guesses, answers) is :at_risk
-    and standing_if(question, choice, guesses, answers) == wanted
+    and standing_if(question, option, guesses, answers) == wanted
 }
 
 pub spec fn hours_sent_to(
   wanted: Standing,
   question: Int,
-  choice: Choice,
+  option: Int,
   efforts: [Effort],
   answers: Answers,
 ) -> Int {
-  efforts.sum(it => if is_sent_to(wanted, question, choice, it.guesses, answers) {
+  efforts.sum(it => if is_sent_to(wanted, question, option, it.guesses, answers) {
     it.hours.units
   } else {
     0
@@ -193,12 +193,12 @@ spec fn is_the_change(effect: Effect, efforts: [Effort], before: Answers, after:
       == hours_that_are(:rework, efforts, before) + effect.to_rework.units
 }
 
-fn with_answer(take answers: Answers, question: Int, choice: Choice) -> Answers {
-  claim result.get(question) == some(choice)
+fn with_answer(take answers: Answers, question: Int, option: Int) -> Answers {
+  claim result.get(question) == some(option)
   claim every other: Int {
     other == question or result.get(other) == (old answers).get(other)
   }
 
-  answers[question] = choice
+  answers[question] = option
   answers
 }

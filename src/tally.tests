@@ -3,7 +3,7 @@ fn effort(hours: DayHours, guesses: [(Int, Int)]) -> Effort {
 }
 
 fn chosen(options: [(Int, Int)]) -> Answers {
-  Map.of(options, ((question, option)) => (question, Choice.option(option)))
+  Map.of(options, ((question, option)) => (question, option))
 }
 
 // The hours are powers of two, so each sum shows just which entries it counted.
@@ -39,12 +39,10 @@ test "ties go to the older question, and nothing logged is nothing at stake" {
 }
 
 test "each choice has its own cost, and the client's own answer costs all that's at stake" {
-  expect effect_of_choosing(1, :option(0), sample(), chosen([]))
-    == Effect { to_safe: 1, to_rework: 4 }
-  expect effect_of_choosing(1, :option(1), sample(), chosen([]))
-    == Effect { to_safe: 4, to_rework: 3 }
-  expect effect_of_choosing(1, :other("No"), sample(), chosen([])) == Effect { to_rework: 7 }
-  expect effect_of_choosing(1, :other("No"), sample(), chosen([(2, 1)])) == Effect { to_rework: 5 }
+  expect effect_of_choosing(1, 0, sample(), chosen([])) == Effect { to_safe: 1, to_rework: 4 }
+  expect effect_of_choosing(1, 1, sample(), chosen([])) == Effect { to_safe: 4, to_rework: 3 }
+  expect effect_of_choosing(1, 2, sample(), chosen([])) == Effect { to_rework: 7 }
+  expect effect_of_choosing(1, 2, sample(), chosen([(2, 1)])) == Effect { to_rework: 5 }
 }
 
 test "ranking takes time in step with the log, and not with its questions times its guesses" {

@@ -14,14 +14,14 @@ import ./work_rules { are_on_different_questions, was_made }
 // `is_current` marks the guess that the team is proceeding on while it waits for an answer.
 pub data Candidate { basis: Basis, is_current: Bool }
 
-// Every guess that work can be logged against, with the newest question first.
+// Every guess and answer that work can be logged against, with the newest question first.
 export query candidates(user: User, db: State, project_id: Text) -> List<Candidate> {
   book = Logbook(db, access.viewer(db, user, project_id, :build))
   var found = List<Candidate>()
   for number, question in book.questions {
     if question.status is :withdrawn { continue }
-    for option in 0..question.wording.options.size {
-      if not question.was_guessed(option) { continue }
+    for option in 0..question.options().size {
+      if not question.was_guessed_or_chosen(option) { continue }
       is_current = question.status is :open and option == question.guess.option
       found.push(Candidate { basis: book.basis(Guess { question: number, option }), is_current })
     }
@@ -108,18 +108,22 @@ fn check_guesses(db: State, viewer: Viewer, guesses: [Guess]) {
   }
 
   if guesses.is_empty() {
-    fail calls.invalid("Tick at least one guess that this work is built on.")
+    fail calls.invalid("Tick at least one guess or answer that this work is built on.")
   }
 
   if not are_on_different_questions(guesses) {
-    fail calls.invalid("Tick only one guess for each question. Log the rest as another entry.")
+    fail calls.invalid(
+      "Tick only one guess or answer for each question. Log the rest as another entry."
+    )
   }
 
   for guess in guesses {
     question = viewer.question(db, guess.question)
     if question.status is :withdrawn { fail calls.invalid("Q{guess.question} has been withdrawn.") }
-    if not question.was_guessed(guess.option) {
-      fail calls.invalid("The team never proceeded on that answer to Q{guess.question}.")
+    if not question.was_guessed_or_chosen(guess.option) {
+      fail calls.invalid(
+        "The team never proceeded on that answer to Q{guess.question}, and the client never gave it."
+      )
     }
   }
 }

@@ -5,6 +5,7 @@ import time
 import extra/data_table { Query }
 import server/scenarios { TestClient, move_clock, wait }
 import ../share/hours { DayHours }
+import ../share/standing { Choice }
 import ./answers { as_shown, choose, totals_of }
 import ./board { busy_cast, figures }
 import ./invitations { Cast, cast }
@@ -231,7 +232,7 @@ test "a developer's mistakes are explained, and the hours are then logged once"
     expect tab.is_visible("Enter the hours for one day, such as 2.5, up to 24.")
     tab.type("Hours", "2.5")
     tab.click("Log the hours")
-    expect tab.is_visible("Tick at least one guess that this work is built on.")
+    expect tab.is_visible("Tick at least one guess or answer that this work is built on.")
 
     tab.click("Q1: Red")
     tab.click("Q4: Red")
@@ -315,11 +316,37 @@ test "an answered guess is found by typing" with scenarios, test_tabs {
     tab = dev.open_tab("/projects/{id}/log-work")
     tab.type("What did you build?", "Header")
     tab.type("Hours", "3")
-    tab.type("Find another guess", "logo")
+    tab.type("Find another guess or answer", "logo")
     tab.click(role(:option))
     expect tab.is_checked("Q3: Red")
     tab.click("Log the hours")
     expect figures(tab) == ["3 h", "15 h", "0 h"]
+  })
+}
+
+test "work is built on an answer that the team never guessed, even in the client's own words"
+    with scenarios, test_tabs {
+  (choice, letter, text) =
+    each((Choice.option(1), "B", "Green"), (Choice.other("Pink"), "D", "Pink"))
+  play(() => {
+    Cast { id, dev, carol, .. } = busy_cast()
+    carol.send(Server.answers.give(id, as_shown(carol, id, 4), choice, ""))
+    tab = dev.open_tab("/projects/{id}/log-work")
+    tab.type("What did you build?", "Header")
+    tab.type("Hours", "3")
+    tab.type("Find another guess or answer", "icon")
+    expect tab.texts(role(:option))
+      == ["Q4 · Icon? A Red Wrong", "Q4 · Icon? {letter} {text} Latest answer"]
+    tab.click(css("[role=option]:last-child"))
+    tab.click("Log the hours")
+    expect figures(tab) == ["3 h", "15 h", "0 h"]
+    tab.visit("/projects/{id}/questions/4")
+    expect tab.texts(css(".basis")) == ["Q4·{letter} confirmed"]
+    expect tab.texts(css(".chosen .option-text")) == ["{letter} {text}"]
+    for option in [2, 4] {
+      expect dev.send(Server.work.log(id, details_of(1), [Guess { question: 4, option }])) fails e
+        and e.message.contains("the client never gave it")
+    }
   })
 }
 
@@ -384,7 +411,7 @@ test "whatever was done to Log work, a reload leaves it as it was" (
         :find_answered => if tab.is_visible("Q4: Red") {
           tab.click("Q4: Red")
         } else {
-          tab.type("Find another guess", "icon")
+          tab.type("Find another guess or answer", "icon")
           tab.click(role(:option))
         }
       }

@@ -152,12 +152,13 @@ fn has_same_origin(was: Work, work: Work) -> Bool {
 pub fn was_made(db: State, project_id: Str, guess: Guess) -> Bool {
   question_of(db, project_id, guess) is some(question)
     and question.status is not :withdrawn
-    and question.was_guessed(guess.option)
+    and question.was_guessed_or_chosen(guess.option)
 }
 
 pub fn was_wrong(db: State, project_id: Str, guess: Guess) -> Bool {
-  question_of(db, project_id, guess)?.status is some(:answered(answer))
-    and answer.choice != :option(guess.option)
+  question_of(db, project_id, guess) is some(question)
+    and question.chosen().last() is some(option)
+    and option != guess.option
 }
 
 fn question_of(db: State, project_id: Str, guess: Guess) -> Question? {

@@ -52,7 +52,9 @@ test "nobody logs, corrects or deletes work in someone else's name" {
   expect not may_change("lead", work, work_by("lead"))
 }
 
-test "work is built on guesses that were really made, and stays on them" {
+test "work is built on guesses and answers that were really given, and stays on them" {
+  expect may_change("dev", none, work_by("dev", question: 5, option: each(0, 1)))
+  expect not may_change("dev", none, work_by("dev", question: 5, option: each(2, 3)))
   expect not may_change("dev", none, work_by("dev", option: 1))
   expect not may_change("dev", none, work_by("dev", question: each(3, 9)))
   expect not may_change("dev", work_by("dev"), work_by("dev", question: 2))

@@ -1,11 +1,11 @@
-// Picks the guesses that some work is built on.
+// Picks the guesses and answers that some work is built on.
 import editing { Draft }
 import text_search
 import widgets/combobox
 import ../../share/standing { Guess }
 import ../../src/logbook { Basis }
 import ../../src/work { Candidate }
-import ./question_parts { OptionText, VerdictBadge }
+import ./question_parts { OptionText }
 
 const max_suggestions = 30
 
@@ -29,7 +29,7 @@ pub view GuessPicker(candidates: List<Candidate>, edit ticked: Draft<List<Guess>
   }
 
   <fieldset>
-    <legend>"Which guesses is it built on?"</legend>
+    <legend>"Which guesses or answers is it built on?"</legend>
     for guess in @withdrawn key guess.question {
       <p class="alert warning">"Q{guess.question} has been withdrawn, so its tick is left out."</p>
     }
@@ -47,8 +47,8 @@ pub view GuessPicker(candidates: List<Candidate>, edit ticked: Draft<List<Guess>
     }
     if not @others.is_empty() {
       <combobox.Combobox
-        aria-label="Find another guess"
-        placeholder="Find an earlier or answered guess"
+        aria-label="Find another guess or answer"
+        placeholder="Find a client's answer or an earlier guess"
         mode={:auto_highlight}
         text={@search}
         options={@found[..min(@found.size, max_suggestions)]}
@@ -69,8 +69,10 @@ view CandidateText(basis: Basis, is_current: Bool) {
     <small>"Q{basis.guess.question} · {basis.title}"</small>
     <span>
       <OptionText option={basis.guess.option} text={basis.text}/>
-      if basis.verdict is not :waiting {
-        <VerdictBadge verdict={basis.verdict}/>
+      if basis.verdict is :confirmed {
+        <span class="badge success">"Latest answer"</span>
+      } else if basis.verdict is :wrong {
+        <span class="badge danger">"Wrong"</span>
       } else if not is_current {
         <span class="badge">"Earlier guess"</span>
       }

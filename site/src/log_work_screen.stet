@@ -43,7 +43,7 @@ view LogWorkScreen(
     <hgroup>
       <h1>"Log work"</h1>
       <p>
-        "It's safe once all its guesses are confirmed, and needs rework as soon as one is wrong."
+        "Build on the team's guesses or the client's answers. It's safe while the latest answers confirm them all, and needs rework as soon as one is wrong."
       </p>
     </hgroup>
     if @candidates.is_empty() {
@@ -101,7 +101,7 @@ view LogWorkScreen(
 }
 
 table outlook(standing: Standing) -> Str {
-  :safe    => "It's safe, since the client has confirmed its guesses."
+  :safe    => "It's safe, since it's built on the client's latest answers."
   :at_risk => "It's at risk until the client answers."
   :rework  => "It needs rework, since the client has chosen a different answer."
 }

@@ -1,6 +1,5 @@
 // The pieces of a question that several screens show.
 import ../../share/hours
-import ../../share/standing { Verdict }
 import ../../share/wording
 import ../../src/shown_questions { ShownQuestion }
 import ../../src/tally { Effect }
@@ -34,14 +33,4 @@ pub view EffectText(effect: Effect) {
       <span class="success">"makes {hours.text(effect.to_safe)} safe"</span>
     }
   </span>
-}
-
-pub view VerdictBadge(verdict: Verdict) {
-  tone: Literal = match verdict {
-    :waiting => "warning"
-    :confirmed => "success"
-    :wrong => "danger"
-  }
-
-  <span class="badge {tone}">{verdict.label}</span>
 }

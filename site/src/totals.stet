@@ -8,7 +8,7 @@ pub view TotalsPanel(totals: Totals) {
       <div class="safe">
         <dt>"Safe"</dt>
         <dd class="figure">{hours.text(totals.safe)}</dd>
-        <dd class="wide-only">"Every guess was confirmed"</dd>
+        <dd class="wide-only">"Built on the latest answers"</dd>
       </div>
       <div class="at-risk">
         <dt>"Still at risk"</dt>
