@@ -8,7 +8,7 @@ pub data Guess { question: Int, option: Int }
 // What the client chose: one of the options, or words of their own, which then become the next one.
 pub type Choice = option(Int) | other(Line)
 
-// The option that was chosen for each question that has been answered, by number.
+// The latest answer to each question that has one, as an option, by number.
 pub type Answers = Map<Int, Int>
 
 pub type Verdict = waiting | confirmed | wrong
@@ -35,8 +35,8 @@ pub fn standing(guesses: [Guess], answers: Answers) -> Standing {
   if guesses.any(guess => verdict(guess, answers) is :waiting) { :at_risk } else { :safe }
 }
 
-// Nobody is told that work is safe, or is sent to redo it, only to hear otherwise after a later
-// answer.
+// Unless an answer is changed, nobody is told that work is safe, or is sent to redo it, only to
+// hear otherwise after a later answer.
 pub proof fn later_answers_undo_nothing(guesses: [Guess], earlier: Answers, later: Answers) {
   require every question, option in earlier { later.get(question) == some(option) }
   claim standing(guesses, earlier) is :at_risk

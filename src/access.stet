@@ -137,12 +137,21 @@ pub fn Viewer.question(self, db: State, number: Int) -> Question {
   @inside(stored)
 }
 
-// A question that can still be changed.
+// A question that's waiting for its first answer.
 pub fn Viewer.open_question(self, db: State, number: Int) -> Question {
   question = @question(db, number)
   match question.status {
     :open => question
-    :answered(_) => fail calls.invalid("Q{number} has already been answered, and that's final.")
+    :answered(_) => fail calls.invalid("Q{number} has already been answered.")
+    :withdrawn => fail calls.invalid("Q{number} has been withdrawn.")
+  }
+}
+
+pub fn Viewer.answered_question(self, db: State, number: Int) -> Question {
+  question = @question(db, number)
+  match question.status {
+    :open => fail calls.invalid("Q{number} hasn't been answered yet.")
+    :answered(_) => question
     :withdrawn => fail calls.invalid("Q{number} has been withdrawn.")
   }
 }
@@ -204,7 +213,7 @@ pub fn Viewer.own_work(self, db: State, id: Str) -> Work {
   work
 }
 
-// Whether the client has answered a question that this work was waiting on.
+// Whether the client has given or changed an answer to one of its questions since it was logged.
 pub fn Viewer.is_on_record(self, db: State, work: Work) -> Bool {
   work.guesses.any(guess => {
     stored = db.questions.get((@project_id, guess.question)) else return false

@@ -5,7 +5,7 @@ import server/scenarios { TestClient, anonymous }
 import server/two_worlds
 import ../share/project { Settings }
 import ./account { joined, signed_in }
-import ./answers { choose }
+import ./answers { change_to, choose }
 import ./comments
 import ./invitations { Cast, accept_first, cast, invite, seated }
 import ./main { play }
@@ -53,6 +53,7 @@ test "nobody outside a project can tell what happens in it, not even an admin or
     _ = worlds.secretly(owner: asha, outsiders: outsiders, () => {
       log_on(asha, id, 3, [ask_about(asha, id, "Merger date?")])
       choose(carol, id, 1, 1)
+      change_to(carol, id, 1, :other("Gold"))
       asha.post_call(Server.comments.add(id, 2, "Keep this quiet."))
     })
 
@@ -164,6 +165,7 @@ fn fill_log(lead: TestClient, client: TestClient, id: Str, name: Str) {
   lead.send(guessing(lead, id, 1, 2))
   choose(client, id, 1, 1)
   lead.send(Server.rework.set_redone(newest_entry(lead, id).id, id, 1))
+  change_to(client, id, 1, :other("Like {name}"))
   lead.send(Server.questions.withdraw(id, ask_about(lead, id, "Is {name} needed?")))
   log_on(lead, id, 3, [ask_about(lead, id, "What size is {name}?")])
   log_on(lead, id, 4, [3])

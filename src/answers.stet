@@ -1,18 +1,18 @@
-// The client's answer to a question.
+// The client's answer to a question, and their changes to it.
 import calls { Seen }
 import server/backend { Tx, User }
 import server/private_rows { Private }
 import ../share/standing { Choice }
-import ../share/wording { Remark, Wording }
+import ../share/wording { Remark }
 import ./access
 import ./likeness
 import ./logbook { Logbook }
-import ./questions
-import ./records { Answer, Work }
+import ./records { Answer, Question, Work }
 import ./shown_questions { ShownQuestion }
 import ./state { State }
+import ./tally { Effect }
 
-// An answer is final, so it's refused if the guess or the hours aren't those that the client saw.
+// It's refused if the guess or the hours aren't those that the client saw.
 export mutation give(
   user: User,
   edit db: State,
@@ -27,9 +27,42 @@ export mutation give(
   var question = viewer.open_question(db, number)
   book = Logbook(db, viewer)
   check_as_seen(db, book, seen)
-  check_choice(question.wording, choice)
+  check_choice(question, choice)
   at = time_of_answer(number, book.work, tx.now)
   question.status = :answered(Answer { choice, note, author_id: user.id, at })
+  db.questions.put((project_id, number), Private(project_id, question))
+}
+
+// What the client saw before a change. The count also tells an answer that was changed back.
+pub data ChangePreview { number: Int, answer_count: Int, effect: Effect }
+
+export mutation change(
+  user: User,
+  edit db: State,
+  edit tx: Tx,
+  project_id: Text,
+  seen: Seen<ChangePreview>,
+  choice: Choice,
+  reason: Remark,
+) {
+  viewer = access.viewer(db, user, project_id, :answer)
+  number = seen.value.number
+  was = viewer.answered_question(db, number)
+  book = Logbook(db, viewer)
+  effect = book.effect_of_choosing(number, was.option_for(choice))
+  seen.check_unchanged(
+    ChangePreview { number, answer_count: was.answers().size, effect },
+    message: "The answer or its hours have changed since you looked. Look again, and then decide.",
+  )
+  check_choice(was, choice)
+  if likeness.is_blank(reason) { fail calls.invalid("Give a reason.", field: "reason") }
+  at = time_of_answer(number, book.work, tx.now)
+  question = Question {
+    ..was,
+    status: :answered(Answer { choice, note: reason, author_id: user.id, at }),
+    earlier_answers: was.answers(),
+  }
+
   db.questions.put((project_id, number), Private(project_id, question))
 }
 
@@ -63,22 +96,26 @@ fn time_of_answer(number: Int, all_work: Map<Text, Work>, now: Moment) -> Moment
 }
 
 // Typing out an option as an answer of one's own would send the work that's built on it to rework.
-fn check_choice(asked: Wording, choice: Choice) {
+fn check_choice(question: Question, choice: Choice) {
   claim succeeds == match choice {
-    :option(option) => 0 <= option < asked.options.size
-    :other(text) => asked.options.all(option => not likeness.repeats(text, option))
+    :option(option) => 0 <= option < question.options().size and question.chosen().last() != option
+    :other(text) => question.options().all(option => not likeness.repeats(text, option))
   }
 
-  match choice {
-    :option(option) => questions.check_option(asked, option)
+  options = question.options()
+  option = match choice {
+    :option(option) => option
     :other(text) => {
-      alike = asked.options.find_where(it => likeness.repeats(text, it)) else return
+      alike = options.find_where(it => likeness.repeats(text, it)) else return
 
       // Options may differ only in their capitals, so name the very one if it's there.
-      same = asked.options.find_where(it => likeness.as_shown(it) == likeness.as_shown(text))
-      fail calls.invalid(
-        "That's answer {wording.letter(same else alike)}. Choose it from the list instead."
-      )
+      options.find_where(it => likeness.as_shown(it) == likeness.as_shown(text)) else alike
     }
+  }
+
+  if not (0 <= option < options.size) { fail calls.invalid("Choose one of the possible answers.") }
+  if question.chosen().last() == option { fail calls.invalid("That's already the answer.") }
+  if choice is :other(_) {
+    fail calls.invalid("That's answer {wording.letter(option)}. Choose it from the list instead.")
   }
 }

@@ -1,14 +1,15 @@
-import calls { Edit }
+import calls { Edit, ExportCall }
 import tasks
 import test_tabs { becomes_true, css, wait }
-import server/scenarios { TestClient, kill, start }
+import server/scenarios { TestClient, kill, move_clock, start }
 import ./account { joined, signed_in }
 import ./board { busy_cast, figures }
-import ./invitations { Cast, seated }
+import ./invitations { Cast, cast, seated }
 import ./main { play }
+import ./questions { ask_about, guessing }
 import ./tally { Totals }
 import ./team { id_of }
-import ./work { log_on }
+import ./work { deleting, log_on, newest_entry }
 
 pub fn as_shown(viewer: TestClient, project_id: Str, number: Int) -> Seen<ShownQuestion> {
   Seen.of(viewer.send(Server.board.story(project_id, number)).question)
@@ -18,6 +19,30 @@ pub fn choose(client: TestClient, project_id: Str, number: Int, option: Int) {
   client.send(
     Server.answers.give(project_id, as_shown(client, project_id, number), :option(option), "")
   )
+}
+
+// The hours that the dialog would show.
+pub fn cost_of(client: TestClient, project_id: Str, number: Int, choice: Choice) -> Effect {
+  question = as_shown(client, project_id, number).value
+  if choice is :option(it) { question.options[it].effect } else { question.effect_of_own_words }
+}
+
+// The call that someone who has just opened the question would make.
+pub fn changing(
+  client: TestClient,
+  project_id: Str,
+  number: Int,
+  choice: Choice,
+  reason: Remark = "Legal says so.",
+) -> ExportCall<()> {
+  answer_count = as_shown(client, project_id, number).value.answers.size
+  effect = cost_of(client, project_id, number, choice)
+  seen = Seen.of(ChangePreview { number, answer_count, effect })
+  Server.answers.change(project_id, seen, choice, reason)
+}
+
+pub fn change_to(client: TestClient, project_id: Str, number: Int, choice: Choice) {
+  client.send(changing(client, project_id, number, choice))
 }
 
 pub fn totals_of(viewer: TestClient, project_id: Str) -> Totals {
@@ -71,7 +96,7 @@ test "of two clients who answer at once, the second is told that it's been answe
       tasks.map_index(2, i => clients[i].post_call(Server.answers.give(id, seen, :option(i), "")))
     winner = replies.find_where(reply => reply.status() == 200) else panic("one of them works")
     expect replies[1 - winner].contains("has already been answered")
-    expect as_shown(carol, id, 1).value.answer?.option == winner
+    expect as_shown(carol, id, 1).value.answers.last()?.option == winner
   })
 }
 
@@ -95,6 +120,104 @@ test "work that's logged after the answer is sorted at once, and it all outlasts
     kill()
     start([])
     expect totals_of(dev, id) == Totals { safe: 1.25, at_risk: 14, rework: 0.5 }
+  })
+}
+
+// ## Changing an answer
+
+test "a change is refused unless it's a client's, to a different answer, with a reason"
+    with scenarios {
+  play(() => {
+    Cast { id, asha, dev, carol } = busy_cast()
+    choose(carol, id, 1, 0)
+    dev.send(Server.questions.withdraw(id, 4))
+    to_green = changing(carol, id, 1, :option(1))
+    for person in [asha, dev] {
+      expect person.send(to_green) fails e and e.kind is :forbidden
+    }
+
+    refusals: List<(ExportCall<()>, Text)> = [
+      (changing(carol, id, 1, :option(0)), "That's already the answer."),
+      (changing(carol, id, 1, :other("red")), "That's already the answer."),
+      (
+        changing(carol, id, 1, :other("green")),
+        "That's answer B. Choose it from the list instead.",
+      ),
+      (changing(carol, id, 1, :option(1), reason: ""), "Give a reason."),
+      (changing(carol, id, 1, :option(1), reason: " \n\u{a0}\u{200b}"), "Give a reason."),
+      (changing(carol, id, 2, :option(1)), "Q2 hasn't been answered yet."),
+      (changing(carol, id, 4, :option(1)), "Q4 has been withdrawn."),
+    ]
+
+    for (call, message) in refusals { expect carol.send(call) fails e and e.message == message }
+
+    (mal, seen) =
+      (joined("mal"), Seen.of(ChangePreview { number: 1, answer_count: 1, effect: Effect {} }))
+    for project_id in [copy id, "no-such-project"] {
+      expect mal.send(Server.answers.change(project_id, seen, :option(1), "Why")) fails e
+        and e.kind is :not_found
+        and e.message == "There's no such project, or you aren't on it."
+    }
+
+    carol.send(to_green)
+    expect dev.send(guessing(dev, id, 1, 1)) fails e
+      and e.message == "Q1 has already been answered."
+  })
+}
+
+test "a change is refused if its hours or the answer have changed, even if that was changed back"
+    with scenarios {
+  play(() => {
+    Cast { id, asha, dev, carol } = busy_cast()
+    colin = seated(asha, id, "colin", :client)
+    choose(carol, id, 4, 0)
+    early = changing(carol, id, 4, :option(1))
+    log_on(dev, id, 2, [4])
+    expect carol.send(early) fails e and e.message.contains("since you looked")
+    expect cost_of(carol, id, 4, :option(1)) == Effect { to_rework: 2 }
+
+    // Work that leaves the three figures as they were stops nothing.
+    (fresh, stale) = (changing(carol, id, 4, :option(1)), changing(colin, id, 4, :option(2)))
+    choose(carol, id, 1, 1)
+    log_on(dev, id, 1, [1, 4])
+    carol.send(fresh)
+    expect colin.send(stale) fails e and e.message.contains("since you looked")
+    change_to(carol, id, 4, :option(0))
+    expect colin.send(stale) fails e and e.message.contains("since you looked")
+    change_to(colin, id, 4, :option(2))
+    expect as_shown(dev, id, 4).value.answers.map(it => "{it.author} {it.text}")
+      == ["carol Red", "carol Green", "carol Red", "colin Blue"]
+  })
+}
+
+test "of two clients who change an answer at once, only one does" with scenarios {
+  set_time_limit(2m)
+  play(() => {
+    simulate(only: [], () => {
+      Cast { id, asha, carol, .. } = cast()
+      choose(carol, id, ask_about(asha, id, "Color?"), 0)
+      clients = [copy carol, seated(asha, id, "colin", :client)]
+      changes = [1, 2].map(option => changing(carol, id, 1, :option(option)))
+      replies = tasks.map_index(2, i => clients[i].post_call(changes[i]))
+      winner = replies.find_where(reply => reply.status() == 200) else panic("one of them works")
+      expect replies[1 - winner].contains("since you looked")
+      expect as_shown(carol, id, 1).value.answers.map(it => it.option) == [0, winner + 1]
+    })
+  })
+}
+
+test "a change fixes the hours logged before it, even if the server's clock was set back"
+    with test_tabs, scenarios {
+  play(() => {
+    Cast { id, dev, carol, .. } = busy_cast()
+    choose(carol, id, 4, 0)
+    wait(1m)
+    log_on(dev, id, 2, [4])
+    expect newest_entry(dev, id).may_delete
+    move_clock(each(0m, -10m))
+    change_to(carol, id, 4, :option(1))
+    expect dev.send(deleting(id, newest_entry(dev, id))) fails e
+      and e.message.contains("stays on the record")
   })
 }
 

@@ -5,7 +5,7 @@ import ../share/hours { Hours }
 import ../share/standing { verdict }
 import ./access
 import ./logbook { Logbook }
-import ./shown_questions { ShownAnswer }
+import ./shown_questions { shown_answers }
 import ./state { State }
 
 pub table Outcome | label: Str {
@@ -44,13 +44,14 @@ pub fn latest_first(db: State, book: Logbook) -> List<Decision> {
     match question.status {
       :open => {}
       :withdrawn => decisions.push(Decision { number, label, title, outcome: :withdrawn })
-      :answered(saved) => {
-        answer = ShownAnswer(db, book, number, saved)
+      :answered(_) => {
+        answers = shown_answers(db, question)
+        (first, answer) = (answers[0], answers[answers.size - 1])
         decisions.push(Decision {
           number,
           label,
           title,
-          outcome: if answer.verdict is :confirmed { :guessed_right } else { :guessed_wrong },
+          outcome: if first.verdict is :confirmed { :guessed_right } else { :guessed_wrong },
           answer: answer.text,
           author: answer.author,
           address: answer.address,

@@ -11,6 +11,8 @@ pub fn as_shown(text: Str) -> Text {
   unicode.nfc(unicode.words(visible).join(" "))
 }
 
+pub fn is_blank(text: Str) -> Bool { as_shown(text).is_empty() }
+
 // Whether someone who typed these words may well have meant that option. Capitals don't count.
 pub fn repeats(words: Str, option: Str) -> Bool {
   unicode.name_key(as_shown(words)) == unicode.name_key(as_shown(option))

@@ -109,9 +109,8 @@ pub fn Logbook.efforts_on(self, number: Int) -> List<Effort> {
 
   claim every option: Int {
     every wanted: Standing {
-      wanted is :at_risk
-        or tally.hours_sent_to(wanted, number, option, result, @answers)
-          == @hours_sent_to(wanted, number, option)
+      tally.hours_sent_to(wanted, number, option, result, @answers)
+        == @hours_sent_to(wanted, number, option)
     }
   } by {
     only_its_own_work_moves(self, wanted, number, option)
@@ -120,8 +119,14 @@ pub fn Logbook.efforts_on(self, number: Int) -> List<Effort> {
   @efforts.filter(effort => effort.guesses.any(guess => guess.question == number))
 }
 
+pub fn Logbook.effect_of_choosing(self, number: Int, option: Int) -> Effect {
+  claim @has_effect(number, option, result)
+
+  tally.effect_of_choosing(number, option, @efforts_on(number), @answers)
+}
+
 // A guess that work is built on, with its question's title, its option's text and the client's
-// answer. Only deleted work can be on a question that's withdrawn.
+// latest answer. Only deleted work can be on a question that's withdrawn.
 pub data Basis {
   guess: Guess,
   title: Text,

@@ -50,15 +50,15 @@ pub spec fn Logbook.hours_sent_to(self, wanted: Standing, number: Int, option: I
 
 pub spec fn Logbook.has_effect(self, number: Int, option: Int, effect: Effect) -> Bool {
   effect.to_safe.units == @hours_sent_to(:safe, number, option)
+    and effect.to_at_risk.units == @hours_sent_to(:at_risk, number, option)
     and effect.to_rework.units == @hours_sent_to(:rework, number, option)
 }
 
 // An answer moves no work that isn't built on its question.
 proof fn only_its_own_work_moves(book: Logbook, wanted: Standing, number: Int, option: Int) {
   spec own = book.efforts.filter(effort => effort.guesses.any(guess => guess.question == number))
-  claim wanted is :at_risk
-    or tally.hours_sent_to(wanted, number, option, own, book.answers)
-      == book.hours_sent_to(wanted, number, option)
+  claim tally.hours_sent_to(wanted, number, option, own, book.answers)
+    == book.hours_sent_to(wanted, number, option)
 
   prove every effort in book.efforts {
     effort.guesses.any(guess => guess.question == number)
@@ -66,7 +66,6 @@ proof fn only_its_own_work_moves(book: Logbook, wanted: Standing, number: Int, o
         == standing(effort.guesses, book.answers)
   }
 
-  prove wanted is :at_risk
-    or tally.hours_sent_to(wanted, number, option, own, book.answers)
-      == tally.hours_sent_to(wanted, number, option, book.efforts, book.answers)
+  prove tally.hours_sent_to(wanted, number, option, own, book.answers)
+    == tally.hours_sent_to(wanted, number, option, book.efforts, book.answers)
 }

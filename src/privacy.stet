@@ -9,7 +9,7 @@ import ../share/project { Part, Settings }
 import ../share/standing { Choice, Guess }
 import ../share/wording { Message, Remark, Wording }
 import ../share/work_details { WorkDetails }
-import ./answers
+import ./answers { ChangePreview }
 import ./board
 import ./comments
 import ./decisions
@@ -49,6 +49,7 @@ pub type Write =
   | change_guess(Int, Seen<ShownGuess>, Int, Remark)
   | withdraw_question(Int)
   | answer(Seen<ShownQuestion>, Choice, Remark)
+  | change_answer(Seen<ChangePreview>, Choice, Remark)
   | comment(Int, Message)
   | log_work(WorkDetails, List<Guess>)
   | correct_work(Text, Edit<WorkDetails>)
@@ -149,6 +150,8 @@ fn write_to(user: User, edit db: State, edit tx: Tx, id: Text, call: Write) {
       questions.change_guess(user, edit db, edit tx, id, number, seen, guess, reason)
     :withdraw_question(number) => questions.withdraw(user, edit db, id, number)
     :answer(seen, choice, note) => answers.give(user, edit db, edit tx, id, seen, choice, note)
+    :change_answer(seen, choice, reason) =>
+      answers.change(user, edit db, edit tx, id, seen, choice, reason)
     :comment(number, text) => comments.add(user, edit db, edit tx, id, number, text)
     :log_work(details, guesses) => _ = work.log(user, edit db, edit tx, id, details, guesses)
     :correct_work(work_id, change) => _ = work.correct(user, edit db, edit tx, id, work_id, change)

@@ -9,9 +9,20 @@ pub fn inside<T: Copy + Owned>(stored: Private<T>) -> T {
   stored.read(private_rows.read_as(stored.owner)) else panic("it's read as its owner")
 }
 
-// `clients_answer` and `developers_guess` count on this, and take it that a question was open.
-pub fn closed_questions_are_fixed(before: State, after: State) -> Bool {
-  after.questions.all_old_rows(before.questions, row => inside(row).status is :open)
+// All that can happen to an answered question is one more answer. So the other rules take it that
+// if a changed question is answered, its latest answer is new.
+pub fn answers_are_only_added(before: State, after: State) -> Bool {
+  after.questions.all_changes(before.questions, (_, old_row, new_row) => {
+    question = inside(new_row else return false)
+    was = inside(old_row else return question.earlier_answers.is_empty())
+    match was.status {
+      :open => question.earlier_answers == was.earlier_answers
+      :answered(latest) => question.status is :answered(_)
+        and question.earlier_answers == was.earlier_answers + [latest]
+        and has_same_guesses(was, question)
+      :withdrawn => false
+    }
+  })
 }
 
 pub fn questions_are_not_rewritten(before: State, after: State) -> Bool {
@@ -42,14 +53,21 @@ pub fn clients_answer(before: State, after: State, user_id: Str) -> Bool {
 
 // An answer that only repeats an option would send the work that's built on it to rework.
 pub fn answers_fit_their_questions(before: State, after: State) -> Bool {
-  after.questions.all_changes(before.questions, (_, _, new_row) => {
-    question = inside(new_row else return true)
-    :answered(answer) = question.status else return true
-    options = question.wording.options
+  after.questions.all_changes(before.questions, (_, old_row, new_row) => {
+    :answered(answer) = inside(new_row else return true).status else return true
+    was = inside(old_row else return false)
     match answer.choice {
-      :option(option) => 0 <= option < options.size
-      :other(text) => options.all(option => not likeness.repeats(text, option))
+      :option(option) => 0 <= option < was.options().size and was.chosen().last() != option
+      :other(text) => was.options().all(option => not likeness.repeats(text, option))
     }
+  })
+}
+
+pub fn changes_have_reasons(before: State, after: State) -> Bool {
+  after.questions.all_changes(before.questions, (_, old_row, new_row) => {
+    if inside(old_row else return true).status is not :answered(_) { return true }
+    inside(new_row else return true).status is :answered(answer)
+      and not likeness.is_blank(answer.note)
   })
 }
 

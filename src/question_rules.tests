@@ -1,7 +1,8 @@
 // Each test breaks a rule on purpose, as those in state.tests do.
 import ../share/standing { Choice }
+import ../share/wording { Remark }
 import ./questions { worded }
-import ./records { Answer, Comment, Pick }
+import ./records { Answer, Comment, Pick, Status }
 import ./state { broken_rule, staffed }
 
 pub fn pick(author_id: Str, option: Int) -> Pick {
@@ -20,6 +21,16 @@ pub fn asked_by(asker_id: Str) -> Question {
 pub fn answered_by(author_id: Str, option: Int) -> Question {
   answer = Answer { choice: :option(option), note: "", author_id, at: Moment.epoch() }
   Question { ..asked_by("dev"), status: :answered(answer) }
+}
+
+pub fn changed(
+  question: Question,
+  choice: Choice,
+  author_id: Str = "client",
+  note: Remark = "Why",
+) -> Question {
+  answer = Answer { choice, note, author_id, at: Moment.epoch() }
+  Question { ..question, status: :answered(answer), earlier_answers: question.answers() }
 }
 
 fn guessed_again(question: Question, author_id: Str) -> Question {
@@ -53,11 +64,43 @@ fn may_answer(choice: Choice) -> Bool {
   may_change("client", asked_by("dev"), Question { ..asked_by("dev"), status: :answered(answer) })
 }
 
-test "once the answer is saved, neither it nor the guess can be changed" {
+test "once an answer is saved, neither it nor the guess can be edited" {
   (user_id, answered) = (each("lead", "dev", "client"), answered_by("client", 1))
   expect not may_change(user_id, answered, guessed_again(answered, user_id))
   expect not may_change(user_id, answered, answered_by("client", 0))
   expect not may_change(user_id, answered, asked_by("dev"))
+}
+
+test "only a client changes an answer, in their own name and with a reason" {
+  (user_id, name) = (each("lead", "dev", "client", "stranger"), each("lead", "client"))
+  was = answered_by("client", 0)
+  expect may_change(user_id, was, changed(was, :option(1), author_id: name))
+    == (user_id == "client" and name == "client")
+  expect not may_change("client", was, changed(was, :option(1), note: each("", " \u{a0}\u{200b}")))
+}
+
+test "a change is to another option, which may be earlier words, or else to new words" {
+  was = changed(changed(answered_by("client", 0), :other("Pink")), :option(1))
+  allowed = each(Choice.option(0), :option(3), :other("Gray"))
+  refused = each(Choice.option(1), :option(4), :other("pink"), :other("Red"))
+  expect may_change("client", was, changed(was, allowed))
+  expect not may_change("client", was, changed(was, refused))
+}
+
+test "a change erases and makes up no answer, and a closed question stays closed" {
+  (asked, first) = (asked_by("dev"), answered_by("client", 0))
+  was = changed(first, :option(1))
+  next = changed(was, :option(2))
+  for earlier_answers in [[], first.answers(), was.answers().reversed(), next.answers()] {
+    expect not may_change("client", was, Question { ..next, earlier_answers })
+  }
+
+  user_id = each("client", "dev")
+  expect not may_change(user_id, was, Question { ..next, status: each(Status.open, :withdrawn) })
+  expect not may_change(user_id, was, guessed_again(next, user_id))
+  expect not may_change(user_id, asked, was)
+  expect not may_change(user_id, none, Question { ..asked, earlier_answers: first.answers() })
+  expect not may_change(user_id, Question { ..asked, status: :withdrawn }, each(asked, first))
 }
 
 test "only the team can ask, guess or withdraw" {

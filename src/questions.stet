@@ -72,7 +72,7 @@ export mutation withdraw(user: User, edit db: State, project_id: Text, number: I
   db.questions.put((project_id, number), Private(project_id, question))
 }
 
-pub fn check_option(wording: Wording, option: Int) {
+fn check_option(wording: Wording, option: Int) {
   if not (0 <= option < wording.options.size) {
     fail calls.invalid("Choose one of the possible answers.")
   }

@@ -88,7 +88,7 @@ test "a guess can't be changed by the client, from a stale screen, or after the 
     expect dev.send(stale) fails e and e.message.contains("just changed this guess")
     choose(carol, id, 1, 2)
     expect dev.send(guessing(dev, id, 1, 2)) fails e
-      and e.message == "Q1 has already been answered, and that's final."
+      and e.message == "Q1 has already been answered."
   })
 }
 

@@ -7,11 +7,12 @@ import ../share/work_details { WorkDetails }
 // The option that someone picked for the team to proceed on.
 pub data Pick { option: Int, reason: Remark, author_id: Text, at: Moment }
 
+// If it changes an earlier answer, its `note` is the reason.
 pub data Answer { choice: Choice, note: Remark, author_id: Text, at: Moment }
 
 pub type Status = open | answered(Answer) | withdrawn
 
-// `earlier_guesses` has the oldest first.
+// `status` has the latest answer. `earlier_guesses` and `earlier_answers` have the oldest first.
 pub data Question {
   wording: Wording,
   asker_id: Text,
@@ -19,6 +20,7 @@ pub data Question {
   guess: Pick,
   earlier_guesses: List<Pick> = [],
   status: Status = :open,
+  earlier_answers: List<Answer> = [],
 } where 0 <= guess.option < wording.options.size
 
 // Every guess that has been made, oldest first.
@@ -30,7 +32,7 @@ pub fn Question.answer(self) -> Answer? {
 
 // Every answer that has been given, oldest first.
 pub fn Question.answers(self) -> List<Answer> {
-  if @status is :answered(answer) { [answer] } else { [] }
+  if @status is :answered(answer) { @earlier_answers + [answer] } else { [] }
 }
 
 // The team's possible answers, and then those that the client gave in their own words.
@@ -58,6 +60,11 @@ pub fn Question.chosen(self) -> List<Int> {
   }
 
   chosen
+}
+
+// The option that this choice would be, if it were the next answer.
+pub fn Question.option_for(self, choice: Choice) -> Int {
+  if choice is :option(option) { option } else { @options().size }
 }
 
 // Whether work may be built on this option.
@@ -93,7 +100,7 @@ pub fn Work.is_built_on(self, number: Int) -> Bool {
   @guesses.any(guess => guess.question == number)
 }
 
-// Whether the client answered this question after that work was logged.
+// Whether the client gave or changed this question's answer after that work was logged.
 pub fn Question.was_answered_since(self, work: Work) -> Bool {
   // Only an answer that came strictly before the work leaves it free to be deleted.
   claim result == (@answer() is some(given) and not (given.at < work.logged_at))

@@ -1,10 +1,10 @@
 // Questions as the screens show them, with people's names and the hours that rest on them.
 import ../share/hours { Hours }
-import ../share/standing { Guess, Verdict, verdict }
+import ../share/standing { Guess, Verdict }
 import ./account
 import ./authors { Author }
 import ./logbook { Logbook }
-import ./records { Answer, Pick, Question }
+import ./records { Pick, Question }
 import ./state { State }
 import ./tally { Effect }
 
@@ -25,6 +25,7 @@ pub data ShownAnswer {
   verdict: Verdict,
 }
 
+// `answers` has the oldest first.
 pub data ShownQuestion {
   key number: Int,
   title: Text,
@@ -36,7 +37,7 @@ pub data ShownQuestion {
   at_stake: Hours,
   effect_of_own_words: Effect,
   is_open: Bool,
-  answer: ShownAnswer?,
+  answers: List<ShownAnswer>,
 }
 
 // Each of its figures is what the whole of the project's work comes to.
@@ -88,7 +89,7 @@ pub fn ShownQuestion.new(db: State, book: Logbook, number: Int) -> ShownQuestion
     at_stake: tally.hours_at_stake(number, efforts, book.answers),
     effect_of_own_words: tally.effect_of_choosing(number, texts.size, efforts, book.answers),
     is_open: question.status is :open,
-    answer: question.answer().map(answer => ShownAnswer(db, book, number, answer)),
+    answers: shown_answers(db, question),
   }
 }
 
@@ -102,16 +103,16 @@ pub fn ShownGuess.new(db: State, question: Question, pick: Pick) -> ShownGuess {
   }
 }
 
-pub fn ShownAnswer.new(db: State, book: Logbook, number: Int, answer: Answer) -> ShownAnswer {
-  question = book.question(number)
-  option = book.answers.get(number) else panic("it has been answered")
-  ShownAnswer {
-    option,
-    text: question.text_of(option),
-    note: answer.note,
-    author: account.name_of(db, answer.author_id),
-    address: db.address_of(answer.author_id),
-    at: answer.at,
-    verdict: verdict(Guess { question: number, option: question.guess.option }, book.answers),
-  }
+// The oldest comes first.
+pub fn shown_answers(db: State, question: Question) -> List<ShownAnswer> {
+  (answers, chosen, texts) = (question.answers(), question.chosen(), question.options())
+  List.filled_by(answers.size, i => ShownAnswer {
+    option: chosen[i],
+    text: texts[chosen[i]],
+    note: answers[i].note,
+    author: account.name_of(db, answers[i].author_id),
+    address: db.address_of(answers[i].author_id),
+    at: answers[i].at,
+    verdict: if chosen[i] == question.guess.option { :confirmed } else { :wrong },
+  })
 }

@@ -215,8 +215,8 @@ pub State is saved_state.Stored {
     proved require kept_senders
 
     kept_closed = tx.keeps_rule(
-      "once the answer is saved, neither it nor the guess can be changed",
-      question_rules.closed_questions_are_fixed(before, after),
+      "no answer is erased or edited, and a closed question neither reopens nor changes its guess",
+      question_rules.answers_are_only_added(before, after),
     )
     proved require kept_closed
 
@@ -227,16 +227,22 @@ pub State is saved_state.Stored {
     proved require kept_wording
 
     kept_answers = tx.keeps_rule(
-      "only the client can answer",
+      "only a client gives or changes an answer",
       question_rules.clients_answer(before, after, tx.user_id),
     )
     proved require kept_answers
 
     kept_choices = tx.keeps_rule(
-      "an answer is one of its question's options, or really differs from them all",
+      "an answer is one of its question's other options, or really differs from them all",
       question_rules.answers_fit_their_questions(before, after),
     )
     proved require kept_choices
+
+    kept_reasons = tx.keeps_rule(
+      "a change of answer has a reason",
+      question_rules.changes_have_reasons(before, after),
+    )
+    proved require kept_reasons
 
     kept_guesses = tx.keeps_rule(
       "only the team can ask, guess or withdraw",
@@ -309,7 +315,7 @@ pub State is saved_state.Stored {
     proved require kept_order
 
     kept_work = tx.keeps_rule(
-      "work keeps its hours once the client has answered a question that it was waiting on",
+      "work keeps its hours once the client has given or changed an answer to one of its questions",
       work_rules.judged_work_is_kept(before, after),
     )
     proved require kept_work

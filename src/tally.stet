@@ -98,9 +98,11 @@ fn hours_at_stake_by_question(efforts: [Effort], answers: Answers) -> Map<Int, H
   sums
 }
 
-// The hours that an answer would make safe, and those that it would send to rework.
-pub data Effect { to_safe: Hours = 0, to_rework: Hours = 0 }
+// The hours that an answer would move into each of the totals. Only a change of answer can send any
+// back to being at risk.
+pub data Effect { to_safe: Hours = 0, to_at_risk: Hours = 0, to_rework: Hours = 0 }
 
+// The answer may be the question's first, or may replace one.
 pub fn effect_of_choosing(
   question: Int,
   option: Int,
@@ -108,9 +110,11 @@ pub fn effect_of_choosing(
   answers: Answers,
 ) -> Effect {
   // What the client is told beforehand is just how the project's totals then move.
+  claim is_the_change(result, efforts, answers, with_answer(answers, question, option))
   claim answers.has(question)
-    or is_the_change(result, efforts, answers, with_answer(answers, question, option))
+    or only_settles(result, efforts, answers, with_answer(answers, question, option))
   claim result.to_safe.units == hours_sent_to(:safe, question, option, efforts, answers)
+  claim result.to_at_risk.units == hours_sent_to(:at_risk, question, option, efforts, answers)
   claim result.to_rework.units == hours_sent_to(:rework, question, option, efforts, answers)
 
   after = with_answer(answers, question, option)
@@ -120,17 +124,21 @@ pub fn effect_of_choosing(
 
   var moved = Effect {}
   for done, effort in efforts {
-    invariant answers.has(question) or is_the_change(moved, efforts[..done], answers, after)
+    invariant is_the_change(moved, efforts[..done], answers, after)
+    invariant answers.has(question) or only_settles(moved, efforts[..done], answers, after)
     invariant moved.to_safe.units
       == hours_sent_to(:safe, question, option, efforts[..done], answers)
+    invariant moved.to_at_risk.units
+      == hours_sent_to(:at_risk, question, option, efforts[..done], answers)
     invariant moved.to_rework.units
       == hours_sent_to(:rework, question, option, efforts[..done], answers)
 
-    if standing(effort.guesses, answers) is not :at_risk { continue }
-    match standing(effort.guesses, after) {
+    next = standing(effort.guesses, after)
+    if next == standing(effort.guesses, answers) { continue }
+    match next {
       :safe => moved.to_safe += effort.hours
+      :at_risk => moved.to_at_risk += effort.hours
       :rework => moved.to_rework += effort.hours
-      :at_risk => {}
     }
   }
 
@@ -160,7 +168,7 @@ spec fn verdict_if(question: Int, option: Int, guess: Guess, answers: Answers) -
   if option == guess.option { :confirmed } else { :wrong }
 }
 
-// Whether this answer would move work that's at risk to `wanted`.
+// Whether this answer would move work to `wanted` from another standing.
 pub spec fn is_sent_to(
   wanted: Standing,
   question: Int,
@@ -168,8 +176,7 @@ pub spec fn is_sent_to(
   guesses: [Guess],
   answers: Answers,
 ) -> Bool {
-  standing(guesses, answers) is :at_risk
-    and standing_if(question, option, guesses, answers) == wanted
+  standing(guesses, answers) != wanted and standing_if(question, option, guesses, answers) == wanted
 }
 
 pub spec fn hours_sent_to(
@@ -186,11 +193,36 @@ pub spec fn hours_sent_to(
   })
 }
 
+// Each total gains the hours that are said to go to it, and loses those that go from it to another.
 spec fn is_the_change(effect: Effect, efforts: [Effort], before: Answers, after: Answers) -> Bool {
   hours_that_are(:safe, efforts, after)
+      == hours_that_are(:safe, efforts, before)
+        + effect.to_safe.units
+        - hours_leaving(:safe, efforts, before, after)
+    and hours_that_are(:at_risk, efforts, after)
+      == hours_that_are(:at_risk, efforts, before)
+        + effect.to_at_risk.units
+        - hours_leaving(:at_risk, efforts, before, after)
+    and hours_that_are(:rework, efforts, after)
+      == hours_that_are(:rework, efforts, before)
+        + effect.to_rework.units
+        - hours_leaving(:rework, efforts, before, after)
+}
+
+// A first answer takes nothing out of safe or out of rework.
+spec fn only_settles(effect: Effect, efforts: [Effort], before: Answers, after: Answers) -> Bool {
+  effect.to_at_risk == 0
+    and hours_that_are(:safe, efforts, after)
       == hours_that_are(:safe, efforts, before) + effect.to_safe.units
     and hours_that_are(:rework, efforts, after)
       == hours_that_are(:rework, efforts, before) + effect.to_rework.units
+}
+
+spec fn hours_leaving(from: Standing, efforts: [Effort], before: Answers, after: Answers) -> Int {
+  efforts.sum(it => {
+    is_leaving = standing(it.guesses, before) == from and standing(it.guesses, after) != from
+    if is_leaving { it.hours.units } else { 0 }
+  })
 }
 
 fn with_answer(take answers: Answers, question: Int, option: Int) -> Answers {

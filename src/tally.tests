@@ -45,6 +45,14 @@ test "each choice has its own cost, and the client's own answer costs all that's
   expect effect_of_choosing(1, 2, sample(), chosen([(2, 1)])) == Effect { to_rework: 5 }
 }
 
+test "a change moves hours out of safe and out of rework, and they aren't netted off" {
+  expect effect_of_choosing(1, 1, sample(), chosen([(1, 0)])) == Effect { to_safe: 4, to_rework: 3 }
+  expect effect_of_choosing(1, 0, sample(), chosen([(1, 1)]))
+    == Effect { to_safe: 1, to_at_risk: 2, to_rework: 4 }
+  expect effect_of_choosing(1, 0, sample(), chosen([(1, 2), (2, 1)])) == Effect { to_safe: 1 }
+  expect effect_of_choosing(1, 0, sample(), chosen([(1, 0)])) == Effect {}
+}
+
 test "ranking takes time in step with the log, and not with its questions times its guesses" {
   numbers = List.filled_by(50_000, i => i + 1)
   efforts = List.filled(20, effort(1, numbers.map(number => (number, 0))))

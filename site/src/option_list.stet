@@ -44,7 +44,7 @@ pub view OptionList(project_id: Text, question: ShownQuestion, may_answer: Bool)
 
 view OptionRow(question: ShownQuestion, option: ShownOption, children: view()) {
   live is_guess = option.position == question.guess.option
-  live is_chosen = question.answer?.option == option.position
+  live is_chosen = question.answers.last()?.option == option.position
 
   <li class.guessed={@is_guess} class.chosen={@is_chosen}>
     <div>

@@ -31,12 +31,12 @@ view QuestionScreen(
       </hgroup>
       if @question.is_open {
         <span class="badge warning">"Open, with {hours.text(@question.at_stake)} at stake"</span>
-      } else if @question.answer is none {
+      } else if @question.answers.is_empty() {
         <span class="badge">"Withdrawn"</span>
       }
     </header>
     if not @question.context.is_blank() { <p class="written">{@question.context}</p> }
-    if @question.answer is some(answer) { <AnswerCard answer={answer}/> }
+    if @question.answers.last() is some(answer) { <AnswerCard answer={answer}/> }
     <div class="with-side">
       <section>
         <h2>"Possible answers"</h2>
