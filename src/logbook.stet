@@ -70,9 +70,18 @@ pub fn Logbook.wrong_guesses(self, work: Work) -> Int {
   work.guesses.count(guess => verdict(guess, @answers) is :wrong)
 }
 
-// Work that has been redone has to be redone again if another of its guesses turns out wrong.
+// How many changes of answer its questions have had.
+pub fn Logbook.changes_under(self, work: Work) -> Int {
+  work.guesses.sum(guess => Int(@questions.get(guess.question)?.earlier_answers.size else 0))
+}
+
+// Work that has been redone has to be redone again if another of its guesses turns out wrong, or if
+// one of its answers is changed.
 pub fn Logbook.is_redone(self, work: Work) -> Bool {
-  not work.is_deleted() and work.redone_for > 0 and work.redone_for == @wrong_guesses(work)
+  not work.is_deleted()
+    and work.redone_for > 0
+    and work.redone_for == @wrong_guesses(work)
+    and work.redone_after == @changes_under(work)
 }
 
 // The open questions, with the most hours at stake first.

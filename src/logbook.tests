@@ -131,7 +131,7 @@ fn take_step(people: Cast, edit model: Model, step: Step) {
     :tick(slot) => {
       (position, entry) = entry_in(model, slot) else return
       redone_for = if entry.is_redone { 0 } else { max(entry.wrong.size, 1) }
-      expect is_accepted(asha, Server.rework.set_redone(entry.id, id, redone_for))
+      expect is_accepted(asha, Server.rework.set_redone(entry.id, id, redone_for, 0))
         == model.tick(position, not entry.is_redone)
     }
     :guess(number, option) =>

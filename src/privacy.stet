@@ -54,7 +54,7 @@ pub type Write =
   | log_work(WorkDetails, List<Guess>)
   | correct_work(Text, Edit<WorkDetails>)
   | delete_work(Text, Seen<WorkDetails>)
-  | set_redone(Text, Int)
+  | set_redone(Text, Int, Int)
 
 // The refusal is a constant, so it's the same whatever has been saved.
 pub fn outsider_reads_nothing(
@@ -156,6 +156,7 @@ fn write_to(user: User, edit db: State, edit tx: Tx, id: Text, call: Write) {
     :log_work(details, guesses) => _ = work.log(user, edit db, edit tx, id, details, guesses)
     :correct_work(work_id, change) => _ = work.correct(user, edit db, edit tx, id, work_id, change)
     :delete_work(work_id, seen) => work.delete(user, edit db, edit tx, id, work_id, seen)
-    :set_redone(work_id, redone_for) => rework.set_redone(user, edit db, work_id, id, redone_for)
+    :set_redone(work_id, redone_for, redone_after) =>
+      rework.set_redone(user, edit db, work_id, id, redone_for, redone_after)
   }
 }

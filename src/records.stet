@@ -79,7 +79,8 @@ pub fn Question.was_guessed_or_chosen(self, option: Int) -> Bool {
 
 // Work names the option that each of its guesses had, and not just the question, so it stays on
 // that option if the team changes its guess. `first_hours` is what was logged before any
-// correction. `redone_for` is how many of its guesses were wrong when it was ticked off as redone.
+// correction. `redone_for` is how many of its guesses were wrong when it was ticked off as redone,
+// and `redone_after` is how many changes of answer its questions had had by then.
 // Deleted work stays on show, and counts for nothing.
 pub data Work {
   details: WorkDetails,
@@ -89,6 +90,7 @@ pub data Work {
   first_hours: DayHours,
   redone_for: Int = 0,
   deleted_at: Moment? = none,
+  redone_after: Int = 0,
 } where not guesses.is_empty()
 
 pub fn Work.is_deleted(self) -> Bool { @deleted_at is not none }

@@ -1,4 +1,5 @@
-// The work that was built on a wrong guess, as a list for the team to get through.
+// The work that was built on a wrong guess or a changed answer, as a list for the team to get
+// through.
 import calls
 import server/backend { User }
 import server/private_rows { Private }
@@ -8,7 +9,7 @@ import ./logbook { Logbook }
 import ./records { Work }
 import ./state { State }
 import ./work_log { ShownWork, total_hours }
-import ./work_rules { was_wrong }
+import ./work_rules { changes_under, was_wrong }
 
 pub data Rework { entries: List<ShownWork>, to_redo: Hours, redone: Hours }
 
@@ -33,28 +34,36 @@ export query list(user: User, db: State, project_id: Text) -> Rework {
 
 // Anyone on the team may redo anyone's work. `redone_for` is how many wrong guesses they were shown
 // for it, so a tick doesn't cover one that they hadn't seen. 0 takes the tick away.
+// `redone_after` is how many changes of answer their screen had shown for it.
 export mutation set_redone(
   user: User,
   edit db: State,
   id: Text,
   project_id: Text,
   redone_for: Int,
+  redone_after: Int,
 ) {
   viewer = access.viewer(db, user, project_id, :build)
   work = viewer.work(db, id)
-  check_tick(db, viewer, work, redone_for)
+  check_tick(db, viewer, work, redone_for, redone_after)
 
   // A teammate has already ticked it off for more wrong guesses than this screen showed.
-  if 0 < redone_for < work.redone_for { return }
-  db.work.put((project_id, id), Private(project_id, Work { ..work, redone_for }))
+  if redone_after == work.redone_after and 0 < redone_for < work.redone_for { return }
+  db.work.put((project_id, id), Private(project_id, Work { ..work, redone_for, redone_after }))
 }
 
-fn check_tick(db: State, viewer: Viewer, work: Work, redone_for: Int) {
+fn check_tick(db: State, viewer: Viewer, work: Work, redone_for: Int, redone_after: Int) {
+  claim if succeeds { redone_after == changes_under(db, viewer.project_id, work) }
   claim if succeeds {
     0 <= redone_for <= work.guesses.count(guess => was_wrong(db, viewer.project_id, guess))
   }
 
-  if not (0 <= redone_for <= Logbook(db, viewer).wrong_guesses(work)) {
+  book = Logbook(db, viewer)
+  if redone_after != book.changes_under(work) {
+    fail calls.invalid("The client has changed an answer since you looked. Look again.")
+  }
+
+  if not (0 <= redone_for <= book.wrong_guesses(work)) {
     fail calls.invalid("That work doesn't need rework.")
   }
 }

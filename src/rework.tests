@@ -1,6 +1,6 @@
 import test_tabs { becomes_true, css, wait }
 import server/scenarios
-import ./answers { choose }
+import ./answers { change_to, choose }
 import ./board { busy_cast, figures }
 import ./invitations { Cast }
 import ./main { play }
@@ -34,7 +34,7 @@ test "work with two wrong guesses is listed once, and still counts when it's red
 test "only the team ticks work off, and only if it needs rework" with scenarios {
   play(() => {
     Cast { id, dev, carol, .. } = busy_cast()
-    ticking = Server.rework.set_redone(newest_entry(dev, id).id, id, 1)
+    ticking = Server.rework.set_redone(newest_entry(dev, id).id, id, 1, 0)
     expect dev.send(ticking) fails e and e.message == "That work doesn't need rework."
     choose(carol, id, 3, 1)
     expect carol.send(ticking) fails e and e.kind is :forbidden
@@ -54,7 +54,7 @@ test "redone work comes back when another of its guesses is wrong, and is still 
     expect becomes_true(3s, () => tab.is_visible("14 h still to redo, and 0 h redone"))
 
     // A tick from a screen that shows only the first wrong guess doesn't cover the second.
-    dev.send(Server.rework.set_redone(newest_entry(dev, id).id, id, 1))
+    dev.send(Server.rework.set_redone(newest_entry(dev, id).id, id, 1, 0))
     expect not newest_entry(dev, id).is_redone
     wait(2s)
     tab.click("Redone: Task of 8")
@@ -69,10 +69,35 @@ test "a tick that arrives late doesn't undo a teammate's newer one" with scenari
     Cast { id, asha, dev, carol } = busy_cast()
     choose(carol, id, 3, 1)
     entry_id = newest_entry(dev, id).id
-    late = Server.rework.set_redone(entry_id, id, 1)
+    late = Server.rework.set_redone(entry_id, id, 1, 0)
     choose(carol, id, 2, 1)
-    asha.send(Server.rework.set_redone(entry_id, id, 2))
+    asha.send(Server.rework.set_redone(entry_id, id, 2, 0))
     dev.send(late)
     expect newest_entry(dev, id).is_redone
+  })
+}
+
+test "a change unticks just the work on its question, and a stale screen can't tick or untick that"
+    with scenarios, test_tabs {
+  play(() => {
+    Cast { id, asha, dev, carol } = busy_cast()
+    for number in [2, 3] { choose(carol, id, number, 1) }
+    tab = dev.open_tab("/projects/{id}/rework")
+    for hours in [8, 4] { tab.click("Redone: Task of {hours}") }
+    expect tab.is_visible("2 h still to redo, and 12 h redone")
+
+    // The 8 hours still have a wrong guess on Q2, and their old tick was for two.
+    change_to(carol, id, 3, :option(each(0, 2)))
+    expect becomes_true(3s, () => tab.is_visible("10 h still to redo, and 4 h redone"))
+    wait(2s)
+    tab.click("Redone: Task of 8")
+    for redone_for in 0..=2 {
+      expect asha.send(
+        Server.rework.set_redone(newest_entry(dev, id).id, id, redone_for, 0)
+      ) fails e and e.message.contains("changed an answer since you looked")
+    }
+
+    tab.reload()
+    expect tab.is_visible("2 h still to redo, and 12 h redone")
   })
 }

@@ -296,8 +296,14 @@ pub State is saved_state.Stored {
     )
     proved require kept_ticks
 
+    kept_tick_stamps = tx.keeps_rule(
+      "a tick records how many changes of answer came before it",
+      work_rules.ticks_are_stamped(before, after),
+    )
+    proved require kept_tick_stamps
+
     kept_redone = tx.keeps_rule(
-      "a tick covers as much as it did, unless it's taken away",
+      "a tick covers as much as it did, unless it's taken away or an answer has changed",
       work_rules.ticks_never_shrink(before, after),
     )
     proved require kept_redone

@@ -26,7 +26,8 @@ table shown_standing(is_deleted: Bool, by_guesses: Standing) -> ShownStanding {
   _    | :rework  => :rework
 }
 
-// `counted_hours` is what it adds to a sum, which is 0 once it's been deleted.
+// `counted_hours` is what it adds to a sum, which is 0 once it's been deleted. `changes` is how
+// many changes of answer its questions have had.
 pub data ShownWork {
   key id: Text,
   details: WorkDetails,
@@ -37,6 +38,7 @@ pub data ShownWork {
   standing: ShownStanding,
   deleted_at: Moment?,
   is_redone: Bool,
+  changes: Int,
   may_correct: Bool,
   may_delete: Bool,
 }
@@ -83,6 +85,7 @@ pub fn entries(
       standing: shown_standing(work.is_deleted(), standing(work.guesses, book.answers)),
       deleted_at: work.deleted_at,
       is_redone: book.is_redone(work),
+      changes: book.changes_under(work),
       may_correct,
       may_delete: may_correct and not viewer.is_on_record(db, work),
     })

@@ -128,7 +128,7 @@ test "rework that's deleted is no longer rework, and can't be ticked off"
     log_on(dev, id, 5, [1])
     entry = newest_entry(dev, id)
     dev.send(deleting(id, entry))
-    expect dev.send(Server.rework.set_redone(entry.id, id, 1)) fails e
+    expect dev.send(Server.rework.set_redone(entry.id, id, 1, 0)) fails e
       and e.message == "That entry has been deleted."
 
     tab = dev.open_tab("/projects/{id}")

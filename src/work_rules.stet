@@ -59,8 +59,20 @@ pub fn are_on_different_questions(guesses: [Guess]) -> Bool {
 pub fn ticks_cover_only_wrong_guesses(before: State, after: State) -> Bool {
   after.work.all_changes(before.work, ((project_id, _), old_row, new_row) => {
     work = inside(new_row else return true)
-    work.redone_for == old_row.map(row => inside(row).redone_for)
+    was = old_row.map(row => inside(row))
+    (work.redone_for == was?.redone_for and work.redone_after == was?.redone_after)
       or 0 <= work.redone_for <= work.guesses.count(guess => was_wrong(after, project_id, guess))
+  })
+}
+
+// A tick counts only until the next change of answer. One that said it came after more changes than
+// there have been would come back with a later change.
+pub fn ticks_are_stamped(before: State, after: State) -> Bool {
+  after.work.all_changes(before.work, ((project_id, _), old_row, new_row) => {
+    work = inside(new_row else return true)
+    was = inside(old_row else return work.redone_for == 0)
+    (work.redone_for == was.redone_for and work.redone_after == was.redone_after)
+      or work.redone_after == changes_under(after, project_id, work)
   })
 }
 
@@ -68,7 +80,9 @@ pub fn ticks_cover_only_wrong_guesses(before: State, after: State) -> Bool {
 pub fn ticks_never_shrink(before: State, after: State) -> Bool {
   after.work.all_changes(before.work, (_, old_row, new_row) => {
     (was, work) = (inside(old_row else return true), inside(new_row else return true))
-    work.redone_for == 0 or work.redone_for >= was.redone_for
+    work.redone_for == 0
+      or work.redone_for >= was.redone_for
+      or work.redone_after != was.redone_after
   })
 }
 
@@ -145,6 +159,7 @@ fn has_same_origin(was: Work, work: Work) -> Bool {
     ..was,
     details: work.details,
     redone_for: work.redone_for,
+    redone_after: work.redone_after,
     deleted_at: work.deleted_at,
   }
 }
@@ -159,6 +174,10 @@ pub fn was_wrong(db: State, project_id: Str, guess: Guess) -> Bool {
   question_of(db, project_id, guess) is some(question)
     and question.chosen().last() is some(option)
     and option != guess.option
+}
+
+pub fn changes_under(db: State, project_id: Str, work: Work) -> Int {
+  work.guesses.sum(guess => Int(question_of(db, project_id, guess)?.earlier_answers.size else 0))
 }
 
 fn question_of(db: State, project_id: Str, guess: Guess) -> Question? {

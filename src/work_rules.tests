@@ -2,7 +2,7 @@
 import server/private_rows { Private }
 import ../share/hours { DayHours }
 import ../share/work_details { WorkDetails }
-import ./question_rules { answered_by, asked_by, put_question }
+import ./question_rules { answered_by, asked_by, changed, put_question }
 import ./state { broken_rule, staffed }
 import ./work { details_of }
 
@@ -20,12 +20,14 @@ fn work_on(numbers: [Int]) -> Work {
 fn deleted(work: Work) -> Work { Work { ..work, deleted_at: Moment.epoch() } }
 
 // Q1 and Q2 are open, Q3 is withdrawn, Q4 is confirmed, and Q5 and Q6 were guessed wrong.
+// Q7 was confirmed, and then changed.
 fn with_questions() -> State {
   var db = staffed()
   for number in 1..=2 { put_question(edit db, number, asked_by("dev")) }
   put_question(edit db, 3, Question { ..asked_by("dev"), status: :withdrawn })
   put_question(edit db, 4, answered_by("client", 0))
   for number in 5..=6 { put_question(edit db, number, answered_by("client", 1)) }
+  put_question(edit db, 7, changed(answered_by("client", 0), :other("Pink")))
   db
 }
 
@@ -55,6 +57,8 @@ test "nobody logs, corrects or deletes work in someone else's name" {
 test "work is built on guesses and answers that were really given, and stays on them" {
   expect may_change("dev", none, work_by("dev", question: 5, option: each(0, 1)))
   expect not may_change("dev", none, work_by("dev", question: 5, option: each(2, 3)))
+  option = each(0..=4)
+  expect may_change("dev", none, work_by("dev", question: 7, option: option)) == (option is 0 | 3)
   expect not may_change("dev", none, work_by("dev", option: 1))
   expect not may_change("dev", none, work_by("dev", question: each(3, 9)))
   expect not may_change("dev", work_by("dev"), work_by("dev", question: 2))
@@ -76,6 +80,14 @@ test "work is ticked off as redone only for guesses that were wrong" {
 test "a tick covers as much as it did, unless it's taken away" {
   (redone_for, work) = (each(0..=2), Work { ..work_on([5, 6]), redone_for: 2 })
   expect may_change("lead", work, Work { ..work, redone_for }) == (redone_for != 1)
+}
+
+test "a tick records how many changes of answer came before it, and then starts afresh" {
+  (redone_after, work) = (each(0..=2), Work { ..work_on([5, 7]), redone_for: each(0, 2) })
+  expect may_change("lead", work, Work { ..work, redone_for: 1, redone_after })
+    == (redone_after == 1)
+  stale = Work { ..work_on([7]), redone_for: 2 }
+  expect not may_change("lead", stale, Work { ..stale, redone_after: 1 })
 }
 
 test "a question that has work on it isn't withdrawn" {
@@ -129,11 +141,11 @@ test "no entry of work disappears" {
 
 test "deleted work records when it was deleted, and never changes again" {
   work = Work { ..work_on([5]), logged_at: minute(1) }
-  changed = each(Work { ..work, details: details_of(1) }, Work { ..work, redone_for: 1 })
-  expect may_change("dev", work, changed) and may_change("dev", work, deleted(work))
+  edited = each(Work { ..work, details: details_of(1) }, Work { ..work, redone_for: 1 })
+  expect may_change("dev", work, edited) and may_change("dev", work, deleted(work))
   expect not may_change("dev", work, Work { ..work, deleted_at: minute(each(-1, 1)) })
-  expect not may_change("dev", work, deleted(changed))
-  expect not may_change("dev", deleted(work), deleted(changed))
+  expect not may_change("dev", work, deleted(edited))
+  expect not may_change("dev", deleted(work), deleted(edited))
   expect not may_change("dev", deleted(work), work)
   expect not may_change("dev", none, deleted(work_by("dev")))
 }

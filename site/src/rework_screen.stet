@@ -56,6 +56,7 @@ view ReworkCard(project_id: Text, entry: ShownWork, may_tick: Bool) {
               entry.id,
               project_id,
               if checked { @wrong.size } else { 0 },
+              entry.changes,
             )}
           />
           "Redone"
