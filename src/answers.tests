@@ -2,6 +2,7 @@ import calls { Edit, ExportCall }
 import tasks
 import test_tabs { becomes_true, css, wait }
 import server/scenarios { TestClient, kill, move_clock, start }
+import ../share/standing { Guess }
 import ./account { joined, signed_in }
 import ./board { busy_cast, figures }
 import ./invitations { Cast, cast, seated }
@@ -9,7 +10,7 @@ import ./main { play }
 import ./questions { ask_about, guessing }
 import ./tally { Totals }
 import ./team { id_of }
-import ./work { deleting, log_on, newest_entry }
+import ./work { deleting, details_of, log_on, newest_entry }
 
 pub fn as_shown(viewer: TestClient, project_id: Str, number: Int) -> Seen<ShownQuestion> {
   Seen.of(viewer.send(Server.board.story(project_id, number)).question)
@@ -248,7 +249,7 @@ test "the client is told what each answer will do, and the team then sees just t
     ) == ["flex-grow: 400;", "flex-grow: 300;", "flex-grow: 800;"]
     team.visit("/projects/{id}/questions/3")
     expect team.texts(css(".answer"))
-      == ["carol (carol@example.com) chose a different answer just now Blue We're rebranding."]
+      == ["carol (carol@example.com) chose a different answer just now C Blue We're rebranding."]
     expect team.texts(css(".guessed .built")) == ["8 h built on this"]
     expect team.texts(css(".chosen .option-text")) == ["C Blue"]
     team.visit("/")
@@ -268,8 +269,9 @@ test "an answer in the client's own words is saved once, though the reply is los
     tab.set_network(:lost_reply(1))
     tab.click("Save the answer")
     wait(40s)
-    expect tab.texts(css(".answer h2")) == ["Purple"]
-    expect tab.count(css("dialog")) == 0 and tab.count(css(".options button")) == 0
+    expect tab.texts(css(".answer h2")) == ["D Purple"]
+    expect tab.count(css("dialog")) == 0
+    expect tab.texts(css(".options button")) == ["Change to A", "Change to B", "Change to C"]
     expect not tab.has_text(css("body"), "already been answered")
   })
 }
@@ -326,5 +328,94 @@ test "each screen that says who answered tells them from everyone else who was e
       expect tab.has_text(css("main"), "{name}@example.com")
       expect not tab.has_text(css("main"), "{other}@example.com")
     }
+  })
+}
+
+test "the client sees what a change will do, and everyone then sees each answer in order"
+    with scenarios, test_tabs {
+  play(() => {
+    Cast { id, dev, carol, .. } = busy_cast()
+    dev.send(guessing(dev, id, 1, 1))
+    _ = dev.send(Server.work.log(id, details_of(16), [Guess { question: 1, option: 1 }]))
+    choose(carol, id, 1, 1)
+    wait(5m)
+    tab = carol.open_tab("/projects/{id}/questions/1")
+    tab.click("Change to A for Q1")
+    expect tab.texts(css(".cost"))
+      == ["Goes to rework 16 h Becomes safe 1 h Goes back to being at risk 2 h"]
+    tab.type("Reason for the change", " ")
+    tab.click("Change the answer")
+    expect tab.is_visible("Give a reason.")
+    tab.type("Reason for the change", "I misread it.")
+    tab.set_network(each(:ok, :lost_reply(1)))
+    tab.click("Change the answer")
+    wait(40s)
+    expect tab.count(css("dialog")) == 0
+
+    team = dev.open_tab("/projects/{id}/questions/1")
+    expect team.texts(css(".answer")) == [
+      "carol (carol@example.com) confirmed the team's guess 5 minutes ago B Green",
+      "carol (carol@example.com) changed the answer just now Latest answer A Red I misread it.",
+    ]
+    expect team.texts(css(".chosen .option-text")) == ["A Red"]
+    expect team.count(css(".options button")) == 0 and not team.has_text(css("main"), "Change")
+    team.visit("/projects/{id}")
+    expect figures(team) == ["1 h", "14 h", "16 h"]
+  })
+}
+
+test "the client's own words can be chosen again, but not typed again" with scenarios, test_tabs {
+  play(() => {
+    Cast { id, carol, .. } = busy_cast()
+    carol.send(Server.answers.give(id, as_shown(carol, id, 1), :other("Pink"), ""))
+    tab = carol.open_tab("/projects/{id}/questions/1")
+    for words in ["Gray", "pink"] {
+      tab.click("Change to an answer in your own words")
+      tab.type("Your answer", words)
+      tab.type("Reason for the change", "New brand.")
+      tab.click("Change the answer")
+      wait(1s)
+    }
+
+    expect tab.has_text(css("dialog"), "That's answer D. Choose it from the list instead.")
+    tab.click("Cancel")
+    tab.click("Change to D for Q1")
+    tab.type("Reason for the change", "Old brand.")
+    tab.click("Change the answer")
+    expect tab.texts(css(".answer h2")) == ["D Pink", "E Gray", "D Pink"]
+    expect tab.texts(css(".options .letter")) == ["A", "B", "C", "D", "E"]
+  })
+}
+
+test "the client is stopped once if the hours or the answer change while they decide on a change"
+    with scenarios, test_tabs {
+  play(() => {
+    Cast { id, asha, dev, carol } = busy_cast()
+    colin = seated(asha, id, "colin", :client)
+    choose(carol, id, 4, 0)
+    tab = carol.open_tab("/projects/{id}/questions/4")
+    tab.click("Change to B for Q4")
+    tab.type("Reason for the change", "New brand.")
+    is_logged = each(true, false)
+    if is_logged { log_on(dev, id, 2, [4]) } else { change_to(colin, id, 4, :option(2)) }
+    wait(each(0s, 3s))
+    tab.click("Change the answer")
+    expect as_shown(carol, id, 4).value.answers.all(answer => answer.option != 1)
+    wait(3s)
+    expect tab.texts(css("dialog .replaced .option-text, .cost dd"))
+      == if is_logged { ["A Red", "2 h", "0 h", "0 h"] } else { ["C Blue", "0 h", "0 h", "0 h"] }
+    tab.click("Change the answer")
+    expect tab.texts(css(".chosen .option-text")) == ["B Green"]
+  })
+}
+
+test "a first answer's dialog closes when another client answers, and doesn't become a change"
+    with scenarios, test_tabs {
+  play(() => {
+    Cast { id, asha, carol, .. } = busy_cast()
+    tab = carol.open_tab("/projects/{id}/questions/1")
+    tab.click("Choose B for Q1")
+    choose(seated(asha, id, "colin", :client), id, 1, 0)
+    expect becomes_true(3s, () => tab.count(css("dialog")) == 0)
   })
 }

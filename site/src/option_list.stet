@@ -1,13 +1,20 @@
-// A question's possible answers, and what each would cost. The client answers from here.
+// A question's possible answers, and what each would cost. The client answers from here, and
+// changes their answer.
 import ../../share/hours
 import ../../share/wording
 import ../../src/shown_questions { ShownOption, ShownQuestion }
 import ./answer_dialog { AnswerDialog, Picked }
+import ./change_dialog { ChangeDialog }
 import ./question_parts { EffectText, OptionText }
 
 pub view OptionList(project_id: Text, question: ShownQuestion, may_answer: Bool) {
   var picked: Picked? = none
   live is_asked = may_answer and question.is_open
+
+  // This is apart from `picked`, so that a first answer never turns into a change of someone
+  // else's.
+  var picked_instead: Picked? = none
+  live may_change = may_answer and not question.answers.is_empty()
 
   <ul class="options">
     for option in question.options {
@@ -18,6 +25,13 @@ pub view OptionList(project_id: Text, question: ShownQuestion, may_answer: Bool)
             on.click={@picked = :option(option.position)}
           >
             if option.position == question.guess.option { "Confirm" } else { "Choose" }
+          </button>
+        } else if @may_change and question.answers.last()?.option != option.position {
+          <button
+            aria-label="Change to {wording.letter(option.position)} for Q{question.number}"
+            on.click={@picked_instead = :option(option.position)}
+          >
+            "Change to {wording.letter(option.position)}"
           </button>
         }
       </OptionRow>
@@ -37,6 +51,18 @@ pub view OptionList(project_id: Text, question: ShownQuestion, may_answer: Bool)
         question={question}
         picked={picked}
         on.close={@picked = none}
+      />
+    }
+  } else if @may_change {
+    <button class="link" on.click={@picked_instead = :own_words}>
+      "Change to an answer in your own words"
+    </button>
+    if @picked_instead is some(instead) {
+      <ChangeDialog
+        project_id={project_id}
+        question={question}
+        picked={instead}
+        on.close={@picked_instead = none}
       />
     }
   }

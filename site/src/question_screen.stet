@@ -9,7 +9,7 @@ import ./author_parts { AuthorName }
 import ./discussion { Discussion, GuessHistory }
 import ./option_list { OptionList }
 import ./project_layout { ProjectLayout }
-import ./question_parts { Byline }
+import ./question_parts { Byline, OptionText }
 import ./team_actions { TeamActions }
 import ./time_ago { TimeAgo }
 import ./work_parts { BasisChips, DeletionTime, StandingBadge, WorkHours, WorkText }
@@ -36,7 +36,17 @@ view QuestionScreen(
       }
     </header>
     if not @question.context.is_blank() { <p class="written">{@question.context}</p> }
-    if @question.answers.last() is some(answer) { <AnswerCard answer={answer}/> }
+    if not @question.answers.is_empty() {
+      <ol class="answers" aria-label="Answers, oldest first">
+        for i, answer in @question.answers key i {
+          <AnswerCard
+            answer={answer}
+            is_first={i == 0}
+            is_latest={i == @question.answers.size - 1}
+          />
+        }
+      </ol>
+    }
     <div class="with-side">
       <section>
         <h2>"Possible answers"</h2>
@@ -62,19 +72,26 @@ view QuestionScreen(
   </main>
 }
 
-view AnswerCard(answer: ShownAnswer) {
+view AnswerCard(answer: ShownAnswer, is_first: Bool, is_latest: Bool) {
   live is_confirmed = answer.verdict is :confirmed
 
-  <div class="answer" class.confirmed={@is_confirmed}>
+  <li class="answer" class.confirmed={@is_confirmed} class.replaced={not is_latest}>
     <p class="byline">
-      <strong>{answer.author}</strong>
+      <strong><bdi>{answer.author}</bdi></strong>
       " ({answer.address})"
-      if @is_confirmed { " confirmed the team's guess " } else { " chose a different answer " }
+      if not is_first {
+        " changed the answer "
+      } else if @is_confirmed {
+        " confirmed the team's guess "
+      } else {
+        " chose a different answer "
+      }
       <TimeAgo at={answer.at}/>
+      if is_latest and not is_first { " " <span class="badge">"Latest answer"</span> }
     </p>
-    <h2>{answer.text}</h2>
+    <h2><OptionText option={answer.option} text={answer.text}/></h2>
     if not answer.note.is_blank() { <p class="written">{answer.note}</p> }
-  </div>
+  </li>
 }
 
 view WorkRow(project_id: Text, entry: ShownWork) {
