@@ -29,7 +29,8 @@ export mutation give(
   check_as_seen(db, book, seen)
   check_choice(question, choice)
   at = time_of_answer(number, book.work, tx.now)
-  question.status = :answered(Answer { choice, note, author_id: user.id, at })
+  turn = next_turn(book.questions)
+  question.status = :answered(Answer { choice, note, author_id: user.id, at, turn })
   db.questions.put((project_id, number), Private(project_id, question))
 }
 
@@ -57,9 +58,10 @@ export mutation change(
   check_choice(was, choice)
   if likeness.is_blank(reason) { fail calls.invalid("Give a reason.", field: "reason") }
   at = time_of_answer(number, book.work, tx.now)
+  turn = next_turn(book.questions)
   question = Question {
     ..was,
-    status: :answered(Answer { choice, note: reason, author_id: user.id, at }),
+    status: :answered(Answer { choice, note: reason, author_id: user.id, at, turn }),
     earlier_answers: was.answers(),
   }
 
@@ -93,6 +95,20 @@ fn time_of_answer(number: Int, all_work: Map<Text, Work>, now: Moment) -> Moment
   }
 
   latest
+}
+
+fn next_turn(questions: Map<Int, Question>) -> Int {
+  claim result > 0
+  claim every number: Int {
+    if questions.get(number)?.status is some(:answered(answer)) { answer.turn < result }
+  }
+
+  var latest = 0
+  for _, question in questions {
+    if question.status is :answered(answer) { latest = max(latest, answer.turn) }
+  }
+
+  latest + 1
 }
 
 // Typing out an option as an answer of one's own would send the work that's built on it to rework.

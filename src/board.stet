@@ -3,14 +3,20 @@ import server/backend { User }
 import ./access
 import ./comments { ShownComment }
 import ./decisions { Decision }
-import ./logbook { Logbook }
+import ./logbook { ByCause, Logbook }
 import ./shown_questions { ShownGuess, ShownQuestion }
 import ./state { State }
 import ./tally { Stake, Totals }
 import ./work_log { ShownWork }
 
 pub data OpenQuestion { question: ShownQuestion, last_comment: ShownComment? }
-pub data Board { totals: Totals, open: List<OpenQuestion>, latest: List<Decision> }
+
+pub data Board {
+  totals: Totals,
+  by_cause: ByCause,
+  open: List<OpenQuestion>,
+  latest: List<Decision>,
+}
 
 spec fn Board.agrees_with(self, book: Logbook) -> Bool {
   stakes = @open.map(it => Stake { question: it.question.number, hours: it.question.at_stake })
@@ -31,6 +37,7 @@ export query get(user: User, db: State, project_id: Text) -> Board {
   answered = decisions.latest_first(db, book).filter(decision => decision.outcome is not :withdrawn)
   Board {
     totals: book.totals(),
+    by_cause: book.rework_by_cause(),
     open: book.ranking().map(stake => OpenQuestion {
       question: ShownQuestion(db, book, stake.question),
       last_comment: comments.on_question(db, viewer, stake.question).last(),

@@ -84,7 +84,7 @@ test "wherever the log names an author, a reader can get at their address"
       ) == [by_asha + by_dev, by_asha, by_dev]
     }
 
-    expect sheet_lines(carol, id).map(line => Text(line.cut_last(',').1 else ""))
+    expect sheet_lines(carol, id).map(line => Text(line.split(',').list()[8]))
       == ["Address", "dev@example.com"]
   })
 }

@@ -2,7 +2,6 @@
 import fields
 import server/backend { User }
 import ../share/hours { Hours }
-import ../share/standing { verdict }
 import ./access
 import ./logbook { Logbook }
 import ./shown_questions { shown_answers }
@@ -14,7 +13,7 @@ pub table Outcome | label: Str {
   withdrawn       | "Withdrawn"
 }
 
-// `lost` is the hours that this answer sent to rework, even if they were built on an earlier guess.
+// `outcome` goes by the first answer, and the rest by the latest. `lost` is the question's rework.
 // `label` is such as "Q2". The table can only search for what's in a field.
 pub data Decision {
   key number: Int,
@@ -36,7 +35,7 @@ export query list(user: User, db: State, project_id: Text) -> List<Decision> {
 
 // The withdrawn questions come last.
 pub fn latest_first(db: State, book: Logbook) -> List<Decision> {
-  lost = hours_lost(book)
+  lost = book.rework_by_question()
   var decisions = List<Decision>()
   for number, question in book.questions {
     label: Text = "Q{number}"
@@ -63,22 +62,4 @@ pub fn latest_first(db: State, book: Logbook) -> List<Decision> {
   }
 
   decisions.sorted_by(decision => decision.answered_at else Moment.epoch()).reversed()
-}
-
-// By question. Work that has several wrong guesses counts once, under the one that was answered
-// first.
-fn hours_lost(book: Logbook) -> Map<Int, Hours> {
-  var lost = Map<Int, Hours>()
-  for _, work in book.work {
-    if work.is_deleted() { continue }
-    wrong = work.guesses.filter(guess => verdict(guess, book.answers) is :wrong)
-    first = wrong.min_by(guess => (answered_at(book, guess.question), guess.question)) else continue
-    lost.get_or_insert(first.question, 0) += work.details.hours
-  }
-
-  lost
-}
-
-fn answered_at(book: Logbook, number: Int) -> Moment {
-  book.question(number).answer()?.at else panic("only an answer makes a guess wrong")
 }

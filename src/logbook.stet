@@ -1,6 +1,8 @@
 // A project's log, read once for a query. logbook_specs.stet defines what its claims say.
 part logbook_specs
 
+import ../share/blame { Blame, Cause }
+import ../share/hours { Hours }
 import ../share/standing { Answers, Guess, Standing, Verdict, standing, verdict }
 import ./access { Viewer }
 import ./records { Question, Work }
@@ -64,6 +66,46 @@ pub fn Logbook.totals(self) -> Totals {
 
 pub fn Logbook.is_rework(self, work: Work) -> Bool {
   not work.is_deleted() and standing(work.guesses, @answers) is :rework
+}
+
+// Rework belongs to the question where its guess has been wrong for longest. Other work has none.
+pub fn Logbook.blame(self, work: Work) -> Blame? {
+  if work.is_deleted() { return none }
+  wrong = work.guesses.filter(guess => verdict(guess, @answers) is :wrong)
+  guess = try wrong.min_by(it => @wrong_since(it))
+  was_given = @question(guess.question).chosen().has(guess.option)
+  Blame { question: guess.question, cause: if was_given { :changed_answer } else { :wrong_guess } }
+}
+
+// The time and the number only settle the order of answers that have no turn.
+fn Logbook.wrong_since(self, guess: Guess) -> (Int, Moment, Int) {
+  answer = @question(guess.question).wrong_since(guess.option) else panic("the guess is wrong")
+  (answer.turn, answer.at, guess.question)
+}
+
+pub data ByCause { wrong_guesses: Hours = 0, changed_answers: Hours = 0 }
+
+pub fn Logbook.rework_by_cause(self) -> ByCause {
+  var sums = ByCause {}
+  for _, work in @work {
+    match @blame(work)?.cause {
+      some(:wrong_guess) => sums.wrong_guesses += work.details.hours
+      some(:changed_answer) => sums.changed_answers += work.details.hours
+      none => {}
+    }
+  }
+
+  sums
+}
+
+// By number. A question that has none is left out.
+pub fn Logbook.rework_by_question(self) -> Map<Int, Hours> {
+  var sums = Map<Int, Hours>()
+  for _, work in @work {
+    if @blame(work) is some(blame) { sums.get_or_insert(blame.question, 0) += work.details.hours }
+  }
+
+  sums
 }
 
 pub fn Logbook.wrong_guesses(self, work: Work) -> Int {

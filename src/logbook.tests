@@ -300,8 +300,15 @@ fn check_sheet(people: Cast, model: Model) {
       "Q{it.question} {["A", "B", "C"][it.option]} {fate}"
     })
 
+    is_rework = entry.standing() is :rework
+    cause: Text = if is_rework and model.first_wrong(entry) is some(number) {
+      "Q{number} wrong guess"
+    } else {
+      ""
+    }
+
     redone = if entry.is_redone { "Yes" } else { "" }
     billed: Text = if entry.is_deleted { "0.00" } else { "{hours}" }
-    "{day},{entry.author},{summary},{billed},{entry.first_hours},{entry.standing().label},{redone},{bases.join("; ")},{entry.author}@example.com"
+    "{day},{entry.author},{summary},{billed},{entry.first_hours},{entry.standing().label},{redone},{bases.join("; ")},{entry.author}@example.com,{cause}"
   })
 }

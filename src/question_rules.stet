@@ -71,6 +71,32 @@ pub fn changes_have_reasons(before: State, after: State) -> Bool {
   })
 }
 
+// Whose rework an entry is goes by these turns.
+pub fn answers_take_turns(before: State, after: State) -> Bool {
+  after.questions.all_changes(before.questions, ((project_id, _), _, new_row) => {
+    :answered(answer) = inside(new_row else return true).status else return true
+    answer.turn > 0 and comes_last(before, project_id, answer.turn)
+  })
+}
+
+fn comes_last(db: State, project_id: Str, turn: Int) -> Bool {
+  claim result == (every number: Int {
+    if db.saved_question(project_id, number)?.status is some(:answered(answer)) {
+      answer.turn < turn
+    }
+  })
+
+  for row in db.questions.all().under(project_id) {
+    if inside(row.value()).status is :answered(answer) and answer.turn >= turn {
+      prove db.saved_question(project_id, row.key().1)?.status is some(:answered(saved))
+        and saved.turn >= turn
+      return false
+    }
+  }
+
+  true
+}
+
 // Every change but an answer is the team's, and is made in the name of whoever makes it.
 pub fn developers_guess(before: State, after: State, user_id: Str) -> Bool {
   after.questions.all_changes(before.questions, ((project_id, _), old_row, new_row) => {

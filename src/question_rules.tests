@@ -19,7 +19,7 @@ pub fn asked_by(asker_id: Str) -> Question {
 }
 
 pub fn answered_by(author_id: Str, option: Int) -> Question {
-  answer = Answer { choice: :option(option), note: "", author_id, at: Moment.epoch() }
+  answer = Answer { choice: :option(option), note: "", author_id, at: Moment.epoch(), turn: 1 }
   Question { ..asked_by("dev"), status: :answered(answer) }
 }
 
@@ -29,7 +29,8 @@ pub fn changed(
   author_id: Str = "client",
   note: Remark = "Why",
 ) -> Question {
-  answer = Answer { choice, note, author_id, at: Moment.epoch() }
+  turn = question.answers().size + 1
+  answer = Answer { choice, note, author_id, at: Moment.epoch(), turn }
   Question { ..question, status: :answered(answer), earlier_answers: question.answers() }
 }
 
@@ -60,7 +61,7 @@ test "an answer is one of its question's options, or really differs from them al
 }
 
 fn may_answer(choice: Choice) -> Bool {
-  answer = Answer { choice, note: "", author_id: "client", at: Moment.epoch() }
+  answer = Answer { choice, note: "", author_id: "client", at: Moment.epoch(), turn: 1 }
   may_change("client", asked_by("dev"), Question { ..asked_by("dev"), status: :answered(answer) })
 }
 
@@ -101,6 +102,20 @@ test "a change erases and makes up no answer, and a closed question stays closed
   expect not may_change(user_id, asked, was)
   expect not may_change(user_id, none, Question { ..asked, earlier_answers: first.answers() })
   expect not may_change(user_id, Question { ..asked, status: :withdrawn }, each(asked, first))
+}
+
+test "an answer's turn comes after those of its project's other answers" {
+  (turn, is_alone) = (each(0..=3), each(true, false))
+  var before = staffed()
+  put_question(edit before, 1, asked_by("dev"))
+  if not is_alone {
+    put_question(edit before, 2, changed(answered_by("client", 0), :option(1)))
+  }
+
+  answer = Answer { choice: :option(0), note: "", author_id: "client", at: Moment.epoch(), turn }
+  question = Question { ..asked_by("dev"), status: :answered(answer) }
+  expect (broken_rule(before, "client", db => put_question(edit db, 1, question)) is none)
+    == (turn > if is_alone { 0 } else { 2 })
 }
 
 test "only the team can ask, guess or withdraw" {

@@ -7,8 +7,10 @@ import ../share/work_details { WorkDetails }
 // The option that someone picked for the team to proceed on.
 pub data Pick { option: Int, reason: Remark, author_id: Text, at: Moment }
 
-// If it changes an earlier answer, its `note` is the reason.
-pub data Answer { choice: Choice, note: Remark, author_id: Text, at: Moment }
+// If it changes an earlier answer, its `note` is the reason. `turn` counts up through a project's
+// answers, since two can have the same time and the clock can be set back. It's 0 in those that
+// were saved before answers could be changed.
+pub data Answer { choice: Choice, note: Remark, author_id: Text, at: Moment, turn: Int = 0 }
 
 pub type Status = open | answered(Answer) | withdrawn
 
@@ -65,6 +67,12 @@ pub fn Question.chosen(self) -> List<Int> {
 // The option that this choice would be, if it were the next answer.
 pub fn Question.option_for(self, choice: Choice) -> Int {
   if choice is :option(option) { option } else { @options().size }
+}
+
+// The answer since which this option has been wrong without a break, or none if it isn't wrong.
+pub fn Question.wrong_since(self, option: Int) -> Answer? {
+  last_right = @chosen().find_last_where(it => it == option) else -1
+  @answers().get(last_right + 1)
 }
 
 // Whether work may be built on this option.

@@ -5,13 +5,13 @@ import server/backend { User }
 import server/private_rows { Private }
 import ../share/hours { Hours }
 import ./access { Viewer }
-import ./logbook { Logbook }
+import ./logbook { ByCause, Logbook }
 import ./records { Work }
 import ./state { State }
 import ./work_log { ShownWork, total_hours }
 import ./work_rules { changes_under, was_wrong }
 
-pub data Rework { entries: List<ShownWork>, to_redo: Hours, redone: Hours }
+pub data Rework { entries: List<ShownWork>, to_redo: Hours, redone: Hours, by_cause: ByCause }
 
 export query list(user: User, db: State, project_id: Text) -> Rework {
   // Work that has been redone still counts, so the list adds up to the board's rework.
@@ -29,7 +29,7 @@ export query list(user: User, db: State, project_id: Text) -> Rework {
   redone = total_hours(entries.filter(entry => entry.is_redone))
   prove to_redo.units + redone.units == entries.sum(entry => entry.counted_hours.units)
   prove to_redo.units + redone.units == book.hours_that_are(:rework)
-  Rework { entries, to_redo, redone }
+  Rework { entries, to_redo, redone, by_cause: book.rework_by_cause() }
 }
 
 // Anyone on the team may redo anyone's work. `redone_for` is how many wrong guesses they were shown

@@ -1,5 +1,5 @@
 import test_tabs { becomes_true, css, wait }
-import server/scenarios
+import server/scenarios { move_clock }
 import ./answers { change_to, choose }
 import ./board { busy_cast, figures }
 import ./invitations { Cast }
@@ -99,5 +99,37 @@ test "a change unticks just the work on its question, and a stale screen can't t
 
     tab.reload()
     expect tab.is_visible("2 h still to redo, and 12 h redone")
+  })
+}
+
+test "the board, the Rework screen and each card say what caused the rework"
+    with scenarios, test_tabs {
+  play(() => {
+    Cast { id, dev, carol, .. } = busy_cast()
+    for (number, option) in [(2, 0), (3, 1)] { choose(carol, id, number, option) }
+    change_to(carol, id, 2, :option(1))
+    tab = dev.open_tab("/projects/{id}")
+    expect tab.texts(css(".totals .cause"))
+      == ["8 h from wrong guesses", "6 h from changed answers"]
+    tab.visit("/projects/{id}/rework")
+    tab.click("Redone: Task of 2")
+    expect tab.is_visible("8 h from wrong guesses, and 6 h from changed answers")
+    expect tab.texts(css(".rework h2, .rework .cause")) == [
+      "Task of 8", "Q3 wrong guess", "Task of 4", "Q2 changed answer", "Task of 2",
+      "Q2 changed answer",
+    ]
+  })
+}
+
+test "whose rework it is goes by the order of the answers, whatever the clock said" with scenarios {
+  play(() => {
+    Cast { id, dev, carol, .. } = busy_cast()
+    choose(carol, id, 2, 0)
+    move_clock(20m)
+    choose(carol, id, 3, 1)
+    move_clock(each(0m, -10m))
+    change_to(carol, id, 2, :option(1))
+    change_to(carol, id, 3, :option(2))
+    expect newest_entry(dev, id).blame?.label() == "Q3 wrong guess"
   })
 }

@@ -244,6 +244,12 @@ pub State is saved_state.Stored {
     )
     proved require kept_reasons
 
+    kept_turns = tx.keeps_rule(
+      "an answer's turn comes after those of its project's other answers",
+      question_rules.answers_take_turns(before, after),
+    )
+    proved require kept_turns
+
     kept_guesses = tx.keeps_rule(
       "only the team can ask, guess or withdraw",
       question_rules.developers_guess(before, after, tx.user_id),

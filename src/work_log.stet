@@ -3,6 +3,7 @@ import fields
 import text_search
 import extra/data_table { Query, ServerPage }
 import server/backend { User }
+import ../share/blame { Blame }
 import ../share/hours { Hours }
 import ../share/standing { Standing, standing }
 import ../share/work_details { WorkDetails }
@@ -36,6 +37,7 @@ pub data ShownWork {
   author: Author,
   bases: List<Basis>,
   standing: ShownStanding,
+  blame: Blame?,
   deleted_at: Moment?,
   is_redone: Bool,
   changes: Int,
@@ -83,6 +85,7 @@ pub fn entries(
       author: Author(db, work.author_id),
       bases: work.guesses.sorted_by(guess => guess.question).map(guess => book.basis(guess)),
       standing: shown_standing(work.is_deleted(), standing(work.guesses, book.answers)),
+      blame: book.blame(work),
       deleted_at: work.deleted_at,
       is_redone: book.is_redone(work),
       changes: book.changes_under(work),

@@ -113,7 +113,14 @@ test "an answer records when it was given, which is never before the work that w
   (logged, worked_on, answered) = (each(1, 3), each(1, 2), each(0..=4))
   var before = with_questions()
   set_work(edit before, Work { ..work_by("dev", question: worked_on), logged_at: minute(logged) })
-  answer = Answer { choice: :option(0), note: "", author_id: "client", at: minute(answered) }
+  answer = Answer {
+    choice: :option(0),
+    note: "",
+    author_id: "client",
+    at: minute(answered),
+    turn: 3,
+  }
+
   question = Question { ..asked_by("dev"), status: :answered(answer) }
   broken = broken_rule(before, "client", now: minute(2), db => put_question(edit db, 1, question))
   expect (broken is none) == (answered == if logged == 3 and worked_on == 1 { 3 } else { 2 })

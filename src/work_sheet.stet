@@ -29,11 +29,11 @@ pub fn sheet_for(user: User, db: State, project_id: Str) -> csv.Writer {
 
 fn sheet_of(entries: [ShownWork]) -> csv.Writer {
   var sheet = csv.Writer.for_people(',', [
-    :general, :words, :words, :general, :general, :words, :words, :words, :words,
+    :general, :words, :words, :general, :general, :words, :words, :words, :words, :words,
   ])
   sheet.write_row([
     "Day", "Developer", "Work", "Hours", "First logged", "Standing", "Redone", "Built on",
-    "Address",
+    "Address", "Cause",
   ])
   for entry in entries {
     sheet.write_row([
@@ -46,6 +46,7 @@ fn sheet_of(entries: [ShownWork]) -> csv.Writer {
       if entry.is_redone { "Yes" } else { "" },
       entry.bases.map(describe).join("; "),
       entry.author.address,
+      entry.blame?.label() else "",
     ])
   }
 

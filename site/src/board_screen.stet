@@ -35,7 +35,7 @@ view BoardScreen(project_id: Text) at "/projects/{project_id}" in ProjectLayout 
         </div>
       }
     </header>
-    <TotalsPanel totals={@board.totals}/>
+    <TotalsPanel totals={@board.totals} by_cause={@board.by_cause}/>
     <div class="with-side">
       <section>
         <hgroup>

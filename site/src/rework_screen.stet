@@ -19,10 +19,15 @@ view ReworkScreen(project_id: Text) at "/projects/{project_id}/rework" in Projec
       <hgroup>
         <h1>"Rework"</h1>
         <p>"{hours.text(@list.to_redo)} still to redo, and {hours.text(@list.redone)} redone"</p>
+        <p class="causes">
+          "{hours.text(@list.by_cause.wrong_guesses)} from wrong guesses, and {hours.text(@list.by_cause.changed_answers)} from changed answers"
+        </p>
       </hgroup>
     </header>
     if @list.entries.is_empty() {
-      <p class="empty">"Nothing needs rework. No work has been built on a wrong guess."</p>
+      <p class="empty">
+        "Nothing needs rework. No work is built on a wrong guess or a changed answer."
+      </p>
     }
     <ul class="rework">
       for entry in @list.entries.sorted_by(entry => entry.is_redone) {
@@ -45,6 +50,11 @@ view ReworkCard(project_id: Text, entry: ShownWork, may_tick: Bool) {
           <AuthorName author={entry.author}/>" · {locale.date(entry.details.day)}"
         </p>
       </hgroup>
+      if entry.blame is some(blame) {
+        <span class="badge cause" class.primary={blame.cause is :changed_answer}>
+          {blame.label()}
+        </span>
+      }
       <WorkHours entry={entry}/>
       if may_tick {
         <label>
@@ -81,7 +91,7 @@ view WrongGuess(project_id: Text, basis: Basis) {
     <dl>
       <dt>"Built on"</dt>
       <dd><del>{basis.text}</del></dd>
-      <dt>"Client chose"</dt>
+      <dt>"Latest answer"</dt>
       <dd><strong>{basis.answer else ""}</strong></dd>
     </dl>
   </div>

@@ -1,8 +1,9 @@
 // A project's hours, split into safe, at risk and rework.
 import ../../share/hours
+import ../../src/logbook { ByCause }
 import ../../src/tally { Totals }
 
-pub view TotalsPanel(totals: Totals) {
+pub view TotalsPanel(totals: Totals, by_cause: ByCause) {
   <div class="card totals">
     <dl>
       <div class="safe">
@@ -18,7 +19,8 @@ pub view TotalsPanel(totals: Totals) {
       <div class="rework">
         <dt>"Rework"</dt>
         <dd class="figure">{hours.text(totals.rework)}</dd>
-        <dd class="wide-only">"Built on a wrong guess"</dd>
+        <dd class="cause">"{hours.text(by_cause.wrong_guesses)} from wrong guesses"</dd>
+        <dd class="cause">"{hours.text(by_cause.changed_answers)} from changed answers"</dd>
       </div>
     </dl>
     <TotalsBar totals={totals}/>
