@@ -20,6 +20,7 @@ pub data Decision {
   label: Text,
   title: Text,
   outcome: Outcome,
+  is_changed: Bool = false,
   answer: Text = "",
   author: Text = "",
   address: Text = "",
@@ -51,6 +52,7 @@ pub fn latest_first(db: State, book: Logbook) -> List<Decision> {
           label,
           title,
           outcome: if first.verdict is :confirmed { :guessed_right } else { :guessed_wrong },
+          is_changed: answers.size > 1,
           answer: answer.text,
           author: answer.author,
           address: answer.address,
@@ -61,5 +63,12 @@ pub fn latest_first(db: State, book: Logbook) -> List<Decision> {
     }
   }
 
-  decisions.sorted_by(decision => decision.answered_at else Moment.epoch()).reversed()
+  decisions
+    .sorted_by(decision => {
+      (
+        decision.answered_at else Moment.epoch(),
+        book.question(decision.number).answer()?.turn else 0,
+      )
+    })
+    .reversed()
 }

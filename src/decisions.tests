@@ -1,6 +1,6 @@
 import test_tabs { css, wait }
 import server/scenarios
-import ./answers { choose }
+import ./answers { change_to, choose }
 import ./board { busy_cast, figures }
 import ./invitations { Cast }
 import ./main { play }
@@ -42,6 +42,30 @@ test "work with two wrong guesses is shown as the rework of just the first answe
     tab.click("Save the answer")
     expect figures(tab) == ["0 h", "1 h", "14 h"]
     expect tab.texts(css(".latest .lost")) == ["14 h of rework"]
+  })
+}
+
+test "a changed question is listed by its latest answer, but the guess is judged by its first"
+    with scenarios, test_tabs {
+  play(() => {
+    Cast { id, dev, carol, .. } = busy_cast()
+    for (number, option) in [(1, 0), (3, 1), (4, 0)] { choose(carol, id, number, option) }
+    wait(1m)
+    change_to(carol, id, 3, :option(0))
+    wait(each(0m, 1m))
+    change_to(carol, id, 1, :other("Pink"))
+
+    tab = dev.open_tab("/projects/{id}")
+    for (titles, rows) in [(".latest a", ".latest"), (".row-link", "tbody")] {
+      expect tab.texts(css(titles)) == ["Q1 · Color?", "Q3 · Logo?", "Q4 · Icon?"]
+      expect tab.texts(css("{rows} strong")) == ["Pink", "Red", "Red"]
+      expect tab.texts(css("{rows} .badge"))
+        == ["Guessed right", "Changed", "Guessed wrong", "Changed", "Guessed right"]
+      expect tab.texts(css(".lost")).map(text => text.first_bytes(3)) == ["3 h"]
+      tab.visit("/projects/{id}/answers")
+    }
+
+    expect tab.is_visible("The team guessed right on 2 of 3 questions.")
   })
 }
 

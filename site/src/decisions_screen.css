@@ -1,6 +1,7 @@
 .when { display: inline-grid }
 .when small { color: var(--muted-foreground) }
 strong { font-weight: 550 }
+.outcome { display: inline-flex; flex-wrap: wrap; gap: .25rem }
 
 .latest li > div { display: grid; gap: .25rem }
 .latest a { color: var(--muted-foreground); text-decoration: none }

@@ -11,9 +11,9 @@ fn columns() -> List<data_table.Column> {
   outcomes = Outcome.all.map(it => FilterOption { value: it.name, label: it.label })
   [
     data_table.column("title", "Question", cell_class: "wrap", also_shows: ["label"]),
-    data_table.column("answer", "Answer", cell_class: "wrap"),
+    data_table.column("answer", "Latest answer", cell_class: "wrap"),
     data_table.column("answered_at", "Answered", also_shows: ["author", "address"]),
-    data_table.column("lost", "Sent to rework"),
+    data_table.column("lost", "Rework"),
     data_table.column("outcome", "Outcome", options: outcomes),
   ]
 }
@@ -65,7 +65,7 @@ view DecisionCell(project_id: Text, decision: Decision, field: Str) {
       </span>
     }
     "lost" => if decision.lost > 0 { <span class="lost">{hours.text(decision.lost)}</span> }
-    else => <OutcomeBadge outcome={decision.outcome}/>
+    else => <OutcomeBadges decision={decision}/>
   }
 }
 
@@ -77,10 +77,10 @@ pub view LatestAnswers(project_id: Text, latest: List<Decision>) {
     for decision in latest {
       <li>
         <div>
-          <a href="/projects/{project_id}/questions/{decision.number}">{decision.title}</a>
+          <a href="/projects/{project_id}/questions/{decision.number}">"{decision.label} · {decision.title}"</a>
           <strong>{decision.answer}</strong>
           <small>
-            <OutcomeBadge outcome={decision.outcome}/>
+            <OutcomeBadges decision={decision}/>
             if decision.lost > 0 {
               <span class="lost danger">"{hours.text(decision.lost)} of rework"</span>
             }
@@ -92,12 +92,15 @@ pub view LatestAnswers(project_id: Text, latest: List<Decision>) {
   </ul>
 }
 
-view OutcomeBadge(outcome: Outcome) {
-  <span
-    class="badge"
-    class.success={outcome is :guessed_right}
-    class.danger={outcome is :guessed_wrong}
-  >
-    {outcome.label}
+view OutcomeBadges(decision: Decision) {
+  <span class="outcome">
+    <span
+      class="badge"
+      class.success={decision.outcome is :guessed_right}
+      class.danger={decision.outcome is :guessed_wrong}
+    >
+      {decision.outcome.label}
+    </span>
+    if decision.is_changed { <span class="badge primary">"Changed"</span> }
   </span>
 }
