@@ -56,13 +56,19 @@ pub fn viewer(db: State, user: User, project_id: Str, action: Action) -> Viewer 
   Viewer { project_id, user_id: user.id, part, reader: private_rows.read_as(project_id) }
 }
 
-// For a mail to the client, who isn't making a call. Returns none unless they're still the client.
-pub fn mail_reader(db: State, user_id: Str, project_id: Str) -> Viewer? {
-  claim (result is not none) == (db.part_of(project_id, user_id) == :client)
+// For a mail to someone who isn't making a call. Returns none unless they're still on that side.
+pub fn mail_reader(db: State, user_id: Str, project_id: Str, side: Side) -> Viewer? {
+  spec own_part = db.part_of(project_id, user_id)
+  claim (result is not none) == match side {
+    :team => own_part == :lead or own_part == :developer
+    :client => own_part == :client
+  }
+
   claim if result is some(found) { found.reader.owner == project_id }
 
-  if db.part_of(project_id, user_id) != :client { return none }
-  Viewer { project_id, user_id, part: :client, reader: private_rows.read_as(project_id) }
+  part = try db.part_of(project_id, user_id)
+  if (part is :client) != (side is :client) { return none }
+  Viewer { project_id, user_id, part, reader: private_rows.read_as(project_id) }
 }
 
 // One Viewer for each project that the user is on, oldest first.

@@ -5,6 +5,7 @@ import server/private_rows { Private }
 import ../share/standing { Choice }
 import ../share/wording { Remark }
 import ./access
+import ./change_mail
 import ./likeness
 import ./logbook { Logbook }
 import ./records { Answer, Question, Work }
@@ -66,6 +67,7 @@ export mutation change(
   }
 
   db.questions.put((project_id, number), Private(project_id, question))
+  change_mail.add(db, edit tx, viewer, number, question.earlier_answers.size, effect)
 }
 
 fn check_as_seen(db: State, book: Logbook, seen: Seen<ShownQuestion>) {

@@ -14,6 +14,7 @@ import server/members
 import server/private_rows
 import server/saved_state
 import ./access
+import ./change_mail
 import ./invitations
 import ./morning_mail
 import ./people
@@ -26,7 +27,7 @@ import ./state { database }
 claim never uses private_rows.read_as except [access.viewer, access.mail_reader, state.State.rules]
 
 // No export can use this to read as someone else.
-claim never uses access.mail_reader except [morning_mail.send_all]
+claim never uses access.mail_reader except [change_mail.send_all, morning_mail.send_all]
 
 // So no account is disabled without ending its invitations.
 claim never uses members.disable except [people.set_disabled]

@@ -60,7 +60,7 @@ pub fn send_all() {
 
 // Returns none if they've been removed meanwhile, or if nothing is left to answer.
 fn letter(db: State, recipient: Recipient, site_url: Href) -> Letter? {
-  viewer = try access.mail_reader(db, recipient.user_id, recipient.project_id)
+  viewer = try access.mail_reader(db, recipient.user_id, recipient.project_id, :client)
   book = Logbook(db, viewer)
   waiting = book.ranking().size
   if waiting == 0 { return none }

@@ -6,6 +6,7 @@ import ./account_mail
 import ./projects
 import ./answers
 import ./board
+import ./change_mail
 import ./comments
 import ./decisions
 import ./invitation_mail
@@ -48,6 +49,7 @@ pub fn add(edit router: backend.Router) {
   backend.add_sign_out(edit router, database)
   router.background(() => account_mail.send_codes(database))
   router.background(() => account_mail.send_links(database))
+  router.background(() => change_mail.send_all())
   router.background(() => invitation_mail.send_all())
   router.background(() => morning_mail.queue_when_due())
   router.background(() => morning_mail.send_all())

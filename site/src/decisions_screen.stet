@@ -77,7 +77,9 @@ pub view LatestAnswers(project_id: Text, latest: List<Decision>) {
     for decision in latest {
       <li>
         <div>
-          <a href="/projects/{project_id}/questions/{decision.number}">"{decision.label} · {decision.title}"</a>
+          <a href="/projects/{project_id}/questions/{decision.number}">
+            "{decision.label} · {decision.title}"
+          </a>
           <strong>{decision.answer}</strong>
           <small>
             <OutcomeBadges decision={decision}/>

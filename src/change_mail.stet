@@ -1,0 +1,86 @@
+// The mail that tells the team that the client has changed an answer.
+import json { Json }
+import server/backend { Tx }
+import server/jobs
+import server/members { Members }
+import ../share/hours { Hours }
+import ../share/wording
+import ./access { Viewer }
+import ./account
+import ./letters { Letter }
+import ./mail_settings
+import ./shown_questions { ShownAnswer, shown_answers }
+import ./state { State, database }
+import ./tally { Effect }
+
+// `position` is the new answer's, among its question's. The hours are those that the client saw,
+// which can't be worked out later.
+data Notice {
+  project_id: Text,
+  user_id: Text,
+  number: Int,
+  position: Int,
+  to_rework: Hours,
+  to_safe: Hours,
+  to_at_risk: Hours,
+}
+
+Notice is Json { is_saved = true }
+
+data ChangeMails {}
+
+ChangeMails is jobs.Queue {
+  name = "change mails"
+  Value = Notice
+}
+
+pub fn add(db: State, edit tx: Tx, viewer: Viewer, number: Int, position: Int, effect: Effect) {
+  project_id = viewer.project_id
+  Effect { to_rework, to_safe, to_at_risk } = effect
+  for (user_id, part) in viewer.people(db) {
+    if part is :client or account.is_disabled(tx.members, user_id) { continue }
+    notice = Notice { project_id, user_id, number, position, to_rework, to_safe, to_at_risk }
+    ChangeMails {}.add(edit tx, project_id, notice)
+  }
+}
+
+// Runs until the server stops.
+pub fn send_all() {
+  ChangeMails {}.run_calls(database, :one_peer, job => {
+    site_url = mail_settings.site_url()
+    if letter(database.state(), database.members(), job.value, site_url) is some(written) {
+      letters.send(written)
+    }
+  })
+}
+
+// Returns none if they've been removed or disabled meanwhile.
+fn letter(db: State, accounts: Members, notice: Notice, site_url: Href) -> Letter? {
+  if account.is_disabled(accounts, notice.user_id) { return none }
+  viewer = try access.mail_reader(db, notice.user_id, notice.project_id, :team)
+  question = viewer.question(db, notice.number) catch _ { panic("a question is never deleted") }
+  answers = shown_answers(db, question)
+  (was, answer) = (answers[notice.position - 1], answers[notice.position])
+  link: Href = "{site_url}/projects/{viewer.project_id}/questions/{notice.number}"
+  Letter {
+    to: db.address_of(viewer.user_id),
+    subject: "The client has changed the answer to Q{notice.number}",
+    text: """
+      {answer.author} ({answer.address}) has changed an answer on {viewer.settings(db).name}.
+
+      Q{notice.number}: {question.wording.title}
+      Old answer: {lettered(was)}
+      New answer: {lettered(answer)}
+
+      Goes to rework: {hours.text(notice.to_rework)}
+      Becomes safe: {hours.text(notice.to_safe)}
+      Goes back to being at risk: {hours.text(notice.to_at_risk)}
+
+      Reason: {answer.note}
+
+      See the work at {link}
+      """,
+  }
+}
+
+fn lettered(answer: ShownAnswer) -> Text { "{wording.letter(answer.option)}, {answer.text}" }
