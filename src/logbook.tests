@@ -7,14 +7,14 @@ import server/scenarios { TestClient, kill, start, wait }
 import ../share/hours { DayHours }
 import ../share/standing { Choice }
 import ../share/work_details { WorkDetails }
-import ./answers { as_shown }
+import ./answers { as_shown, changing, cost_of }
 import ./decisions { Outcome }
 import ./invitations { Cast, cast }
 import ./main { play }
 import ./model { Asked, Entry, Model }
 import ./questions { ask_about, guessing }
 import ./work { monday }
-import ./work_log { ShownWork }
+import ./work_log { ShownStanding, ShownWork }
 import ./board
 import ./rework
 
@@ -29,8 +29,21 @@ type Slot = Int where 0 <= it <= 5
 
 data Sitting { hours: DayHours, is_yesterday: Bool = false }
 
-// Work on one or two questions, under the current guess for each, or else the first that was made.
-data NewWork { who: Who, sitting: Sitting, first: Number, second: Number, is_current: Bool = true }
+// Which option work is built on: the current guess, the first, the latest answer if there's one, or
+// a letter that may be none of those.
+type Base = current_guess | first_guess | latest_answer | letter_b | letter_d
+
+// Work on one or two questions.
+data NewWork {
+  who: Who,
+  sitting: Sitting,
+  first: Number,
+  second: Number,
+  base: Base = :current_guess,
+}
+
+// The client picks one of the options that are there by then, counting round, or types words.
+type Reply = pick(Slot) | type_pink | type_gray
 
 type Step =
   | log(NewWork)
@@ -39,7 +52,8 @@ type Step =
   | tick(Slot)
   | guess(Number, Option)
   | withdraw(Number)
-  | answer(Number, Option?)  // With none, it's in the client's own words.
+  | answer(Number, Reply)
+  | change(Number, Reply)
   | restart
 
 type EarlyWork = List<NewWork> where it.size <= 4
@@ -66,13 +80,13 @@ test "every screen matches the model on a day when everything happens" with scen
     :log(NewWork { who: :asha, sitting: Sitting { hours: 4 }, first: 1, second: 3 }),
     :tick(0),
     :correct(:dev, 0, Sitting { hours: 8 }),
-    :answer(1, 1),
+    :answer(1, :pick(1)),
     :tick(0),
     :delete(:dev, 0),
     :restart,
     :correct(:dev, 0, Sitting { hours: 1 }),
     :correct(:dev, 0, Sitting { hours: 8, is_yesterday: true }),
-    :answer(2, none),
+    :answer(2, :type_pink),
     :tick(0),
     :tick(0),
     :log(NewWork {
@@ -80,15 +94,40 @@ test "every screen matches the model on a day when everything happens" with scen
       sitting: Sitting { hours: 16 },
       first: 1,
       second: 1,
-      is_current: false,
+      base: :first_guess,
     }),
-    :answer(3, 0),
+    :answer(3, :pick(0)),
     :tick(3),
     :delete(:dev, 3),
     :tick(3),
     :correct(:dev, 3, Sitting { hours: 1 }),
     :delete(:dev, 3),
   ])
+}
+
+// These have only the steps that changes bear on, and every other step is an answer or a change, so
+// that one entry often goes through several.
+type LateStep = log(NewWork) | tick(Slot) | delete(Slot) | change(Number, Reply)
+
+test "every screen matches the model while the client keeps changing their mind" (
+  early_work: [NewWork; 3],
+  steps: [(LateStep, Number, Reply); 8],
+) with scenarios {
+  set_time_limit(3m)
+  var day = early_work.map(work => Step.log(NewWork { ..work, base: :current_guess }))
+  var answered = Set<Int>()
+  for (step, number, reply) in steps {
+    day.push(if answered.has(number) { :change(number, reply) } else { :answer(number, reply) })
+    answered.add(number)
+    day.push(match step {
+      :log(work) => :log(work)
+      :tick(slot) => :tick(slot)
+      :delete(slot) => :delete(:dev, slot)
+      :change(other, second) => :change(other, second)
+    })
+  }
+
+  play_day(day)
 }
 
 fn play_day(steps: [Step]) {
@@ -131,14 +170,15 @@ fn take_step(people: Cast, edit model: Model, step: Step) {
     :tick(slot) => {
       (position, entry) = entry_in(model, slot) else return
       redone_for = if entry.is_redone { 0 } else { max(entry.wrong.size, 1) }
-      expect is_accepted(asha, Server.rework.set_redone(entry.id, id, redone_for, 0))
+      expect is_accepted(asha, Server.rework.set_redone(entry.id, id, redone_for, entry.changes))
         == model.tick(position, not entry.is_redone)
     }
     :guess(number, option) =>
       expect is_accepted(dev, guessing(dev, id, number, option)) == model.guess(number, option)
     :withdraw(number) =>
       expect is_accepted(dev, Server.questions.withdraw(id, number)) == model.withdraw(number)
-    :answer(number, option) => give_answer(people, edit model, number, option)
+    :answer(number, reply) => give_answer(people, edit model, number, reply)
+    :change(number, reply) => change_answer(people, edit model, number, reply)
     :restart => {
       kill()
       start([])
@@ -169,11 +209,19 @@ fn details_for(sitting: Sitting) -> WorkDetails {
 }
 
 fn log_work(people: Cast, edit model: Model, work: NewWork) {
-  NewWork { who, sitting, first, second, is_current } = work
+  NewWork { who, sitting, first, second, base } = work
   numbers: List<Int> = if first == second { [first] } else { [first, second] }
   guesses = numbers.map(question => {
-    made = model.asked(question).guesses
-    Guess { question, option: made[if is_current { made.size - 1 } else { 0 }] }
+    Asked { guesses: made, answers, .. } = model.asked(question)
+    option = match base {
+      :current_guess => made[made.size - 1]
+      :first_guess => made[0]
+      :latest_answer => answers.last() else made[0]
+      :letter_b => 1
+      :letter_d => 3
+    }
+
+    Guess { question, option }
   })
 
   details = details_for(sitting)
@@ -182,34 +230,59 @@ fn log_work(people: Cast, edit model: Model, work: NewWork) {
   expect is_saved == model.log(newest_id, who.name, details, guesses)
 }
 
-fn give_answer(people: Cast, edit model: Model, number: Int, option: Option?) {
-  Cast { id, carol, .. } = people
-  (seen, before) = (as_shown(carol, id, number), carol.send(Server.board.get(id)).totals)
-  choice: Choice = if option is some(it) { :option(it) } else { :other("Pink") }
-  is_saved = is_accepted(carol, Server.answers.give(id, seen, choice, ""))
-  expect is_saved == model.answer(number, option.map(it => Int(it)))
-  if not is_saved { return }
-
-  promised = if option is some(it) {
-    seen.value.options[it].effect
-  } else {
-    seen.value.effect_of_own_words
+fn choice_for(model: Model, number: Int, reply: Reply) -> (Choice, Text) {
+  texts = model.asked(number).texts
+  match reply {
+    :pick(slot) => (:option(slot % texts.size), texts[slot % texts.size])
+    :type_pink => (:other("Pink"), "Pink")
+    :type_gray => (:other("Gray"), "Gray")
   }
+}
+
+fn give_answer(people: Cast, edit model: Model, number: Int, reply: Reply) {
+  Cast { id, carol, .. } = people
+  (choice, text) = choice_for(model, number, reply)
+  (seen, before) = (as_shown(carol, id, number), carol.send(Server.board.get(id)).totals)
+  promised = cost_of(carol, id, number, choice)
+  is_saved = is_accepted(carol, Server.answers.give(id, seen, choice, ""))
+  expect is_saved == model.answer(number, text)
+  if not is_saved { return }
 
   after = carol.send(Server.board.get(id)).totals
   expect (after.safe - before.safe, after.rework - before.rework)
     == (promised.to_safe, promised.to_rework)
 }
 
+fn change_answer(people: Cast, edit model: Model, number: Int, reply: Reply) {
+  Cast { id, carol, .. } = people
+  (choice, text) = choice_for(model, number, reply)
+  (promised, before) = (cost_of(carol, id, number, choice), copy model.entries)
+  is_saved = is_accepted(carol, changing(carol, id, number, choice))
+  expect is_saved == model.change(number, text, choice is :other(_))
+  if not is_saved { return }
+
+  moved = [ShownStanding.safe, :at_risk, :rework].map(to => model.hours(entry => {
+    entry.standing() == to and before.any(was => was.id == entry.id and was.standing() != to)
+  }))
+
+  expect moved == [promised.to_safe, promised.to_at_risk, promised.to_rework]
+}
+
 // ## Screens
 
-const option_texts: List<Text> = ["Red", "Green", "Blue"]
+fn by_cause(model: Model) -> ByCause {
+  ByCause {
+    wrong_guesses: model.hours(entry => model.blame(entry).ends_with("wrong guess")),
+    changed_answers: model.hours(entry => model.blame(entry).ends_with("changed answer")),
+  }
+}
 
 fn check_board(people: Cast, model: Model) {
   board = people.carol.send(Server.board.get(people.id))
   expect board.totals.safe == model.hours(entry => entry.standing() is :safe)
   expect board.totals.at_risk == model.hours(entry => entry.standing() is :at_risk)
   expect board.totals.rework == model.hours(entry => entry.standing() is :rework)
+  expect board.by_cause == by_cause(model)
 
   stakes = model.numbers_that_are(:open).map(number => {
     (number, model.hours(entry => entry.standing() is :at_risk and entry.waiting.has(number)))
@@ -235,28 +308,30 @@ fn all_work(people: Cast) -> work_log.WorkPage {
 
 fn check_work(people: Cast, model: Model) {
   listed = all_work(people)
-  check_entries(listed.page.rows, model.listed())
+  check_entries(model, listed.page.rows, model.listed())
   expect listed.hours == model.hours(_ => true)
   expect listed.deleted_count == model.entries.count(entry => entry.is_deleted)
 
   to_do = people.dev.send(Server.rework.list(people.id))
-  check_entries(to_do.entries, model.listed().filter(entry => entry.standing() is :rework))
+  check_entries(model, to_do.entries, model.listed().filter(entry => entry.standing() is :rework))
+  expect to_do.by_cause == by_cause(model)
   expect to_do.redone == model.hours(entry => entry.is_redone)
   expect to_do.to_redo == model.hours(entry => entry.standing() is :rework and not entry.is_redone)
 }
 
-fn check_entries(rows: [ShownWork], entries: [Entry]) {
+fn check_entries(model: Model, rows: [ShownWork], entries: [Entry]) {
   expect rows.map(row => row.id) == entries.map(entry => entry.id)
   for i, row in rows {
     entry = entries[i]
     expect (row.author.name, row.details, row.first_hours)
       == (entry.author, entry.details, entry.first_hours)
     expect (row.standing, row.is_redone) == (entry.standing(), entry.is_redone)
+    expect (row.blame?.label() else "", row.changes) == (model.blame(entry), entry.changes)
     expect (row.deleted_at is not none) == entry.is_deleted
     expect row.may_correct == (entry.author == "dev" and not entry.is_deleted)
     expect row.may_delete == (row.may_correct and not entry.is_on_record)
-    expect row.bases.map(it => (it.guess, it.text, it.verdict.name))
-      == in_order(entry).map(it => (it, option_texts[it.option], verdict_on(entry, it)))
+    expect row.bases.map(it => (it.guess, it.text, it.verdict.name)) == in_order(entry)
+      .map(it => (it, model.asked(it.question).texts[it.option], verdict_on(entry, it)))
   }
 }
 
@@ -273,17 +348,18 @@ fn check_answers(people: Cast, model: Model) {
     == model.answered.reversed() + model.numbers_that_are(:withdrawn).reversed()
   expect closed.sum(it => it.lost) == model.hours(entry => entry.standing() is :rework)
   for decision in closed {
-    Asked { guesses, fate } = model.asked(decision.number)
-    expected: (Outcome, Text, Text) = match fate {
-      :answered(some(option)) if guesses.last() == option =>
-        (:guessed_right, option_texts[option], "carol")
-      :answered(some(option)) => (:guessed_wrong, option_texts[option], "carol")
-      :answered(none) => (:guessed_wrong, "Pink", "carol")
-      else => (:withdrawn, "", "")
+    Asked { guesses, answers, texts, .. } = model.asked(decision.number)
+    expected: (Outcome, Text, Text) = match answers.last() {
+      some(latest) if guesses.last() == answers[0] => (:guessed_right, texts[latest], "carol")
+      some(latest) => (:guessed_wrong, texts[latest], "carol")
+      none => (:withdrawn, "", "")
     }
 
     expect (decision.outcome, decision.answer, decision.author) == expected
-    expect decision.lost == model.hours(entry => model.first_wrong(entry) == decision.number)
+    expect decision.is_changed == (answers.size > 1)
+    expect decision.lost == model.hours(it => model.blame(it).starts_with("Q{decision.number} "))
+    expect as_shown(people.dev, people.id, decision.number).value.answers.map(it => it.option)
+      == answers
   }
 }
 
@@ -297,18 +373,11 @@ fn check_sheet(people: Cast, model: Model) {
     bases = in_order(entry).map(it => {
       is_withdrawn = model.asked(it.question).fate is :withdrawn
       fate = if is_withdrawn { "withdrawn" } else { verdict_on(entry, it) }
-      "Q{it.question} {["A", "B", "C"][it.option]} {fate}"
+      "Q{it.question} {["A", "B", "C", "D", "E"][it.option]} {fate}"
     })
-
-    is_rework = entry.standing() is :rework
-    cause: Text = if is_rework and model.first_wrong(entry) is some(number) {
-      "Q{number} wrong guess"
-    } else {
-      ""
-    }
 
     redone = if entry.is_redone { "Yes" } else { "" }
     billed: Text = if entry.is_deleted { "0.00" } else { "{hours}" }
-    "{day},{entry.author},{summary},{billed},{entry.first_hours},{entry.standing().label},{redone},{bases.join("; ")},{entry.author}@example.com,{cause}"
+    "{day},{entry.author},{summary},{billed},{entry.first_hours},{entry.standing().label},{redone},{bases.join("; ")},{entry.author}@example.com,{model.blame(entry)}"
   })
 }

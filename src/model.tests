@@ -6,13 +6,21 @@ import ../share/standing { Guess }
 import ../share/work_details { WorkDetails }
 import ./work_log { ShownStanding }
 
-// An answer with no option is in the client's own words.
-pub type Fate = open | withdrawn | answered(Int?)
+pub type Fate = open | withdrawn | answered
 
-// `guesses` has the current one last.
-pub data Asked { guesses: List<Int> = [0], fate: Fate = :open }
+// The current guess and the latest answer come last. The client's own words are added to `texts`.
+pub data Asked {
+  guesses: List<Int> = [0],
+  fate: Fate = :open,
+  answers: List<Int> = [],
+  texts: List<Text> = ["Red", "Green", "Blue"],
+}
 
-// `waiting` and `wrong` list questions. `id` is the one that the server gave it.
+// No question gets as many options as this in a day.
+const option_count = 40
+
+// `waiting` and `wrong` list questions. `changes` counts those that came to its questions.
+// `id` is the one that the server gave it.
 pub data Entry {
   id: Text,
   author: Text,
@@ -21,6 +29,7 @@ pub data Entry {
   guesses: List<Guess>,
   waiting: List<Int>,
   wrong: List<Int> = [],
+  changes: Int = 0,
   is_on_record: Bool = false,
   is_redone: Bool = false,
   is_deleted: Bool = false,
@@ -31,16 +40,24 @@ pub fn Entry.standing(self) -> ShownStanding {
   if not @wrong.is_empty() { :rework } else if @waiting.is_empty() { :safe } else { :at_risk }
 }
 
-fn Entry.cross_off(edit self, number: Int, answer: Int?) {
+fn Entry.cross_off(edit self, number: Int, answer: Int) {
   @waiting.retain(it => it != number)
+  @wrong.retain(it => it != number)
   if @guesses.any(guess => guess.question == number and answer != guess.option) {
     @wrong.push(number)
     @is_redone = false
   }
 }
 
-// Entries and `answered` have the oldest first.
-pub data Model { questions: Map<Int, Asked>, answered: List<Int> = [], entries: List<Entry> = [] }
+// Entries have the oldest first, and `answered` goes by each question's latest answer.
+// `discredited` has every guess that's wrong now, whether or not anyone made it, in the order that
+// they became so.
+pub data Model {
+  questions: Map<Int, Asked>,
+  answered: List<Int> = [],
+  entries: List<Entry> = [],
+  discredited: List<Guess> = [],
+}
 
 pub fn Model.asked(self, number: Int) -> Asked { @questions.get(number) else panic("it was asked") }
 
@@ -54,8 +71,12 @@ pub fn Model.hours(self, counts: fn(Entry) -> Bool) -> Hours {
     .sum(entry => Hours(entry.details.hours))
 }
 
-pub fn Model.first_wrong(self, entry: Entry) -> Int? {
-  @answered.first_where(number => entry.wrong.has(number)).map(number => Int(number))
+// Such as "Q1 wrong guess", or else empty.
+pub fn Model.blame(self, entry: Entry) -> Text {
+  if entry.is_deleted { return "" }
+  guess = @discredited.first_where(it => entry.guesses.has(it)) else return ""
+  was_given = @asked(guess.question).answers.has(guess.option)
+  "Q{guess.question} {if was_given { "changed answer" } else { "wrong guess" }}"
 }
 
 // The latest day comes first, and then the latest entry.
@@ -64,7 +85,7 @@ pub fn Model.listed(self) -> List<Entry> {
 }
 
 pub fn Model.guess(edit self, number: Int, option: Int) -> Bool {
-  Asked { guesses, fate } = @asked(number)
+  Asked { guesses, fate, .. } = @asked(number)
   if fate is not :open or guesses.last() == option { return false }
   @questions[number] = Asked { guesses: guesses + [option] }
   true
@@ -77,27 +98,56 @@ pub fn Model.withdraw(edit self, number: Int) -> Bool {
   true
 }
 
-pub fn Model.answer(edit self, number: Int, option: Int?) -> Bool {
+pub fn Model.answer(edit self, number: Int, text: Str) -> Bool {
   if @asked(number).fate is not :open { return false }
-  @questions[number] = Asked { ..@asked(number), fate: :answered(option) }
-  @answered.push(number)
+  @add_answer(number, text)
+  true
+}
+
+pub fn Model.change(edit self, number: Int, text: Str, is_typed: Bool) -> Bool {
+  Asked { answers, texts, .. } = @asked(number)
+  latest = answers.last() else return false
+  if texts[latest] == text or (is_typed and texts.has(text)) { return false }
+  @add_answer(number, text)
   for edit entry in @entries {
-    if not entry.waiting.has(number) { continue }
-    entry.cross_off(number, option)
-    entry.is_on_record = true
+    if not entry.guesses.any(guess => guess.question == number) { continue }
+    entry.is_redone = false
+    entry.changes += 1
   }
 
   true
+}
+
+fn Model.add_answer(edit self, number: Int, text: Str) {
+  var asked = @asked(number)
+  if not asked.texts.has(text) { asked.texts.push(text) }
+  answer = asked.texts.find(text) else panic("it's there now")
+  @questions[number] = Asked { ..asked, fate: :answered, answers: asked.answers + [answer] }
+  @answered.retain(it => it != number)
+  @answered.push(number)
+
+  for option in 0..option_count {
+    guess = Guess { question: number, option }
+    if not @discredited.has(guess) { @discredited.push(guess) }
+  }
+
+  @discredited.retain(guess => guess != Guess { question: number, option: answer })
+  for edit entry in @entries {
+    if not entry.guesses.any(guess => guess.question == number) { continue }
+    entry.cross_off(number, answer)
+    entry.is_on_record = true
+  }
 }
 
 pub fn Model.log(edit self, id: Str, author: Str, details: WorkDetails, guesses: [Guess]) -> Bool {
   waiting = guesses.map(guess => guess.question)
   var entry = Entry { id, author, details, first_hours: details.hours, guesses, waiting }
   for guess in guesses {
-    match @asked(guess.question).fate {
-      :open => {}
-      :withdrawn => return false
-      :answered(option) => entry.cross_off(guess.question, option)
+    Asked { guesses: made, fate, answers, .. } = @asked(guess.question)
+    if fate is :withdrawn or not (made + answers).has(guess.option) { return false }
+    if answers.last() is some(latest) {
+      entry.cross_off(guess.question, latest)
+      entry.changes += answers.size - 1
     }
   }
 
