@@ -1,7 +1,7 @@
 import calls { Edit, ExportCall }
 import tasks
 import test_tabs { becomes_true, css, wait }
-import server/scenarios { TestClient, kill, move_clock, start }
+import server/scenarios { TestClient, checkpoint, kill, move_clock, start }
 import ../share/standing { Guess }
 import ./account { joined, signed_in }
 import ./board { busy_cast, figures }
@@ -127,12 +127,13 @@ test "work that's logged after the answer is sorted at once, and it all outlasts
 // ## Changing an answer
 
 test "a change is refused unless it's a client's, to a different answer, with a reason"
-    with scenarios {
+    with test_tabs, scenarios {
   play(() => {
     Cast { id, asha, dev, carol } = busy_cast()
     choose(carol, id, 1, 0)
     dev.send(Server.questions.withdraw(id, 4))
-    to_green = changing(carol, id, 1, :option(1))
+    mal = joined("mal")
+    (to_green, since) = (changing(carol, id, 1, :option(1)), checkpoint())
     for person in [asha, dev] {
       expect person.send(to_green) fails e and e.kind is :forbidden
     }
@@ -152,14 +153,15 @@ test "a change is refused unless it's a client's, to a different answer, with a 
 
     for (call, message) in refusals { expect carol.send(call) fails e and e.message == message }
 
-    (mal, seen) =
-      (joined("mal"), Seen.of(ChangePreview { number: 1, answer_count: 1, effect: Effect {} }))
+    seen = Seen.of(ChangePreview { number: 1, answer_count: 1, effect: Effect {} })
     for project_id in [copy id, "no-such-project"] {
       expect mal.send(Server.answers.change(project_id, seen, :option(1), "Why")) fails e
         and e.kind is :not_found
         and e.message == "There's no such project, or you aren't on it."
     }
 
+    wait(1m)
+    expect since.outgoing_calls("MAIL").is_empty()
     carol.send(to_green)
     expect dev.send(guessing(dev, id, 1, 1)) fails e
       and e.message == "Q1 has already been answered."

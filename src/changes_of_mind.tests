@@ -1,0 +1,214 @@
+// Whole stories in which the client changes an answer, with figures that were worked out by hand.
+// Each question has the options A and B, and is guessed as A. answers.tests has the refusals.
+import calls { Edit }
+import server/scenarios { checkpoint, kill, start, wait }
+import ../share/hours { DayHours, Hours }
+import ../share/standing { Guess }
+import ../share/wording { Wording }
+import ./answers { as_shown, change_to, choose, cost_of, totals_of }
+import ./invitations { Cast, cast, mails_to }
+import ./logbook { ByCause }
+import ./main { play }
+import ./tally { Effect, Totals }
+import ./work { deleting, details_of, log_on, newest_entry }
+import ./work_sheet { sheet_lines }
+import ./board
+import ./decisions
+import ./rework
+import ./questions
+
+const a = 0
+const b = 1
+const c = 2
+
+fn cast_with(question_count: Int) -> Cast {
+  people = cast()
+  wording = Wording { title: "Which?", context: "", options: ["Red", "Green"] }
+  for _ in 0..question_count {
+    _ = people.dev.send(Server.questions.ask(people.id, wording, a, ""))
+  }
+
+  people
+}
+
+fn log_on_q1(people: Cast, hours: DayHours, option: Int) {
+  _ = people.dev.send(Server.work.log(people.id, details_of(hours), [
+    Guess { question: 1, option },
+  ]))
+}
+
+fn figures(people: Cast) -> (Totals, ByCause) {
+  board = people.carol.send(Server.board.get(people.id))
+  (board.totals, board.by_cause)
+}
+
+fn ranking(people: Cast) -> List<(Int, Hours)> {
+  people.carol.send(Server.board.get(people.id)).open
+    .map(it => (it.question.number, it.question.at_stake))
+}
+
+// The spreadsheet's last column, with the newest entry first.
+fn causes(people: Cast) -> List<Text> {
+  sheet_lines(people.carol, people.id)[1..].map(line => Text(line.cut_last(',').1 else never))
+}
+
+fn rework_by_question(people: Cast) -> List<Hours> {
+  people.carol.send(Server.decisions.list(people.id)).sorted_by(it => it.number).map(it => it.lost)
+}
+
+fn expect_on_record(people: Cast) {
+  entry = newest_entry(people.dev, people.id)
+  correcting = Server.work.correct(people.id, entry.id, Edit.of(entry.details, details_of(9)))
+  expect people.dev.send(correcting) fails e and e.message.contains("on the record")
+  expect people.dev.send(deleting(people.id, entry)) fails e and e.message.contains("on the record")
+}
+
+test "a change sends safe work to rework, fixes its hours and tells the team" with scenarios {
+  play(() => {
+    people = cast_with(1)
+    Cast { id, dev, carol, .. } = people
+    log_on(dev, id, 16, [1])
+    first = newest_entry(dev, id)
+    choose(carol, id, 1, a)
+    wait(1m)
+    log_on(dev, id, 24, [1])
+    since = checkpoint()
+    expect cost_of(carol, id, 1, :option(b)) == Effect { to_rework: 40 }
+    change_to(carol, id, 1, :option(b))
+    wait(5s)
+
+    for _ in 0..2 {
+      expect figures(people) == (Totals { rework: 40 }, ByCause { changed_answers: 40 })
+      expect as_shown(dev, id, 1).value.answers.map(it => it.option) == [a, b]
+      row = carol.send(Server.decisions.list(id))[0]
+      expect row.answer == "Green"
+        and row.outcome is :guessed_right
+        and row.is_changed
+        and row.lost == 40
+      expect causes(people) == ["Q1 changed answer", "Q1 changed answer"]
+      expect_on_record(people)
+      expect dev.send(deleting(id, first)) fails e and e.message.contains("on the record")
+      expect dev.send(
+        Server.work.correct(id, first.id, Edit.of(first.details, details_of(1)))
+      ) fails e and e.message.contains("on the record")
+      expect ["asha", "dev", "carol"].map(name => Int(mails_to(name, since).size)) == [1, 1, 0]
+      kill()
+      start([])
+      wait(1m)
+    }
+  })
+}
+
+test "a change makes rework safe or at risk again, and the ranking follows" with scenarios {
+  play(() => {
+    people = cast_with(3)
+    Cast { id, dev, carol, .. } = people
+    log_on(dev, id, 8, [1])
+    log_on(dev, id, 3, [1, 2])
+    log_on(dev, id, 2, [3])
+    choose(carol, id, 1, b)
+    expect figures(people) == (Totals { at_risk: 2, rework: 11 }, ByCause { wrong_guesses: 11 })
+    expect ranking(people) == [(3, 2), (2, 0)]
+
+    expect cost_of(carol, id, 1, :option(a)) == Effect { to_safe: 8, to_at_risk: 3 }
+    change_to(carol, id, 1, :option(a))
+    expect figures(people) == (Totals { safe: 8, at_risk: 5 }, ByCause {})
+    expect ranking(people) == [(2, 3), (3, 2)]
+    row = carol.send(Server.decisions.list(id))[0]
+    expect row.outcome is :guessed_wrong and row.is_changed and row.lost == 0
+  })
+}
+
+test "the client's own words are built on, changed and chosen again" with scenarios {
+  play(() => {
+    people = cast_with(1)
+    Cast { id, dev, carol, .. } = people
+    log_on(dev, id, 5, [1])
+    carol.send(Server.answers.give(id, as_shown(carol, id, 1), :other("Neither"), ""))
+    log_on_q1(people, 6, c)
+    expect totals_of(carol, id) == Totals { safe: 6, rework: 5 }
+    expect log_on_q1(people, 1, b) fails e and e.message.contains("never gave it")
+
+    change_to(carol, id, 1, :option(b))
+    expect figures(people)
+      == (Totals { rework: 11 }, ByCause { wrong_guesses: 5, changed_answers: 6 })
+    expect change_to(carol, id, 1, :other("neither")) fails e
+      and e.message.contains("That's answer C.")
+    change_to(carol, id, 1, :option(c))
+    expect totals_of(carol, id) == Totals { safe: 6, rework: 5 }
+  })
+}
+
+test "rework belongs to the question that has been wrong for longest without a break"
+    with scenarios {
+  play(() => {
+    people = cast_with(3)
+    Cast { id, dev, carol, .. } = people
+    log_on(dev, id, 4, [1, 2])
+    log_on(dev, id, 7, [1, 3])
+    choose(carol, id, 1, a)
+    choose(carol, id, 2, b)
+    expect cost_of(carol, id, 1, :option(b)) == Effect { to_rework: 7 }
+    change_to(carol, id, 1, :option(b))
+    choose(carol, id, 3, b)
+    expect rework_by_question(people) == [7, 4, 0]
+    expect causes(people) == ["Q1 changed answer", "Q2 wrong guess"]
+
+    expect cost_of(carol, id, 2, :option(a)) == Effect {}
+    change_to(carol, id, 2, :option(a))
+    expect figures(people) == (Totals { rework: 11 }, ByCause { changed_answers: 11 })
+    expect rework_by_question(people) == [11, 0, 0]
+
+    change_to(carol, id, 1, :option(a))
+    expect figures(people) == (Totals { safe: 4, rework: 7 }, ByCause { wrong_guesses: 7 })
+    expect rework_by_question(people) == [0, 0, 7]
+  })
+}
+
+test "each change takes the tick away, and it never comes back by itself" with scenarios {
+  play(() => {
+    people = cast_with(1)
+    Cast { id, asha, dev, carol } = people
+    log_on(dev, id, 5, [1])
+    choose(carol, id, 1, b)
+    entry_id = newest_entry(dev, id).id
+    first_tick = Server.rework.set_redone(entry_id, id, 1, 0)
+    dev.send(first_tick)
+    expect newest_entry(dev, id).is_redone
+
+    change_to(carol, id, 1, :other("Neither"))
+    expect dev.send(Server.rework.list(id)).to_redo == 5 and causes(people) == ["Q1 wrong guess"]
+    expect asha.send(first_tick) fails e and e.message.contains("since you looked")
+    dev.send(Server.rework.set_redone(entry_id, id, 1, newest_entry(dev, id).changes))
+    expect dev.send(Server.rework.list(id)).redone == 5
+
+    change_to(carol, id, 1, :option(a))
+    expect newest_entry(dev, id).standing is :safe and not newest_entry(dev, id).is_redone
+    change_to(carol, id, 1, :option(b))
+    expect dev.send(Server.rework.list(id)).to_redo == 5 and causes(people) == ["Q1 changed answer"]
+  })
+}
+
+test "deleted work has no cause, and late work can be corrected until the next change"
+    with scenarios {
+  play(() => {
+    people = cast_with(1)
+    Cast { id, dev, carol, .. } = people
+    log_on(dev, id, 5, [1])
+    dev.send(deleting(id, newest_entry(dev, id)))
+    log_on(dev, id, 3, [1])
+    choose(carol, id, 1, a)
+    expect cost_of(carol, id, 1, :option(b)) == Effect { to_rework: 3 }
+    change_to(carol, id, 1, :option(b))
+    expect causes(people) == ["Q1 changed answer", ""]
+
+    wait(1m)
+    log_on(dev, id, 2, [1])
+    expect figures(people).1 == ByCause { changed_answers: 5 }
+    late = newest_entry(dev, id)
+    _ = dev.send(Server.work.correct(id, late.id, Edit.of(late.details, details_of(1))))
+    expect figures(people).1 == ByCause { changed_answers: 4 }
+    change_to(carol, id, 1, :other("Neither"))
+    expect_on_record(people)
+  })
+}
