@@ -4,69 +4,13 @@
 It then kills the server, starts it again, checks the totals and the ranking against its own sums,
 and prints how long each screen's query takes.
 """
-import http.client
-import json
-import os
 import random
-import re
-import subprocess
 import time
-import uuid
 from collections import Counter
 
+from serving import Person, is_serving, start_server, wait_for
+
 QUESTIONS, STILL_OPEN, ENTRIES = 1000, 40, 5000
-PORT = int(os.environ["PORT"])
-
-
-def wait_for(find, what):
-    for _ in range(300):
-        if found := find():
-            return found
-        time.sleep(0.1)
-    raise SystemExit(f"gave up waiting for {what}")
-
-
-def is_serving():
-    try:
-        connection = http.client.HTTPConnection("127.0.0.1", PORT)
-        connection.request("GET", "/healthz")
-        return connection.getresponse().status == 200
-    except OSError:
-        return False
-
-
-def start_server():
-    with open("server.log", "a") as log:
-        return subprocess.Popen([os.environ["PROGRAM"]], env={**os.environ, "SMTP": "log"}, stdout=log, stderr=log)
-
-
-def mailed_code(address):
-    with open("server.log") as log:
-        found = re.search(re.escape(address) + r'": "Your code to join"\n.*mail: +(\S+)\n', log.read())
-    return found and found[1]
-
-
-class Person:
-    def __init__(self, name):
-        self.cookie = ""
-        self.address = f"{name}@example.com"
-        details = {"name": name, "email": self.address, "password": "a-long-password"}
-        self.call("account/join", **details, code=None)
-        self.call("account/join", **details, code=wait_for(lambda: mailed_code(self.address), "a code"))
-
-    def call(self, export, /, **arguments):
-        connection = http.client.HTTPConnection("127.0.0.1", PORT)
-        connection.request("POST", f"/_calls/{export}", json.dumps(arguments), {
-            "Content-Type": "application/json",
-            "Cookie": self.cookie,
-            "Idempotency-Key": str(uuid.uuid4()),
-            "Origin": f"http://127.0.0.1:{PORT}",
-        })
-        reply = connection.getresponse()
-        body = reply.read()
-        assert reply.status == 200, (export, reply.status, body)
-        self.cookie = (reply.getheader("Set-Cookie") or self.cookie).split(";")[0]
-        return json.loads(body)
 
 
 def start_project(lead, client):
