@@ -53,7 +53,7 @@ export mutation change(
   book = Logbook(db, viewer)
   effect = book.effect_of_choosing(number, was.option_for(choice))
   seen.check_unchanged(
-    ChangePreview { number, answer_count: was.answers().size, effect },
+    ChangePreview { number, answer_count: was.answer_count(), effect },
     message: "The answer or its hours have changed since you looked. Look again, and then decide.",
   )
   check_choice(was, choice)

@@ -44,15 +44,29 @@ pub fn Question.options(self) -> List<Line> {
   })
 }
 
-pub fn Question.text_of(self, option: Int) -> Text {
-  if option < @wording.options.size { @wording.options[option] } else { @options()[option] }
+// This and `answer_at` copy no answer, since they're called for each entry of work.
+pub fn Question.answer_count(self) -> Int {
+  claim result == @answers().size
+
+  if @status is :answered(_) { @earlier_answers.size + 1 } else { 0 }
+}
+
+fn Question.answer_at(self, position: Int) -> read Answer {
+  require 0 <= position < @answer_count()
+  claim result == @answers()[position]
+
+  if position < @earlier_answers.size { return @earlier_answers[position] }
+  match @status {
+    :answered(latest) => latest
+    else => panic("it has an answer")
+  }
 }
 
 // The option that each of `answers` chose, as a position in `options`.
 pub fn Question.chosen(self) -> List<Int> {
   var chosen = List<Int>(), next_free: Int = @wording.options.size
-  for answer in @answers() {
-    match answer.choice {
+  for position in 0..@answer_count() {
+    match @answer_at(position).choice {
       :option(option) => chosen.push(option)
       :other(_) => {
         chosen.push(next_free)
@@ -64,6 +78,16 @@ pub fn Question.chosen(self) -> List<Int> {
   chosen
 }
 
+pub fn Question.text_of(self, option: Int) -> Text {
+  if option < @wording.options.size { return @wording.options[option] }
+  first = @chosen().find(option) else panic("any other option was given as an answer")
+  if @answer_at(first).choice is :other(words) {
+    words
+  } else {
+    panic("it was first given in words")
+  }
+}
+
 // The option that this choice would be, if it were the next answer.
 pub fn Question.option_for(self, choice: Choice) -> Int {
   if choice is :option(option) { option } else { @options().size }
@@ -72,7 +96,7 @@ pub fn Question.option_for(self, choice: Choice) -> Int {
 // The answer since which this option has been wrong without a break, or none if it isn't wrong.
 pub fn Question.wrong_since(self, option: Int) -> Answer? {
   last_right = @chosen().find_last_where(it => it == option) else -1
-  @answers().get(last_right + 1)
+  if last_right + 1 < @answer_count() { @answer_at(last_right + 1) } else { none }
 }
 
 // Whether work may be built on this option.

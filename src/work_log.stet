@@ -90,7 +90,7 @@ pub fn entries(
       is_redone: book.is_redone(work),
       changes: book.changes_under(work),
       may_correct,
-      may_delete: may_correct and not viewer.is_on_record(db, work),
+      may_delete: may_correct and not book.is_on_record(work),
     })
   }
 

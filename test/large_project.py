@@ -1,8 +1,9 @@
 #!/usr/bin/env python3
-"""Starts the built server with no data, and fills a project with a busy year.
+"""Starts the built server with no data, and fills a project with a busy year,
+in which the client also changes some answers.
 
-It then kills the server, starts it again, checks the totals and the ranking against its own sums,
-and prints how long each screen's query takes.
+It then kills the server, starts it again, checks the totals, the causes and the ranking against its
+own sums, and prints how long each screen's query takes.
 """
 import random
 import time
@@ -10,7 +11,7 @@ from collections import Counter
 
 from serving import Person, is_serving, start_server, wait_for
 
-QUESTIONS, STILL_OPEN, ENTRIES = 1000, 40, 5000
+QUESTIONS, STILL_OPEN, ENTRIES, CHANGES = 1000, 40, 5000, 200
 
 
 def start_project(lead, client):
@@ -41,15 +42,35 @@ def fill(lead, client, project):
     return answers, entries
 
 
-def check_board(board, answers, entries):
-    totals, stakes = Counter(), Counter()
+def change_answers(client, project, answers):
+    """Changes some several times. Returns the guesses that are wrong, oldest first, with their causes."""
+    dice = random.Random(2)
+    wrong = {number: "wrong_guesses" for number, option in answers.items() if option != 0}
+    confirmed = {number for number, option in answers.items() if option == 0}
+    for _ in range(CHANGES):
+        number = dice.randint(1, CHANGES // 2)
+        answers[number] = (answers[number] + dice.randint(1, 2)) % 3
+        client.change_answer(project, number, {"option": answers[number]})
+        if answers[number] == 0:
+            confirmed.add(number)
+            del wrong[number]
+        elif number not in wrong:
+            wrong[number] = "changed_answers" if number in confirmed else "wrong_guesses"
+    return wrong
+
+
+def check_board(board, answers, entries, wrong):
+    totals, stakes, causes = Counter(), Counter(), Counter()
     for hours, numbers in entries:
         waiting = [number for number in numbers if number not in answers]
         is_lost = any(answers.get(number, 0) != 0 for number in numbers)
         totals["rework" if is_lost else "at_risk" if waiting else "safe"] += hours
         stakes.update({number: hours for number in waiting if not is_lost})
+        if is_lost:
+            causes[next(cause for number, cause in wrong.items() if number in numbers)] += hours
 
     assert board["totals"] == totals, (board["totals"], totals)
+    assert board["by_cause"] == causes, (board["by_cause"], causes)
     still_open = range(QUESTIONS - STILL_OPEN + 1, QUESTIONS + 1)
     ranking = [(it["question"]["number"], it["question"]["at_stake"]) for it in board["open"]]
     assert ranking == sorted(((number, stakes[number]) for number in still_open), key=lambda it: -it[1])
@@ -71,12 +92,13 @@ try:
     wait_for(is_serving, "the server")
     asha, carol = Person("asha"), Person("carol")
     portal = start_project(asha, carol)
-    expected = fill(asha, carol, portal)
+    answers, entries = fill(asha, carol, portal)
+    wrong = change_answers(carol, portal, answers)
     server.kill()
     server.wait()
     server = start_server()
     wait_for(is_serving, "the server")
-    check_board(carol.call("board/get", project_id=portal), *expected)
+    check_board(carol.call("board/get", project_id=portal), answers, entries, wrong)
     time_queries(asha, portal)
 finally:
     server.kill()
