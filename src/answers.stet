@@ -25,13 +25,16 @@ export mutation give(
 ) {
   viewer = access.viewer(db, user, project_id, :answer)
   number = seen.value.number
-  var question = viewer.open_question(db, number)
+  was = viewer.open_question(db, number)
   book = Logbook(db, viewer)
   check_as_seen(db, book, seen)
-  check_choice(question, choice)
-  at = time_of_answer(number, book.work, tx.now)
-  turn = next_turn(book.questions)
-  question.status = :answered(Answer { choice, note, author_id: user.id, at, turn })
+  check_choice(was, choice)
+  (at, turn) = (time_of_answer(number, book.work, tx.now), next_turn(book.questions))
+  question = Question {
+    ..was,
+    status: :answered(Answer { choice, note, author_id: user.id, at, turn }),
+  }
+
   db.questions.put((project_id, number), Private(project_id, question))
 }
 
@@ -51,15 +54,10 @@ export mutation change(
   number = seen.value.number
   was = viewer.answered_question(db, number)
   book = Logbook(db, viewer)
-  effect = book.effect_of_choosing(number, was.option_for(choice))
-  seen.check_unchanged(
-    ChangePreview { number, answer_count: was.answer_count(), effect },
-    message: "The answer or its hours have changed since you looked. Look again, and then decide.",
-  )
+  check_preview(book, seen, choice)
   check_choice(was, choice)
-  if likeness.is_blank(reason) { fail calls.invalid("Give a reason.", field: "reason") }
-  at = time_of_answer(number, book.work, tx.now)
-  turn = next_turn(book.questions)
+  check_reason(reason)
+  (at, turn) = (time_of_answer(number, book.work, tx.now), next_turn(book.questions))
   question = Question {
     ..was,
     status: :answered(Answer { choice, note: reason, author_id: user.id, at, turn }),
@@ -67,7 +65,41 @@ export mutation change(
   }
 
   db.questions.put((project_id, number), Private(project_id, question))
-  change_mail.add(db, edit tx, viewer, number, question.earlier_answers.size, effect)
+  change_mail.add(
+    edit tx,
+    viewer.people(db),
+    project_id,
+    number,
+    question.earlier_answers.size,
+    seen.value.effect,
+  )
+}
+
+// The hours that the client saw are what the saved work comes to, for the option that's then saved.
+// Nothing runs this. With claims of its own, `change` would be closed to the rules' proofs.
+pub fn change_costs_what_was_shown(
+  user: User,
+  edit db: State,
+  edit tx: Tx,
+  project_id: Text,
+  seen: Seen<ChangePreview>,
+  choice: Choice,
+  reason: Remark,
+) -> ProofOnly<Bool> {
+  claim if succeeds {
+    any log: Logbook {
+      log.is_log_of(old db, project_id) and is_true_of(seen.value, log, choice)
+    }
+  }
+
+  claim if succeeds {
+    (old db).saved_question(project_id, seen.value.number) is some(before)
+      and db.saved_question(project_id, seen.value.number)?.latest_option()
+        == before.option_for(choice)
+  }
+
+  change(user, edit db, edit tx, project_id, seen, choice, reason)
+  proof_only(true)
 }
 
 fn check_as_seen(db: State, book: Logbook, seen: Seen<ShownQuestion>) {
@@ -77,6 +109,32 @@ fn check_as_seen(db: State, book: Logbook, seen: Seen<ShownQuestion>) {
     ShownQuestion(db, book, seen.value.number),
     message: "The team has changed its guess or its hours since you looked. Look again, and then answer.",
   )
+}
+
+fn check_preview(book: Logbook, seen: Seen<ChangePreview>, choice: Choice) {
+  claim if succeeds { is_true_of(seen.value, book, choice) }
+
+  number = seen.value.number
+  question = book.question(number)
+  effect = book.effect_of_choosing(number, question.option_for(choice))
+  seen.check_unchanged(
+    ChangePreview { number, answer_count: question.answer_count(), effect },
+    message: "The answer or its hours have changed since you looked. Look again, and then decide.",
+  )
+}
+
+spec fn is_true_of(preview: ChangePreview, book: Logbook, choice: Choice) -> Bool {
+  opaque
+
+  book.questions.get(preview.number) is some(question)
+    and preview.answer_count == question.answer_count()
+    and book.has_effect(preview.number, question.option_for(choice), preview.effect)
+}
+
+fn check_reason(reason: Remark) {
+  claim succeeds == not likeness.is_blank(reason)
+
+  if likeness.is_blank(reason) { fail calls.invalid("Give a reason.", field: "reason") }
 }
 
 // This is `now`, unless the clock has been set back. An answer that seemed to come before the work
@@ -107,6 +165,13 @@ fn next_turn(questions: Map<Int, Question>) -> Int {
 
   var latest = 0
   for _, question in questions {
+    invariant latest >= 0
+    invariant every number: Int {
+      if not _rest.has(number) and questions.get(number)?.status is some(:answered(answer)) {
+        answer.turn <= latest
+      }
+    }
+
     if question.status is :answered(answer) { latest = max(latest, answer.turn) }
   }
 
@@ -115,10 +180,7 @@ fn next_turn(questions: Map<Int, Question>) -> Int {
 
 // Typing out an option as an answer of one's own would send the work that's built on it to rework.
 fn check_choice(question: Question, choice: Choice) {
-  claim succeeds == match choice {
-    :option(option) => 0 <= option < question.options().size and question.chosen().last() != option
-    :other(text) => question.options().all(option => not likeness.repeats(text, option))
-  }
+  claim succeeds == fits(choice, question)
 
   options = question.options()
   option = match choice {
@@ -132,8 +194,17 @@ fn check_choice(question: Question, choice: Choice) {
   }
 
   if not (0 <= option < options.size) { fail calls.invalid("Choose one of the possible answers.") }
-  if question.chosen().last() == option { fail calls.invalid("That's already the answer.") }
+  if question.latest_option() == option { fail calls.invalid("That's already the answer.") }
   if choice is :other(_) {
     fail calls.invalid("That's answer {wording.letter(option)}. Choose it from the list instead.")
+  }
+}
+
+spec fn fits(choice: Choice, question: Question) -> Bool {
+  opaque
+
+  match choice {
+    :option(option) => 0 <= option < question.options().size and question.latest_option() != option
+    :other(text) => question.options().all(option => not likeness.repeats(text, option))
   }
 }

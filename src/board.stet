@@ -21,6 +21,7 @@ pub data Board {
 spec fn Board.agrees_with(self, book: Logbook) -> Bool {
   stakes = @open.map(it => Stake { question: it.question.number, hours: it.question.at_stake })
   book.has_totals(@totals)
+    and book.has_causes(@by_cause)
     and book.has_ranking(stakes)
     and (every it in @open { it.question.agrees_with(book) })
 }

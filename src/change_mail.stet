@@ -4,8 +4,9 @@ import server/backend { Tx }
 import server/jobs
 import server/members { Members }
 import ../share/hours { Hours }
+import ../share/project { Part }
 import ../share/wording
-import ./access { Viewer }
+import ./access
 import ./account
 import ./letters { Letter }
 import ./mail_settings
@@ -34,10 +35,16 @@ ChangeMails is jobs.Queue {
   Value = Notice
 }
 
-pub fn add(db: State, edit tx: Tx, viewer: Viewer, number: Int, position: Int, effect: Effect) {
-  project_id = viewer.project_id
+pub fn add(
+  edit tx: Tx,
+  people: [(Text, Part)],
+  project_id: Text,
+  number: Int,
+  position: Int,
+  effect: Effect,
+) {
   Effect { to_rework, to_safe, to_at_risk } = effect
-  for (user_id, part) in viewer.people(db) {
+  for (user_id, part) in people {
     if part is :client or account.is_disabled(tx.members, user_id) { continue }
     notice = Notice { project_id, user_id, number, position, to_rework, to_safe, to_at_risk }
     ChangeMails {}.add(edit tx, project_id, notice)

@@ -43,14 +43,16 @@ pub fn answers_in(questions: Map<Int, Question>) -> Answers {
       answers.get(other) == if _rest.has(other) { none } else { choice_in(questions, other) }
     }
 
-    if question.chosen().last() is some(option) { answers[number] = option }
+    if question.latest_option() is some(option) { answers[number] = option }
   }
 
   answers
 }
 
 spec fn choice_in(questions: Map<Int, Question>, number: Int) -> Int? {
-  (try questions.get(number)).chosen().last()
+  opaque
+
+  (try questions.get(number)).latest_option()
 }
 
 pub fn Logbook.totals(self) -> Totals {
@@ -70,6 +72,12 @@ pub fn Logbook.is_rework(self, work: Work) -> Bool {
 
 // Rework belongs to the question where its guess has been wrong for longest. Other work has none.
 pub fn Logbook.blame(self, work: Work) -> Blame? {
+  claim (result is not none)
+    == (work.deleted_at is none and standing(work.guesses, @answers) is :rework)
+  claim if result is some(blame) {
+    any guess in work.guesses { @is_to_blame(guess, blame) }
+  }
+
   if work.is_deleted() { return none }
   wrong = work.guesses.filter(guess => verdict(guess, @answers) is :wrong)
   guess = try wrong.min_by(it => @wrong_since(it))
@@ -86,6 +94,8 @@ fn Logbook.wrong_since(self, guess: Guess) -> (Int, Moment, Int) {
 pub data ByCause { wrong_guesses: Hours = 0, changed_answers: Hours = 0 }
 
 pub fn Logbook.rework_by_cause(self) -> ByCause {
+  claim @has_causes(result)
+
   var sums = ByCause {}
   for _, work in @work {
     match @blame(work)?.cause {
@@ -100,6 +110,10 @@ pub fn Logbook.rework_by_cause(self) -> ByCause {
 
 // By number. A question that has none is left out.
 pub fn Logbook.rework_by_question(self) -> Map<Int, Hours> {
+  claim every number: Int {
+    (result.get(number)?.units else 0) == @hours(work => @blame(work)?.question == number)
+  }
+
   var sums = Map<Int, Hours>()
   for _, work in @work {
     if @blame(work) is some(blame) { sums.get_or_insert(blame.question, 0) += work.details.hours }

@@ -54,6 +54,21 @@ pub spec fn Logbook.has_effect(self, number: Int, option: Int, effect: Effect) -
     and effect.to_rework.units == @hours_sent_to(:rework, number, option)
 }
 
+// The guess is wrong, and is put down to a changed answer just if the client once gave it.
+pub spec fn Logbook.is_to_blame(self, guess: Guess, blame: Blame) -> Bool {
+  question = @questions.get(guess.question) else return false
+  blame.question == guess.question
+    and verdict(guess, @answers) is :wrong
+    and (blame.cause is :changed_answer) == question.chosen().has(guess.option)
+}
+
+// Each hour of rework is under the cause that its entry has, and no other hour is under either.
+pub spec fn Logbook.has_causes(self, sums: ByCause) -> Bool {
+  sums.wrong_guesses.units == @hours(work => @blame(work)?.cause == :wrong_guess)
+    and sums.changed_answers.units == @hours(work => @blame(work)?.cause == :changed_answer)
+    and sums.wrong_guesses.units + sums.changed_answers.units == @hours_that_are(:rework)
+}
+
 // An answer moves no work that isn't built on its question.
 proof fn only_its_own_work_moves(book: Logbook, wanted: Standing, number: Int, option: Int) {
   spec own = book.efforts.filter(effort => effort.guesses.any(guess => guess.question == number))

@@ -57,7 +57,7 @@ pub fn answers_fit_their_questions(before: State, after: State) -> Bool {
     :answered(answer) = inside(new_row else return true).status else return true
     was = inside(old_row else return false)
     match answer.choice {
-      :option(option) => 0 <= option < was.options().size and was.chosen().last() != option
+      :option(option) => 0 <= option < was.options().size and was.latest_option() != option
       :other(text) => was.options().all(option => not likeness.repeats(text, option))
     }
   })
@@ -73,22 +73,30 @@ pub fn changes_have_reasons(before: State, after: State) -> Bool {
 
 // Whose rework an entry is goes by these turns.
 pub fn answers_take_turns(before: State, after: State) -> Bool {
-  after.questions.all_changes(before.questions, ((project_id, _), _, new_row) => {
+  after.questions.all_changes(before.questions, ((project_id, number), _, new_row) => {
     :answered(answer) = inside(new_row else return true).status else return true
-    answer.turn > 0 and comes_last(before, project_id, answer.turn)
+    answer.turn > 0 and follows_other_questions(before, project_id, number, answer.turn)
   })
 }
 
-fn comes_last(db: State, project_id: Str, turn: Int) -> Bool {
-  claim result == (every number: Int {
-    if db.saved_question(project_id, number)?.status is some(:answered(answer)) {
+pub fn changes_take_turns(before: State, after: State) -> Bool {
+  after.questions.all_changes(before.questions, (_, old_row, new_row) => {
+    :answered(was) = inside(old_row else return true).status else return true
+    inside(new_row else return true).status is :answered(answer) and answer.turn > was.turn
+  })
+}
+
+fn follows_other_questions(db: State, project_id: Str, number: Int, turn: Int) -> Bool {
+  claim result == (every other: Int {
+    if other != number and db.saved_question(project_id, other)?.status is some(:answered(answer)) {
       answer.turn < turn
     }
   })
 
   for row in db.questions.all().under(project_id) {
-    if inside(row.value()).status is :answered(answer) and answer.turn >= turn {
-      prove db.saved_question(project_id, row.key().1)?.status is some(:answered(saved))
+    other = row.key().1
+    if other != number and inside(row.value()).status is :answered(answer) and answer.turn >= turn {
+      prove db.saved_question(project_id, other)?.status is some(:answered(saved))
         and saved.turn >= turn
       return false
     }

@@ -118,6 +118,13 @@ test "an answer's turn comes after those of its project's other answers" {
     == (turn > if is_alone { 0 } else { 2 })
 }
 
+test "a change's turn comes after that of the answer that it replaces" {
+  (turn, was) = (each(1..=3), changed(answered_by("client", 0), :option(1)))
+  answer = Answer { choice: :option(0), note: "Why", author_id: "client", at: Moment.epoch(), turn }
+  question = Question { ..was, status: :answered(answer), earlier_answers: was.answers() }
+  expect may_change("client", was, question) == (turn == 3)
+}
+
 test "only the team can ask, guess or withdraw" {
   (user_id, asked) = (each("lead", "client", "gone", "stranger"), asked_by("dev"))
   is_on_team = user_id == "lead"

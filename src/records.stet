@@ -62,10 +62,38 @@ fn Question.answer_at(self, position: Int) -> read Answer {
   }
 }
 
+// The option that the latest answer chose.
+pub fn Question.latest_option(self) -> Int? {
+  :answered(latest) = @status else return none
+  match latest.choice {
+    :option(option) => option
+    :other(_) => @wording.options.size + @earlier_answers.count(it => it.choice is :other(_))
+  }
+}
+
 // The option that each of `answers` chose, as a position in `options`.
 pub fn Question.chosen(self) -> List<Int> {
+  // The rules and the code both call this, so only these claims would notice a mistake in it.
+  claim result.size == @answers().size and result.last() == @latest_option()
+  claim every i, answer in @answers() {
+    result[i] == match answer.choice {
+      :option(option) => option
+      :other(_) => @wording.options.size + @answers()[..i].count(it => it.choice is :other(_))
+    }
+  }
+
   var chosen = List<Int>(), next_free: Int = @wording.options.size
   for position in 0..@answer_count() {
+    invariant chosen.size == position
+    invariant next_free
+      == @wording.options.size + @answers()[..position].count(it => it.choice is :other(_))
+    invariant every i in 0..position {
+      chosen[i] == match @answers()[i].choice {
+        :option(option) => option
+        :other(_) => @wording.options.size + @answers()[..i].count(it => it.choice is :other(_))
+      }
+    }
+
     match @answer_at(position).choice {
       :option(option) => chosen.push(option)
       :other(_) => {
@@ -90,7 +118,8 @@ pub fn Question.text_of(self, option: Int) -> Text {
 
 // The option that this choice would be, if it were the next answer.
 pub fn Question.option_for(self, choice: Choice) -> Int {
-  if choice is :option(option) { option } else { @options().size }
+  if choice is :option(option) { return option }
+  @wording.options.size + @answers().count(it => it.choice is :other(_))
 }
 
 // The answer since which this option has been wrong without a break, or none if it isn't wrong.

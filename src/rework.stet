@@ -9,7 +9,7 @@ import ./logbook { ByCause, Logbook }
 import ./records { Work }
 import ./state { State }
 import ./work_log { ShownWork, total_hours }
-import ./work_rules { changes_under, was_wrong }
+import ./work_rules { changes_under, wrong_guesses }
 
 pub data Rework { entries: List<ShownWork>, to_redo: Hours, redone: Hours, by_cause: ByCause }
 
@@ -19,6 +19,7 @@ export query list(user: User, db: State, project_id: Text) -> Rework {
     any log: Logbook {
       log.is_log_of(db, project_id)
         and result.to_redo.units + result.redone.units == log.hours_that_are(:rework)
+        and log.has_causes(result.by_cause)
     }
   }
 
@@ -49,13 +50,19 @@ export mutation set_redone(
 
   // A teammate has already ticked it off for more wrong guesses than this screen showed.
   if redone_after == work.redone_after and 0 < redone_for < work.redone_for { return }
+  spec guesses = work.guesses
   db.work.put((project_id, id), Private(project_id, Work { ..work, redone_for, redone_after }))
+  prove redone_after == changes_under(db, project_id, guesses)
+  prove redone_for <= wrong_guesses(db, project_id, guesses)
 }
 
 fn check_tick(db: State, viewer: Viewer, work: Work, redone_for: Int, redone_after: Int) {
-  claim if succeeds { redone_after == changes_under(db, viewer.project_id, work) }
   claim if succeeds {
-    0 <= redone_for <= work.guesses.count(guess => was_wrong(db, viewer.project_id, guess))
+    redone_after == changes_under(db, viewer.project_id, work.guesses)
+  }
+
+  claim if succeeds {
+    0 <= redone_for <= wrong_guesses(db, viewer.project_id, work.guesses)
   }
 
   book = Logbook(db, viewer)

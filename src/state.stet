@@ -245,10 +245,16 @@ pub State is saved_state.Stored {
     proved require kept_reasons
 
     kept_turns = tx.keeps_rule(
-      "an answer's turn comes after those of its project's other answers",
+      "an answer's turn comes after those of the answers to its project's other questions",
       question_rules.answers_take_turns(before, after),
     )
     proved require kept_turns
+
+    kept_own_turns = tx.keeps_rule(
+      "a change's turn comes after that of the answer that it replaces",
+      question_rules.changes_take_turns(before, after),
+    )
+    proved require kept_own_turns
 
     kept_guesses = tx.keeps_rule(
       "only the team can ask, guess or withdraw",

@@ -51,6 +51,7 @@ spec fn ShownWork.agrees_with(self, book: Logbook) -> Bool {
   book.work.get(@id) is some(work)
     and @details == work.details
     and @first_hours == work.first_hours
+    and @blame == book.blame(work)
     and @deleted_at == work.deleted_at
     and @counted_hours.units == (if work.deleted_at is none { work.details.hours.units } else { 0 })
     and match @standing {
@@ -59,6 +60,29 @@ spec fn ShownWork.agrees_with(self, book: Logbook) -> Bool {
       :at_risk => work.deleted_at is none and standing(work.guesses, book.answers) is :at_risk
       :rework => work.deleted_at is none and standing(work.guesses, book.answers) is :rework
     }
+}
+
+fn ShownWork.new(db: State, viewer: Viewer, book: Logbook, id: Text, work: Work) -> ShownWork {
+  claim result.counted_hours.units
+    == (if work.deleted_at is none { work.details.hours.units } else { 0 })
+  claim if book.work.get(id) is some(saved) and identical(saved, work) { result.agrees_with(book) }
+
+  may_correct = viewer.is_author_of(work) and not work.is_deleted()
+  ShownWork {
+    id,
+    details: work.details,
+    first_hours: work.first_hours,
+    counted_hours: if work.is_deleted() { 0 } else { work.details.hours },
+    author: Author(db, work.author_id),
+    bases: work.guesses.sorted_by(guess => guess.question).map(guess => book.basis(guess)),
+    standing: shown_standing(work.is_deleted(), standing(work.guesses, book.answers)),
+    blame: book.blame(work),
+    deleted_at: work.deleted_at,
+    is_redone: book.is_redone(work),
+    changes: book.changes_under(work),
+    may_correct,
+    may_delete: may_correct and not book.is_on_record(work),
+  }
 }
 
 // The work that passes `is_wanted`, with the latest day first.
@@ -76,25 +100,12 @@ pub fn entries(
     invariant every entry in found { entry.agrees_with(book) }
 
     if not is_wanted(work) { continue }
-    may_correct = viewer.is_author_of(work) and not work.is_deleted()
-    found.push(ShownWork {
-      id,
-      details: work.details,
-      first_hours: work.first_hours,
-      counted_hours: if work.is_deleted() { 0 } else { work.details.hours },
-      author: Author(db, work.author_id),
-      bases: work.guesses.sorted_by(guess => guess.question).map(guess => book.basis(guess)),
-      standing: shown_standing(work.is_deleted(), standing(work.guesses, book.answers)),
-      blame: book.blame(work),
-      deleted_at: work.deleted_at,
-      is_redone: book.is_redone(work),
-      changes: book.changes_under(work),
-      may_correct,
-      may_delete: may_correct and not book.is_on_record(work),
-    })
+    found.push(ShownWork(db, viewer, book, id, work))
   }
 
+  prove found.sum(entry => entry.counted_hours.units) == book.hours(is_wanted)
   found.sort_by(entry => entry.details.day)
+  prove found.sum(entry => entry.counted_hours.units) == book.hours(is_wanted)
   found.reversed()
 }
 

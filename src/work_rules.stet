@@ -61,7 +61,7 @@ pub fn ticks_cover_only_wrong_guesses(before: State, after: State) -> Bool {
     work = inside(new_row else return true)
     was = old_row.map(row => inside(row))
     (work.redone_for == was?.redone_for and work.redone_after == was?.redone_after)
-      or 0 <= work.redone_for <= work.guesses.count(guess => was_wrong(after, project_id, guess))
+      or 0 <= work.redone_for <= wrong_guesses(after, project_id, work.guesses)
   })
 }
 
@@ -72,7 +72,7 @@ pub fn ticks_are_stamped(before: State, after: State) -> Bool {
     work = inside(new_row else return true)
     was = inside(old_row else return work.redone_for == 0)
     (work.redone_for == was.redone_for and work.redone_after == was.redone_after)
-      or work.redone_after == changes_under(after, project_id, work)
+      or work.redone_after == changes_under(after, project_id, work.guesses)
   })
 }
 
@@ -170,14 +170,18 @@ pub fn was_made(db: State, project_id: Str, guess: Guess) -> Bool {
     and question.was_guessed_or_chosen(guess.option)
 }
 
-pub fn was_wrong(db: State, project_id: Str, guess: Guess) -> Bool {
+pub fn wrong_guesses(db: State, project_id: Str, guesses: [Guess]) -> Int {
+  guesses.count(guess => was_wrong(db, project_id, guess))
+}
+
+fn was_wrong(db: State, project_id: Str, guess: Guess) -> Bool {
   question_of(db, project_id, guess) is some(question)
-    and question.chosen().last() is some(option)
+    and question.latest_option() is some(option)
     and option != guess.option
 }
 
-pub fn changes_under(db: State, project_id: Str, work: Work) -> Int {
-  work.guesses.sum(guess => Int(question_of(db, project_id, guess)?.earlier_answers.size else 0))
+pub fn changes_under(db: State, project_id: Str, guesses: [Guess]) -> Int {
+  guesses.sum(guess => Int(question_of(db, project_id, guess)?.earlier_answers.size else 0))
 }
 
 fn question_of(db: State, project_id: Str, guess: Guess) -> Question? {
