@@ -4,12 +4,13 @@ import calls
 import server/backend { User }
 import server/private_rows { Private }
 import ../share/hours { Hours }
+import ../share/standing { Guess, verdict }
 import ./access { Viewer }
 import ./logbook { ByCause, Logbook }
 import ./records { Work }
 import ./state { State }
 import ./work_log { ShownWork, total_hours }
-import ./work_rules { changes_under, wrong_guesses }
+import ./work_rules { changes_under, was_wrong, wrong_guesses }
 
 pub data Rework { entries: List<ShownWork>, to_redo: Hours, redone: Hours, by_cause: ByCause }
 
@@ -66,6 +67,10 @@ fn check_tick(db: State, viewer: Viewer, work: Work, redone_for: Int, redone_aft
   }
 
   book = Logbook(db, viewer)
+  prove every guess: Guess {
+    was_wrong(db, viewer.project_id, guess) == (verdict(guess, book.answers) is :wrong)
+  }
+
   if redone_after != book.changes_under(work) {
     fail calls.invalid("The client has changed an answer since you looked. Look again.")
   }

@@ -174,7 +174,7 @@ pub fn wrong_guesses(db: State, project_id: Str, guesses: [Guess]) -> Int {
   guesses.count(guess => was_wrong(db, project_id, guess))
 }
 
-fn was_wrong(db: State, project_id: Str, guess: Guess) -> Bool {
+pub fn was_wrong(db: State, project_id: Str, guess: Guess) -> Bool {
   question_of(db, project_id, guess) is some(question)
     and question.latest_option() is some(option)
     and option != guess.option
