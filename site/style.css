@@ -23,7 +23,7 @@ main { overflow-wrap: anywhere }
 .byline strong { color: var(--foreground) }
 
 .option-text { display: inline-flex; gap: .5rem; align-items: baseline }
-.letter { flex: none; width: 1.5em; line-height: 1.5; border-radius: .375em; text-align: center; font-size: .8125em; font-weight: 600; background: var(--accent) }
+.letter { flex: none; min-width: 1.5em; line-height: 1.5; border-radius: .375em; text-align: center; font-size: .8125em; font-weight: 600; background: var(--accent) }
 
 /* These are spaced by their parents' gaps. */
 :is(.card, .thread, .options, .answer, dialog) p { margin: 0 }

@@ -11,23 +11,27 @@ import ./records { Work }
 import ./state { State }
 import ./work_rules { are_on_different_questions, was_made }
 
-// `is_current` marks the guess that the team is proceeding on while it waits for an answer.
-pub data Candidate { basis: Basis, is_current: Bool }
+// `is_current` marks the guess that the team is proceeding on while it waits for an answer, and
+// `was_given` each answer that the client has given, now or earlier.
+pub data Candidate { basis: Basis, is_current: Bool, was_given: Bool }
 
-// Every guess and answer that work can be logged against, with the newest question first.
+// Every guess and answer that work can be logged against, with the newest question first, and
+// each one's latest answer before its others.
 export query candidates(user: User, db: State, project_id: Text) -> List<Candidate> {
   book = Logbook(db, access.viewer(db, user, project_id, :build))
   var found = List<Candidate>()
   for number, question in book.questions {
     if question.status is :withdrawn { continue }
+    chosen = question.chosen()
     for option in 0..question.options().size {
       if not question.was_guessed_or_chosen(option) { continue }
       is_current = question.status is :open and option == question.guess.option
-      found.push(Candidate { basis: book.basis(Guess { question: number, option }), is_current })
+      basis = book.basis(Guess { question: number, option })
+      found.push(Candidate { basis, is_current, was_given: chosen.has(option) })
     }
   }
 
-  found.sorted_by(candidate => -candidate.basis.guess.question)
+  found.sorted_by(it => (-it.basis.guess.question, it.basis.verdict is not :confirmed))
 }
 
 // Returns how the work stands, which an answer may already have decided.

@@ -6,7 +6,7 @@ import extra/data_table { Query }
 import server/scenarios { TestClient, move_clock, wait }
 import ../share/hours { DayHours }
 import ../share/standing { Choice }
-import ./answers { as_shown, choose, totals_of }
+import ./answers { as_shown, change_to, choose, totals_of }
 import ./board { busy_cast, figures }
 import ./invitations { Cast, cast }
 import ./main { play }
@@ -336,8 +336,8 @@ test "work is built on an answer that the team never guessed, even in the client
     tab.type("Hours", "3")
     tab.type("Find another guess or answer", "icon")
     expect tab.texts(role(:option))
-      == ["Q4 · Icon? A Red Wrong", "Q4 · Icon? {letter} {text} Latest answer"]
-    tab.click(css("[role=option]:last-child"))
+      == ["Q4 · Icon? {letter} {text} Latest answer", "Q4 · Icon? A Red Wrong"]
+    tab.click(css("[role=option]:first-child"))
     tab.click("Log the hours")
     expect figures(tab) == ["3 h", "15 h", "0 h"]
     tab.visit("/projects/{id}/questions/4")
@@ -347,6 +347,25 @@ test "work is built on an answer that the team never guessed, even in the client
       expect dev.send(Server.work.log(id, details_of(1), [Guess { question: 4, option }])) fails e
         and e.message.contains("the client never gave it")
     }
+  })
+}
+
+test "Log work offers each answer that the client has given, with the latest first"
+    with scenarios, test_tabs {
+  play(() => {
+    Cast { id, dev, carol, .. } = busy_cast()
+    choose(carol, id, 4, 2)
+    for words in ["Pink", "Gray"] { change_to(carol, id, 4, :other(words)) }
+    tab = dev.open_tab("/projects/{id}/log-work")
+    tab.type("What did you build?", "Header")
+    tab.type("Hours", "3")
+    tab.type("Find another guess or answer", "icon")
+    expect tab.texts(role(:option)).map(text => text.replace("Q4 · Icon? ", ""))
+      == ["E Gray Latest answer", "A Red Wrong", "C Blue Earlier answer", "D Pink Earlier answer"]
+    tab.click(css("[role=option]:last-child"))
+    tab.click("Log the hours")
+    expect tab.texts(css(".totals .cause"))
+      == ["0 h from wrong guesses", "3 h from changed answers"]
   })
 }
 

@@ -31,13 +31,13 @@ pub view ChangeDialog(project_id: Text, question: ShownQuestion, picked: Picked,
         <p>"Change the answer to Q{question.number}"</p>
         <h2>{question.title}</h2>
       </hgroup>
+      <PickedAnswer question={question} picked={picked}/>
       if question.answers.last() is some(latest) {
         <p class="replaced">
           <span class="muted">"In place of "</span>
           <OptionText option={latest.option} text={latest.text}/>
         </p>
       }
-      <PickedAnswer question={question} picked={picked}/>
       <dl class="cost">
         <dt>"Goes to rework"</dt>
         <dd class.danger={@effect.to_rework > 0}>{hours.text(@effect.to_rework)}</dd>

@@ -3,7 +3,6 @@ import editing { Draft }
 import text_search
 import widgets/combobox
 import ../../share/standing { Guess }
-import ../../src/logbook { Basis }
 import ../../src/work { Candidate }
 import ./question_parts { OptionText }
 
@@ -16,9 +15,9 @@ pub view GuessPicker(candidates: List<Candidate>, edit ticked: Draft<List<Guess>
   live guesses = @ticked.value() else []
   live withdrawn = @guesses.filter(guess => not candidates.any(it => it.basis.guess == guess))
   live listed = candidates.filter(it => it.is_current or @guesses.has(it.basis.guess))
-  live others = candidates.filter(it => not @listed.has(it)).map(it => it.basis)
+  live others = candidates.filter(it => not @listed.has(it))
   live found = @others.filter(
-    basis => text_search.contains("Q{basis.guess.question} {basis.title} {basis.text}", @search)
+    it => text_search.contains("Q{it.basis.guess.question} {it.basis.title} {it.basis.text}", @search)
   )
 
   // Work can only be built on one guess for each question.
@@ -42,7 +41,7 @@ pub view GuessPicker(candidates: List<Candidate>, edit ticked: Draft<List<Guess>
           checked={@guesses.has(guess)}
           on.change={set_ticked(guess, checked)}
         />
-        <CandidateText basis={candidate.basis} is_current={candidate.is_current}/>
+        <CandidateText candidate={candidate}/>
       </label>
     }
     if not @others.is_empty() {
@@ -54,26 +53,30 @@ pub view GuessPicker(candidates: List<Candidate>, edit ticked: Draft<List<Guess>
         options={@found[..min(@found.size, max_suggestions)]}
         on.input={@search = value}
         on.pick={
-          set_ticked(value.guess, true)
+          set_ticked(value.basis.guess, true)
           @search = ""
         }
       >
-        view row(basis) { <CandidateText basis={basis} is_current={false}/> }
+        view row(candidate) { <CandidateText candidate={candidate}/> }
       </combobox.Combobox>
     }
   </fieldset>
 }
 
-view CandidateText(basis: Basis, is_current: Bool) {
+view CandidateText(candidate: Candidate) {
+  basis = candidate.basis
+
   <span class="candidate-text">
     <small>"Q{basis.guess.question} · {basis.title}"</small>
     <span>
       <OptionText option={basis.guess.option} text={basis.text}/>
       if basis.verdict is :confirmed {
         <span class="badge success">"Latest answer"</span>
+      } else if candidate.was_given {
+        <span class="badge danger">"Earlier answer"</span>
       } else if basis.verdict is :wrong {
         <span class="badge danger">"Wrong"</span>
-      } else if not is_current {
+      } else if not candidate.is_current {
         <span class="badge">"Earlier guess"</span>
       }
     </span>
