@@ -53,7 +53,7 @@ A guess is judged by its question's latest answer. An answer that work is built 
 - Work that's built on two open questions is at stake on both, so the questions' hours can add up to more than the hours at risk.
 - Hours that already need rework aren't at stake on their other questions, since no answer to those can save them.
 - When a guess is changed, logged work stays on the guess that it was built on.
-- Work can be logged after the answer, and is sorted at once. Log work's search offers every guess and every answer that the client has given, and marks the latest.
+- Work can be logged after the answer, and is sorted at once. Log work's search offers every guess and every answer that the client has given, with a question's latest answer marked and first.
 - An entry of work is up to 24 hours, on a day that has begun in the team's time zone. It's built on at least one guess, and at most one for each question.
 - Its author can correct an entry's description and day at any time, and its hours until rule 10 applies. If the hours differ from what was first logged, everyone sees both.
 - A deleted entry stays on the Work screen and its questions' screens, struck out, with its hours, its guesses and when it was deleted. It counts in no figure or mail, isn't on the Rework screen, and can't be corrected, ticked off or brought back. The Work screen says how many there are, apart from the other entries, and can filter for them.

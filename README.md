@@ -1,6 +1,6 @@
 # Working on a Guess
 
-A question log for an offshore team whose client is asleep. Developers post a question, pick a guess to proceed on, and log their hours against the guesses that the work is built on. The client wakes up to the open questions, ranked by the hours at stake, and sees what each answer would cost before giving it. Each answer then sorts the work into safe, still at risk and rework.
+A question log for an offshore team whose client is asleep. Developers post a question, pick a guess to proceed on, and log their hours against the guesses that the work is built on. The client wakes up to the open questions, ranked by the hours at stake, and sees what each answer would cost before giving it. Each answer then sorts the work into safe, still at risk and rework. The client can change an answer later, having seen what that costs, and the rework that follows is counted apart from that of wrong guesses.
 
     stet run --watch    # serves it at http://127.0.0.1:8081, and prints the mail that it would send
     stet test           # needs Node 22.15 or later, and Chromium
@@ -10,22 +10,25 @@ Create an account with the code that's printed, start a project, and invite a se
 
 ## What's proved
 About the sums, for any work and any answers (share/standing.stet and src/tally.stet):
-- Work is safe just when all its guesses are confirmed, and needs rework just when one is wrong. Further answers never change either.
+- Work is safe just when all its guesses are confirmed, and needs rework just when one is wrong. Answers to other questions never change either, so only a change of answer does.
 - Each hour is in one of the three totals, and only once.
 - A question's hours at stake are those at risk that are built on it, and the ranking puts the most first.
-- The hours that an answer is said to make safe, or to send to rework, are just how the totals then move.
+- The hours that an answer or a change is said to make safe, to put back at risk or to send to rework are just how the totals then move: each total gains those hours, and loses the ones that leave it for another.
 
 About the figures that the server sends, whatever has been saved (src/logbook_specs.stet, and the claims on the queries):
 - The totals on a project's board and on its card count each of its saved entries once, and nothing else. Deleted work counts in none of these figures.
 - The board ranks each open question once. There and on a question's own screen, the hours at stake, the hours on each option and the cost of each answer are what all the project's saved work comes to. Each option has its saved text, in its saved place.
-- The Rework screen's two sums add up to the board's rework.
+- The Rework screen's hours to redo and redone add up to the board's rework.
+- Each entry that's rework has one question and one cause, and no other entry has either. Its guess on that question is wrong, and the cause is a changed answer just if the client once gave that guess as their answer. On the board and the Rework screen, the hours of the two causes are what those entries come to, and add up to the rework. Which question is picked, when several of its guesses are wrong, is only tested.
+- A change is saved only if the hours and the number of answers that the client saw are still right, for the very option that's saved (src/answers.stet).
 
 About every change that the server can save (`State.rules` in src/state.stet):
-- Only a project's client answers, in their own name, with one of the options or with words that don't repeat one. What counts as a repeat (src/likeness.stet) is only tested. After the answer, neither the answer nor the guess changes.
+- Only a project's client gives or changes an answer, in their own name, with one of the options or with words that don't repeat one. A change is to a different answer, and has a reason. What counts as a repeat or as a blank reason (src/likeness.stet) is only tested.
+- No answer is erased or edited, and each is numbered after all the project's earlier ones. An answered question never reopens, and its guess never changes.
 - Only the team asks, guesses and logs work, each in their own name and with the time of the change. No question is reworded, no guess is erased, and no question is withdrawn while it has work that isn't deleted.
-- Work is logged on guesses that were really made, at most one for each question, and stays on them. It keeps a record of the hours that it was first logged with, and is ticked off for no more wrong guesses than it has. A late tick doesn't undo a newer one.
+- Work is logged on guesses that were really made or answers that were really given, at most one for each question, and stays on them. It keeps a record of the hours that it was first logged with, and is ticked off for no more wrong guesses than it has. A tick records how many changes of answer came before it, and a late tick doesn't undo a newer one.
 - No entry of work disappears. One that's deleted records when, and never changes again.
-- Only its author corrects or deletes work. Nobody deletes it or changes its hours once a question that it was waiting on has been answered, even if the server's clock was set back in between.
+- Only its author corrects or deletes work. Nobody deletes it or changes its hours once the client has since given or changed an answer to one of its questions, even if the server's clock was set back in between.
 - An account gets onto a project only by starting it, as its lead, or by a lead's invitation, and never changes sides there. Only a lead invites, changes someone else's place or changes the settings.
 - An invitation lets nobody in while its sender is disabled, and disabling an account leaves none that it sent.
 - Nobody on a project changes their own place, except a developer who becomes a lead while it has no enabled one.
@@ -39,7 +42,9 @@ The compiler also checks that, apart from the rules, saved questions, work and c
 **Where the proofs stop.** They take the store's word for its tables, and sign-in's for who is calling. The claims about figures end at a query's reply, and don't say that it's ever given. The rules are about this build's changes, and not about rows that were saved earlier. The privacy proof covers the calls that are listed in its file, and says nothing of timing or panics.
 
 ## What's only tested
-- The other figures: the Answers screen and the board's latest answers, which work counts as redone, the Work screen's search and order, the counts beside the links, the spreadsheet and the mail. A plain model (src/model.tests) checks the board, the counts, the Work, Rework and Answers screens' queries and the spreadsheet, on generated days of logging, correcting, deleting, ticking off, guessing, withdrawing, answering and restarting.
+- The other figures: the Answers screen and the board's latest answers, which work counts as redone and that a change unticks it, the Work screen's search and order, the counts beside the links, the spreadsheet and the mail. A plain model (src/model.tests) checks the board, the counts, the Work, Rework and Answers screens' queries and the spreadsheet, on generated days of logging, correcting, deleting, ticking off, guessing, withdrawing, answering, changing answers and restarting.
+- That each enabled lead and developer gets one mail for a change. A crash while it's being sent can send it twice.
+- That data from the release before answers could be changed opens with the same figures (test/earlier_data.py). That release can't open what this one saves.
 - That the morning mail goes at eight in the client's time zone, and is quick to write even with 40,000 open questions.
 - Authors' addresses and sides, which addresses may join, and that a start ends the invitations of accounts that an earlier release disabled.
 - That the page shows what the server sent. Page tests read back the figures.
@@ -49,7 +54,7 @@ The compiler also checks that, apart from the rules, saved questions, work and c
 
 Two rules are checked on every change, but aren't proved: the address that an invitation is matched against is the account's own, and only staff set someone else's name.
 
-The app can't tell people from accounts, so a lead could invite a second address of their own as the client. Each answer shows the address that gave it, even after that account has been removed. Each screen reads its project's whole log, which took under 30 ms with 1,000 questions, 40 of them open, and 5,000 entries (test/large_project.py).
+The app can't tell people from accounts, so a lead could invite a second address of their own as the client. Each answer shows the address that gave it, even after that account has been removed. Each screen reads its project's whole log, which took under 40 ms with 1,000 questions, 40 of them open, 200 changes of answer and 5,000 entries (test/large_project.py).
 
 ## After a reload
 Ask and Log work come back as they were left, until they're saved or canceled. That's tested, and has these limits:
@@ -59,9 +64,9 @@ Ask and Log work come back as they were left, until they're saved or canceled. T
 - After a reload in the middle of a save, check whether it was saved before sending it again.
 
 ## Finding your way
-- src/ is the server. Start with records.stet and state.stet for the data, access.stet for who may do what, and tally.stet for the sums.
+- src/ is the server. Start with records.stet and state.stet for the data, access.stet for who may do what, tally.stet for the sums, and logbook.stet for whose rework it is.
 - site/src/ is the page, with a file for each screen. share/ has what both sides use.
-- The page uses Stet's look, data table, dialogs, menus, toasts, tooltips and combobox. It leaves out `MultiSelect` for ticking guesses, since a chip has no room for a question and its guess, and `tabs`, since each section has an address of its own.
+- The page uses Stet's look, data table, dialogs, menus, toasts, tooltips and combobox. It leaves out `MultiSelect` for ticking guesses, since a chip has no room for a question and its guess, and `tabs`, since each section has an address of its own. It wraps `RelativeTime`, to say "just now" where that says "now".
 
 ## Putting it online
 Stet's pages are experimental. Nobody can join until mail is set up.
