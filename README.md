@@ -46,6 +46,7 @@ The compiler also checks that, apart from the rules, saved questions, work and c
 - That each enabled lead and developer gets one mail for a change. A crash while it's being sent can send it twice.
 - That data from the release before answers could be changed opens with the same figures (test/earlier_data.py). That release can't open what this one saves.
 - That the morning mail goes at eight in the client's time zone, and is quick to write even with 40,000 open questions.
+- That the client's own words are shown under the letter that work on them has.
 - Authors' addresses and sides, which addresses may join, and that a start ends the invitations of accounts that an earlier release disabled.
 - That the page shows what the server sent. Page tests read back the figures.
 - That the server accepts what it should, saves what was sent, and copes with stale screens, races, lost replies and crashes.

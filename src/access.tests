@@ -164,8 +164,8 @@ fn fill_log(lead: TestClient, client: TestClient, id: Str, name: Str) {
   client.send(Server.comments.add(id, 1, "Which {name}?"))
   lead.send(guessing(lead, id, 1, 2))
   choose(client, id, 1, 1)
-  lead.send(Server.rework.set_redone(newest_entry(lead, id).id, id, 1, 0))
   change_to(client, id, 1, :other("Like {name}"))
+  lead.send(Server.rework.set_redone(newest_entry(lead, id).id, id, 1, 1))
   lead.send(Server.questions.withdraw(id, ask_about(lead, id, "Is {name} needed?")))
   log_on(lead, id, 3, [ask_about(lead, id, "What size is {name}?")])
   log_on(lead, id, 4, [3])

@@ -17,7 +17,10 @@ pub view GuessPicker(candidates: List<Candidate>, edit ticked: Draft<List<Guess>
   live listed = candidates.filter(it => it.is_current or @guesses.has(it.basis.guess))
   live others = candidates.filter(it => not @listed.has(it))
   live found = @others.filter(
-    it => text_search.contains("Q{it.basis.guess.question} {it.basis.title} {it.basis.text}", @search)
+    it => text_search.contains(
+      "Q{it.basis.guess.question} {it.basis.title} {it.basis.text}",
+      @search,
+    )
   )
 
   // Work can only be built on one guess for each question.
