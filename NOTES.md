@@ -1,7 +1,7 @@
 # Notes
 
 ## Open questions about the spec
-None.
+- **May a forgotten guess take work out of safe?** The ticket for "Add a guess" says that the guess counts as though it had been ticked when the entry was logged. Rule 17 says that only a change of answer takes work out of safe, and the ticket doesn't name it. So the rule stands: a safe entry takes only a question's latest answer, and a guess that's waiting or wrong is refused. The cost is that such an entry stays safe though it really rests on that guess. To allow it, reword rule 17, and remove `check_stays_safe` in src/work.stet and `additions_keep_work_safe` in src/work_rules.stet.
 
 ## Rules that must always hold
 Who may see and do what, in each project:
@@ -10,12 +10,12 @@ Who may see and do what, in each project:
 |-|-|-|-|-|
 | See its questions, work, discussion and people | yes | yes | yes | no |
 | Comment on a question | yes | yes | yes | no |
-| Ask, change a guess, withdraw a question, log work, tick off rework | yes | yes | no | no |
+| Ask, change a guess, withdraw a question, log work, add a guess to their own work, tick off rework | yes | yes | no | no |
 | Answer a question, or change its answer | no | no | yes | no |
 | Invite, promote and remove people, and change the settings | yes | no | no | no |
 | Take over as a lead, while every lead is disabled | | yes | no | no |
 
-A guess is judged by its question's latest answer. An answer that work is built on counts as one of its guesses.
+A guess is judged by its question's latest answer. An answer that work is built on counts as one of its guesses. A guess that's added to an entry counts from then on as though it had been ticked when the entry was logged.
 
 1. Work is safe only when every guess that it's built on is confirmed.
 2. Work needs rework as soon as one of its guesses is wrong, whatever becomes of the others.
@@ -24,8 +24,8 @@ A guess is judged by its question's latest answer. An answer that work is built 
 5. Only a client gives or changes an answer, and it's saved in their name.
 6. No answer is ever erased or edited: a change adds another. Once a question is answered, it never reopens, and its guess can't be changed.
 7. A question's wording and the team's possible answers never change, and no guess is erased from its history.
-8. Work is built only on guesses that the team really made and answers that the client really gave, and is never moved to others.
-9. Nobody logs, corrects or deletes work in someone else's name.
+8. Work is built only on guesses that the team really made and answers that the client really gave, and no guess is ever taken off an entry or swapped.
+9. Nobody logs, corrects or deletes work in someone else's name, and only its author adds a guess to an entry.
 10. Once the client has given or changed an answer, the work that was logged on that question before it can't be deleted and its hours can't change, even if they were a slip.
 11. Nobody changes sides. A developer never becomes that project's client, even after leaving it.
 12. Nobody gets into a project unless they started it or one of its leads invited them, and never by an invitation whose sender has been disabled.
@@ -34,6 +34,7 @@ A guess is judged by its question's latest answer. An answer that work is built 
 15. Each hour of rework has exactly one question and one cause. It's never put down to a changed answer unless the client once gave the answer that it was built on.
 16. The hours that the client is shown for an answer or a change are just how the totals then move.
 17. Only a change of answer takes work out of safe or out of rework, unless it's deleted.
+18. Adding a guess never changes how many hours have been logged.
 
 ## Other rules that a user would notice
 - Joining and staff's invitations refuse any address that a project's invitation does, such as one with an accent. An account that already has one still signs in.
@@ -56,13 +57,17 @@ A guess is judged by its question's latest answer. An answer that work is built 
 - Work can be logged after the answer, and is sorted at once. Log work's search offers every guess and every answer that the client has given, with a question's latest answer marked and first.
 - An entry of work is up to 24 hours, on a day that has begun in the team's time zone. It's built on at least one guess, and at most one for each question.
 - Its author can correct an entry's description and day at any time, and its hours until rule 10 applies. If the hours differ from what was first logged, everyone sees both.
+- "Add a guess", in an entry's menu, offers its author what Log work does, for the questions that the entry isn't on yet, one at a time. It's refused for a deleted entry, a withdrawn question, a question that the entry is already on, or if it would take the entry out of safe. No mail is sent.
+- An added guess can move an entry's rework to its own question, if it has been wrong for longer. It brings the entry under rule 10 if the client has given or changed that question's answer since the entry was logged, even if the server's clock was set back in between.
+- An added guess is marked "added later" on the Work screen, on its questions' screens and on a rework card. Pointing at the mark or pressing it shows when, and the guess itself still links to its question. In the spreadsheet it reads like "Q2 A waiting (added later)".
 - A deleted entry stays on the Work screen and its questions' screens, struck out, with its hours, its guesses and when it was deleted. It counts in no figure or mail, isn't on the Rework screen, and can't be corrected, ticked off or brought back. The Work screen says how many there are, apart from the other entries, and can filter for them.
 - In the spreadsheet, a deleted entry's Standing is "Deleted" and its Hours are 0. "First logged" stays.
 - If the server's clock is set back, an answer or a change is dated no earlier than the last work that was logged on its question, so that rule 10 still holds.
 - An entry's rework belongs to the question where its guess has been wrong for longest without a break, so the answers' rework adds up to the project's. That goes by the order in which the answers were saved, whatever the clock said. Answers from before they could be changed come first, by their times.
 - Rework's cause is "changed answer" if the client once gave that guess as their answer, and otherwise "wrong guess", whenever the work was logged. The board and the Rework screen split the hours by cause, including those that are redone. Each rework card and the spreadsheet's last column give the question and the cause.
 - The Answers screen and the board's latest answers show each question's number, latest answer and rework, ordered by that answer's time. It's marked "Changed" if it ever was, even if it was changed back.
-- Rework that has been ticked off as redone still counts as rework. It goes back on the list if another of its guesses turns out wrong.
+- At the top of a question's screen, a latest answer that's a change has the color of the "Changed" mark, whatever the team guessed.
+- Rework that has been ticked off as redone still counts as rework. It goes back on the list if another of its guesses turns out wrong, or a wrong one is added. Adding any other guess leaves the tick as it was.
 - A change takes the tick off every entry on its question. A screen that hadn't shown the change can neither tick such an entry nor untick it.
 - A question can be withdrawn only while it's open and has no work on it, apart from deleted work. It keeps its number.
 - At the first 8:00 in the client's time zone after a question is asked, each client gets one mail with the open questions, ranked. There's none if nothing is still open, and no reminder after that until another question is asked. If the client's time zone is changed meanwhile, the mail moves to the next 8:00 there.
