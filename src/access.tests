@@ -13,7 +13,7 @@ import ./people { invited }
 import ./projects { portal }
 import ./questions { ask_about, guessing }
 import ./team { id_of }
-import ./work { deleting, details_of, log_on, newest_entry }
+import ./work { adding, deleting, details_of, log_on, newest_entry }
 import ./rework
 
 // This fails if a user can see or change what's another's, or use what's only for staff. It finds
@@ -170,6 +170,7 @@ fn fill_log(lead: TestClient, client: TestClient, id: Str, name: Str) {
   log_on(lead, id, 3, [ask_about(lead, id, "What size is {name}?")])
   log_on(lead, id, 4, [3])
   entry = newest_entry(lead, id)
+  _ = lead.send(adding(id, entry, ask_about(lead, id, "What shape is {name}?"), 0))
   _ = lead.send(Server.work.correct(id, entry.id, Edit.of(entry.details, details_of(5))))
   lead.send(deleting(id, newest_entry(lead, id)))
 }

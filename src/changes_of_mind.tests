@@ -21,7 +21,7 @@ const a = 0
 const b = 1
 const c = 2
 
-fn cast_with(question_count: Int) -> Cast {
+pub fn cast_with(question_count: Int) -> Cast {
   people = cast()
   wording = Wording { title: "Which?", context: "", options: ["Red", "Green"] }
   for _ in 0..question_count {
@@ -42,21 +42,21 @@ fn figures(people: Cast) -> (Totals, ByCause) {
   (board.totals, board.by_cause)
 }
 
-fn ranking(people: Cast) -> List<(Int, Hours)> {
+pub fn ranking(people: Cast) -> List<(Int, Hours)> {
   people.carol.send(Server.board.get(people.id)).open
     .map(it => (it.question.number, it.question.at_stake))
 }
 
 // The spreadsheet's last column, with the newest entry first.
-fn causes(people: Cast) -> List<Text> {
+pub fn causes(people: Cast) -> List<Text> {
   sheet_lines(people.carol, people.id)[1..].map(line => Text(line.cut_last(',').1 else never))
 }
 
-fn rework_by_question(people: Cast) -> List<Hours> {
+pub fn rework_by_question(people: Cast) -> List<Hours> {
   people.carol.send(Server.decisions.list(people.id)).sorted_by(it => it.number).map(it => it.lost)
 }
 
-fn expect_on_record(people: Cast) {
+pub fn expect_on_record(people: Cast) {
   entry = newest_entry(people.dev, people.id)
   correcting = Server.work.correct(people.id, entry.id, Edit.of(entry.details, details_of(9)))
   expect people.dev.send(correcting) fails e and e.message.contains("on the record")

@@ -53,6 +53,7 @@ pub type Write =
   | comment(Int, Message)
   | log_work(WorkDetails, List<Guess>)
   | correct_work(Text, Edit<WorkDetails>)
+  | add_guess(Text, Guess)
   | delete_work(Text, Seen<WorkDetails>)
   | set_redone(Text, Int, Int)
 
@@ -155,6 +156,7 @@ fn write_to(user: User, edit db: State, edit tx: Tx, id: Text, call: Write) {
     :comment(number, text) => comments.add(user, edit db, edit tx, id, number, text)
     :log_work(details, guesses) => _ = work.log(user, edit db, edit tx, id, details, guesses)
     :correct_work(work_id, change) => _ = work.correct(user, edit db, edit tx, id, work_id, change)
+    :add_guess(work_id, guess) => _ = work.add_guess(user, edit db, edit tx, id, work_id, guess)
     :delete_work(work_id, seen) => work.delete(user, edit db, edit tx, id, work_id, seen)
     :set_redone(work_id, redone_for, redone_after) =>
       rework.set_redone(user, edit db, work_id, id, redone_for, redone_after)

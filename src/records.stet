@@ -138,11 +138,15 @@ pub fn Question.was_guessed_or_chosen(self, option: Int) -> Bool {
     or @chosen().has(option)
 }
 
+// An entry's guess on this question wasn't logged with it, but added at this time.
+pub data Addition { question: Int, at: Moment }
+
 // Work names the option that each of its guesses had, and not just the question, so it stays on
 // that option if the team changes its guess. `first_hours` is what was logged before any
 // correction. `redone_for` is how many of its guesses were wrong when it was ticked off as redone,
 // and `redone_after` is how many changes of answer its questions had had by then.
-// Deleted work stays on show, and counts for nothing.
+// Deleted work stays on show, and counts for nothing. `guesses` includes those that were added
+// later, and `additions` only says which they are.
 pub data Work {
   details: WorkDetails,
   guesses: List<Guess>,
@@ -152,6 +156,7 @@ pub data Work {
   redone_for: Int = 0,
   deleted_at: Moment? = none,
   redone_after: Int = 0,
+  additions: List<Addition> = [],
 } where not guesses.is_empty()
 
 pub fn Work.is_deleted(self) -> Bool { @deleted_at is not none }

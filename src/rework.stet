@@ -72,7 +72,9 @@ fn check_tick(db: State, viewer: Viewer, work: Work, redone_for: Int, redone_aft
   }
 
   if redone_after != book.changes_under(work) {
-    fail calls.invalid("The client has changed an answer since you looked. Look again.")
+    fail calls.invalid(
+      "The client has changed an answer since you looked, or a guess has been added. Look again."
+    )
   }
 
   if not (0 <= redone_for <= book.wrong_guesses(work)) {

@@ -285,16 +285,22 @@ pub State is saved_state.Stored {
     proved require kept_deletions
 
     kept_authors = tx.keeps_rule(
-      "nobody logs, corrects or deletes work in someone else's name",
+      "nobody logs, corrects, adds a guess to or deletes work in someone else's name",
       work_rules.authors_keep_their_work(before, after, tx.user_id),
     )
     proved require kept_authors
 
     kept_bases = tx.keeps_rule(
-      "work is built on guesses and answers that were really given, and stays on them",
-      work_rules.work_stays_on_its_guesses(before, after),
+      "work is built on guesses and answers that were really given, stays on them, and keeps its hours when it gains one",
+      work_rules.work_stays_on_its_guesses(before, after, tx.now),
     )
     proved require kept_bases
+
+    kept_safe = tx.keeps_rule(
+      "adding a guess never takes work out of safe",
+      work_rules.additions_keep_work_safe(before, after),
+    )
+    proved require kept_safe
 
     kept_single = tx.keeps_rule(
       "work is built on at most one guess for each question",

@@ -2,12 +2,12 @@
 import calls { Edit, Seen }
 import server/backend { Tx, User }
 import server/private_rows { Private }
-import ../share/standing { Guess, Standing, standing }
+import ../share/standing { Answers, Guess, Standing, standing, verdict }
 import ../share/work_details { WorkDetails }
 import ./access { Viewer }
 import ./local_time
 import ./logbook { Logbook, Basis }
-import ./records { Work }
+import ./records { Addition, Work }
 import ./state { State }
 import ./work_rules { are_on_different_questions, was_made }
 
@@ -80,6 +80,39 @@ export mutation correct(
   details
 }
 
+// The guess then counts as though it had been ticked when the entry was logged. Returns how the work
+// stands.
+export mutation add_guess(
+  user: User,
+  edit db: State,
+  edit tx: Tx,
+  project_id: Text,
+  id: Text,
+  guess: Guess,
+) -> Standing {
+  viewer = access.viewer(db, user, project_id, :build)
+  was = viewer.own_work(db, id)
+  if was.is_built_on(guess.question) {
+    fail calls.invalid("That entry is already built on Q{guess.question}.")
+  }
+
+  var work = Work {
+    ..was,
+    guesses: was.guesses + [guess],
+    additions: was.additions + [Addition { question: guess.question, at: tx.now }],
+  }
+
+  check_guesses(db, viewer, work.guesses)
+  book = Logbook(db, viewer)
+  check_stays_safe(was, guess, book.answers)
+
+  // The new question's earlier changes don't end a tick. A wrong guess does, as one more than the
+  // tick was for.
+  if book.is_redone(was) { work.redone_after = book.changes_under(work) }
+  db.work.put((project_id, id), Private(project_id, work))
+  standing(work.guesses, book.answers)
+}
+
 // The entry stays on show, so that hours can't be moved to another guess unseen.
 export mutation delete(
   user: User,
@@ -102,6 +135,15 @@ export mutation delete(
 fn check_day(db: State, viewer: Viewer, details: WorkDetails, now: Moment) {
   if details.day > local_time.today(viewer.settings(db).team_place, now) {
     fail calls.invalid("That day hasn't begun yet.", field: "day")
+  }
+}
+
+// Only a change of answer takes work out of safe (rule 17 in NOTES.md).
+fn check_stays_safe(work: Work, added: Guess, answers: Answers) {
+  if standing(work.guesses, answers) is :safe and verdict(added, answers) is not :confirmed {
+    fail calls.invalid(
+      "That work is already safe, and only a change of answer can undo that. You can add only one of the client's latest answers."
+    )
   }
 }
 

@@ -36,6 +36,10 @@ pub fn deleting(project_id: Str, entry: ShownWork) -> ExportCall<()> {
   Server.work.delete(project_id, entry.id, Seen.of(entry.details))
 }
 
+pub fn adding(project_id: Str, entry: ShownWork, question: Int, option: Int) -> ExportCall<Standing> {
+  Server.work.add_guess(project_id, entry.id, Guess { question, option })
+}
+
 test "work is logged by the team, on one real guess for each question" with scenarios {
   play(() => {
     Cast { id, dev, carol, .. } = cast()

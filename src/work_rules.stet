@@ -1,7 +1,7 @@
 // How logged work may change. `State.rules` runs these after every change.
 import ../share/standing { Guess }
 import ./question_rules { inside }
-import ./records { Answer, Question, Work }
+import ./records { Addition, Answer, Question, Work }
 import ./state { State }
 
 // Otherwise hours could be moved to another guess unseen, by logging them afresh.
@@ -23,20 +23,50 @@ pub fn authors_keep_their_work(before: State, after: State, user_id: Str) -> Boo
   after.work.all_changes(before.work, ((project_id, _), old_row, new_row) => {
     (was, work) = (old_row.map(row => inside(row)), new_row.map(row => inside(row)))
     is_own = (was?.author_id else user_id) == user_id and (work?.author_id else user_id) == user_id
-    is_only_ticked = was?.details == work?.details and was?.deleted_at == work?.deleted_at
+    is_only_ticked = was?.details == work?.details
+      and was?.deleted_at == work?.deleted_at
+      and was?.guesses == work?.guesses
     before.is_on_team(project_id, user_id) and (is_own or is_only_ticked)
   })
 }
 
-pub fn work_stays_on_its_guesses(before: State, after: State) -> Bool {
+pub fn work_stays_on_its_guesses(before: State, after: State, now: Moment) -> Bool {
   after.work.all_changes(before.work, ((project_id, _), old_row, new_row) => {
     row = new_row else return true
     work = inside(row)
     row.owner == project_id and match old_row {
       some(was) => has_same_origin(inside(was), work)
+        or gains_a_guess(after, project_id, inside(was), work, now)
       none => work.guesses.all(guess => was_made(after, project_id, guess))
     }
   })
+}
+
+// One guess that was really made is added after the others, with its time. The hours stay the same,
+// as does everything else but the count of changes that a tick came after.
+fn gains_a_guess(db: State, project_id: Str, was: Work, work: Work, now: Moment) -> Bool {
+  guess = work.guesses.last() else return false
+  was_made(db, project_id, guess)
+    and work == Work {
+      ..was,
+      guesses: was.guesses + [guess],
+      additions: was.additions + [Addition { question: guess.question, at: now }],
+      redone_after: work.redone_after,
+    }
+}
+
+// The client has been told that this work is safe, and only they can undo that.
+pub fn additions_keep_work_safe(before: State, after: State) -> Bool {
+  after.work.all_changes(before.work, ((project_id, _), old_row, new_row) => {
+    (was, work) = (inside(old_row else return true), inside(new_row else return true))
+    work.guesses == was.guesses
+      or not is_safe(before, project_id, was.guesses)
+      or is_safe(before, project_id, work.guesses)
+  })
+}
+
+fn is_safe(db: State, project_id: Str, guesses: [Guess]) -> Bool {
+  guesses.all(guess => question_of(db, project_id, guess)?.latest_option() == guess.option)
 }
 
 // Work on two of a question's options would need rework whichever the client chose.
@@ -86,12 +116,12 @@ pub fn ticks_never_shrink(before: State, after: State) -> Bool {
   })
 }
 
-// `work_stays_on_its_guesses` then keeps both as they are.
+// `work_stays_on_its_guesses` then keeps its time and its first hours as they are.
 pub fn new_work_is_stamped(before: State, after: State, now: Moment) -> Bool {
   after.work.all_changes(before.work, (_, old_row, new_row) => {
     if old_row is not none { return true }
     work = inside(new_row else return true)
-    work.logged_at == now and work.first_hours == work.details.hours
+    work.logged_at == now and work.first_hours == work.details.hours and work.additions.is_empty()
   })
 }
 

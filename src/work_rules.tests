@@ -19,6 +19,14 @@ fn work_on(numbers: [Int]) -> Work {
 
 fn deleted(work: Work) -> Work { Work { ..work, deleted_at: Moment.epoch() } }
 
+fn with_added(work: Work, question: Int, option: Int = 0, at: Moment = Moment.epoch()) -> Work {
+  Work {
+    ..work,
+    guesses: work.guesses + [Guess { question, option }],
+    additions: work.additions + [Addition { question, at }],
+  }
+}
+
 // Q1 and Q2 are open, Q3 is withdrawn, Q4 is confirmed, and Q5 and Q6 were guessed wrong.
 // Q7 was confirmed, and then changed.
 fn with_questions() -> State {
@@ -63,6 +71,44 @@ test "work is built on guesses and answers that were really given, and stays on 
   expect not may_change("dev", none, work_by("dev", question: each(3, 9)))
   expect not may_change("dev", work_by("dev"), work_by("dev", question: 2))
   expect not may_change("dev", work_by("dev"), Work { ..work_by("dev"), first_hours: 1 })
+}
+
+test "only its author adds a guess to an entry" {
+  (user_id, work) = (each("dev", "lead", "client", "gone"), work_by("dev"))
+  expect may_change(user_id, work, with_added(work, 2)) == (user_id == "dev")
+}
+
+test "an added guess was really made, on a new question that stands, for work that isn't deleted" {
+  (number, option, work) = (each(1, 2, 3, 5, 9), each(0..=2), work_by("dev"))
+  expect may_change("dev", work, with_added(work, number, option: option))
+    == ((number, option) is (2, 0) | (5, 0) | (5, 1))
+  expect not may_change("dev", deleted(work), with_added(deleted(work), 2))
+}
+
+test "a guess is added alone and with its time, and is never taken off, swapped or unmarked" {
+  (work, added) = (work_on([1]), with_added(work_on([1]), 2))
+  expect may_change("dev", added, with_added(added, 4))
+  expect not may_change("dev", work, with_added(added, 4))
+  expect not may_change("dev", work, with_added(work, 2, at: minute(each(-1, 1))))
+  expect not may_change("dev", work, work_on([1, 2]))
+  expect not may_change("dev", work, with_added(work_on([4]), 2))
+  expect not may_change("dev", added, each(work, with_added(work, 4), work_on([1, 2])))
+  expect not may_change("dev", work_on([1, 2]), added)
+  expect not may_change("dev", none, added)
+}
+
+test "adding a guess never changes the hours" {
+  (work, added) = (work_on([1]), with_added(work_on([1]), 2))
+  expect not may_change("dev", work, Work { ..added, details: details_of(1) })
+  expect not may_change("dev", work, Work { ..added, first_hours: 1 })
+  expect not may_change("dev", work, deleted(added))
+}
+
+test "adding a guess never takes work out of safe" {
+  (number, option) = each((2, 0), (5, 0), (5, 1), (7, 0), (7, 3))
+  (safe, at_risk) = (work_on([4]), work_on([1, 4]))
+  expect may_change("dev", safe, with_added(safe, number, option: option)) == (option != 0)
+  expect may_change("dev", at_risk, with_added(at_risk, number, option: option))
 }
 
 test "work is built on at most one guess for each question" {

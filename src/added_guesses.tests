@@ -1,0 +1,178 @@
+// Whole stories in which a forgotten guess is added to an entry, with figures that were worked out
+// by hand. Each question has the options A and B, and is guessed as A.
+import extra/data_table { Query }
+import server/scenarios { checkpoint, kill, start, wait }
+import ./account { joined }
+import ./answers { as_shown, change_to, choose, cost_of, totals_of }
+import ./changes_of_mind { cast_with, causes, expect_on_record, ranking }
+import ./invitations { Cast, mails_to }
+import ./main { play }
+import ./questions { guessing }
+import ./tally { Effect, Totals }
+import ./work { adding, deleting, log_on, newest_entry }
+import ./work_sheet { sheet_lines }
+import ./rework
+import ./work_log
+
+const a = 0
+const b = 1
+
+fn add_to_newest(people: Cast, question: Int, option: Int) {
+  _ = people.dev.send(adding(people.id, newest_entry(people.dev, people.id), question, option))
+}
+
+test "an added guess moves its question up the ranking, with no new entry and no mail"
+    with scenarios {
+  play(() => {
+    people = cast_with(2)
+    Cast { id, dev, carol, .. } = people
+    log_on(dev, id, 6, [1])
+    first = newest_entry(dev, id)
+    log_on(dev, id, 4, [2])
+    expect ranking(people) == [(1, 6), (2, 4)]
+    since = checkpoint()
+    expect dev.send(adding(id, first, 2, a)) is :at_risk
+
+    for _ in 0..2 {
+      wait(1m)
+      expect totals_of(carol, id) == Totals { at_risk: 10 }
+      expect ranking(people) == [(2, 10), (1, 6)]
+      listed = carol.send(Server.work_log.search(id, Query {}))
+      expect listed.page.total == 2 and listed.deleted_count == 0
+      expect ["asha", "dev", "carol"].all(name => mails_to(name, since).is_empty())
+      kill()
+      start([])
+    }
+  })
+}
+
+test "an added guess keeps work at risk, and counts in the cost of its answer" with scenarios {
+  play(() => {
+    people = cast_with(3)
+    Cast { id, dev, carol, .. } = people
+    log_on(dev, id, 5, [1, 2])
+    choose(carol, id, 1, a)
+    add_to_newest(people, 3, a)
+    choose(carol, id, 2, a)
+    expect totals_of(carol, id) == Totals { at_risk: 5 }
+    expect cost_of(carol, id, 3, :option(b)) == Effect { to_rework: 5 }
+    choose(carol, id, 3, b)
+    expect totals_of(carol, id) == Totals { rework: 5 } and causes(people) == ["Q3 wrong guess"]
+  })
+}
+
+test "a guess that has been answered since the work was logged sorts it, and fixes its hours"
+    with scenarios {
+  play(() => {
+    people = cast_with(2)
+    Cast { id, dev, carol, .. } = people
+    log_on(dev, id, 3, [1])
+    choose(carol, id, 2, b)
+    wait(1m)
+    add_to_newest(people, 2, a)
+    expect totals_of(carol, id) == Totals { rework: 3 } and causes(people) == ["Q2 wrong guess"]
+    expect ranking(people) == [(1, 0)] and not newest_entry(dev, id).may_delete
+    expect_on_record(people)
+  })
+}
+
+test "a tick stays unless the added guess is wrong" with scenarios {
+  play(() => {
+    people = cast_with(3)
+    Cast { id, dev, carol, .. } = people
+    choose(carol, id, 2, a)
+    change_to(carol, id, 2, :option(b))
+    log_on(dev, id, 4, [1])
+    choose(carol, id, 1, b)
+    dev.send(Server.rework.set_redone(newest_entry(dev, id).id, id, 1, 0))
+    add_to_newest(people, 2, b)
+    expect newest_entry(dev, id).is_redone and dev.send(Server.rework.list(id)).redone == 4
+
+    choose(carol, id, 3, b)
+    add_to_newest(people, 3, a)
+    list = dev.send(Server.rework.list(id))
+    expect (list.to_redo, list.redone) == (4, 0) and causes(people) == ["Q1 wrong guess"]
+  })
+}
+
+test "adding a guess doesn't bring back a tick that a change took away" with scenarios {
+  play(() => {
+    people = cast_with(2)
+    Cast { id, dev, carol, .. } = people
+    log_on(dev, id, 4, [1])
+    choose(carol, id, 1, b)
+    dev.send(Server.rework.set_redone(newest_entry(dev, id).id, id, 1, 0))
+    change_to(carol, id, 1, :other("Neither"))
+    add_to_newest(people, 2, a)
+    expect dev.send(Server.rework.list(id)).to_redo == 4
+  })
+}
+
+test "only its author adds a guess, and only a real one on a new question" with scenarios {
+  play(() => {
+    Cast { id, asha, dev, carol } = cast_with(3)
+    log_on(dev, id, 1, [1])
+    deleted = newest_entry(dev, id)
+    dev.send(deleting(id, deleted))
+    log_on(dev, id, 2, [1])
+    entry = newest_entry(dev, id)
+    asha.send(guessing(asha, id, 1, b))
+    asha.send(Server.questions.withdraw(id, 3))
+    before = sheet_lines(carol, id)
+
+    for other in [asha, carol] {
+      expect other.send(adding(id, entry, 2, a)) fails e and e.kind is :forbidden
+    }
+
+    for (question, option, why) in [
+      (1, a, "already built on Q1"), (1, b, "already built on Q1"), (2, b, "never proceeded"),
+      (2, -1, "never proceeded"), (3, a, "Q3 has been withdrawn"), (4, a, "no such question"),
+    ] {
+      expect dev.send(adding(id, entry, question, option)) fails e and e.message.contains(why)
+    }
+
+    expect dev.send(adding(id, deleted, 2, a)) fails e and e.message.contains("has been deleted")
+    mal = joined("mal")
+    (real, made_up) =
+      (mal.post_call(adding(id, entry, 2, a)), mal.post_call(adding("none", entry, 2, a)))
+    expect real.status() == 404 and made_up.status() == 404 and real.body == made_up.body
+    expect sheet_lines(carol, id) == before
+  })
+}
+
+test "an added guess stops a withdrawal, and an answer whose cost the client hasn't seen"
+    with scenarios {
+  play(() => {
+    people = cast_with(2)
+    Cast { id, asha, dev, carol } = people
+    log_on(dev, id, 2, [1])
+    seen = as_shown(carol, id, 2)
+    expect cost_of(carol, id, 2, :option(b)) == Effect {}
+    add_to_newest(people, 2, a)
+    expect asha.send(Server.questions.withdraw(id, 2)) fails e
+      and e.message.contains("needs an answer")
+    expect carol.send(Server.answers.give(id, seen, :option(b), "")) fails e
+      and e.message.contains("since you looked")
+    expect cost_of(carol, id, 2, :option(b)) == Effect { to_rework: 2 }
+    choose(carol, id, 2, b)
+    expect totals_of(carol, id) == Totals { rework: 2 }
+  })
+}
+
+test "safe work takes a latest answer, but no guess that's waiting or wrong" with scenarios {
+  play(() => {
+    people = cast_with(3)
+    Cast { id, dev, carol, .. } = people
+    log_on(dev, id, 2, [1])
+    choose(carol, id, 1, a)
+    choose(carol, id, 3, b)
+    for question in [2, 3] {
+      expect add_to_newest(people, question, a) fails e and e.message.contains("already safe")
+    }
+
+    add_to_newest(people, 3, b)
+    expect totals_of(carol, id) == Totals { safe: 2 }
+    change_to(carol, id, 3, :option(a))
+    expect causes(people) == ["Q3 changed answer"]
+  })
+}
