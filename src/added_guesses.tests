@@ -1,7 +1,7 @@
 // Whole stories in which a forgotten guess is added to an entry, with figures that were worked out
 // by hand. Each question has the options A and B, and is guessed as A.
 import extra/data_table { Query }
-import server/scenarios { checkpoint, kill, start, wait }
+import server/scenarios { checkpoint, kill, move_clock, start, wait }
 import ./account { joined }
 import ./answers { as_shown, change_to, choose, cost_of, totals_of }
 import ./changes_of_mind { cast_with, causes, expect_on_record, ranking }
@@ -72,6 +72,25 @@ test "a guess that has been answered since the work was logged sorts it, and fix
     add_to_newest(people, 2, a)
     expect totals_of(carol, id) == Totals { rework: 3 } and causes(people) == ["Q2 wrong guess"]
     expect ranking(people) == [(1, 0)] and not newest_entry(dev, id).may_delete
+    expect_on_record(people)
+  })
+}
+
+test "an added guess fixes the hours if its answer came after the work, even on a clock set back"
+    with scenarios {
+  play(() => {
+    people = cast_with(3)
+    Cast { id, dev, carol, .. } = people
+    choose(carol, id, 2, a)
+    wait(1m)
+    log_on(dev, id, 3, [1])
+    add_to_newest(people, 2, a)
+    expect newest_entry(dev, id).may_delete
+
+    move_clock(-10m)
+    choose(carol, id, 3, b)
+    add_to_newest(people, 3, a)
+    expect not newest_entry(dev, id).may_delete
     expect_on_record(people)
   })
 }

@@ -157,15 +157,20 @@ fn time_of_answer(number: Int, all_work: Map<Text, Work>, now: Moment) -> Moment
   latest
 }
 
-fn next_turn(questions: Map<Int, Question>) -> Int {
+pub fn next_turn(questions: Map<Int, Question>) -> Int {
   claim result > 0
   claim every number: Int {
     if questions.get(number)?.status is some(:answered(answer)) { answer.turn < result }
   }
 
+  claim result == 1 or any number: Int {
+    questions.get(number)?.answer()?.turn == result - 1
+  }
+
   var latest = 0
   for _, question in questions {
     invariant latest >= 0
+    invariant latest == 0 or any number: Int { questions.get(number)?.answer()?.turn == latest }
     invariant every number: Int {
       if not _rest.has(number) and questions.get(number)?.status is some(:answered(answer)) {
         answer.turn <= latest

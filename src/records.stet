@@ -146,7 +146,8 @@ pub data Addition { question: Int, at: Moment }
 // correction. `redone_for` is how many of its guesses were wrong when it was ticked off as redone,
 // and `redone_after` is how many changes of answer its questions had had by then.
 // Deleted work stays on show, and counts for nothing. `guesses` includes those that were added
-// later, and `additions` only says which they are.
+// later, and `additions` only says which they are. `logged_after` is the turn of the project's
+// latest answer when it was logged, or 0, and is none in work from before guesses could be added.
 pub data Work {
   details: WorkDetails,
   guesses: List<Guess>,
@@ -157,6 +158,7 @@ pub data Work {
   deleted_at: Moment? = none,
   redone_after: Int = 0,
   additions: List<Addition> = [],
+  logged_after: Int? = none,
 } where not guesses.is_empty()
 
 pub fn Work.is_deleted(self) -> Bool { @deleted_at is not none }
@@ -168,12 +170,16 @@ pub fn Work.is_built_on(self, number: Int) -> Bool {
   @guesses.any(guess => guess.question == number)
 }
 
-// Whether the client gave or changed this question's answer after that work was logged.
+// Whether the client gave or changed this question's answer after that work was logged. If the
+// clock is set back, an answer is still dated no earlier than the work that's on its question, but
+// for work that only gets its guess later, it takes the turn to tell.
 pub fn Question.was_answered_since(self, work: Work) -> Bool {
   // Only an answer that came strictly before the work leaves it free to be deleted.
-  claim result == (@answer() is some(given) and not (given.at < work.logged_at))
+  claim result == (@answer() is some(given)
+    and not (given.at < work.logged_at and given.turn <= (work.logged_after else given.turn)))
 
-  @status is :answered(answer) and answer.at >= work.logged_at
+  :answered(answer) = @status else return false
+  answer.at >= work.logged_at or (work.logged_after is some(turn) and answer.turn > turn)
 }
 
 pub data Comment { text: Message, author_id: Text, at: Moment }

@@ -332,6 +332,12 @@ pub State is saved_state.Stored {
     )
     proved require kept_stamps
 
+    kept_work_turns = tx.keeps_rule(
+      "new work is logged after a turn that has already come",
+      work_rules.new_work_follows_a_real_turn(before, after),
+    )
+    proved require kept_work_turns
+
     kept_order = tx.keeps_rule(
       "an answer records when it was given, which is never before the work that waited on it",
       work_rules.answers_follow_their_work(before, after, tx.now),

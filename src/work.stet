@@ -5,6 +5,7 @@ import server/private_rows { Private }
 import ../share/standing { Answers, Guess, Standing, standing, verdict }
 import ../share/work_details { WorkDetails }
 import ./access { Viewer }
+import ./answers { next_turn }
 import ./local_time
 import ./logbook { Logbook, Basis }
 import ./records { Addition, Work }
@@ -46,16 +47,18 @@ export mutation log(
   viewer = access.viewer(db, user, project_id, :build)
   check_day(db, viewer, details, tx.now)
   check_guesses(db, viewer, guesses)
+  questions = viewer.questions(db)
   work = Work {
     details,
     guesses,
     author_id: user.id,
     logged_at: tx.now,
     first_hours: details.hours,
+    logged_after: next_turn(questions) - 1,
   }
 
   db.work.insert((project_id, tx.new_id()), Private(project_id, work))
-  standing(guesses, logbook.answers_in(viewer.questions(db)))
+  standing(guesses, logbook.answers_in(questions))
 }
 
 export mutation correct(

@@ -125,6 +125,30 @@ pub fn new_work_is_stamped(before: State, after: State, now: Moment) -> Bool {
   })
 }
 
+// Work that claimed to follow a turn that hasn't come could be deleted after that turn's answer.
+pub fn new_work_follows_a_real_turn(before: State, after: State) -> Bool {
+  after.work.all_changes(before.work, ((project_id, _), old_row, new_row) => {
+    if old_row is not none { return true }
+    turn = inside(new_row else return true).logged_after else return false
+    turn == 0 or has_reached(before, project_id, turn)
+  })
+}
+
+fn has_reached(db: State, project_id: Str, turn: Int) -> Bool {
+  claim result == (any number: Int {
+    db.saved_question(project_id, number)?.answer()?.turn == turn
+  })
+
+  for row in db.questions.all().under(project_id) {
+    if inside(row.value()).answer()?.turn == turn {
+      prove db.saved_question(project_id, row.key().1)?.answer()?.turn == turn
+      return true
+    }
+  }
+
+  false
+}
+
 // An answer has the time of its change, unless the clock has been set back since work was logged on
 // its question. It then has that work's time, so `judged_work_is_kept` still sees which came first.
 pub fn answers_follow_their_work(before: State, after: State, now: Moment) -> Bool {

@@ -8,7 +8,14 @@ import ./work { details_of }
 
 fn work_by(author_id: Str, question: Int = 1, option: Int = 0) -> Work {
   guesses = [Guess { question, option }]
-  Work { details: details_of(4), guesses, author_id, logged_at: Moment.epoch(), first_hours: 4 }
+  Work {
+    details: details_of(4),
+    guesses,
+    author_id,
+    logged_at: Moment.epoch(),
+    first_hours: 4,
+    logged_after: 2,
+  }
 }
 
 fn work_on(numbers: [Int]) -> Work {
@@ -28,7 +35,7 @@ fn with_added(work: Work, question: Int, option: Int = 0, at: Moment = Moment.ep
 }
 
 // Q1 and Q2 are open, Q3 is withdrawn, Q4 is confirmed, and Q5 and Q6 were guessed wrong.
-// Q7 was confirmed, and then changed.
+// Q7 was confirmed, and then changed, which was turn 2.
 fn with_questions() -> State {
   var db = staffed()
   for number in 1..=2 { put_question(edit db, number, asked_by("dev")) }
@@ -152,6 +159,18 @@ test "new work records when it was logged, and with how many hours" {
   expect not may_change("dev", none, Work { ..work, logged_at: Moment.epoch() + each(-1ms, 1ms) })
   expect not may_change("dev", none, Work { ..work, first_hours: each(3, 5) })
   expect not may_change("dev", work, Work { ..work, logged_at: Moment.epoch() + 1ms })
+}
+
+test "new work is logged after a turn that has already come" {
+  (turn, work) = (each(0..=3), work_by("dev"))
+  expect may_change("dev", none, Work { ..work, logged_after: turn }) == (turn <= 2)
+  expect not may_change("dev", none, Work { ..work, logged_after: none })
+  expect may_change("dev", work, Work { ..work, logged_after: turn }) == (turn == 2)
+}
+
+test "an answer with a later turn keeps work on the record, whatever their times" {
+  work = Work { ..work_on([7]), logged_at: minute(1), logged_after: each(some(1), some(2), none) }
+  expect may_change("dev", work, deleted(work)) == (work.logged_after != 1)
 }
 
 // The clock says minute 2. Work that was logged at minute 3 shows that it has been set back.
