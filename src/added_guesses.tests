@@ -1,5 +1,6 @@
 // Whole stories in which a forgotten guess is added to an entry, with figures that were worked out
 // by hand. Each question has the options A and B, and is guessed as A.
+import test_tabs { css, role }
 import extra/data_table { Query }
 import server/scenarios { checkpoint, kill, move_clock, start, wait }
 import ./account { joined }
@@ -11,6 +12,7 @@ import ./questions { guessing }
 import ./tally { Effect, Totals }
 import ./work { adding, deleting, log_on, newest_entry }
 import ./work_sheet { sheet_lines }
+import ./board
 import ./rework
 import ./work_log
 
@@ -39,6 +41,10 @@ test "an added guess moves its question up the ranking, with no new entry and no
       expect ranking(people) == [(2, 10), (1, 6)]
       listed = carol.send(Server.work_log.search(id, Query {}))
       expect listed.page.total == 2 and listed.deleted_count == 0
+      shown = carol.send(Server.board.story(id, 2)).work.first_where(it => it.id == first.id)
+      expect shown?.bases.map(it => (it.guess.question, it.added_at is not none))
+        == [(1, false), (2, true)]
+      expect sheet_lines(carol, id)[2].contains(",Q1 A waiting; Q2 A waiting (added later),")
       expect ["asha", "dev", "carol"].all(name => mails_to(name, since).is_empty())
       kill()
       start([])
@@ -193,5 +199,36 @@ test "safe work takes a latest answer, but no guess that's waiting or wrong" wit
     expect totals_of(carol, id) == Totals { safe: 2 }
     change_to(carol, id, 3, :option(a))
     expect causes(people) == ["Q3 changed answer"]
+  })
+}
+
+// ## Through the page
+
+test "each screen marks just the added guess, and pointing at it or pressing it shows when"
+    with scenarios, test_tabs {
+  screen = each("work", "questions/1", "questions/2", "rework")
+  play(() => {
+    people = cast_with(2)
+    Cast { id, dev, carol, .. } = people
+    log_on(dev, id, 6, [2])
+    wait(25m)
+    add_to_newest(people, 1, a)
+    wait(10m)
+    for number in [1, 2] { choose(carol, id, number, b) }
+
+    tab = carol.open_tab("/projects/{id}/{screen}")
+    if screen == "rework" {
+      expect tab.texts(css(".wrong-guess dd")) == ["Red added later", "Green", "Red", "Green"]
+    } else {
+      expect tab.texts(css(".chips > *")) == ["Q1·A wrong added later", "Q2·A wrong"]
+      expect tab.attribute(css(".added .basis"), "data-tip")
+        == "Which? Red · Added Mar 1, 2027, 9:25 AM"
+    }
+
+    tab.hover("added later")
+    wait(1s)
+    expect tab.texts(role(:tooltip)) == ["Added Mar 1, 2027, 9:25 AM"]
+    tab.click("added later")
+    expect tab.texts(css(".added-later")) == ["added later Mar 1, 2027, 9:25 AM"]
   })
 }

@@ -196,7 +196,8 @@ pub fn Logbook.effect_of_choosing(self, number: Int, option: Int) -> Effect {
 }
 
 // A guess that work is built on, with its question's title, its option's text and the client's
-// latest answer. Only deleted work can be on a question that's withdrawn.
+// latest answer. Only deleted work can be on a question that's withdrawn. `added_at` is for a guess
+// that was added to its entry later.
 pub data Basis {
   guess: Guess,
   title: Text,
@@ -204,9 +205,10 @@ pub data Basis {
   answer: Text?,
   verdict: Verdict,
   is_withdrawn: Bool,
+  added_at: Moment?,
 }
 
-pub fn Logbook.basis(self, guess: Guess) -> Basis {
+pub fn Logbook.basis(self, guess: Guess, added_at: Moment? = none) -> Basis {
   question = @question(guess.question)
   Basis {
     guess,
@@ -215,5 +217,6 @@ pub fn Logbook.basis(self, guess: Guess) -> Basis {
     answer: @answers.get(guess.question).map(option => question.text_of(option)),
     verdict: verdict(guess, @answers),
     is_withdrawn: question.status is :withdrawn,
+    added_at,
   }
 }

@@ -163,6 +163,11 @@ pub data Work {
 
 pub fn Work.is_deleted(self) -> Bool { @deleted_at is not none }
 
+// When its guess on this question was added, or none if it was logged with it.
+pub fn Work.added_at(self, number: Int) -> Moment? {
+  @additions.first_where(addition => addition.question == number)?.at
+}
+
 pub fn Work.is_built_on(self, number: Int) -> Bool {
   // The rules and the code both call this, so only this claim would notice a mistake in it.
   claim result == (any guess in @guesses { guess.question == number })

@@ -74,7 +74,9 @@ fn ShownWork.new(db: State, viewer: Viewer, book: Logbook, id: Text, work: Work)
     first_hours: work.first_hours,
     counted_hours: if work.is_deleted() { 0 } else { work.details.hours },
     author: Author(db, work.author_id),
-    bases: work.guesses.sorted_by(guess => guess.question).map(guess => book.basis(guess)),
+    bases: work.guesses
+      .sorted_by(guess => guess.question)
+      .map(guess => book.basis(guess, added_at: work.added_at(guess.question))),
     standing: shown_standing(work.is_deleted(), standing(work.guesses, book.answers)),
     blame: book.blame(work),
     deleted_at: work.deleted_at,

@@ -55,5 +55,6 @@ fn sheet_of(entries: [ShownWork]) -> csv.Writer {
 
 fn describe(basis: Basis) -> Text {
   fate = if basis.is_withdrawn { "withdrawn" } else { basis.verdict.name }
-  "Q{basis.guess.question} {wording.letter(basis.guess.option)} {fate}"
+  mark = if basis.added_at is none { "" } else { " (added later)" }
+  "Q{basis.guess.question} {wording.letter(basis.guess.option)} {fate}{mark}"
 }

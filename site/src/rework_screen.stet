@@ -7,7 +7,7 @@ import ../../src/rework
 import ../../src/work_log { ShownWork }
 import ./author_parts { AuthorName }
 import ./project_layout { ProjectLayout }
-import ./work_parts { WorkHours }
+import ./work_parts { AddedLater, WorkHours }
 
 view ReworkScreen(project_id: Text) at "/projects/{project_id}/rework" in ProjectLayout {
   live project = await Server.projects.open(project_id)
@@ -90,7 +90,10 @@ view WrongGuess(project_id: Text, basis: Basis) {
     </a>
     <dl>
       <dt>"Built on"</dt>
-      <dd><del>{basis.text}</del></dd>
+      <dd>
+        <del>{basis.text}</del>
+        if basis.added_at is some(at) { " " <AddedLater at={at}/> }
+      </dd>
       <dt>"Latest answer"</dt>
       <dd><strong>{basis.answer else ""}</strong></dd>
     </dl>

@@ -9,3 +9,8 @@ del { color: var(--muted-foreground) }
 .basis :global(svg) { width: .8rem; height: .8rem; color: var(--warning) }
 .confirmed :global(svg) { color: var(--success) }
 .wrong :global(svg) { color: var(--destructive) }
+
+.added { display: inline-flex; flex-wrap: wrap; align-items: center; gap: 0 .25rem }
+.added .basis { border-style: dashed; border-color: var(--input) }
+.added-later { font-size: .8125rem; color: var(--muted-foreground) }
+.added-later button { font: inherit; color: inherit; text-decoration: underline dotted; text-underline-offset: .2em }

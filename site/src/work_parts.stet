@@ -45,19 +45,52 @@ pub view WorkHours(entry: ShownWork) {
 pub view BasisChips(project_id: Text, bases: List<Basis>) {
   <span class="chips">
     for basis in bases key basis.guess.question {
-      fate = if basis.is_withdrawn { "withdrawn" } else { basis.verdict.name }
-      <a
-        class="basis {basis.verdict.name}"
-        href="/projects/{project_id}/questions/{basis.guess.question}"
-        data-tip="{basis.title} {basis.text}"
-      >
-        if not basis.is_withdrawn { <VerdictIcon verdict={basis.verdict}/> }
-        "Q{basis.guess.question}·{wording.letter(basis.guess.option)}"
-        <span class="sr-only">" {fate}"</span>
-      </a>
+      if basis.added_at is some(at) {
+        <span class="added">
+          <BasisChip project_id={project_id} basis={basis}/>
+          <AddedLater at={at}/>
+        </span>
+      } else {
+        <BasisChip project_id={project_id} basis={basis}/>
+      }
     }
   </span>
 }
+
+view BasisChip(project_id: Text, basis: Basis) {
+  fate = if basis.is_withdrawn { "withdrawn" } else { basis.verdict.name }
+  when = if basis.added_at is some(at) { " · {added_text(at)}" } else { "" }
+
+  <a
+    class="basis {basis.verdict.name}"
+    href="/projects/{project_id}/questions/{basis.guess.question}"
+    data-tip="{basis.title} {basis.text}{when}"
+  >
+    if not basis.is_withdrawn { <VerdictIcon verdict={basis.verdict}/> }
+    "Q{basis.guess.question}·{wording.letter(basis.guess.option)}"
+    <span class="sr-only">" {fate}"</span>
+  </a>
+}
+
+// The time is a tooltip. A phone has none, so a press shows it too.
+pub view AddedLater(at: Moment) {
+  var is_open = false
+
+  <span class="added-later">
+    <button
+      type="button"
+      class="link"
+      data-tip={added_text(at)}
+      aria-expanded={@is_open}
+      on.click={@is_open = not @is_open}
+    >
+      "added later"
+    </button>
+    if @is_open { " " <time datetime="{at}">{locale.date_time(at)}</time> }
+  </span>
+}
+
+fn added_text(at: Moment) -> Text { "Added {locale.date_time(at)}" }
 
 view VerdictIcon(verdict: Verdict) {
   match verdict {
