@@ -1,6 +1,6 @@
 // Whole stories in which a forgotten guess is added to an entry, with figures that were worked out
 // by hand. Each question has the options A and B, and is guessed as A.
-import test_tabs { css, role }
+import test_tabs { BrowserTab, css, role }
 import extra/data_table { Query }
 import server/scenarios { checkpoint, kill, move_clock, start, wait }
 import ./account { joined }
@@ -12,7 +12,7 @@ import ./questions { guessing }
 import ./tally { Effect, Totals }
 import ./work { adding, deleting, log_on, newest_entry }
 import ./work_sheet { sheet_lines }
-import ./board
+import ./board { busy_cast }
 import ./rework
 import ./work_log
 
@@ -230,5 +230,82 @@ test "each screen marks just the added guess, and pointing at it or pressing it 
     expect tab.texts(role(:tooltip)) == ["Added Mar 1, 2027, 9:25 AM"]
     tab.click("added later")
     expect tab.texts(css(".added-later")) == ["added later Mar 1, 2027, 9:25 AM"]
+  })
+}
+
+fn open_dialog(people: Cast, summary: Str) -> BrowserTab {
+  tab = people.dev.open_tab("/projects/{people.id}/work")
+  tab.click("Change {summary}")
+  tab.click("Add a guess")
+  tab
+}
+
+test "the menu offers the guesses on the entry's other questions, and adds just one, once"
+    with scenarios, test_tabs {
+  play(() => {
+    people = busy_cast()
+    tab = open_dialog(people, "Task of 2")
+    expect tab.texts(css(".candidate")) == ["Q4 · Icon? A Red", "Q3 · Logo? A Red"]
+    tab.click("Add it")
+    expect tab.has_text(css("dialog"), "Choose the guess or answer to add.")
+    tab.click("Q3: Red")
+    tab.click("Q4: Red")
+    expect tab.is_checked("Q4: Red") and not tab.is_checked("Q3: Red")
+    tab.set_network(each(:ok, :lost_reply(1), :repeat(5s)))
+    tab.click("Add it")
+    wait(40s)
+    expect tab.count(css("dialog")) == 0
+    expect tab.texts(css(".chips"))[2] == "Q1·A waiting Q2·A waiting Q4·A waiting added later"
+    expect ranking(people) == [(2, 14), (3, 8), (1, 3), (4, 2)]
+  })
+}
+
+test "the client's answers are found by typing, except on the entry's own questions"
+    with scenarios, test_tabs {
+  play(() => {
+    people = busy_cast()
+    for number in [2, 3] { choose(people.carol, people.id, number, b) }
+    tab = open_dialog(people, "Task of 2")
+    tab.click("Q4: Red")
+    tab.type("Find another guess or answer", "green")
+    expect tab.texts(css("[role=option]")) == ["Q3 · Logo? B Green Latest answer"]
+    tab.click(css("[role=option]"))
+    expect tab.is_checked("Q3: Green") and not tab.is_checked("Q4: Red")
+    tab.click("Add it")
+    expect tab.has_text(css("body"), "Added Q3 to the entry. It needs rework")
+    expect tab.texts(css(".added")) == ["Q3·B confirmed added later"]
+  })
+}
+
+test "the dialog says why a guess can't be added, if things have changed since it was picked"
+    with scenarios, test_tabs {
+  why = each("Q2 has been withdrawn", "already built on Q2", "already safe")
+  play(() => {
+    people = cast_with(3)
+    Cast { id, asha, dev, carol } = people
+    log_on(dev, id, 2, [1])
+    tab = open_dialog(people, "Task of 2")
+    tab.click("Q2: Red")
+    match why {
+      "Q2 has been withdrawn" => asha.send(Server.questions.withdraw(id, 2))
+      "already built on Q2" => add_to_newest(people, 2, a)
+      else => choose(carol, id, 1, a)
+    }
+
+    wait(3s)
+    expect tab.has_text(css("dialog"), "withdrawn") == why.contains("withdrawn")
+    expect tab.has_text(css("dialog"), "This work is already safe") == why.contains("safe")
+    before = sheet_lines(carol, id)
+    tab.click("Add it")
+    expect tab.has_text(css("dialog [role=alert]"), why) and sheet_lines(carol, id) == before
+  })
+}
+
+test "the dialog says so if the entry is on every question already" with scenarios, test_tabs {
+  play(() => {
+    people = cast_with(1)
+    log_on(people.dev, people.id, 2, [1])
+    tab = open_dialog(people, "Task of 2")
+    expect tab.has_text(css("dialog"), "no other question") and tab.is_disabled("Add it")
   })
 }

@@ -163,9 +163,7 @@ pub fn next_turn(questions: Map<Int, Question>) -> Int {
     if questions.get(number)?.status is some(:answered(answer)) { answer.turn < result }
   }
 
-  claim result == 1 or any number: Int {
-    questions.get(number)?.answer()?.turn == result - 1
-  }
+  claim result == 1 or any number: Int { questions.get(number)?.answer()?.turn == result - 1 }
 
   var latest = 0
   for _, question in questions {

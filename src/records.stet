@@ -180,8 +180,9 @@ pub fn Work.is_built_on(self, number: Int) -> Bool {
 // for work that only gets its guess later, it takes the turn to tell.
 pub fn Question.was_answered_since(self, work: Work) -> Bool {
   // Only an answer that came strictly before the work leaves it free to be deleted.
-  claim result == (@answer() is some(given)
-    and not (given.at < work.logged_at and given.turn <= (work.logged_after else given.turn)))
+  claim result
+    == (@answer() is some(given)
+      and not (given.at < work.logged_at and given.turn <= (work.logged_after else given.turn)))
 
   :answered(answer) = @status else return false
   answer.at >= work.logged_at or (work.logged_after is some(turn) and answer.turn > turn)

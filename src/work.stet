@@ -83,8 +83,8 @@ export mutation correct(
   details
 }
 
-// The guess then counts as though it had been ticked when the entry was logged. Returns how the work
-// stands.
+// The guess then counts as though it had been ticked when the entry was logged. Returns how the
+// work stands.
 export mutation add_guess(
   user: User,
   edit db: State,

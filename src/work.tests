@@ -36,7 +36,12 @@ pub fn deleting(project_id: Str, entry: ShownWork) -> ExportCall<()> {
   Server.work.delete(project_id, entry.id, Seen.of(entry.details))
 }
 
-pub fn adding(project_id: Str, entry: ShownWork, question: Int, option: Int) -> ExportCall<Standing> {
+pub fn adding(
+  project_id: Str,
+  entry: ShownWork,
+  question: Int,
+  option: Int,
+) -> ExportCall<Standing> {
   Server.work.add_guess(project_id, entry.id, Guess { question, option })
 }
 

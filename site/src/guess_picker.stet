@@ -10,7 +10,11 @@ const max_suggestions = 30
 
 // The current guesses have a box each, and the rest are found by typing. A ticked guess stays
 // listed even if it's answered or changed meanwhile, since the work was still built on it.
-pub view GuessPicker(candidates: List<Candidate>, edit ticked: Draft<List<Guess>>) {
+pub view GuessPicker(
+  candidates: List<Candidate>,
+  edit ticked: Draft<List<Guess>>,
+  is_single: Bool = false,
+) {
   var search = ""
   live guesses = @ticked.value() else []
   live withdrawn = @guesses.filter(guess => not candidates.any(it => it.basis.guess == guess))
@@ -25,25 +29,42 @@ pub view GuessPicker(candidates: List<Candidate>, edit ticked: Draft<List<Guess>
 
   // Work can only be built on one guess for each question.
   fn set_ticked(guess: Guess, is_ticked: Bool) {
-    var kept = @guesses.filter(other => other.question != guess.question)
+    var kept = @guesses.filter(other => not is_single and other.question != guess.question)
     if is_ticked { kept.push(guess) }
     @ticked.set(kept)
   }
 
   <fieldset>
-    <legend>"Which guesses or answers is it built on?"</legend>
+    <legend>
+      if is_single {
+        "Which guess or answer is it also built on?"
+      } else {
+        "Which guesses or answers is it built on?"
+      }
+    </legend>
     for guess in @withdrawn key guess.question {
       <p class="alert warning">"Q{guess.question} has been withdrawn, so its tick is left out."</p>
     }
     for candidate in @listed key (candidate.basis.guess.question, candidate.basis.guess.option) {
       guess = candidate.basis.guess
+      name = "Q{guess.question}: {candidate.basis.text}"
       <label class="candidate">
-        <input
-          type="checkbox"
-          aria-label="Q{guess.question}: {candidate.basis.text}"
-          checked={@guesses.has(guess)}
-          on.change={set_ticked(guess, checked)}
-        />
+        if is_single {
+          <input
+            type="radio"
+            name="guess"
+            aria-label={name}
+            checked={@guesses.has(guess)}
+            on.change={set_ticked(guess, true)}
+          />
+        } else {
+          <input
+            type="checkbox"
+            aria-label={name}
+            checked={@guesses.has(guess)}
+            on.change={set_ticked(guess, checked)}
+          />
+        }
         <CandidateText candidate={candidate}/>
       </label>
     }

@@ -5,13 +5,14 @@ import locale
 import router
 import widgets/toasts
 import ../../share/hours
-import ../../share/standing { Guess, Standing }
+import ../../share/standing { Guess }
 import ../../share/work_details { WorkDetails }
 import ../../src/projects
 import ../../src/work
 import ./guess_picker { GuessPicker }
 import ./layout { Field }
 import ./project_layout { ProjectLayout }
+import ./work_parts { outlook }
 
 data WorkForm { details: WorkDetails, guesses: List<Guess> }
 
@@ -98,10 +99,4 @@ view LogWorkScreen(
       </form>
     }
   </main>
-}
-
-table outlook(standing: Standing) -> Str {
-  :safe    => "It's safe, since it's built on the client's latest answers."
-  :at_risk => "It's at risk until the client answers."
-  :rework  => "It needs rework, since the client has chosen a different answer."
 }

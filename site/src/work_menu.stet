@@ -1,16 +1,22 @@
-// Lets its author correct or delete an entry of work.
+// Lets its author correct an entry of work, add a guess to it or delete it.
 import calls
 import editing { Draft }
 import icons { Icon }
 import widgets/dialog
 import widgets/menus
+import widgets/toasts
+import ../../share/hours
+import ../../share/standing { Guess }
 import ../../src/work
 import ../../src/work_log { ShownWork }
+import ./guess_picker { GuessPicker }
 import ./layout { Field }
+import ./work_parts { outlook }
 
 pub view WorkMenu(project_id: Text, entry: ShownWork) {
   live decision = calls.deciding_on(entry.details)
   var is_correcting = false
+  var is_adding = false
 
   action delete() {
     skip if running
@@ -28,12 +34,16 @@ pub view WorkMenu(project_id: Text, entry: ShownWork) {
   <menus.Menu class="ghost icon small" aria-label="Change {entry.details.summary}">
     view label() { <Icon name={icons.ellipsis}/> }
     <menus.MenuItem on.click={@is_correcting = true}>"Correct"</menus.MenuItem>
+    <menus.MenuItem on.click={@is_adding = true}>"Add a guess"</menus.MenuItem>
     if entry.may_delete {
       <menus.MenuItem on.click={delete()}>"Delete"</menus.MenuItem>
     }
   </menus.Menu>
   if @is_correcting {
     <CorrectionDialog project_id={project_id} entry={entry} on.close={@is_correcting = false}/>
+  }
+  if @is_adding {
+    <AdditionDialog project_id={project_id} entry={entry} on.close={@is_adding = false}/>
   }
 }
 
@@ -64,6 +74,53 @@ view CorrectionDialog(project_id: Text, entry: ShownWork, on.close) {
       </p>
       <footer>
         <button class="primary">"Save"</button>
+        <button type="button" on.click={on.close()}>"Cancel"</button>
+      </footer>
+    </form>
+  </dialog.Dialog>
+}
+
+view AdditionDialog(project_id: Text, entry: ShownWork, on.close) {
+  live candidates = Server.work.candidates(project_id)
+  var ticked = Draft.of(List<Guess>())
+  live picked = @ticked.value()?.first()
+
+  // What's picked stays if the entry gets its question meanwhile, or it would seem to be withdrawn.
+  live offered = (@candidates else []).filter(it => {
+    guess = it.basis.guess
+    guess == @picked or entry.bases.all(basis => basis.guess.question != guess.question)
+  })
+
+  action save() {
+    skip if running
+
+    guess = @picked else fail calls.invalid("Choose the guess or answer to add.")
+    standing = await Server.work.add_guess(project_id, entry.id, guess)
+    toasts.show("Added Q{guess.question} to the entry. {outlook(standing)}")
+    await on.close()
+  }
+
+  <dialog.Dialog class="in-cell" aria-label="Add a guess" on.close={on.close()}>
+    <form data-never-store="" on.submit={save()}>
+      <hgroup>
+        <h2>"Add a guess"</h2>
+        <p>"{entry.details.summary} · {hours.text(entry.details.hours)}"</p>
+      </hgroup>
+      if entry.standing is :safe {
+        <p class="alert">
+          "This work is already safe, so you can add only one of the client's latest answers."
+        </p>
+      }
+      if not @offered.is_empty() {
+        <GuessPicker candidates={@offered} ticked={edit @ticked} is_single={true}/>
+        <p class="muted">
+          "It will count as though you'd ticked it when you logged the work, and can't be taken off. Everyone will see that it was added later."
+        </p>
+      } else if @candidates is not none {
+        <p class="empty">"There's no other question to add a guess from."</p>
+      }
+      <footer>
+        <button class="primary" disabled={@offered.is_empty()}>"Add it"</button>
         <button type="button" on.click={on.close()}>"Cancel"</button>
       </footer>
     </form>

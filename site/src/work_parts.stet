@@ -2,7 +2,7 @@
 import icons { Icon }
 import locale
 import ../../share/hours
-import ../../share/standing { Verdict }
+import ../../share/standing { Standing, Verdict }
 import ../../share/wording
 import ../../src/logbook { Basis }
 import ../../src/work_log { ShownStanding, ShownWork }
@@ -12,6 +12,12 @@ table standing_tone(standing: ShownStanding) -> Literal {
   :at_risk => "warning"
   :rework  => "danger"
   :deleted => ""
+}
+
+pub table outlook(standing: Standing) -> Str {
+  :safe    => "It's safe, since it's built on the client's latest answers."
+  :at_risk => "It's at risk until the client answers."
+  :rework  => "It needs rework, since the client has chosen a different answer."
 }
 
 pub view StandingBadge(entry: ShownWork) {
