@@ -10,7 +10,9 @@ del { color: var(--muted-foreground) }
 .confirmed :global(svg) { color: var(--success) }
 .wrong :global(svg) { color: var(--destructive) }
 
-.added { display: inline-flex; flex-wrap: wrap; align-items: center; gap: 0 .25rem }
-.added .basis { border-style: dashed; border-color: var(--input) }
+.added { display: inline-flex; flex-wrap: wrap; align-items: center; border: 1px dashed var(--input); border-radius: .375rem }
+.added .basis { border: 0 }
+.added :global(.added-later) { padding-inline: .125rem .4rem }
 .added-later { font-size: .8125rem; color: var(--muted-foreground) }
+.added-later time { white-space: nowrap }
 .added-later button { font: inherit; color: inherit; text-decoration: underline dotted; text-underline-offset: .2em }
