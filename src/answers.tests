@@ -366,6 +366,20 @@ test "the client sees what a change will do, and everyone then sees each answer 
   })
 }
 
+test "a latest answer that's a change is styled as one, whatever the team guessed"
+    with scenarios, test_tabs {
+  (first, second) = each((0, 1), (1, 0), (1, 2))
+  play(() => {
+    Cast { id, carol, .. } = busy_cast()
+    choose(carol, id, 1, first)
+    tab = carol.open_tab("/projects/{id}/questions/1")
+    expect tab.count(css(".answer.changed")) == 0
+    change_to(carol, id, 1, :option(second))
+    tab.reload()
+    expect tab.texts(css(".answer.changed:not(.replaced) .letter")) == [["A", "B", "C"][second]]
+  })
+}
+
 test "the client's own words can be chosen again, but not typed again" with scenarios, test_tabs {
   play(() => {
     Cast { id, carol, .. } = busy_cast()
