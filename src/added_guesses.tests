@@ -233,6 +233,18 @@ test "each screen marks just the added guess, and pointing at it or pressing it 
   })
 }
 
+test "a question's screen doesn't cut the marks off, even on a phone" with scenarios, test_tabs {
+  play(() => {
+    people = cast_with(3)
+    log_on(people.dev, people.id, 6, [1])
+    for question in [2, 3] { add_to_newest(people, question, a) }
+    tab = people.carol.open_tab("/projects/{people.id}/questions/1")
+    tab.resize(390, 800)
+    (line, chips) = (tab.bounding_box(css(".list small")), tab.bounding_box(css(".chips")))
+    expect chips.x + chips.width <= line.x + line.width
+  })
+}
+
 fn open_dialog(people: Cast, summary: Str) -> BrowserTab {
   tab = people.dev.open_tab("/projects/{people.id}/work")
   tab.click("Change {summary}")

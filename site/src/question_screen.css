@@ -6,3 +6,6 @@
 .answer .badge { background: var(--card) }
 .answer.replaced { padding-block: .625rem; background: var(--muted) }
 .answer.replaced h2 { font-size: 1rem; color: var(--muted-foreground) }
+
+/* The look would cut this line short, and hide the marks on its guesses. */
+.list small { white-space: normal }
