@@ -1,11 +1,12 @@
 // Whole stories in which a forgotten guess is added to an entry, with figures that were worked out
 // by hand. Each question has the options A and B, and is guessed as A.
+import tasks
 import test_tabs { BrowserTab, css, role }
 import extra/data_table { Query }
 import server/scenarios { checkpoint, kill, move_clock, start, wait }
 import ./account { joined }
 import ./answers { as_shown, change_to, choose, cost_of, totals_of }
-import ./changes_of_mind { cast_with, causes, expect_on_record, ranking }
+import ./changes_of_mind { cast_with, causes, expect_on_record, ranking, rework_by_question }
 import ./invitations { Cast, mails_to }
 import ./main { play }
 import ./questions { guessing }
@@ -98,6 +99,20 @@ test "an added guess fixes the hours if its answer came after the work, even on 
     add_to_newest(people, 3, a)
     expect not newest_entry(dev, id).may_delete
     expect_on_record(people)
+  })
+}
+
+test "an added guess that has been wrong for longer takes the rework over" with scenarios {
+  play(() => {
+    people = cast_with(2)
+    Cast { id, dev, carol, .. } = people
+    choose(carol, id, 2, a)
+    change_to(carol, id, 2, :option(b))
+    log_on(dev, id, 4, [1])
+    choose(carol, id, 1, b)
+    expect rework_by_question(people) == [4, 0]
+    add_to_newest(people, 2, a)
+    expect rework_by_question(people) == [0, 4] and causes(people) == ["Q2 changed answer"]
   })
 }
 
@@ -199,6 +214,37 @@ test "safe work takes a latest answer, but no guess that's waiting or wrong" wit
     expect totals_of(carol, id) == Totals { safe: 2 }
     change_to(carol, id, 3, :option(a))
     expect causes(people) == ["Q3 changed answer"]
+  })
+}
+
+type Rival = withdrawal | answer | same_guess
+
+test "when adding a guess races a withdrawal, an answer or itself, the figures follow what's saved"
+    with scenarios {
+  set_time_limit(3m)
+  rival = each(Rival.all)
+  play(() => {
+    simulate(only: [], () => {
+      Cast { id, asha, dev, carol } = cast_with(2)
+      log_on(dev, id, 3, [1])
+      (entry, seen) = (newest_entry(dev, id), as_shown(carol, id, 2))
+      replies = tasks.map_index(2, i => match (i, rival) {
+        (1, :withdrawal) => asha.post_call(Server.questions.withdraw(id, 2))
+        (1, :answer) => carol.post_call(Server.answers.give(id, seen, :option(b), ""))
+        else => dev.post_call(adding(id, entry, 2, a))
+      })
+
+      outcome = (Int(replies[0].status()), Int(replies[1].status()), totals_of(carol, id))
+      other_order = if rival is :answer {
+        (200, 200, Totals { rework: 3 })
+      } else {
+        (400, 200, Totals { at_risk: 3 })
+      }
+
+      expect outcome == (200, 400, Totals { at_risk: 3 }) or outcome == other_order
+      expect newest_entry(dev, id).bases.size
+        == if rival is :withdrawal and outcome.0 == 400 { 1 } else { 2 }
+    })
   })
 }
 

@@ -48,6 +48,7 @@ type Reply = pick(Slot) | type_pink | type_gray
 type Step =
   | log(NewWork)
   | correct(Who, Slot, Sitting)
+  | add_guess(Who, Slot, Number, Base)
   | delete(Who, Slot)
   | tick(Slot)
   | guess(Number, Option)
@@ -130,6 +131,26 @@ test "every screen matches the model while the client keeps changing their mind"
   play_day(day)
 }
 
+// Each entry starts on one question, and is offered others between the answers and the ticks.
+test "every screen matches the model while forgotten guesses are added" (
+  firsts: [Number; 2],
+  steps: [(Number, Reply, Slot, Number, Base); 6],
+) with scenarios {
+  set_time_limit(3m)
+  var day = List<Step>(), answered = Set<Int>()
+  for i, (number, reply, slot, forgotten, base) in steps {
+    day.push(if answered.has(number) { :change(number, reply) } else { :answer(number, reply) })
+    answered.add(number)
+    if firsts.get(i) is some(first) {
+      day.push(:log(NewWork { who: :dev, sitting: Sitting { hours: 1 }, first, second: first }))
+    }
+
+    day.extend([:tick(slot), :add_guess(:dev, slot, forgotten, base)])
+  }
+
+  play_day(day)
+}
+
 fn play_day(steps: [Step]) {
   play(() => {
     people = cast()
@@ -161,6 +182,12 @@ fn take_step(people: Cast, edit model: Model, step: Step) {
       correcting = Server.work.correct(id, entry.id, Edit.of(entry.details, details))
       expect is_accepted(client_of(people, who), correcting)
         == model.correct(position, who.name, details)
+    }
+    :add_guess(who, slot, number, base) => {
+      (position, entry) = entry_in(model, slot) else return
+      guess = guess_on(model, number, base)
+      expect is_accepted(client_of(people, who), Server.work.add_guess(id, entry.id, guess))
+        == model.add_guess(position, who.name, guess)
     }
     :delete(who, slot) => {
       (position, entry) = entry_in(model, slot) else return
@@ -208,22 +235,23 @@ fn details_for(sitting: Sitting) -> WorkDetails {
   WorkDetails { summary: "Task of {sitting.hours}", day, hours: sitting.hours }
 }
 
+fn guess_on(model: Model, question: Int, base: Base) -> Guess {
+  Asked { guesses: made, answers, .. } = model.asked(question)
+  option = match base {
+    :current_guess => made[made.size - 1]
+    :first_guess => made[0]
+    :latest_answer => answers.last() else made[0]
+    :letter_b => 1
+    :letter_d => 3
+  }
+
+  Guess { question, option }
+}
+
 fn log_work(people: Cast, edit model: Model, work: NewWork) {
   NewWork { who, sitting, first, second, base } = work
   numbers: List<Int> = if first == second { [first] } else { [first, second] }
-  guesses = numbers.map(question => {
-    Asked { guesses: made, answers, .. } = model.asked(question)
-    option = match base {
-      :current_guess => made[made.size - 1]
-      :first_guess => made[0]
-      :latest_answer => answers.last() else made[0]
-      :letter_b => 1
-      :letter_d => 3
-    }
-
-    Guess { question, option }
-  })
-
+  guesses = numbers.map(question => guess_on(model, question, base))
   details = details_for(sitting)
   is_saved = is_accepted(client_of(people, who), Server.work.log(people.id, details, guesses))
   newest_id = all_work(people).page.rows.map(row => row.id).max() else ""
@@ -332,6 +360,8 @@ fn check_entries(model: Model, rows: [ShownWork], entries: [Entry]) {
     expect row.may_delete == (row.may_correct and not entry.is_on_record)
     expect row.bases.map(it => (it.guess, it.text, it.verdict.name)) == in_order(entry)
       .map(it => (it, model.asked(it.question).texts[it.option], verdict_on(entry, it)))
+    expect row.bases.filter(it => it.added_at is not none).map(it => it.guess.question)
+      == entry.added.sorted()
   }
 }
 
@@ -373,7 +403,8 @@ fn check_sheet(people: Cast, model: Model) {
     bases = in_order(entry).map(it => {
       is_withdrawn = model.asked(it.question).fate is :withdrawn
       fate = if is_withdrawn { "withdrawn" } else { verdict_on(entry, it) }
-      "Q{it.question} {["A", "B", "C", "D", "E"][it.option]} {fate}"
+      mark = if entry.added.has(it.question) { " (added later)" } else { "" }
+      "Q{it.question} {["A", "B", "C", "D", "E"][it.option]} {fate}{mark}"
     })
 
     redone = if entry.is_redone { "Yes" } else { "" }

@@ -19,8 +19,9 @@ pub data Asked {
 // No question gets as many options as this in a day.
 const option_count = 40
 
-// `waiting` and `wrong` list questions. `changes` counts those that came to its questions.
-// `id` is the one that the server gave it.
+// `waiting`, `wrong` and `added` list questions, and `answered_since` has any question that was
+// answered after it was logged. `changes` counts those that came to its questions. `id` is the one
+// that the server gave it.
 pub data Entry {
   id: Text,
   author: Text,
@@ -29,6 +30,8 @@ pub data Entry {
   guesses: List<Guess>,
   waiting: List<Int>,
   wrong: List<Int> = [],
+  added: List<Int> = [],
+  answered_since: List<Int> = [],
   changes: Int = 0,
   is_on_record: Bool = false,
   is_redone: Bool = false,
@@ -133,6 +136,7 @@ fn Model.add_answer(edit self, number: Int, text: Str) {
 
   @discredited.retain(guess => guess != Guess { question: number, option: answer })
   for edit entry in @entries {
+    entry.answered_since.push(number)
     if not entry.guesses.any(guess => guess.question == number) { continue }
     entry.cross_off(number, answer)
     entry.is_on_record = true
@@ -152,6 +156,27 @@ pub fn Model.log(edit self, id: Str, author: Str, details: WorkDetails, guesses:
   }
 
   @entries.push(entry)
+  true
+}
+
+pub fn Model.add_guess(edit self, position: Int, user: Str, guess: Guess) -> Bool {
+  var entry = @entries[position]
+  Asked { guesses: made, fate, answers, .. } = @asked(guess.question)
+  if entry.author != user or entry.is_deleted { return false }
+  if entry.guesses.any(it => it.question == guess.question) { return false }
+  if fate is :withdrawn or not (made + answers).has(guess.option) { return false }
+
+  entry.guesses.push(guess)
+  entry.added.push(guess.question)
+  entry.waiting.push(guess.question)
+  if answers.last() is some(latest) {
+    entry.cross_off(guess.question, latest)
+    entry.changes += answers.size - 1
+  }
+
+  if entry.answered_since.has(guess.question) { entry.is_on_record = true }
+  if @entries[position].standing() is :safe and entry.standing() is not :safe { return false }
+  @entries[position] = entry
   true
 }
 
