@@ -1,6 +1,6 @@
 #!/usr/bin/env python3
 """Starts the built server with no data, and fills a project with a busy year,
-in which the client also changes some answers.
+in which the client also changes some answers, and the team adds forgotten guesses.
 
 It then kills the server, starts it again, checks the totals, the causes and the ranking against its
 own sums, and prints how long each screen's query takes.
@@ -33,13 +33,29 @@ def fill(lead, client, project):
             seen = client.call("board/story", project_id=project, number=number)["question"]
             client.call("answers/give", project_id=project, seen=seen, choice={"option": answers[number]}, note="")
 
-    for _ in range(ENTRIES):
+    for position in range(ENTRIES):
         hours, numbers = dice.randint(1, 32) / 4, dice.sample(range(1, QUESTIONS + 1), dice.randint(1, 3))
-        details = {"summary": "Some work", "day": "2020-01-06", "hours": hours}
+        details = {"summary": f"Some work {position}", "day": "2020-01-06", "hours": hours}
         guesses = [{"question": number, "option": 0} for number in numbers]
         lead.call("work/log", project_id=project, details=details, guesses=guesses)
         entries.append((hours, numbers))
     return answers, entries
+
+
+def add_guesses(lead, project, entries):
+    """Adds open questions to some entries that are at risk or rework, and every question to one."""
+    dice, slowest = random.Random(3), 0
+    rows = lead.call("board/story", project_id=project, number=QUESTIONS)["work"]
+    rows += lead.call("rework/list", project_id=project)["entries"][:200]
+    for i, row in enumerate(rows):
+        numbers = entries[int(row["details"]["summary"].split()[-1])][1]
+        wanted = range(1, QUESTIONS + 1) if i == 0 else [QUESTIONS - dice.randrange(STILL_OPEN)]
+        for number in sorted(set(wanted) - set(numbers)):
+            began = time.monotonic()
+            lead.call("work/add_guess", project_id=project, id=row["id"], guess={"question": number, "option": 0})
+            slowest = max(slowest, time.monotonic() - began)
+            numbers.append(number)
+    print(f"work/add_guess: {slowest * 1000:.0f} ms at most")
 
 
 def change_answers(client, project, answers):
@@ -93,6 +109,7 @@ try:
     asha, carol = Person("asha"), Person("carol")
     portal = start_project(asha, carol)
     answers, entries = fill(asha, carol, portal)
+    add_guesses(asha, portal, entries)
     wrong = change_answers(carol, portal, answers)
     server.kill()
     server.wait()
