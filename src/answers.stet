@@ -35,7 +35,11 @@ export mutation give(
     status: :answered(Answer { choice, note, author_id: user.id, at, turn }),
   }
 
+  spec answered = question
   db.questions.put((project_id, number), Private(project_id, question))
+
+  // Without this step, the rules' proofs run out of room.
+  prove identical(db.saved_question(project_id, number), some(answered))
 }
 
 // What the client saw before a change. The count also tells an answer that was changed back.
@@ -64,7 +68,11 @@ export mutation change(
     earlier_answers: was.answers(),
   }
 
+  spec answered = question
   db.questions.put((project_id, number), Private(project_id, question))
+
+  // Without this step, the rules' proofs run out of room.
+  prove identical(db.saved_question(project_id, number), some(answered))
   change_mail.add(
     edit tx,
     viewer.people(db),
@@ -157,18 +165,15 @@ fn time_of_answer(number: Int, all_work: Map<Text, Work>, now: Moment) -> Moment
   latest
 }
 
-pub fn next_turn(questions: Map<Int, Question>) -> Int {
+fn next_turn(questions: Map<Int, Question>) -> Int {
   claim result > 0
   claim every number: Int {
     if questions.get(number)?.status is some(:answered(answer)) { answer.turn < result }
   }
 
-  claim result == 1 or any number: Int { questions.get(number)?.answer()?.turn == result - 1 }
-
   var latest = 0
   for _, question in questions {
     invariant latest >= 0
-    invariant latest == 0 or any number: Int { questions.get(number)?.answer()?.turn == latest }
     invariant every number: Int {
       if not _rest.has(number) and questions.get(number)?.status is some(:answered(answer)) {
         answer.turn <= latest

@@ -4,6 +4,8 @@ part of logbook
 
 // It has each of the project's saved questions and entries, under its own key, and no others.
 pub spec fn Logbook.is_log_of(self, db: State, project_id: Str) -> Bool {
+  opaque
+
   (every number: Int {
     @questions.get(number) == db.saved_question(project_id, number)
   }) and (every id: Text { @work.get(id) == db.saved_work(project_id, id) })

@@ -2,15 +2,16 @@
 import calls { Edit, Seen }
 import server/backend { Tx, User }
 import server/private_rows { Private }
-import ../share/standing { Answers, Guess, Standing, standing, verdict }
+import ../share/standing { Guess, Standing, standing, verdict }
 import ../share/work_details { WorkDetails }
 import ./access { Viewer }
-import ./answers { next_turn }
 import ./local_time
 import ./logbook { Logbook, Basis }
-import ./records { Addition, Work }
+import ./records { Addition, Question, Work }
 import ./state { State }
-import ./work_rules { are_on_different_questions, was_made }
+import ./work_rules {
+  are_on_different_questions, changes_under, is_safe, was_made, was_wrong, wrong_guesses,
+}
 
 // `is_current` marks the guess that the team is proceeding on while it waits for an answer, and
 // `was_given` each answer that the client has given, now or earlier.
@@ -54,10 +55,11 @@ export mutation log(
     author_id: user.id,
     logged_at: tx.now,
     first_hours: details.hours,
-    logged_after: next_turn(questions) - 1,
+    logged_after: latest_turn(questions),
   }
 
   db.work.insert((project_id, tx.new_id()), Private(project_id, work))
+  prove every guess in guesses { was_made(db, project_id, guess) }
   standing(guesses, logbook.answers_in(questions))
 }
 
@@ -107,12 +109,18 @@ export mutation add_guess(
 
   check_guesses(db, viewer, work.guesses)
   book = Logbook(db, viewer)
-  check_stays_safe(was, guess, book.answers)
-
-  // The new question's earlier changes don't end a tick. A wrong guess does, as one more than the
-  // tick was for.
-  if book.is_redone(was) { work.redone_after = book.changes_under(work) }
+  check_stays_safe(db, project_id, book, was.guesses, work.guesses)
+  work.redone_after = carry_tick(db, project_id, book, was, work)
+  spec before = db
   db.work.put((project_id, id), Private(project_id, work))
+  prove changes_under(db, project_id, work.guesses)
+    == changes_under(before, project_id, work.guesses)
+  prove wrong_guesses(db, project_id, work.guesses)
+    == wrong_guesses(before, project_id, work.guesses)
+  prove work.redone_after == was.redone_after
+    or work.redone_after == changes_under(db, project_id, work.guesses)
+  prove work.redone_after == was.redone_after
+    or 0 <= work.redone_for <= wrong_guesses(db, project_id, work.guesses)
   standing(work.guesses, book.answers)
 }
 
@@ -142,12 +150,45 @@ fn check_day(db: State, viewer: Viewer, details: WorkDetails, now: Moment) {
 }
 
 // Only a change of answer takes work out of safe (rule 17 in NOTES.md).
-fn check_stays_safe(work: Work, added: Guess, answers: Answers) {
-  if standing(work.guesses, answers) is :safe and verdict(added, answers) is not :confirmed {
+fn check_stays_safe(db: State, project_id: Str, book: Logbook, before: [Guess], after: [Guess]) {
+  proved require book.is_log_of(db, project_id)
+  claim succeeds == (not is_safe(db, project_id, before) or is_safe(db, project_id, after))
+
+  if standing(before, book.answers) is :safe and standing(after, book.answers) is not :safe {
     fail calls.invalid(
       "That work is already safe, and only a change of answer can undo that. You can add only one of the client's latest answers."
     )
   }
+}
+
+// Returns `redone_after` for an entry that has just gained a guess. A tick stays unless that guess
+// is wrong, so it has to count the earlier changes of the new question too.
+fn carry_tick(db: State, project_id: Str, book: Logbook, was: Work, work: Work) -> Int {
+  proved require book.is_log_of(db, project_id)
+  claim result == was.redone_after or result == changes_under(db, project_id, work.guesses)
+  claim result == was.redone_after
+    or 0 <= was.redone_for <= wrong_guesses(db, project_id, work.guesses)
+
+  prove every guess: Guess {
+    was_wrong(db, project_id, guess) == (verdict(guess, book.answers) is :wrong)
+  }
+
+  stays = book.is_redone(was) and book.wrong_guesses(work) == was.redone_for
+  if stays { book.changes_under(work) } else { was.redone_after }
+}
+
+// This is 0 if there's no answer yet.
+fn latest_turn(questions: Map<Int, Question>) -> Int {
+  claim result == 0 or any number: Int { questions.get(number)?.answer()?.turn == result }
+
+  var latest = 0
+  for _, question in questions {
+    invariant latest == 0 or any number: Int { questions.get(number)?.answer()?.turn == latest }
+
+    if question.status is :answered(answer) { latest = max(latest, answer.turn) }
+  }
+
+  latest
 }
 
 fn check_guesses(db: State, viewer: Viewer, guesses: [Guess]) {

@@ -65,7 +65,7 @@ pub fn additions_keep_work_safe(before: State, after: State) -> Bool {
   })
 }
 
-fn is_safe(db: State, project_id: Str, guesses: [Guess]) -> Bool {
+pub fn is_safe(db: State, project_id: Str, guesses: [Guess]) -> Bool {
   guesses.all(guess => question_of(db, project_id, guess)?.latest_option() == guess.option)
 }
 

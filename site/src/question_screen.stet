@@ -75,7 +75,12 @@ view QuestionScreen(
 view AnswerCard(answer: ShownAnswer, is_first: Bool, is_latest: Bool) {
   live is_confirmed = answer.verdict is :confirmed
 
-  <li class="answer" class.confirmed={@is_confirmed} class.changed={not is_first} class.replaced={not is_latest}>
+  <li
+    class="answer"
+    class.confirmed={@is_confirmed}
+    class.changed={not is_first}
+    class.replaced={not is_latest}
+  >
     <p class="byline">
       <strong><bdi>{answer.author}</bdi></strong>
       " ({answer.address})"
