@@ -58,8 +58,8 @@ A guess is judged by its question's latest answer. An answer that work is built 
 - An entry of work is up to 24 hours, on a day that has begun in the team's time zone. It's built on at least one guess, and at most one for each question.
 - Its author can correct an entry's description and day at any time, and its hours until rule 10 applies. If the hours differ from what was first logged, everyone sees both.
 - "Add a guess", in an entry's menu, offers its author what Log work does, for the questions that the entry isn't on yet, one at a time. It's refused for a deleted entry, a withdrawn question, a question that the entry is already on, or if it would take the entry out of safe. No mail is sent.
-- An added guess can move an entry's rework to its own question, if it has been wrong for longer. It brings the entry under rule 10 if the client has given or changed that question's answer since the entry was logged, even if the server's clock was set back in between.
-- An added guess is marked "added later" on the Work screen, on its questions' screens and on a rework card. Pointing at the mark or pressing it shows when, and the guess itself still links to its question. In the spreadsheet it reads like "Q2 A waiting (added later)".
+- An added guess can move an entry's rework to its own question, if it has been wrong for longer. It brings the entry under rule 10 if the client has given or changed that question's answer since the entry was logged, even if the server's clock was set back in between. For an entry that was logged before guesses could be added, only the two times are compared.
+- An added guess is marked "added later" on the Work screen, on its questions' screens and on a rework card. Pointing at the mark or pressing it shows when. The guess beside it still links to its question. In the spreadsheet it reads like "Q2 A waiting (added later)".
 - A deleted entry stays on the Work screen and its questions' screens, struck out, with its hours, its guesses and when it was deleted. It counts in no figure or mail, isn't on the Rework screen, and can't be corrected, ticked off or brought back. The Work screen says how many there are, apart from the other entries, and can filter for them.
 - In the spreadsheet, a deleted entry's Standing is "Deleted" and its Hours are 0. "First logged" stays.
 - If the server's clock is set back, an answer or a change is dated no earlier than the last work that was logged on its question, so that rule 10 still holds.

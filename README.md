@@ -1,6 +1,6 @@
 # Working on a Guess
 
-A question log for an offshore team whose client is asleep. Developers post a question, pick a guess to proceed on, and log their hours against the guesses that the work is built on. The client wakes up to the open questions, ranked by the hours at stake, and sees what each answer would cost before giving it. Each answer then sorts the work into safe, still at risk and rework. The client can change an answer later, having seen what that costs, and the rework that follows is counted apart from that of wrong guesses.
+A question log for an offshore team whose client is asleep. Developers post a question, pick a guess to proceed on, and log their hours against the guesses that the work is built on. They can add a forgotten guess to an entry later. The client wakes up to the open questions, ranked by the hours at stake, and sees what each answer would cost before giving it. Each answer then sorts the work into safe, still at risk and rework. The client can change an answer later, having seen what that costs, and the rework that follows is counted apart from that of wrong guesses.
 
     stet run --watch    # serves it at http://127.0.0.1:8081, and prints the mail that it would send
     stet test           # needs Node 22.15 or later, and Chromium
@@ -10,7 +10,7 @@ Create an account with the code that's printed, start a project, and invite a se
 
 ## What's proved
 About the sums, for any work and any answers (share/standing.stet and src/tally.stet):
-- Work is safe just when all its guesses are confirmed, and needs rework just when one is wrong. Answers to other questions never change either, so only a change of answer does.
+- Work is safe just when all its guesses are confirmed, and needs rework just when one is wrong. Answers to other questions never change either.
 - Each hour is in one of the three totals, and only once.
 - A question's hours at stake are those at risk that are built on it, and the ranking puts the most first.
 - The hours that an answer or a change is said to make safe, to put back at risk or to send to rework are just how the totals then move: each total gains those hours, and loses the ones that leave it for another.
@@ -26,9 +26,10 @@ About every change that the server can save (`State.rules` in src/state.stet):
 - Only a project's client gives or changes an answer, in their own name, with one of the options or with words that don't repeat one. A change is to a different answer, and has a reason. What counts as a repeat or as a blank reason (src/likeness.stet) is only tested.
 - No answer is erased or edited, and each is numbered after all the project's earlier ones. An answered question never reopens, and its guess never changes.
 - Only the team asks, guesses and logs work, each in their own name and with the time of the change. No question is reworded, no guess is erased, and no question is withdrawn while it has work that isn't deleted.
-- Work is logged on guesses that were really made or answers that were really given, at most one for each question, and stays on them. It keeps a record of the hours that it was first logged with, and is ticked off for no more wrong guesses than it has. A tick records how many changes of answer came before it, and a late tick doesn't undo a newer one.
+- Work is logged on guesses that were really made or answers that were really given, at most one for each question, and none is ever taken off or swapped. It keeps a record of the hours that it was first logged with, and is ticked off for no more wrong guesses than it has. A tick records how many changes of answer came before it, and a late tick doesn't undo a newer one.
+- Only its author adds a guess to an entry, and never to a deleted one. Guesses are added one at a time, each with the time of the change, and each was really made or given, on a question that isn't withdrawn and that the entry isn't on yet. Adding one changes no hours, and never takes work out of safe. The figures above count an added guess like any other.
 - No entry of work disappears. One that's deleted records when, and never changes again.
-- Only its author corrects or deletes work. Nobody deletes it or changes its hours once the client has since given or changed an answer to one of its questions, even if the server's clock was set back in between.
+- Only its author corrects or deletes work. Nobody deletes it or changes its hours once the client has since given or changed an answer to one of its questions, even if the server's clock was set back in between. That includes an added guess's question, except that for an entry from before guesses could be added, an answer that came before the addition is judged by its time alone.
 - An account gets onto a project only by starting it, as its lead, or by a lead's invitation, and never changes sides there. Only a lead invites, changes someone else's place or changes the settings.
 - An invitation lets nobody in while its sender is disabled, and disabling an account leaves none that it sent.
 - Nobody on a project changes their own place, except a developer who becomes a lead while it has no enabled one.
@@ -42,9 +43,9 @@ The compiler also checks that, apart from the rules, saved questions, work and c
 **Where the proofs stop.** They take the store's word for its tables, and sign-in's for who is calling. The claims about figures end at a query's reply, and don't say that it's ever given. The rules are about this build's changes, and not about rows that were saved earlier. The privacy proof covers the calls that are listed in its file, and says nothing of timing or panics.
 
 ## What's only tested
-- The other figures: the Answers screen and the board's latest answers, which work counts as redone and that a change unticks it, the Work screen's search and order, the counts beside the links, the spreadsheet and the mail. A plain model (src/model.tests) checks the board, the counts, the Work, Rework and Answers screens' queries and the spreadsheet, on generated days of logging, correcting, deleting, ticking off, guessing, withdrawing, answering, changing answers and restarting.
-- That each enabled lead and developer gets one mail for a change. A crash while it's being sent can send it twice.
-- That data from the release before answers could be changed opens with the same figures (test/earlier_data.py). That release can't open what this one saves.
+- The other figures: the Answers screen and the board's latest answers, which work counts as redone, that a change unticks it and that an added guess does only if it's wrong, the marks on added guesses, the Work screen's search and order, the counts beside the links, the spreadsheet and the mail. A plain model (src/model.tests) checks the board, the counts, the Work, Rework and Answers screens' queries and the spreadsheet, on generated days of logging, correcting, adding guesses, deleting, ticking off, guessing, withdrawing, answering, changing answers and restarting.
+- That each enabled lead and developer gets one mail for a change, and that adding a guess sends none. A crash while a mail is being sent can send it twice.
+- That data from the releases before answers could be changed and before guesses could be added opens with the same figures, and nothing marked as added (test/earlier_data.py). Those releases can't open what this one saves.
 - That the morning mail goes at eight in the client's time zone, and is quick to write even with 40,000 open questions.
 - That the client's own words are shown under the letter that work on them has.
 - Authors' addresses and sides, which addresses may join, and that a start ends the invitations of accounts that an earlier release disabled.
@@ -55,7 +56,7 @@ The compiler also checks that, apart from the rules, saved questions, work and c
 
 Two rules are checked on every change, but aren't proved: the address that an invitation is matched against is the account's own, and only staff set someone else's name.
 
-The app can't tell people from accounts, so a lead could invite a second address of their own as the client. Each answer shows the address that gave it, even after that account has been removed. Each screen reads its project's whole log, which took under 40 ms with 1,000 questions, 40 of them open, 200 changes of answer and 5,000 entries (test/large_project.py).
+The app can't tell people from accounts, so a lead could invite a second address of their own as the client. Each answer shows the address that gave it, even after that account has been removed. Each screen reads its project's whole log, which took under 40 ms with 1,000 questions, 40 of them open, 200 changes of answer, 5,000 entries and 1,200 added guesses (test/large_project.py).
 
 ## After a reload
 Ask and Log work come back as they were left, until they're saved or canceled. That's tested, and has these limits:
