@@ -56,7 +56,7 @@ The compiler also checks that, apart from the rules, saved questions, work and c
 
 Two rules are checked on every change, but aren't proved: the address that an invitation is matched against is the account's own, and only staff set someone else's name.
 
-The app can't tell people from accounts, so a lead could invite a second address of their own as the client. Each answer shows the address that gave it, even after that account has been removed. Each screen reads its project's whole log, which took under 40 ms with 1,000 questions, 40 of them open, 200 changes of answer, 5,000 entries and 1,200 added guesses (test/large_project.py).
+The app can't tell people from accounts, so a lead could invite a second address of their own as the client. Each answer shows the address that gave it, even after that account has been removed. Each screen reads its project's whole log, which took under 40 ms with 1,000 questions, 40 of them open, 200 changes of answer, 5,000 entries and about 1,200 added guesses (test/large_project.py).
 
 ## After a reload
 Ask and Log work come back as they were left, until they're saved or canceled. That's tested, and has these limits:
