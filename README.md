@@ -10,33 +10,40 @@ Create an account with the code that's printed, start a project, and invite a se
 
 ## What's proved
 About the sums, for any work and any answers (share/standing.stet and src/tally.stet):
-- Work is safe just when all its guesses are confirmed, and needs rework just when one is wrong. Answers to other questions never change either.
+- Work is safe just when all its guesses are confirmed, and needs rework just when one is wrong. Once it's safe or rework, a first answer to another question leaves it so.
 - Each hour is in one of the three totals, and only once.
 - A question's hours at stake are those at risk that are built on it, and the ranking puts the most first.
-- The hours that an answer or a change is said to make safe, to put back at risk or to send to rework are just how the totals then move: each total gains those hours, and loses the ones that leave it for another.
+- When an answer or a change is said to make some hours safe, put some back at risk or send some to rework, the totals then move by just those hours.
+
+"Safe" goes by the guesses that are on the entry. Once an entry is safe, a forgotten guess that's waiting or wrong can't be added, so the entry stays safe even if it really rests on that guess. That's the open question in NOTES.md.
 
 About the figures that the server sends, whatever has been saved (src/logbook_specs.stet, and the claims on the queries):
-- The totals on a project's board and on its card count each of its saved entries once, and nothing else. Deleted work counts in none of these figures.
-- The board ranks each open question once. There and on a question's own screen, the hours at stake, the hours on each option and the cost of each answer are what all the project's saved work comes to. Each option has its saved text, in its saved place.
+- The totals on a project's board and on its card count each of its saved entries once, and nothing else. Deleted work counts in none of these figures, and an added guess counts like any other.
+- The board ranks each open question once. There and on a question's own screen, the hours at stake, the hours on each option and the cost of each answer are what all the project's saved work comes to. That each option is shown with the right words is only tested.
 - The Rework screen's hours to redo and redone add up to the board's rework.
-- Each entry that's rework has one question and one cause, and no other entry has either. Its guess on that question is wrong, and the cause is a changed answer just if the client once gave that guess as their answer. On the board and the Rework screen, the hours of the two causes are what those entries come to, and add up to the rework. Which question is picked, when several of its guesses are wrong, is only tested.
-- A change is saved only if the hours and the number of answers that the client saw are still right, for the very option that's saved (src/answers.stet).
+- Each entry that's rework is put down to one of its wrong guesses, and no other entry is put down to any. When several are wrong, which one is picked is only tested.
+- Rework's cause is "changed answer" just if the client once gave that guess as their answer. On the board and the Rework screen, each cause has just its own entries' hours, and the two add up to the rework.
+- A change of answer is saved only if the cost that the client saw is still right for the option that's saved, and the question has had no answer since they looked (src/answers.stet). The like check on a first answer is only tested.
 
 About every change that the server can save (`State.rules` in src/state.stet):
-- Only a project's client gives or changes an answer, in their own name, with one of the options or with words that don't repeat one. A change is to a different answer, and has a reason. What counts as a repeat or as a blank reason (src/likeness.stet) is only tested.
+- Only a project's client gives or changes an answer, in their own name. It's one of the options, or words that don't repeat one. A change is to a different answer, and has a reason.
 - No answer is erased or edited, and each is numbered after all the project's earlier ones. An answered question never reopens, and its guess never changes.
-- Only the team asks, guesses and logs work, each in their own name and with the time of the change. No question is reworded, no guess is erased, and no question is withdrawn while it has work that isn't deleted.
-- Work is logged on guesses that were really made or answers that were really given, at most one for each question, and none is ever taken off or swapped. It keeps a record of the hours that it was first logged with, and is ticked off for no more wrong guesses than it has. A tick records how many changes of answer came before it, and a late tick doesn't undo a newer one.
-- Only its author adds a guess to an entry, and never to a deleted one. Guesses are added one at a time, each with the time of the change, and each was really made or given, on a question that isn't withdrawn and that the entry isn't on yet. Adding one changes no hours, and never takes work out of safe. The figures above count an added guess like any other.
-- No entry of work disappears. One that's deleted records when, and never changes again.
-- Only its author corrects or deletes work. Nobody deletes it or changes its hours once the client has since given or changed an answer to one of its questions, even if the server's clock was set back in between. That includes an added guess's question, except that for an entry from before guesses could be added, an answer that came before the addition is judged by its time alone.
+- Only the team asks, guesses and logs work, each in their own name and with the time when they did it. No question is reworded, no guess is erased, and no question is withdrawn while it has work that isn't deleted.
+- Work is built on guesses that were really made or answers that were really given, at most one for each question. None is ever taken off or swapped.
+- Only its author adds a guess to an entry, one at a time, and each records when. It's never added to a deleted entry, or for a withdrawn question. Adding one changes no hours, and never takes work out of safe.
+- No entry of work disappears, and each keeps a record of the hours that it was first logged with. A deleted one records when, and never changes again.
+- Only its author corrects or deletes work. Nobody deletes it or changes its hours if the client has given or changed an answer to one of its questions since it was logged. Its description and its day can still change, and the old ones aren't kept.
+- That rule covers an added guess's question too, and holds even if the server's clock was set back. There's one exception: if an entry is from the releases before guesses could be added, an answer that came before its guess was added is judged by the clock alone.
+- A "Redone" tick covers only the guesses that were wrong by then, and records how many changes of answer came before it. A tick that arrives late doesn't replace a newer one.
 - An account gets onto a project only by starting it, as its lead, or by a lead's invitation, and never changes sides there. Only a lead invites, changes someone else's place or changes the settings.
 - An invitation lets nobody in while its sender is disabled, and disabling an account leaves none that it sent.
 - Nobody on a project changes their own place, except a developer who becomes a lead while it has no enabled one.
 
+These rules rely on three checks that are only tested: whether words repeat an option, whether a reason is blank (both in src/likeness.stet), and whether an account is disabled (src/account.stet).
+
 About someone who isn't on a project, or no longer is (src/privacy.stet):
 - Each call about that project gets one fixed refusal, whatever has been saved and whether or not the project exists. Without an invitation, accepting or declining one gets a fixed reply too.
-- Their list of projects has only those that they're on, and their invitations are only those to their own address. An invitation shows the project's name and its sender's.
+- Their list of projects has only those that they're on, and their invitations are only those to their own address. An invitation does show them the project's name and its sender's.
 
 The compiler also checks that, apart from the rules, saved questions, work and comments can only be opened for someone who is on their project.
 
