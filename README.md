@@ -13,7 +13,7 @@ About the sums, for any work and any answers (share/standing.stet and src/tally.
 - Work is safe just when all its guesses are confirmed, and needs rework just when one is wrong. Once it's safe or rework, a first answer to another question leaves it so.
 - Each hour is in one of the three totals, and only once.
 - A question's hours at stake are those at risk that are built on it, and the ranking puts the most first.
-- When an answer or a change is said to make some hours safe, put some back at risk or send some to rework, the totals then move by just those hours.
+- When an answer or a change is said to make some hours safe, put some back at risk or send some to rework, just those hours then move to those totals, and leave the ones that they were in.
 
 "Safe" goes by the guesses that are on the entry. Once an entry is safe, a forgotten guess that's waiting or wrong can't be added, so the entry stays safe even if it really rests on that guess. That's the open question in NOTES.md.
 
@@ -23,7 +23,7 @@ About the figures that the server sends, whatever has been saved (src/logbook_sp
 - The Rework screen's hours to redo and redone add up to the board's rework.
 - Each entry that's rework is put down to one of its wrong guesses, and no other entry is put down to any. When several are wrong, which one is picked is only tested.
 - Rework's cause is "changed answer" just if the client once gave that guess as their answer. On the board and the Rework screen, each cause has just its own entries' hours, and the two add up to the rework.
-- A change of answer is saved only if the cost that the client saw is still right for the option that's saved, and the question has had no answer since they looked (src/answers.stet). The like check on a first answer is only tested.
+- A change of answer is saved only if the cost that the client saw is still right for the option that's saved, and the question has had no answer since they looked (src/answers.stet). That a first answer is refused when its cost has changed is only tested.
 
 About every change that the server can save (`State.rules` in src/state.stet):
 - Only a project's client gives or changes an answer, in their own name. It's one of the options, or words that don't repeat one. A change is to a different answer, and has a reason.
@@ -34,7 +34,7 @@ About every change that the server can save (`State.rules` in src/state.stet):
 - No entry of work disappears, and each keeps a record of the hours that it was first logged with. A deleted one records when, and never changes again.
 - Only its author corrects or deletes work. Nobody deletes it or changes its hours if the client has given or changed an answer to one of its questions since it was logged. Its description and its day can still change, and the old ones aren't kept.
 - That rule covers an added guess's question too, and holds even if the server's clock was set back. There's one exception: if an entry is from the releases before guesses could be added, an answer that came before its guess was added is judged by the clock alone.
-- A "Redone" tick covers only the guesses that were wrong by then, and records how many changes of answer came before it. A tick that arrives late doesn't replace a newer one.
+- Work is never ticked off as redone for more wrong guesses than it has at the time, and the tick records how many changes of answer came before it. A tick that arrives late doesn't replace a newer one.
 - An account gets onto a project only by starting it, as its lead, or by a lead's invitation, and never changes sides there. Only a lead invites, changes someone else's place or changes the settings.
 - An invitation lets nobody in while its sender is disabled, and disabling an account leaves none that it sent.
 - Nobody on a project changes their own place, except a developer who becomes a lead while it has no enabled one.
