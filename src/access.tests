@@ -9,7 +9,7 @@ import ./answers { change_to, choose }
 import ./comments
 import ./invitations { Cast, accept_first, cast, invite, seated }
 import ./main { play }
-import ./people { invited }
+import ./people { disable, invited }
 import ./projects { portal }
 import ./questions { ask_about, guessing }
 import ./team { id_of }
@@ -109,7 +109,8 @@ test "no request breaks a rule or panics" with scenarios {
   request_search.run(play, each(0, 1), set_up_users)
 }
 
-const only_for_the_team = "/_calls/questions/* /_calls/work/* /_calls/rework/set_redone"
+const only_for_the_team =
+  "/_calls/questions/* /_calls/work/* /_calls/rework/set_redone /_calls/team/take_over"
 
 // List what a lower role may use after `except`, so that a route that's added later is refused too.
 const only_for_admins = """
@@ -134,6 +135,7 @@ fn set_up_users(name: Str) -> Customer {
   (spare, spare_id) =
     (seated(user, id, "spare-{name}", :developer), id_of(user, id, "spare-{name}"))
   user.send(Server.team.set_lead(id, spare_id, true))
+  (heir, leaderless) = stranded_developer(name, client)
   fill_log(user, client, id, name)
   invite(
     user,
@@ -141,12 +143,16 @@ fn set_up_users(name: Str) -> Customer {
     "client-{name}",
     :client,
   )
+  heir.send(Server.team.take_over(leaderless))
+
+  // A new password replaces their session.
+  new_login = heir.post_call(Server.account.change_password("a-password", "another-password"))
   Customer {
-    people: [copy user, copy developer, copy client, copy spare],
+    people: [copy user, copy developer, copy client, copy spare, heir.with_login(new_login)],
     staff: [copy admin, copy clerk],
     staff_only: ["/_calls/people/*"],
     refused: [
-      (signed_out, "/_calls/account/my_name"),
+      (signed_out, "/_calls/account/my_name /_calls/account/change_password"),
       (clerk, only_for_admins),
       (developer, "/_calls/answers/*"),
       (client, only_for_the_team),
@@ -156,6 +162,17 @@ fn set_up_users(name: Str) -> Customer {
       (spare, user.new_call(Server.team.remove(id, spare_id))),
     ],
   }
+}
+
+// Returns a developer whose only lead has been disabled, and their project's id.
+fn stranded_developer(name: Str, client: TestClient) -> (TestClient, Text) {
+  lead = joined("away-{name}")
+  id = lead.send(Server.projects.start(Settings { ..portal(), name: "{name}'s archive" }))
+  developer = seated(lead, id, "heir-{name}", :developer)
+  invite(lead, id, "client-{name}", :client)
+  accept_first(client)
+  disable("away-{name}")
+  (developer, id)
 }
 
 // Uses each export whose arguments the test couldn't work out by itself.

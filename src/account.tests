@@ -73,6 +73,22 @@ test "signing in takes the right password, which its owner can change" with scen
   })
 }
 
+test "nobody else changes someone's password, even from their session or with their password"
+    with scenarios {
+  play(() => {
+    (ann, signed_out, bo) = (joined("ann"), signed_in("ann"), joined("bo"))
+    expect signed_out.post("/_calls/sign_out", "").status() == 204
+    changing = Server.account.change_password("a-password", "another-password")
+    for stranger in [signed_out, anonymous()] {
+      expect stranger.post_call(changing).status() == 401
+    }
+
+    expect ann.send(Server.account.change_password("a-wrong-one", "another-password")) fails _
+    bo.send(changing)
+    expect signed_in("ann").send(Server.account.my_name()) == "ann"
+  })
+}
+
 test "nobody joins without the code that was mailed to their address" with scenarios {
   play(() => {
     since = checkpoint()
