@@ -291,7 +291,7 @@ test "a question's screen doesn't cut the marks off, even on a phone" with scena
   })
 }
 
-fn open_dialog(people: Cast, summary: Str) -> BrowserTab {
+pub fn open_dialog(people: Cast, summary: Str) -> BrowserTab {
   tab = people.dev.open_tab("/projects/{people.id}/work")
   tab.click("Change {summary}")
   tab.click("Add a guess")

@@ -1,0 +1,78 @@
+// The search for a guess, in Log work and in "Add a guess". Each question has the options A and B,
+// and is guessed as A.
+import test_tabs { BrowserTab, css, role }
+import server/scenarios
+import ./added_guesses { open_dialog }
+import ./answers { choose, totals_of }
+import ./board { figures }
+import ./changes_of_mind { cast_with }
+import ./invitations { Cast }
+import ./main { play }
+import ./tally { Totals }
+import ./work { log_on }
+import ./work_sheet { sheet_lines }
+
+const a = 0
+const b = 1
+const search = "Find another guess or answer"
+
+// Has all that the form needs, apart from a guess.
+fn open_log_work(people: Cast) -> BrowserTab {
+  tab = people.dev.open_tab("/projects/{people.id}/log-work")
+  tab.type("What did you build?", "Header")
+  tab.type("Hours", "3")
+  tab
+}
+
+// Such as "Q2 A".
+fn names_at(tab: BrowserTab, selector: Str) -> List<Text> {
+  (titles, letters) = (tab.texts(css("{selector} small")), tab.texts(css("{selector} .letter")))
+  List.filled_by(letters.size, i => "{titles[i].cut(' ').0} {letters[i]}")
+}
+
+fn offered(tab: BrowserTab) -> List<Text> { names_at(tab, "[role=option]") }
+fn ticked(tab: BrowserTab) -> List<Text> { names_at(tab, ".candidate input:checked +") }
+
+test "in Add a guess, Enter in the search picks the match, if any, and saves nothing"
+    with scenarios, test_tabs {
+  play(() => {
+    people = cast_with(3)
+    Cast { id, dev, carol, .. } = people
+    log_on(dev, id, 3, [1])
+    choose(carol, id, 3, b)
+    (tab, before) = (open_dialog(people, "Task of 3"), sheet_lines(carol, id))
+    tab.click("Q2: Red")
+    tab.type(search, "zebra")
+    tab.press("enter")
+    expect sheet_lines(carol, id) == before
+    expect tab.is_visible("Nothing matches.") and ticked(tab) == ["Q2 A"]
+
+    tab.type(search, "Q3 B")
+    tab.press("enter")
+    expect ticked(tab) == ["Q3 B"] and sheet_lines(carol, id) == before
+  })
+}
+
+test "in Log work, a question's number finds it first among 127, and Enter only ticks it"
+    with scenarios, test_tabs {
+  set_time_limit(2m)
+  play(() => {
+    people = cast_with(127)
+    Cast { id, carol, .. } = people
+    for number in 1..=127 {
+      choose(carol, id, number, if number == 2 { b } else { a })
+    }
+
+    tab = open_log_work(people)
+    tab.type(search, "Q1")
+    expect offered(tab)[0] == "Q1 A" and offered(tab).size == 30
+    expect tab.is_visible("Showing 30 of 39 matches. Type more to narrow them down.")
+    tab.press("enter")
+    tab.type(search, "q2·a")
+    expect offered(tab) == ["Q2 A"] and not tab.has_text(css("body"), "Showing")
+    tab.press("enter")
+    expect ticked(tab) == ["Q2 A", "Q1 A"] and totals_of(carol, id) == Totals {}
+    tab.click("Log the hours")
+    expect figures(tab) == ["0 h", "0 h", "3 h"]
+  })
+}
