@@ -6,8 +6,9 @@ import ./added_guesses { open_dialog }
 import ./answers { choose, totals_of }
 import ./board { figures }
 import ./changes_of_mind { cast_with }
-import ./invitations { Cast }
+import ./invitations { Cast, cast }
 import ./main { play }
+import ./questions { ask_about, guessing }
 import ./tally { Totals }
 import ./work { log_on }
 import ./work_sheet { sheet_lines }
@@ -74,5 +75,77 @@ test "in Log work, a question's number finds it first among 127, and Enter only 
     expect ticked(tab) == ["Q2 A", "Q1 A"] and totals_of(carol, id) == Totals {}
     tab.click("Log the hours")
     expect figures(tab) == ["0 h", "0 h", "3 h"]
+  })
+}
+
+// ## Whatever is typed
+
+type Form = log_work | add_guess
+
+// Q1 to Q12 take turns to be open on A, open with the guess changed to B, answered with A, and
+// answered with B. Their title reads like a guess's name. Dev has an entry on Q13.
+fn open_over_twelve(form: Form) -> (Cast, BrowserTab) {
+  people = cast()
+  Cast { id, dev, carol, .. } = people
+  for _ in 1..=12 {
+    number = ask_about(dev, id, "Buttons as in Q1 A?")
+    match number % 4 {
+      1 => {}
+      2 => dev.send(guessing(dev, id, number, b))
+      3 => choose(carol, id, number, a)
+      else => choose(carol, id, number, b)
+    }
+  }
+
+  log_on(dev, id, 1, [ask_about(dev, id, "Font?")])
+  tab = if form is :log_work { open_log_work(people) } else { open_dialog(people, "Task of 1") }
+  (people, tab)
+}
+
+test "Enter in the search picks just what's highlighted, and never saves"
+    with scenarios, test_tabs {
+  set_time_limit(2m)
+  (form, enter) = (each(Form.all), each("enter", "shift+enter"))
+  play(() => {
+    (people, tab) = open_over_twelve(form)
+    tab.click("Q5: Red")
+    before = sheet_lines(people.carol, people.id)
+    for typed in ["", " ", "zebra", "green", "Q4", "Q99", "Q3 A", "Q3 C"] {
+      for key in ["end", "down", "up", "escape"] {
+        tab.type(search, typed)
+        if key != "escape" or not offered(tab).is_empty() { tab.press(key) }
+        (highlighted, was_ticked) = (names_at(tab, "[aria-selected=true]"), ticked(tab))
+        tab.press(enter)
+        expect sheet_lines(people.carol, people.id) == before
+        expect if highlighted is [name] { ticked(tab).has(name) } else { ticked(tab) == was_ticked }
+      }
+    }
+  })
+}
+
+test "a guess's name finds just that guess, and a question's number finds its guesses first"
+    with scenarios, test_tabs {
+  set_time_limit(2m)
+  form = each(Form.all)
+  play(() => {
+    (_, tab) = open_over_twelve(form)
+    for number in 1..=12 {
+      made: List<Text> = if number % 2 == 0 {
+        ["Q{number} B", "Q{number} A"]
+      } else {
+        ["Q{number} A"]
+      }
+
+      tab.type(search, "Q{number}")
+      expect offered(tab).starts_with(made)
+      for letter in ["A", "B", "C"] {
+        name: Text = "Q{number} {letter}"
+        for typed in [name, name.lower_ascii().replace(" ", "·")] {
+          tab.type(search, typed)
+          expect offered(tab) == made.filter(it => it == name)
+          expect tab.is_visible("Nothing matches.") == not made.has(name)
+        }
+      }
+    }
   })
 }
