@@ -55,6 +55,7 @@ A guess is judged by its question's latest answer. An answer that work is built 
 - Hours that already need rework aren't at stake on their other questions, since no answer to those can save them.
 - When a guess is changed, logged work stays on the guess that it was built on.
 - Work can be logged after the answer, and is sorted at once. Log work's search offers every guess and every answer that the client has given, with a question's latest answer marked and first.
+- In the search for a guess, Enter picks the highlighted match, if any, and never saves the form. "Q2 A" or "Q2·A", in any capitals, finds just that guess or answer, and "Q2" finds that question's first, led by its current guess or latest answer. Both find one that's already listed above the search, and words find only the others. It shows 30 matches, and says when there are more, or none.
 - An entry of work is up to 24 hours, on a day that has begun in the team's time zone. It's built on at least one guess, and at most one for each question.
 - Its author can correct an entry's description and day at any time, and its hours until rule 10 applies. If the hours differ from what was first logged, everyone sees both.
 - "Add a guess", in an entry's menu, offers its author what Log work does, for the questions that the entry isn't on yet, one at a time. It's refused for a deleted entry, a withdrawn question, a question that the entry is already on, or if it would take the entry out of safe. No mail is sent.

@@ -32,7 +32,7 @@ fn names_at(tab: BrowserTab, selector: Str) -> List<Text> {
 }
 
 fn offered(tab: BrowserTab) -> List<Text> { names_at(tab, "[role=option]") }
-fn ticked(tab: BrowserTab) -> List<Text> { names_at(tab, ".candidate input:checked +") }
+fn ticked(tab: BrowserTab) -> List<Text> { names_at(tab, "input:checked + .candidate-text") }
 
 test "in Add a guess, Enter in the search picks the match, if any, and saves nothing"
     with scenarios, test_tabs {
@@ -78,6 +78,18 @@ test "in Log work, a question's number finds it first among 127, and Enter only 
   })
 }
 
+test "the search is there when every guess is listed, and words find only those that aren't"
+    with scenarios, test_tabs {
+  play(() => {
+    tab = open_log_work(cast_with(2))
+    tab.type(search, "red")
+    expect tab.is_visible("Nothing matches, apart from what's listed above.")
+    tab.type(search, "Q2 A")
+    tab.press("enter")
+    expect ticked(tab) == ["Q2 A"]
+  })
+}
+
 // ## Whatever is typed
 
 type Form = log_work | add_guess
@@ -117,7 +129,11 @@ test "Enter in the search picks just what's highlighted, and never saves"
         (highlighted, was_ticked) = (names_at(tab, "[aria-selected=true]"), ticked(tab))
         tab.press(enter)
         expect sheet_lines(people.carol, people.id) == before
-        expect if highlighted is [name] { ticked(tab).has(name) } else { ticked(tab) == was_ticked }
+        if enter == "enter" and highlighted is [name] {
+          expect ticked(tab).has(name)
+        } else {
+          expect ticked(tab) == was_ticked
+        }
       }
     }
   })

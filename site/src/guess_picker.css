@@ -5,3 +5,6 @@ fieldset { display: grid; gap: .5rem }
 .candidate-text small { color: var(--muted-foreground) }
 .candidate-text > span { display: flex; flex-wrap: wrap; align-items: baseline; gap: .25rem .5rem }
 :global([role=option]) .candidate-text { padding-block: .375rem }
+.search { display: grid; gap: .25rem }
+.search small { color: var(--muted-foreground) }
+.more { display: block; padding: .375rem .5rem }
