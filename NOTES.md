@@ -1,7 +1,7 @@
 # Notes
 
 ## Open questions about the spec
-- **May a forgotten guess take work out of safe?** The ticket for "Add a guess" says that the guess counts as though it had been ticked when the entry was logged. Rule 17 says that only a change of answer takes work out of safe, and the ticket doesn't name it. So the rule stands: a safe entry takes only a question's latest answer, and a guess that's waiting or wrong is refused. The cost is that such an entry stays safe though it really rests on that guess. To allow it, reword rule 17, and remove `check_stays_safe` in src/work.stet and `additions_keep_work_safe` in src/work_rules.stet.
+None.
 
 ## Rules that must always hold
 Who may see and do what, in each project:
@@ -58,7 +58,7 @@ A guess is judged by its question's latest answer. An answer that work is built 
 - In the search for a guess, Enter picks the highlighted match, if any, and never saves the form. "Q2 A" or "Q2·A", in any capitals, finds just that guess or answer, and "Q2" finds that question's first, led by its current guess or latest answer. Both find one that's already listed above the search, and words find only the others. It shows 30 matches, and says when there are more, or none.
 - An entry of work is up to 24 hours, on a day that has begun in the team's time zone. It's built on at least one guess, and at most one for each question.
 - Its author can correct an entry's description and day at any time, and its hours until rule 10 applies. If the hours differ from what was first logged, everyone sees both.
-- "Add a guess", in an entry's menu, offers its author what Log work does, for the questions that the entry isn't on yet, one at a time. It's refused for a deleted entry, a withdrawn question, a question that the entry is already on, or if it would take the entry out of safe. No mail is sent.
+- "Add a guess", in an entry's menu, offers its author what Log work does, for the questions that the entry isn't on yet, one at a time. A safe entry is offered only the client's latest answers. It's refused for a deleted entry, a withdrawn question, a question that the entry is already on, or if it would take the entry out of safe. No mail is sent.
 - An added guess can move an entry's rework to its own question, if it has been wrong for longer. It brings the entry under rule 10 if the client has given or changed that question's answer since the entry was logged, even if the server's clock was set back in between. For an entry that was logged before guesses could be added, only the two times are compared.
 - An added guess is marked "added later" on the Work screen, on its questions' screens and on a rework card. Pointing at the mark or pressing it shows when. The guess beside it still links to its question. In the spreadsheet it reads like "Q2 A waiting (added later)".
 - A deleted entry stays on the Work screen and its questions' screens, struck out, with its hours, its guesses and when it was deleted. It counts in no figure or mail, isn't on the Rework screen, and can't be corrected, ticked off or brought back. The Work screen says how many there are, apart from the other entries, and can filter for them.

@@ -15,7 +15,7 @@ About the sums, for any work and any answers (share/standing.stet and src/tally.
 - A question's hours at stake are those at risk that are built on it, and the ranking puts the most first.
 - When an answer or a change is said to make some hours safe, put some back at risk or send some to rework, just those hours then move to those totals, and leave the ones that they were in.
 
-"Safe" goes by the guesses that are on the entry. Once an entry is safe, a forgotten guess that's waiting or wrong can't be added, so the entry stays safe even if it really rests on that guess. That's the open question in NOTES.md.
+"Safe" goes by the guesses that are on the entry. Once an entry is safe, a forgotten guess that's waiting or wrong can't be added, so the entry stays safe even if it really rests on that guess. That's on purpose, so that a client can rely on "safe" (rule 17 in NOTES.md).
 
 About the figures that the server sends, whatever has been saved (src/logbook_specs.stet, and the claims on the queries):
 - The totals on a project's board and on its card count each of its saved entries once, and nothing else. Deleted work counts in none of these figures, and an added guess counts like any other.

@@ -1,7 +1,7 @@
 // The search for a guess, in Log work and in "Add a guess". Each question has the options A and B,
 // and is guessed as A.
 import test_tabs { BrowserTab, css, role }
-import server/scenarios
+import server/scenarios { wait }
 import ./added_guesses { open_dialog }
 import ./answers { choose, totals_of }
 import ./board { figures }
@@ -51,6 +51,33 @@ test "in Add a guess, Enter in the search picks the match, if any, and saves not
     tab.type(search, "Q3 B")
     tab.press("enter")
     expect ticked(tab) == ["Q3 B"] and sheet_lines(carol, id) == before
+  })
+}
+
+test "a safe entry is offered only the latest answers to its other questions"
+    with scenarios, test_tabs {
+  play(() => {
+    people = cast_with(3)
+    Cast { id, dev, carol, .. } = people
+    log_on(dev, id, 3, [1])
+    choose(carol, id, 1, a)
+    tab = open_dialog(people, "Task of 3")
+    expect tab.is_visible("There's no other question that the client has answered.")
+    expect tab.is_disabled("Add it")
+
+    choose(carol, id, 3, b)
+    wait(3s)
+    tab.press_in(search, "down")
+    expect offered(tab) == ["Q3 B"] and tab.count(css(".candidate")) == 0
+    for name in ["Q2 A", "Q3 A"] {
+      tab.type(search, name)
+      expect tab.is_visible("Nothing matches.")
+    }
+
+    tab.type(search, "Q3")
+    tab.press("enter")
+    tab.click("Add it")
+    expect tab.has_text(css("body"), "Added Q3 to the entry. It's safe")
   })
 }
 

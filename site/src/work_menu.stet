@@ -7,6 +7,7 @@ import widgets/menus
 import widgets/toasts
 import ../../share/hours
 import ../../share/standing { Guess }
+import ../../src/logbook { Basis }
 import ../../src/work
 import ../../src/work_log { ShownWork }
 import ./guess_picker { GuessPicker }
@@ -80,16 +81,20 @@ view CorrectionDialog(project_id: Text, entry: ShownWork, on.close) {
   </dialog.Dialog>
 }
 
+// Only a change of answer takes work out of safe, so a safe entry takes only a latest answer.
+fn can_take(entry: ShownWork, basis: Basis) -> Bool {
+  entry.bases.all(it => it.guess.question != basis.guess.question)
+    and (entry.standing is not :safe or basis.verdict is :confirmed)
+}
+
 view AdditionDialog(project_id: Text, entry: ShownWork, on.close) {
   live candidates = Server.work.candidates(project_id)
   var ticked = Draft.of(List<Guess>())
   live picked = @ticked.value()?.first()
 
-  // What's picked stays if the entry gets its question meanwhile, or it would seem to be withdrawn.
-  live offered = (@candidates else []).filter(it => {
-    guess = it.basis.guess
-    guess == @picked or entry.bases.all(basis => basis.guess.question != guess.question)
-  })
+  // What's picked stays if the entry can no longer take it, or it would seem to be withdrawn.
+  live offered =
+    (@candidates else []).filter(it => it.basis.guess == @picked or can_take(entry, it.basis))
 
   action save() {
     skip if running
@@ -117,7 +122,13 @@ view AdditionDialog(project_id: Text, entry: ShownWork, on.close) {
           "It will count as though you'd ticked it when you logged the work, and can't be taken off. Everyone will see that it was added later."
         </p>
       } else if @candidates is not none {
-        <p class="empty">"There's no other question to add a guess from."</p>
+        <p class="empty">
+          if entry.standing is :safe {
+            "There's no other question that the client has answered."
+          } else {
+            "There's no other question to add a guess from."
+          }
+        </p>
       }
       <footer>
         <button class="primary" disabled={@offered.is_empty()}>"Add it"</button>
