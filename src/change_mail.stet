@@ -43,7 +43,7 @@ pub fn add(
   position: Int,
   effect: Effect,
 ) {
-  Effect { to_rework, to_safe, to_at_risk } = effect
+  Effect { to_rework, to_safe, to_at_risk, back_to_redo: _ } = effect
   for (user_id, part) in people {
     if part is :client or account.is_disabled(tx.members, user_id) { continue }
     notice = Notice { project_id, user_id, number, position, to_rework, to_safe, to_at_risk }

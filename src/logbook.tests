@@ -4,7 +4,7 @@
 import calls { Edit, Seen }
 import extra/data_table { Query }
 import server/scenarios { TestClient, kill, start, wait }
-import ../share/hours { DayHours }
+import ../share/hours { DayHours, Hours }
 import ../share/standing { Choice }
 import ../share/work_details { WorkDetails }
 import ./answers { as_shown, changing, cost_of }
@@ -151,6 +151,30 @@ test "every screen matches the model while forgotten guesses are added" (
   play_day(day)
 }
 
+// Each entry is on two questions, and the team ticks work off between one answer and the next.
+test "the redone hours that the client is shown are just those that go back on the list" (
+  steps: [(Number, Reply, Slot); 6],
+) with scenarios {
+  set_time_limit(3m)
+  var day = [(1, 1, 2), (2, 2, 3), (4, 1, 3)].map(((hours, first, second)) => {
+    Step.log(NewWork {
+      who: :dev,
+      sitting: Sitting { hours: DayHours(hours) },
+      first: Number(first),
+      second: Number(second),
+    })
+  })
+
+  var answered = Set<Int>()
+  for (number, reply, slot) in steps {
+    day.push(if answered.has(number) { :change(number, reply) } else { :answer(number, reply) })
+    answered.add(number)
+    day.extend([:tick(slot), :tick((slot + 1) % 3)])
+  }
+
+  play_day(day)
+}
+
 fn play_day(steps: [Step]) {
   play(() => {
     people = cast()
@@ -271,7 +295,7 @@ fn give_answer(people: Cast, edit model: Model, number: Int, reply: Reply) {
   Cast { id, carol, .. } = people
   (choice, text) = choice_for(model, number, reply)
   (seen, before) = (as_shown(carol, id, number), carol.send(Server.board.get(id)).totals)
-  promised = cost_of(carol, id, number, choice)
+  (promised, entries) = (cost_of(carol, id, number, choice), copy model.entries)
   is_saved = is_accepted(carol, Server.answers.give(id, seen, choice, ""))
   expect is_saved == model.answer(number, text)
   if not is_saved { return }
@@ -279,6 +303,7 @@ fn give_answer(people: Cast, edit model: Model, number: Int, reply: Reply) {
   after = carol.send(Server.board.get(id)).totals
   expect (after.safe - before.safe, after.rework - before.rework)
     == (promised.to_safe, promised.to_rework)
+  expect hours_put_back(model, entries) == promised.back_to_redo
 }
 
 fn change_answer(people: Cast, edit model: Model, number: Int, reply: Reply) {
@@ -294,6 +319,14 @@ fn change_answer(people: Cast, edit model: Model, number: Int, reply: Reply) {
   }))
 
   expect moved == [promised.to_safe, promised.to_at_risk, promised.to_rework]
+  expect hours_put_back(model, before) == promised.back_to_redo
+}
+
+fn hours_put_back(model: Model, before: [Entry]) -> Hours {
+  model.hours(entry => {
+    is_to_redo = entry.standing() is :rework and not entry.is_redone
+    is_to_redo and before.any(was => was.id == entry.id and was.is_redone)
+  })
 }
 
 // ## Screens

@@ -50,10 +50,37 @@ pub spec fn Logbook.hours_sent_to(self, wanted: Standing, number: Int, option: I
   @hours(work => tally.is_sent_to(wanted, number, option, work.guesses, @answers))
 }
 
+pub spec fn Logbook.hours_put_back(self, number: Int, option: Int) -> Int {
+  @hours(work => @is_redone(work) and tally.is_left_to_redo(number, option, work.guesses, @answers))
+}
+
 pub spec fn Logbook.has_effect(self, number: Int, option: Int, effect: Effect) -> Bool {
   effect.to_safe.units == @hours_sent_to(:safe, number, option)
     and effect.to_at_risk.units == @hours_sent_to(:at_risk, number, option)
     and effect.to_rework.units == @hours_sent_to(:rework, number, option)
+    and effect.back_to_redo.units == @hours_put_back(number, option)
+}
+
+// `after` is this log once the client has given that answer, as a first one or as a change.
+spec fn Logbook.is_answered_in(self, after: Logbook, number: Int, option: Int) -> Bool {
+  was = @questions.get(number) else return false
+  question = after.questions.get(number) else return false
+  identical(after.work, @work)
+    and (every other: Int {
+      other == number or after.questions.get(other) == @questions.get(other)
+    })
+    and @answers.get(number) != option
+    and after.answers.get(number) == option
+    and question.earlier_answers.size
+      == was.earlier_answers.size + if @answers.has(number) { 1 } else { 0 }
+}
+
+// The redone hours that the client is shown are just those that the Rework screen then has to redo.
+pub proof fn shown_hours_go_back(before: Logbook, after: Logbook, number: Int, option: Int) {
+  require before.is_answered_in(after, number, option)
+  claim before.hours_put_back(number, option) == after.hours(work => {
+    before.is_redone(work) and after.is_rework(work) and not after.is_redone(work)
+  })
 }
 
 // The guess is wrong, and is put down to a changed answer just if the client once gave it.

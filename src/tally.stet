@@ -99,8 +99,14 @@ fn hours_at_stake_by_question(efforts: [Effort], answers: Answers) -> Map<Int, H
 }
 
 // The hours that an answer would move into each of the totals. Only a change of answer can send any
-// back to being at risk.
-pub data Effect { to_safe: Hours = 0, to_at_risk: Hours = 0, to_rework: Hours = 0 }
+// back to being at risk. `back_to_redo` has been redone, and would be on the list to redo again.
+// It's rework already, so it moves no total.
+pub data Effect {
+  to_safe: Hours = 0,
+  to_at_risk: Hours = 0,
+  to_rework: Hours = 0,
+  back_to_redo: Hours = 0,
+}
 
 // The answer may be the question's first, or may replace one.
 pub fn effect_of_choosing(
@@ -177,6 +183,22 @@ pub spec fn is_sent_to(
   answers: Answers,
 ) -> Bool {
   standing(guesses, answers) != wanted and standing_if(question, option, guesses, answers) == wanted
+}
+
+// Whether this answer would leave work with no tick, and in need of rework. A first answer takes
+// the tick off if it makes another guess wrong, and a change always does.
+pub spec fn is_left_to_redo(
+  question: Int,
+  option: Int,
+  guesses: [Guess],
+  answers: Answers,
+) -> Bool {
+  match answers.get(question) {
+    none => any guess in guesses { guess.question == question and guess.option != option }
+    some(latest) => latest != option
+      and (any guess in guesses { guess.question == question })
+      and standing_if(question, option, guesses, answers) is :rework
+  }
 }
 
 pub spec fn hours_sent_to(
