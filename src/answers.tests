@@ -179,7 +179,7 @@ test "a change is refused if its hours or the answer have changed, even if that 
     expect carol.send(early) fails e and e.message.contains("since you looked")
     expect cost_of(carol, id, 4, :option(1)) == Effect { to_rework: 2 }
 
-    // Work that leaves the three figures as they were stops nothing.
+    // Work that leaves the four figures as they were stops nothing.
     (fresh, stale) = (changing(carol, id, 4, :option(1)), changing(colin, id, 4, :option(2)))
     choose(carol, id, 1, 1)
     log_on(dev, id, 1, [1, 4])
@@ -343,8 +343,9 @@ test "the client sees what a change will do, and everyone then sees each answer 
     wait(5m)
     tab = carol.open_tab("/projects/{id}/questions/1")
     tab.click("Change to A for Q1")
-    expect tab.texts(css(".cost"))
-      == ["Goes to rework 16 h Becomes safe 1 h Goes back to being at risk 2 h"]
+    expect tab.texts(css(".cost")) == [
+      "Goes to rework 16 h Becomes safe 1 h Goes back to being at risk 2 h Redone work that goes back to redo 0 h",
+    ]
     tab.type("Reason for the change", " ")
     tab.click("Change the answer")
     expect tab.is_visible("Give a reason.")
@@ -419,7 +420,12 @@ test "the client is stopped once if the hours or the answer change while they de
     expect as_shown(carol, id, 4).value.answers.all(answer => answer.option != 1)
     wait(3s)
     expect tab.texts(css("dialog .replaced .option-text, .cost dd"))
-      == if is_logged { ["A Red", "2 h", "0 h", "0 h"] } else { ["C Blue", "0 h", "0 h", "0 h"] }
+      == if is_logged {
+        ["A Red", "2 h", "0 h", "0 h", "0 h"]
+      } else {
+        ["C Blue", "0 h", "0 h", "0 h", "0 h"]
+      }
+
     tab.click("Change the answer")
     expect tab.texts(css(".chosen .option-text")) == ["B Green"]
   })

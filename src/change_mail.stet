@@ -15,7 +15,7 @@ import ./state { State, database }
 import ./tally { Effect }
 
 // `position` is the new answer's, among its question's. The hours are those that the client saw,
-// which can't be worked out later.
+// which can't be worked out later. An earlier release's notice has no `back_to_redo`.
 data Notice {
   project_id: Text,
   user_id: Text,
@@ -24,6 +24,7 @@ data Notice {
   to_rework: Hours,
   to_safe: Hours,
   to_at_risk: Hours,
+  back_to_redo: Hours? = none,
 }
 
 Notice is Json { is_saved = true }
@@ -43,10 +44,20 @@ pub fn add(
   position: Int,
   effect: Effect,
 ) {
-  Effect { to_rework, to_safe, to_at_risk, back_to_redo: _ } = effect
+  Effect { to_rework, to_safe, to_at_risk, back_to_redo } = effect
   for (user_id, part) in people {
     if part is :client or account.is_disabled(tx.members, user_id) { continue }
-    notice = Notice { project_id, user_id, number, position, to_rework, to_safe, to_at_risk }
+    notice = Notice {
+      project_id,
+      user_id,
+      number,
+      position,
+      to_rework,
+      to_safe,
+      to_at_risk,
+      back_to_redo,
+    }
+
     ChangeMails {}.add(edit tx, project_id, notice)
   }
 }
@@ -69,6 +80,8 @@ fn letter(db: State, accounts: Members, notice: Notice, site_url: Href) -> Lette
   answers = shown_answers(db, question)
   (was, answer) = (answers[notice.position - 1], answers[notice.position])
   link: Href = "{site_url}/projects/{viewer.project_id}/questions/{notice.number}"
+  put_back =
+    notice.back_to_redo.map(it => "Redone work that goes back to redo: {hours.text(it)}\n") else ""
   Letter {
     to: db.address_of(viewer.user_id),
     subject: "The client has changed the answer to Q{notice.number}",
@@ -82,7 +95,7 @@ fn letter(db: State, accounts: Members, notice: Notice, site_url: Href) -> Lette
       Goes to rework: {hours.text(notice.to_rework)}
       Becomes safe: {hours.text(notice.to_safe)}
       Goes back to being at risk: {hours.text(notice.to_at_risk)}
-
+      {put_back}
       Reason: {answer.note}
 
       See the work at {link}

@@ -37,6 +37,7 @@ test "each lead and developer gets one mail straight away, with the answers, rea
         "Goes to rework: 16 h",
         "Becomes safe: 1 h",
         "Goes back to being at risk: 2 h",
+        "Redone work that goes back to redo: 0 h",
         "Reason: Legal says so.",
         "See the work at https://app.example/projects/{id}/questions/1",
       ]
@@ -80,4 +81,7 @@ test "a mail that's held up is still about its own change, and only goes to the 
   written = letter(db, tx.members, notice, "https://app.example")
   expect written?.text.contains("Old answer: A, Red\nNew answer: B, Green")
     == if user_id is "dev" | "lead" { some(true) } else { none }
+
+  // As in an earlier release's notice, the redone hours aren't known.
+  expect written?.text.contains("Redone") != true
 }

@@ -16,21 +16,33 @@ pub type Logbook {
   efforts: List<Effort>,
 }
   claim every number: Int { @answers.get(number) == choice_in(@questions, number) }
-  claim identical(@efforts, @work.values().filter(work => work.deleted_at is none).map(effort_of))
+  claim identical(
+    @efforts,
+    @work.values()
+      .filter(work => work.deleted_at is none)
+      .map(work => effort_of(work, @questions, @answers)),
+  )
 
 pub fn Logbook.new(db: State, viewer: Viewer) -> Logbook {
   claim result.is_log_of(db, viewer.project_id)
 
   (questions, work) = (viewer.questions(db), viewer.all_work(db))
   answers = answers_in(questions)
-  efforts = work.values()
-    .filter(entry => not entry.is_deleted())
-    .map(entry => Effort { hours: entry.details.hours, guesses: entry.guesses })
+  efforts = work.values().filter(entry => not entry.is_deleted()).map(entry => Effort {
+    hours: entry.details.hours,
+    guesses: entry.guesses,
+    is_redone: entry.is_redone(questions, answers),
+  })
+
   Logbook { questions, work, answers, efforts }
 }
 
-spec fn effort_of(work: Work) -> Effort {
-  Effort { hours: work.details.hours, guesses: work.guesses }
+spec fn effort_of(work: Work, questions: Map<Int, Question>, answers: Answers) -> Effort {
+  Effort {
+    hours: work.details.hours,
+    guesses: work.guesses,
+    is_redone: work.is_redone(questions, answers),
+  }
 }
 
 pub fn answers_in(questions: Map<Int, Question>) -> Answers {
@@ -127,23 +139,9 @@ pub fn Logbook.is_on_record(self, work: Work) -> Bool {
   work.guesses.any(guess => @question(guess.question).was_answered_since(work))
 }
 
-pub fn Logbook.wrong_guesses(self, work: Work) -> Int {
-  work.guesses.count(guess => verdict(guess, @answers) is :wrong)
-}
-
-// How many changes of answer its questions have had.
-pub fn Logbook.changes_under(self, work: Work) -> Int {
-  work.guesses.sum(guess => Int(@questions.get(guess.question)?.earlier_answers.size else 0))
-}
-
-// Work that has been redone has to be redone again if another of its guesses turns out wrong, or if
-// one of its answers is changed.
-pub fn Logbook.is_redone(self, work: Work) -> Bool {
-  not work.is_deleted()
-    and work.redone_for > 0
-    and work.redone_for == @wrong_guesses(work)
-    and work.redone_after == @changes_under(work)
-}
+pub fn Logbook.wrong_guesses(self, work: Work) -> Int { work.wrong_guesses(@answers) }
+pub fn Logbook.changes_under(self, work: Work) -> Int { work.changes_under(@questions) }
+pub fn Logbook.is_redone(self, work: Work) -> Bool { work.is_redone(@questions, @answers) }
 
 // The open questions, with the most hours at stake first.
 pub fn Logbook.ranking(self) -> List<Stake> {
@@ -184,6 +182,10 @@ pub fn Logbook.efforts_on(self, number: Int) -> List<Effort> {
     }
   } by {
     only_its_own_work_moves(self, wanted, number, option)
+  }
+
+  claim every option: Int {
+    tally.hours_put_back(number, option, result, @answers) == @hours_put_back(number, option)
   }
 
   @efforts.filter(effort => effort.guesses.any(guess => guess.question == number))

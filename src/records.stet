@@ -1,6 +1,6 @@
 // The rows of a project's log. State keeps each of them private to its project.
 import ../share/hours { DayHours }
-import ../share/standing { Choice, Guess }
+import ../share/standing { Answers, Choice, Guess, verdict }
 import ../share/wording { Line, Message, Remark, Wording }
 import ../share/work_details { WorkDetails }
 
@@ -173,6 +173,24 @@ pub fn Work.is_built_on(self, number: Int) -> Bool {
   claim result == (any guess in @guesses { guess.question == number })
 
   @guesses.any(guess => guess.question == number)
+}
+
+pub fn Work.wrong_guesses(self, answers: Answers) -> Int {
+  @guesses.count(guess => verdict(guess, answers) is :wrong)
+}
+
+// How many changes of answer its questions have had.
+pub fn Work.changes_under(self, questions: Map<Int, Question>) -> Int {
+  @guesses.sum(guess => Int(questions.get(guess.question)?.earlier_answers.size else 0))
+}
+
+// Work that has been redone has to be redone again if another of its guesses turns out wrong, or if
+// one of its answers is changed.
+pub fn Work.is_redone(self, questions: Map<Int, Question>, answers: Answers) -> Bool {
+  not @is_deleted()
+    and @redone_for > 0
+    and @redone_for == @wrong_guesses(answers)
+    and @redone_after == @changes_under(questions)
 }
 
 // Whether the client gave or changed this question's answer after that work was logged. If the

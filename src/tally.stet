@@ -4,7 +4,7 @@ import ../share/hours { DayHours, Hours }
 import ../share/standing { Answers, Guess, Standing, Verdict, standing, verdict }
 
 // All that the sums need to know about one entry of work.
-pub data Effort { hours: DayHours, guesses: List<Guess> }
+pub data Effort { hours: DayHours, guesses: List<Guess>, is_redone: Bool = false }
 
 pub data Totals { safe: Hours = 0, at_risk: Hours = 0, rework: Hours = 0 }
 
@@ -122,6 +122,7 @@ pub fn effect_of_choosing(
   claim result.to_safe.units == hours_sent_to(:safe, question, option, efforts, answers)
   claim result.to_at_risk.units == hours_sent_to(:at_risk, question, option, efforts, answers)
   claim result.to_rework.units == hours_sent_to(:rework, question, option, efforts, answers)
+  claim result.back_to_redo.units == hours_put_back(question, option, efforts, answers)
 
   after = with_answer(answers, question, option)
   prove every guesses: List<Guess> {
@@ -138,8 +139,15 @@ pub fn effect_of_choosing(
       == hours_sent_to(:at_risk, question, option, efforts[..done], answers)
     invariant moved.to_rework.units
       == hours_sent_to(:rework, question, option, efforts[..done], answers)
+    invariant moved.back_to_redo.units == hours_put_back(question, option, efforts[..done], answers)
 
     next = standing(effort.guesses, after)
+    if effort.is_redone
+        and next is :rework
+        and takes_tick_off(question, option, effort.guesses, answers) {
+      moved.back_to_redo += effort.hours
+    }
+
     if next == standing(effort.guesses, answers) { continue }
     match next {
       :safe => moved.to_safe += effort.hours
@@ -149,6 +157,13 @@ pub fn effect_of_choosing(
   }
 
   moved
+}
+
+// A change unticks all the work on its question, and a first answer the work that it proves wrong.
+fn takes_tick_off(question: Int, option: Int, guesses: [Guess], answers: Answers) -> Bool {
+  guesses.any(
+    guess => guess.question == question and option != (answers.get(question) else guess.option)
+  )
 }
 
 // How work would stand if this were the question's answer.
@@ -199,6 +214,14 @@ pub spec fn is_left_to_redo(
       and (any guess in guesses { guess.question == question })
       and standing_if(question, option, guesses, answers) is :rework
   }
+}
+
+pub spec fn hours_put_back(question: Int, option: Int, efforts: [Effort], answers: Answers) -> Int {
+  efforts.sum(it => if it.is_redone and is_left_to_redo(question, option, it.guesses, answers) {
+    it.hours.units
+  } else {
+    0
+  })
 }
 
 pub spec fn hours_sent_to(

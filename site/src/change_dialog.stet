@@ -45,6 +45,8 @@ pub view ChangeDialog(project_id: Text, question: ShownQuestion, picked: Picked,
         <dd class.success={@effect.to_safe > 0}>{hours.text(@effect.to_safe)}</dd>
         <dt>"Goes back to being at risk"</dt>
         <dd>{hours.text(@effect.to_at_risk)}</dd>
+        <dt>"Redone work that goes back to redo"</dt>
+        <dd class.danger={@effect.back_to_redo > 0}>{hours.text(@effect.back_to_redo)}</dd>
       </dl>
       <div>
         <label>

@@ -10,3 +10,4 @@ small { padding-inline-start: 1.7rem; color: var(--muted-foreground) }
 .guessed :global(button) { background: var(--card); box-shadow: inset 0 0 0 1px var(--ring) }
 :is(.guessed, .chosen) .badge { background: var(--card) }
 li > :global(button) { flex: none }
+.own-cost { padding: 0 }

@@ -45,6 +45,9 @@ pub view OptionList(project_id: Text, question: ShownQuestion, may_answer: Bool)
     >
       "None of these? Give another answer"
     </button>
+    if has_redone_work(question) {
+      <small class="own-cost"><EffectText effect={question.effect_of_own_words}/></small>
+    }
     if @picked is some(picked) {
       <AnswerDialog
         project_id={project_id}
@@ -68,6 +71,9 @@ pub view OptionList(project_id: Text, question: ShownQuestion, may_answer: Bool)
   }
 }
 
+// An answer in the client's own words would put all of it back.
+fn has_redone_work(question: ShownQuestion) -> Bool { question.effect_of_own_words.back_to_redo > 0 }
+
 view OptionRow(question: ShownQuestion, option: ShownOption, children: view()) {
   live is_guess = option.position == question.guess.option
   live is_chosen = question.answers.last()?.option == option.position
@@ -82,7 +88,7 @@ view OptionRow(question: ShownQuestion, option: ShownOption, children: view()) {
       if @is_guess and not question.guess.reason.is_blank() {
         <small class="written">"“{question.guess.reason}”"</small>
       }
-      if question.is_open and question.at_stake > 0 {
+      if question.is_open and (question.at_stake > 0 or has_redone_work(question)) {
         <small><EffectText effect={option.effect}/></small>
       } else if not question.is_open and option.built > 0 {
         <small class="built">"{hours.text(option.built)} built on this"</small>

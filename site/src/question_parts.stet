@@ -22,9 +22,17 @@ pub view OptionText(option: Int, text: Str) {
 }
 
 pub view EffectText(effect: Effect) {
+  put_back = "{hours.text(effect.back_to_redo)} of redone work back to redo"
+
   <span class="effect">
     if effect.to_rework > 0 {
       <span class="danger">"Sends {hours.text(effect.to_rework)} to rework"</span>
+      if effect.back_to_redo > 0 {
+        <span class="muted">" · "</span>
+        <span class="danger">"puts {put_back}"</span>
+      }
+    } else if effect.back_to_redo > 0 {
+      <span class="danger">"Puts {put_back}"</span>
     } else {
       <span class="muted">"No rework"</span>
     }
