@@ -173,6 +173,8 @@ pub fn Logbook.efforts_on(self, number: Int) -> List<Effort> {
     guess = Guess { question: number, option }
     result.filter(effort => effort.guesses.has(guess)).sum(effort => effort.hours.units)
       == @hours(work => work.guesses.has(guess))
+  } by {
+    only_its_own_work_is_built(self, Guess { question: number, option })
   }
 
   claim every option: Int {
@@ -186,6 +188,8 @@ pub fn Logbook.efforts_on(self, number: Int) -> List<Effort> {
 
   claim every option: Int {
     tally.hours_put_back(number, option, result, @answers) == @hours_put_back(number, option)
+  } by {
+    only_its_own_work_goes_back(self, number, option)
   }
 
   @efforts.filter(effort => effort.guesses.any(guess => guess.question == number))

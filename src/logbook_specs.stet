@@ -61,26 +61,63 @@ pub spec fn Logbook.has_effect(self, number: Int, option: Int, effect: Effect) -
     and effect.back_to_redo.units == @hours_put_back(number, option)
 }
 
-// `after` is this log once the client has given that answer, as a first one or as a change.
+// `after` has this log's questions, with that one answered or its answer changed.
 spec fn Logbook.is_answered_in(self, after: Logbook, number: Int, option: Int) -> Bool {
   was = @questions.get(number) else return false
   question = after.questions.get(number) else return false
-  identical(after.work, @work)
+  @answers.get(number) != option
+    and after.answers.get(number) == option
     and (every other: Int {
       other == number or after.questions.get(other) == @questions.get(other)
     })
-    and @answers.get(number) != option
-    and after.answers.get(number) == option
     and question.earlier_answers.size
       == was.earlier_answers.size + if @answers.has(number) { 1 } else { 0 }
 }
 
-// The redone hours that the client is shown are just those that the Rework screen then has to redo.
-pub proof fn shown_hours_go_back(before: Logbook, after: Logbook, number: Int, option: Int) {
+// The redone entries that `hours_put_back` counts are just those that are then on the list to redo.
+pub proof fn shown_work_goes_back(
+  before: Logbook,
+  after: Logbook,
+  number: Int,
+  option: Int,
+  work: Work,
+) {
+  require before.is_answered_in(after, number, option) and before.is_redone(work)
+  claim tally.is_left_to_redo(number, option, work.guesses, before.answers)
+    == (after.is_rework(work) and not after.is_redone(work))
+
+  counts_grow(before, after, number, option, work.guesses)
+  prove standing(work.guesses, after.answers)
+    == tally.standing_if(number, option, work.guesses, before.answers)
+  prove (work.guesses.count(it => it.question == number) > 0) == work.is_built_on(number)
+  if before.answers.has(number) {
+    prove work.is_built_on(number) == (after.changes_under(work) != before.changes_under(work))
+    prove work.is_built_on(number) or after.wrong_guesses(work) == before.wrong_guesses(work)
+  } else {
+    prove after.changes_under(work) == before.changes_under(work)
+    prove (after.wrong_guesses(work) != before.wrong_guesses(work))
+      == (any guess in work.guesses { guess.question == number and guess.option != option })
+  }
+}
+
+// What an answer does to the two counts that a tick is compared with.
+proof fn counts_grow(before: Logbook, after: Logbook, number: Int, option: Int, guesses: [Guess]) {
   require before.is_answered_in(after, number, option)
-  claim before.hours_put_back(number, option) == after.hours(work => {
-    before.is_redone(work) and after.is_rework(work) and not after.is_redone(work)
-  })
+
+  spec own = guesses.count(it => it.question == number)
+  spec changes_before =
+    guesses.sum(it => Int(before.questions.get(it.question)?.earlier_answers.size else 0))
+  spec changes_after =
+    guesses.sum(it => Int(after.questions.get(it.question)?.earlier_answers.size else 0))
+  claim changes_after == changes_before + if before.answers.has(number) { own } else { 0 }
+  claim before.answers.has(number)
+    or guesses.count(it => verdict(it, after.answers) is :wrong)
+      == guesses.count(it => verdict(it, before.answers) is :wrong)
+        + guesses.count(it => it.question == number and it.option != option)
+
+  if not guesses.is_empty() {
+    counts_grow(before, after, number, option, guesses[..guesses.size - 1])
+  }
 }
 
 // The guess is wrong, and is put down to a changed answer just if the client once gave it.
@@ -112,4 +149,24 @@ proof fn only_its_own_work_moves(book: Logbook, wanted: Standing, number: Int, o
 
   prove tally.hours_sent_to(wanted, number, option, own, book.answers)
     == tally.hours_sent_to(wanted, number, option, book.efforts, book.answers)
+}
+
+proof fn only_its_own_work_goes_back(book: Logbook, number: Int, option: Int) {
+  spec own = book.efforts.filter(effort => effort.guesses.any(guess => guess.question == number))
+  claim tally.hours_put_back(number, option, own, book.answers)
+    == book.hours_put_back(number, option)
+
+  prove tally.hours_put_back(number, option, own, book.answers)
+    == tally.hours_put_back(number, option, book.efforts, book.answers)
+}
+
+proof fn only_its_own_work_is_built(book: Logbook, guess: Guess) {
+  spec own = book.efforts.filter(effort => effort.guesses.any(it => it.question == guess.question))
+  claim own.filter(effort => effort.guesses.has(guess)).sum(effort => effort.hours.units)
+    == book.hours(work => work.guesses.has(guess))
+
+  prove own.filter(effort => effort.guesses.has(guess)).sum(effort => effort.hours.units)
+    == book.efforts.sum(effort => if effort.guesses.has(guess) { effort.hours.units } else { 0 })
+  prove book.efforts.sum(effort => if effort.guesses.has(guess) { effort.hours.units } else { 0 })
+    == book.hours(work => work.guesses.has(guess))
 }

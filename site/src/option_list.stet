@@ -72,7 +72,9 @@ pub view OptionList(project_id: Text, question: ShownQuestion, may_answer: Bool)
 }
 
 // An answer in the client's own words would put all of it back.
-fn has_redone_work(question: ShownQuestion) -> Bool { question.effect_of_own_words.back_to_redo > 0 }
+fn has_redone_work(question: ShownQuestion) -> Bool {
+  question.effect_of_own_words.back_to_redo > 0
+}
 
 view OptionRow(question: ShownQuestion, option: ShownOption, children: view()) {
   live is_guess = option.position == question.guess.option
