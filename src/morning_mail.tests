@@ -1,13 +1,13 @@
 import calls { Edit }
 import tzdata
 import server/private_rows { Private }
-import server/scenarios { checkpoint, kill, last_as_reply, start, wait }
+import server/scenarios { checkpoint, kill, last_as_reply, set_peer, start, wait }
 import ../share/places { Place }
 import ../share/standing { Guess }
 import ./account { signed_in }
 import ./answers { choose }
 import ./board { busy_cast }
-import ./invitations { Cast, cast, mails_to }
+import ./invitations { Cast, cast, mails_to, seated }
 import ./main { play }
 import ./projects
 import ./question_rules { asked_by, put_question }
@@ -16,7 +16,7 @@ import ./records { Work }
 import ./state { staffed }
 import ./team { id_of }
 import ./work { details_of }
-import ./people
+import ./people { disable }
 
 // A scene starts at 3:00 in the morning in Chicago, where the client is.
 
@@ -52,6 +52,27 @@ test "there's no mail for a client who has answered everything, or has left" wit
     }
 
     wait(6h)
+    expect mails_to("carol", since).is_empty()
+  })
+}
+
+test "a held-up mail doesn't go to a client who has been disabled meanwhile, but does to another"
+    with scenarios {
+  play(() => {
+    Cast { id, asha, dev, .. } = cast()
+    _ = seated(asha, id, "colin", :client)
+    _ = ask_about(dev, id, "Color?")
+    since = checkpoint()
+    wait(4h + 50m)
+    set_peer("smtp", :down)
+    wait(15m)
+    disable("carol")
+    wait(5m)
+    _ = ask_about(dev, id, "Merger date?")
+    set_peer("smtp", :ok)
+    wait(1h)
+    expect mails_to("colin", since).size == 1 and mails_to("colin", since)[0].contains("Color?")
+    wait(25h)
     expect mails_to("carol", since).is_empty()
   })
 }
