@@ -56,15 +56,17 @@ pub fn viewer(db: State, user: User, project_id: Str, action: Action) -> Viewer 
   Viewer { project_id, user_id: user.id, part, reader: private_rows.read_as(project_id) }
 }
 
-// For a mail to someone who isn't making a call. Returns none unless they're still on that side.
-pub fn mail_reader(db: State, user_id: Str, project_id: Str, side: Side) -> Viewer? {
+// For a mail to someone who isn't making a call. Returns none unless they're still on that side,
+// and aren't disabled.
+pub fn mail_reader(db: State, accounts: Members, user_id: Str, project_id: Str, side: Side) -> Viewer? {
   spec own_part = db.part_of(project_id, user_id)
-  claim (result is not none) == match side {
+  spec is_on_side = match side {
     :team => own_part == :lead or own_part == :developer
     :client => own_part == :client
   }
 
-  claim if result is some(found) { found.reader.owner == project_id }
+  claim (result is not none) == (is_on_side and not account.is_disabled(accounts, user_id))
+  claim if result is some(found) { found.reader.owner == project_id and found.user_id == user_id }
 
   part = try db.part_of(project_id, user_id)
   if (part is :client) != (side is :client) { return none }

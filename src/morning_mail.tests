@@ -1,6 +1,7 @@
 import calls { Edit }
 import tzdata
 import server/private_rows { Private }
+import server/saved_state
 import server/scenarios { checkpoint, kill, last_as_reply, set_peer, start, wait }
 import ../share/places { Place }
 import ../share/standing { Guess }
@@ -127,6 +128,7 @@ test "a mail is written in good time, whatever shape its project's log has" {
   work = Work { details: details_of(1), guesses, author_id: "dev", logged_at, first_hours: 1 }
   for id in 0..entries { db.work.put(("p", "{id}"), Private("p", work)) }
 
-  written = letter(db, Recipient { project_id: "p", user_id: "client" }, "https://app.example")
+  accounts = saved_state.fake_tx("client", Moment.epoch()).members
+  written = letter(db, accounts, Recipient { project_id: "p", user_id: "client" }, "https://app.example")
   expect written?.subject.ends_with("with {entries} h at risk") == true
 }

@@ -1,0 +1,53 @@
+import server/scenarios { checkpoint, kill, set_peer, start, wait }
+import ./answers { change_to, choose }
+import ./invitations { Cast, cast, mails_to }
+import ./main { play }
+import ./people { disable, enable }
+import ./questions { ask_about }
+import ./team { id_of }
+
+type Meanwhile = nothing | disabled | enabled | removed | restart
+
+// Carol has a morning mail coming, and Dev has one about a change.
+test "a held-up mail goes to just those who are enabled and on the project when it's sent"
+    with scenarios {
+  set_time_limit(2m)
+  (name, events) = (each("carol", "dev"), [each(Meanwhile.all), each(Meanwhile.all)])
+  play(() => {
+    Cast { id, asha, dev, carol } = cast()
+    for title in ["Color?", "Font?"] { _ = ask_about(dev, id, title) }
+    choose(carol, id, 1, 0)
+    (person_id, since) = (id_of(asha, id, name), checkpoint())
+    wait(4h + 50m)
+    set_peer("smtp", :down)
+    change_to(carol, id, 1, :option(1))
+    wait(15m)
+
+    var is_enabled = true, is_on_project = true
+    for event in events {
+      match event {
+        :nothing => {}
+        :disabled => {
+          disable(name)
+          is_enabled = false
+        }
+        :enabled => {
+          enable(name)
+          is_enabled = true
+        }
+        :removed => if is_on_project {
+          asha.send(Server.team.remove(id, person_id))
+          is_on_project = false
+        }
+        :restart => {
+          kill()
+          start([])
+        }
+      }
+    }
+
+    set_peer("smtp", :ok)
+    wait(1h)
+    expect mails_to(name, since).size == if is_enabled and is_on_project { 1 } else { 0 }
+  })
+}
