@@ -36,6 +36,7 @@ A guess is judged by its question's latest answer. An answer that work is built 
 17. Only a change of answer takes work out of safe or out of rework, unless it's deleted.
 18. Adding a guess never changes how many hours have been logged.
 19. The redone hours that the client is shown for an answer or a change are just those that then go back on the list to redo.
+20. No mail about a project's questions or work goes to someone who is disabled or off the project when it's sent, however long it was held up.
 
 ## Other rules that a user would notice
 - Joining and staff's invitations refuse any address that a project's invitation does, such as one with an accent. An account that already has one still signs in.
@@ -50,7 +51,7 @@ A guess is judged by its question's latest answer. An answer that work is built 
 - The client confirms an answer before it's saved. On the question's screen, any client can then change it to a different one, as often as needed, with a reason. That screen shows every answer in order, with its author, address, time and reason.
 - Before a change, the client sees the hours that will go to rework, become safe, and go back to being at risk, and the redone hours that will go back to redo. Hours that move in opposite directions aren't netted off. It's refused if those four figures have changed since they looked, or if the answer has, even if it was changed back.
 - An answer's cost gives the redone hours that it would put back, apart from the hours that go to rework, and says "No rework" only if both are 0. An open question that has redone work on it shows each answer's cost even with 0 h at stake, including one in the client's own words. A first answer is refused if any of its question's costs has changed since they looked.
-- Each lead and developer who is enabled gets one mail for each change, straight away, with the old and new answers, the reason and the hours that the client saw. If it's held up, it doesn't go to someone who has been removed or disabled meanwhile.
+- Each lead and developer who is enabled gets one mail for each change, straight away, with the old and new answers, the reason and the hours that the client saw.
 - The client may write another answer, which makes every guess wrong. It gets the question's next free letter, with AA after Z, and can be chosen again later. It's refused if it only repeats an option or earlier words of a client's, even in other capitals.
 - Questions with the same hours at stake are ranked oldest first.
 - Work that's built on two open questions is at stake on both, so the questions' hours can add up to more than the hours at risk.

@@ -69,7 +69,7 @@ pub fn mail_reader(db: State, accounts: Members, user_id: Str, project_id: Str, 
   claim if result is some(found) { found.reader.owner == project_id and found.user_id == user_id }
 
   part = try db.part_of(project_id, user_id)
-  if (part is :client) != (side is :client) { return none }
+  if (part is :client) != (side is :client) or account.is_disabled(accounts, user_id) { return none }
   Viewer { project_id, user_id, part, reader: private_rows.read_as(project_id) }
 }
 

@@ -74,7 +74,6 @@ pub fn send_all() {
 
 // Returns none if they've been removed or disabled meanwhile.
 fn letter(db: State, accounts: Members, notice: Notice, site_url: Href) -> Letter? {
-  if account.is_disabled(accounts, notice.user_id) { return none }
   viewer = try access.mail_reader(db, accounts, notice.user_id, notice.project_id, :team)
   question = viewer.question(db, notice.number) catch _ { panic("a question is never deleted") }
   answers = shown_answers(db, question)

@@ -55,11 +55,13 @@ fn queue_for_clients(edit db: State, edit tx: Tx, project_id: Str) {
 pub fn send_all() {
   MorningMails {}.run_calls(database, :one_peer, job => {
     site_url = mail_settings.site_url()
-    if letter(database.state(), database.members(), job.value, site_url) is some(written) { letters.send(written) }
+    if letter(database.state(), database.members(), job.value, site_url) is some(written) {
+      letters.send(written)
+    }
   })
 }
 
-// Returns none if they've been removed meanwhile, or if nothing is left to answer.
+// Returns none if they've been removed or disabled meanwhile, or if nothing is left to answer.
 fn letter(db: State, accounts: Members, recipient: Recipient, site_url: Href) -> Letter? {
   viewer = try access.mail_reader(db, accounts, recipient.user_id, recipient.project_id, :client)
   book = Logbook(db, viewer)
