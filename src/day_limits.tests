@@ -1,0 +1,119 @@
+// The limits on the hours that one person has for a day, and on how far back a day may be.
+import calls { Edit, ExportCall }
+import tasks
+import test_tabs { css }
+import time
+import extra/data_table { Query }
+import server/scenarios { wait }
+import ../share/hours { DayHours }
+import ../share/standing { Guess, Standing }
+import ../share/work_details { WorkDetails }
+import ./answers { totals_of }
+import ./changes_of_mind { cast_with }
+import ./invitations { Cast, seated }
+import ./main { play }
+import ./projects { portal }
+import ./questions { ask_about }
+import ./work { deleting, details_of, monday }
+import ./work_log { ShownWork }
+
+fn dated(hours: DayHours, days_ago: Int) -> WorkDetails {
+  WorkDetails {
+    ..details_of(hours),
+    day: monday().plus_days(-days_ago) else panic("that's a date"),
+  }
+}
+
+fn logging(project_id: Str, details: WorkDetails) -> ExportCall<Standing> {
+  Server.work.log(project_id, details, [Guess { question: 1, option: 0 }])
+}
+
+fn entry_of(people: Cast, hours: DayHours) -> ShownWork {
+  rows = people.dev.send(Server.work_log.search(people.id, Query {})).page.rows
+  copy (rows.first_where(row => row.details.hours == hours) else panic("it was logged"))
+}
+
+fn correcting(people: Cast, hours: DayHours, details: WorkDetails) -> ExportCall<WorkDetails> {
+  entry = entry_of(people, hours)
+  Server.work.correct(people.id, entry.id, Edit.of(entry.details, details))
+}
+
+test "one person's entries for a day on a project add up to 24 h at most, leaving out deleted ones"
+    with scenarios {
+  play(() => {
+    people = cast_with(1)
+    Cast { id, asha, dev, .. } = people
+    for details in [dated(20, 1), dated(4, 1), dated(1, 0)] { _ = dev.send(logging(id, details)) }
+    refusal = "You already have 24 h for that day on this project, and a day can't go over 24 h."
+    expect dev.send(logging(id, dated(0.25, 1))) fails e and e.message == refusal
+    expect dev.send(correcting(people, 4, dated(5, 1))) fails e and e.message == refusal
+    expect dev.send(correcting(people, 1, dated(1, 1))) fails e and e.message == refusal
+
+    _ = seated(asha, id, "esha", :developer).send(logging(id, dated(24, 1)))
+    other = dev.send(Server.projects.start(portal()))
+    _ = ask_about(dev, other, "Color?")
+    _ = dev.send(logging(other, dated(24, 1)))
+
+    dev.send(deleting(id, entry_of(people, 4)))
+    _ = dev.send(correcting(people, 1, dated(1, 1)))
+    _ = dev.send(correcting(people, 1, dated(4, 1)))
+    expect totals_of(dev, id).at_risk == 48
+  })
+}
+
+test "of two entries that are sent at once and would overfill a day, just one is saved"
+    with scenarios {
+  set_time_limit(2m)
+  play(() => {
+    simulate(only: [], () => {
+      Cast { id, dev, .. } = cast_with(1)
+      replies = tasks.map_index(2, _ => dev.post_call(logging(id, dated(13, 0))))
+      expect replies.map(reply => Int(reply.status())).sorted() == [200, 400]
+      expect totals_of(dev, id).at_risk == 13
+    })
+  })
+}
+
+test "a day may be 90 days back, but not 91, or in the year 27" with scenarios {
+  play(() => {
+    people = cast_with(1)
+    Cast { id, dev, .. } = people
+    _ = dev.send(logging(id, dated(1, 90)))
+    slip = WorkDetails { ..details_of(1), day: time.Date.parse("0027-01-08") else never }
+    for details in [dated(1, 91), slip] {
+      expect dev.send(logging(id, details)) fails e and e.message.contains("more than 90 days ago")
+      expect dev.send(correcting(people, 1, details)) fails e
+        and e.message.contains("more than 90 days ago")
+    }
+
+    // The day that it already has stays, however old that gets.
+    wait(48h)
+    _ = dev.send(correcting(people, 1, dated(2, 90)))
+  })
+}
+
+test "both forms say why a day or its hours are refused" with scenarios, test_tabs {
+  is_new = each(true, false)
+  play(() => {
+    Cast { id, dev, .. } = cast_with(1)
+    for details in [dated(21.5, 0), dated(1, 1)] { _ = dev.send(logging(id, details)) }
+    tab = dev.open_tab("/projects/{id}/{if is_new { "log-work?question=1" } else { "work" }}")
+    if not is_new {
+      tab.click("Change Task of 1")
+      tab.click("Correct")
+    }
+
+    tab.type("What did you build?", "Header")
+    tab.type(css("form input[inputmode]"), "3")
+    for (day, why) in [
+      ("0027-01-08", "more than 90 days ago"),
+      ("2027-03-01", "already have 21.5 h"),
+    ] {
+      tab.type(css("input[type=date]"), day)
+      tab.click(css("main form .primary"))
+      expect tab.has_text(css("main form"), why)
+    }
+
+    expect totals_of(dev, id).at_risk == 22.5
+  })
+}
