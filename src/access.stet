@@ -58,7 +58,13 @@ pub fn viewer(db: State, user: User, project_id: Str, action: Action) -> Viewer 
 
 // For a mail to someone who isn't making a call. Returns none unless they're still on that side,
 // and aren't disabled.
-pub fn mail_reader(db: State, accounts: Members, user_id: Str, project_id: Str, side: Side) -> Viewer? {
+pub fn mail_reader(
+  db: State,
+  accounts: Members,
+  user_id: Str,
+  project_id: Str,
+  side: Side,
+) -> Viewer? {
   spec own_part = db.part_of(project_id, user_id)
   spec is_on_side = match side {
     :team => own_part == :lead or own_part == :developer
@@ -66,10 +72,15 @@ pub fn mail_reader(db: State, accounts: Members, user_id: Str, project_id: Str, 
   }
 
   claim (result is not none) == (is_on_side and not account.is_disabled(accounts, user_id))
-  claim if result is some(found) { found.reader.owner == project_id and found.user_id == user_id }
+  claim if result is some(found) {
+    found.reader.owner == project_id and found.user_id == user_id
+  }
 
   part = try db.part_of(project_id, user_id)
-  if (part is :client) != (side is :client) or account.is_disabled(accounts, user_id) { return none }
+  if (part is :client) != (side is :client) or account.is_disabled(accounts, user_id) {
+    return none
+  }
+
   Viewer { project_id, user_id, part, reader: private_rows.read_as(project_id) }
 }
 

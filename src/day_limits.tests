@@ -3,9 +3,12 @@ import calls { Edit, ExportCall }
 import tasks
 import test_tabs { css }
 import time
+import tzdata
 import extra/data_table { Query }
 import server/scenarios { wait }
 import ../share/hours { DayHours }
+import ../share/places { Place }
+import ../share/project { Settings }
 import ../share/standing { Guess, Standing }
 import ../share/work_details { WorkDetails }
 import ./answers { totals_of }
@@ -89,6 +92,34 @@ test "a day may be 90 days back, but not 91, or in the year 27" with scenarios {
     // The day that it already has stays, however old that gets.
     wait(48h)
     _ = dev.send(correcting(people, 1, dated(2, 90)))
+  })
+}
+
+type HourOfDay = Int where 0 <= it < 24
+
+test "a new or corrected day is within 90 days of the team's today, wherever and whenever that is" (
+  team_place: Place,
+  hours_later: HourOfDay,
+) with scenarios {
+  set_time_limit(2m)
+  play(() => {
+    people = cast_with(1)
+    Cast { id, asha, dev, .. } = people
+    _ = dev.send(logging(id, dated(2, 1)))
+    _ = asha.send(Server.projects.update(id, Edit.of(portal(), Settings {
+      ..portal(),
+      team_place,
+    })))
+
+    wait(1h * hours_later + 10m)
+    today = tzdata.load(team_place.zone)?.to_local(Clock.now()).date else never
+    for days_ago in [-1, 0, 89, 90, 91, 365, 700_000] {
+      day = today.plus_days(-days_ago) else never
+      status = if 0 <= days_ago <= 90 { 200 } else { 400 }
+      expect dev.post_call(logging(id, WorkDetails { ..details_of(1), day })).status() == status
+      expect dev.post_call(correcting(people, 2, WorkDetails { ..details_of(2), day })).status()
+        == status
+    }
   })
 }
 

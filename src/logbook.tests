@@ -27,7 +27,9 @@ type Who = asha | dev
 // This picks one of the entries, counting round if there are fewer.
 type Slot = Int where 0 <= it <= 5
 
-data Sitting { hours: DayHours, is_yesterday: Bool = false }
+type DaysAgo = Int where 0 <= it <= 6
+
+data Sitting { hours: DayHours, days_ago: DaysAgo = 0 }
 
 // Which option work is built on: the current guess, the first, the latest answer if there's one, or
 // a letter that may be none of those.
@@ -86,7 +88,7 @@ test "every screen matches the model on a day when everything happens" with scen
     :delete(:dev, 0),
     :restart,
     :correct(:dev, 0, Sitting { hours: 1 }),
-    :correct(:dev, 0, Sitting { hours: 8, is_yesterday: true }),
+    :correct(:dev, 0, Sitting { hours: 8, days_ago: 1 }),
     :answer(2, :type_pink),
     :tick(0),
     :tick(0),
@@ -175,6 +177,26 @@ test "the redone hours that the client is shown are just those that go back on t
   play_day(day)
 }
 
+// The hours are multiples of four, on two days, so that a day is often just full.
+type Fours = Int where 1 <= it <= 6
+type DayStep = log(Who, Fours, Bool) | correct(Slot, Fours, Bool) | delete(Slot)
+
+fn sitting_of(fours: Fours, is_yesterday: Bool) -> Sitting {
+  Sitting { hours: DayHours(fours * 4), days_ago: if is_yesterday { 1 } else { 0 } }
+}
+
+test "just the entries and corrections that would overfill a day are refused" (steps: [DayStep; 10])
+    with scenarios {
+  set_time_limit(3m)
+  full_day = List.filled(2, DayStep.log(:dev, 3, false))
+  play_day((full_day + steps).map(step => match step {
+    :log(who, fours, is_yesterday) =>
+      Step.log(NewWork { who, sitting: sitting_of(fours, is_yesterday), first: 1, second: 1 })
+    :correct(slot, fours, is_yesterday) => Step.correct(:dev, slot, sitting_of(fours, is_yesterday))
+    :delete(slot) => Step.delete(:dev, slot)
+  }))
+}
+
 fn play_day(steps: [Step]) {
   play(() => {
     people = cast()
@@ -255,7 +277,7 @@ fn entry_in(model: Model, slot: Slot) -> (Int, Entry)? {
 }
 
 fn details_for(sitting: Sitting) -> WorkDetails {
-  day = monday().plus_days(if sitting.is_yesterday { -1 } else { 0 }) else panic("that's a date")
+  day = monday().plus_days(-sitting.days_ago) else panic("that's a date")
   WorkDetails { summary: "Task of {sitting.hours}", day, hours: sitting.hours }
 }
 

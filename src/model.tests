@@ -1,6 +1,7 @@
 // A plain model of one project's log, written from SPEC.md and NOTES.md, for logbook.tests. It
 // shares no code with the server. Where that works everything out afresh and compares times, this
 // marks each entry as the answers come. Each change returns whether it's allowed.
+import time
 import ../share/hours { Hours }
 import ../share/standing { Guess }
 import ../share/work_details { WorkDetails }
@@ -72,6 +73,10 @@ pub fn Model.hours(self, counts: fn(Entry) -> Bool) -> Hours {
   @entries
     .filter(entry => not entry.is_deleted and counts(entry))
     .sum(entry => Hours(entry.details.hours))
+}
+
+fn Model.hours_on(self, author: Str, day: time.Date) -> Hours {
+  @hours(entry => entry.author == author and entry.details.day == day)
 }
 
 // Such as "Q1 wrong guess", or else empty.
@@ -155,6 +160,7 @@ pub fn Model.log(edit self, id: Str, author: Str, details: WorkDetails, guesses:
     }
   }
 
+  if @hours_on(author, details.day) + details.hours > 24 { return false }
   @entries.push(entry)
   true
 }
@@ -184,6 +190,9 @@ pub fn Model.correct(edit self, position: Int, user: Str, details: WorkDetails) 
   entry = @entries[position]
   if entry.author != user or entry.is_deleted { return false }
   if entry.is_on_record and details.hours != entry.details.hours { return false }
+  (was, had) = (entry.details, @hours_on(user, details.day))
+  added: Hours = if details.day == was.day { details.hours - was.hours } else { details.hours }
+  if added > 0 and had + added > 24 { return false }
   @entries[position].details = details
   true
 }

@@ -1,5 +1,6 @@
 // The rows of a project's log. State keeps each of them private to its project.
-import ../share/hours { DayHours }
+import time
+import ../share/hours { DayHours, Hours }
 import ../share/standing { Answers, Choice, Guess, verdict }
 import ../share/wording { Line, Message, Remark, Wording }
 import ../share/work_details { WorkDetails }
@@ -162,6 +163,15 @@ pub data Work {
 } where not guesses.is_empty()
 
 pub fn Work.is_deleted(self) -> Bool { @deleted_at is not none }
+
+// What it adds to that person's day.
+pub fn Work.hours_for(self, author_id: Str, day: time.Date) -> Hours {
+  if @author_id == author_id and @details.day == day and not @is_deleted() {
+    @details.hours
+  } else {
+    0
+  }
+}
 
 // When its guess on this question was added, or none if it was logged with it.
 pub fn Work.added_at(self, number: Int) -> Moment? {

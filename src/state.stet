@@ -135,6 +135,15 @@ pub spec fn State.saved_work(self, project_id: Str, id: Str) -> Work? {
   question_rules.inside(try @work.row((project_id, id)))
 }
 
+// What one person has for a day, in hundredths of an hour.
+pub spec fn State.saved_hours(self, project_id: Str, author_id: Str, day: time.Date) -> Int {
+  @work.all().under(project_id).values().sum(row => {
+    work = question_rules.inside(row)
+    counts = work.author_id == author_id and work.details.day == day and work.deleted_at is none
+    if counts { work.details.hours.units } else { 0 }
+  })
+}
+
 pub const database = saved_state.Database<State>.new()
 
 // Users sign in with an email address that they've shown is theirs. Their session is in a cookie.
@@ -331,6 +340,12 @@ pub State is saved_state.Stored {
       work_rules.new_work_is_stamped(before, after, tx.now),
     )
     proved require kept_stamps
+
+    kept_days = tx.keeps_rule(
+      "nothing that's logged or corrected takes one person's day on a project over 24 hours",
+      work_rules.days_are_not_overfilled(before, after),
+    )
+    proved require kept_days
 
     kept_work_turns = tx.keeps_rule(
       "new work is logged after a turn that has already come",

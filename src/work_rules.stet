@@ -1,4 +1,6 @@
 // How logged work may change. `State.rules` runs these after every change.
+import time
+import ../share/hours { Hours }
 import ../share/standing { Guess }
 import ./question_rules { inside }
 import ./records { Addition, Answer, Question, Work }
@@ -123,6 +125,22 @@ pub fn new_work_is_stamped(before: State, after: State, now: Moment) -> Bool {
     work = inside(new_row else return true)
     work.logged_at == now and work.first_hours == work.details.hours and work.additions.is_empty()
   })
+}
+
+// An earlier release may have saved more for a day. That can stay or shrink, but not grow.
+pub fn days_are_not_overfilled(before: State, after: State) -> Bool {
+  after.work.all_changes(before.work, ((project_id, _), old_row, new_row) => {
+    work = inside(new_row else return true)
+    (author_id, day) = (work.author_id, work.details.day)
+    had = old_row.map(row => inside(row).hours_for(author_id, day)) else 0
+    work.hours_for(author_id, day) <= had or hours_on(after, project_id, author_id, day) <= 24
+  })
+}
+
+fn hours_on(db: State, project_id: Str, author_id: Str, day: time.Date) -> Hours {
+  claim result.units == db.saved_hours(project_id, author_id, day)
+
+  db.work.all().under(project_id).values().sum(row => inside(row).hours_for(author_id, day))
 }
 
 // Work that claimed to follow a turn that hasn't come could be deleted after that turn's answer.

@@ -161,6 +161,33 @@ test "new work records when it was logged, and with how many hours" {
   expect not may_change("dev", work, Work { ..work, logged_at: Moment.epoch() + 1ms })
 }
 
+test "nothing takes one person's day over 24 hours, though a day that's over may stay so or shrink" {
+  (hours, other_hours) = (each(1, 4, 5, 24), each(20, 24))
+  (was, other) =
+    (work_by("dev"), Work { ..work_by("dev"), details: details_of(DayHours(other_hours)) })
+  work = Work { ..was, details: details_of(DayHours(hours)) }
+  new = Work { ..work, first_hours: work.details.hours }
+  fits = hours + other_hours <= 24
+  expect may_change_beside(other, none, new) == fits
+  expect may_change_beside(other, day_before(work), work) == fits
+  expect may_change_beside(other, was, work) == (fits or hours <= 4)
+  for apart in [deleted(other), day_before(other), Work { ..other, author_id: "lead" }] {
+    expect may_change_beside(apart, none, new)
+  }
+}
+
+fn day_before(work: Work) -> Work {
+  day = work.details.day.plus_days(-1) else panic("that's a date")
+  Work { ..work, details: WorkDetails { ..work.details, day } }
+}
+
+fn may_change_beside(other: Work, was: Work?, work: Work) -> Bool {
+  var before = with_questions()
+  before.work.put(("p", "other"), Private("p", other))
+  set_work(edit before, was)
+  broken_rule(before, "dev", db => set_work(edit db, work)) is none
+}
+
 test "new work is logged after a turn that has already come" {
   (turn, work) = (each(0..=3), work_by("dev"))
   expect may_change("dev", none, Work { ..work, logged_after: turn }) == (turn <= 2)
