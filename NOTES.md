@@ -37,6 +37,7 @@ A guess is judged by its question's latest answer. An answer that work is built 
 18. Adding a guess never changes how many hours have been logged.
 19. The redone hours that the client is shown for an answer or a change are just those that then go back on the list to redo.
 20. No mail about a project's questions or work goes to someone who is disabled or off the project when it's sent, however long it was held up.
+21. Nothing that's logged or corrected takes one person's day on a project over 24 h.
 
 ## Other rules that a user would notice
 - Joining and staff's invitations refuse any address that a project's invitation does, such as one with an accent. An account that already has one still signs in.
@@ -59,8 +60,9 @@ A guess is judged by its question's latest answer. An answer that work is built 
 - When a guess is changed, logged work stays on the guess that it was built on.
 - Work can be logged after the answer, and is sorted at once. Log work's search offers every guess and every answer that the client has given, with a question's latest answer marked and first.
 - In the search for a guess, Enter picks the highlighted match, if any, and never saves the form. "Q2 A" or "Q2·A", in any capitals, finds just that guess or answer, and "Q2" finds that question's first, led by its current guess or latest answer. Both find one that's already listed above the search, and words find only the others. It shows 30 matches, and says when there are more, or none.
-- An entry of work is up to 24 hours, on a day that has begun in the team's time zone. It's built on at least one guess, and at most one for each question.
-- Its author can correct an entry's description and day at any time, and its hours until rule 10 applies. If the hours differ from what was first logged, everyone sees both.
+- An entry of work is up to 24 hours, on a day that has begun in the team's time zone, and is no more than 90 days before today there. It's built on at least one guess, and at most one for each question.
+- One person's entries for a day on a project add up to 24 h at most, leaving out deleted ones. An entry or a correction that adds hours to a day and leaves it over that is refused, with the hours that the day already has. A day that an earlier release overfilled keeps its hours, and can only shrink.
+- Its author can correct an entry's description and day at any time, and its hours until rule 10 applies. The 90 days apply only to a day that's changed. If the hours differ from what was first logged, everyone sees both.
 - "Add a guess", in an entry's menu, offers its author what Log work does, for the questions that the entry isn't on yet, one at a time. A safe entry is offered only the client's latest answers. It's refused for a deleted entry, a withdrawn question, a question that the entry is already on, or if it would take the entry out of safe. No mail is sent.
 - An added guess can move an entry's rework to its own question, if it has been wrong for longer. It brings the entry under rule 10 if the client has given or changed that question's answer since the entry was logged, even if the server's clock was set back in between. For an entry that was logged before guesses could be added, only the two times are compared.
 - An added guess is marked "added later" on the Work screen, on its questions' screens and on a rework card. Pointing at the mark or pressing it shows when. The guess beside it still links to its question. In the spreadsheet it reads like "Q2 A waiting (added later)".

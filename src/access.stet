@@ -1,9 +1,11 @@
 // Who may see and do what. Queries and mutations get their rows from these functions, and don't
 // test the user themselves.
 import calls
+import time
 import server/backend { User }
 import server/members { Members }
 import server/private_rows { Private, Reader }
+import ../share/hours { Hours }
 import ../share/project { Part, Settings, Side }
 import ./account
 import ./records { Comment, Question, Work }
@@ -212,6 +214,13 @@ pub fn Viewer.all_work(self, db: State) -> Map<Text, Work> {
   }
 
   work
+}
+
+// What their own entries for that day add up to.
+pub fn Viewer.hours_on(self, db: State, day: time.Date) -> Hours {
+  claim result.units == db.saved_hours(@project_id, @user_id, day)
+
+  db.work.all().under(@project_id).values().sum(row => @inside(row).hours_for(@user_id, day))
 }
 
 // An entry that can still be changed.

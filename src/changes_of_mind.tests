@@ -6,6 +6,7 @@ import ../share/hours { DayHours, Hours }
 import ../share/standing { Guess }
 import ../share/wording { Wording }
 import ./answers { as_shown, change_to, choose, cost_of, totals_of }
+import ./day_limits { dated, logging }
 import ./invitations { Cast, cast, mails_to }
 import ./logbook { ByCause }
 import ./main { play }
@@ -67,7 +68,7 @@ test "a change sends safe work to rework, fixes its hours and tells the team" wi
   play(() => {
     people = cast_with(1)
     Cast { id, dev, carol, .. } = people
-    log_on(dev, id, 16, [1])
+    _ = dev.send(logging(id, dated(16, 1)))
     first = newest_entry(dev, id)
     choose(carol, id, 1, a)
     wait(1m)

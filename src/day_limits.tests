@@ -20,14 +20,14 @@ import ./questions { ask_about }
 import ./work { deleting, details_of, monday }
 import ./work_log { ShownWork }
 
-fn dated(hours: DayHours, days_ago: Int) -> WorkDetails {
+pub fn dated(hours: DayHours, days_ago: Int) -> WorkDetails {
   WorkDetails {
     ..details_of(hours),
     day: monday().plus_days(-days_ago) else panic("that's a date"),
   }
 }
 
-fn logging(project_id: Str, details: WorkDetails) -> ExportCall<Standing> {
+pub fn logging(project_id: Str, details: WorkDetails) -> ExportCall<Standing> {
   Server.work.log(project_id, details, [Guess { question: 1, option: 0 }])
 }
 
@@ -137,7 +137,8 @@ test "both forms say why a day or its hours are refused" with scenarios, test_ta
     tab.type("What did you build?", "Header")
     tab.type(css("form input[inputmode]"), "3")
     for (day, why) in [
-      ("0027-01-08", "more than 90 days ago"),
+      ("0027-01-08", "Enter the year in full"),
+      ("2026-11-30", "more than 90 days ago"),
       ("2027-03-01", "already have 21.5 h"),
     ] {
       tab.type(css("input[type=date]"), day)

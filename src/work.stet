@@ -1,7 +1,9 @@
 // Logging hours of work against the guesses that it's built on.
 import calls { Edit, Seen }
+import time
 import server/backend { Tx, User }
 import server/private_rows { Private }
+import ../share/hours { Hours }
 import ../share/standing { Guess, Standing, standing, verdict }
 import ../share/work_details { WorkDetails }
 import ./access { Viewer }
@@ -12,6 +14,8 @@ import ./state { State }
 import ./work_rules {
   are_on_different_questions, changes_under, is_safe, was_made, was_wrong, wrong_guesses,
 }
+
+const max_days_back = 90
 
 // `is_current` marks the guess that the team is proceeding on while it waits for an answer, and
 // `was_given` each answer that the client has given, now or earlier.
@@ -59,6 +63,7 @@ export mutation log(
   }
 
   db.work.insert((project_id, tx.new_id()), Private(project_id, work))
+  check_not_overfilled(db, viewer, details.day, details.hours)
   prove every guess in guesses { was_made(db, project_id, guess) }
   standing(guesses, logbook.answers_in(questions))
 }
@@ -82,6 +87,7 @@ export mutation correct(
   }
 
   db.work.put((project_id, id), Private(project_id, Work { ..was, details }))
+  check_not_overfilled(db, viewer, details.day, details.hours - was.hours_for(user.id, details.day))
   details
 }
 
@@ -144,8 +150,26 @@ export mutation delete(
 }
 
 fn check_day(db: State, viewer: Viewer, details: WorkDetails, now: Moment) {
-  if details.day > local_time.today(viewer.settings(db).team_place, now) {
+  today = local_time.today(viewer.settings(db).team_place, now)
+  if details.day > today {
     fail calls.invalid("That day hasn't begun yet.", field: "day")
+  }
+
+  if today.day_number() - details.day.day_number() > max_days_back {
+    fail calls.invalid("That day is more than {max_days_back} days ago.", field: "day")
+  }
+}
+
+// `db` already has the `added` hours. If this fails, they aren't saved.
+fn check_not_overfilled(db: State, viewer: Viewer, day: time.Date, added: Hours) {
+  claim succeeds == (added <= 0 or db.saved_hours(viewer.project_id, viewer.user_id, day) <= 2400)
+
+  if added <= 0 { return }
+  total = viewer.hours_on(db, day)
+  if total > 24 {
+    fail calls.invalid(
+      "You already have {hours.text(total - added)} for that day on this project, and a day can't go over 24 h."
+    )
   }
 }
 

@@ -4,7 +4,7 @@ import pathlib
 import shutil
 import tarfile
 
-from serving import Person, is_serving, start_server, wait_for
+from serving import Person, days_ago, is_serving, start_server, wait_for
 
 
 def figures(person, project):
@@ -31,7 +31,7 @@ def from_when_answers_were_final(bala, carol, portal):
     rework = bala.call("rework/list", project_id=portal)
     assert (rework["redone"], rework["by_cause"]) == (2, {"wrong_guesses": 5, "changed_answers": 0}), rework
 
-    details = {"summary": "More work", "day": "2020-01-07", "hours": 4}
+    details = {"summary": "More work", "day": days_ago(0), "hours": 4}
     bala.call("work/log", project_id=portal, details=details, guesses=[{"question": 2, "option": 2}])
     assert figures(bala, portal) == (4, 0, 5)
     carol.change_answer(portal, 1, {"option": 0})
@@ -56,6 +56,21 @@ def from_before_additions(bala, carol, portal):
     assert [entry["may_delete"] for entry in entries(bala, portal)] == [False, False, False, True]
 
 
+def from_before_day_limits(bala, carol, portal):
+    """Bala logged three entries of 24 h on Q1 A, which is open, all for 2026-12-01."""
+    assert figures(carol, portal) == (0, 72, 0)
+
+    def correct(**changes):
+        entry = entries(bala, portal)[0]
+        change = {"was": entry["details"], "now": {**entry["details"], **changes}}
+        return bala.post("work/correct", project_id=portal, id=entry["id"], change=change)
+
+    assert correct(summary="A shorter day")[0] == 200 and correct(hours=2)[0] == 200
+    status, refusal = correct(hours=3)
+    assert status == 400 and "You already have 50 h" in refusal, refusal
+    assert figures(carol, portal) == (0, 50, 0)
+
+
 def open_data(name, check):
     with tarfile.open(pathlib.Path(__file__).with_name(name)) as archive:
         pathlib.Path("data").mkdir(mode=0o700)
@@ -76,3 +91,4 @@ def open_data(name, check):
 
 open_data("earlier_data.tar.xz", from_when_answers_were_final)
 open_data("data_before_additions.tar.xz", from_before_additions)
+open_data("data_before_day_limits.tar.xz", from_before_day_limits)

@@ -8,8 +8,9 @@ own sums, and prints how long each screen's query takes.
 import random
 import time
 from collections import Counter
+from decimal import Decimal
 
-from serving import Person, is_serving, start_server, wait_for
+from serving import Person, days_ago, is_serving, start_server, wait_for
 
 QUESTIONS, STILL_OPEN, ENTRIES, CHANGES = 1000, 40, 5000, 200
 
@@ -33,12 +34,17 @@ def fill(lead, client, project):
             seen = client.call("board/story", project_id=project, number=number)["question"]
             client.call("answers/give", project_id=project, seen=seen, choice={"option": answers[number]}, note="")
 
+    # The entries are short, so that one person's fit in the days that may be logged.
+    slowest = 0
     for position in range(ENTRIES):
-        hours, numbers = dice.randint(1, 32) / 4, dice.sample(range(1, QUESTIONS + 1), dice.randint(1, 3))
-        details = {"summary": f"Some work {position}", "day": "2020-01-06", "hours": hours}
+        hours, numbers = Decimal(dice.randint(1, 32)) / 100, dice.sample(range(1, QUESTIONS + 1), dice.randint(1, 3))
+        details = {"summary": f"Some work {position}", "day": days_ago(position % 80), "hours": hours}
         guesses = [{"question": number, "option": 0} for number in numbers]
+        began = time.monotonic()
         lead.call("work/log", project_id=project, details=details, guesses=guesses)
+        slowest = max(slowest, time.monotonic() - began)
         entries.append((hours, numbers))
+    print(f"work/log: {slowest * 1000:.0f} ms at most")
     return answers, entries
 
 

@@ -1,4 +1,5 @@
 """What the scripts share: starting the built server, and calling it as the page would."""
+import datetime
 import http.client
 import json
 import os
@@ -6,8 +7,14 @@ import re
 import subprocess
 import time
 import uuid
+from decimal import Decimal
 
 PORT = int(os.environ["PORT"])
+
+
+def days_ago(count):
+    """This goes by UTC, so the day has always begun in India."""
+    return str(datetime.datetime.now(datetime.timezone.utc).date() - datetime.timedelta(days=count))
 
 
 def wait_for(find, what):
@@ -50,18 +57,21 @@ class Person:
         self.call("account/join", name=name, **login, code=wait_for(lambda: mailed_code(self.address), "a code"))
 
     def call(self, export, /, **arguments):
+        status, body = self.post(export, **arguments)
+        assert status == 200, (export, status, body)
+        return json.loads(body, parse_float=Decimal)
+
+    def post(self, export, /, **arguments):
         connection = http.client.HTTPConnection("127.0.0.1", PORT)
-        connection.request("POST", f"/_calls/{export}", json.dumps(arguments), {
+        connection.request("POST", f"/_calls/{export}", json.dumps(arguments, default=float), {
             "Content-Type": "application/json",
             "Cookie": self.cookie,
             "Idempotency-Key": str(uuid.uuid4()),
             "Origin": f"http://127.0.0.1:{PORT}",
         })
         reply = connection.getresponse()
-        body = reply.read()
-        assert reply.status == 200, (export, reply.status, body)
         self.cookie = (reply.getheader("Set-Cookie") or self.cookie).split(";")[0]
-        return json.loads(body)
+        return reply.status, reply.read().decode()
 
     def change_answer(self, project, number, choice):
         """Returns the hours that they were shown."""
