@@ -63,6 +63,7 @@ A guess is judged by its question's latest answer. An answer that work is built 
 - An entry of work is up to 24 hours, on a day that has begun in the team's time zone, and is no more than 90 days before today there. It's built on at least one guess, and at most one for each question.
 - One person's entries for a day on a project add up to 24 h at most, leaving out deleted ones. An entry or a correction that adds hours to a day and leaves it over that is refused, with the hours that the day already has. A day that an earlier release overfilled keeps its hours, and can only shrink.
 - Its author can correct an entry's description and day at any time, and its hours until rule 10 applies. The 90 days apply only to a day that's changed. If the hours differ from what was first logged, everyone sees both.
+- The Work screen, each rework card and the spreadsheet's last column, "Logged", give when an entry was logged, in the team's time zone. A correction doesn't change it.
 - "Add a guess", in an entry's menu, offers its author what Log work does, for the questions that the entry isn't on yet, one at a time. A safe entry is offered only the client's latest answers. It's refused for a deleted entry, a withdrawn question, a question that the entry is already on, or if it would take the entry out of safe. No mail is sent.
 - An added guess can move an entry's rework to its own question, if it has been wrong for longer. It brings the entry under rule 10 if the client has given or changed that question's answer since the entry was logged, even if the server's clock was set back in between. For an entry that was logged before guesses could be added, only the two times are compared.
 - An added guess is marked "added later" on the Work screen, on its questions' screens and on a rework card. Pointing at the mark or pressing it shows when. The guess beside it still links to its question. In the spreadsheet it reads like "Q2 A waiting (added later)".
@@ -70,7 +71,7 @@ A guess is judged by its question's latest answer. An answer that work is built 
 - In the spreadsheet, a deleted entry's Standing is "Deleted" and its Hours are 0. "First logged" stays.
 - If the server's clock is set back, an answer or a change is dated no earlier than the last work that was logged on its question, so that rule 10 still holds.
 - An entry's rework belongs to the question where its guess has been wrong for longest without a break, so the answers' rework adds up to the project's. That goes by the order in which the answers were saved, whatever the clock said. Answers from before they could be changed come first, by their times.
-- Rework's cause is "changed answer" if the client once gave that guess as their answer, and otherwise "wrong guess", whenever the work was logged. The board and the Rework screen split the hours by cause, including those that are redone. Each rework card and the spreadsheet's last column give the question and the cause.
+- Rework's cause is "changed answer" if the client once gave that guess as their answer, and otherwise "wrong guess", whenever the work was logged. The board and the Rework screen split the hours by cause, including those that are redone. Each rework card and the spreadsheet's Cause column give the question and the cause.
 - The Answers screen and the board's latest answers show each question's number, latest answer and rework, ordered by that answer's time. It's marked "Changed" if it ever was, even if it was changed back.
 - At the top of a question's screen, a latest answer that's a change has the color of the "Changed" mark, whatever the team guessed.
 - Rework that has been ticked off as redone still counts as rework. It goes back on the list if another of its guesses turns out wrong, or a wrong one is added. Adding any other guess leaves the tick as it was.

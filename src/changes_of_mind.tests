@@ -48,9 +48,9 @@ pub fn ranking(people: Cast) -> List<(Int, Hours)> {
     .map(it => (it.question.number, it.question.at_stake))
 }
 
-// The spreadsheet's last column, with the newest entry first.
+// The spreadsheet's Cause column, with the newest entry first.
 pub fn causes(people: Cast) -> List<Text> {
-  sheet_lines(people.carol, people.id)[1..].map(line => Text(line.cut_last(',').1 else never))
+  sheet_lines(people.carol, people.id)[1..].map(line => Text(line.split(',').list()[9]))
 }
 
 pub fn rework_by_question(people: Cast) -> List<Hours> {

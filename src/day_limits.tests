@@ -1,4 +1,5 @@
-// The limits on the hours that one person has for a day, and on how far back a day may be.
+// The limits on the hours that one person has for a day, and on how far back a day may be, and the
+// time of logging that shows an entry to be backdated.
 import calls { Edit, ExportCall }
 import tasks
 import test_tabs { css }
@@ -11,14 +12,16 @@ import ../share/places { Place }
 import ../share/project { Settings }
 import ../share/standing { Guess, Standing }
 import ../share/work_details { WorkDetails }
-import ./answers { totals_of }
+import ./account { signed_in }
+import ./answers { choose, totals_of }
 import ./changes_of_mind { cast_with }
 import ./invitations { Cast, seated }
 import ./main { play }
 import ./projects { portal }
 import ./questions { ask_about }
-import ./work { deleting, details_of, monday }
+import ./work { deleting, details_of, monday, newest_entry }
 import ./work_log { ShownWork }
+import ./work_sheet { sheet_lines }
 
 pub fn dated(hours: DayHours, days_ago: Int) -> WorkDetails {
   WorkDetails {
@@ -92,6 +95,28 @@ test "a day may be 90 days back, but not 91, or in the year 27" with scenarios {
     // The day that it already has stays, however old that gets.
     wait(48h)
     _ = dev.send(correcting(people, 1, dated(2, 90)))
+  })
+}
+
+test "everyone sees when an entry was logged, in the team's time zone, even after a correction"
+    with scenarios, test_tabs {
+  play(() => {
+    Cast { id, dev, carol, .. } = cast_with(1)
+    choose(carol, id, 1, 1)
+    wait(10h + 5m)  // It's now Tuesday in India, and still Monday in UTC and Chicago.
+    _ = dev.send(logging(id, dated(24, 30)))
+    wait(365 * 24h)
+    (author, client) = (signed_in("dev"), signed_in("carol"))
+    entry = newest_entry(author, id)
+    shorter = WorkDetails { ..entry.details, summary: "Header", hours: 2 }
+    _ = author.send(Server.work.correct(id, entry.id, Edit.of(entry.details, shorter)))
+
+    lines = sheet_lines(client, id)
+    expect lines[0].ends_with(",Cause,Logged") and lines[1].ends_with(",2027-03-02 00:35")
+    for screen in ["work", "rework"] {
+      expect client.open_tab("/projects/{id}/{screen}").texts(css(".logged-at"))
+        == ["Logged Mar 2, 2027, 12:35 AM, India time"]
+    }
   })
 }
 

@@ -8,6 +8,9 @@ fn zone_of(place: Place) -> Zone { tzdata.load(place.zone) else panic("each plac
 
 pub fn today(place: Place, now: Moment) -> time.Date { zone_of(place).to_local(now).date }
 
+// Such as "2027-01-09 14:05".
+pub fn text(place: Place, at: Moment) -> Text { zone_of(place).format("%Y-%m-%d %H:%M", at) }
+
 // The next time that it's eight in the morning there.
 pub fn next_morning(place: Place, now: Moment) -> Moment {
   schedule = zone.parse_cron("0 8 * * *") catch _ { panic("that's a schedule") }

@@ -448,6 +448,7 @@ fn check_answers(people: Cast, model: Model) {
   }
 }
 
+// A day's steps all fall within its first minute, which is 14:30 in India.
 fn check_sheet(people: Cast, model: Model) {
   lines = people.carol.get("/projects/{people.id}/work.csv").body
     .replace("\"", "")
@@ -464,6 +465,6 @@ fn check_sheet(people: Cast, model: Model) {
 
     redone = if entry.is_redone { "Yes" } else { "" }
     billed: Text = if entry.is_deleted { "0.00" } else { "{hours}" }
-    "{day},{entry.author},{summary},{billed},{entry.first_hours},{entry.standing().label},{redone},{bases.join("; ")},{entry.author}@example.com,{model.blame(entry)}"
+    "{day},{entry.author},{summary},{billed},{entry.first_hours},{entry.standing().label},{redone},{bases.join("; ")},{entry.author}@example.com,{model.blame(entry)},2027-03-01 14:30"
   })
 }

@@ -35,6 +35,7 @@ pub data ShownWork {
   first_hours: Hours,
   counted_hours: Hours,
   author: Author,
+  logged_at: Moment,
   bases: List<Basis>,
   standing: ShownStanding,
   blame: Blame?,
@@ -51,6 +52,7 @@ spec fn ShownWork.agrees_with(self, book: Logbook) -> Bool {
   book.work.get(@id) is some(work)
     and @details == work.details
     and @first_hours == work.first_hours
+    and @logged_at == work.logged_at
     and @blame == book.blame(work)
     and @deleted_at == work.deleted_at
     and @counted_hours.units == (if work.deleted_at is none { work.details.hours.units } else { 0 })
@@ -74,6 +76,7 @@ fn ShownWork.new(db: State, viewer: Viewer, book: Logbook, id: Text, work: Work)
     first_hours: work.first_hours,
     counted_hours: if work.is_deleted() { 0 } else { work.details.hours },
     author: Author(db, work.author_id),
+    logged_at: work.logged_at,
     bases: work.guesses
       .sorted_by(guess => guess.question)
       .map(guess => book.basis(guess, added_at: work.added_at(guess.question))),

@@ -81,8 +81,8 @@ test "the client can see that hours were deleted and logged again on another gue
 
     expect tab.is_visible("8 h in 1 entry, and 1 deleted")
     expect sheet_lines(carol, id)[1..] == [
-      "2027-03-01,dev,Task of 8,8.00,8.00,Safe,,Q1 B confirmed,dev@example.com,",
-      "2027-03-01,dev,Task of 8,0.00,8.00,Deleted,,Q1 A wrong,dev@example.com,",
+      "2027-03-01,dev,Task of 8,8.00,8.00,Safe,,Q1 B confirmed,dev@example.com,,2027-03-01 16:30",
+      "2027-03-01,dev,Task of 8,0.00,8.00,Deleted,,Q1 A wrong,dev@example.com,,2027-03-01 14:30",
     ]
   })
 }

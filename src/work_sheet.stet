@@ -5,8 +5,10 @@ import server/backend { Request, User }
 import server/http
 import server/sheets
 import server/verbs { Verbs }
+import ../share/places { Place }
 import ../share/wording
 import ./access
+import ./local_time
 import ./logbook { Basis, Logbook }
 import ./state { State, database }
 import ./work_log { ShownWork }
@@ -24,16 +26,19 @@ fn download(user: User, request: Request, project_id: Str) -> http.Response {
 
 pub fn sheet_for(user: User, db: State, project_id: Str) -> csv.Writer {
   viewer = access.viewer(db, user, project_id, :see)
-  sheet_of(work_log.entries(db, viewer, Logbook(db, viewer), _ => true))
+  sheet_of(
+    work_log.entries(db, viewer, Logbook(db, viewer), _ => true),
+    viewer.settings(db).team_place,
+  )
 }
 
-fn sheet_of(entries: [ShownWork]) -> csv.Writer {
+fn sheet_of(entries: [ShownWork], team_place: Place) -> csv.Writer {
   var sheet = csv.Writer.for_people(',', [
-    :general, :words, :words, :general, :general, :words, :words, :words, :words, :words,
+    :general, :words, :words, :general, :general, :words, :words, :words, :words, :words, :general,
   ])
   sheet.write_row([
     "Day", "Developer", "Work", "Hours", "First logged", "Standing", "Redone", "Built on",
-    "Address", "Cause",
+    "Address", "Cause", "Logged",
   ])
   for entry in entries {
     sheet.write_row([
@@ -47,6 +52,7 @@ fn sheet_of(entries: [ShownWork]) -> csv.Writer {
       entry.bases.map(describe).join("; "),
       entry.author.address,
       entry.blame?.label() else "",
+      local_time.text(team_place, entry.logged_at),
     ])
   }
 

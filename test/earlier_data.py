@@ -57,8 +57,14 @@ def from_before_additions(bala, carol, portal):
 
 
 def from_before_day_limits(bala, carol, portal):
-    """Bala logged three entries of 24 h on Q1 A, which is open, all for 2026-12-01."""
+    """Bala logged three entries of 24 h on Q1 A, which is open, all for 2026-12-01. He did so at
+    14:05 on 2027-01-09 in India.
+    """
+    def times():
+        return [(row["Day"], row["Logged"]) for row in carol.sheet(portal)]
+
     assert figures(carol, portal) == (0, 72, 0)
+    assert times() == [("2026-12-01", "2027-01-09 14:05")] * 3, times()
 
     def correct(**changes):
         entry = entries(bala, portal)[0]
@@ -69,6 +75,7 @@ def from_before_day_limits(bala, carol, portal):
     status, refusal = correct(hours=3)
     assert status == 400 and "You already have 50 h" in refusal, refusal
     assert figures(carol, portal) == (0, 50, 0)
+    assert times() == [("2026-12-01", "2027-01-09 14:05")] * 3, times()
 
 
 def open_data(name, check):

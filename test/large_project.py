@@ -107,6 +107,9 @@ def time_queries(lead, project):
         began = time.monotonic()
         lead.call(export, project_id=project, **more)
         print(f"{export}: {(time.monotonic() - began) * 1000:.0f} ms")
+    began = time.monotonic()
+    assert len(lead.sheet(project)) == ENTRIES
+    print(f"work.csv: {(time.monotonic() - began) * 1000:.0f} ms")
 
 
 server = start_server()

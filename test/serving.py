@@ -1,4 +1,5 @@
 """What the scripts share: starting the built server, and calling it as the page would."""
+import csv
 import datetime
 import http.client
 import json
@@ -72,6 +73,11 @@ class Person:
         reply = connection.getresponse()
         self.cookie = (reply.getheader("Set-Cookie") or self.cookie).split(";")[0]
         return reply.status, reply.read().decode()
+
+    def sheet(self, project):
+        connection = http.client.HTTPConnection("127.0.0.1", PORT)
+        connection.request("GET", f"/projects/{project}/work.csv", headers={"Cookie": self.cookie})
+        return list(csv.DictReader(connection.getresponse().read().decode("utf-8-sig").splitlines()))
 
     def change_answer(self, project, number, choice):
         """Returns the hours that they were shown."""

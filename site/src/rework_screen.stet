@@ -1,13 +1,14 @@
 // What has to be redone, and why.
 import locale
 import ../../share/hours
+import ../../share/places { Place }
 import ../../src/logbook { Basis }
 import ../../src/projects
 import ../../src/rework
 import ../../src/work_log { ShownWork }
 import ./author_parts { AuthorName }
 import ./project_layout { ProjectLayout }
-import ./work_parts { AddedLater, WorkHours }
+import ./work_parts { AddedLater, LoggingTime, WorkHours }
 
 view ReworkScreen(project_id: Text) at "/projects/{project_id}/rework" in ProjectLayout {
   live project = await Server.projects.open(project_id)
@@ -31,13 +32,13 @@ view ReworkScreen(project_id: Text) at "/projects/{project_id}/rework" in Projec
     }
     <ul class="rework">
       for entry in @list.entries.sorted_by(entry => entry.is_redone) {
-        <ReworkCard project_id={project_id} entry={entry} may_tick={@project.may_build}/>
+        <ReworkCard project_id={project_id} team_place={@project.settings.team_place} entry={entry} may_tick={@project.may_build}/>
       }
     </ul>
   </main>
 }
 
-view ReworkCard(project_id: Text, entry: ShownWork, may_tick: Bool) {
+view ReworkCard(project_id: Text, team_place: Place, entry: ShownWork, may_tick: Bool) {
   live wrong = entry.bases.filter(basis => basis.verdict is :wrong)
   live saving = Server.rework.set_redone.pending_for(entry.id)
   live is_redone = if @saving is some(call) { call.redone_for > 0 } else { entry.is_redone }
@@ -49,6 +50,7 @@ view ReworkCard(project_id: Text, entry: ShownWork, may_tick: Bool) {
         <p class="byline">
           <AuthorName author={entry.author}/>" · {locale.date(entry.details.day)}"
         </p>
+        <LoggingTime entry={entry} team_place={team_place}/>
       </hgroup>
       if entry.blame is some(blame) {
         <span class="badge cause" class.primary={blame.cause is :changed_answer}>

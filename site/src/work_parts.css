@@ -1,7 +1,7 @@
 .work-hours { display: inline-grid; justify-items: end; font-weight: 550; font-variant-numeric: tabular-nums; white-space: nowrap }
 .work-hours small { font-weight: 400; color: var(--muted-foreground) }
 del { color: var(--muted-foreground) }
-.deleted-at { display: block; font-weight: 400; color: var(--muted-foreground) }
+.logged-at, .deleted-at { display: block; font-weight: 400; color: var(--muted-foreground) }
 
 .chips { display: inline-flex; flex-wrap: wrap; gap: .25rem; vertical-align: middle }
 .basis { display: inline-flex; align-items: center; gap: .2rem; padding: 0 .4rem; border: 1px solid var(--border); border-radius: .375rem; font-size: .8125rem; color: var(--foreground); text-decoration: none; white-space: nowrap; position: relative }

@@ -2,6 +2,7 @@
 import icons { Icon }
 import locale
 import ../../share/hours
+import ../../share/places { Place }
 import ../../share/standing { Standing, Verdict }
 import ../../share/wording
 import ../../src/logbook { Basis }
@@ -30,6 +31,13 @@ pub view StandingBadge(entry: ShownWork) {
 // Strikes the text out if the entry has been deleted.
 pub view WorkText(entry: ShownWork, text: Str) {
   if entry.standing is :deleted { <del>{text}</del> } else { "{text}" }
+}
+
+// This is in the team's time zone, as the entry's day is.
+pub view LoggingTime(entry: ShownWork, team_place: Place) {
+  <small class="logged-at">
+    "Logged {locale.date_time(entry.logged_at, zone: team_place.zone)}, {team_place.label} time"
+  </small>
 }
 
 pub view DeletionTime(entry: ShownWork) {

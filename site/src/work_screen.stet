@@ -3,12 +3,13 @@ import icons { Icon }
 import locale
 import extra/data_table { DataTable, FilterOption, Query }
 import ../../share/hours
+import ../../share/places { Place }
 import ../../src/projects
 import ../../src/work_log { ShownStanding, ShownWork }
 import ./author_parts { AuthorName }
 import ./project_layout { ProjectLayout }
 import ./work_menu { WorkMenu }
-import ./work_parts { BasisChips, DeletionTime, StandingBadge, WorkHours, WorkText }
+import ./work_parts { BasisChips, DeletionTime, LoggingTime, StandingBadge, WorkHours, WorkText }
 
 fn columns() -> List<data_table.Column> {
   standings = ShownStanding.all.map(it => FilterOption { value: it.name, label: it.label })
@@ -83,16 +84,17 @@ view WorkScreen(
     </header>
     <DataTable table={@table} label="Work" class="in-pane" empty="No work has been logged yet.">
       view cell(entry, field) {
-        <WorkCell project_id={project_id} entry={entry} field={field}/>
+        <WorkCell project_id={project_id} team_place={@project.settings.team_place} entry={entry} field={field}/>
       }
     </DataTable>
   </main>
 }
 
-view WorkCell(project_id: Text, entry: ShownWork, field: Str) {
+view WorkCell(project_id: Text, team_place: Place, entry: ShownWork, field: Str) {
   match field {
     "summary" => <div>
       <span class="summary"><WorkText entry={entry} text={entry.details.summary}/></span>
+      <LoggingTime entry={entry} team_place={team_place}/>
       <DeletionTime entry={entry}/>
     </div>
     "day" => "{locale.date(entry.details.day)}"
