@@ -46,7 +46,9 @@ pub view OptionList(project_id: Text, question: ShownQuestion, may_answer: Bool)
       "None of these? Give another answer"
     </button>
     if has_redone_work(question) {
-      <small class="own-cost">"Another answer: "<EffectText effect={question.effect_of_own_words}/></small>
+      <small class="own-cost">
+        "Another answer: "<EffectText effect={question.effect_of_own_words}/>
+      </small>
     }
     if @picked is some(picked) {
       <AnswerDialog

@@ -32,7 +32,12 @@ view ReworkScreen(project_id: Text) at "/projects/{project_id}/rework" in Projec
     }
     <ul class="rework">
       for entry in @list.entries.sorted_by(entry => entry.is_redone) {
-        <ReworkCard project_id={project_id} team_place={@project.settings.team_place} entry={entry} may_tick={@project.may_build}/>
+        <ReworkCard
+          project_id={project_id}
+          team_place={@project.settings.team_place}
+          entry={entry}
+          may_tick={@project.may_build}
+        />
       }
     </ul>
   </main>

@@ -84,7 +84,12 @@ view WorkScreen(
     </header>
     <DataTable table={@table} label="Work" class="in-pane" empty="No work has been logged yet.">
       view cell(entry, field) {
-        <WorkCell project_id={project_id} team_place={@project.settings.team_place} entry={entry} field={field}/>
+        <WorkCell
+          project_id={project_id}
+          team_place={@project.settings.team_place}
+          entry={entry}
+          field={field}
+        />
       }
     </DataTable>
   </main>
