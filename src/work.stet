@@ -118,7 +118,11 @@ export mutation add_guess(
   check_stays_safe(db, project_id, book, was.guesses, work.guesses)
   work.redone_after = carry_tick(db, project_id, book, was, work)
   spec before = db
+  spec added = work
   db.work.put((project_id, id), Private(project_id, work))
+
+  // Without this step, the rules' proofs run out of room.
+  prove identical(db.saved_work(project_id, id), some(added))
   prove changes_under(db, project_id, work.guesses)
     == changes_under(before, project_id, work.guesses)
   prove wrong_guesses(db, project_id, work.guesses)
