@@ -20,6 +20,7 @@ About the sums, for any work and any answers (share/standing.stet and src/tally.
 About the figures that the server sends, whatever has been saved (src/logbook_specs.stet, and the claims on the queries):
 - The totals on a project's board and on its card count each of its saved entries once, and nothing else. Deleted work counts in none of these figures, and an added guess counts like any other.
 - The board ranks each open question once. There and on a question's own screen, the hours at stake, the hours on each option and the cost of each answer are what all the project's saved work comes to. That each option is shown with the right words is only tested.
+- The redone hours in an answer's or a change's cost are those of the entries that are ticked off now, and that would be on the list to redo with that answer. Saving the answer and reading the list back is only tested.
 - The Rework screen's hours to redo and redone add up to the board's rework.
 - Each entry that's rework is put down to one of its wrong guesses, and no other entry is put down to any. When several are wrong, which one is picked is only tested.
 - Rework's cause is "changed answer" just if the client once gave that guess as their answer. On the board and the Rework screen, each cause has just its own entries' hours, and the two add up to the rework.
@@ -30,6 +31,7 @@ About every change that the server can save (`State.rules` in src/state.stet):
 - No answer is erased or edited, and each is numbered after all the project's earlier ones. An answered question never reopens, and its guess never changes.
 - Only the team asks, guesses and logs work, each in their own name and with the time when they did it. No question is reworded, no guess is erased, and no question is withdrawn while it has work that isn't deleted.
 - Work is built on guesses that were really made or answers that were really given, at most one for each question. None is ever taken off or swapped.
+- Nothing adds hours to one person's day on a project and leaves it over 24 h, not counting deleted work. A day that an earlier release overfilled can stay so, but never grows.
 - Only its author adds a guess to an entry, one at a time, and each records when. It's never added to a deleted entry, or for a withdrawn question. Adding one changes no hours, and never takes work out of safe.
 - No entry of work disappears, and each keeps a record of the hours that it was first logged with. A deleted one records when, and never changes again.
 - Only its author corrects or deletes work. Nobody deletes it or changes its hours if the client has given or changed an answer to one of its questions since it was logged. Its description and its day can still change, and the old ones aren't kept.
@@ -45,21 +47,23 @@ About someone who isn't on a project, or no longer is (src/privacy.stet):
 - Each call about that project gets one fixed refusal, whatever has been saved and whether or not the project exists. Without an invitation, accepting or declining one gets a fixed reply too.
 - Their list of projects has only those that they're on, and their invitations are only those to their own address. An invitation does show them the project's name and its sender's.
 
-The compiler also checks that, apart from the rules, saved questions, work and comments can only be opened for someone who is on their project.
+The compiler also checks that, apart from the rules, saved questions, work and comments can only be opened for someone who is on their project. For a mail, it's proved that they aren't disabled either (src/access.stet). That the mail is written afresh at each try, and goes to that person's address, is only tested. One that's already being handed to the relay isn't called back.
 
 **Where the proofs stop.** They take the store's word for its tables, and sign-in's for who is calling. The claims about figures end at a query's reply, and don't say that it's ever given. The rules are about this build's changes, and not about rows that were saved earlier. The privacy proof covers the calls that are listed in its file, and says nothing of timing or panics.
 
 ## What's only tested
-- The other figures: the Answers screen and the board's latest answers, which work counts as redone, that a change unticks it and that an added guess does only if it's wrong, the marks on added guesses, the Work screen's search and order, the counts beside the links, the spreadsheet and the mail. A plain model (src/model.tests) checks the board, the counts, the Work, Rework and Answers screens' queries and the spreadsheet, on generated days of logging, correcting, adding guesses, deleting, ticking off, guessing, withdrawing, answering, changing answers and restarting.
+- The other figures: the Answers screen and the board's latest answers, which work counts as redone, that a change unticks it and that an added guess does only if it's wrong, the marks on added guesses, the times of logging, the Work screen's search and order, the counts beside the links, the spreadsheet and the mail. A plain model (src/model.tests) checks the board, the counts, the Work, Rework and Answers screens' queries and the spreadsheet, on generated days of logging, correcting, adding guesses, deleting, ticking off, guessing, withdrawing, answering, changing answers and restarting.
 - That each enabled lead and developer gets one mail for a change, and that adding a guess sends none. A crash while a mail is being sent can send it twice.
-- That data from the releases before answers could be changed and before guesses could be added opens with the same figures, and nothing marked as added (test/earlier_data.py). Those releases can't open what this one saves.
+- That data from the releases before answers could be changed, before guesses could be added and before a day had a limit opens with the same figures, and nothing marked as added (test/earlier_data.py). The first two can't open what this one saves, and the third may refuse it while a change's mail is waiting.
 - That the morning mail goes at eight in the client's time zone, and is quick to write even with 40,000 open questions.
 - That the client's own words are shown under the letter that work on them has.
 - Authors' addresses and sides, which addresses may join, and that a start ends the invitations of accounts that an earlier release disabled.
 - That the page shows what the server sent. Page tests read back the figures.
+- What the search for a guess finds, that Enter there never saves, and that a safe entry is offered only what it can take.
 - That the server accepts what it should, saves what was sent, and copes with stale screens, races, lost replies and crashes.
 - That nothing else tells an outsider about a project, such as the replies about a project of their own, or a call that's added later. src/access.tests plays scenes with and without the secret, and compares the replies.
-- The limits in NOTES.md on an entry's day, on repeated options and on invitations per day.
+- That the access test reaches every route, which a release needs (test/routes_reached.sh). slow/release.sh makes a release from a clean copy.
+- The limits in NOTES.md on which days may be logged, on repeated options and on invitations per day.
 
 Two rules are checked on every change, but aren't proved: the address that an invitation is matched against is the account's own, and only staff set someone else's name.
 
