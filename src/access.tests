@@ -4,17 +4,18 @@ import server/request_search
 import server/scenarios { TestClient, anonymous }
 import server/two_worlds
 import ../share/project { Settings }
-import ./account { joined, signed_in }
-import ./answers { change_to, choose }
 import ./comments
-import ./invitations { Cast, accept_first, cast, invite, seated }
+import ./helpers {
+  Cast, accept_first, adding, ask_about, cast, change_to, choose, deleting, details_of, disable,
+  guessing, id_of, invite, invited, joined, log_on, newest_entry, portal, seated, signed_in,
+}
 import ./main { play }
-import ./people { disable, invited }
-import ./projects { portal }
-import ./questions { ask_about, guessing }
-import ./team { id_of }
-import ./work { adding, deleting, details_of, log_on, newest_entry }
+import ./people
+import ./projects
+import ./questions
 import ./rework
+import ./team
+import ./work
 
 // This fails if a user can see or change what's another's, or use what's only for staff. It finds
 // each export by itself.

@@ -1,24 +1,21 @@
 // Whole stories in which a forgotten guess is added to an entry, with figures that were worked out
 // by hand. Each question has the options A and B, and is guessed as A.
 import tasks
-import test_tabs { BrowserTab, css, role }
+import test_tabs { css, role }
 import extra/data_table { Query }
 import server/scenarios { checkpoint, kill, move_clock, start, wait }
-import ./account { joined }
-import ./answers { as_shown, change_to, choose, cost_of, totals_of }
-import ./changes_of_mind { cast_with, causes, expect_on_record, ranking, rework_by_question }
-import ./invitations { Cast, mails_to }
+import ./answers
+import ./board
+import ./helpers {
+  Cast, a, adding, as_shown, b, busy_cast, cast_with, causes, change_to, choose, cost_of, deleting,
+  expect_on_record, guessing, joined, log_on, mails_to, newest_entry, open_add_guess, ranking,
+  rework_by_question, sheet_lines, totals_of,
+}
 import ./main { play }
-import ./questions { guessing }
-import ./tally { Effect, Totals }
-import ./work { adding, deleting, log_on, newest_entry }
-import ./work_sheet { sheet_lines }
-import ./board { busy_cast }
+import ./questions
 import ./rework
+import ./tally { Effect, Totals }
 import ./work_log
-
-const a = 0
-const b = 1
 
 fn add_to_newest(people: Cast, question: Int, option: Int) {
   _ = people.dev.send(adding(people.id, newest_entry(people.dev, people.id), question, option))
@@ -291,18 +288,11 @@ test "a question's screen doesn't cut the marks off, even on a phone" with scena
   })
 }
 
-pub fn open_dialog(people: Cast, summary: Str) -> BrowserTab {
-  tab = people.dev.open_tab("/projects/{people.id}/work")
-  tab.click("Change {summary}")
-  tab.click("Add a guess")
-  tab
-}
-
 test "the menu offers the guesses on the entry's other questions, and adds just one, once"
     with scenarios, test_tabs {
   play(() => {
     people = busy_cast()
-    tab = open_dialog(people, "Task of 2")
+    tab = open_add_guess(people, "Task of 2")
     expect tab.texts(css(".candidate")) == ["Q4 · Icon? A Red", "Q3 · Logo? A Red"]
     tab.click("Add it")
     expect tab.has_text(css("dialog"), "Choose the guess or answer to add.")
@@ -323,7 +313,7 @@ test "the client's answers are found by typing, except on the entry's own questi
   play(() => {
     people = busy_cast()
     for number in [2, 3] { choose(people.carol, people.id, number, b) }
-    tab = open_dialog(people, "Task of 2")
+    tab = open_add_guess(people, "Task of 2")
     tab.click("Q4: Red")
     tab.type("Find another guess or answer", "green")
     expect tab.texts(css("[role=option]")) == ["Q3 · Logo? B Green Latest answer"]
@@ -342,7 +332,7 @@ test "the dialog says why a guess can't be added, if things have changed since i
     people = cast_with(3)
     Cast { id, asha, dev, carol } = people
     log_on(dev, id, 2, [1])
-    tab = open_dialog(people, "Task of 2")
+    tab = open_add_guess(people, "Task of 2")
     tab.click("Q2: Red")
     match why {
       "Q2 has been withdrawn" => asha.send(Server.questions.withdraw(id, 2))
@@ -363,7 +353,7 @@ test "the dialog says so if the entry is on every question already" with scenari
   play(() => {
     people = cast_with(1)
     log_on(people.dev, people.id, 2, [1])
-    tab = open_dialog(people, "Task of 2")
+    tab = open_add_guess(people, "Task of 2")
     expect tab.has_text(css("dialog"), "no other question") and tab.is_disabled("Add it")
   })
 }

@@ -1,54 +1,18 @@
 import calls { Edit, ExportCall }
 import tasks
 import test_tabs { becomes_true, css, wait }
-import server/scenarios { TestClient, checkpoint, kill, move_clock, start }
+import server/scenarios { checkpoint, kill, move_clock, start }
 import ../share/standing { Guess }
-import ./account { joined, signed_in }
-import ./board { busy_cast, figures }
-import ./invitations { Cast, cast, seated }
+import ./account
+import ./helpers {
+  Cast, as_shown, ask_about, busy_cast, cast, change_to, changing, choose, cost_of, deleting,
+  details_of, figures, guessing, id_of, joined, log_on, newest_entry, seated, signed_in, totals_of,
+}
 import ./main { play }
-import ./questions { ask_about, guessing }
+import ./questions
 import ./tally { Totals }
-import ./team { id_of }
-import ./work { deleting, details_of, log_on, newest_entry }
-
-pub fn as_shown(viewer: TestClient, project_id: Str, number: Int) -> Seen<ShownQuestion> {
-  Seen.of(viewer.send(Server.board.story(project_id, number)).question)
-}
-
-pub fn choose(client: TestClient, project_id: Str, number: Int, option: Int) {
-  client.send(
-    Server.answers.give(project_id, as_shown(client, project_id, number), :option(option), "")
-  )
-}
-
-// The hours that the dialog would show.
-pub fn cost_of(client: TestClient, project_id: Str, number: Int, choice: Choice) -> Effect {
-  question = as_shown(client, project_id, number).value
-  if choice is :option(it) { question.options[it].effect } else { question.effect_of_own_words }
-}
-
-// The call that someone who has just opened the question would make.
-pub fn changing(
-  client: TestClient,
-  project_id: Str,
-  number: Int,
-  choice: Choice,
-  reason: Remark = "Legal says so.",
-) -> ExportCall<()> {
-  answer_count = as_shown(client, project_id, number).value.answers.size
-  effect = cost_of(client, project_id, number, choice)
-  seen = Seen.of(ChangePreview { number, answer_count, effect })
-  Server.answers.change(project_id, seen, choice, reason)
-}
-
-pub fn change_to(client: TestClient, project_id: Str, number: Int, choice: Choice) {
-  client.send(changing(client, project_id, number, choice))
-}
-
-pub fn totals_of(viewer: TestClient, project_id: Str) -> Totals {
-  viewer.send(Server.board.get(project_id)).totals
-}
+import ./team
+import ./work
 
 test "only the client can answer" with scenarios {
   play(() => {

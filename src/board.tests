@@ -1,30 +1,13 @@
 import calls { Edit }
-import test_tabs { BrowserTab, becomes_true, css, wait }
+import test_tabs { becomes_true, css, wait }
 import server/scenarios
 import ./account
-import ./answers { choose }
-import ./invitations { Cast, cast }
-import ./main { play }
-import ./projects { portal }
-import ./questions { ask_about, guessing }
-import ./team { id_of }
-import ./work { log_on }
-import ./work_sheet { sheet_lines }
-
-// Four open questions, and 15 hours of work. The hours are powers of two, so each sum shows just
-// which entries it counted. Q1 has 3 hours on it, Q2 has 14, Q3 has 8 and Q4 has none.
-pub fn busy_cast() -> Cast {
-  people = cast()
-  for title in ["Color?", "Font?", "Logo?", "Icon?"] { _ = ask_about(people.dev, people.id, title) }
-  log_on(people.dev, people.id, 1, [1])
-  log_on(people.dev, people.id, 2, [1, 2])
-  log_on(people.asha, people.id, 4, [2])
-  log_on(people.asha, people.id, 8, [2, 3])
-  people
+import ./helpers {
+  Cast, ask_about, busy_cast, cast, choose, figures, guessing, id_of, log_on, portal, sheet_lines,
 }
-
-// Safe, at risk and rework.
-pub fn figures(tab: BrowserTab) -> List<Text> { tab.texts(css(".totals .figure")) }
+import ./main { play }
+import ./projects
+import ./team
 
 test "the client sees the questions ranked by the hours at stake, as they change"
     with scenarios, test_tabs {

@@ -1,17 +1,16 @@
 import server/saved_state
 import server/scenarios { becomes_true, checkpoint, wait }
 import ../share/standing { Guess }
-import ./account { signed_in }
-import ./answers { as_shown, change_to, changing, choose }
-import ./board { busy_cast }
-import ./invitations { Cast, cast, mails_to, seated }
+import ./answers
+import ./helpers {
+  Cast, as_shown, ask_about, busy_cast, cast, change_to, changing, choose, details_of, id_of,
+  mails_to, seated, signed_in,
+}
 import ./main { play }
-import ./question_rules { answered_by, changed, put_question }
-import ./questions { ask_about }
-import ./state { staffed }
-import ./team { id_of }
-import ./work { details_of }
 import ./people
+import ./rule_helpers { answered_by, changed, put_question, staffed }
+import ./team
+import ./work
 
 test "each lead and developer gets one mail straight away, with the answers, reason and hours"
     with scenarios {

@@ -2,35 +2,21 @@
 // Each question has the options A and B, and is guessed as A. answers.tests has the refusals.
 import calls { Edit }
 import server/scenarios { checkpoint, kill, start, wait }
-import ../share/hours { DayHours, Hours }
+import ../share/hours { DayHours }
 import ../share/standing { Guess }
-import ../share/wording { Wording }
-import ./answers { as_shown, change_to, choose, cost_of, totals_of }
-import ./day_limits { dated, logging }
-import ./invitations { Cast, cast, mails_to }
-import ./logbook { ByCause }
-import ./main { play }
-import ./tally { Effect, Totals }
-import ./work { deleting, details_of, log_on, newest_entry }
-import ./work_sheet { sheet_lines }
+import ./answers
 import ./board
 import ./decisions
-import ./rework
-import ./questions
-
-const a = 0
-const b = 1
-const c = 2
-
-pub fn cast_with(question_count: Int) -> Cast {
-  people = cast()
-  wording = Wording { title: "Which?", context: "", options: ["Red", "Green"] }
-  for _ in 0..question_count {
-    _ = people.dev.send(Server.questions.ask(people.id, wording, a, ""))
-  }
-
-  people
+import ./helpers {
+  Cast, a, as_shown, b, c, cast_with, causes, change_to, choose, cost_of, dated, deleting,
+  details_of, expect_on_record, log_on, logging, mails_to, newest_entry, ranking,
+  rework_by_question, totals_of,
 }
+import ./logbook { ByCause }
+import ./main { play }
+import ./rework
+import ./tally { Effect, Totals }
+import ./work
 
 fn log_on_q1(people: Cast, hours: DayHours, option: Int) {
   _ = people.dev.send(Server.work.log(people.id, details_of(hours), [
@@ -38,30 +24,9 @@ fn log_on_q1(people: Cast, hours: DayHours, option: Int) {
   ]))
 }
 
-fn figures(people: Cast) -> (Totals, ByCause) {
+fn totals_and_causes(people: Cast) -> (Totals, ByCause) {
   board = people.carol.send(Server.board.get(people.id))
   (board.totals, board.by_cause)
-}
-
-pub fn ranking(people: Cast) -> List<(Int, Hours)> {
-  people.carol.send(Server.board.get(people.id)).open
-    .map(it => (it.question.number, it.question.at_stake))
-}
-
-// The spreadsheet's Cause column, with the newest entry first.
-pub fn causes(people: Cast) -> List<Text> {
-  sheet_lines(people.carol, people.id)[1..].map(line => Text(line.split(',').list()[9]))
-}
-
-pub fn rework_by_question(people: Cast) -> List<Hours> {
-  people.carol.send(Server.decisions.list(people.id)).sorted_by(it => it.number).map(it => it.lost)
-}
-
-pub fn expect_on_record(people: Cast) {
-  entry = newest_entry(people.dev, people.id)
-  correcting = Server.work.correct(people.id, entry.id, Edit.of(entry.details, details_of(9)))
-  expect people.dev.send(correcting) fails e and e.message.contains("on the record")
-  expect people.dev.send(deleting(people.id, entry)) fails e and e.message.contains("on the record")
 }
 
 test "a change sends safe work to rework, fixes its hours and tells the team" with scenarios {
@@ -79,7 +44,7 @@ test "a change sends safe work to rework, fixes its hours and tells the team" wi
     wait(5s)
 
     for _ in 0..2 {
-      expect figures(people) == (Totals { rework: 40 }, ByCause { changed_answers: 40 })
+      expect totals_and_causes(people) == (Totals { rework: 40 }, ByCause { changed_answers: 40 })
       expect as_shown(dev, id, 1).value.answers.map(it => it.option) == [a, b]
       row = carol.send(Server.decisions.list(id))[0]
       expect row.answer == "Green"
@@ -108,12 +73,13 @@ test "a change makes rework safe or at risk again, and the ranking follows" with
     log_on(dev, id, 3, [1, 2])
     log_on(dev, id, 2, [3])
     choose(carol, id, 1, b)
-    expect figures(people) == (Totals { at_risk: 2, rework: 11 }, ByCause { wrong_guesses: 11 })
+    expect totals_and_causes(people)
+      == (Totals { at_risk: 2, rework: 11 }, ByCause { wrong_guesses: 11 })
     expect ranking(people) == [(3, 2), (2, 0)]
 
     expect cost_of(carol, id, 1, :option(a)) == Effect { to_safe: 8, to_at_risk: 3 }
     change_to(carol, id, 1, :option(a))
-    expect figures(people) == (Totals { safe: 8, at_risk: 5 }, ByCause {})
+    expect totals_and_causes(people) == (Totals { safe: 8, at_risk: 5 }, ByCause {})
     expect ranking(people) == [(2, 3), (3, 2)]
     row = carol.send(Server.decisions.list(id))[0]
     expect row.outcome is :guessed_wrong and row.is_changed and row.lost == 0
@@ -131,7 +97,7 @@ test "the client's own words are built on, changed and chosen again" with scenar
     expect log_on_q1(people, 1, b) fails e and e.message.contains("never gave it")
 
     change_to(carol, id, 1, :option(b))
-    expect figures(people)
+    expect totals_and_causes(people)
       == (Totals { rework: 11 }, ByCause { wrong_guesses: 5, changed_answers: 6 })
     expect change_to(carol, id, 1, :other("neither")) fails e
       and e.message.contains("That's answer C.")
@@ -157,11 +123,12 @@ test "rework belongs to the question that has been wrong for longest without a b
 
     expect cost_of(carol, id, 2, :option(a)) == Effect {}
     change_to(carol, id, 2, :option(a))
-    expect figures(people) == (Totals { rework: 11 }, ByCause { changed_answers: 11 })
+    expect totals_and_causes(people) == (Totals { rework: 11 }, ByCause { changed_answers: 11 })
     expect rework_by_question(people) == [11, 0, 0]
 
     change_to(carol, id, 1, :option(a))
-    expect figures(people) == (Totals { safe: 4, rework: 7 }, ByCause { wrong_guesses: 7 })
+    expect totals_and_causes(people)
+      == (Totals { safe: 4, rework: 7 }, ByCause { wrong_guesses: 7 })
     expect rework_by_question(people) == [0, 0, 7]
   })
 }
@@ -205,10 +172,10 @@ test "deleted work has no cause, and late work can be corrected until the next c
 
     wait(1m)
     log_on(dev, id, 2, [1])
-    expect figures(people).1 == ByCause { changed_answers: 5 }
+    expect totals_and_causes(people).1 == ByCause { changed_answers: 5 }
     late = newest_entry(dev, id)
     _ = dev.send(Server.work.correct(id, late.id, Edit.of(late.details, details_of(1))))
-    expect figures(people).1 == ByCause { changed_answers: 4 }
+    expect totals_and_causes(people).1 == ByCause { changed_answers: 4 }
     change_to(carol, id, 1, :other("Neither"))
     expect_on_record(people)
   })

@@ -1,11 +1,10 @@
 import calls { Edit }
 import test_tabs { becomes_true, css }
 import server/scenarios
-import ./account { joined }
-import ./board { busy_cast }
-import ./invitations { Cast }
+import ./account
+import ./helpers { Cast, busy_cast, id_of, joined }
 import ./main { play }
-import ./team { id_of }
+import ./team
 
 test "the client asks for more detail, and the team sees that on its first screen"
     with scenarios, test_tabs {

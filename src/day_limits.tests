@@ -10,29 +10,15 @@ import server/scenarios { wait }
 import ../share/hours { DayHours }
 import ../share/places { Place }
 import ../share/project { Settings }
-import ../share/standing { Guess, Standing }
 import ../share/work_details { WorkDetails }
-import ./account { signed_in }
-import ./answers { choose, totals_of }
-import ./changes_of_mind { cast_with }
-import ./invitations { Cast, seated }
+import ./helpers {
+  Cast, ask_about, cast_with, choose, dated, deleting, details_of, logging, newest_entry, portal,
+  seated, sheet_lines, signed_in, totals_of,
+}
 import ./main { play }
-import ./projects { portal }
-import ./questions { ask_about }
-import ./work { deleting, details_of, monday, newest_entry }
+import ./projects
+import ./work
 import ./work_log { ShownWork }
-import ./work_sheet { sheet_lines }
-
-pub fn dated(hours: DayHours, days_ago: Int) -> WorkDetails {
-  WorkDetails {
-    ..details_of(hours),
-    day: monday().plus_days(-days_ago) else panic("that's a date"),
-  }
-}
-
-pub fn logging(project_id: Str, details: WorkDetails) -> ExportCall<Standing> {
-  Server.work.log(project_id, details, [Guess { question: 1, option: 0 }])
-}
 
 fn entry_of(people: Cast, hours: DayHours) -> ShownWork {
   rows = people.dev.send(Server.work_log.search(people.id, Query {})).page.rows

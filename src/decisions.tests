@@ -1,10 +1,8 @@
 import test_tabs { css, wait }
 import server/scenarios
-import ./answers { change_to, choose }
-import ./board { busy_cast, figures }
-import ./invitations { Cast }
+import ./helpers { Cast, busy_cast, change_to, choose, figures, guessing }
 import ./main { play }
-import ./questions { guessing }
+import ./questions
 
 test "closed questions are listed latest first, with what each wrong guess cost"
     with scenarios, test_tabs {

@@ -1,20 +1,14 @@
 // The search for a guess, in Log work and in "Add a guess". Each question has the options A and B,
 // and is guessed as A.
-import test_tabs { BrowserTab, css, role }
+import test_tabs { BrowserTab, css }
 import server/scenarios { wait }
-import ./added_guesses { open_dialog }
-import ./answers { choose, totals_of }
-import ./board { figures }
-import ./changes_of_mind { cast_with }
-import ./invitations { Cast, cast }
+import ./helpers {
+  Cast, a, ask_about, b, cast, cast_with, choose, figures, guessing, log_on, open_add_guess,
+  sheet_lines, totals_of,
+}
 import ./main { play }
-import ./questions { ask_about, guessing }
 import ./tally { Totals }
-import ./work { log_on }
-import ./work_sheet { sheet_lines }
 
-const a = 0
-const b = 1
 const search = "Find another guess or answer"
 
 // Has all that the form needs, apart from a guess.
@@ -41,7 +35,7 @@ test "in Add a guess, Enter in the search picks the match, if any, and saves not
     Cast { id, dev, carol, .. } = people
     log_on(dev, id, 3, [1])
     choose(carol, id, 3, b)
-    (tab, before) = (open_dialog(people, "Task of 3"), sheet_lines(carol, id))
+    (tab, before) = (open_add_guess(people, "Task of 3"), sheet_lines(carol, id))
     tab.click("Q2: Red")
     tab.type(search, "zebra")
     tab.press("enter")
@@ -61,7 +55,7 @@ test "a safe entry is offered only the latest answers to its other questions"
     Cast { id, dev, carol, .. } = people
     log_on(dev, id, 3, [1])
     choose(carol, id, 1, a)
-    tab = open_dialog(people, "Task of 3")
+    tab = open_add_guess(people, "Task of 3")
     expect tab.is_visible("There's no other question that the client has answered.")
     expect tab.is_disabled("Add it")
 
@@ -137,7 +131,7 @@ fn open_over_twelve(form: Form) -> (Cast, BrowserTab) {
   }
 
   log_on(dev, id, 1, [ask_about(dev, id, "Font?")])
-  tab = if form is :log_work { open_log_work(people) } else { open_dialog(people, "Task of 1") }
+  tab = if form is :log_work { open_log_work(people) } else { open_add_guess(people, "Task of 1") }
   (people, tab)
 }
 

@@ -1,56 +1,13 @@
 import tasks
-import server/scenarios {
-  kill, run_command, start, Checkpoint, TestClient, becomes_true, checkpoint, last_as_reply, wait,
+import server/scenarios { kill, run_command, start, checkpoint, wait }
+import ./helpers {
+  Cast, accept_first, cast, disable, enable, first_offer, id_of, invite, joined, mails_to, portal,
+  signed_in,
 }
-import ./account { joined, signed_in }
 import ./main { play }
-import ./people { disable, enable }
-import ./projects { portal }
-import ./team { id_of }
-
-// A project whose lead is Asha, with Dev as a developer and Carol as the client.
-pub data Cast { id: Text, asha: TestClient, dev: TestClient, carol: TestClient }
-
-pub fn cast() -> Cast {
-  asha = joined("asha")
-  id = asha.send(Server.projects.start(portal()))
-  Cast {
-    id,
-    asha,
-    dev: seated(asha, id, "dev", :developer),
-    carol: seated(asha, id, "carol", :client),
-  }
-}
-
-// Has someone join, and accept the lead's invitation.
-pub fn seated(lead: TestClient, project_id: Str, name: Str, part: Part) -> TestClient {
-  newcomer = joined(name)
-  invite(lead, project_id, name, part)
-  accept_first(newcomer)
-  newcomer
-}
-
-pub fn invite(lead: TestClient, project_id: Str, name: Str, part: Part) {
-  address = Email.read("{name}@example.com") else panic("that's an address")
-  since = checkpoint()
-  lead.send(Server.invitations.send(project_id, address, part))
-
-  // If the mail came later, a scene could take it for the one with their code to join.
-  expect becomes_true(20s, () => mails_to(name, since).size == 1)
-}
-
-pub fn mails_to(name: Str, since: Checkpoint) -> List<Text> {
-  since.outgoing_calls("MAIL {name.lower_ascii()}@example.com")
-    .map(call => last_as_reply([call]).body)
-}
-
-pub fn first_offer(invitee: TestClient) -> Seen<Offer> {
-  Seen.of(invitee.send(Server.invitations.mine())[0])
-}
-
-pub fn accept_first(invitee: TestClient) {
-  invitee.send(Server.invitations.accept(first_offer(invitee)))
-}
+import ./people
+import ./projects
+import ./team
 
 test "an invitation works once, for the address that it went to, in any case" with scenarios {
   play(() => {

@@ -1,10 +1,7 @@
 import server/scenarios { checkpoint, kill, set_peer, start, wait }
-import ./answers { change_to, choose }
-import ./invitations { Cast, cast, mails_to }
+import ./helpers { Cast, ask_about, cast, change_to, choose, disable, enable, id_of, mails_to }
 import ./main { play }
-import ./people { disable, enable }
-import ./questions { ask_about }
-import ./team { id_of }
+import ./team
 
 type Meanwhile = nothing | disabled | enabled | removed | restart
 

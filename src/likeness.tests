@@ -1,7 +1,7 @@
 import server/scenarios
 import ../share/wording { Line, Wording }
 import ./answers
-import ./invitations { Cast, cast }
+import ./helpers { Cast, cast }
 import ./main { play }
 import ./questions
 
@@ -26,7 +26,7 @@ fn retyped(text: Str, slips: [Slip]) -> Text {
 
 fn line(text: Str) -> Line { Line.of(Text(text)) else panic("that fits on a line") }
 
-fn worded(first: Str, second: Str) -> Wording {
+fn with_options(first: Str, second: Str) -> Wording {
   Wording { title: "Color?", context: "", options: [line(first), line(second)] }
 }
 
@@ -37,12 +37,12 @@ test "however an option is typed again, it's never taken for a different answer"
   play(() => {
     Cast { id, dev, carol, .. } = cast()
     twin = retyped("Café au lait", slips)
-    expect dev.send(Server.questions.ask(id, worded("Café au lait", twin), 0, "")) fails e
+    expect dev.send(Server.questions.ask(id, with_options("Café au lait", twin), 0, "")) fails e
       and e.message == "Two of the possible answers are the same."
 
-    number = dev.send(Server.questions.ask(id, worded("Red", "Café au lait"), 0, ""))
+    number = dev.send(Server.questions.ask(id, with_options("Red", "Café au lait"), 0, ""))
     (seen, words) =
-      (answers.as_shown(carol, id, number), if is_shouted { unicode.upper(twin) } else { twin })
+      (helpers.as_shown(carol, id, number), if is_shouted { unicode.upper(twin) } else { twin })
     expect carol.send(Server.answers.give(id, seen, :other(line(words)), "")) fails e
       and e.message.contains("That's answer B.")
   })
@@ -52,8 +52,8 @@ test "a question can be about capitals, and the client is pointed to the option 
     with scenarios {
   play(() => {
     Cast { id, dev, carol, .. } = cast()
-    number = dev.send(Server.questions.ask(id, worded("Sign In", "Sign in"), 0, ""))
-    seen = answers.as_shown(carol, id, number)
+    number = dev.send(Server.questions.ask(id, with_options("Sign In", "Sign in"), 0, ""))
+    seen = helpers.as_shown(carol, id, number)
     expect carol.send(Server.answers.give(id, seen, :other("Sign in"), "")) fails e
       and e.message.contains("That's answer B.")
     carol.send(Server.answers.give(id, seen, :other("SIGN IN, in capitals"), ""))

@@ -7,16 +7,16 @@ import server/scenarios { TestClient, kill, start, wait }
 import ../share/hours { DayHours, Hours }
 import ../share/standing { Choice }
 import ../share/work_details { WorkDetails }
-import ./answers { as_shown, changing, cost_of }
+import ./answers
+import ./board
 import ./decisions { Outcome }
-import ./invitations { Cast, cast }
+import ./helpers { Cast, as_shown, ask_about, cast, changing, cost_of, guessing, monday }
 import ./main { play }
 import ./model { Asked, Entry, Model }
-import ./questions { ask_about, guessing }
-import ./work { monday }
-import ./work_log { ShownStanding, ShownWork }
-import ./board
+import ./questions
 import ./rework
+import ./work
+import ./work_log { ShownStanding, ShownWork }
 
 const question_count = 4
 

@@ -5,19 +5,16 @@ import server/saved_state
 import server/scenarios { checkpoint, kill, last_as_reply, set_peer, start, wait }
 import ../share/places { Place }
 import ../share/standing { Guess }
-import ./account { signed_in }
-import ./answers { choose }
-import ./board { busy_cast }
-import ./invitations { Cast, cast, mails_to, seated }
+import ./helpers {
+  Cast, a, ask_about, busy_cast, cast, choose, details_of, disable, id_of, mails_to, seated,
+  signed_in,
+}
 import ./main { play }
+import ./people
 import ./projects
-import ./question_rules { asked_by, put_question }
-import ./questions { ask_about }
 import ./records { Work }
-import ./state { staffed }
-import ./team { id_of }
-import ./work { details_of }
-import ./people { disable }
+import ./rule_helpers { asked_by, put_question, staffed }
+import ./team
 
 // A scene starts at 3:00 in the morning in Chicago, where the client is.
 

@@ -1,12 +1,7 @@
 import test_tabs { css, open_tab, wait }
 import server/scenarios
-import ./account { join_by_form, joined }
-import ./invitations { Cast, cast }
+import ./helpers { Cast, cast, join_by_form, joined, portal }
 import ./main { play }
-
-pub fn portal() -> Settings {
-  Settings { name: "Claims portal", client: "Acme", team_place: :india, client_place: :chicago }
-}
 
 test "a newcomer starts a project, and is its lead" with scenarios, test_tabs {
   play(() => {

@@ -1,45 +1,11 @@
 // Each test breaks a rule on purpose, as those in state.tests do.
 import ../share/standing { Choice }
-import ../share/wording { Remark }
-import ./questions { worded }
+import ./helpers { worded }
 import ./records { Answer, Comment, Pick, Status }
-import ./state { broken_rule, staffed }
-
-pub fn pick(author_id: Str, option: Int) -> Pick {
-  Pick { option, reason: "", author_id, at: Moment.epoch() }
-}
-
-pub fn asked_by(asker_id: Str) -> Question {
-  Question {
-    wording: worded("Color?"),
-    asker_id,
-    asked_at: Moment.epoch(),
-    guess: pick(asker_id, 0),
-  }
-}
-
-pub fn answered_by(author_id: Str, option: Int) -> Question {
-  answer = Answer { choice: :option(option), note: "", author_id, at: Moment.epoch(), turn: 1 }
-  Question { ..asked_by("dev"), status: :answered(answer) }
-}
-
-pub fn changed(
-  question: Question,
-  choice: Choice,
-  author_id: Str = "client",
-  note: Remark = "Why",
-) -> Question {
-  turn = question.answers().size + 1
-  answer = Answer { choice, note, author_id, at: Moment.epoch(), turn }
-  Question { ..question, status: :answered(answer), earlier_answers: question.answers() }
-}
+import ./rule_helpers { answered_by, asked_by, broken_rule, changed, pick, put_question, staffed }
 
 fn guessed_again(question: Question, author_id: Str) -> Question {
   Question { ..question, guess: pick(author_id, 1), earlier_guesses: [question.guess] }
-}
-
-pub fn put_question(edit db: State, number: Int, question: Question) {
-  db.questions.put(("p", number), Private("p", question))
 }
 
 fn may_change(user_id: Str, was: Question?, question: Question) -> Bool {

@@ -1,37 +1,17 @@
-import calls { ExportCall }
 import tasks
 import test_tabs { BrowserTab, becomes_true, css, role }
-import server/scenarios { TestClient }
+import server/scenarios
 import ../share/standing { Guess }
 import ../share/wording { letter }
-import ./account { joined }
-import ./answers { as_shown, choose, totals_of }
-import ./board { busy_cast, figures }
-import ./invitations { Cast, cast }
+import ./answers
+import ./helpers {
+  Cast, as_shown, ask_about, busy_cast, cast, choose, details_of, figures, guessing, joined, log_on,
+  portal, totals_of, worded,
+}
 import ./main { play }
-import ./projects { portal }
+import ./projects
 import ./tally { Totals }
-import ./work { details_of, log_on }
-
-pub fn worded(title: Str) -> Wording {
-  Wording { title, context: "", options: ["Red", "Green", "Blue"] }
-}
-
-// Asks a question whose options are Red, Green and Blue, with Red as the guess.
-pub fn ask_about(developer: TestClient, project_id: Str, title: Str) -> Int {
-  developer.send(Server.questions.ask(project_id, worded(title), 0, ""))
-}
-
-// The call that someone who has just opened the question would make.
-pub fn guessing(
-  developer: TestClient,
-  project_id: Str,
-  number: Int,
-  option: Int,
-) -> ExportCall<()> {
-  seen = Seen.of(as_shown(developer, project_id, number).value.guess)
-  Server.questions.change_guess(project_id, number, seen, option, "")
-}
+import ./work
 
 test "each project numbers its own questions, even when they're asked at once" with scenarios {
   play(() => {

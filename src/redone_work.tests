@@ -2,16 +2,12 @@
 // Each question has the options A and B, and is guessed as A.
 import test_tabs { css }
 import server/scenarios { checkpoint, wait }
-import ./answers { as_shown, choose }
-import ./board { figures }
-import ./changes_of_mind { cast_with }
-import ./invitations { Cast, mails_to }
+import ./answers
+import ./helpers {
+  Cast, a, as_shown, b, cast_with, choose, figures, log_on, mails_to, newest_entry,
+}
 import ./main { play }
-import ./work { log_on, newest_entry }
 import ./rework
-
-const a = 0
-const b = 1
 
 // Dev has 5 h on Q1 A and Q2 A together, and Carol has answered Q1 with B.
 fn cast_with_rework() -> Cast {

@@ -1,10 +1,7 @@
 import test_tabs { becomes_true, css, wait }
 import server/scenarios { move_clock }
-import ./answers { change_to, choose }
-import ./board { busy_cast, figures }
-import ./invitations { Cast }
+import ./helpers { Cast, busy_cast, change_to, choose, figures, newest_entry }
 import ./main { play }
-import ./work { newest_entry }
 
 test "work with two wrong guesses is listed once, and still counts when it's redone"
     with scenarios, test_tabs {

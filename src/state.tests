@@ -1,46 +1,8 @@
 // These tests break each rule in `State.rules` on purpose. The mutations never do, so nothing else
 // would notice if a rule were weakened or removed.
 import ../share/project { Settings }
-import ./projects { portal }
-
-// Project "p" has a lead, a developer, a client, and a lead who has been removed.
-pub fn staffed() -> State {
-  var db = State {}
-  db.projects.insert("p", Project { settings: portal() })
-  db.seats.insert(("p", "lead"), Seat { part: :lead })
-  db.seats.insert(("p", "dev"), Seat { part: :developer })
-  db.seats.insert(("p", "client"), Seat { part: :client })
-  db.seats.insert(("p", "gone"), Seat { part: :lead, is_removed: true })
-  db
-}
-
-// Returns the name of the rule that stops `user_id` from making this edit, or none if it's allowed.
-pub fn broken_rule(
-  before: State,
-  user_id: Str,
-  role: Int = 0,
-  now: Moment = Moment.epoch(),
-  change: fn(edit State),
-) -> Text? {
-  rule_broken_in(saved_state.fake_tx(user_id, now, role), before, change)
-}
-
-fn rule_broken_in(take tx: saved_state.Tx, before: State, change: fn(edit State)) -> Text? {
-  var after = copy before
-  change(edit after)
-  saved_state.run_rules(before, after, edit tx)
-  tx.broken_rule.map(rule => "{rule.text()}")
-}
-
-// Adds an account, and returns its id.
-fn add_account(edit tx: saved_state.Tx, name: Str, is_disabled: Bool) -> Text {
-  added = members.add_account(edit tx, "{name}@example.com", members.no_password(), database)
-  if is_disabled {
-    members.disable(edit tx, added.id, members.allowed_by_app(), database)
-  }
-
-  added.id
-}
+import ./helpers { portal }
+import ./rule_helpers { add_account, broken_rule, rule_broken_in, staffed }
 
 test "only staff can set someone else's name" {
   expect broken_rule(staffed(), "ann", db => db.names.put("ann", "Ann")) is none

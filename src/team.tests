@@ -1,16 +1,12 @@
 import tasks
 import test_tabs { becomes_true, css, wait }
-import server/scenarios { TestClient }
-import ./account { joined, signed_in }
-import ./invitations { Cast, accept_first, cast, invite, seated }
-import ./main { play }
-import ./people { disable, enable }
-import ./projects { portal }
-
-pub fn id_of(asker: TestClient, project_id: Str, name: Str) -> Text {
-  people = asker.send(Server.team.list(project_id)).people
-  copy (people.first_where(person => person.name == name) else panic("they aren't listed")).id
+import server/scenarios
+import ./helpers {
+  Cast, accept_first, cast, disable, enable, id_of, invite, joined, portal, seated, signed_in,
 }
+import ./invitations
+import ./main { play }
+import ./projects
 
 test "someone who is removed sees nothing, and can only come back on the same side" with scenarios {
   play(() => {

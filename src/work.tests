@@ -1,49 +1,15 @@
-import calls { ExportCall }
 import tasks
 import test_tabs { BrowserTab, css, role }
-import time
-import extra/data_table { Query }
-import server/scenarios { TestClient, move_clock, wait }
-import ../share/hours { DayHours }
+import server/scenarios { move_clock, wait }
 import ../share/standing { Choice }
-import ./answers { as_shown, change_to, choose, totals_of }
-import ./board { busy_cast, figures }
-import ./invitations { Cast, cast }
+import ./answers
+import ./helpers {
+  Cast, as_shown, ask_about, busy_cast, cast, change_to, choose, deleting, details_of, figures,
+  guessing, log_on, monday, newest_entry, totals_of,
+}
 import ./main { play }
-import ./questions { ask_about, guessing }
+import ./questions
 import ./tally { Totals }
-import ./work_log { ShownWork }
-
-// Scenes start on this day.
-pub fn monday() -> time.Date { time.Date.of(2027, 3, 1) else panic("that's a date") }
-
-pub fn details_of(hours: DayHours) -> WorkDetails {
-  WorkDetails { summary: "Task of {hours.units / 100}", day: monday(), hours }
-}
-
-// Logs work on the first option of each of these questions, which is the guess that `ask_about`
-// makes.
-pub fn log_on(developer: TestClient, project_id: Str, hours: DayHours, numbers: [Int]) {
-  guesses = numbers.map(question => Guess { question, option: 0 })
-  _ = developer.send(Server.work.log(project_id, details_of(hours), guesses))
-}
-
-pub fn newest_entry(viewer: TestClient, project_id: Str) -> ShownWork {
-  copy viewer.send(Server.work_log.search(project_id, Query {})).page.rows[0]
-}
-
-pub fn deleting(project_id: Str, entry: ShownWork) -> ExportCall<()> {
-  Server.work.delete(project_id, entry.id, Seen.of(entry.details))
-}
-
-pub fn adding(
-  project_id: Str,
-  entry: ShownWork,
-  question: Int,
-  option: Int,
-) -> ExportCall<Standing> {
-  Server.work.add_guess(project_id, entry.id, Guess { question, option })
-}
 
 test "work is logged by the team, on one real guess for each question" with scenarios {
   play(() => {

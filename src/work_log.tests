@@ -2,14 +2,13 @@ import calls { Edit }
 import test_tabs { css, wait }
 import server/scenarios { checkpoint, kill, start }
 import ../share/standing { Guess }
-import ./answers { as_shown, choose }
-import ./board { busy_cast, figures }
-import ./invitations { Cast, cast, mails_to }
+import ./helpers {
+  Cast, as_shown, ask_about, busy_cast, cast, choose, deleting, details_of, figures, guessing,
+  log_on, mails_to, newest_entry, sheet_lines,
+}
 import ./main { play }
-import ./questions { ask_about, guessing }
-import ./work { deleting, details_of, log_on, newest_entry }
-import ./work_sheet { sheet_lines }
 import ./rework
+import ./work
 
 test "the table shows how each entry stands, and adds up those that match"
     with scenarios, test_tabs {

@@ -2,9 +2,8 @@
 import server/private_rows { Private }
 import ../share/hours { DayHours }
 import ../share/work_details { WorkDetails }
-import ./question_rules { answered_by, asked_by, changed, put_question }
-import ./state { broken_rule, staffed }
-import ./work { details_of }
+import ./helpers { details_of }
+import ./rule_helpers { answered_by, asked_by, broken_rule, changed, put_question, staffed }
 
 fn work_by(author_id: Str, question: Int = 1, option: Int = 0) -> Work {
   guesses = [Guess { question, option }]

@@ -1,17 +1,9 @@
-import server/scenarios { TestClient, anonymous }
+import server/scenarios { anonymous }
 import ../share/standing { Guess }
 import ../share/work_details { WorkDetails }
-import ./account { joined }
-import ./answers { choose }
-import ./board { busy_cast }
-import ./invitations { Cast }
+import ./helpers { Cast, busy_cast, choose, details_of, joined, sheet_lines }
 import ./main { play }
-import ./work { details_of }
-
-// The heading comes first, and the quotes are left out.
-pub fn sheet_lines(viewer: TestClient, project_id: Str) -> List<Text> {
-  viewer.get("/projects/{project_id}/work.csv").body.lines().map(line => line.replace("\"", ""))
-}
+import ./work
 
 test "the sheet has a row for each entry, runs no formulas, and is only for the project"
     with scenarios {
