@@ -1,4 +1,3 @@
-import calls { Edit }
 import server/access_test { Customer }
 import server/request_search
 import server/scenarios { TestClient, anonymous }
@@ -6,16 +5,15 @@ import server/two_worlds
 import ../share/project { Settings }
 import ./comments
 import ./helpers {
-  Cast, accept_first, adding, ask_about, cast, change_to, choose, deleting, details_of, disable,
-  guessing, id_of, invite, invited, joined, log_on, newest_entry, portal, seated, signed_in,
+  Cast, accept_first, adding, ask_about, cast, change_to, choose, correcting, deleting, details_of,
+  disable, guessing, id_of, invite, invited, joined, log_on, newest_entry, portal, seated,
+  signed_in, ticking,
 }
 import ./main { play }
 import ./people
 import ./projects
 import ./questions
-import ./rework
 import ./team
-import ./work
 
 // This fails if a user can see or change what's another's, or use what's only for staff. It finds
 // each export by itself.
@@ -58,9 +56,9 @@ test "nobody outside a project can tell what happens in it, not even an admin or
       asha.post_call(Server.comments.add(id, 2, "Keep this quiet."))
     })
 
-    correcting = Server.work.correct(id, entry.id, Edit.of(entry.details, details_of(1)))
+    correction = correcting(id, entry, details_of(1))
     for outsider in outsiders {
-      _ = outsider.post_call(correcting)
+      _ = outsider.post_call(correction)
       _ = outsider.post_call(changing)
     }
   })
@@ -183,12 +181,12 @@ fn fill_log(lead: TestClient, client: TestClient, id: Str, name: Str) {
   lead.send(guessing(lead, id, 1, 2))
   choose(client, id, 1, 1)
   change_to(client, id, 1, :other("Like {name}"))
-  lead.send(Server.rework.set_redone(newest_entry(lead, id).id, id, 1, 1))
+  lead.send(ticking(id, newest_entry(lead, id).id, changes: 1))
   lead.send(Server.questions.withdraw(id, ask_about(lead, id, "Is {name} needed?")))
   log_on(lead, id, 3, [ask_about(lead, id, "What size is {name}?")])
   log_on(lead, id, 4, [3])
   entry = newest_entry(lead, id)
   _ = lead.send(adding(id, entry, ask_about(lead, id, "What shape is {name}?"), 0))
-  _ = lead.send(Server.work.correct(id, entry.id, Edit.of(entry.details, details_of(5))))
+  _ = lead.send(correcting(id, entry, details_of(5)))
   lead.send(deleting(id, newest_entry(lead, id)))
 }

@@ -9,7 +9,7 @@ import ./board
 import ./helpers {
   Cast, a, adding, as_shown, b, busy_cast, cast_with, causes, change_to, choose, cost_of, deleting,
   expect_on_record, guessing, joined, log_on, mails_to, newest_entry, open_add_guess, ranking,
-  rework_by_question, sheet_lines, totals_of,
+  rework_by_question, sheet_lines, tick_off, totals_of,
 }
 import ./main { play }
 import ./questions
@@ -121,7 +121,7 @@ test "a tick stays unless the added guess is wrong" with scenarios {
     change_to(carol, id, 2, :option(b))
     log_on(dev, id, 4, [1])
     choose(carol, id, 1, b)
-    dev.send(Server.rework.set_redone(newest_entry(dev, id).id, id, 1, 0))
+    tick_off(people)
     add_to_newest(people, 2, b)
     expect newest_entry(dev, id).is_redone and dev.send(Server.rework.list(id)).redone == 4
 
@@ -138,7 +138,7 @@ test "adding a guess doesn't bring back a tick that a change took away" with sce
     Cast { id, dev, carol, .. } = people
     log_on(dev, id, 4, [1])
     choose(carol, id, 1, b)
-    dev.send(Server.rework.set_redone(newest_entry(dev, id).id, id, 1, 0))
+    tick_off(people)
     change_to(carol, id, 1, :other("Neither"))
     add_to_newest(people, 2, a)
     expect dev.send(Server.rework.list(id)).to_redo == 4

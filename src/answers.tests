@@ -2,17 +2,15 @@ import calls { Edit, ExportCall }
 import tasks
 import test_tabs { becomes_true, css, wait }
 import server/scenarios { checkpoint, kill, move_clock, start }
-import ../share/standing { Guess }
 import ./account
 import ./helpers {
   Cast, as_shown, ask_about, busy_cast, cast, change_to, changing, choose, cost_of, deleting,
-  details_of, figures, guessing, id_of, joined, log_on, newest_entry, seated, signed_in, totals_of,
+  figures, guessing, id_of, joined, log_on, newest_entry, seated, signed_in, totals_of,
 }
 import ./main { play }
 import ./questions
 import ./tally { Totals }
 import ./team
-import ./work
 
 test "only the client can answer" with scenarios {
   play(() => {
@@ -302,7 +300,7 @@ test "the client sees what a change will do, and everyone then sees each answer 
   play(() => {
     Cast { id, dev, carol, .. } = busy_cast()
     dev.send(guessing(dev, id, 1, 1))
-    _ = dev.send(Server.work.log(id, details_of(16), [Guess { question: 1, option: 1 }]))
+    log_on(dev, id, 16, [1], option: 1)
     choose(carol, id, 1, 1)
     wait(5m)
     tab = carol.open_tab("/projects/{id}/questions/1")

@@ -1,16 +1,14 @@
 import server/saved_state
 import server/scenarios { becomes_true, checkpoint, wait }
-import ../share/standing { Guess }
 import ./answers
 import ./helpers {
-  Cast, as_shown, ask_about, busy_cast, cast, change_to, changing, choose, details_of, id_of,
-  mails_to, seated, signed_in,
+  Cast, as_shown, ask_about, busy_cast, cast, change_to, changing, choose, id_of, log_on, mails_to,
+  seated, signed_in,
 }
 import ./main { play }
 import ./people
 import ./rule_helpers { answered_by, changed, put_question, staffed }
 import ./team
-import ./work
 
 test "each lead and developer gets one mail straight away, with the answers, reason and hours"
     with scenarios {
@@ -22,7 +20,7 @@ test "each lead and developer gets one mail straight away, with the answers, rea
     signed_in("admin").send(Server.people.set_disabled(id_of(asha, id, "idle"), true))
     since = checkpoint()
     carol.send(Server.answers.give(id, as_shown(carol, id, 1), :other("Pink"), ""))
-    _ = dev.send(Server.work.log(id, details_of(16), [Guess { question: 1, option: 3 }]))
+    log_on(dev, id, 16, [1], option: 3)
     change_to(carol, id, 1, :option(0))
     expect becomes_true(5s, () => since.outgoing_calls("MAIL").size == 2)
     wait(1h)

@@ -1,28 +1,18 @@
 // Whole stories in which the client changes an answer, with figures that were worked out by hand.
 // Each question has the options A and B, and is guessed as A. answers.tests has the refusals.
-import calls { Edit }
 import server/scenarios { checkpoint, kill, start, wait }
-import ../share/hours { DayHours }
-import ../share/standing { Guess }
 import ./answers
 import ./board
 import ./decisions
 import ./helpers {
-  Cast, a, as_shown, b, c, cast_with, causes, change_to, choose, cost_of, dated, deleting,
+  Cast, a, as_shown, b, c, cast_with, causes, change_to, choose, correcting, cost_of, deleting,
   details_of, expect_on_record, log_on, logging, mails_to, newest_entry, ranking,
-  rework_by_question, totals_of,
+  rework_by_question, ticking, totals_of,
 }
 import ./logbook { ByCause }
 import ./main { play }
 import ./rework
 import ./tally { Effect, Totals }
-import ./work
-
-fn log_on_q1(people: Cast, hours: DayHours, option: Int) {
-  _ = people.dev.send(Server.work.log(people.id, details_of(hours), [
-    Guess { question: 1, option },
-  ]))
-}
 
 fn totals_and_causes(people: Cast) -> (Totals, ByCause) {
   board = people.carol.send(Server.board.get(people.id))
@@ -33,7 +23,7 @@ test "a change sends safe work to rework, fixes its hours and tells the team" wi
   play(() => {
     people = cast_with(1)
     Cast { id, dev, carol, .. } = people
-    _ = dev.send(logging(id, dated(16, 1)))
+    _ = dev.send(logging(id, details_of(16, days_ago: 1), [1]))
     first = newest_entry(dev, id)
     choose(carol, id, 1, a)
     wait(1m)
@@ -54,9 +44,8 @@ test "a change sends safe work to rework, fixes its hours and tells the team" wi
       expect causes(people) == ["Q1 changed answer", "Q1 changed answer"]
       expect_on_record(people)
       expect dev.send(deleting(id, first)) fails e and e.message.contains("on the record")
-      expect dev.send(
-        Server.work.correct(id, first.id, Edit.of(first.details, details_of(1)))
-      ) fails e and e.message.contains("on the record")
+      expect dev.send(correcting(id, first, details_of(1))) fails e
+        and e.message.contains("on the record")
       expect ["asha", "dev", "carol"].map(name => Int(mails_to(name, since).size)) == [1, 1, 0]
       kill()
       start([])
@@ -92,9 +81,9 @@ test "the client's own words are built on, changed and chosen again" with scenar
     Cast { id, dev, carol, .. } = people
     log_on(dev, id, 5, [1])
     carol.send(Server.answers.give(id, as_shown(carol, id, 1), :other("Neither"), ""))
-    log_on_q1(people, 6, c)
+    log_on(dev, id, 6, [1], option: c)
     expect totals_of(carol, id) == Totals { safe: 6, rework: 5 }
-    expect log_on_q1(people, 1, b) fails e and e.message.contains("never gave it")
+    expect log_on(dev, id, 1, [1], option: b) fails e and e.message.contains("never gave it")
 
     change_to(carol, id, 1, :option(b))
     expect totals_and_causes(people)
@@ -140,14 +129,14 @@ test "each change takes the tick away, and it never comes back by itself" with s
     log_on(dev, id, 5, [1])
     choose(carol, id, 1, b)
     entry_id = newest_entry(dev, id).id
-    first_tick = Server.rework.set_redone(entry_id, id, 1, 0)
+    first_tick = ticking(id, entry_id)
     dev.send(first_tick)
     expect newest_entry(dev, id).is_redone
 
     change_to(carol, id, 1, :other("Neither"))
     expect dev.send(Server.rework.list(id)).to_redo == 5 and causes(people) == ["Q1 wrong guess"]
     expect asha.send(first_tick) fails e and e.message.contains("since you looked")
-    dev.send(Server.rework.set_redone(entry_id, id, 1, newest_entry(dev, id).changes))
+    dev.send(ticking(id, entry_id, changes: newest_entry(dev, id).changes))
     expect dev.send(Server.rework.list(id)).redone == 5
 
     change_to(carol, id, 1, :option(a))
@@ -174,7 +163,7 @@ test "deleted work has no cause, and late work can be corrected until the next c
     log_on(dev, id, 2, [1])
     expect totals_and_causes(people).1 == ByCause { changed_answers: 5 }
     late = newest_entry(dev, id)
-    _ = dev.send(Server.work.correct(id, late.id, Edit.of(late.details, details_of(1))))
+    _ = dev.send(correcting(id, late, details_of(1)))
     expect totals_and_causes(people).1 == ByCause { changed_answers: 4 }
     change_to(carol, id, 1, :other("Neither"))
     expect_on_record(people)

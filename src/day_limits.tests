@@ -1,6 +1,6 @@
 // The limits on the hours that one person has for a day, and on how far back a day may be, and the
 // time of logging that shows an entry to be backdated.
-import calls { Edit, ExportCall }
+import calls { Edit }
 import tasks
 import test_tabs { css }
 import time
@@ -12,12 +12,11 @@ import ../share/places { Place }
 import ../share/project { Settings }
 import ../share/work_details { WorkDetails }
 import ./helpers {
-  Cast, ask_about, cast_with, choose, dated, deleting, details_of, logging, newest_entry, portal,
-  seated, sheet_lines, signed_in, totals_of,
+  Cast, ask_about, cast_with, choose, correcting, deleting, details_of, logging, newest_entry,
+  portal, seated, sheet_lines, signed_in, totals_of,
 }
 import ./main { play }
 import ./projects
-import ./work
 import ./work_log { ShownWork }
 
 fn entry_of(people: Cast, hours: DayHours) -> ShownWork {
@@ -25,30 +24,31 @@ fn entry_of(people: Cast, hours: DayHours) -> ShownWork {
   copy (rows.first_where(row => row.details.hours == hours) else panic("it was logged"))
 }
 
-fn correcting(people: Cast, hours: DayHours, details: WorkDetails) -> ExportCall<WorkDetails> {
-  entry = entry_of(people, hours)
-  Server.work.correct(people.id, entry.id, Edit.of(entry.details, details))
-}
-
 test "one person's entries for a day on a project add up to 24 h at most, leaving out deleted ones"
     with scenarios {
   play(() => {
     people = cast_with(1)
     Cast { id, asha, dev, .. } = people
-    for details in [dated(20, 1), dated(4, 1), dated(1, 0)] { _ = dev.send(logging(id, details)) }
-    refusal = "You already have 24 h for that day on this project, and a day can't go over 24 h."
-    expect dev.send(logging(id, dated(0.25, 1))) fails e and e.message == refusal
-    expect dev.send(correcting(people, 4, dated(5, 1))) fails e and e.message == refusal
-    expect dev.send(correcting(people, 1, dated(1, 1))) fails e and e.message == refusal
+    for details in [details_of(20, days_ago: 1), details_of(4, days_ago: 1), details_of(1)] {
+      _ = dev.send(logging(id, details, [1]))
+    }
 
-    _ = seated(asha, id, "esha", :developer).send(logging(id, dated(24, 1)))
+    refusal = "You already have 24 h for that day on this project, and a day can't go over 24 h."
+    expect dev.send(logging(id, details_of(0.25, days_ago: 1), [1])) fails e
+      and e.message == refusal
+    expect dev.send(correcting(id, entry_of(people, 4), details_of(5, days_ago: 1))) fails e
+      and e.message == refusal
+    expect dev.send(correcting(id, entry_of(people, 1), details_of(1, days_ago: 1))) fails e
+      and e.message == refusal
+
+    _ = seated(asha, id, "esha", :developer).send(logging(id, details_of(24, days_ago: 1), [1]))
     other = dev.send(Server.projects.start(portal()))
     _ = ask_about(dev, other, "Color?")
-    _ = dev.send(logging(other, dated(24, 1)))
+    _ = dev.send(logging(other, details_of(24, days_ago: 1), [1]))
 
     dev.send(deleting(id, entry_of(people, 4)))
-    _ = dev.send(correcting(people, 1, dated(1, 1)))
-    _ = dev.send(correcting(people, 1, dated(4, 1)))
+    _ = dev.send(correcting(id, entry_of(people, 1), details_of(1, days_ago: 1)))
+    _ = dev.send(correcting(id, entry_of(people, 1), details_of(4, days_ago: 1)))
     expect totals_of(dev, id).at_risk == 48
   })
 }
@@ -59,7 +59,7 @@ test "of two entries that are sent at once and would overfill a day, just one is
   play(() => {
     simulate(only: [], () => {
       Cast { id, dev, .. } = cast_with(1)
-      replies = tasks.map_index(2, _ => dev.post_call(logging(id, dated(13, 0))))
+      replies = tasks.map_index(2, _ => dev.post_call(logging(id, details_of(13), [1])))
       expect replies.map(reply => Int(reply.status())).sorted() == [200, 400]
       expect totals_of(dev, id).at_risk == 13
     })
@@ -70,17 +70,18 @@ test "a day may be 90 days back, but not 91, or in the year 27" with scenarios {
   play(() => {
     people = cast_with(1)
     Cast { id, dev, .. } = people
-    _ = dev.send(logging(id, dated(1, 90)))
+    _ = dev.send(logging(id, details_of(1, days_ago: 90), [1]))
     slip = WorkDetails { ..details_of(1), day: time.Date.parse("0027-01-08") else never }
-    for details in [dated(1, 91), slip] {
-      expect dev.send(logging(id, details)) fails e and e.message.contains("more than 90 days ago")
-      expect dev.send(correcting(people, 1, details)) fails e
+    for details in [details_of(1, days_ago: 91), slip] {
+      expect dev.send(logging(id, details, [1])) fails e
+        and e.message.contains("more than 90 days ago")
+      expect dev.send(correcting(id, entry_of(people, 1), details)) fails e
         and e.message.contains("more than 90 days ago")
     }
 
     // The day that it already has stays, however old that gets.
     wait(48h)
-    _ = dev.send(correcting(people, 1, dated(2, 90)))
+    _ = dev.send(correcting(id, entry_of(people, 1), details_of(2, days_ago: 90)))
   })
 }
 
@@ -90,12 +91,12 @@ test "everyone sees when an entry was logged, in the team's time zone, even afte
     Cast { id, dev, carol, .. } = cast_with(1)
     choose(carol, id, 1, 1)
     wait(10h + 5m)  // It's now Tuesday in India, and still Monday in UTC and Chicago.
-    _ = dev.send(logging(id, dated(24, 30)))
+    _ = dev.send(logging(id, details_of(24, days_ago: 30), [1]))
     wait(365 * 24h)
     (author, client) = (signed_in("dev"), signed_in("carol"))
     entry = newest_entry(author, id)
     shorter = WorkDetails { ..entry.details, summary: "Header", hours: 2 }
-    _ = author.send(Server.work.correct(id, entry.id, Edit.of(entry.details, shorter)))
+    _ = author.send(correcting(id, entry, shorter))
 
     lines = sheet_lines(client, id)
     expect lines[0].ends_with(",Cause,Logged") and lines[1].ends_with(",2027-03-02 00:35")
@@ -116,7 +117,7 @@ test "a new or corrected day is within 90 days of the team's today, wherever and
   play(() => {
     people = cast_with(1)
     Cast { id, asha, dev, .. } = people
-    _ = dev.send(logging(id, dated(2, 1)))
+    _ = dev.send(logging(id, details_of(2, days_ago: 1), [1]))
     _ = asha.send(Server.projects.update(id, Edit.of(portal(), Settings {
       ..portal(),
       team_place,
@@ -127,9 +128,12 @@ test "a new or corrected day is within 90 days of the team's today, wherever and
     for days_ago in [-1, 0, 89, 90, 91, 365, 700_000] {
       day = today.plus_days(-days_ago) else never
       status = if 0 <= days_ago <= 90 { 200 } else { 400 }
-      expect dev.post_call(logging(id, WorkDetails { ..details_of(1), day })).status() == status
-      expect dev.post_call(correcting(people, 2, WorkDetails { ..details_of(2), day })).status()
+      expect dev.post_call(logging(id, WorkDetails { ..details_of(1), day }, [1])).status()
         == status
+      expect dev.post_call(correcting(id, entry_of(people, 2), WorkDetails {
+        ..details_of(2),
+        day,
+      })).status() == status
     }
   })
 }
@@ -138,7 +142,10 @@ test "both forms say why a day or its hours are refused" with scenarios, test_ta
   is_new = each(true, false)
   play(() => {
     Cast { id, dev, .. } = cast_with(1)
-    for details in [dated(21.5, 0), dated(1, 1)] { _ = dev.send(logging(id, details)) }
+    for details in [details_of(21.5), details_of(1, days_ago: 1)] {
+      _ = dev.send(logging(id, details, [1]))
+    }
+
     tab = dev.open_tab("/projects/{id}/{if is_new { "log-work?question=1" } else { "work" }}")
     if not is_new {
       tab.click("Change Task of 1")

@@ -27,6 +27,7 @@ import ./people
 import ./projects
 import ./questions
 import ./reset
+import ./rework
 import ./roles { Role }
 import ./shown_questions { ShownQuestion }
 import ./tally { Effect, Totals }
@@ -251,30 +252,45 @@ pub fn change_to(client: TestClient, project_id: Str, number: Int, choice: Choic
 // Scenes start on this day.
 pub fn monday() -> time.Date { time.Date.of(2027, 3, 1) else panic("that's a date") }
 
-pub fn details_of(hours: DayHours) -> WorkDetails {
-  WorkDetails { summary: "Task of {hours.units / 100}", day: monday(), hours }
-}
-
-pub fn dated(hours: DayHours, days_ago: Int) -> WorkDetails {
+// Its description is such as "Task of 2.5".
+pub fn details_of(amount: DayHours, days_ago: Int = 0) -> WorkDetails {
   WorkDetails {
-    ..details_of(hours),
+    summary: "Task of {hours.text(amount).cut(' ').0}",
     day: monday().plus_days(-days_ago) else panic("that's a date"),
+    hours: amount,
   }
 }
 
-pub fn logging(project_id: Str, details: WorkDetails) -> ExportCall<Standing> {
-  Server.work.log(project_id, details, [Guess { question: 1, option: 0 }])
+// Work on the same option of each of these questions. A is the guess that `ask_about` makes.
+pub fn logging(
+  project_id: Str,
+  details: WorkDetails,
+  numbers: [Int],
+  option: Int = a,
+) -> ExportCall<Standing> {
+  Server.work.log(project_id, details, numbers.map(question => Guess { question, option }))
 }
 
-// Logs work on the first option of each of these questions, which is the guess that `ask_about`
-// makes.
-pub fn log_on(developer: TestClient, project_id: Str, hours: DayHours, numbers: [Int]) {
-  guesses = numbers.map(question => Guess { question, option: 0 })
-  _ = developer.send(Server.work.log(project_id, details_of(hours), guesses))
+pub fn log_on(
+  developer: TestClient,
+  project_id: Str,
+  hours: DayHours,
+  numbers: [Int],
+  option: Int = a,
+) {
+  _ = developer.send(logging(project_id, details_of(hours), numbers, option: option))
 }
 
 pub fn newest_entry(viewer: TestClient, project_id: Str) -> ShownWork {
   copy viewer.send(Server.work_log.search(project_id, Query {})).page.rows[0]
+}
+
+pub fn correcting(
+  project_id: Str,
+  entry: ShownWork,
+  details: WorkDetails,
+) -> ExportCall<WorkDetails> {
+  Server.work.correct(project_id, entry.id, Edit.of(entry.details, details))
 }
 
 pub fn deleting(project_id: Str, entry: ShownWork) -> ExportCall<()> {
@@ -290,10 +306,27 @@ pub fn adding(
   Server.work.add_guess(project_id, entry.id, Guess { question, option })
 }
 
+// Ticks an entry off as redone, from a screen that showed it with that many wrong guesses and
+// changes of answer. With no wrong guesses, it takes the tick away.
+pub fn ticking(
+  project_id: Str,
+  entry_id: Str,
+  wrong_guesses: Int = 1,
+  changes: Int = 0,
+) -> ExportCall<()> {
+  Server.rework.set_redone(entry_id, project_id, wrong_guesses, changes)
+}
+
+// Dev ticks the newest entry off, for one wrong guess.
+pub fn tick_off(people: Cast) {
+  people.dev.send(ticking(people.id, newest_entry(people.dev, people.id).id))
+}
+
+// Dev can neither change the newest entry's hours nor delete it.
 pub fn expect_on_record(people: Cast) {
   entry = newest_entry(people.dev, people.id)
-  correcting = Server.work.correct(people.id, entry.id, Edit.of(entry.details, details_of(9)))
-  expect people.dev.send(correcting) fails e and e.message.contains("on the record")
+  correction = correcting(people.id, entry, details_of(9))
+  expect people.dev.send(correction) fails e and e.message.contains("on the record")
   expect people.dev.send(deleting(people.id, entry)) fails e and e.message.contains("on the record")
 }
 

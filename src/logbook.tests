@@ -10,7 +10,9 @@ import ../share/work_details { WorkDetails }
 import ./answers
 import ./board
 import ./decisions { Outcome }
-import ./helpers { Cast, as_shown, ask_about, cast, changing, cost_of, guessing, monday }
+import ./helpers {
+  Cast, as_shown, ask_about, cast, changing, cost_of, details_of, guessing, sheet_lines, ticking,
+}
 import ./main { play }
 import ./model { Asked, Entry, Model }
 import ./questions
@@ -224,9 +226,9 @@ fn take_step(people: Cast, edit model: Model, step: Step) {
     :log(work) => log_work(people, edit model, work)
     :correct(who, slot, sitting) => {
       (position, entry) = entry_in(model, slot) else return
-      details = details_for(sitting)
-      correcting = Server.work.correct(id, entry.id, Edit.of(entry.details, details))
-      expect is_accepted(client_of(people, who), correcting)
+      details = details_of(sitting.hours, days_ago: sitting.days_ago)
+      correction = Server.work.correct(id, entry.id, Edit.of(entry.details, details))
+      expect is_accepted(client_of(people, who), correction)
         == model.correct(position, who.name, details)
     }
     :add_guess(who, slot, number, base) => {
@@ -237,14 +239,16 @@ fn take_step(people: Cast, edit model: Model, step: Step) {
     }
     :delete(who, slot) => {
       (position, entry) = entry_in(model, slot) else return
-      deleting = Server.work.delete(id, entry.id, Seen.of(entry.details))
-      expect is_accepted(client_of(people, who), deleting) == model.delete(position, who.name)
+      deletion = Server.work.delete(id, entry.id, Seen.of(entry.details))
+      expect is_accepted(client_of(people, who), deletion) == model.delete(position, who.name)
     }
     :tick(slot) => {
       (position, entry) = entry_in(model, slot) else return
       redone_for = if entry.is_redone { 0 } else { max(entry.wrong.size, 1) }
-      expect is_accepted(asha, Server.rework.set_redone(entry.id, id, redone_for, entry.changes))
-        == model.tick(position, not entry.is_redone)
+      expect is_accepted(
+        asha,
+        ticking(id, entry.id, wrong_guesses: redone_for, changes: entry.changes),
+      ) == model.tick(position, not entry.is_redone)
     }
     :guess(number, option) =>
       expect is_accepted(dev, guessing(dev, id, number, option)) == model.guess(number, option)
@@ -276,11 +280,6 @@ fn entry_in(model: Model, slot: Slot) -> (Int, Entry)? {
   (position, model.entries[position])
 }
 
-fn details_for(sitting: Sitting) -> WorkDetails {
-  day = monday().plus_days(-sitting.days_ago) else panic("that's a date")
-  WorkDetails { summary: "Task of {sitting.hours}", day, hours: sitting.hours }
-}
-
 fn guess_on(model: Model, question: Int, base: Base) -> Guess {
   Asked { guesses: made, answers, .. } = model.asked(question)
   option = match base {
@@ -298,7 +297,7 @@ fn log_work(people: Cast, edit model: Model, work: NewWork) {
   NewWork { who, sitting, first, second, base } = work
   numbers: List<Int> = if first == second { [first] } else { [first, second] }
   guesses = numbers.map(question => guess_on(model, question, base))
-  details = details_for(sitting)
+  details = details_of(sitting.hours, days_ago: sitting.days_ago)
   is_saved = is_accepted(client_of(people, who), Server.work.log(people.id, details, guesses))
   newest_id = all_work(people).page.rows.map(row => row.id).max() else ""
   expect is_saved == model.log(newest_id, who.name, details, guesses)
@@ -450,11 +449,7 @@ fn check_answers(people: Cast, model: Model) {
 
 // A day's steps all fall within its first minute, which is 14:30 in India.
 fn check_sheet(people: Cast, model: Model) {
-  lines = people.carol.get("/projects/{people.id}/work.csv").body
-    .replace("\"", "")
-    .lines()
-    .map(line => Text(line))
-  expect lines[1..] == model.listed().map(entry => {
+  expect sheet_lines(people.carol, people.id)[1..] == model.listed().map(entry => {
     WorkDetails { summary, day, hours } = entry.details
     bases = in_order(entry).map(it => {
       is_withdrawn = model.asked(it.question).fate is :withdrawn

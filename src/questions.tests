@@ -1,12 +1,11 @@
 import tasks
 import test_tabs { BrowserTab, becomes_true, css, role }
 import server/scenarios
-import ../share/standing { Guess }
 import ../share/wording { letter }
 import ./answers
 import ./helpers {
-  Cast, as_shown, ask_about, busy_cast, cast, choose, details_of, figures, guessing, joined, log_on,
-  portal, totals_of, worded,
+  Cast, as_shown, ask_about, busy_cast, cast, choose, figures, guessing, joined, log_on, portal,
+  totals_of, worded,
 }
 import ./main { play }
 import ./projects
@@ -49,7 +48,7 @@ test "switching to the right guess doesn't rescue the work that was built on the
     Cast { id, dev, carol, .. } = cast()
     log_on(dev, id, 8, [ask_about(dev, id, "Color?")])
     dev.send(guessing(dev, id, 1, 1))
-    _ = dev.send(Server.work.log(id, details_of(2), [Guess { question: 1, option: 1 }]))
+    log_on(dev, id, 2, [1], option: 1)
     log_on(dev, id, 1, [1])
     choose(carol, id, 1, 1)
     expect totals_of(dev, id) == Totals { safe: 2, rework: 9 }

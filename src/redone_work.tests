@@ -3,9 +3,7 @@
 import test_tabs { css }
 import server/scenarios { checkpoint, wait }
 import ./answers
-import ./helpers {
-  Cast, a, as_shown, b, cast_with, choose, figures, log_on, mails_to, newest_entry,
-}
+import ./helpers { Cast, a, as_shown, b, cast_with, choose, figures, log_on, mails_to, tick_off }
 import ./main { play }
 import ./rework
 
@@ -15,11 +13,6 @@ fn cast_with_rework() -> Cast {
   log_on(people.dev, people.id, 5, [1, 2])
   choose(people.carol, people.id, 1, b)
   people
-}
-
-fn tick_off(people: Cast) {
-  entry = newest_entry(people.dev, people.id)
-  people.dev.send(Server.rework.set_redone(entry.id, people.id, 1, 0))
 }
 
 test "an answer's cost has the redone hours that it puts back, even with none at stake"

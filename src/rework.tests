@@ -1,6 +1,6 @@
 import test_tabs { becomes_true, css, wait }
 import server/scenarios { move_clock }
-import ./helpers { Cast, busy_cast, change_to, choose, figures, newest_entry }
+import ./helpers { Cast, busy_cast, change_to, choose, figures, newest_entry, ticking }
 import ./main { play }
 
 test "work with two wrong guesses is listed once, and still counts when it's redone"
@@ -31,11 +31,11 @@ test "work with two wrong guesses is listed once, and still counts when it's red
 test "only the team ticks work off, and only if it needs rework" with scenarios {
   play(() => {
     Cast { id, dev, carol, .. } = busy_cast()
-    ticking = Server.rework.set_redone(newest_entry(dev, id).id, id, 1, 0)
-    expect dev.send(ticking) fails e and e.message == "That work doesn't need rework."
+    tick = ticking(id, newest_entry(dev, id).id)
+    expect dev.send(tick) fails e and e.message == "That work doesn't need rework."
     choose(carol, id, 3, 1)
-    expect carol.send(ticking) fails e and e.kind is :forbidden
-    dev.send(ticking)
+    expect carol.send(tick) fails e and e.kind is :forbidden
+    dev.send(tick)
   })
 }
 
@@ -51,7 +51,7 @@ test "redone work comes back when another of its guesses is wrong, and is still 
     expect becomes_true(3s, () => tab.is_visible("14 h still to redo, and 0 h redone"))
 
     // A tick from a screen that shows only the first wrong guess doesn't cover the second.
-    dev.send(Server.rework.set_redone(newest_entry(dev, id).id, id, 1, 0))
+    dev.send(ticking(id, newest_entry(dev, id).id))
     expect not newest_entry(dev, id).is_redone
     wait(2s)
     tab.click("Redone: Task of 8")
@@ -66,9 +66,9 @@ test "a tick that arrives late doesn't undo a teammate's newer one" with scenari
     Cast { id, asha, dev, carol } = busy_cast()
     choose(carol, id, 3, 1)
     entry_id = newest_entry(dev, id).id
-    late = Server.rework.set_redone(entry_id, id, 1, 0)
+    late = ticking(id, entry_id)
     choose(carol, id, 2, 1)
-    asha.send(Server.rework.set_redone(entry_id, id, 2, 0))
+    asha.send(ticking(id, entry_id, wrong_guesses: 2))
     dev.send(late)
     expect newest_entry(dev, id).is_redone
   })
@@ -89,9 +89,8 @@ test "a change unticks just the work on its question, and a stale screen can't t
     wait(2s)
     tab.click("Redone: Task of 8")
     for redone_for in 0..=2 {
-      expect asha.send(
-        Server.rework.set_redone(newest_entry(dev, id).id, id, redone_for, 0)
-      ) fails e and e.message.contains("changed an answer since you looked")
+      expect asha.send(ticking(id, newest_entry(dev, id).id, wrong_guesses: redone_for)) fails e
+        and e.message.contains("changed an answer since you looked")
     }
 
     tab.reload()

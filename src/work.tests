@@ -4,8 +4,8 @@ import server/scenarios { move_clock, wait }
 import ../share/standing { Choice }
 import ./answers
 import ./helpers {
-  Cast, as_shown, ask_about, busy_cast, cast, change_to, choose, deleting, details_of, figures,
-  guessing, log_on, monday, newest_entry, totals_of,
+  Cast, as_shown, ask_about, busy_cast, cast, change_to, choose, correcting, deleting, details_of,
+  figures, guessing, log_on, logging, monday, newest_entry, totals_of,
 }
 import ./main { play }
 import ./questions
@@ -22,8 +22,8 @@ test "work is logged by the team, on one real guess for each question" with scen
     expect log_on(dev, id, 1, [1, 1]) fails e and e.message.contains("only one guess")
     expect log_on(dev, id, 1, [1, 2]) fails e and e.message == "There's no such question."
     for option in [-1, 1, 3] {
-      logging = Server.work.log(id, details_of(1), [Guess { question: 1, option }])
-      expect dev.send(logging) fails e and e.message.contains("never proceeded")
+      expect log_on(dev, id, 1, [1], option: option) fails e
+        and e.message.contains("never proceeded")
     }
   })
 }
@@ -32,13 +32,12 @@ test "Tuesday's work can be logged from midnight in India, while it's still Mond
     with scenarios {
   play(() => {
     Cast { id, dev, .. } = cast()
-    guess = Guess { question: ask_about(dev, id, "Color?"), option: 0 }
+    number = ask_about(dev, id, "Color?")
     tuesday = WorkDetails { ..details_of(1), day: monday().plus_days(1) else never }
     wait(9h + 20m)
-    expect dev.send(Server.work.log(id, tuesday, [guess])) fails e
-      and e.message.contains("hasn't begun")
+    expect dev.send(logging(id, tuesday, [number])) fails e and e.message.contains("hasn't begun")
     wait(15m)
-    expect dev.send(Server.work.log(id, tuesday, [guess])) is :at_risk
+    expect dev.send(logging(id, tuesday, [number])) is :at_risk
   })
 }
 
@@ -47,20 +46,19 @@ test "only its author corrects or deletes an entry, and not from a stale screen"
     Cast { id, asha, dev, carol } = cast()
     log_on(dev, id, 4, [ask_about(dev, id, "Color?")])
     entry = newest_entry(dev, id)
-    correcting = Server.work.correct(id, entry.id, Edit.of(entry.details, details_of(3)))
+    correction = correcting(id, entry, details_of(3))
     for other in [asha, carol] {
       expect not newest_entry(other, id).may_correct and not newest_entry(other, id).may_delete
-      expect other.send(correcting) fails e and e.kind is :forbidden
+      expect other.send(correction) fails e and e.kind is :forbidden
       expect other.send(deleting(id, entry)) fails e and e.kind is :forbidden
     }
 
     future = WorkDetails { ..entry.details, day: monday().plus_days(365) else never }
-    expect dev.send(Server.work.correct(id, entry.id, Edit.of(entry.details, future))) fails e
-      and e.message.contains("hasn't begun")
-    _ = dev.send(correcting)
+    expect dev.send(correcting(id, entry, future)) fails e and e.message.contains("hasn't begun")
+    _ = dev.send(correction)
     expect dev.send(deleting(id, entry)) fails e and e.code == "changed_elsewhere"
     dev.send(deleting(id, newest_entry(dev, id)))
-    expect dev.send(correcting) fails e and e.message == "That entry has been deleted."
+    expect dev.send(correction) fails e and e.message == "That entry has been deleted."
   })
 }
 
@@ -97,7 +95,7 @@ test "the hours that an answer sent to rework can't be corrected away" with scen
     Cast { id, dev, carol, .. } = cast()
     log_on(dev, id, 0.01, [ask_about(dev, id, "Color?")])
     (entry, full_day) = (newest_entry(dev, id), details_of(8))
-    _ = dev.send(Server.work.correct(id, entry.id, Edit.of(entry.details, full_day)))
+    _ = dev.send(correcting(id, entry, full_day))
     choose(carol, id, 1, 1)
     expect dev.send(Server.work.correct(id, entry.id, Edit.of(full_day, entry.details))) fails e
       and e.message.contains("stay on the record")
@@ -108,11 +106,11 @@ test "the hours that an answer sent to rework can't be corrected away" with scen
 test "hours are logged once, even if the server crashes or its disk fails" with scenarios {
   play(() => {
     Cast { id, dev, .. } = cast()
-    guess = Guess { question: ask_about(dev, id, "Color?"), option: 0 }
-    (same_call, logging) =
-      (dev.with_header("idempotency-key", "first"), Server.work.log(id, details_of(3), [guess]))
-    _ = simulate(() => same_call.post_call(logging))
-    _ = same_call.send(logging)
+    number = ask_about(dev, id, "Color?")
+    (same_call, call) =
+      (dev.with_header("idempotency-key", "first"), logging(id, details_of(3), [number]))
+    _ = simulate(() => same_call.post_call(call))
+    _ = same_call.send(call)
     expect totals_of(dev, id).at_risk == 3
   })
 }
@@ -121,9 +119,9 @@ test "work that races a withdrawal is never left on a withdrawn question" with s
   play(() => {
     simulate(only: [], () => {
       Cast { id, asha, dev, .. } = cast()
-      guess = Guess { question: ask_about(dev, id, "Color?"), option: 0 }
+      number = ask_about(dev, id, "Color?")
       replies = tasks.map_index(2, i => match i {
-        0 => dev.post_call(Server.work.log(id, details_of(3), [guess]))
+        0 => dev.post_call(logging(id, details_of(3), [number]))
         else => asha.post_call(Server.questions.withdraw(id, 1))
       })
 
@@ -319,7 +317,7 @@ test "work is built on an answer that the team never guessed, even in the client
     expect tab.texts(css(".basis")) == ["Q4·{letter} confirmed"]
     expect tab.texts(css(".chosen .option-text")) == ["{letter} {text}"]
     for option in [2, 4] {
-      expect dev.send(Server.work.log(id, details_of(1), [Guess { question: 4, option }])) fails e
+      expect log_on(dev, id, 1, [4], option: option) fails e
         and e.message.contains("the client never gave it")
     }
   })

@@ -1,14 +1,10 @@
-import calls { Edit }
 import test_tabs { css, wait }
 import server/scenarios { checkpoint, kill, start }
-import ../share/standing { Guess }
 import ./helpers {
-  Cast, as_shown, ask_about, busy_cast, cast, choose, deleting, details_of, figures, guessing,
-  log_on, mails_to, newest_entry, sheet_lines,
+  Cast, as_shown, ask_about, busy_cast, cast, choose, correcting, deleting, details_of, figures,
+  guessing, log_on, mails_to, newest_entry, sheet_lines, ticking,
 }
 import ./main { play }
-import ./rework
-import ./work
 
 test "the table shows how each entry stands, and adds up those that match"
     with scenarios, test_tabs {
@@ -63,7 +59,7 @@ test "the client can see that hours were deleted and logged again on another gue
     dev.send(guessing(dev, id, 1, 1))
     wait(2h)
     dev.send(deleting(id, newest_entry(dev, id)))
-    _ = dev.send(Server.work.log(id, details_of(8), [Guess { question: 1, option: 1 }]))
+    log_on(dev, id, 8, [1], option: 1)
     question = as_shown(carol, id, 1).value
     expect question.at_stake == 8 and question.options.map(option => option.built) == [0, 8, 0]
     choose(carol, id, 1, 1)
@@ -94,9 +90,8 @@ test "deleted work isn't ranked, mailed or corrected, and outlasts its question"
     entry = newest_entry(dev, id)
     log_on(dev, id, 3, [ask_about(dev, id, "Font?")])
     dev.send(deleting(id, entry))
-    expect dev.send(
-      Server.work.correct(id, entry.id, Edit.of(entry.details, details_of(1)))
-    ) fails e and e.message == "That entry has been deleted."
+    expect dev.send(correcting(id, entry, details_of(1))) fails e
+      and e.message == "That entry has been deleted."
     expect dev.send(deleting(id, entry)) fails e and e.message == "That entry has been deleted."
     wait(6h)
     expect mails_to("carol", since)[0].lines().filter(line => line.starts_with("Q"))
@@ -127,8 +122,7 @@ test "rework that's deleted is no longer rework, and can't be ticked off"
     log_on(dev, id, 5, [1])
     entry = newest_entry(dev, id)
     dev.send(deleting(id, entry))
-    expect dev.send(Server.rework.set_redone(entry.id, id, 1, 0)) fails e
-      and e.message == "That entry has been deleted."
+    expect dev.send(ticking(id, entry.id)) fails e and e.message == "That entry has been deleted."
 
     tab = dev.open_tab("/projects/{id}")
     expect figures(tab) == ["0 h", "0 h", "0 h"]

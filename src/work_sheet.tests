@@ -1,9 +1,7 @@
 import server/scenarios { anonymous }
-import ../share/standing { Guess }
 import ../share/work_details { WorkDetails }
-import ./helpers { Cast, busy_cast, choose, details_of, joined, sheet_lines }
+import ./helpers { Cast, busy_cast, choose, details_of, joined, logging, sheet_lines }
 import ./main { play }
-import ./work
 
 test "the sheet has a row for each entry, runs no formulas, and is only for the project"
     with scenarios {
@@ -11,7 +9,7 @@ test "the sheet has a row for each entry, runs no formulas, and is only for the 
     Cast { id, dev, carol, .. } = busy_cast()
     choose(carol, id, 3, 1)
     formula = WorkDetails { ..details_of(0.5), summary: "=1+1" }
-    _ = dev.send(Server.work.log(id, formula, [Guess { question: 4, option: 0 }]))
+    _ = dev.send(logging(id, formula, [4]))
     path = "/projects/{id}/work.csv"
     lines = sheet_lines(carol, id)
     expect lines.size == 6
