@@ -12,8 +12,8 @@ import ../share/places { Place }
 import ../share/project { Settings }
 import ../share/work_details { WorkDetails }
 import ./helpers {
-  Cast, ask_about, cast_with, choose, correcting, deleting, details_of, logging, newest_entry,
-  portal, seated, sheet_lines, signed_in, totals_of,
+  Cast, ask_about, cast_with, choose, correcting, deleting, details_of, log_on, logging,
+  newest_entry, portal, seated, sheet_lines, signed_in, totals_of,
 }
 import ./main { play }
 import ./projects
@@ -104,6 +104,21 @@ test "everyone sees when an entry was logged, in the team's time zone, even afte
       expect client.open_tab("/projects/{id}/{screen}").texts(css(".logged-at"))
         == ["Logged Mar 2, 2027, 12:35 AM, India time"]
     }
+  })
+}
+
+test "when the team moves, the time of logging follows its clocks and the entry's day stays"
+    with scenarios, test_tabs {
+  play(() => {
+    Cast { id, asha, dev, carol } = cast_with(1)
+    log_on(dev, id, 3, [1])
+    row = "2027-03-01,dev,Task of 3,3.00,3.00,At risk,,Q1 A waiting,dev@example.com,"
+    expect sheet_lines(carol, id)[1] == "{row},2027-03-01 14:30"
+    in_london = Settings { ..portal(), team_place: :london }
+    _ = asha.send(Server.projects.update(id, Edit.of(portal(), in_london)))
+    expect sheet_lines(carol, id)[1] == "{row},2027-03-01 09:00"
+    expect carol.open_tab("/projects/{id}/work").texts(css(".logged-at"))
+      == ["Logged Mar 1, 2027, 9:00 AM, London time"]
   })
 }
 

@@ -3,8 +3,8 @@
 import test_tabs { BrowserTab, css }
 import server/scenarios { wait }
 import ./helpers {
-  Cast, a, ask_about, b, cast, cast_with, choose, figures, guessing, log_on, open_add_guess,
-  sheet_lines, totals_of,
+  Cast, a, ask_about, b, cast, cast_with, change_to, choose, figures, guessing, log_on,
+  open_add_guess, sheet_lines, totals_of,
 }
 import ./main { play }
 import ./tally { Totals }
@@ -108,6 +108,37 @@ test "the search is there when every guess is listed, and words find only those 
     tab.type(search, "Q2 A")
     tab.press("enter")
     expect ticked(tab) == ["Q2 A"]
+  })
+}
+
+test "a word that begins with an option's letter isn't taken for a guess's name"
+    with scenarios, test_tabs {
+  play(() => {
+    people = cast_with(1)
+    choose(people.carol, people.id, ask_about(people.dev, people.id, "Button size?"), a)
+    tab = open_log_work(people)
+    tab.type(search, "Q2 Button")
+    expect offered(tab) == ["Q2 A"]
+    tab.type(search, "Q2 B")
+    expect offered(tab).is_empty() and tab.is_visible("Nothing matches.")
+  })
+}
+
+test "the answer after Z is found, shown and listed as AA" with scenarios, test_tabs {
+  play(() => {
+    people = cast_with(1)
+    Cast { id, dev, carol, .. } = people
+    choose(carol, id, 1, a)
+    for count in 1..=25 { change_to(carol, id, 1, :other("Shade {count}")) }
+    tab = open_log_work(people)
+    tab.type(search, "q1 aa")
+    tab.press("enter")
+    expect ticked(tab) == ["Q1 AA"] and tab.is_checked("Q1: Shade 25")
+    tab.click("Log the hours")
+    expect totals_of(dev, id) == Totals { safe: 3 }
+    tab.visit("/projects/{id}/work")
+    expect tab.texts(css(".basis")) == ["Q1·AA confirmed"]
+    expect sheet_lines(carol, id)[1].contains(",Safe,,Q1 AA confirmed,")
   })
 }
 

@@ -6,8 +6,8 @@ import server/scenarios { checkpoint, kill, last_as_reply, set_peer, start, wait
 import ../share/places { Place }
 import ../share/standing { Guess }
 import ./helpers {
-  Cast, a, ask_about, busy_cast, cast, choose, details_of, disable, id_of, mails_to, seated,
-  signed_in,
+  Cast, a, ask_about, busy_cast, cast, cast_with, choose, details_of, disable, id_of, log_on,
+  mails_to, seated, signed_in,
 }
 import ./main { play }
 import ./people
@@ -35,6 +35,21 @@ test "the client gets one ranked mail at eight, even after a restart" with scena
       == "3 questions for you, with 7 h at risk"
     wait(25h)
     expect mails_to("carol", since).size == 1 and mails_to("dev", since).is_empty()
+  })
+}
+
+test "the mail lists the ten questions with the most at stake, and counts the rest" with scenarios {
+  play(() => {
+    (Cast { id, dev, .. }, since) = (cast_with(12), checkpoint())
+    log_on(dev, id, 3, [11, 12])
+    log_on(dev, id, 2, [12])
+    wait(6h)
+    mail = last_as_reply(since.outgoing_calls("MAIL carol@example.com"))
+    expect mail.header("subject") == "12 questions for you, with 5 h at risk"
+    listed = [(12, 5), (11, 3)] + List.filled_by(8, i => (i + 1, 0))
+    expect mail.body.lines().filter(line => line.starts_with("Q")).map(line => Text(line))
+      == listed.map(((number, stake)) => "Q{number}, {stake} h at stake: Which?")
+    expect mail.body.lines().has("And 2 more.")
   })
 }
 

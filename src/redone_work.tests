@@ -3,7 +3,10 @@
 import test_tabs { css }
 import server/scenarios { checkpoint, wait }
 import ./answers
-import ./helpers { Cast, a, as_shown, b, cast_with, choose, figures, log_on, mails_to, tick_off }
+import ./helpers {
+  Cast, a, adding, as_shown, b, cast_with, choose, figures, log_on, mails_to, newest_entry,
+  tick_off,
+}
 import ./main { play }
 import ./rework
 
@@ -83,5 +86,27 @@ test "a change waits until the client has seen what it puts back, and its mail g
     for name in ["asha", "dev"] {
       expect mails_to(name, since)[0].contains("Redone work that goes back to redo: 5 h")
     }
+  })
+}
+
+test "redone work counts in the cost of a question whose guess was added after the tick"
+    with scenarios, test_tabs {
+  play(() => {
+    people = cast_with(2)
+    Cast { id, dev, carol, .. } = people
+    log_on(dev, id, 5, [1])
+    choose(carol, id, 1, b)
+    tick_off(people)
+    _ = dev.send(adding(id, newest_entry(dev, id), 2, a))
+    log_on(dev, id, 2, [2])
+
+    tab = carol.open_tab("/projects/{id}")
+    expect tab.texts(css(".effect"))[..2] == [
+      "No rework · makes 2 h safe",
+      "Sends 2 h to rework · puts 5 h of redone work back to redo",
+    ]
+    tab.visit("/projects/{id}/questions/1")
+    tab.click("Change to an answer in your own words")
+    expect tab.texts(css(".cost dd")) == ["0 h", "0 h", "0 h", "5 h"]
   })
 }

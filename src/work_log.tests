@@ -1,10 +1,11 @@
 import test_tabs { css, wait }
 import server/scenarios { checkpoint, kill, start }
 import ./helpers {
-  Cast, as_shown, ask_about, busy_cast, cast, choose, correcting, deleting, details_of, figures,
-  guessing, log_on, mails_to, newest_entry, sheet_lines, ticking,
+  Cast, a, adding, as_shown, ask_about, b, busy_cast, cast, cast_with, choose, correcting, deleting,
+  details_of, figures, guessing, log_on, mails_to, newest_entry, sheet_lines, ticking,
 }
 import ./main { play }
+import ./questions
 
 test "the table shows how each entry stands, and adds up those that match"
     with scenarios, test_tabs {
@@ -26,6 +27,20 @@ test "the table shows how each entry stands, and adds up those that match"
     expect tab.is_visible("8 h in 1 entry")
     tab.visit("/projects/{id}/work?filter=standing:at_risk")
     expect tab.is_visible("3 h in 2 entries")
+  })
+}
+
+test "a search for Q1 doesn't find the work on Q12" with scenarios, test_tabs {
+  play(() => {
+    Cast { id, dev, carol, .. } = cast_with(12)
+    log_on(dev, id, 1, [1])
+    log_on(dev, id, 2, [12])
+    tab = carol.open_tab("/projects/{id}/work")
+    for (typed, found) in [("Q1", "1 h"), ("q12", "2 h")] {
+      tab.type("Search", typed)
+      wait(1s)
+      expect tab.texts(css(".work-hours")) == [found]
+    }
   })
 }
 
@@ -136,5 +151,22 @@ test "rework that's deleted is no longer rework, and can't be ticked off"
     expect tab.is_visible("0 h in 0 entries") and tab.count(css(".summary")) == 0
     tab.visit("/projects/{id}/work?filter=standing:deleted")
     expect tab.is_visible("0 h in 0 entries, and 1 deleted")
+  })
+}
+
+test "deleted work keeps an added guess whose question is withdrawn, and has no cause"
+    with scenarios, test_tabs {
+  play(() => {
+    Cast { id, dev, carol, .. } = cast_with(12)
+    log_on(dev, id, 4, [2])
+    _ = dev.send(adding(id, newest_entry(dev, id), 3, a))
+    dev.send(deleting(id, newest_entry(dev, id)))
+    dev.send(Server.questions.withdraw(id, 3))
+    choose(carol, id, 2, b)
+    expect sheet_lines(carol, id)[1..] == [
+      "2027-03-01,dev,Task of 4,0.00,4.00,Deleted,,Q2 A wrong; Q3 A withdrawn (added later),dev@example.com,,2027-03-01 14:30",
+    ]
+    expect carol.open_tab("/").texts(css(".waiting")) == ["10 questions waiting"]
+    expect carol.open_tab("/projects/{id}").texts(css("nav .count")) == ["10"]
   })
 }
