@@ -1,13 +1,7 @@
 // How questions and their comments may change. `State.rules` runs these after every change.
-import server/private_rows { Private }
 import ./likeness
 import ./records { Question }
-import ./state { State }
-
-// Rules look inside every project's rows. A claim in main.stet keeps other code from calling this.
-pub fn inside<T: Copy + Owned>(stored: Private<T>) -> T {
-  stored.read(private_rows.read_as(stored.owner)) else panic("it's read as its owner")
-}
+import ./state { State, inside }
 
 // All that can happen to an answered question is one more answer. So the other rules take it that
 // if a changed question is answered, its latest answer is new.
@@ -106,7 +100,7 @@ fn follows_other_questions(db: State, project_id: Str, number: Int, turn: Int) -
 }
 
 // Every change but an answer is the team's, and is made in the name of whoever makes it.
-pub fn developers_guess(before: State, after: State, user_id: Str) -> Bool {
+pub fn team_asks_guesses_and_withdraws(before: State, after: State, user_id: Str) -> Bool {
   after.questions.all_changes(before.questions, ((project_id, _), old_row, new_row) => {
     question = inside(new_row else return true)
     is_own_guess = before.is_on_team(project_id, user_id) and question.guess.author_id == user_id

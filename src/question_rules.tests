@@ -1,4 +1,5 @@
 // Each test breaks a rule on purpose, as those in state.tests do.
+import server/private_rows { Private }
 import ../share/standing { Choice }
 import ./helpers { worded }
 import ./records { Answer, Comment, Pick, Status }

@@ -2,9 +2,8 @@
 import time
 import ../share/hours { Hours }
 import ../share/standing { Guess }
-import ./question_rules { inside }
 import ./records { Addition, Answer, Question, Work }
-import ./state { State }
+import ./state { State, inside }
 
 // Otherwise hours could be moved to another guess unseen, by logging them afresh.
 pub fn work_is_never_erased(before: State, after: State) -> Bool {
@@ -32,7 +31,13 @@ pub fn authors_keep_their_work(before: State, after: State, user_id: Str) -> Boo
   })
 }
 
-pub fn work_stays_on_its_guesses(before: State, after: State, now: Moment) -> Bool {
+// New work is built on guesses that were really made or answers that were really given. After that
+// it may gain one more at a time, and its origin is fixed.
+pub fn work_keeps_its_origin_and_only_gains_real_guesses(
+  before: State,
+  after: State,
+  now: Moment,
+) -> Bool {
   after.work.all_changes(before.work, ((project_id, _), old_row, new_row) => {
     row = new_row else return true
     work = inside(row)
@@ -42,6 +47,17 @@ pub fn work_stays_on_its_guesses(before: State, after: State, now: Moment) -> Bo
       none => work.guesses.all(guess => was_made(after, project_id, guess))
     }
   })
+}
+
+// An entry's origin is its author, its first hours, when it was logged and the guesses that it has.
+fn has_same_origin(was: Work, work: Work) -> Bool {
+  work == Work {
+    ..was,
+    details: work.details,
+    redone_for: work.redone_for,
+    redone_after: work.redone_after,
+    deleted_at: work.deleted_at,
+  }
 }
 
 // One guess that was really made is added after the others, with its time. The hours stay the same,
@@ -118,7 +134,7 @@ pub fn ticks_never_shrink(before: State, after: State) -> Bool {
   })
 }
 
-// `work_stays_on_its_guesses` then keeps its time and its first hours as they are.
+// Both are part of its origin, so they then stay as they are.
 pub fn new_work_is_stamped(before: State, after: State, now: Moment) -> Bool {
   after.work.all_changes(before.work, (_, old_row, new_row) => {
     if old_row is not none { return true }
@@ -224,16 +240,6 @@ fn any_work(db: State, project_id: Str, is_wanted: pure fn(Work) -> Bool) -> Boo
   }
 
   false
-}
-
-fn has_same_origin(was: Work, work: Work) -> Bool {
-  work == Work {
-    ..was,
-    details: work.details,
-    redone_for: work.redone_for,
-    redone_after: work.redone_after,
-    deleted_at: work.deleted_at,
-  }
 }
 
 pub fn was_made(db: State, project_id: Str, guess: Guess) -> Bool {
