@@ -195,6 +195,21 @@ pub fn Viewer.questions(self, db: State) -> Map<Int, Question> {
   questions
 }
 
+// Just those that this work is built on, which saves reading the rest.
+pub fn Viewer.questions_under(self, db: State, work: Work) -> Map<Int, Question> {
+  claim every guess in work.guesses {
+    result.get(guess.question) == db.saved_question(@project_id, guess.question)
+  }
+
+  var questions = Map<Int, Question>()
+  for guess in work.guesses {
+    stored = db.questions.get((@project_id, guess.question)) else continue
+    questions[guess.question] = @inside(stored)
+  }
+
+  questions
+}
+
 pub fn Viewer.comments(self, db: State, number: Int) -> List<Comment> {
   db.comments.all().under((@project_id, number)).map(row => @inside(row.value()))
 }
@@ -239,12 +254,4 @@ pub fn Viewer.own_work(self, db: State, id: Str) -> Work {
   }
 
   work
-}
-
-// Whether the client has given or changed an answer to one of its questions since it was logged.
-pub fn Viewer.is_on_record(self, db: State, work: Work) -> Bool {
-  work.guesses.any(guess => {
-    stored = db.questions.get((@project_id, guess.question)) else return false
-    @inside(stored).was_answered_since(work)
-  })
 }

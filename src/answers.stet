@@ -6,9 +6,10 @@ import ../share/standing { Choice }
 import ../share/wording { Remark }
 import ./access
 import ./change_mail
+import ./chronology { next_turn, time_of_answer }
 import ./likeness
 import ./logbook { Logbook }
-import ./records { Answer, Question, Work }
+import ./records { Answer, Question }
 import ./shown_questions { ShownQuestion }
 import ./state { State }
 import ./tally { Effect }
@@ -143,47 +144,6 @@ fn check_reason(reason: Remark) {
   claim succeeds == not likeness.is_blank(reason)
 
   if likeness.is_blank(reason) { fail calls.invalid("Give a reason.", field: "reason") }
-}
-
-// This is `now`, unless the clock has been set back. An answer that seemed to come before the work
-// that was waiting on it would leave that work free to be deleted.
-fn time_of_answer(number: Int, all_work: Map<Text, Work>, now: Moment) -> Moment {
-  claim result >= now
-  claim every id: Text {
-    if all_work.get(id) is some(work) and work.is_built_on(number) { work.logged_at <= result }
-  }
-
-  claim result == now or any id: Text {
-    all_work.get(id) is some(work) and work.is_built_on(number) and work.logged_at == result
-  }
-
-  var latest = now
-  for _, work in all_work {
-    if work.is_built_on(number) and work.logged_at > latest { latest = work.logged_at }
-  }
-
-  latest
-}
-
-fn next_turn(questions: Map<Int, Question>) -> Int {
-  claim result > 0
-  claim every number: Int {
-    if questions.get(number)?.status is some(:answered(answer)) { answer.turn < result }
-  }
-
-  var latest = 0
-  for _, question in questions {
-    invariant latest >= 0
-    invariant every number: Int {
-      if not _rest.has(number) and questions.get(number)?.status is some(:answered(answer)) {
-        answer.turn <= latest
-      }
-    }
-
-    if question.status is :answered(answer) { latest = max(latest, answer.turn) }
-  }
-
-  latest + 1
 }
 
 // Typing out an option as an answer of one's own would send the work that's built on it to rework.

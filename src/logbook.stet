@@ -134,11 +134,6 @@ pub fn Logbook.rework_by_question(self) -> Map<Int, Hours> {
   sums
 }
 
-// As `Viewer.is_on_record`, for a list of entries, where that would read each question many times.
-pub fn Logbook.is_on_record(self, work: Work) -> Bool {
-  work.guesses.any(guess => @question(guess.question).was_answered_since(work))
-}
-
 pub fn Logbook.wrong_guesses(self, work: Work) -> Int { work.wrong_guesses(@answers) }
 pub fn Logbook.changes_under(self, work: Work) -> Int { work.changes_under(@questions) }
 pub fn Logbook.is_redone(self, work: Work) -> Bool { work.is_redone(@questions, @answers) }

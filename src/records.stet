@@ -8,9 +8,8 @@ import ../share/work_details { WorkDetails }
 // The option that someone picked for the team to proceed on.
 pub data Pick { option: Int, reason: Remark, author_id: Text, at: Moment }
 
-// If it changes an earlier answer, its `note` is the reason. `turn` counts up through a project's
-// answers, since two can have the same time and the clock can be set back. It's 0 in those that
-// were saved before answers could be changed.
+// If it changes an earlier answer, its `note` is the reason. chronology.stet explains `at` and
+// `turn`.
 pub data Answer { choice: Choice, note: Remark, author_id: Text, at: Moment, turn: Int = 0 }
 
 pub type Status = open | answered(Answer) | withdrawn
@@ -147,8 +146,8 @@ pub data Addition { question: Int, at: Moment }
 // correction. `redone_for` is how many of its guesses were wrong when it was ticked off as redone,
 // and `redone_after` is how many changes of answer its questions had had by then.
 // Deleted work stays on show, and counts for nothing. `guesses` includes those that were added
-// later, and `additions` only says which they are. `logged_after` is the turn of the project's
-// latest answer when it was logged, or 0, and is none in work from before guesses could be added.
+// later, and `additions` only says which they are. chronology.stet explains `logged_at` and
+// `logged_after`.
 pub data Work {
   details: WorkDetails,
   guesses: List<Guess>,
@@ -201,19 +200,6 @@ pub fn Work.is_redone(self, questions: Map<Int, Question>, answers: Answers) -> 
     and @redone_for > 0
     and @redone_for == @wrong_guesses(answers)
     and @redone_after == @changes_under(questions)
-}
-
-// Whether the client gave or changed this question's answer after that work was logged. If the
-// clock is set back, an answer is still dated no earlier than the work that's on its question, but
-// for work that only gets its guess later, it takes the turn to tell.
-pub fn Question.was_answered_since(self, work: Work) -> Bool {
-  // Only an answer that came strictly before the work leaves it free to be deleted.
-  claim result
-    == (@answer() is some(given)
-      and not (given.at < work.logged_at and given.turn <= (work.logged_after else given.turn)))
-
-  :answered(answer) = @status else return false
-  answer.at >= work.logged_at or (work.logged_after is some(turn) and answer.turn > turn)
 }
 
 pub data Comment { text: Message, author_id: Text, at: Moment }

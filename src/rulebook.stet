@@ -189,6 +189,7 @@ pub fn check_redone_ticks(before: State, after: State, edit tx: Tx) {
   proved require ticks_never_shrink
 }
 
+// chronology.stet tells how these fit together.
 pub fn check_which_came_first(before: State, after: State, edit tx: Tx) {
   answers_take_turns = tx.keeps_rule(
     "an answer's turn comes after those of the answers to its project's other questions",

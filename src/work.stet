@@ -7,9 +7,10 @@ import ../share/hours { Hours }
 import ../share/standing { Guess, Standing, standing, verdict }
 import ../share/work_details { WorkDetails }
 import ./access { Viewer }
+import ./chronology { is_on_record, latest_turn }
 import ./local_time
 import ./logbook { Logbook, Basis }
-import ./records { Addition, Question, Work }
+import ./records { Addition, Work }
 import ./state { State }
 import ./work_rules {
   are_on_different_questions, changes_under, is_safe, was_made, was_wrong, wrong_guesses,
@@ -80,7 +81,7 @@ export mutation correct(
   was = viewer.own_work(db, id)
   details = change.over(was.details)
   if details.day != was.details.day { check_day(db, viewer, details, tx.now) }
-  if details.hours != was.details.hours and viewer.is_on_record(db, was) {
+  if details.hours != was.details.hours and is_on_record(was, viewer.questions_under(db, was)) {
     fail calls.invalid(
       "The client has answered since this was logged, so its hours stay on the record."
     )
@@ -146,7 +147,7 @@ export mutation delete(
   viewer = access.viewer(db, user, project_id, :build)
   work = viewer.own_work(db, id)
   seen.check_unchanged(work.details)
-  if viewer.is_on_record(db, work) {
+  if is_on_record(work, viewer.questions_under(db, work)) {
     fail calls.invalid("The client has answered since this was logged, so it stays on the record.")
   }
 
@@ -203,20 +204,6 @@ fn carry_tick(db: State, project_id: Str, book: Logbook, was: Work, work: Work) 
 
   stays = book.is_redone(was) and book.wrong_guesses(work) == was.redone_for
   if stays { book.changes_under(work) } else { was.redone_after }
-}
-
-// This is 0 if there's no answer yet.
-fn latest_turn(questions: Map<Int, Question>) -> Int {
-  claim result == 0 or any number: Int { questions.get(number)?.answer()?.turn == result }
-
-  var latest = 0
-  for _, question in questions {
-    invariant latest == 0 or any number: Int { questions.get(number)?.answer()?.turn == latest }
-
-    if question.status is :answered(answer) { latest = max(latest, answer.turn) }
-  }
-
-  latest
 }
 
 fn check_guesses(db: State, viewer: Viewer, guesses: [Guess]) {

@@ -9,6 +9,7 @@ import ../share/standing { Standing, standing }
 import ../share/work_details { WorkDetails }
 import ./access { Viewer }
 import ./authors { Author }
+import ./chronology
 import ./logbook { Basis, Logbook }
 import ./records { Work }
 import ./state { State }
@@ -86,7 +87,7 @@ fn ShownWork.new(db: State, viewer: Viewer, book: Logbook, id: Text, work: Work)
     is_redone: book.is_redone(work),
     changes: book.changes_under(work),
     may_correct,
-    may_delete: may_correct and not book.is_on_record(work),
+    may_delete: may_correct and not chronology.is_on_record(work, book.questions),
   }
 }
 

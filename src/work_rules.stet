@@ -2,6 +2,7 @@
 import time
 import ../share/hours { Hours }
 import ../share/standing { Guess }
+import ./chronology { was_answered_since }
 import ./records { Addition, Answer, Question, Work }
 import ./state { State, inside }
 
@@ -210,7 +211,8 @@ pub fn judged_work_is_kept(before: State, after: State) -> Bool {
     }
 
     not work.guesses.any(guess => {
-      question_of(before, project_id, guess) is some(question) and question.was_answered_since(work)
+      question_of(before, project_id, guess) is some(question)
+        and was_answered_since(question, work)
     })
   })
 }
