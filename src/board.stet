@@ -54,7 +54,9 @@ export query counts(user: User, db: State, project_id: Text) -> Counts {
   book = Logbook(db, access.viewer(db, user, project_id, :see))
   Counts {
     open_questions: book.questions.count((_, question) => question.status is :open),
-    to_redo: book.work.count((_, work) => book.is_rework(work) and not book.is_redone(work)),
+    to_redo: book.work.count(
+      (_, work) => book.is_rework(work) and not work.is_redone(book.questions, book.answers)
+    ),
   }
 }
 

@@ -134,10 +134,6 @@ pub fn Logbook.rework_by_question(self) -> Map<Int, Hours> {
   sums
 }
 
-pub fn Logbook.wrong_guesses(self, work: Work) -> Int { work.wrong_guesses(@answers) }
-pub fn Logbook.changes_under(self, work: Work) -> Int { work.changes_under(@questions) }
-pub fn Logbook.is_redone(self, work: Work) -> Bool { work.is_redone(@questions, @answers) }
-
 // The open questions, with the most hours at stake first.
 pub fn Logbook.ranking(self) -> List<Stake> {
   claim @has_ranking(result)

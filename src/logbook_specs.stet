@@ -51,7 +51,10 @@ pub spec fn Logbook.hours_sent_to(self, wanted: Standing, number: Int, option: I
 }
 
 pub spec fn Logbook.hours_put_back(self, number: Int, option: Int) -> Int {
-  @hours(work => @is_redone(work) and tally.is_left_to_redo(number, option, work.guesses, @answers))
+  @hours(
+    work => work.is_redone(@questions, @answers)
+      and tally.is_left_to_redo(number, option, work.guesses, @answers)
+  )
 }
 
 pub spec fn Logbook.has_effect(self, number: Int, option: Int, effect: Effect) -> Bool {
@@ -82,20 +85,23 @@ pub proof fn shown_work_goes_back(
   option: Int,
   work: Work,
 ) {
-  require before.is_answered_in(after, number, option) and before.is_redone(work)
+  require before.is_answered_in(after, number, option)
+    and work.is_redone(before.questions, before.answers)
   claim tally.is_left_to_redo(number, option, work.guesses, before.answers)
-    == (after.is_rework(work) and not after.is_redone(work))
+    == (after.is_rework(work) and not work.is_redone(after.questions, after.answers))
 
   counts_grow(before, after, number, option, work.guesses)
   prove standing(work.guesses, after.answers)
     == tally.standing_if(number, option, work.guesses, before.answers)
   prove (work.guesses.count(it => it.question == number) > 0) == work.is_built_on(number)
   if before.answers.has(number) {
-    prove work.is_built_on(number) == (after.changes_under(work) != before.changes_under(work))
-    prove work.is_built_on(number) or after.wrong_guesses(work) == before.wrong_guesses(work)
+    prove work.is_built_on(number)
+      == (work.changes(after.questions) != work.changes(before.questions))
+    prove work.is_built_on(number)
+      or work.wrong_guesses(after.answers) == work.wrong_guesses(before.answers)
   } else {
-    prove after.changes_under(work) == before.changes_under(work)
-    prove (after.wrong_guesses(work) != before.wrong_guesses(work))
+    prove work.changes(after.questions) == work.changes(before.questions)
+    prove (work.wrong_guesses(after.answers) != work.wrong_guesses(before.answers))
       == (any guess in work.guesses { guess.question == number and guess.option != option })
   }
 }
@@ -110,6 +116,9 @@ proof fn counts_grow(before: Logbook, after: Logbook, number: Int, option: Int, 
   spec changes_after =
     guesses.sum(it => Int(after.questions.get(it.question)?.earlier_answers.size else 0))
   claim changes_after == changes_before + if before.answers.has(number) { own } else { 0 }
+  claim own > 0
+    or guesses.count(it => verdict(it, after.answers) is :wrong)
+      == guesses.count(it => verdict(it, before.answers) is :wrong)
   claim before.answers.has(number)
     or guesses.count(it => verdict(it, after.answers) is :wrong)
       == guesses.count(it => verdict(it, before.answers) is :wrong)

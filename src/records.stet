@@ -1,4 +1,6 @@
 // The rows of a project's log. State keeps each of them private to its project.
+part redone_tick
+
 import time
 import ../share/hours { DayHours, Hours }
 import ../share/standing { Answers, Choice, Guess, verdict }
@@ -142,12 +144,12 @@ pub fn Question.was_guessed_or_chosen(self, option: Int) -> Bool {
 pub data Addition { question: Int, at: Moment }
 
 // Work names the option that each of its guesses had, and not just the question, so it stays on
-// that option if the team changes its guess. `first_hours` is what was logged before any
-// correction. `redone_for` is how many of its guesses were wrong when it was ticked off as redone,
-// and `redone_after` is how many changes of answer its questions had had by then.
-// Deleted work stays on show, and counts for nothing. `guesses` includes those that were added
-// later, and `additions` only says which they are. chronology.stet explains `logged_at` and
-// `logged_after`.
+// that option if the team changes its guess. `guesses` includes those that were added later, and
+// `additions` only says which they are. `first_hours` is what was logged before any correction.
+// Deleted work stays on show, and counts for nothing.
+//
+// redone_tick.stet explains `redone_for` and `redone_after`, and chronology.stet explains
+// `logged_at` and `logged_after`.
 pub data Work {
   details: WorkDetails,
   guesses: List<Guess>,
@@ -182,24 +184,6 @@ pub fn Work.is_built_on(self, number: Int) -> Bool {
   claim result == (any guess in @guesses { guess.question == number })
 
   @guesses.any(guess => guess.question == number)
-}
-
-pub fn Work.wrong_guesses(self, answers: Answers) -> Int {
-  @guesses.count(guess => verdict(guess, answers) is :wrong)
-}
-
-// How many changes of answer its questions have had.
-pub fn Work.changes_under(self, questions: Map<Int, Question>) -> Int {
-  @guesses.sum(guess => Int(questions.get(guess.question)?.earlier_answers.size else 0))
-}
-
-// Work that has been redone has to be redone again if another of its guesses turns out wrong, or if
-// one of its answers is changed.
-pub fn Work.is_redone(self, questions: Map<Int, Question>, answers: Answers) -> Bool {
-  not @is_deleted()
-    and @redone_for > 0
-    and @redone_for == @wrong_guesses(answers)
-    and @redone_after == @changes_under(questions)
 }
 
 pub data Comment { text: Message, author_id: Text, at: Moment }

@@ -7,10 +7,10 @@ import ../share/hours { Hours }
 import ../share/standing { Guess, verdict }
 import ./access { Viewer }
 import ./logbook { ByCause, Logbook }
-import ./records { Work }
+import ./records { RedoneTick, Work }
 import ./state { State }
 import ./work_log { ShownWork, total_hours }
-import ./work_rules { changes_under, was_wrong, wrong_guesses }
+import ./work_rules
 
 pub data Rework { entries: List<ShownWork>, to_redo: Hours, redone: Hours, by_cause: ByCause }
 
@@ -34,9 +34,11 @@ export query list(user: User, db: State, project_id: Text) -> Rework {
   Rework { entries, to_redo, redone, by_cause: book.rework_by_cause() }
 }
 
-// Anyone on the team may redo anyone's work. `redone_for` is how many wrong guesses they were shown
-// for it, so a tick doesn't cover one that they hadn't seen. 0 takes the tick away.
-// `redone_after` is how many changes of answer their screen had shown for it.
+// ## Ticking off
+
+// Anyone on the team may redo anyone's work. The last two arguments are a RedoneTick, with the
+// counts that their screen showed, so that it doesn't cover anything that they hadn't seen. One for
+// no wrong guesses takes the tick away.
 export mutation set_redone(
   user: User,
   edit db: State,
@@ -46,38 +48,64 @@ export mutation set_redone(
   redone_after: Int,
 ) {
   viewer = access.viewer(db, user, project_id, :build)
-  work = viewer.work(db, id)
-  check_tick(db, viewer, work, redone_for, redone_after)
+  var work = viewer.work(db, id)
+  (saved, tick) = (work.tick(), RedoneTick { wrong_guesses: redone_for, changes: redone_after })
+  check_tick(db, viewer, work, tick)
 
   // A teammate has already ticked it off for more wrong guesses than this screen showed.
-  if redone_after == work.redone_after and 0 < redone_for < work.redone_for { return }
+  if tick.changes == saved.changes and 0 < tick.wrong_guesses < saved.wrong_guesses { return }
+  work.set_tick(tick)
   spec guesses = work.guesses
-  db.work.put((project_id, id), Private(project_id, Work { ..work, redone_for, redone_after }))
-  prove redone_after == changes_under(db, project_id, guesses)
-  prove redone_for <= wrong_guesses(db, project_id, guesses)
+  db.work.put((project_id, id), Private(project_id, work))
+  prove fits(tick, db, project_id, guesses)
 }
 
-fn check_tick(db: State, viewer: Viewer, work: Work, redone_for: Int, redone_after: Int) {
-  claim if succeeds {
-    redone_after == changes_under(db, viewer.project_id, work.guesses)
-  }
-
-  claim if succeeds {
-    0 <= redone_for <= wrong_guesses(db, viewer.project_id, work.guesses)
-  }
+fn check_tick(db: State, viewer: Viewer, work: Work, tick: RedoneTick) {
+  claim if succeeds { fits(tick, db, viewer.project_id, work.guesses) }
 
   book = Logbook(db, viewer)
-  prove every guess: Guess {
-    was_wrong(db, viewer.project_id, guess) == (verdict(guess, book.answers) is :wrong)
-  }
-
-  if redone_after != book.changes_under(work) {
+  proof agrees_with_the_rules(book, db, viewer.project_id)
+  full = work.full_tick(book.questions, book.answers)
+  if tick.changes != full.changes {
     fail calls.invalid(
       "The client has changed an answer since you looked, or a guess has been added. Look again."
     )
   }
 
-  if not (0 <= redone_for <= book.wrong_guesses(work)) {
+  if not (0 <= tick.wrong_guesses <= full.wrong_guesses) {
     fail calls.invalid("That work doesn't need rework.")
+  }
+}
+
+// The tick for `work`, which is `was` with one more guess. Redone work stays so unless that guess
+// is wrong, so its tick has to count the earlier changes of the new question too.
+pub fn carried_over(
+  db: State,
+  project_id: Str,
+  book: Logbook,
+  was: Work,
+  work: Work,
+) -> RedoneTick {
+  proved require book.is_log_of(db, project_id)
+  claim result.wrong_guesses == was.tick().wrong_guesses
+  claim result == was.tick() or fits(result, db, project_id, work.guesses)
+
+  proof agrees_with_the_rules(book, db, project_id)
+  if not was.is_redone(book.questions, book.answers) { return was.tick() }
+  full = work.full_tick(book.questions, book.answers)
+  if full.wrong_guesses == was.tick().wrong_guesses { full } else { was.tick() }
+}
+
+// What the rules ask of a new tick, by their own counts.
+pub spec fn fits(tick: RedoneTick, db: State, project_id: Str, guesses: [Guess]) -> Bool {
+  0 <= tick.wrong_guesses <= work_rules.wrong_guesses(db, project_id, guesses)
+    and tick.changes == work_rules.changes_under(db, project_id, guesses)
+}
+
+// The code finds a guess wrong just when the rules do.
+proof fn agrees_with_the_rules(book: Logbook, db: State, project_id: Str) {
+  require book.is_log_of(db, project_id)
+  claim every guess: Guess {
+    work_rules.was_wrong(db, project_id, guess) == (verdict(guess, book.answers) is :wrong)
   }
 }

@@ -159,11 +159,14 @@ pub fn effect_of_choosing(
   moved
 }
 
-// A change unticks all the work on its question, and a first answer the work that it proves wrong.
 fn takes_tick_off(question: Int, option: Int, guesses: [Guess], answers: Answers) -> Bool {
-  guesses.any(
-    guess => guess.question == question and option != (answers.get(question) else guess.option)
-  )
+  match answers.get(question) {
+    // A first answer unticks the work that it proves wrong.
+    none => guesses.any(guess => guess.question == question and guess.option != option)
+
+    // A change unticks all the work on its question.
+    some(latest) => latest != option and guesses.any(guess => guess.question == question)
+  }
 }
 
 // How work would stand if this were the question's answer.

@@ -4,17 +4,16 @@ import time
 import server/backend { Tx, User }
 import server/private_rows { Private }
 import ../share/hours { Hours }
-import ../share/standing { Guess, Standing, standing, verdict }
+import ../share/standing { Guess, Standing, standing }
 import ../share/work_details { WorkDetails }
 import ./access { Viewer }
 import ./chronology { is_on_record, latest_turn }
 import ./local_time
 import ./logbook { Logbook, Basis }
 import ./records { Addition, Work }
+import ./rework
 import ./state { State }
-import ./work_rules {
-  are_on_different_questions, changes_under, is_safe, was_made, was_wrong, wrong_guesses,
-}
+import ./work_rules { are_on_different_questions, is_safe, was_made }
 
 const max_days_back = 90
 
@@ -92,7 +91,7 @@ export mutation correct(
   details
 }
 
-// The guess then counts as though it had been ticked when the entry was logged. Returns how the
+// The guess then counts as though it had been on the entry when that was logged. Returns how the
 // work stands.
 export mutation add_guess(
   user: User,
@@ -117,21 +116,15 @@ export mutation add_guess(
   check_guesses(db, viewer, work.guesses)
   book = Logbook(db, viewer)
   check_stays_safe(db, project_id, book, was.guesses, work.guesses)
-  work.redone_after = carry_tick(db, project_id, book, was, work)
-  spec before = db
+  work.set_tick(rework.carried_over(db, project_id, book, was, work))
   spec added = work
   db.work.put((project_id, id), Private(project_id, work))
 
   // Without this step, the rules' proofs run out of room.
   prove identical(db.saved_work(project_id, id), some(added))
-  prove changes_under(db, project_id, work.guesses)
-    == changes_under(before, project_id, work.guesses)
-  prove wrong_guesses(db, project_id, work.guesses)
-    == wrong_guesses(before, project_id, work.guesses)
-  prove work.redone_after == was.redone_after
-    or work.redone_after == changes_under(db, project_id, work.guesses)
-  prove work.redone_after == was.redone_after
-    or 0 <= work.redone_for <= wrong_guesses(db, project_id, work.guesses)
+
+  // Saving work changes no answer, so a redone tick that fitted before still does.
+  prove work.tick() == was.tick() or rework.fits(work.tick(), db, project_id, work.guesses)
   standing(work.guesses, book.answers)
 }
 
@@ -188,22 +181,6 @@ fn check_stays_safe(db: State, project_id: Str, book: Logbook, before: [Guess], 
       "That work is already safe, and only a change of answer can undo that. You can add only one of the client's latest answers."
     )
   }
-}
-
-// Returns `redone_after` for an entry that has just gained a guess. A tick stays unless that guess
-// is wrong, so it has to count the earlier changes of the new question too.
-fn carry_tick(db: State, project_id: Str, book: Logbook, was: Work, work: Work) -> Int {
-  proved require book.is_log_of(db, project_id)
-  claim result == was.redone_after or result == changes_under(db, project_id, work.guesses)
-  claim result == was.redone_after
-    or 0 <= was.redone_for <= wrong_guesses(db, project_id, work.guesses)
-
-  prove every guess: Guess {
-    was_wrong(db, project_id, guess) == (verdict(guess, book.answers) is :wrong)
-  }
-
-  stays = book.is_redone(was) and book.wrong_guesses(work) == was.redone_for
-  if stays { book.changes_under(work) } else { was.redone_after }
 }
 
 fn check_guesses(db: State, viewer: Viewer, guesses: [Guess]) {

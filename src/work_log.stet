@@ -28,8 +28,8 @@ table shown_standing(is_deleted: Bool, by_guesses: Standing) -> ShownStanding {
   _    | :rework  => :rework
 }
 
-// `counted_hours` is what it adds to a sum, which is 0 once it's been deleted. `changes` is how
-// many changes of answer its questions have had.
+// `counted_hours` is what it adds to a sum, which is 0 once it's been deleted. `changes` is the
+// count that a RedoneTick needs, which the page sends back with one.
 pub data ShownWork {
   key id: Text,
   details: WorkDetails,
@@ -84,8 +84,8 @@ fn ShownWork.new(db: State, viewer: Viewer, book: Logbook, id: Text, work: Work)
     standing: shown_standing(work.is_deleted(), standing(work.guesses, book.answers)),
     blame: book.blame(work),
     deleted_at: work.deleted_at,
-    is_redone: book.is_redone(work),
-    changes: book.changes_under(work),
+    is_redone: work.is_redone(book.questions, book.answers),
+    changes: work.changes(book.questions),
     may_correct,
     may_delete: may_correct and not chronology.is_on_record(work, book.questions),
   }
