@@ -8,10 +8,9 @@ import ../share/project { Part }
 import ../share/wording
 import ./access
 import ./account
-import ./letters { Letter }
-import ./mail_settings
+import ./outbox { Mail }
 import ./shown_questions { ShownAnswer, shown_answers }
-import ./state { State, database }
+import ./state { State }
 import ./tally { Effect }
 
 // `position` is the new answer's, among its question's. The hours are those that the client saw,
@@ -63,17 +62,10 @@ pub fn add(
 }
 
 // Runs until the server stops.
-pub fn send_all() {
-  ChangeMails {}.run_calls(database, :one_peer, job => {
-    site_url = mail_settings.site_url()
-    if letter(database.state(), database.members(), job.value, site_url) is some(written) {
-      letters.send(written)
-    }
-  })
-}
+pub fn send_all() { outbox.send_all(ChangeMails {}, write) }
 
 // Returns none if they've been removed or disabled meanwhile.
-fn letter(db: State, accounts: Members, notice: Notice, site_url: Href) -> Letter? {
+fn write(db: State, accounts: Members, notice: Notice, site_url: Href) -> Mail? {
   viewer = try access.mail_reader(db, accounts, notice.user_id, notice.project_id, :team)
   question = viewer.question(db, notice.number) catch _ { panic("a question is never deleted") }
   answers = shown_answers(db, question)
@@ -81,7 +73,7 @@ fn letter(db: State, accounts: Members, notice: Notice, site_url: Href) -> Lette
   link: Href = "{site_url}/projects/{viewer.project_id}/questions/{notice.number}"
   put_back =
     notice.back_to_redo.map(it => "Redone work that goes back to redo: {hours.text(it)}\n") else ""
-  Letter {
+  Mail {
     to: db.address_of(viewer.user_id),
     subject: "The client has changed the answer to Q{notice.number}",
     text: """

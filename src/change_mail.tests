@@ -7,7 +7,7 @@ import ./helpers {
 }
 import ./main { play }
 import ./people
-import ./rule_helpers { answered_by, changed, put_question, staffed }
+import ./rule_helpers { add_account, answered_by, changed, put_question, staffed }
 import ./team
 
 test "each lead and developer gets one mail straight away, with the answers, reason and hours"
@@ -60,8 +60,7 @@ test "a change is saved once and mailed, even if the server crashes or its disk 
 test "a mail that's held up is still about its own change, and only goes to the team as it is then" {
   var db = staffed(), tx = saved_state.fake_tx("client", Moment.epoch())
   put_question(edit db, 1, changed(changed(answered_by("client", 0), :option(1)), :option(2)))
-  idle = members.add_account(edit tx, "idle@example.com", members.no_password(), database).id
-  members.disable(edit tx, idle, members.allowed_by_app(), database)
+  idle = add_account(edit tx, "idle", true)
   db.seats.put(("p", idle), state.Seat { part: :developer })
 
   user_id: Text = each("dev", "lead", "gone", "client", copy idle)
@@ -75,7 +74,7 @@ test "a mail that's held up is still about its own change, and only goes to the 
     to_at_risk: 0,
   }
 
-  written = letter(db, tx.members, notice, "https://app.example")
+  written = write(db, tx.members, notice, "https://app.example")
   expect written?.text.contains("Old answer: A, Red\nNew answer: B, Green")
     == if user_id is "dev" | "lead" { some(true) } else { none }
 

@@ -4,10 +4,10 @@ import json { Json }
 import time
 import server/backend { Tx }
 import server/jobs
+import server/members { Members }
 import ./invitations
-import ./letters { Letter }
-import ./mail_settings
-import ./state { DayCount, State, database }
+import ./outbox { Mail }
+import ./state { DayCount, State }
 
 // Anyone can start a project, so without a limit anyone could use this server to send spam.
 pub const max_per_day = 50
@@ -39,19 +39,13 @@ pub fn add(edit db: State, edit tx: Tx, project_id: Str, address: Str) {
 }
 
 // Runs until the server stops.
-pub fn send_all() {
-  InvitationMails {}.run_calls(database, :one_peer, job => {
-    if letter(database.state(), job.value, mail_settings.site_url()) is some(written) {
-      letters.send(written)
-    }
-  })
-}
+pub fn send_all() { outbox.send_all(InvitationMails {}, write) }
 
 // Returns none if the invitation has been accepted or withdrawn meanwhile.
-fn letter(db: State, invited: Invited, site_url: Href) -> Letter? {
+fn write(db: State, _accounts: Members, invited: Invited, site_url: Href) -> Mail? {
   invitation = try db.invitations.get((invited.project_id, invited.address))
   offer = invitations.offer(db, invited.project_id, invitation)
-  Letter {
+  Mail {
     to: invited.address,
     subject: "You're invited to a project",
     text: """

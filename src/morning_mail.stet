@@ -6,11 +6,12 @@ import server/members { Members }
 import ../share/hours
 import ../share/project { Settings }
 import ./access { Viewer }
-import ./letters { Letter }
+import ./account
 import ./local_time
 import ./logbook { Logbook }
-import ./mail_settings
+import ./outbox { Mail }
 import ./state { MorningMail, State, database }
+import ./tally { Stake }
 
 const max_listed = 10
 
@@ -46,37 +47,29 @@ pub fn queue_when_due() {
 fn queue_for_clients(edit db: State, edit tx: Tx, project_id: Str) {
   db.morning_mails.remove(project_id)
   for (_, user_id) in db.seats.all().under(project_id).keys() {
-    if db.part_of(project_id, user_id) == :client and tx.members.get(user_id)?.disabled == false {
+    if db.part_of(project_id, user_id) == :client and not account.is_disabled(tx.members, user_id) {
       MorningMails {}.add(edit tx, project_id, Recipient { project_id, user_id })
     }
   }
 }
 
-pub fn send_all() {
-  MorningMails {}.run_calls(database, :one_peer, job => {
-    site_url = mail_settings.site_url()
-    if letter(database.state(), database.members(), job.value, site_url) is some(written) {
-      letters.send(written)
-    }
-  })
-}
+pub fn send_all() { outbox.send_all(MorningMails {}, write) }
 
 // Returns none if they've been removed or disabled meanwhile, or if nothing is left to answer.
-fn letter(db: State, accounts: Members, recipient: Recipient, site_url: Href) -> Letter? {
+fn write(db: State, accounts: Members, recipient: Recipient, site_url: Href) -> Mail? {
   viewer = try access.mail_reader(db, accounts, recipient.user_id, recipient.project_id, :client)
   book = Logbook(db, viewer)
-  waiting = book.ranking().size
-  if waiting == 0 { return none }
+  ranking = book.ranking()
+  if ranking.is_empty() { return none }
   link: Href = "{site_url}/projects/{viewer.project_id}"
-  Letter {
+  Mail {
     to: db.address_of(viewer.user_id),
-    subject: "{waiting.with_noun("question", "questions")} for you, with {hours.text(book.totals().at_risk)} at risk",
-    text: "{summary(viewer.settings(db), book)}Answer at {link}\n",
+    subject: "{ranking.size.with_noun("question", "questions")} for you, with {hours.text(book.totals().at_risk)} at risk",
+    text: "{summary(viewer.settings(db), book, ranking)}Answer at {link}\n",
   }
 }
 
-fn summary(settings: Settings, book: Logbook) -> Text {
-  ranking = book.ranking()
+fn summary(settings: Settings, book: Logbook, ranking: [Stake]) -> Text {
   var text = "Good morning. The {settings.name} team is working on these guesses.\n\n"
   for stake in ranking[..min(ranking.size, max_listed)] {
     question = book.question(stake.question)

@@ -142,6 +142,6 @@ test "a mail is written in good time, whatever shape its project's log has" {
 
   accounts = saved_state.fake_tx("client", Moment.epoch()).members
   written =
-    letter(db, accounts, Recipient { project_id: "p", user_id: "client" }, "https://app.example")
+    write(db, accounts, Recipient { project_id: "p", user_id: "client" }, "https://app.example")
   expect written?.subject.ends_with("with {entries} h at risk") == true
 }

@@ -1,4 +1,4 @@
-import server/scenarios { checkpoint, kill, set_peer, start, wait }
+import server/scenarios { checkpoint, kill, last_as_reply, set_peer, start, wait }
 import ./helpers { Cast, ask_about, cast, change_to, choose, disable, enable, id_of, mails_to }
 import ./main { play }
 import ./team
@@ -46,5 +46,15 @@ test "a held-up mail goes to just those who are enabled and on the project when 
     set_peer("smtp", :ok)
     wait(1h)
     expect mails_to(name, since).size == if is_enabled and is_on_project { 1 } else { 0 }
+  })
+}
+
+test "a project's mail comes in the app's name, and a code to join in none" with scenarios {
+  play(() => {
+    since = checkpoint()
+    _ = cast()
+    senders =
+      since.outgoing_calls("MAIL dev@example.com").map(call => last_as_reply([call]).header("from"))
+    expect senders == ["app@example.com", "Working on a Guess <app@example.com>"]
   })
 }
