@@ -54,16 +54,16 @@ export query list(staff: Staff) -> List<Person> {
 
 // Adds a member, and mails them a link. Until they've used it, inviting them again sends a new one.
 // Checking the mail settings needs a port, which a transaction can't use. So this returns `After`,
-// and Invitation's `save` is the transaction.
-export mutation invite(_: Staff, name: UserName, email: Text, role: Role) -> After<Invitation, ()> {
+// and NewAccount's `save` is the transaction.
+export mutation invite(_: Staff, name: UserName, email: Text, role: Role) -> After<NewAccount, ()> {
   account.check_address(email)
   account_mail.check_can_send()
-  After(Invitation { name, email, role })
+  After(NewAccount { name, email, role })
 }
 
-data Invitation { name: UserName, email: Text, role: Role }
+data NewAccount { name: UserName, email: Text, role: Role }
 
-Invitation is backend.Change {
+NewAccount is backend.Change {
   fn save(self, staff: Staff, edit db: State, edit tx: Tx) {
     if @role is not :member { roles.check_at_least(staff.role, :admin) }
     member = password_reset.invite(edit tx, @email, members.as_staff(staff), database)

@@ -22,9 +22,9 @@ def added(person, project):
     return [[it["guess"]["question"] for it in entry["bases"] if "added_at" in it] for entry in entries(person, project)]
 
 
-def from_when_answers_were_final(bala, carol, portal):
-    """Bala logged 2 h on Q1 A, which Carol answered with B and he ticked off, and 3 h on Q2 A, which
-    she answered with "Neither".
+def from_before_changes(bala, carol, portal):
+    """Answers couldn't be changed yet. Bala logged 2 h on Q1 A, which Carol answered with B and he
+    ticked off, and 3 h on Q2 A, which she answered with "Neither".
     """
     assert figures(bala, portal) == (0, 0, 5)
     assert added(carol, portal) == [[], []]
@@ -96,6 +96,6 @@ def open_data(name, check):
     shutil.rmtree("data")
 
 
-open_data("earlier_data.tar.xz", from_when_answers_were_final)
+open_data("data_before_changes.tar.xz", from_before_changes)
 open_data("data_before_additions.tar.xz", from_before_additions)
 open_data("data_before_day_limits.tar.xz", from_before_day_limits)

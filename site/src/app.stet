@@ -4,16 +4,16 @@ import calls { CallError }
 import site
 import ./layout { Layout }
 import ./account_screen
+import ./all_accounts_screen
+import ./answers_screen
 import ./ask_screen
 import ./board_screen
-import ./decisions_screen
 import ./home_screen
 import ./log_work_screen
 import ./people_screen
 import ./question_screen
 import ./reset_screens
 import ./rework_screen
-import ./team_screen
 import ./welcome { Welcome }
 import ./work_screen
 

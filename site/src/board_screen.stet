@@ -3,8 +3,8 @@ import icons { Icon }
 import ../../share/hours { Hours }
 import ../../src/board { OpenQuestion }
 import ../../src/projects
+import ./answers_screen { LatestAnswers }
 import ./author_parts { Signature }
-import ./decisions_screen { LatestAnswers }
 import ./option_list { OptionList }
 import ./project_layout { ProjectLayout }
 import ./question_parts { Byline, OptionText }

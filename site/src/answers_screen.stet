@@ -18,7 +18,7 @@ fn columns() -> List<data_table.Column> {
   ]
 }
 
-view DecisionsScreen(project_id: Text) at "/projects/{project_id}/answers" in ProjectLayout {
+view AnswersScreen(project_id: Text) at "/projects/{project_id}/answers" in ProjectLayout {
   live project = await Server.projects.open(project_id)
   live closed = await Server.decisions.list(project_id)
   live table =
