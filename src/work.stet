@@ -171,7 +171,7 @@ fn check_not_overfilled(db: State, viewer: Viewer, day: time.Date, added: Hours)
   }
 }
 
-// Only a change of answer takes work out of safe (rule 17 in NOTES.md).
+// Only a change of answer takes work out of safe (rule 2 in NOTES.md).
 fn check_stays_safe(db: State, project_id: Str, book: Logbook, before: [Guess], after: [Guess]) {
   proved require book.is_log_of(db, project_id)
   claim succeeds == (not is_safe(db, project_id, before) or is_safe(db, project_id, after))
