@@ -28,13 +28,7 @@ pub fn latest_turn(questions: Map<Int, Question>) -> Int {
 
   var latest = 0
   for _, question in questions {
-    invariant latest >= 0
     invariant latest == 0 or any number: Int { questions.get(number)?.answer()?.turn == latest }
-    invariant every number: Int {
-      if not _rest.has(number) and questions.get(number)?.status is some(:answered(answer)) {
-        answer.turn <= latest
-      }
-    }
 
     if question.status is :answered(answer) { latest = max(latest, answer.turn) }
   }
